@@ -1,0 +1,14 @@
+// What the machines detected.
+import json { Json }
+import ./names { Name, refuse_repeats }
+
+pub data Part is Json { slot: Name, model: Name, serial: Text = "" }
+
+pub data Machine is Json { id: Name, order: Name, parts: List<Part> }
+
+// Returns the machines in the order in which they stand on the line.
+pub fn parse(source: [u8]) -> List<Machine> {
+  machines = json.decode_strict<List<Machine>>(source)
+  refuse_repeats("machine", machines.map(machine => machine.id))
+  machines
+}

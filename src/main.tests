@@ -1,0 +1,66 @@
+// These tests run the real main on a simulated machine.
+import server/scenarios { CommandResult, run_command, write_file }
+
+const one_order =
+  `[{"id": "SO-1", "ban_substitutes": false, "lines": [{"slot": "CPU", "model": "C8"}]}]`
+
+const one_machine = `[{"id": "PC-1", "order": "SO-1", "parts": [{"slot": "CPU", "model": "C8"}]}]`
+
+fn with_tool(scene: fn()) { scenarios.run(main, autostart: false, scene) }
+
+fn check(orders_json: Str = one_order, batch_json: Str = one_machine) -> CommandResult {
+  write_file("orders.json", orders_json)
+  write_file("batch.json", batch_json)
+  run_command("--orders orders.json batch.json")
+}
+
+fn refusal(message: Str) -> CommandResult {
+  CommandResult { exit_code: 2, stderr: "buildcheck: {message}\n" }
+}
+
+// Repeats the items of a JSON list.
+fn doubled(list: Str) -> Text { "{list[..list.size - 1]}, {list[1..]}" }
+
+test "a batch is read" with scenarios {
+  with_tool(() => {
+    expect check() == CommandResult { stdout: "orders: 1, machines: 1\n" }
+  })
+}
+
+test "a missing file is refused" with scenarios {
+  with_tool(() => {
+    expect run_command("--orders x y") == refusal(`"x": no such file or folder`)
+  })
+}
+
+test "a ban can't be lost by a misspelling or by leaving it out" with scenarios {
+  with_tool(() => {
+    expect check(orders_json: one_order.replace(`"C8"`, `"C8", "ban_substitute": true`)) == refusal(
+      `orders.json: "[0].lines[0]": line 1: ban_substitute isn't allowed here. `
+        + "Did you mean ban_substitutes?"
+    )
+    expect check(orders_json: one_order.replace(`"ban_substitutes": false, `, ""))
+      == refusal(`orders.json: "[0].ban_substitutes": is needed`)
+  })
+}
+
+test "ambiguous or empty orders are refused" with scenarios {
+  with_tool(() => {
+    line = `{"slot": "CPU", "model": "C8"}`
+    expect check(orders_json: doubled(one_order))
+      == refusal("orders.json: order SO-1 is listed twice")
+    expect check(orders_json: one_order.replace(line, "{line}, {line}"))
+      == refusal("orders.json: in order SO-1, slot CPU is listed twice")
+    expect check(orders_json: one_order.replace(line, ""))
+      == refusal(`orders.json: "[0].lines": can't be empty`)
+  })
+}
+
+test "a repeated machine or a padded name is refused" with scenarios {
+  with_tool(() => {
+    expect check(batch_json: doubled(one_machine))
+      == refusal("batch.json: machine PC-1 is listed twice")
+    expect check(batch_json: one_machine.replace("C8", "C8 "))
+      == refusal(`batch.json: "[0].parts[0].model": can't be empty or padded with spaces`)
+  })
+}

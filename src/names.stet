@@ -1,0 +1,27 @@
+// An id, a slot, a model or a lot. Names are compared exactly, so padding is refused rather than
+// left to cause a mismatch that nobody can see.
+pub type Name = Text where it.size > 0 and it == it.trim(), "can't be empty or padded with spaces"
+
+// A name that has to be unique in its file, and isn't.
+pub data Repeated { kind: Text, name: Text }
+
+Repeated is Shown {
+  fn text(self) -> Text { "{@kind} {@name} is listed twice" }
+}
+
+pub fn first_repeated(names: [Name]) -> Name? {
+  var seen = Set<Name>()
+  for name in names {
+    if seen.has(name) { return name }
+    seen.add(name)
+  }
+
+  none
+}
+
+pub fn refuse_repeats(kind: Str, names: [Name]) {
+  if first_repeated(names) is some(name) { fail Repeated { kind, name } }
+}
+
+expect first_repeated(["a", "b", "b", "a"]) == "b"
+expect first_repeated(["a", "A"]) is none

@@ -1,0 +1,21 @@
+// What the customers ordered.
+import json { Json }
+import ./names { Name, refuse_repeats }
+
+pub data Line is Json { slot: Name, model: Name, ban_substitutes: Bool = false }
+
+// `ban_substitutes` has no default here, so that a ban can't be lost by leaving it out.
+pub data Order is Json { id: Name, ban_substitutes: Bool, lines: Lines }
+
+pub type Lines = List<Line> where it.size > 0, "can't be empty"
+
+// Returns the orders by id.
+pub fn parse(source: [u8]) -> Map<Name, Order> {
+  orders = json.decode_strict<List<Order>>(source)
+  refuse_repeats("order", orders.map(order => order.id))
+  for order in orders {
+    refuse_repeats("in order {order.id}, slot", order.lines.map(line => line.slot))
+  }
+
+  Map.of(orders, order => (order.id, order))
+}
