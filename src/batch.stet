@@ -6,6 +6,16 @@ pub data Part is Json { slot: Name, model: Name, serial: Text = "" }
 
 pub data Machine is Json { id: Name, order: Name, parts: List<Part> }
 
+// Returns the serial numbers in one spelling, since detection tools differ in case and padding. A
+// blank one means that the part has none.
+pub fn Machine.serials(self) -> List<Text> {
+  claim every part in @parts {
+    part.serial.trim().is_empty() or result.has(part.serial.trim().upper_ascii())
+  }
+
+  @parts.map(part => part.serial.trim().upper_ascii()).filter(serial => not serial.is_empty())
+}
+
 // Returns the machines in the order in which they stand on the line.
 pub fn parse(source: [u8]) -> List<Machine> {
   machines = json.decode_strict<List<Machine>>(source)

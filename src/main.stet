@@ -3,7 +3,9 @@ import cli
 import io
 import system
 import ./batch
+import ./holds
 import ./orders
+import ./report
 
 // Compares each computer's detected parts with its order, and writes a rework list.
 data Options {
@@ -23,7 +25,7 @@ fn load<T: Owned, E: Shown>(file: cli.File, parse: fn([u8]) -> T fails E) -> T {
 fn run(options: Options) -> Text {
   order_book = load(options.orders, source => orders.parse(source))
   machines = load(options.batch, source => batch.parse(source))
-  "orders: {order_book.size}, machines: {machines.size}\n"
+  report.text(machines, holds.find(order_book, machines))
 }
 
 fn main() -> u8 {

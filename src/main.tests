@@ -22,8 +22,28 @@ fn refusal(message: Str) -> CommandResult {
 fn doubled(list: Str) -> Text { "{list[..list.size - 1]}, {list[1..]}" }
 
 test "a batch is read" with scenarios {
+  with_tool(() => { expect check() == CommandResult { stdout: "" } })
+}
+
+test "a held machine is reported with its reasons" with scenarios {
   with_tool(() => {
-    expect check() == CommandResult { stdout: "orders: 1, machines: 1\n" }
+    held = """
+      [\{"id": "PC-1", "order": "SO-1", "parts": [\{"slot": "CPU", "model": "C8", "serial": "S1"}]},
+       \{"id": "PC-2", "order": "SO-9", "parts": [
+         \{"slot": "CPU", "model": "C8", "serial": "S1"},
+         \{"slot": "FAN", "model": "F1", "serial": "S2"},
+         \{"slot": "FAN", "model": "F1", "serial": "S2"}]}]
+      """
+    expect check(batch_json: held).stdout == """
+      PC-1 (order SO-1): HOLD
+        serial number S1 is also reported by PC-2
+      PC-2 (order SO-9): HOLD
+        serial number S1 is also reported by PC-1
+        serial number S2 is reported twice
+        slot FAN is reported twice
+        the order is unknown
+
+      """
   })
 }
 

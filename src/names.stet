@@ -9,8 +9,8 @@ Repeated is Shown {
   fn text(self) -> Text { "{@kind} {@name} is listed twice" }
 }
 
-pub fn first_repeated(names: [Name]) -> Name? {
-  var seen = Set<Name>()
+pub fn first_repeated(names: [Text]) -> Text? {
+  var seen = Set<Text>()
   for name in names {
     if seen.has(name) { return name }
     seen.add(name)

@@ -1,0 +1,107 @@
+// Finds the machines whose reports can't be trusted, and so need a person to look at them.
+import ./batch { Machine }
+import ./names { Name, first_repeated }
+import ./orders { Order }
+
+pub type Hold =
+  | shared_serial(serial: Text, other_machine: Name)
+  | repeated_serial(Text)
+  | repeated_slot(Name)
+  | unknown_order
+
+// The positions of the first and last machines that report a serial number.
+data Reporters { first: Size, last: Size }
+
+pub spec fn shares_a_serial(machines: [Machine], position: Int) -> Bool {
+  0 <= position < machines.size and any other in 0..machines.size {
+    other != position
+      and any serial in machines[position].serials() { machines[other].serials().has(serial) }
+  }
+}
+
+spec fn covers(reporters: Map<Text, Reporters>, serial: Text, position: Int) -> Bool {
+  reporters.get(serial) is some(found) and found.first <= position <= found.last
+}
+
+// Returns the reasons to hold each machine. A machine with none can be inspected.
+pub fn find(order_book: Map<Name, Order>, machines: [Machine]) -> List<List<Hold>> {
+  claim result.size == machines.size
+  claim every position in 0..machines.size {
+    if shares_a_serial(machines, position) { not result[position].is_empty() }
+  }
+
+  reporters = reporters_by_serial(machines)
+  var holds = List<List<Hold>>()
+  for position, machine in machines {
+    invariant holds.size == position
+    invariant every done in 0..position {
+      if shares_a_serial(machines, done) { not holds[done].is_empty() }
+    }
+
+    holds.push(shared_serials(machines, position, reporters) + own_faults(order_book, machine))
+  }
+
+  holds
+}
+
+fn reporters_by_serial(machines: [Machine]) -> Map<Text, Reporters> {
+  claim every position, machine in machines {
+    every serial in machine.serials() { covers(result, serial, position) }
+  }
+
+  var reporters = Map<Text, Reporters>()
+  for position, machine in machines {
+    invariant every _, found in reporters { found.first <= position and found.last <= position }
+    invariant every done in 0..position {
+      every serial in machines[done].serials() { covers(reporters, serial, done) }
+    }
+
+    serials = machine.serials()
+    for index, serial in serials {
+      invariant every _, found in reporters { found.first <= position and found.last <= position }
+      invariant every done in 0..position {
+        every earlier in machines[done].serials() { covers(reporters, earlier, done) }
+      }
+
+      invariant every earlier in serials[..index] { covers(reporters, earlier, position) }
+
+      reporters.get_or_insert(serial, Reporters { first: position, last: position }).last = position
+    }
+  }
+
+  reporters
+}
+
+fn shared_serials(
+  machines: [Machine],
+  position: Size,
+  reporters: Map<Text, Reporters>,
+) -> List<Hold> {
+  require position < machines.size
+  claim if result.is_empty() {
+    every serial in machines[position].serials() {
+      reporters.get(serial) is some(found) and found.first == found.last
+    }
+  }
+
+  var holds = List<Hold>()
+  for serial in machines[position].serials() {
+    Reporters { first, last } = reporters[serial]
+    if first == last { continue }
+    other = if first == position { last } else { first }
+    holds.push_unique(:shared_serial(serial, machines[other].id))
+  }
+
+  holds
+}
+
+fn own_faults(order_book: Map<Name, Order>, machine: Machine) -> List<Hold> {
+  var holds = List<Hold>()
+  if first_repeated(machine.serials()) is some(serial) { holds.push(:repeated_serial(serial)) }
+  if first_repeated(machine.parts.map(part => part.slot)) is some(slot) {
+    holds.push(:repeated_slot(slot))
+  }
+
+  if not order_book.has(machine.order) { holds.push(:unknown_order) }
+  holds
+}

@@ -1,0 +1,38 @@
+import ./batch { Part }
+import ./orders { Line }
+
+// Returns the holds for machines PC-0, PC-1 and so on, given the serial numbers of each.
+fn holds_for(serials: [List<Text>]) -> List<List<Hold>> {
+  order = Order { id: "SO-1", ban_substitutes: false, lines: [Line { slot: "S0", model: "A" }] }
+  machines = List.filled_by(serials.size, position => Machine {
+    id: "PC-{position}",
+    order: order.id,
+    parts: List.filled_by(serials[position].size, slot => Part {
+      slot: "S{slot}",
+      model: "A",
+      serial: serials[position][slot],
+    }),
+  })
+
+  find(Map.of([order], each => (each.id, each)), machines)
+}
+
+test "every machine that shares a serial number is held, and no other" {
+  expect holds_for([["X"], ["Y"], ["Z", "X"], ["X"]]) == [
+    [:shared_serial("X", "PC-3")],
+    [],
+    [:shared_serial("X", "PC-0")],
+    [:shared_serial("X", "PC-0")],
+  ]
+}
+
+test "case and padding don't hide a shared serial number" {
+  expect holds_for([["ab1"], [" AB1  "]])
+    == [[:shared_serial("AB1", "PC-1")], [:shared_serial("AB1", "PC-0")]]
+}
+
+test "parts with no serial number don't clash" { expect holds_for([["", " "], [""]]) == [[], []] }
+
+test "one part can't be counted twice by being reported in two slots" {
+  expect holds_for([["X", "x"], ["Y"]]) == [[:repeated_serial("X")], []]
+}
