@@ -3,17 +3,21 @@ import cli
 import io
 import system
 import ./batch
-import ./holds
+import ./inspection
 import ./orders
 import ./report
+import ./rules
 
 // Compares each computer's detected parts with its order, and writes a rework list.
 data Options {
+  rules: cli.File,   // the factory's rules, as JSON
   orders: cli.File,  // the customers' orders, as JSON
   batch: cli.File,   // the parts that each machine detected, in line order, as JSON
 }
 
-Options is cli.Cli { orders as "--orders FILE", batch as "BATCH" }
+Options is cli.Cli {
+  rules as "--rules FILE", orders as "--orders FILE", batch as "BATCH"
+}
 
 data BadInput { message: Text }
 
@@ -22,21 +26,28 @@ fn load<T: Owned, E: Shown>(file: cli.File, parse: fn([u8]) -> T fails E) -> T {
   parse(source) catch e { fail BadInput { message: "{file.path()}: {e}" } }
 }
 
-fn run(options: Options) -> Text {
+data Outcome { report: Text, all_pass: Bool }
+
+fn run(options: Options) -> Outcome {
+  factory_rules = load(options.rules, source => rules.parse(source))
   order_book = load(options.orders, source => orders.parse(source))
   machines = load(options.batch, source => batch.parse(source))
-  report.text(machines, holds.find(order_book, machines))
+  verdicts = inspection.inspect_batch(factory_rules, order_book, machines)
+  Outcome {
+    report: report.text(machines, verdicts),
+    all_pass: verdicts.all(verdict => verdict is :pass(_)),
+  }
 }
 
 fn main() -> u8 {
   options = cli.read<Options>("buildcheck") catch e { return cli.report(e) }
-  text = run(options) catch e {
+  outcome = run(options) catch e {
     return io.report(2, "buildcheck: {system.unquoted_line(e.message)}")
   }
 
-  io.with_stdout(add => add(text)) catch e {
+  io.with_stdout(add => add(outcome.report)) catch e {
     return io.report(3, "buildcheck: the report is incomplete: {e}")
   }
 
-  0
+  if outcome.all_pass { 0 } else { 1 }
 }

@@ -9,9 +9,10 @@ const one_machine = `[{"id": "PC-1", "order": "SO-1", "parts": [{"slot": "CPU", 
 fn with_tool(scene: fn()) { scenarios.run(main, autostart: false, scene) }
 
 fn check(orders_json: Str = one_order, batch_json: Str = one_machine) -> CommandResult {
+  write_file("rules.json", `{"substitutes": [{"for": "C8", "use": ["C9"]}]}`)
   write_file("orders.json", orders_json)
   write_file("batch.json", batch_json)
-  run_command("--orders orders.json batch.json")
+  run_command("--rules rules.json --orders orders.json batch.json")
 }
 
 fn refusal(message: Str) -> CommandResult {
@@ -21,19 +22,44 @@ fn refusal(message: Str) -> CommandResult {
 // Repeats the items of a JSON list.
 fn doubled(list: Str) -> Text { "{list[..list.size - 1]}, {list[1..]}" }
 
-test "a batch is read" with scenarios {
-  with_tool(() => { expect check() == CommandResult { stdout: "" } })
+test "a machine passes, and any substitute is named" with scenarios {
+  with_tool(() => {
+    expect check() == CommandResult { stdout: "PC-1 (order SO-1): PASS\n" }
+    expect check(batch_json: one_machine.replace("C8", "C9")) == CommandResult {
+      stdout: "PC-1 (order SO-1): PASS\n  substitute for C8 in CPU: C9 in CPU\n",
+    }
+  })
+}
+
+test "a machine with the wrong part needs rework" with scenarios {
+  with_tool(() => {
+    result = check(batch_json: one_machine.replace(`"C8"`, `"C4", "serial": "S1 "`))
+    expect result.exit_code == 1
+    expect result.stdout == """
+      PC-1 (order SO-1): REWORK
+        missing: C8 in CPU
+        left over: C4 #S1 in CPU
+
+      """
+  })
+}
+
+test "a name can't forge a line of the report" with scenarios {
+  with_tool(() => {
+    expect check(batch_json: one_machine.replace("PC-1", `PC\n1`)).stdout
+      .starts_with("PC\u{FFFD}1 (order SO-1): PASS\n")
+  })
 }
 
 test "a held machine is reported with its reasons" with scenarios {
   with_tool(() => {
-    held = """
-      [\{"id": "PC-1", "order": "SO-1", "parts": [\{"slot": "CPU", "model": "C8", "serial": "S1"}]},
-       \{"id": "PC-2", "order": "SO-9", "parts": [
-         \{"slot": "CPU", "model": "C8", "serial": "S1"},
-         \{"slot": "FAN", "model": "F1", "serial": "S2"},
-         \{"slot": "FAN", "model": "F1", "serial": "S2"}]}]
-      """
+    held = `
+      [{"id": "PC-1", "order": "SO-1", "parts": [{"slot": "CPU", "model": "C8", "serial": "S1"}]},
+       {"id": "PC-2", "order": "SO-9", "parts": [
+         {"slot": "CPU", "model": "C8", "serial": "S1"},
+         {"slot": "FAN", "model": "F1", "serial": "S2"},
+         {"slot": "FAN", "model": "F1", "serial": "S2"}]}]
+      `
     expect check(batch_json: held).stdout == """
       PC-1 (order SO-1): HOLD
         serial number S1 is also reported by PC-2
@@ -49,7 +75,7 @@ test "a held machine is reported with its reasons" with scenarios {
 
 test "a missing file is refused" with scenarios {
   with_tool(() => {
-    expect run_command("--orders x y") == refusal(`"x": no such file or folder`)
+    expect run_command("--rules x --orders y z") == refusal(`"x": no such file or folder`)
   })
 }
 

@@ -1,19 +1,52 @@
 // Words the results for the people on the line.
 import printf
-import ./batch { Machine }
+import ./batch { Machine, Part }
 import ./holds { Hold }
+import ./inspection { Findings, Verdict }
+import ./requirements { Requirement }
 
-pub fn text(machines: [Machine], holds: [List<Hold>]) -> Text {
+pub fn text(machines: [Machine], verdicts: [Verdict]) -> Text {
   var lines = List<Text>()
-  for position, machine in machines {
-    if holds[position].is_empty() { continue }
-    lines.push("{machine.id} (order {machine.order}): HOLD")
-    for hold in holds[position] { lines.push("  {hold_text(hold)}") }
-  }
+  for position, machine in machines { lines.append(machine_lines(machine, verdicts[position])) }
 
   // Names come from the machines, and mustn't be able to forge a line or drive the terminal.
   lines.map(line => "{printf.replace_control_chars(line)}\n").join("")
 }
+
+fn machine_lines(machine: Machine, verdict: Verdict) -> List<Text> {
+  (word, details) = match verdict {
+    :pass(findings) => ("PASS", findings_lines(findings))
+    :rework(findings) => ("REWORK", findings_lines(findings))
+    :hold(holds) => ("HOLD", holds.map(hold => hold_text(hold)))
+  }
+
+  ["{machine.id} (order {machine.order}): {word}"] + details.map(detail => "  {detail}")
+}
+
+fn findings_lines(findings: Findings) -> List<Text> {
+  var lines = List<Text>()
+  for index, requirement in findings.requirements {
+    parts = findings.parts_for(index)
+    if parts.is_empty() {
+      lines.push("missing: {requirement_text(requirement)}")
+    } else if parts.any(part => part.model != requirement.model) {
+      used = parts.map(part => fitted_text(part)).join(" and ")
+      lines.push("substitute for {requirement_text(requirement)}: {used}")
+    }
+  }
+
+  lines + findings.leftovers().map(part => "left over: {fitted_text(part)}")
+}
+
+fn requirement_text(requirement: Requirement) -> Text {
+  "{requirement.model} in {requirement.slot}"
+}
+
+fn part_text(part: Part) -> Text {
+  if part.serial.is_blank() { part.model } else { "{part.model} #{part.serial.trim()}" }
+}
+
+fn fitted_text(part: Part) -> Text { "{part_text(part)} in {part.slot}" }
 
 fn hold_text(hold: Hold) -> Text {
   match hold {

@@ -18,10 +18,11 @@ expect_text() {
   grep -qF -- "$2" "$1" || { echo "expected '$2' in $1, but got: $(cat "$1")"; exit 1; }
 }
 
+echo '{}' > rules.json
 echo '[]' > empty.json
-expect_exit 0 "$PROGRAM" --orders empty.json empty.json
+expect_exit 0 "$PROGRAM" --rules rules.json --orders empty.json empty.json
 
-expect_exit 2 "$PROGRAM" --orders empty.json missing.json
+expect_exit 2 "$PROGRAM" --rules rules.json --orders empty.json missing.json
 expect_text err 'no such file or folder'
 
 expect_exit 0 "$PROGRAM" --help

@@ -1,0 +1,45 @@
+// A short notation for tests. An order's line is SLOT=MODEL, followed by ! if it bans substitutes.
+// A part is SLOT=MODEL.
+import ./batch { Machine, Part }
+import ./orders { Line, Order }
+import ./rules { Rules }
+
+// D1 to D4 are equivalent, and so are A1 with A2, and B1 with B2. Every other slot stands alone.
+const rules_json = `
+  {
+    "equivalent_slots": [["D1", "D2", "D3", "D4"], ["A1", "A2"], ["B1", "B2"]],
+    "substitutes": [
+      {"for": "X", "use": ["Y"]},
+      {"for": "Y", "use": ["Z"]}
+    ]
+  }
+  `
+
+pub fn sample_rules() -> Rules { rules.parse(rules_json) }
+
+fn slot_and_rest(word: Str) -> (Text, Text) {
+  (slot, some(rest)) = word.cut('=') else panic("expected SLOT=MODEL")
+  (slot, rest)
+}
+
+pub fn order_of(lines: Str, id: Str = "SO-0") -> Order {
+  Order {
+    id,
+    ban_substitutes: false,
+    lines: lines.words().map(word => {
+      (slot, rest) = slot_and_rest(word)
+      Line { slot, model: rest.trim_suffix("!"), ban_substitutes: rest.ends_with("!") }
+    }),
+  }
+}
+
+pub fn machine_of(parts: Str, id: Str = "PC-0", order: Str = "SO-0") -> Machine {
+  Machine {
+    id,
+    order,
+    parts: parts.words().map(word => {
+      (slot, model) = slot_and_rest(word)
+      Part { slot, model }
+    }),
+  }
+}

@@ -1,0 +1,65 @@
+// Gives each machine in a batch its verdict.
+import ./assignment
+import ./batch { Machine, Part }
+import ./holds { Hold }
+import ./names { Name }
+import ./orders { Order }
+import ./requirements { Requirement }
+import ./rules { Rules }
+
+// `serves` has one entry for each part, so no part can serve two requirements.
+pub data Findings { requirements: List<Requirement>, parts: List<Part>, serves: List<Size?> }
+
+pub type Verdict = pass(Findings) | rework(Findings) | hold(List<Hold>)
+
+pub fn Findings.parts_for(self, requirement: Int) -> List<Part> { @parts_serving(requirement) }
+
+pub fn Findings.leftovers(self) -> List<Part> { @parts_serving(none) }
+
+fn Findings.parts_serving(self, requirement: Int?) -> List<Part> {
+  var parts = List<Part>()
+  for index, part in @parts {
+    if @serves[index] == requirement { parts.push(part) }
+  }
+
+  parts
+}
+
+pub fn Findings.unmet(self) -> List<Requirement> {
+  var unmet = List<Requirement>()
+  for index, requirement in @requirements {
+    if @parts_for(index).is_empty() { unmet.push(requirement) }
+  }
+
+  unmet
+}
+
+pub fn inspect(rules: Rules, order: Order, machine: Machine) -> Verdict {
+  required = requirements.of(rules, order)
+  serves = assignment.assign(rules, required, machine.parts)
+  findings = Findings { requirements: required, parts: machine.parts, serves }
+  if findings.unmet().is_empty() and findings.leftovers().is_empty() {
+    :pass(findings)
+  } else {
+    :rework(findings)
+  }
+}
+
+pub fn inspect_batch(
+  rules: Rules,
+  order_book: Map<Name, Order>,
+  machines: [Machine],
+) -> List<Verdict> {
+  reasons = holds.find(order_book, machines)
+  var verdicts = List<Verdict>()
+  for position, machine in machines {
+    if reasons[position].is_empty() {
+      order = order_book.get(machine.order) else panic("a machine with an unknown order is held")
+      verdicts.push(inspect(rules, order, machine))
+    } else {
+      verdicts.push(:hold(reasons[position]))
+    }
+  }
+
+  verdicts
+}

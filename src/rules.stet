@@ -1,0 +1,46 @@
+// The factory's rules about what may stand in for what.
+import json { Json }
+import ./names { Name, refuse_repeats }
+
+// The models of the parts that together fill one line of an order.
+pub type Recipe = List<Name> where it.size == 1, "must name one model"
+
+pub data Substitute { model: Name, recipe: Recipe }
+
+Substitute is Json {
+  model as "for"
+  recipe as "use"
+}
+
+pub data RulesFile is Json {
+  equivalent_slots: List<List<Name>> = [],
+  substitutes: List<Substitute> = [],
+}
+
+pub type Rules { groups: Map<Name, Name>, substitutes: Map<Name, List<Recipe>> }
+
+pub fn parse(source: [u8]) -> Rules { Rules(json.decode_strict<RulesFile>(source)) }
+
+pub fn Rules.new(file: RulesFile) -> Rules {
+  refuse_repeats("equivalent slot", file.equivalent_slots.flat_map(slots => copy slots))
+  var rules = Rules { groups: Map(), substitutes: Map() }
+  for slots in file.equivalent_slots {
+    for slot in slots { rules.groups[slot] = slots[0] }
+  }
+
+  for substitute in file.substitutes {
+    rules.substitutes.get_or_insert(substitute.model, []).push_unique(substitute.recipe)
+  }
+
+  rules
+}
+
+// Two slots are equivalent when they have the same group, which is named after its first slot.
+pub fn Rules.group(self, slot: Name) -> Name { @groups.get(slot) else slot }
+
+// Returns the ways to fill a line: the ordered model first, and then its substitutes.
+pub fn Rules.recipes(self, model: Name, ban_substitutes: Bool) -> List<Recipe> {
+  var recipes: List<Recipe> = [[model]]
+  if not ban_substitutes and @substitutes.get(model) is some(approved) { recipes.extend(approved) }
+  recipes
+}
