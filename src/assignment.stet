@@ -1,34 +1,124 @@
 // Finds the best way to give a machine's parts to its requirements.
+//
+// Requirements that take one part each are a matching problem, which is quick to solve. Those that
+// take several parts aren't, so a search tries each choice for them, and matches the rest.
 import graph
 import ./batch { Part }
+import ./names { Name }
 import ./requirements { Requirement }
-import ./rules { Rules }
+import ./room { Room }
+import ./rules { Recipe, Rules }
 
-// Returns, for each part, the index of the one requirement that it serves, if any. It meets as many
-// requirements as it can, then prefers ordered models, and then ordered slots.
-pub fn assign(rules: Rules, requirements: [Requirement], parts: [Part]) -> List<Size?> {
-  // Each cost is more than all the cheaper ones can add up to.
-  substitute_cost = requirements.size + 1
-  unmet_cost = substitute_cost * (substitute_cost + 1)
-  var costs = List<u32>()
-  for requirement in requirements {
-    for part in parts {
-      model_cost = if part.model == requirement.model { 0 } else { substitute_cost }
-      slot_cost = if part.slot == requirement.slot { 0 } else { 1 }
-      costs.push(
-        u32(
-          if requirement.accepts_alone(rules, part) { model_cost + slot_cost } else { unmet_cost }
-        )
-      )
-    }
-  }
+// Requirements that compete for the same parts, and those parts. Each area is searched by itself,
+// so that the choices in different areas don't multiply.
+data Area { requirements: List<Requirement>, parts: List<Part> }
 
+// A partial answer for an area.
+data Draft { serves: List<Size?>, room: Room }
+
+// Higher is better, and the first field matters most.
+data Score is Ordered { is_complete: Bool, met_lines: Int, exact_lines: Int }
+
+data Answer { serves: List<Size?>, score: Score }
+
+// Returns, for each part, the index of the one requirement that it serves, if any. If the parts can
+// meet every requirement with none left over, they do. Otherwise they fill as many lines as they
+// can, and as many of those as they can with the ordered model.
+pub fn assign(rules: Rules, requirements: [Requirement], parts: [Part], room: Room) -> List<Size?> {
   var serves = List<Size?>.filled(parts.size, none)
-  for index, chosen in graph.min_cost_assignment(requirements.size, parts.size, costs) {
-    if chosen is some(part) and requirements[index].accepts_alone(rules, parts[part]) {
-      serves[part] = index
+  parts_by_area = indexes(parts).group_by(index => rules.group(parts[index].slot))
+  in_search_order = indexes(requirements).sorted_by(index => search_key(requirements[index]))
+  for name, members in in_search_order.group_by(index => rules.group(requirements[index].slot)) {
+    candidates = parts_by_area.get(name) else continue
+    area = Area {
+      requirements: members.map(index => requirements[index]),
+      parts: candidates.map(index => parts[index]),
+    }
+
+    blank = Draft { serves: List.filled(candidates.size, none), room: copy room }
+    for index, served in area.search(rules, blank, 0, 0).serves {
+      if served is some(member) { serves[candidates[index]] = members[member] }
     }
   }
 
   serves
+}
+
+fn indexes<T>(items: [T]) -> List<Size> { List.filled_by(items.size, index => index) }
+
+// Puts interchangeable requirements next to each other.
+fn search_key(requirement: Requirement) -> (Name, Int) {
+  (requirement.model, requirement.recipes.size)
+}
+
+// Returns the best answer that adds to the draft, giving several parts only to the requirements
+// from `start` on. A run of interchangeable requirements is filled from its front, with its ways in
+// order from `first_way`, so each combination is tried once.
+fn Area.search(self, rules: Rules, draft: Draft, start: Size, first_way: Size) -> Answer {
+  var best = @finish(rules, draft.serves)
+  for index in start..@requirements.size {
+    is_repeat = index > 0 and @requirements[index].is_like(rules, @requirements[index - 1])
+    if is_repeat and index > start { continue }
+    ways = @requirements[index].recipes.filter(recipe => recipe.size > 1)
+    for way in (if is_repeat { first_way } else { 0 })..ways.size {
+      if best.score.is_complete { return best }
+      next = @give(rules, draft, index, ways[way]) else continue
+      answer = @search(rules, next, index + 1, way)
+      if answer.score > best.score { best = answer }
+    }
+  }
+
+  best
+}
+
+// Returns the draft with one more requirement met, or none if the parts or the room are lacking.
+fn Area.give(self, rules: Rules, draft: Draft, index: Size, recipe: Recipe) -> Draft? {
+  var serves = copy draft.serves
+  for model in recipe {
+    found = try indexes(@parts).first_where(at => serves[at] is none and @parts[at].model == model)
+    serves[found] = index
+  }
+
+  Draft { serves, room: try draft.room.after(rules, @requirements[index], recipe) }
+}
+
+// Matches the free parts, one each, with the requirements that are still open.
+fn Area.finish(self, rules: Rules, take serves: List<Size?>) -> Answer {
+  open = indexes(@requirements).filter(index => not serves.has(index))
+  free = indexes(@parts).filter(index => serves[index] is none)
+  var costs = List<u32>()
+  for index in open {
+    for part in free {
+      costs.push(u32(cost(rules, @requirements[index], @parts[part], open.size)))
+    }
+  }
+
+  for row, chosen in graph.min_cost_assignment(open.size, free.size, costs) {
+    part = free[chosen else continue]
+    if @requirements[open[row]].accepts_alone(rules, @parts[part]) { serves[part] = open[row] }
+  }
+
+  score = @score(serves)
+  Answer { serves, score }
+}
+
+// An unmet line costs more than any number of substitutes, and a substitute costs more than any
+// number of parts that are in an equivalent slot.
+fn cost(rules: Rules, requirement: Requirement, part: Part, line_count: Size) -> Int {
+  substitute_cost = line_count + 1
+  if not requirement.accepts_alone(rules, part) { return substitute_cost * (substitute_cost + 1) }
+  model_cost = if part.model == requirement.model { 0 } else { substitute_cost }
+  model_cost + if part.slot == requirement.slot { 0 } else { 1 }
+}
+
+fn Area.score(self, serves: [Size?]) -> Score {
+  var met_lines = 0, exact_lines = 0
+  for index, requirement in @requirements {
+    part = serves.find(index) else continue
+    met_lines += 1
+    if @parts[part].model == requirement.model { exact_lines += 1 }
+  }
+
+  is_complete = met_lines == @requirements.size and not serves.has(none)
+  Score { is_complete, met_lines, exact_lines }
 }

@@ -10,7 +10,10 @@ const rules_json = `
     "equivalent_slots": [["D1", "D2", "D3", "D4"], ["A1", "A2"], ["B1", "B2"]],
     "substitutes": [
       {"for": "X", "use": ["Y"]},
-      {"for": "Y", "use": ["Z"]}
+      {"for": "Y", "use": ["Z"]},
+      {"for": "BIG", "use": ["X", "X"]},
+      {"for": "BIG", "use": ["X", "Z"]},
+      {"for": "BIG", "use": ["W"]}
     ]
   }
   `

@@ -5,6 +5,7 @@ import ./holds { Hold }
 import ./names { Name }
 import ./orders { Order }
 import ./requirements { Requirement }
+import ./room { Room }
 import ./rules { Rules }
 
 // `serves` has one entry for each part, so no part can serve two requirements.
@@ -34,9 +35,15 @@ pub fn Findings.unmet(self) -> List<Requirement> {
   unmet
 }
 
+// The rules' slot groups cover every kind of chassis, so they don't say which slots this one has.
+fn known_slots(order: Order, machine: Machine) -> List<Name> {
+  Set.of(order.lines.map(line => line.slot) + machine.parts.map(part => part.slot)).keys()
+}
+
 pub fn inspect(rules: Rules, order: Order, machine: Machine) -> Verdict {
   required = requirements.of(rules, order)
-  serves = assignment.assign(rules, required, machine.parts)
+  room = Room(rules, required, known_slots(order, machine))
+  serves = assignment.assign(rules, required, machine.parts, room)
   findings = Findings { requirements: required, parts: machine.parts, serves }
   if findings.unmet().is_empty() and findings.leftovers().is_empty() {
     :pass(findings)

@@ -1,3 +1,4 @@
+import json
 import ./helpers { machine_of, order_of, sample_rules }
 
 // Returns "pass", or else the unmet slots with a - and the leftovers' slots with a +.
@@ -42,6 +43,39 @@ test "an exact part is given up when another line needs it more" {
 test "the part that stays is the ordered model, and then the one in the ordered slot" {
   expect outcome("D1=X", "D1=Y D2=X") == "+D1"
   expect outcome("D2=X", "D1=X D2=X D3=X") == "+D1 +D3"
+}
+
+test "two smaller parts may replace a larger one, unless substitutes are banned" {
+  expect outcome("D1=BIG", "D2=X D3=X") == "pass"
+  expect outcome("D1=BIG", "D1=Z D4=X") == "pass"
+  expect outcome("D1=BIG!", "D1=X D2=X") == "-D1 +D1 +D2"
+}
+
+test "a pair needs both of its parts, in equivalent slots" {
+  expect outcome("D1=BIG", "D1=X") == "-D1 +D1"
+  expect outcome("D1=BIG", "D1=X A1=X") == "-D1 +D1 +A1"
+}
+
+test "half of a pair doesn't fill another line too" {
+  expect outcome("D1=BIG D2=X", "D1=X D2=X") == "-D1 +D1"
+}
+
+test "a pair leaves the parts that other lines need" {
+  expect outcome("D1=BIG D2=X!", "D1=X D2=X D3=Z") == "pass"
+  expect outcome("D1=BIG D2=BIG", "D1=X D2=X D3=X D4=Z") == "pass"
+}
+
+test "a pair doesn't count if it would leave no slot for another line" {
+  expect outcome("A1=BIG A2=BIG", "A1=X A2=X") == "-A1 -A2 +A1 +A2"
+}
+
+test "the ordered part stays rather than a pair" {
+  expect outcome("D1=BIG", "D1=X D2=X D3=BIG") == "+D1 +D2"
+}
+
+test "a substitute is one part or two, and doesn't include what it replaces" {
+  use = each(`[]`, `["B", "B", "B"]`, `["A", "B"]`)
+  expect rules.parse(`{"substitutes": [{"for": "A", "use": ` + use + `}]}`) fails json.Error { .. }
 }
 
 test "a slot can't be in two groups" {

@@ -18,3 +18,8 @@ pub fn of(rules: Rules, order: Order) -> List<Requirement> {
 pub fn Requirement.accepts_alone(self, rules: Rules, part: Part) -> Bool {
   rules.group(part.slot) == rules.group(@slot) and @recipes.has([part.model])
 }
+
+// Whether the two could trade parts and both still be met.
+pub fn Requirement.is_like(self, rules: Rules, other: Requirement) -> Bool {
+  @recipes == other.recipes and rules.group(@slot) == rules.group(other.slot)
+}

@@ -3,9 +3,10 @@ import json { Json }
 import ./names { Name, refuse_repeats }
 
 // The models of the parts that together fill one line of an order.
-pub type Recipe = List<Name> where it.size == 1, "must name one model"
+pub type Recipe = List<Name> where 1 <= it.size <= 2, "must name one model or two"
 
 pub data Substitute { model: Name, recipe: Recipe }
+  where not recipe.has(model), "a model can't be part of its own substitute"
 
 Substitute is Json {
   model as "for"

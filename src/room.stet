@@ -1,0 +1,23 @@
+// A pair takes two slots for one line, and mustn't take a slot that another line needs.
+import ./names { Name }
+import ./requirements { Requirement }
+import ./rules { Recipe, Rules }
+
+// The slots in each group that are left once every line has one.
+pub type Room { spare: Map<Name, Int> }
+
+// `slots` has each of the machine's slots once, including all that its order names.
+pub fn Room.new(rules: Rules, requirements: [Requirement], slots: [Name]) -> Room {
+  var spare = Map<Name, Int>()
+  for slot in slots { spare.increment(rules.group(slot)) }
+  for requirement in requirements { spare[rules.group(requirement.slot)] -= 1 }
+  spare.retain((_, count) => count > 0)
+  Room { spare }
+}
+
+// Returns the room that's left if the requirement is met in this way, or none if it doesn't fit.
+pub fn Room.after(self, rules: Rules, requirement: Requirement, recipe: Recipe) -> Room? {
+  var spare = copy @spare
+  spare.get_or_insert(rules.group(requirement.slot), 0) -= recipe.size - 1
+  if spare.any((_, count) => count < 0) { none } else { Room { spare } }
+}
