@@ -13,6 +13,9 @@ import ./rules { Recipe, Rules }
 // so that the choices in different areas don't multiply.
 data Area { requirements: List<Requirement>, parts: List<Part> }
 
+// A way to meet a requirement with several parts. With no lot, they may come from any.
+data Way { recipe: Recipe, lot: Name? }
+
 // A partial answer for an area.
 data Draft { serves: List<Size?>, room: Room }
 
@@ -26,9 +29,12 @@ data Answer { serves: List<Size?>, score: Score }
 // can, and as many of those as they can with the ordered model.
 pub fn assign(rules: Rules, requirements: [Requirement], parts: [Part], room: Room) -> List<Size?> {
   var serves = List<Size?>.filled(parts.size, none)
-  parts_by_area = indexes(parts).group_by(index => rules.group(parts[index].slot))
-  in_search_order = indexes(requirements).sorted_by(index => search_key(requirements[index]))
-  for name, members in in_search_order.group_by(index => rules.group(requirements[index].slot)) {
+  areas = area_names(rules, requirements)
+  parts_by_area = indexes(parts).group_by(index => areas.get(rules.group(parts[index].slot)))
+  in_search_order = indexes(requirements).sorted_by(index => search_key(rules, requirements[index]))
+  requirements_by_area =
+    in_search_order.group_by(index => areas.get(rules.group(requirements[index].slots[0])))
+  for name, members in requirements_by_area {
     candidates = parts_by_area.get(name) else continue
     area = Area {
       requirements: members.map(index => requirements[index]),
@@ -46,9 +52,27 @@ pub fn assign(rules: Rules, requirements: [Requirement], parts: [Part], room: Ro
 
 fn indexes<T>(items: [T]) -> List<Size> { List.filled_by(items.size, index => index) }
 
-// Puts interchangeable requirements next to each other.
-fn search_key(requirement: Requirement) -> (Name, Int) {
-  (requirement.model, requirement.recipes.size)
+// Maps each ordered slot group to its area. A matched set joins all of its groups into one area.
+fn area_names(rules: Rules, requirements: [Requirement]) -> Map<Name, Name> {
+  var areas = Map<Name, Name>()
+  for requirement in requirements {
+    joined = requirement.slots
+      .map(slot => rules.group(slot))
+      .map(group => copy areas.get_or_insert(group, group))
+    if joined.size == 1 { continue }
+    for _, edit area in areas {
+      if joined.has(area) { area = joined[0] }
+    }
+  }
+
+  areas
+}
+
+// Matched sets go first, since only they care which lot they get. Interchangeable requirements end
+// up next to each other.
+fn search_key(rules: Rules, requirement: Requirement) -> (Bool, Name, Name, Int) {
+  group = rules.group(requirement.slots[0])
+  (not requirement.is_matched, group, requirement.model, requirement.recipes.size)
 }
 
 // Returns the best answer that adds to the draft, giving several parts only to the requirements
@@ -59,7 +83,7 @@ fn Area.search(self, rules: Rules, draft: Draft, start: Size, first_way: Size) -
   for index in start..@requirements.size {
     is_repeat = index > 0 and @requirements[index].is_like(rules, @requirements[index - 1])
     if is_repeat and index > start { continue }
-    ways = @requirements[index].recipes.filter(recipe => recipe.size > 1)
+    ways = @ways(@requirements[index])
     for way in (if is_repeat { first_way } else { 0 })..ways.size {
       if best.score.is_complete { return best }
       next = @give(rules, draft, index, ways[way]) else continue
@@ -71,15 +95,41 @@ fn Area.search(self, rules: Rules, draft: Draft, start: Size, first_way: Size) -
   best
 }
 
-// Returns the draft with one more requirement met, or none if the parts or the room are lacking.
-fn Area.give(self, rules: Rules, draft: Draft, index: Size, recipe: Recipe) -> Draft? {
-  var serves = copy draft.serves
-  for model in recipe {
-    found = try indexes(@parts).first_where(at => serves[at] is none and @parts[at].model == model)
-    serves[found] = index
+fn Area.ways(self, requirement: Requirement) -> List<Way> {
+  var ways = List<Way>()
+  for recipe in requirement.recipes {
+    if requirement.needs_one_lot(recipe) {
+      for part in @parts {
+        if part.model == recipe[0] and part.lot is not none {
+          ways.push_unique(Way { recipe, lot: part.lot })
+        }
+      }
+    } else if requirement.part_count(recipe) > 1 {
+      ways.push(Way { recipe, lot: none })
+    }
   }
 
-  Draft { serves, room: try draft.room.after(rules, @requirements[index], recipe) }
+  ways
+}
+
+// Returns the draft with one more requirement met, or none if the parts or the room are lacking.
+fn Area.give(self, rules: Rules, draft: Draft, index: Size, way: Way) -> Draft? {
+  var serves = copy draft.serves
+  for slot in @requirements[index].slots {
+    for model in way.recipe {
+      found = try indexes(@parts).first_where(at => {
+        part = @parts[at]
+        serves[at] is none
+          and part.model == model
+          and (way.lot is none or part.lot == way.lot)
+          and rules.group(part.slot) == rules.group(slot)
+      })
+
+      serves[found] = index
+    }
+  }
+
+  Draft { serves, room: try draft.room.after(rules, @requirements[index], way.recipe) }
 }
 
 // Matches the free parts, one each, with the requirements that are still open.
@@ -108,17 +158,18 @@ fn cost(rules: Rules, requirement: Requirement, part: Part, line_count: Size) ->
   substitute_cost = line_count + 1
   if not requirement.accepts_alone(rules, part) { return substitute_cost * (substitute_cost + 1) }
   model_cost = if part.model == requirement.model { 0 } else { substitute_cost }
-  model_cost + if part.slot == requirement.slot { 0 } else { 1 }
+  model_cost + if requirement.slots.has(part.slot) { 0 } else { 1 }
 }
 
 fn Area.score(self, serves: [Size?]) -> Score {
   var met_lines = 0, exact_lines = 0
   for index, requirement in @requirements {
     part = serves.find(index) else continue
-    met_lines += 1
-    if @parts[part].model == requirement.model { exact_lines += 1 }
+    met_lines += requirement.slots.size
+    if @parts[part].model == requirement.model { exact_lines += requirement.slots.size }
   }
 
-  is_complete = met_lines == @requirements.size and not serves.has(none)
+  line_count = @requirements.sum(requirement => requirement.slots.size)
+  is_complete = met_lines == line_count and not serves.has(none)
   Score { is_complete, met_lines, exact_lines }
 }

@@ -2,7 +2,7 @@
 import json { Json }
 import ./names { Name, refuse_repeats }
 
-pub data Part is Json { slot: Name, model: Name, serial: Text = "" }
+pub data Part is Json { slot: Name, model: Name, serial: Text = "", lot: Name? = none }
 
 pub data Machine is Json { id: Name, order: Name, parts: List<Part> }
 

@@ -1,5 +1,5 @@
 // A short notation for tests. An order's line is SLOT=MODEL, followed by ! if it bans substitutes.
-// A part is SLOT=MODEL.
+// A part is SLOT=MODEL or SLOT=MODEL/LOT.
 import ./batch { Machine, Part }
 import ./orders { Line, Order }
 import ./rules { Rules }
@@ -13,8 +13,12 @@ const rules_json = `
       {"for": "Y", "use": ["Z"]},
       {"for": "BIG", "use": ["X", "X"]},
       {"for": "BIG", "use": ["X", "Z"]},
-      {"for": "BIG", "use": ["W"]}
-    ]
+      {"for": "BIG", "use": ["W"]},
+      {"for": "M32", "use": ["M16", "M16"]},
+      {"for": "M16", "use": ["N16"]},
+      {"for": "X", "use": ["M16"]}
+    ],
+    "matched_sets": ["M16", "M32"]
   }
   `
 
@@ -41,8 +45,9 @@ pub fn machine_of(parts: Str, id: Str = "PC-0", order: Str = "SO-0") -> Machine 
     id,
     order,
     parts: parts.words().map(word => {
-      (slot, model) = slot_and_rest(word)
-      Part { slot, model }
+      (slot, rest) = slot_and_rest(word)
+      (model, lot) = rest.cut('/')
+      Part { slot, model, lot }
     }),
   }
 }

@@ -4,7 +4,7 @@ import ./helpers { machine_of, order_of, sample_rules }
 // Returns "pass", or else the unmet slots with a - and the leftovers' slots with a +.
 fn outcome(lines: Str, parts: Str) -> Text {
   :rework(findings) = inspect(sample_rules(), order_of(lines), machine_of(parts)) else return "pass"
-  unmet = findings.unmet().map(requirement => "-{requirement.slot}")
+  unmet = findings.unmet().flat_map(requirement => requirement.slots.map(slot => "-{slot}"))
   (unmet + findings.leftovers().map(part => "+{part.slot}")).join(" ")
 }
 
@@ -71,6 +71,40 @@ test "a pair doesn't count if it would leave no slot for another line" {
 
 test "the ordered part stays rather than a pair" {
   expect outcome("D1=BIG", "D1=X D2=X D3=BIG") == "+D1 +D2"
+}
+
+test "a matched set is one model from one known lot" {
+  expect outcome("A1=M16 B1=M16", "A2=M16/K B1=M16/K") == "pass"
+  expect outcome("A1=M16 B1=M16", "A1=N16/K B1=N16/K") == "pass"
+  wrong = each("A1=M16/K B1=M16/L", "A1=M16/K B1=N16/K", "A1=M16 B1=M16")
+  expect outcome("A1=M16 B1=M16", wrong) == "-A1 -B1 +A1 +B1"
+}
+
+test "each module of a set has to be in its own line's slots" {
+  expect outcome("A1=M16 B1=M16", "A1=M16/K A2=M16/K") == "-A1 -B1 +A1 +A2"
+}
+
+test "one module by itself needs no lot" { expect outcome("A1=M16", "A1=M16") == "pass" }
+
+test "pairs in a set all match" {
+  expect outcome("A1=M32 B1=M32", "A1=M16/K A2=M16/K B1=M16/K B2=M16/K") == "pass"
+  expect outcome("A1=M32 B1=M32", "A1=M16/K A2=M16/K B1=M32/K") == "-A1 -B1 +A1 +A2 +B1"
+  expect outcome("A1=M32", "A1=M16/K A2=M16/L") == "-A1 +A1 +A2"
+}
+
+test "a ban on one line of a set covers the set" {
+  expect outcome("A1=M16 B1=M16!", "A1=N16/K B1=N16/K") == "-A1 -B1 +A1 +B1"
+}
+
+test "a set gets the lot that's complete, whatever comes first" {
+  expect outcome("D1=X D2=M16 D3=M16", "D1=M16/K D2=M16/L D3=M16/K") == "pass"
+  expect outcome("D1=M16 D2=M16 D3=M32", "D1=M16/K D2=M16/L D3=M16/K D4=M16/L") == "pass"
+}
+
+test "a mixed pair can't replace a model that comes in sets" {
+  expect rules.parse(
+    `{"substitutes": [{"for": "A", "use": ["B", "C"]}], "matched_sets": ["A"]}`
+  ) fails rules.MixedSet { model: "A" }
 }
 
 test "a substitute is one part or two, and doesn't include what it replaces" {

@@ -39,11 +39,19 @@ fn findings_lines(findings: Findings) -> List<Text> {
 }
 
 fn requirement_text(requirement: Requirement) -> Text {
-  "{requirement.model} in {requirement.slot}"
+  "{ordered_text(requirement)} in {requirement.slots.join(", ")}"
+}
+
+fn ordered_text(requirement: Requirement) -> Text {
+  count = requirement.slots.size
+  if count == 1 { requirement.model } else { "a matched set of {count} x {requirement.model}" }
 }
 
 fn part_text(part: Part) -> Text {
-  if part.serial.is_blank() { part.model } else { "{part.model} #{part.serial.trim()}" }
+  var words: Text = part.model
+  if not part.serial.is_blank() { words += " #{part.serial.trim()}" }
+  if part.lot is some(lot) { words += " (lot {lot})" }
+  words
 }
 
 fn fitted_text(part: Part) -> Text { "{part_text(part)} in {part.slot}" }

@@ -10,7 +10,10 @@ pub type Room { spare: Map<Name, Int> }
 pub fn Room.new(rules: Rules, requirements: [Requirement], slots: [Name]) -> Room {
   var spare = Map<Name, Int>()
   for slot in slots { spare.increment(rules.group(slot)) }
-  for requirement in requirements { spare[rules.group(requirement.slot)] -= 1 }
+  for requirement in requirements {
+    for slot in requirement.slots { spare[rules.group(slot)] -= 1 }
+  }
+
   spare.retain((_, count) => count > 0)
   Room { spare }
 }
@@ -18,6 +21,6 @@ pub fn Room.new(rules: Rules, requirements: [Requirement], slots: [Name]) -> Roo
 // Returns the room that's left if the requirement is met in this way, or none if it doesn't fit.
 pub fn Room.after(self, rules: Rules, requirement: Requirement, recipe: Recipe) -> Room? {
   var spare = copy @spare
-  spare.get_or_insert(rules.group(requirement.slot), 0) -= recipe.size - 1
+  for slot in requirement.slots { spare.get_or_insert(rules.group(slot), 0) -= recipe.size - 1 }
   if spare.any((_, count) => count < 0) { none } else { Room { spare } }
 }

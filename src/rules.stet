@@ -16,20 +16,31 @@ Substitute is Json {
 pub data RulesFile is Json {
   equivalent_slots: List<List<Name>> = [],
   substitutes: List<Substitute> = [],
+  matched_sets: List<Name> = [],
 }
 
-pub type Rules { groups: Map<Name, Name>, substitutes: Map<Name, List<Recipe>> }
+pub type Rules { groups: Map<Name, Name>, substitutes: Map<Name, List<Recipe>>, matched: Set<Name> }
+
+pub data MixedSet { model: Name }
+
+MixedSet is Shown {
+  fn text(self) -> Text {
+    "{@model} comes in matched sets, so two different models can't replace it"
+  }
+}
 
 pub fn parse(source: [u8]) -> Rules { Rules(json.decode_strict<RulesFile>(source)) }
 
 pub fn Rules.new(file: RulesFile) -> Rules {
   refuse_repeats("equivalent slot", file.equivalent_slots.flat_map(slots => copy slots))
-  var rules = Rules { groups: Map(), substitutes: Map() }
+  var rules = Rules { groups: Map(), substitutes: Map(), matched: Set.of(file.matched_sets) }
   for slots in file.equivalent_slots {
     for slot in slots { rules.groups[slot] = slots[0] }
   }
 
   for substitute in file.substitutes {
+    is_mixed = substitute.recipe.any(model => model != substitute.recipe[0])
+    if is_mixed and rules.is_matched(substitute.model) { fail MixedSet { model: substitute.model } }
     rules.substitutes.get_or_insert(substitute.model, []).push_unique(substitute.recipe)
   }
 
@@ -38,6 +49,9 @@ pub fn Rules.new(file: RulesFile) -> Rules {
 
 // Two slots are equivalent when they have the same group, which is named after its first slot.
 pub fn Rules.group(self, slot: Name) -> Name { @groups.get(slot) else slot }
+
+// Whether all of an order's lines for this model have to be filled from one model and one lot.
+pub fn Rules.is_matched(self, model: Name) -> Bool { @matched.has(model) }
 
 // Returns the ways to fill a line: the ordered model first, and then its substitutes.
 pub fn Rules.recipes(self, model: Name, ban_substitutes: Bool) -> List<Recipe> {
