@@ -1,5 +1,7 @@
 import json
+import random
 import ./helpers { machine_of, order_of, sample_rules }
+import ./model
 
 // Returns "pass", or else the unmet slots with a - and the leftovers' slots with a +.
 fn outcome(lines: Str, parts: Str) -> Text {
@@ -117,4 +119,27 @@ test "a slot can't be in two groups" {
     kind: "equivalent slot",
     name: "B",
   }
+}
+
+test "the verdict and the lines met agree with trying every assignment" {
+  factory_rules = sample_rules()
+  var rng = random.new(1), passed = 0
+  for _ in 0..3000 {
+    order = model.random_order(edit rng, "SO-0")
+    machine = model.random_machine(edit rng, "PC-0", order)
+    verdict = inspect(factory_rules, order, machine)
+    unmet = if verdict is :rework(findings) {
+      findings.unmet().sum(each => each.slots.size)
+    } else {
+      0
+    }
+
+    passes = verdict is :pass(_)
+    expect model.judge(order, machine)
+      == model.Judgment { passes, most_lines_met: order.lines.size - unmet }
+    if passes { passed += 1 }
+  }
+
+  // The factory has to make plenty of both kinds for this to show anything.
+  expect 600 < passed < 2400
 }
