@@ -9,7 +9,12 @@ import ./room { Room }
 import ./rules { Rules }
 
 // `serves` has one entry for each part, so no part can serve two requirements.
-pub data Findings { requirements: List<Requirement>, parts: List<Part>, serves: List<Size?> }
+pub data Findings {
+  requirements: List<Requirement>,
+  slots: List<Name>,
+  parts: List<Part>,
+  serves: List<Size?>,
+}
 
 pub type Verdict = pass(Findings) | rework(Findings) | hold(List<Hold>)
 
@@ -35,6 +40,14 @@ pub fn Findings.unmet(self) -> List<Requirement> {
   unmet
 }
 
+// Returns the slots that are empty or hold a leftover.
+pub fn Findings.free_slots(self) -> List<Name> {
+  @slots.filter(slot => {
+    index = @parts.find_where(part => part.slot == slot) else return true
+    @serves[index] is none
+  })
+}
+
 // The rules' slot groups cover every kind of chassis, so they don't say which slots this one has.
 fn known_slots(order: Order, machine: Machine) -> List<Name> {
   Set.of(order.lines.map(line => line.slot) + machine.parts.map(part => part.slot)).keys()
@@ -42,9 +55,9 @@ fn known_slots(order: Order, machine: Machine) -> List<Name> {
 
 pub fn inspect(rules: Rules, order: Order, machine: Machine) -> Verdict {
   required = requirements.of(rules, order)
-  room = Room(rules, required, known_slots(order, machine))
-  serves = assignment.assign(rules, required, machine.parts, room)
-  findings = Findings { requirements: required, parts: machine.parts, serves }
+  slots = known_slots(order, machine)
+  serves = assignment.assign(rules, required, machine.parts, Room(rules, required, slots))
+  findings = Findings { requirements: required, slots, parts: machine.parts, serves }
   if findings.unmet().is_empty() and findings.leftovers().is_empty() {
     :pass(findings)
   } else {

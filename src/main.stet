@@ -6,6 +6,7 @@ import ./batch
 import ./inspection
 import ./orders
 import ./report
+import ./rework
 import ./rules
 
 // Compares each computer's detected parts with its order, and writes a rework list.
@@ -34,7 +35,7 @@ fn run(options: Options) -> Outcome {
   machines = load(options.batch, source => batch.parse(source))
   verdicts = inspection.inspect_batch(factory_rules, order_book, machines)
   Outcome {
-    report: report.text(machines, verdicts),
+    report: report.text(machines, verdicts, rework.plan(factory_rules, verdicts)),
     all_pass: verdicts.all(verdict => verdict is :pass(_)),
   }
 }

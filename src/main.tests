@@ -6,6 +6,8 @@ const one_order =
 
 const one_machine = `[{"id": "PC-1", "order": "SO-1", "parts": [{"slot": "CPU", "model": "C8"}]}]`
 
+const one_passed = "\n1 passed, 0 for rework, 0 on hold\n"
+
 fn with_tool(scene: fn()) { scenarios.run(main, autostart: false, scene) }
 
 fn check(orders_json: Str = one_order, batch_json: Str = one_machine) -> CommandResult {
@@ -24,9 +26,9 @@ fn doubled(list: Str) -> Text { "{list[..list.size - 1]}, {list[1..]}" }
 
 test "a machine passes, and any substitute is named" with scenarios {
   with_tool(() => {
-    expect check() == CommandResult { stdout: "PC-1 (order SO-1): PASS\n" }
+    expect check() == CommandResult { stdout: "PC-1 (order SO-1): PASS\n{one_passed}" }
     expect check(batch_json: one_machine.replace("C8", "C9")) == CommandResult {
-      stdout: "PC-1 (order SO-1): PASS\n  substitute for C8 in CPU: C9 in CPU\n",
+      stdout: "PC-1 (order SO-1): PASS\n  substitute for C8 in CPU: C9 in CPU\n{one_passed}",
     }
   })
 }
@@ -39,6 +41,12 @@ test "a machine with the wrong part needs rework" with scenarios {
       PC-1 (order SO-1): REWORK
         missing: C8 in CPU
         left over: C4 #S1 in CPU
+
+      Rework list
+        1. Return C4 #S1 from PC-1 CPU to stores
+        2. Fetch C8 for PC-1 CPU
+
+      0 passed, 1 for rework, 0 on hold
 
       """
   })
@@ -68,6 +76,8 @@ test "a held machine is reported with its reasons" with scenarios {
         serial number S2 is reported twice
         slot FAN is reported twice
         the order is unknown
+
+      0 passed, 0 for rework, 2 on hold
 
       """
   })

@@ -4,10 +4,18 @@ import ./batch { Machine, Part }
 import ./holds { Hold }
 import ./inspection { Findings, Verdict }
 import ./requirements { Requirement }
+import ./steps { Leftover, Step }
 
-pub fn text(machines: [Machine], verdicts: [Verdict]) -> Text {
+pub fn text(machines: [Machine], verdicts: [Verdict], rework: [Step]) -> Text {
   var lines = List<Text>()
   for position, machine in machines { lines.append(machine_lines(machine, verdicts[position])) }
+
+  if not rework.is_empty() { lines.append(["", "Rework list"]) }
+  for index, step in rework { lines.push("  {index + 1}. {step_text(machines, step)}") }
+
+  passed = verdicts.count(verdict => verdict is :pass(_))
+  held = verdicts.count(verdict => verdict is :hold(_))
+  lines.append(["", "{passed} passed, {verdicts.size - passed - held} for rework, {held} on hold"])
 
   // Names come from the machines, and mustn't be able to forge a line or drive the terminal.
   lines.map(line => "{printf.replace_control_chars(line)}\n").join("")
@@ -39,12 +47,11 @@ fn findings_lines(findings: Findings) -> List<Text> {
 }
 
 fn requirement_text(requirement: Requirement) -> Text {
-  "{ordered_text(requirement)} in {requirement.slots.join(", ")}"
+  "{ordered_text(requirement.model, requirement.slots.size)} in {requirement.slots.join(", ")}"
 }
 
-fn ordered_text(requirement: Requirement) -> Text {
-  count = requirement.slots.size
-  if count == 1 { requirement.model } else { "a matched set of {count} x {requirement.model}" }
+fn ordered_text(model: Str, count: Size) -> Text {
+  if count == 1 { model } else { "a matched set of {count} x {model}" }
 }
 
 fn part_text(part: Part) -> Text {
@@ -63,4 +70,18 @@ fn hold_text(hold: Hold) -> Text {
     :repeated_slot(slot) => "slot {slot} is reported twice"
     :unknown_order => "the order is unknown"
   }
+}
+
+pub fn step_text(machines: [Machine], step: Step) -> Text {
+  match step {
+    :remove(leftover) => "Return {leftover_text(machines, leftover)} to stores"
+    :fetch(fetch) => {
+      parts = ordered_text(fetch.model, fetch.slots.size)
+      "Fetch {parts} for {machines[fetch.machine].id} {fetch.slots.join(", ")}"
+    }
+  }
+}
+
+fn leftover_text(machines: [Machine], leftover: Leftover) -> Text {
+  "{part_text(leftover.part)} from {machines[leftover.machine].id} {leftover.part.slot}"
 }

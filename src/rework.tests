@@ -1,0 +1,121 @@
+import random
+import ./batch { Machine, Part }
+import ./helpers { machine_of, order_of, sample_rules }
+import ./inspection
+import ./model
+import ./orders { Order }
+import ./report
+import ./steps { Leftover }
+
+fn verdicts_for(orders: [Order], machines: [Machine]) -> List<Verdict> {
+  inspection.inspect_batch(sample_rules(), Map.of(orders, order => (order.id, order)), machines)
+}
+
+// Each item is a machine, as "its order's lines | its parts". They're named a, b, c and so on.
+fn rework_list(line: [Str]) -> List<Text> {
+  var orders = List<Order>(), machines = List<Machine>()
+  for position, item in line {
+    (lines, some(parts)) = item.cut('|') else panic("expected LINES | PARTS")
+    id = "abcdefgh"[position..position + 1]
+    orders.push(order_of(lines, id))
+    machines.push(machine_of(parts, id, order: id))
+  }
+
+  plan(sample_rules(), verdicts_for(orders, machines)).map(step => report.step_text(machines, step))
+}
+
+test "a wrong part goes back to stores, and the ordered model is fetched" {
+  expect rework_list(["D1=X | D1=W"]) == ["Return W from a D1 to stores", "Fetch X for a D1"]
+}
+
+test "a set that can't be completed is replaced whole" {
+  expect rework_list(["A1=M16 B1=M16 | A1=M16/K"])
+    == ["Return M16 (lot K) from a A1 to stores", "Fetch a matched set of 2 x M16 for a A1, B1"]
+}
+
+test "a part goes to an equivalent slot if the ordered one is in use" {
+  expect rework_list(["A1=Y A2=W | A1=W"]) == ["Fetch Y for a A2"]
+}
+
+test "a machine that passes keeps a substitute that its neighbor needs" {
+  expect rework_list(["D1=X | D1=Y", "D1=Y | D1=X"])
+    == ["Return X from b D1 to stores", "Fetch Y for b D1"]
+}
+
+// Follows a rework list as a person would, and objects to any step that can't be done.
+type Worker { machines: List<Machine>, may_touch: List<Bool> }
+
+fn Worker.take_out(edit self, leftover: Leftover) -> Part {
+  expect @may_touch[leftover.machine]
+  edit parts = @machines[leftover.machine].parts
+  parts.remove(parts.find(leftover.part) else panic("the part isn't there"))
+}
+
+fn Worker.put_in(edit self, machine: Size, slot: Str, part: Part) {
+  expect @may_touch[machine]
+  expect @machines[machine].parts.all(other => other.slot != slot)
+  @machines[machine].parts.push(Part { ..part, slot })
+}
+
+fn Worker.follow(edit self, number: Int, step: Step) {
+  match step {
+    :remove(leftover) => _ = @take_out(leftover)
+    :fetch(fetch) => for slot in fetch.slots {
+      @put_in(fetch.machine, slot, Part { slot, model: fetch.model, lot: "new-{number}" })
+    }
+  }
+}
+
+fn shares_a_serial(machine: Machine, machines: [Machine]) -> Bool {
+  machines.any(other => {
+    other.id != machine.id
+      and other.parts.any(theirs => machine.parts.any(part => part.serial == theirs.serial))
+  })
+}
+
+// Returns a line on which some parts went into the wrong machine, and some serials were misread.
+fn random_line(edit rng: random.Rng) -> (List<Order>, List<Machine>) {
+  orders =
+    List.filled_by(1 + rng.below(6), position => model.random_order(edit rng, "SO-{position}"))
+  var machines = orders.map(order => model.random_machine(edit rng, "PC-{order.id}", order))
+  for _ in 0..rng.below(6) {
+    a = rng.below(machines.size)
+    b = rng.below(machines.size)
+    if machines[a].parts.is_empty() or machines[b].parts.is_empty() { continue }
+    i = rng.below(machines[a].parts.size)
+    j = rng.below(machines[b].parts.size)
+    first = machines[a].parts[i]
+    second = machines[b].parts[j]
+    if a != b and rng.below(12) == 0 {
+      machines[a].parts[i].serial = second.serial
+    } else {
+      machines[a].parts[i] = Part { ..second, slot: first.slot }
+      machines[b].parts[j] = Part { ..first, slot: second.slot }
+    }
+  }
+
+  (orders, machines)
+}
+
+fn check_rework(edit rng: random.Rng) {
+  (orders, machines) = random_line(edit rng)
+  verdicts = verdicts_for(orders, machines)
+  var worker = Worker { machines, may_touch: [] }
+  for position, machine in machines {
+    is_held = shares_a_serial(machine, machines)
+      or Set.of(machine.parts.map(part => part.serial)).size < machine.parts.size
+    expect (verdicts[position] is :hold(_)) == is_held
+    worker.may_touch.push(not is_held and not model.judge(orders[position], machine).passes)
+  }
+
+  for number, step in plan(sample_rules(), verdicts) { worker.follow(number, step) }
+
+  for position, machine in worker.machines {
+    if worker.may_touch[position] { expect model.judge(orders[position], machine).passes }
+  }
+}
+
+test "the list can be followed, touches only failing machines, and makes them pass" (seed: u64) {
+  var rng = random.new(seed)
+  for _ in 0..10 { check_rework(edit rng) }
+}
