@@ -3,37 +3,81 @@ import ./inspection { Verdict }
 import ./names { Name }
 import ./rules { Rules }
 import ./sourcing { Sources }
-import ./steps { Fetch }
+import ./steps { Fetch, Leftover, Move, Spot }
 
-pub data Placements { fetches: List<Fetch> }
+pub data Placements { moves: List<Move>, fetches: List<Fetch> }
 
-// For each machine, the slots that are empty or hold a leftover, and haven't been promised yet.
-type FreeSlots { by_machine: List<List<Name>> }
+// The ordered slots that a supply's parts have yet to fill. A slot is listed twice for a pair.
+data Opening { machine: Size, slots: List<Name> }
+
+// A part that's on its way to an opening.
+data Arrival { leftover: Leftover, opening: Size }
+
+// `free` has each machine's slots that are empty or hold a leftover, and haven't been promised yet.
+type Layout { free: List<List<Name>>, openings: List<Opening> }
 
 pub fn place(rules: Rules, verdicts: [Verdict], sources: Sources) -> Placements {
-  var free = FreeSlots {
-    by_machine: verdicts.map(verdict => if verdict is :rework(found) {
-      found.free_slots()
-    } else {
-      []
+  var layout = Layout {
+    free: verdicts.map(verdict => if verdict is :rework(found) { found.free_slots() } else { [] }),
+    openings: sources.from_line.map(supply => Opening {
+      machine: supply.need.machine,
+      slots: supply.need.requirement.slots.flat_map(slot => List.filled(supply.recipe.size, slot)),
     }),
+  }
+
+  // The good half of a set or a pair stays where it is.
+  var arrivals = List<Arrival>()
+  for opening, supply in sources.from_line {
+    for leftover in supply.parts {
+      arrival = Arrival { leftover, opening }
+      if layout.suits(rules, arrival, leftover.spot()) {
+        layout.promise(rules, arrival, leftover.part.slot)
+      } else {
+        arrivals.push(arrival)
+      }
+    }
+  }
+
+  var moves = List<Move>()
+  for arrival in arrivals {
+    machine = layout.openings[arrival.opening].machine
+    slot = layout.slot_like(rules, machine, layout.openings[arrival.opening].slots[0])
+    layout.promise(rules, arrival, slot)
+    moves.push(Move { leftover: arrival.leftover, to: Spot { machine, slot } })
   }
 
   fetches = sources.from_stores.map(need => Fetch {
     machine: need.machine,
     model: need.requirement.model,
-    slots: need.requirement.slots.map(slot => free.take_like(rules, need.machine, slot)),
+    slots: need.requirement.slots.map(ordered => {
+      slot = layout.slot_like(rules, need.machine, ordered)
+      layout.free[need.machine].retain(other => other != slot)
+      slot
+    }),
   })
 
-  Placements { fetches }
+  Placements { moves, fetches }
 }
 
-// Takes the ordered slot, or else an equivalent one. That's sought from the end of the list, where
-// the slots that no other line names are.
-fn FreeSlots.take_like(edit self, rules: Rules, machine: Size, ordered: Name) -> Name {
-  edit slots = @by_machine[machine]
-  index = slots.find(ordered)
-    else slots.find_last_where(slot => rules.group(slot) == rules.group(ordered))
+fn Layout.suits(self, rules: Rules, arrival: Arrival, spot: Spot) -> Bool {
+  opening = @openings[arrival.opening]
+  spot.machine == opening.machine
+    and opening.slots.any(ordered => rules.group(ordered) == rules.group(spot.slot))
+}
+
+fn Layout.promise(edit self, rules: Rules, arrival: Arrival, slot: Name) {
+  edit opening = @openings[arrival.opening]
+  index = opening.slots.find(slot)
+    else opening.slots.find_where(ordered => rules.group(ordered) == rules.group(slot))
+    else panic("the slot suits the part")
+  _ = opening.slots.remove(index)
+  @free[opening.machine].retain(other => other != slot)
+}
+
+// Returns the ordered slot if it's free, or else an equivalent one. That's sought from the end of
+// the list, where the slots that no other line names are.
+fn Layout.slot_like(self, rules: Rules, machine: Size, ordered: Name) -> Name {
+  if @free[machine].has(ordered) { return ordered }
+  @free[machine].last_where(slot => rules.group(slot) == rules.group(ordered))
     else panic("Room keeps a slot for every part")
-  slots.remove(index)
 }

@@ -4,7 +4,7 @@ import ./batch { Machine, Part }
 import ./holds { Hold }
 import ./inspection { Findings, Verdict }
 import ./requirements { Requirement }
-import ./steps { Leftover, Step }
+import ./steps { Leftover, Spot, Step }
 
 pub fn text(machines: [Machine], verdicts: [Verdict], rework: [Step]) -> Text {
   var lines = List<Text>()
@@ -75,6 +75,10 @@ fn hold_text(hold: Hold) -> Text {
 pub fn step_text(machines: [Machine], step: Step) -> Text {
   match step {
     :remove(leftover) => "Return {leftover_text(machines, leftover)} to stores"
+    :move(move) => "Move {leftover_text(machines, move.leftover)} to {spot_text(machines, move.to)}"
+    :set_aside(leftover) => "Set aside {leftover_text(machines, leftover)}"
+    :refit(move) =>
+      "Fit the set-aside {part_text(move.leftover.part)} in {spot_text(machines, move.to)}"
     :fetch(fetch) => {
       parts = ordered_text(fetch.model, fetch.slots.size)
       "Fetch {parts} for {machines[fetch.machine].id} {fetch.slots.join(", ")}"
@@ -83,5 +87,7 @@ pub fn step_text(machines: [Machine], step: Step) -> Text {
 }
 
 fn leftover_text(machines: [Machine], leftover: Leftover) -> Text {
-  "{part_text(leftover.part)} from {machines[leftover.machine].id} {leftover.part.slot}"
+  "{part_text(leftover.part)} from {spot_text(machines, leftover.spot())}"
 }
+
+fn spot_text(machines: [Machine], spot: Spot) -> Text { "{machines[spot.machine].id} {spot.slot}" }

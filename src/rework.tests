@@ -42,8 +42,53 @@ test "a machine that passes keeps a substitute that its neighbor needs" {
     == ["Return X from b D1 to stores", "Fetch Y for b D1"]
 }
 
+test "a part in the wrong slot moves within its machine" {
+  expect rework_list(["D1=X | A1=X"]) == ["Move X from a A1 to a D1"]
+}
+
+test "a leftover goes to a neighbor first, and otherwise anywhere in the batch" {
+  expect rework_list(["D1=W |", "D1=X | D1=X", "D1=W |", "D1=X | D1=X D2=W"])
+    == ["Move W from d D2 to c D1", "Fetch W for a D1"]
+  expect rework_list(["D1=W |", "D1=X | D1=X", "D1=X | D1=X D2=W"]) == ["Move W from c D2 to a D1"]
+}
+
+test "a leftover is used as a substitute, but not against a ban" {
+  expect rework_list(["D1=X |", "A1=W | A1=W D1=Y"]) == ["Move Y from b D1 to a D1"]
+  expect rework_list(["D1=X! |", "A1=W | A1=W D1=Y"])
+    == ["Return Y from b D1 to stores", "Fetch X for a D1"]
+}
+
+test "the machine that ordered a model gets it before one that would accept it" {
+  expect rework_list(["D1=X |", "A1=W | A1=W D1=Y", "D1=Y |"])
+    == ["Move Y from b D1 to c D1", "Fetch X for a D1"]
+}
+
+test "a set is completed from its own lot, and the good module stays" {
+  expect rework_list(["A1=M16 B1=M16 | A2=M16/K", "D1=W | D1=W D2=M16/L D3=M16/K"])
+    == ["Return M16 (lot L) from b D2 to stores", "Move M16 (lot K) from b D3 to a B1"]
+}
+
+test "a pair moves in only where a second slot is known" {
+  expect rework_list(["D1=BIG | D2=X", "A1=W | A1=W A2=X"]) == ["Move X from b A2 to a D1"]
+  expect rework_list(["D1=BIG | D1=X", "A1=W | A1=W A2=X"]).last() == "Fetch BIG for a D1"
+}
+
+test "a chain of moves starts at its empty end" {
+  expect rework_list(["S=P | S=Q", "S=Q | S=R", "S=R |"])
+    == ["Move R from b S to c S", "Move Q from a S to b S", "Fetch P for a S"]
+}
+
+test "a circle of moves sets one part aside" {
+  expect rework_list(["S=P | S=Q", "S=Q | S=R", "S=R | S=P"]) == [
+    "Set aside Q from a S",
+    "Move P from c S to a S",
+    "Move R from b S to c S",
+    "Fit the set-aside Q in b S",
+  ]
+}
+
 // Follows a rework list as a person would, and objects to any step that can't be done.
-type Worker { machines: List<Machine>, may_touch: List<Bool> }
+type Worker { machines: List<Machine>, may_touch: List<Bool>, bench: Part? = none }
 
 fn Worker.take_out(edit self, leftover: Leftover) -> Part {
   expect @may_touch[leftover.machine]
@@ -60,6 +105,18 @@ fn Worker.put_in(edit self, machine: Size, slot: Str, part: Part) {
 fn Worker.follow(edit self, number: Int, step: Step) {
   match step {
     :remove(leftover) => _ = @take_out(leftover)
+    :move(move) => {
+      part = @take_out(move.leftover)
+      @put_in(move.to.machine, move.to.slot, part)
+    }
+    :set_aside(leftover) => {
+      expect @bench is none
+      @bench = @take_out(leftover)
+    }
+    :refit(move) => {
+      expect @bench.take() == move.leftover.part
+      @put_in(move.to.machine, move.to.slot, move.leftover.part)
+    }
     :fetch(fetch) => for slot in fetch.slots {
       @put_in(fetch.machine, slot, Part { slot, model: fetch.model, lot: "new-{number}" })
     }
@@ -109,6 +166,7 @@ fn check_rework(edit rng: random.Rng) {
   }
 
   for number, step in plan(sample_rules(), verdicts) { worker.follow(number, step) }
+  expect worker.bench is none
 
   for position, machine in worker.machines {
     if worker.may_touch[position] { expect model.judge(orders[position], machine).passes }

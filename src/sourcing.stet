@@ -1,20 +1,128 @@
-// Decides where the parts for each unmet requirement come from.
+// Decides where the parts for each unmet requirement come from: the nearest leftovers that will do,
+// or else stores.
+import ./batch { Part }
 import ./inspection { Verdict }
+import ./names { Name }
 import ./requirements { Requirement }
+import ./room { Room }
+import ./rules { Recipe, Rules }
 import ./steps { Leftover }
 
 // A requirement that a machine doesn't meet.
 pub data Need { machine: Size, requirement: Requirement }
 
-pub data Sources { from_stores: List<Need>, unused: List<Leftover> }
+// Leftovers that together meet a need.
+pub data Supply { need: Need, recipe: Recipe, parts: List<Leftover> }
 
-pub fn choose(verdicts: [Verdict]) -> Sources {
-  var sources = Sources { from_stores: [], unused: [] }
-  for machine, verdict in verdicts {
-    :rework(findings) = verdict else continue
-    sources.from_stores.append(findings.unmet().map(requirement => Need { machine, requirement }))
-    sources.unused.append(findings.leftovers().map(part => Leftover { machine, part }))
+pub data Sources { from_line: List<Supply>, from_stores: List<Need>, unused: List<Leftover> }
+
+// What one machine still needs, and what it can still give.
+data Station { needs: List<Need>, leftovers: List<Leftover>, room: Room }
+
+type Line { stations: List<Station>, supplies: List<Supply> }
+
+// The positions of the machines that may give parts, from `first` to `last` inclusive.
+data Reach { first: Size, last: Size }
+
+// Each stage hands out ordered models before substitutes, so that a machine that would take
+// anything doesn't get a part that another was meant to have.
+type Models = ordered | approved
+
+pub fn choose(rules: Rules, verdicts: [Verdict]) -> Sources {
+  var line = Line {
+    stations: List.filled_by(verdicts.size, machine => station(rules, machine, verdicts[machine])),
+    supplies: [],
   }
 
-  sources
+  line.supply_within(rules, 0)
+  line.supply_within(rules, 1)
+  line.supply_within(rules, verdicts.size)
+  Sources {
+    from_stores: line.stations.flat_map(each => copy each.needs),
+    unused: line.stations.flat_map(each => copy each.leftovers),
+    from_line: line.supplies,
+  }
+}
+
+// A machine that passes or is on hold has nothing to give.
+fn station(rules: Rules, machine: Size, verdict: Verdict) -> Station {
+  :rework(findings) = verdict
+    else return Station { needs: [], leftovers: [], room: Room(rules, [], []) }
+  unmet = findings.unmet()
+  Station {
+    needs: unmet.map(requirement => Need { machine, requirement }),
+    leftovers: findings.leftovers().map(part => Leftover { machine, part }),
+    room: Room(rules, unmet, findings.free_slots()),
+  }
+}
+
+fn Line.supply_within(edit self, rules: Rules, distance: Size) {
+  for models in Models.all {
+    for machine in 0..@stations.size {
+      reach = Reach {
+        first: max(machine - distance, 0),
+        last: min(machine + distance, @stations.size - 1),
+      }
+
+      for need in copy @stations[machine].needs {
+        if @find_supply(rules, need, models, reach) is some(supply) { @commit(rules, supply) }
+      }
+    }
+  }
+}
+
+fn Line.commit(edit self, rules: Rules, supply: Supply) {
+  edit receiver = @stations[supply.need.machine]
+  receiver.needs.retain(need => need != supply.need)
+  receiver.room = receiver.room.after(rules, supply.need.requirement, supply.recipe)
+    else panic("find_supply checks the room")
+  for given in supply.parts {
+    @stations[given.machine].leftovers.retain(other => other != given)
+  }
+
+  @supplies.push(supply)
+}
+
+fn Line.find_supply(self, rules: Rules, need: Need, models: Models, reach: Reach) -> Supply? {
+  for recipe in need.requirement.recipes {
+    if models is :ordered and recipe[0] != need.requirement.model { continue }
+    if @stations[need.machine].room.after(rules, need.requirement, recipe) is none { continue }
+    if @gather(need, recipe, reach) is some(parts) { return Supply { need, recipe, parts } }
+  }
+
+  none
+}
+
+// Looks outward from the machine until it has seen enough parts, of one lot if that's needed.
+fn Line.gather(self, need: Need, recipe: Recipe, reach: Reach) -> List<Leftover>? {
+  var by_lot = Map<Name?, List<Leftover>>(), complete = List<List<Leftover>>()
+  for distance in 0..=max(need.machine - reach.first, reach.last - need.machine) {
+    for source in [need.machine - distance, need.machine + distance] {
+      if not reach.first <= source <= reach.last { continue }
+      for leftover in @stations[source].leftovers {
+        if not can_help(need.requirement, recipe, leftover.part) { continue }
+        lot = if need.requirement.needs_one_lot(recipe) { leftover.part.lot } else { none }
+        edit bundle = by_lot.get_or_insert(lot, [])
+        if not is_short_of(need.requirement, recipe, bundle, leftover.part.model) { continue }
+        bundle.push(leftover)
+        if bundle.size == need.requirement.part_count(recipe) { complete.push(bundle) }
+      }
+
+      if distance == 0 { break }
+    }
+
+    if not complete.is_empty() { break }
+  }
+
+  // Keep the lot that the machine already has most of.
+  complete.min_by(bundle => bundle.count(leftover => leftover.machine != need.machine))
+}
+
+fn can_help(requirement: Requirement, recipe: Recipe, part: Part) -> Bool {
+  recipe.has(part.model) and (part.lot is not none or not requirement.needs_one_lot(recipe))
+}
+
+fn is_short_of(requirement: Requirement, recipe: Recipe, bundle: [Leftover], model: Name) -> Bool {
+  wanted = requirement.slots.size * recipe.count(each => each == model)
+  bundle.count(leftover => leftover.part.model == model) < wanted
 }

@@ -2,10 +2,21 @@
 import ./batch { Part }
 import ./names { Name }
 
+pub data Spot { machine: Size, slot: Name }
+
 // A part that serves no requirement, and the machine that reported it.
 pub data Leftover { machine: Size, part: Part }
+
+pub fn Leftover.spot(self) -> Spot { Spot { machine: @machine, slot: @part.slot } }
+
+pub data Move { leftover: Leftover, to: Spot }
 
 // New parts from stores, one for each slot. More than one are a matched set.
 pub data Fetch { machine: Size, model: Name, slots: List<Name> }
 
-pub type Step = remove(Leftover) | fetch(Fetch)
+pub type Step =
+  | remove(Leftover)
+  | move(Move)
+  | set_aside(Leftover)  // Frees a slot when parts have to go round in a circle.
+  | refit(Move)          // Fits the part that was set aside.
+  | fetch(Fetch)
