@@ -5,7 +5,7 @@ import ./rules { Rules }
 import ./sourcing { Sources }
 import ./steps { Fetch, Leftover, Move, Spot }
 
-pub data Placements { moves: List<Move>, fetches: List<Fetch> }
+pub data Placements { swaps: List<(Leftover, Leftover)>, moves: List<Move>, fetches: List<Fetch> }
 
 // The ordered slots that a supply's parts have yet to fill. A slot is listed twice for a pair.
 data Opening { machine: Size, slots: List<Name> }
@@ -38,6 +38,7 @@ pub fn place(rules: Rules, verdicts: [Verdict], sources: Sources) -> Placements 
     }
   }
 
+  swaps = layout.take_swaps(rules, edit arrivals)
   var moves = List<Move>()
   for arrival in arrivals {
     machine = layout.openings[arrival.opening].machine
@@ -56,7 +57,36 @@ pub fn place(rules: Rules, verdicts: [Verdict], sources: Sources) -> Placements 
     }),
   })
 
-  Placements { moves, fetches }
+  Placements { swaps, moves, fetches }
+}
+
+// Takes out the arrivals that can go straight into each other's slots.
+fn Layout.take_swaps(
+  edit self,
+  rules: Rules,
+  edit arrivals: List<Arrival>,
+) -> List<(Leftover, Leftover)> {
+  var swaps = List<(Leftover, Leftover)>(), by_route = Map<(Size, Size), List<Arrival>>()
+  for arrival in arrivals {
+    from = arrival.leftover.machine
+    to = @openings[arrival.opening].machine
+    edit opposite = by_route.get_or_insert((to, from), [])
+    index = opposite.find_where(other => {
+      @suits(rules, arrival, other.leftover.spot())
+        and @suits(rules, other, arrival.leftover.spot())
+    }) else {
+      by_route.get_or_insert((from, to), []).push(arrival)
+      continue
+    }
+
+    partner = opposite.remove(index)
+    @promise(rules, arrival, partner.leftover.part.slot)
+    @promise(rules, partner, arrival.leftover.part.slot)
+    swaps.push((arrival.leftover, partner.leftover))
+  }
+
+  arrivals = by_route.values().flat_map(route => copy route)
+  swaps
 }
 
 fn Layout.suits(self, rules: Rules, arrival: Arrival, spot: Spot) -> Bool {

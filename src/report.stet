@@ -75,6 +75,10 @@ fn hold_text(hold: Hold) -> Text {
 pub fn step_text(machines: [Machine], step: Step) -> Text {
   match step {
     :remove(leftover) => "Return {leftover_text(machines, leftover)} to stores"
+    :swap(first, second) => {
+      note = if (first.machine - second.machine).abs() == 1 { " (neighbors)" } else { "" }
+      "Swap {leftover_text(machines, first)} with {leftover_text(machines, second)}{note}"
+    }
     :move(move) => "Move {leftover_text(machines, move.leftover)} to {spot_text(machines, move.to)}"
     :set_aside(leftover) => "Set aside {leftover_text(machines, leftover)}"
     :refit(move) =>

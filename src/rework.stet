@@ -9,6 +9,7 @@ pub fn plan(rules: Rules, verdicts: [Verdict]) -> List<Step> {
   sources = sourcing.choose(rules, verdicts)
   placements = placement.place(rules, verdicts, sources)
   sources.unused.map(leftover => Step.remove(leftover))
+    + placements.swaps.map(((first, second)) => Step.swap(first, second))
     + sequence(placements.moves)
     + placements.fetches.map(fetch => Step.fetch(fetch))
 }

@@ -87,6 +87,34 @@ test "a circle of moves sets one part aside" {
   ]
 }
 
+test "parts exchanged between neighbors are swapped back, whoever else could use them" {
+  expect rework_list(["S=Q |", "S=P | S=Q", "S=Q | S=P"])
+    == ["Swap Q from b S with P from c S (neighbors)", "Fetch Q for a S"]
+}
+
+test "parts are also swapped within a machine, and between distant ones" {
+  expect rework_list(["S=P T=Q | S=Q T=P"]) == ["Swap Q from a S with P from a T"]
+  expect rework_list(["S=P | S=Q", "S=P | S=P", "S=Q | S=P"]) == ["Swap Q from a S with P from c S"]
+}
+
+test "a swap uses the equivalent slot that it empties" {
+  expect rework_list(["D1=P | D3=Q", "D1=Q | D4=P"])
+    == ["Swap Q from a D3 with P from b D4 (neighbors)"]
+}
+
+test "one swap mends two mixed sets" {
+  order = "D1=M16 D2=M16 D3=M16 D4=M16"
+  expect rework_list([
+    "{order} | D1=M16/L D2=M16/K D3=M16/K D4=M16/K",
+    "{order} | D1=M16/L D2=M16/L D3=M16/L D4=M16/K",
+  ]) == ["Swap M16 (lot L) from a D1 with M16 (lot K) from b D4 (neighbors)"]
+}
+
+test "a pair that was exchanged for one part takes a swap and a move" {
+  expect rework_list(["D1=BIG! | D1=X D2=X", "D1=X D2=X | D1=BIG"])
+    == ["Swap X from a D1 with BIG from b D1 (neighbors)", "Move X from a D2 to b D2"]
+}
+
 // Follows a rework list as a person would, and objects to any step that can't be done.
 type Worker { machines: List<Machine>, may_touch: List<Bool>, bench: Part? = none }
 
@@ -105,6 +133,12 @@ fn Worker.put_in(edit self, machine: Size, slot: Str, part: Part) {
 fn Worker.follow(edit self, number: Int, step: Step) {
   match step {
     :remove(leftover) => _ = @take_out(leftover)
+    :swap(first, second) => {
+      first_part = @take_out(first)
+      second_part = @take_out(second)
+      @put_in(first.machine, first_part.slot, second_part)
+      @put_in(second.machine, second_part.slot, first_part)
+    }
     :move(move) => {
       part = @take_out(move.leftover)
       @put_in(move.to.machine, move.to.slot, part)

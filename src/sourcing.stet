@@ -35,6 +35,7 @@ pub fn choose(rules: Rules, verdicts: [Verdict]) -> Sources {
   }
 
   line.supply_within(rules, 0)
+  line.undo_exchanges(rules)
   line.supply_within(rules, 1)
   line.supply_within(rules, verdicts.size)
   Sources {
@@ -71,6 +72,32 @@ fn Line.supply_within(edit self, rules: Rules, distance: Size) {
   }
 }
 
+// Finds neighbors that each hold what the other needs. This comes before one-way moves, which could
+// take half of an exchange elsewhere.
+fn Line.undo_exchanges(edit self, rules: Rules) {
+  for models in Models.all {
+    for right in 1..@stations.size {
+      neighbors = Reach { first: right - 1, last: right }
+      while @find_exchange(rules, models, neighbors) is some((first, second)) {
+        @commit(rules, first)
+        @commit(rules, second)
+      }
+    }
+  }
+}
+
+fn Line.find_exchange(self, rules: Rules, models: Models, neighbors: Reach) -> (Supply, Supply)? {
+  for need in @stations[neighbors.first].needs {
+    first = @find_supply(rules, need, models, neighbors) else continue
+    for other in @stations[neighbors.last].needs {
+      second = @find_supply(rules, other, models, neighbors, taken: first.parts) else continue
+      return (first, second)
+    }
+  }
+
+  none
+}
+
 fn Line.commit(edit self, rules: Rules, supply: Supply) {
   edit receiver = @stations[supply.need.machine]
   receiver.needs.retain(need => need != supply.need)
@@ -83,24 +110,37 @@ fn Line.commit(edit self, rules: Rules, supply: Supply) {
   @supplies.push(supply)
 }
 
-fn Line.find_supply(self, rules: Rules, need: Need, models: Models, reach: Reach) -> Supply? {
+fn Line.find_supply(
+  self,
+  rules: Rules,
+  need: Need,
+  models: Models,
+  reach: Reach,
+  taken: [Leftover] = [],
+) -> Supply? {
   for recipe in need.requirement.recipes {
     if models is :ordered and recipe[0] != need.requirement.model { continue }
     if @stations[need.machine].room.after(rules, need.requirement, recipe) is none { continue }
-    if @gather(need, recipe, reach) is some(parts) { return Supply { need, recipe, parts } }
+    if @gather(need, recipe, reach, taken) is some(parts) { return Supply { need, recipe, parts } }
   }
 
   none
 }
 
 // Looks outward from the machine until it has seen enough parts, of one lot if that's needed.
-fn Line.gather(self, need: Need, recipe: Recipe, reach: Reach) -> List<Leftover>? {
+fn Line.gather(
+  self,
+  need: Need,
+  recipe: Recipe,
+  reach: Reach,
+  taken: [Leftover],
+) -> List<Leftover>? {
   var by_lot = Map<Name?, List<Leftover>>(), complete = List<List<Leftover>>()
   for distance in 0..=max(need.machine - reach.first, reach.last - need.machine) {
     for source in [need.machine - distance, need.machine + distance] {
       if not reach.first <= source <= reach.last { continue }
       for leftover in @stations[source].leftovers {
-        if not can_help(need.requirement, recipe, leftover.part) { continue }
+        if not can_help(need.requirement, recipe, leftover.part) or taken.has(leftover) { continue }
         lot = if need.requirement.needs_one_lot(recipe) { leftover.part.lot } else { none }
         edit bundle = by_lot.get_or_insert(lot, [])
         if not is_short_of(need.requirement, recipe, bundle, leftover.part.model) { continue }

@@ -16,6 +16,7 @@ pub data Fetch { machine: Size, model: Name, slots: List<Name> }
 
 pub type Step =
   | remove(Leftover)
+  | swap(Leftover, Leftover)  // Each goes into the other's slot.
   | move(Move)
   | set_aside(Leftover)  // Frees a slot when parts have to go round in a circle.
   | refit(Move)          // Fits the part that was set aside.
