@@ -4,7 +4,7 @@ import ./names { Name, refuse_repeats }
 
 pub data Part is Json { slot: Name, model: Name, serial: Text = "", lot: Name? = none }
 
-pub data Machine is Json { id: Name, order: Name, parts: List<Part> }
+pub data Machine is Json { id: Name, order: Name, parts: List<Part>, empty_slots: List<Name> = [] }
 
 // Returns the serial numbers in one spelling, since detection tools differ in case and padding. A
 // blank one means that the part has none.

@@ -1,5 +1,5 @@
 // A short notation for tests. An order's line is SLOT=MODEL, followed by ! if it bans substitutes.
-// A part is SLOT=MODEL or SLOT=MODEL/LOT.
+// A part is SLOT=MODEL or SLOT=MODEL/LOT, and a slot by itself is reported as empty.
 import ./batch { Machine, Part }
 import ./orders { Line, Order }
 import ./rules { Rules }
@@ -44,7 +44,8 @@ pub fn machine_of(parts: Str, id: Str = "PC-0", order: Str = "SO-0") -> Machine 
   Machine {
     id,
     order,
-    parts: parts.words().map(word => {
+    empty_slots: parts.words().filter(word => not word.has('=')).map(word => "{word}"),
+    parts: parts.words().filter(word => word.has('=')).map(word => {
       (slot, rest) = slot_and_rest(word)
       (model, lot) = rest.cut('/')
       Part { slot, model, lot }

@@ -98,7 +98,7 @@ fn shared_serials(
 fn own_faults(order_book: Map<Name, Order>, machine: Machine) -> List<Hold> {
   var holds = List<Hold>()
   if first_repeated(machine.serials()) is some(serial) { holds.push(:repeated_serial(serial)) }
-  if first_repeated(machine.parts.map(part => part.slot)) is some(slot) {
+  if first_repeated(machine.parts.map(part => part.slot) + machine.empty_slots) is some(slot) {
     holds.push(:repeated_slot(slot))
   }
 

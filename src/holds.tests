@@ -1,4 +1,5 @@
 import ./batch { Part }
+import ./helpers { machine_of, order_of }
 import ./orders { Line }
 
 // Returns the holds for machines PC-0, PC-1 and so on, given the serial numbers of each.
@@ -35,4 +36,9 @@ test "parts with no serial number don't clash" { expect holds_for([["", " "], ["
 
 test "one part can't be counted twice by being reported in two slots" {
   expect holds_for([["X", "x"], ["Y"]]) == [[:repeated_serial("X")], []]
+}
+
+test "a slot can't be both filled and empty" {
+  order_book = Map.of([order_of("D1=X")], order => (order.id, order))
+  expect find(order_book, [machine_of("D1=X D1")]) == [[:repeated_slot("D1")]]
 }

@@ -50,7 +50,8 @@ pub fn Findings.free_slots(self) -> List<Name> {
 
 // The rules' slot groups cover every kind of chassis, so they don't say which slots this one has.
 fn known_slots(order: Order, machine: Machine) -> List<Name> {
-  Set.of(order.lines.map(line => line.slot) + machine.parts.map(part => part.slot)).keys()
+  ordered = order.lines.map(line => line.slot)
+  Set.of(ordered + machine.parts.map(part => part.slot) + machine.empty_slots).keys()
 }
 
 pub fn inspect(rules: Rules, order: Order, machine: Machine) -> Verdict {

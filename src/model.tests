@@ -2,9 +2,10 @@
 // on. It shares no logic with the program.
 import random
 import ./batch { Machine, Part }
+import ./names { Name }
 import ./orders { Line, Order }
 
-const all_slots: List<Text> = ["D1", "D2", "D3", "D4", "A1", "A2", "B1", "B2"]
+const all_slots: List<Name> = ["D1", "D2", "D3", "D4", "A1", "A2", "B1", "B2"]
 const ordered_models: List<Text> = ["X", "Y", "BIG", "M16", "M16", "M32"]
 const built_models: List<Text> = ["X", "Y", "Z", "W", "BIG", "M16", "N16", "M32"]
 
@@ -24,6 +25,12 @@ fn fills(order: Order, line: Line, parts: [Part]) -> Bool {
   is_banned = order.ban_substitutes or line.ban_substitutes
   parts.all(part => are_equivalent(part.slot, line.slot))
     and (models == line.model or (not is_banned and substitutes(line.model).words().has(models)))
+}
+
+pub fn has_slot(order: Order, machine: Machine, slot: Text) -> Bool {
+  order.lines.any(line => line.slot == slot)
+    or machine.parts.any(part => part.slot == slot)
+    or machine.empty_slots.any(empty => empty == slot)
 }
 
 // `given` has the parts for each line, which is unmet if it has none.
@@ -47,10 +54,7 @@ fn is_allowed(order: Order, machine: Machine, given: [List<Part>]) -> Bool {
   }
 
   // Every line, met or not, has to have somewhere to go.
-  slots = all_slots.filter(slot => {
-    order.lines.any(line => line.slot == slot) or machine.parts.any(part => part.slot == slot)
-  })
-
+  slots = all_slots.filter(slot => has_slot(order, machine, slot))
   slots.all(slot => {
     lines = positions.filter(index => are_equivalent(order.lines[index].slot, slot))
     lines.sum(index => max(given[index].size, 1))
@@ -135,5 +139,5 @@ pub fn random_machine(edit rng: random.Rng, id: Str, order: Order) -> Machine {
   }
 
   rng.shuffle(edit parts)
-  Machine { id, order: order.id, parts }
+  Machine { id, order: order.id, parts, empty_slots: free.filter(_ => rng.below(2) == 0) }
 }

@@ -71,6 +71,7 @@ test "a set is completed from its own lot, and the good module stays" {
 test "a pair moves in only where a second slot is known" {
   expect rework_list(["D1=BIG | D2=X", "A1=W | A1=W A2=X"]) == ["Move X from b A2 to a D1"]
   expect rework_list(["D1=BIG | D1=X", "A1=W | A1=W A2=X"]).last() == "Fetch BIG for a D1"
+  expect rework_list(["D1=BIG | D1=X D3", "A1=W | A1=W A2=X"]) == ["Move X from b A2 to a D3"]
 }
 
 test "a chain of moves starts at its empty end" {
@@ -203,6 +204,9 @@ fn check_rework(edit rng: random.Rng) {
   expect worker.bench is none
 
   for position, machine in worker.machines {
+    expect machine.parts.all(
+      part => model.has_slot(orders[position], machines[position], part.slot)
+    )
     if worker.may_touch[position] { expect model.judge(orders[position], machine).passes }
   }
 }
