@@ -19,7 +19,12 @@ pub data Sources { from_line: List<Supply>, from_stores: List<Need>, unused: Lis
 // What one machine still needs, and what it can still give.
 data Station { needs: List<Need>, leftovers: List<Leftover>, room: Room }
 
-type Line { stations: List<Station>, supplies: List<Supply> }
+// All that decides whether some leftovers are enough for a requirement.
+data Shape { recipe: Recipe, line_count: Size, is_matched: Bool }
+
+// `exhausted` has what the whole batch has failed to supply. Leftovers only dwindle, so there's no
+// need to search for it again.
+type Line { stations: List<Station>, supplies: List<Supply> = [], exhausted: Set<Shape> = Set() }
 
 // The positions of the machines that may give parts, from `first` to `last` inclusive.
 data Reach { first: Size, last: Size }
@@ -31,7 +36,6 @@ type Models = ordered | approved
 pub fn choose(rules: Rules, verdicts: [Verdict]) -> Sources {
   var line = Line {
     stations: List.filled_by(verdicts.size, machine => station(rules, machine, verdicts[machine])),
-    supplies: [],
   }
 
   line.supply_within(rules, 0)
@@ -86,10 +90,15 @@ fn Line.undo_exchanges(edit self, rules: Rules) {
   }
 }
 
-fn Line.find_exchange(self, rules: Rules, models: Models, neighbors: Reach) -> (Supply, Supply)? {
-  for need in @stations[neighbors.first].needs {
+fn Line.find_exchange(
+  edit self,
+  rules: Rules,
+  models: Models,
+  neighbors: Reach,
+) -> (Supply, Supply)? {
+  for need in copy @stations[neighbors.first].needs {
     first = @find_supply(rules, need, models, neighbors) else continue
-    for other in @stations[neighbors.last].needs {
+    for other in copy @stations[neighbors.last].needs {
       second = @find_supply(rules, other, models, neighbors, taken: first.parts) else continue
       return (first, second)
     }
@@ -111,7 +120,7 @@ fn Line.commit(edit self, rules: Rules, supply: Supply) {
 }
 
 fn Line.find_supply(
-  self,
+  edit self,
   rules: Rules,
   need: Need,
   models: Models,
@@ -121,7 +130,16 @@ fn Line.find_supply(
   for recipe in need.requirement.recipes {
     if models is :ordered and recipe[0] != need.requirement.model { continue }
     if @stations[need.machine].room.after(rules, need.requirement, recipe) is none { continue }
+    shape = Shape {
+      recipe,
+      line_count: need.requirement.slots.size,
+      is_matched: need.requirement.is_matched,
+    }
+
+    if @exhausted.has(shape) { continue }
     if @gather(need, recipe, reach, taken) is some(parts) { return Supply { need, recipe, parts } }
+    is_whole_batch = reach.first == 0 and reach.last == @stations.size - 1 and taken.is_empty()
+    if is_whole_batch { @exhausted.add(shape) }
   }
 
   none
