@@ -19,6 +19,9 @@ data Way { recipe: Recipe, lot: Name? }
 // A partial answer for an area.
 data Draft { serves: List<Size?>, room: Room }
 
+// All that the rest of the search depends on. Many orders of choices lead to the same position.
+data Position { is_used: List<Bool>, is_met: List<Bool>, score: Score, first_way: Size }
+
 // Higher is better, and the first field matters most.
 data Score is Ordered { is_complete: Bool, met_lines: Int, exact_lines: Int }
 
@@ -42,7 +45,8 @@ pub fn assign(rules: Rules, requirements: [Requirement], parts: [Part], room: Ro
     }
 
     blank = Draft { serves: List.filled(candidates.size, none), room: copy room }
-    for index, served in area.search(rules, blank, 0, 0).serves {
+    var seen = Set<Position>()
+    for index, served in area.search(rules, blank, 0, 0, edit seen).serves {
       if served is some(member) { serves[candidates[index]] = members[member] }
     }
   }
@@ -78,7 +82,14 @@ fn search_key(rules: Rules, requirement: Requirement) -> (Bool, Name, Name, Int)
 // Returns the best answer that adds to the draft, giving several parts only to the requirements
 // from `start` on. A run of interchangeable requirements is filled from its front, with its ways in
 // order from `first_way`, so each combination is tried once.
-fn Area.search(self, rules: Rules, draft: Draft, start: Size, first_way: Size) -> Answer {
+fn Area.search(
+  self,
+  rules: Rules,
+  draft: Draft,
+  start: Size,
+  first_way: Size,
+  edit seen: Set<Position>,
+) -> Answer {
   var best = @finish(rules, draft.serves)
   for index in start..@requirements.size {
     is_repeat = index > 0 and @requirements[index].is_like(rules, @requirements[index - 1])
@@ -87,12 +98,24 @@ fn Area.search(self, rules: Rules, draft: Draft, start: Size, first_way: Size) -
     for way in (if is_repeat { first_way } else { 0 })..ways.size {
       if best.score.is_complete { return best }
       next = @give(rules, draft, index, ways[way]) else continue
-      answer = @search(rules, next, index + 1, way)
+      position = @position(next, way)
+      if seen.has(position) { continue }
+      seen.add(position)
+      answer = @search(rules, next, index + 1, way, edit seen)
       if answer.score > best.score { best = answer }
     }
   }
 
   best
+}
+
+fn Area.position(self, draft: Draft, first_way: Size) -> Position {
+  Position {
+    is_used: draft.serves.map(served => served is not none),
+    is_met: indexes(@requirements).map(index => draft.serves.has(index)),
+    score: @score(draft.serves),
+    first_way,
+  }
 }
 
 fn Area.ways(self, requirement: Requirement) -> List<Way> {

@@ -15,7 +15,7 @@ RULES = {
     "matched_sets": ["RAM"],
     "substitutes": [
         {"for": f"BIG{size}", "use": use}
-        for size in range(3)
+        for size in range(12)
         for use in (["A", "A"], ["B", "B"], ["A", "B"], [f"BIG{size + 1}"])
     ],
 }
@@ -68,8 +68,8 @@ mirrored = [machine(n, f"O{n}", {"CPU": f"C{COUNT - 1 - n}"}) for n in range(COU
 check("every part is at the far end", [order(f"O{n}", {"CPU": f"C{n}"}) for n in range(COUNT)],
       mirrored, all_rework, {"Swap": COUNT // 2})
 
-# Twelve lines of three models compete for the same pairs, and one drive is missing.
-server = order("server", {slot: f"BIG{n % 3}" for n, slot in enumerate(BAYS[:12])})
+# Twelve lines of different models compete for the same pairs, and one drive is missing.
+server = order("server", {slot: f"BIG{n}" for n, slot in enumerate(BAYS[:12])})
 drives = {slot: "AB"[n % 2] for n, slot in enumerate(BAYS[:23])}
 check("a server full of pairs", [server], [machine(0, "server", drives)],
       "0 passed, 1 for rework, 0 on hold", {"Return": 1, "Fetch": 1})
