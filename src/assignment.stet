@@ -27,10 +27,21 @@ data Score is Ordered { is_complete: Bool, met_lines: Int, exact_lines: Int }
 
 data Answer { serves: List<Size?>, score: Score }
 
+// No part serves a requirement that doesn't allow its model.
+pub spec fn is_approved(requirements: [Requirement], parts: [Part], serves: [Size?]) -> Bool {
+  serves.size == parts.size and every at in 0..parts.size {
+    if serves[at] is some(index) {
+      index < requirements.size and requirements[index].allows(parts[at].model)
+    }
+  }
+}
+
 // Returns, for each part, the index of the one requirement that it serves, if any. If the parts can
 // meet every requirement with none left over, they do. Otherwise they fill as many lines as they
 // can, and as many of those as they can with the ordered model.
 pub fn assign(rules: Rules, requirements: [Requirement], parts: [Part], room: Room) -> List<Size?> {
+  claim is_approved(requirements, parts, result)
+
   var serves = List<Size?>.filled(parts.size, none)
   areas = area_names(rules, requirements)
   parts_by_area = indexes(parts).group_by(index => areas.get(rules.group(parts[index].slot)))
@@ -38,6 +49,8 @@ pub fn assign(rules: Rules, requirements: [Requirement], parts: [Part], room: Ro
   requirements_by_area =
     in_search_order.group_by(index => areas.get(rules.group(requirements[index].slots[0])))
   for name, members in requirements_by_area {
+    invariant is_approved(requirements, parts, serves)
+
     candidates = parts_by_area.get(name) else continue
     area = Area {
       requirements: members.map(index => requirements[index]),
@@ -47,6 +60,8 @@ pub fn assign(rules: Rules, requirements: [Requirement], parts: [Part], room: Ro
     blank = Draft { serves: List.filled(candidates.size, none), room: copy room }
     var seen = Set<Position>()
     for index, served in area.search(rules, blank, 0, 0, edit seen).serves {
+      invariant is_approved(requirements, parts, serves)
+
       if served is some(member) { serves[candidates[index]] = members[member] }
     }
   }
@@ -90,6 +105,9 @@ fn Area.search(
   first_way: Size,
   edit seen: Set<Position>,
 ) -> Answer {
+  proved require is_approved(@requirements, @parts, draft.serves)
+  claim is_approved(@requirements, @parts, result.serves)
+
   var best = @finish(rules, draft.serves)
   for index in start..@requirements.size {
     is_repeat = index > 0 and @requirements[index].is_like(rules, @requirements[index - 1])
@@ -119,6 +137,8 @@ fn Area.position(self, draft: Draft, first_way: Size) -> Position {
 }
 
 fn Area.ways(self, requirement: Requirement) -> List<Way> {
+  claim every way in result { requirement.recipes.has(way.recipe) }
+
   var ways = List<Way>()
   for recipe in requirement.recipes {
     if requirement.needs_one_lot(recipe) {
@@ -137,6 +157,10 @@ fn Area.ways(self, requirement: Requirement) -> List<Way> {
 
 // Returns the draft with one more requirement met, or none if the parts or the room are lacking.
 fn Area.give(self, rules: Rules, draft: Draft, index: Size, way: Way) -> Draft? {
+  proved require is_approved(@requirements, @parts, draft.serves)
+  proved require index < @requirements.size and @requirements[index].recipes.has(way.recipe)
+  claim if result is some(next) { is_approved(@requirements, @parts, next.serves) }
+
   var serves = copy draft.serves
   for slot in @requirements[index].slots {
     for model in way.recipe {
@@ -157,6 +181,9 @@ fn Area.give(self, rules: Rules, draft: Draft, index: Size, way: Way) -> Draft? 
 
 // Matches the free parts, one each, with the requirements that are still open.
 fn Area.finish(self, rules: Rules, take serves: List<Size?>) -> Answer {
+  proved require is_approved(@requirements, @parts, serves)
+  claim is_approved(@requirements, @parts, result.serves)
+
   open = indexes(@requirements).filter(index => not serves.has(index))
   free = indexes(@parts).filter(index => serves[index] is none)
   var costs = List<u32>()

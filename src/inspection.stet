@@ -32,9 +32,13 @@ fn Findings.parts_serving(self, requirement: Int?) -> List<Part> {
 }
 
 pub fn Findings.unmet(self) -> List<Requirement> {
+  claim if result.is_empty() {
+    every index in 0..@requirements.size { @serves.has(index) }
+  }
+
   var unmet = List<Requirement>()
   for index, requirement in @requirements {
-    if @parts_for(index).is_empty() { unmet.push(requirement) }
+    if not @serves.has(index) { unmet.push(requirement) }
   }
 
   unmet
@@ -54,12 +58,41 @@ fn known_slots(order: Order, machine: Machine) -> List<Name> {
   Set.of(ordered + machine.parts.map(part => part.slot) + machine.empty_slots).keys()
 }
 
+// Each line has its requirement, and each of the machine's parts serves at most one requirement,
+// which allows its model.
+pub spec fn is_sound(order: Order, machine: Machine, findings: Findings) -> Bool {
+  findings.parts == machine.parts
+    and assignment.is_approved(findings.requirements, findings.parts, findings.serves)
+    and every line in order.lines {
+      any requirement in findings.requirements { requirements.stands_for(order, requirement, line) }
+    }
+}
+
 pub fn inspect(rules: Rules, order: Order, machine: Machine) -> Verdict {
+  claim if result is :pass(findings) { is_sound(order, machine, findings) }
+  claim if result is :rework(findings) { is_sound(order, machine, findings) }
+
+  // A customer who bans substitutes is never sent a machine without the model that they ordered.
+  claim every line in order.lines {
+    if result is :pass(_) and (order.ban_substitutes or line.ban_substitutes) {
+      any part in machine.parts { part.model == line.model }
+    }
+  }
+
   required = requirements.of(rules, order)
   slots = known_slots(order, machine)
   serves = assignment.assign(rules, required, machine.parts, Room(rules, required, slots))
   findings = Findings { requirements: required, slots, parts: machine.parts, serves }
   if findings.unmet().is_empty() and findings.leftovers().is_empty() {
+    prove every requirement in findings.requirements {
+      any part in machine.parts { requirement.allows(part.model) }
+    } by {
+      if findings.requirements.find(requirement) is some(index)
+          and findings.serves.find(index) is some(at) {
+        prove requirement.allows(machine.parts[at].model)
+      }
+    }
+
     :pass(findings)
   } else {
     :rework(findings)
@@ -71,6 +104,17 @@ pub fn inspect_batch(
   order_book: Map<Name, Order>,
   machines: [Machine],
 ) -> List<Verdict> {
+  claim result.size == machines.size
+  claim every position in 0..machines.size {
+    if holds.shares_a_serial(machines, position) { result[position] is :hold(_) }
+  }
+
+  claim every position, machine in machines {
+    if result[position] is :pass(findings) | :rework(findings) {
+      order_book.get(machine.order) is some(order) and is_sound(order, machine, findings)
+    }
+  }
+
   reasons = holds.find(order_book, machines)
   var verdicts = List<Verdict>()
   for position, machine in machines {

@@ -8,28 +8,69 @@ import ./rules { Recipe, Rules }
 // same recipe for each slot. `recipes` has every way to meet it, so a ban is applied only here.
 pub data Requirement { model: Name, slots: List<Name>, recipes: List<Recipe>, is_matched: Bool }
 
-pub fn of(rules: Rules, order: Order) -> List<Requirement> {
-  var requirements = List<Requirement>()
-  for line in order.lines {
-    lines = lines_met_with(rules, order, line)
-    if lines[0].slot != line.slot { continue }
+pub fn Requirement.allows(self, model: Name) -> Bool { @recipes.any(recipe => recipe.has(model)) }
 
-    // A set is all of one model, so a ban on one of its lines covers the rest.
-    ban_substitutes = order.ban_substitutes or lines.any(member => member.ban_substitutes)
-    requirements.push(Requirement {
-      model: line.model,
-      slots: lines.map(member => member.slot),
-      recipes: rules.recipes(line.model, ban_substitutes),
-      is_matched: rules.is_matched(line.model),
-    })
+// The requirement asks for the line's part, and allows nothing else if the customer has said so.
+pub spec fn stands_for(order: Order, requirement: Requirement, line: Line) -> Bool {
+  requirement.model == line.model
+    and requirement.slots.has(line.slot)
+    and if order.ban_substitutes or line.ban_substitutes {
+      every recipe in requirement.recipes {
+        every model in recipe { model == line.model }
+      }
+    } else {
+      true
+    }
+}
+
+pub fn of(rules: Rules, order: Order) -> List<Requirement> {
+  claim every line in order.lines {
+    any requirement in result { stands_for(order, requirement, line) }
+  }
+
+  var requirements = List<Requirement>()
+  for at, line in order.lines {
+    invariant every done in order.lines[..at] {
+      any requirement in requirements { stands_for(order, requirement, done) }
+    }
+
+    invariant every requirement in requirements {
+      every other in order.lines {
+        if requirement.is_matched and other.model == requirement.model {
+          stands_for(order, requirement, other)
+        }
+      }
+    }
+
+    if requirements.any(set => set.is_matched and set.model == line.model) { continue }
+    requirements.push(for_line(rules, order, line))
   }
 
   requirements
 }
 
-fn lines_met_with(rules: Rules, order: Order, line: Line) -> List<Line> {
-  if not rules.is_matched(line.model) { return [line] }
-  order.lines.filter(other => other.model == line.model)
+fn for_line(rules: Rules, order: Order, line: Line) -> Requirement {
+  claim result.model == line.model
+  claim if order.lines.has(line) { stands_for(order, result, line) }
+  claim every other in order.lines {
+    if result.is_matched and other.model == line.model { stands_for(order, result, other) }
+  }
+
+  is_matched = rules.is_matched(line.model)
+  lines: List<Line> = if is_matched {
+    order.lines.filter(other => other.model == line.model)
+  } else {
+    [line]
+  }
+
+  // A set is all of one model, so a ban on one of its lines covers the rest.
+  ban_substitutes = order.ban_substitutes or lines.any(member => member.ban_substitutes)
+  Requirement {
+    model: line.model,
+    slots: lines.map(member => member.slot),
+    recipes: rules.recipes(line.model, ban_substitutes),
+    is_matched,
+  }
 }
 
 pub fn Requirement.part_count(self, recipe: Recipe) -> Int { @slots.size * recipe.size }

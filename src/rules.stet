@@ -55,6 +55,10 @@ pub fn Rules.is_matched(self, model: Name) -> Bool { @matched.has(model) }
 
 // Returns the ways to fill a line: the ordered model first, and then its substitutes.
 pub fn Rules.recipes(self, model: Name, ban_substitutes: Bool) -> List<Recipe> {
+  claim if ban_substitutes {
+    result.size == 1 and result[0].size == 1 and result[0][0] == model
+  }
+
   var recipes: List<Recipe> = [[model]]
   if not ban_substitutes and @substitutes.get(model) is some(approved) { recipes.extend(approved) }
   recipes
