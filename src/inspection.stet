@@ -18,6 +18,10 @@ pub data Findings {
 
 pub type Verdict = pass(Findings) | rework(Findings) | hold(List<Hold>)
 
+pub spec fn in_rework(verdicts: [Verdict], machine: Int) -> Bool {
+  0 <= machine < verdicts.size and verdicts[machine] is :rework(_)
+}
+
 pub fn Findings.parts_for(self, requirement: Int) -> List<Part> { @parts_serving(requirement) }
 
 pub fn Findings.leftovers(self) -> List<Part> { @parts_serving(none) }

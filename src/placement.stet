@@ -1,5 +1,5 @@
 // Chooses a slot for each part that goes into a machine.
-import ./inspection { Verdict }
+import ./inspection { Verdict, in_rework }
 import ./names { Name }
 import ./rules { Rules }
 import ./sourcing { Sources }
@@ -14,10 +14,27 @@ data Opening { machine: Size, slots: List<Name> }
 data Arrival { leftover: Leftover, opening: Size }
 
 // `free` has each machine's slots that are empty or hold a leftover, and haven't been promised yet.
-type Layout { free: List<List<Name>>, openings: List<Opening> }
+type Layout { verdicts: [Verdict], free: List<List<Name>>, openings: List<Opening> }
+  claim every opening in @openings { in_rework(@verdicts, opening.machine) }
+
+spec fn come_from_rework(verdicts: [Verdict], arrivals: [Arrival]) -> Bool {
+  every arrival in arrivals { in_rework(verdicts, arrival.leftover.machine) }
+}
+
+pub spec fn swap_in_rework(verdicts: [Verdict], swaps: [(Leftover, Leftover)]) -> Bool {
+  every (first, second) in swaps {
+    in_rework(verdicts, first.machine) and in_rework(verdicts, second.machine)
+  }
+}
 
 pub fn place(rules: Rules, verdicts: [Verdict], sources: Sources) -> Placements {
+  proved require sources.stay_in_rework(verdicts)
+  claim swap_in_rework(verdicts, result.swaps)
+  claim every move in result.moves { move.stays_in_rework(verdicts) }
+  claim every fetch in result.fetches { in_rework(verdicts, fetch.machine) }
+
   var layout = Layout {
+    verdicts,
     free: verdicts.map(verdict => if verdict is :rework(found) { found.free_slots() } else { [] }),
     openings: sources.from_line.map(supply => Opening {
       machine: supply.need.machine,
@@ -28,7 +45,11 @@ pub fn place(rules: Rules, verdicts: [Verdict], sources: Sources) -> Placements 
   // The good half of a set or a pair stays where it is.
   var arrivals = List<Arrival>()
   for opening, supply in sources.from_line {
+    invariant come_from_rework(verdicts, arrivals)
+
     for leftover in supply.parts {
+      invariant come_from_rework(verdicts, arrivals)
+
       arrival = Arrival { leftover, opening }
       if layout.suits(rules, arrival, leftover.spot()) {
         layout.promise(rules, arrival, leftover.part.slot)
@@ -41,6 +62,8 @@ pub fn place(rules: Rules, verdicts: [Verdict], sources: Sources) -> Placements 
   swaps = layout.take_swaps(rules, edit arrivals)
   var moves = List<Move>()
   for arrival in arrivals {
+    invariant every move in moves { move.stays_in_rework(verdicts) }
+
     machine = layout.openings[arrival.opening].machine
     slot = layout.slot_like(rules, machine, layout.openings[arrival.opening].slots[0])
     layout.promise(rules, arrival, slot)
@@ -66,8 +89,14 @@ fn Layout.take_swaps(
   rules: Rules,
   edit arrivals: List<Arrival>,
 ) -> List<(Leftover, Leftover)> {
+  proved require come_from_rework(@verdicts, arrivals)
+  claim come_from_rework(@verdicts, arrivals) and swap_in_rework(@verdicts, result)
+
   var swaps = List<(Leftover, Leftover)>(), by_route = Map<(Size, Size), List<Arrival>>()
   for arrival in arrivals {
+    invariant swap_in_rework(@verdicts, swaps)
+    invariant every _, route in by_route { come_from_rework(@verdicts, route) }
+
     from = arrival.leftover.machine
     to = @openings[arrival.opening].machine
     edit opposite = by_route.get_or_insert((to, from), [])

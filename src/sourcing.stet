@@ -1,7 +1,7 @@
 // Decides where the parts for each unmet requirement come from: the nearest leftovers that will do,
 // or else stores.
 import ./batch { Part }
-import ./inspection { Verdict }
+import ./inspection { Verdict, in_rework }
 import ./names { Name }
 import ./requirements { Requirement }
 import ./room { Room }
@@ -16,15 +16,40 @@ pub data Supply { need: Need, recipe: Recipe, parts: List<Leftover> }
 
 pub data Sources { from_line: List<Supply>, from_stores: List<Need>, unused: List<Leftover> }
 
+// The parts go from machines in rework to a machine in rework, whose requirement allows them.
+pub spec fn is_permitted(verdicts: [Verdict], supply: Supply) -> Bool {
+  in_rework(verdicts, supply.need.machine) and every given in supply.parts {
+    in_rework(verdicts, given.machine) and supply.need.requirement.allows(given.part.model)
+  }
+}
+
+pub spec fn Sources.stay_in_rework(self, verdicts: [Verdict]) -> Bool {
+  (every supply in @from_line { is_permitted(verdicts, supply) })
+    and (every need in @from_stores { in_rework(verdicts, need.machine) })
+    and every leftover in @unused { in_rework(verdicts, leftover.machine) }
+}
+
 // What one machine still needs, and what it can still give.
 data Station { needs: List<Need>, leftovers: List<Leftover>, room: Room }
+
+spec fn Station.stays_in_rework(self, verdicts: [Verdict]) -> Bool {
+  (every need in @needs { in_rework(verdicts, need.machine) })
+    and every leftover in @leftovers { in_rework(verdicts, leftover.machine) }
+}
 
 // All that decides whether some leftovers are enough for a requirement.
 data Shape { recipe: Recipe, line_count: Size, is_matched: Bool }
 
 // `exhausted` has what the whole batch has failed to supply. Leftovers only dwindle, so there's no
 // need to search for it again.
-type Line { stations: List<Station>, supplies: List<Supply> = [], exhausted: Set<Shape> = Set() }
+type Line {
+  verdicts: [Verdict],
+  stations: List<Station>,
+  supplies: List<Supply> = [],
+  exhausted: Set<Shape> = Set(),
+}
+  claim every station in @stations { station.stays_in_rework(@verdicts) }
+  claim every supply in @supplies { is_permitted(@verdicts, supply) }
 
 // The positions of the machines that may give parts, from `first` to `last` inclusive.
 data Reach { first: Size, last: Size }
@@ -34,7 +59,10 @@ data Reach { first: Size, last: Size }
 type Models = ordered | approved
 
 pub fn choose(rules: Rules, verdicts: [Verdict]) -> Sources {
+  claim result.stay_in_rework(verdicts)
+
   var line = Line {
+    verdicts,
     stations: List.filled_by(verdicts.size, machine => station(rules, machine, verdicts[machine])),
   }
 
@@ -96,6 +124,10 @@ fn Line.find_exchange(
   models: Models,
   neighbors: Reach,
 ) -> (Supply, Supply)? {
+  claim if result is some((first, second)) {
+    is_permitted(@verdicts, first) and is_permitted(@verdicts, second)
+  }
+
   for need in copy @stations[neighbors.first].needs {
     first = @find_supply(rules, need, models, neighbors) else continue
     for other in copy @stations[neighbors.last].needs {
@@ -108,6 +140,8 @@ fn Line.find_exchange(
 }
 
 fn Line.commit(edit self, rules: Rules, supply: Supply) {
+  proved require is_permitted(@verdicts, supply)
+
   edit receiver = @stations[supply.need.machine]
   receiver.needs.retain(need => need != supply.need)
   receiver.room = receiver.room.after(rules, supply.need.requirement, supply.recipe)
@@ -127,6 +161,9 @@ fn Line.find_supply(
   reach: Reach,
   taken: [Leftover] = [],
 ) -> Supply? {
+  proved require in_rework(@verdicts, need.machine)
+  claim if result is some(supply) { is_permitted(@verdicts, supply) }
+
   for recipe in need.requirement.recipes {
     if models is :ordered and recipe[0] != need.requirement.model { continue }
     if @stations[need.machine].room.after(rules, need.requirement, recipe) is none { continue }
@@ -145,6 +182,12 @@ fn Line.find_supply(
   none
 }
 
+spec fn Line.may_give(self, recipe: Recipe, parts: [Leftover]) -> Bool {
+  every given in parts {
+    in_rework(@verdicts, given.machine) and recipe.has(given.part.model)
+  }
+}
+
 // Looks outward from the machine until it has seen enough parts, of one lot if that's needed.
 fn Line.gather(
   self,
@@ -153,11 +196,22 @@ fn Line.gather(
   reach: Reach,
   taken: [Leftover],
 ) -> List<Leftover>? {
+  claim if result is some(parts) { @may_give(recipe, parts) }
+
   var by_lot = Map<Name?, List<Leftover>>(), complete = List<List<Leftover>>()
   for distance in 0..=max(need.machine - reach.first, reach.last - need.machine) {
+    invariant every _, parts in by_lot { @may_give(recipe, parts) }
+    invariant every parts in complete { @may_give(recipe, parts) }
+
     for source in [need.machine - distance, need.machine + distance] {
+      invariant every _, parts in by_lot { @may_give(recipe, parts) }
+      invariant every parts in complete { @may_give(recipe, parts) }
+
       if not reach.first <= source <= reach.last { continue }
       for leftover in @stations[source].leftovers {
+        invariant every _, parts in by_lot { @may_give(recipe, parts) }
+        invariant every parts in complete { @may_give(recipe, parts) }
+
         if not can_help(need.requirement, recipe, leftover.part) or taken.has(leftover) { continue }
         lot = if need.requirement.needs_one_lot(recipe) { leftover.part.lot } else { none }
         edit bundle = by_lot.get_or_insert(lot, [])

@@ -1,5 +1,6 @@
 // The steps of a rework list. A machine is named by its position in the batch.
 import ./batch { Part }
+import ./inspection { Verdict, in_rework }
 import ./names { Name }
 
 pub data Spot { machine: Size, slot: Name }
@@ -21,3 +22,18 @@ pub type Step =
   | set_aside(Leftover)  // Frees a slot when parts have to go round in a circle.
   | refit(Move)          // Fits the part that was set aside.
   | fetch(Fetch)
+
+pub spec fn Move.stays_in_rework(self, verdicts: [Verdict]) -> Bool {
+  in_rework(verdicts, @leftover.machine) and in_rework(verdicts, @to.machine)
+}
+
+// Every machine that the step takes a part from, or puts one in, is in rework.
+pub spec fn Step.stays_in_rework(self, verdicts: [Verdict]) -> Bool {
+  match self {
+    :remove(leftover) | :set_aside(leftover) => in_rework(verdicts, leftover.machine)
+    :swap(first, second) =>
+      in_rework(verdicts, first.machine) and in_rework(verdicts, second.machine)
+    :move(move) | :refit(move) => move.stays_in_rework(verdicts)
+    :fetch(fetch) => in_rework(verdicts, fetch.machine)
+  }
+}
