@@ -11,6 +11,8 @@ SPEC.md is a brief, so these were decided here. The owner may want them otherwis
   first, but a leftover may move to any machine in the batch.
 - **What about a serial number that one machine reports twice?** That machine is held, since one
   physical part could otherwise count for two requirements.
+- **May rework take an approved substitute out of a failing machine, for another that ordered that
+  model?** No. A part that serves a requirement stays, and only leftovers move.
 
 ## Rules that must always hold
 1. Each physical part satisfies at most one requirement.
@@ -19,3 +21,19 @@ SPEC.md is a brief, so these were decided here. The owner may want them otherwis
 4. A serial number reported by two machines puts both on hold.
 5. A machine that isn't on hold passes exactly when its parts can fill its order with none left over.
 6. The rework list can be followed from top to bottom, and then every reworked machine passes.
+
+## Other rules
+- A machine that can't pass keeps the parts that fill the most lines, and prefers ordered models.
+- A ban on one line of a matched set covers the whole set.
+- A set of one module needs no lot. In a larger set, a module with no lot matches nothing.
+- A pair doesn't count if it would leave no known slot for another line of the order.
+- Needs are met from the machine's own leftovers, then by exchanges between neighbors, then from
+  neighbors, and then from the nearest in the batch. Each stage hands out ordered models before
+  substitutes, and otherwise goes in line order.
+- What's fetched is always the ordered model. Stores are assumed to have it.
+- An order that no machine names is ignored, and several machines may name the same order.
+- A held machine isn't compared with its order, but its serial numbers can still hold others.
+- A file is refused if it has an unknown field, a name that's empty or padded with spaces, an order
+  with no lines, or a machine, an order, an ordered slot or an equivalent slot that's listed twice.
+- The rules are refused if a substitute includes the model that it replaces, or if two different
+  models replace one that comes in matched sets.

@@ -8,6 +8,11 @@ const one_machine = `[{"id": "PC-1", "order": "SO-1", "parts": [{"slot": "CPU", 
 
 const one_passed = "\n1 passed, 0 for rework, 0 on hold\n"
 
+const example_rules: [u8] = embed "../example/rules.json"
+const example_orders: [u8] = embed "../example/orders.json"
+const example_batch: [u8] = embed "../example/batch.json"
+const example_report: [u8] = embed "../example/report.txt"
+
 fn with_tool(scene: fn()) { scenarios.run(main, autostart: false, scene) }
 
 fn check(orders_json: Str = one_order, batch_json: Str = one_machine) -> CommandResult {
@@ -23,6 +28,16 @@ fn refusal(message: Str) -> CommandResult {
 
 // Repeats the items of a JSON list.
 fn doubled(list: Str) -> Text { "{list[..list.size - 1]}, {list[1..]}" }
+
+test "the example gives its report" with scenarios {
+  with_tool(() => {
+    write_file("rules.json", example_rules)
+    write_file("orders.json", example_orders)
+    write_file("batch.json", example_batch)
+    expect run_command("--rules rules.json --orders orders.json batch.json")
+      == CommandResult { exit_code: 1, stdout: example_report.utf8_lossy() }
+  })
+}
 
 test "a machine passes, and any substitute is named" with scenarios {
   with_tool(() => {

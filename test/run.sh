@@ -25,5 +25,10 @@ expect_exit 0 "$PROGRAM" --rules rules.json --orders empty.json empty.json
 expect_exit 2 "$PROGRAM" --rules rules.json --orders empty.json missing.json
 expect_text err 'no such file or folder'
 
+if [ -w /dev/full ]; then
+  expect_exit 3 sh -c '"$PROGRAM" --rules rules.json --orders empty.json empty.json > /dev/full'
+  expect_text err 'the report is incomplete'
+fi
+
 expect_exit 0 "$PROGRAM" --help
 expect_text out usage
