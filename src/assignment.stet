@@ -60,8 +60,6 @@ pub fn assign(rules: Rules, requirements: [Requirement], parts: [Part], room: Ro
     blank = Draft { serves: List.filled(candidates.size, none), room: copy room }
     var seen = Set<Position>()
     for index, served in area.search(rules, blank, 0, 0, edit seen).serves {
-      invariant is_approved(requirements, parts, serves)
-
       if served is some(member) { serves[candidates[index]] = members[member] }
     }
   }

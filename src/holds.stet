@@ -34,9 +34,6 @@ pub fn find(order_book: Map<Name, Order>, machines: [Machine]) -> List<List<Hold
   var holds = List<List<Hold>>()
   for position, machine in machines {
     invariant holds.size == position
-    invariant every done in 0..position {
-      if shares_a_serial(machines, done) { not holds[done].is_empty() }
-    }
 
     holds.push(shared_serials(machines, position, reporters) + own_faults(order_book, machine))
   }

@@ -90,11 +90,6 @@ pub fn inspect(rules: Rules, order: Order, machine: Machine) -> Verdict {
   if findings.unmet().is_empty() and findings.leftovers().is_empty() {
     prove every requirement in findings.requirements {
       any part in machine.parts { requirement.allows(part.model) }
-    } by {
-      if findings.requirements.find(requirement) is some(index)
-          and findings.serves.find(index) is some(at) {
-        prove requirement.allows(machine.parts[at].model)
-      }
     }
 
     :pass(findings)

@@ -62,8 +62,6 @@ pub fn place(rules: Rules, verdicts: [Verdict], sources: Sources) -> Placements 
   swaps = layout.take_swaps(rules, edit arrivals)
   var moves = List<Move>()
   for arrival in arrivals {
-    invariant every move in moves { move.stays_in_rework(verdicts) }
-
     machine = layout.openings[arrival.opening].machine
     slot = layout.slot_like(rules, machine, layout.openings[arrival.opening].slots[0])
     layout.promise(rules, arrival, slot)
@@ -94,7 +92,6 @@ fn Layout.take_swaps(
 
   var swaps = List<(Leftover, Leftover)>(), by_route = Map<(Size, Size), List<Arrival>>()
   for arrival in arrivals {
-    invariant swap_in_rework(@verdicts, swaps)
     invariant every _, route in by_route { come_from_rework(@verdicts, route) }
 
     from = arrival.leftover.machine

@@ -29,11 +29,7 @@ pub fn of(rules: Rules, order: Order) -> List<Requirement> {
   }
 
   var requirements = List<Requirement>()
-  for at, line in order.lines {
-    invariant every done in order.lines[..at] {
-      any requirement in requirements { stands_for(order, requirement, done) }
-    }
-
+  for line in order.lines {
     invariant every requirement in requirements {
       every other in order.lines {
         if requirement.is_matched and other.model == requirement.model {

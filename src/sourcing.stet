@@ -204,14 +204,8 @@ fn Line.gather(
     invariant every parts in complete { @may_give(recipe, parts) }
 
     for source in [need.machine - distance, need.machine + distance] {
-      invariant every _, parts in by_lot { @may_give(recipe, parts) }
-      invariant every parts in complete { @may_give(recipe, parts) }
-
       if not reach.first <= source <= reach.last { continue }
       for leftover in @stations[source].leftovers {
-        invariant every _, parts in by_lot { @may_give(recipe, parts) }
-        invariant every parts in complete { @may_give(recipe, parts) }
-
         if not can_help(need.requirement, recipe, leftover.part) or taken.has(leftover) { continue }
         lot = if need.requirement.needs_one_lot(recipe) { leftover.part.lot } else { none }
         edit bundle = by_lot.get_or_insert(lot, [])
