@@ -55,6 +55,6 @@ slot twice, or if its order is unknown. [NOTES.md](NOTES.md) has the finer rules
 
 Reading the files and wording the report are tested by examples.
 
-The list prefers near parts, but isn't always the shortest possible. A batch of 10,000 machines
-takes under a second. The search within a machine is exact, so it slows down steeply when many
-different ordered models compete for the same pairs: twelve of them, in 24 bays, take 0.3 s.
+The list prefers near parts, but isn't always the shortest possible. The tests' batches of 10,000
+machines each take under a second. The search within a machine is exact, so it slows down steeply
+when many different ordered models compete for the same pairs: twelve of them, in 24 bays, take 0.3 s.
