@@ -7,6 +7,8 @@ SPEC.md is a brief, so these were decided here. The owner may want them otherwis
   to the machine that lacks it.
 - **What makes memory "matched"?** One model from one lot. A set counts whole or not at all, so if
   the batch can't complete it, its modules go back to stores and a whole new set is fetched.
+- **May a set have one module on one line and a pair on another?** No, all of its lines are filled
+  alike. That only matters if both one N and two Ns are approved for the same model.
 - **Who are neighbors?** Machines that are next to each other in the batch file. They're compared
   first, but a leftover may move to any machine in the batch.
 - **What about a serial number that one machine reports twice?** That machine is held, since one

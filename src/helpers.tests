@@ -1,8 +1,9 @@
 // A short notation for tests. An order's line is SLOT=MODEL, followed by ! if it bans substitutes.
 // A part is SLOT=MODEL or SLOT=MODEL/LOT, and a slot by itself is reported as empty.
+import json
 import ./batch { Machine, Part }
 import ./orders { Line, Order }
-import ./rules { Rules }
+import ./rules { Rules, RulesFile }
 
 // D1 to D4 are equivalent, and so are A1 with A2, and B1 with B2. Every other slot stands alone.
 const rules_json = `
@@ -23,6 +24,8 @@ const rules_json = `
   `
 
 pub fn sample_rules() -> Rules { rules.parse(rules_json) }
+
+pub fn sample_file() -> RulesFile { json.decode_strict<RulesFile>(rules_json) }
 
 fn slot_and_rest(word: Str) -> (Text, Text) {
   (slot, some(rest)) = word.cut('=') else panic("expected SLOT=MODEL")

@@ -1,11 +1,14 @@
 import json
 import random
+import ./factory { Factory, Kind }
 import ./helpers { machine_of, order_of, sample_rules }
 import ./model
 
 // Returns "pass", or else the unmet slots with a - and the leftovers' slots with a +.
-fn outcome(lines: Str, parts: Str) -> Text {
-  :rework(findings) = inspect(sample_rules(), order_of(lines), machine_of(parts)) else return "pass"
+fn outcome(lines: Str, parts: Str) -> Text { outcome_under(sample_rules(), lines, parts) }
+
+fn outcome_under(factory_rules: Rules, lines: Str, parts: Str) -> Text {
+  :rework(findings) = inspect(factory_rules, order_of(lines), machine_of(parts)) else return "pass"
   unmet = findings.unmet().flat_map(requirement => requirement.slots.map(slot => "-{slot}"))
   (unmet + findings.leftovers().map(part => "+{part.slot}")).join(" ")
 }
@@ -94,6 +97,16 @@ test "pairs in a set all match" {
   expect outcome("A1=M32", "A1=M16/K A2=M16/L") == "-A1 +A1 +A2"
 }
 
+test "a set doesn't mix single modules with pairs, even of one model and lot" {
+  one_or_two = rules.parse(`
+    {"equivalent_slots": [["D1", "D2", "D3", "D4"]], "matched_sets": ["M"],
+     "substitutes": [{"for": "M", "use": ["N"]}, {"for": "M", "use": ["N", "N"]}]}
+    `)
+  expect outcome_under(one_or_two, "D1=M D2=M", "D1=N/K D2=N/K") == "pass"
+  expect outcome_under(one_or_two, "D1=M D2=M", "D1=N/K D2=N/K D3=N/K") == "+D3"
+  expect outcome_under(one_or_two, "D1=M D2=M", "D1=N/K D2=N/K D3=N/K D4=N/K") == "pass"
+}
+
 test "a ban on one line of a set covers the set" {
   expect outcome("A1=M16 B1=M16!", "A1=N16/K B1=N16/K") == "-A1 -B1 +A1 +B1"
 }
@@ -122,12 +135,13 @@ test "a slot can't be in two groups" {
 }
 
 test "the verdict and the lines met agree with trying every assignment" {
-  factory_rules = sample_rules()
+  kind = each(Kind.all)
   var rng = random.new(1), passed = 0
   for _ in 0..3000 {
-    order = model.random_order(edit rng, "SO-0")
-    machine = model.random_machine(edit rng, "PC-0", order)
-    verdict = inspect(factory_rules, order, machine)
+    maker = Factory(edit rng, kind)
+    order = maker.order(edit rng, "SO-0")
+    machine = maker.machine(edit rng, "PC-0", order)
+    verdict = inspect(Rules(maker.rules), order, machine)
     unmet = if verdict is :rework(findings) {
       findings.unmet().sum(each => each.slots.size)
     } else {
@@ -135,7 +149,7 @@ test "the verdict and the lines met agree with trying every assignment" {
     }
 
     passes = verdict is :pass(_)
-    expect model.judge(order, machine)
+    expect model.judge(maker.rules, order, machine)
       == model.Judgment { passes, most_lines_met: order.lines.size - unmet }
     if passes { passed += 1 }
   }

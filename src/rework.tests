@@ -1,5 +1,6 @@
 import random
 import ./batch { Machine, Part }
+import ./factory { Factory, Kind }
 import ./helpers { machine_of, order_of, sample_rules }
 import ./inspection
 import ./model
@@ -7,8 +8,8 @@ import ./orders { Order }
 import ./report
 import ./steps { Leftover }
 
-fn verdicts_for(orders: [Order], machines: [Machine]) -> List<Verdict> {
-  inspection.inspect_batch(sample_rules(), Map.of(orders, order => (order.id, order)), machines)
+fn verdicts_for(rules: Rules, orders: [Order], machines: [Machine]) -> List<Verdict> {
+  inspection.inspect_batch(rules, Map.of(orders, order => (order.id, order)), machines)
 }
 
 // Each item is a machine, as "its order's lines | its parts". They're named a, b, c and so on.
@@ -21,7 +22,8 @@ fn rework_list(line: [Str]) -> List<Text> {
     machines.push(machine_of(parts, id, order: id))
   }
 
-  plan(sample_rules(), verdicts_for(orders, machines)).map(step => report.step_text(machines, step))
+  plan(sample_rules(), verdicts_for(sample_rules(), orders, machines))
+    .map(step => report.step_text(machines, step))
 }
 
 test "a wrong part goes back to stores, and the ordered model is fetched" {
@@ -165,53 +167,36 @@ fn shares_a_serial(machine: Machine, machines: [Machine]) -> Bool {
   })
 }
 
-// Returns a line on which some parts went into the wrong machine, and some serials were misread.
-fn random_line(edit rng: random.Rng) -> (List<Order>, List<Machine>) {
-  orders =
-    List.filled_by(1 + rng.below(6), position => model.random_order(edit rng, "SO-{position}"))
-  var machines = orders.map(order => model.random_machine(edit rng, "PC-{order.id}", order))
-  for _ in 0..rng.below(6) {
-    a = rng.below(machines.size)
-    b = rng.below(machines.size)
-    if machines[a].parts.is_empty() or machines[b].parts.is_empty() { continue }
-    i = rng.below(machines[a].parts.size)
-    j = rng.below(machines[b].parts.size)
-    first = machines[a].parts[i]
-    second = machines[b].parts[j]
-    if a != b and rng.below(12) == 0 {
-      machines[a].parts[i].serial = second.serial
-    } else {
-      machines[a].parts[i] = Part { ..second, slot: first.slot }
-      machines[b].parts[j] = Part { ..first, slot: second.slot }
-    }
-  }
-
-  (orders, machines)
-}
-
-fn check_rework(edit rng: random.Rng) {
-  (orders, machines) = random_line(edit rng)
-  verdicts = verdicts_for(orders, machines)
+fn check_rework(edit rng: random.Rng, kind: Kind) {
+  maker = Factory(edit rng, kind)
+  (orders, machines) = maker.line(edit rng)
+  verdicts = verdicts_for(Rules(maker.rules), orders, machines)
   var worker = Worker { machines, may_touch: [] }
   for position, machine in machines {
     is_held = shares_a_serial(machine, machines)
       or Set.of(machine.parts.map(part => part.serial)).size < machine.parts.size
     expect (verdicts[position] is :hold(_)) == is_held
-    worker.may_touch.push(not is_held and not model.judge(orders[position], machine).passes)
+    worker.may_touch.push(
+      not is_held and not model.judge(maker.rules, orders[position], machine).passes
+    )
   }
 
-  for number, step in plan(sample_rules(), verdicts) { worker.follow(number, step) }
+  for number, step in plan(Rules(maker.rules), verdicts) { worker.follow(number, step) }
   expect worker.bench is none
 
   for position, machine in worker.machines {
     expect machine.parts.all(
-      part => model.has_slot(orders[position], machines[position], part.slot)
+      part => model.slots_of(orders[position], machines[position]).has(part.slot)
     )
-    if worker.may_touch[position] { expect model.judge(orders[position], machine).passes }
+    if worker.may_touch[position] {
+      expect model.judge(maker.rules, orders[position], machine).passes
+    }
   }
 }
 
 test "the list can be followed, touches only failing machines, and makes them pass" (seed: u64) {
   var rng = random.new(seed)
-  for _ in 0..10 { check_rework(edit rng) }
+  for kind in Kind.all {
+    for _ in 0..10 { check_rework(edit rng, kind) }
+  }
 }

@@ -1,0 +1,126 @@
+// Makes random rules, orders and machines.
+import random
+import ./batch { Machine, Part }
+import ./helpers { sample_file }
+import ./model
+import ./names { Name }
+import ./orders { Line, Order }
+import ./rules { RulesFile, Substitute }
+
+const all_slots: List<Name> = ["D1", "D2", "D3", "D4", "A1", "A2", "B1", "B2"]
+
+pub data Factory { rules: RulesFile, ordered_models: List<Name>, built_models: List<Name> }
+
+pub type Kind = sample_rules | random_rules
+
+pub fn Factory.new(edit rng: random.Rng, kind: Kind) -> Factory {
+  match kind {
+    :sample_rules => Factory {
+      rules: sample_file(),
+      ordered_models: ["X", "Y", "BIG", "M16", "M16", "M32"],
+      built_models: ["X", "Y", "Z", "W", "BIG", "M16", "N16", "M32"],
+    }
+    :random_rules => {
+      // With few models, the rules often overlap, repeat and go round in circles.
+      models = List<Name>.filled_by(3 + rng.below(3), number => "P{number}")
+      Factory {
+        rules: random_rules(edit rng, models),
+        ordered_models: models,
+        built_models: models,
+      }
+    }
+  }
+}
+
+fn pick<T: Copy>(edit rng: random.Rng, items: [T]) -> T { items[rng.below(items.size)] }
+
+fn random_rules(edit rng: random.Rng, models: [Name]) -> RulesFile {
+  var equivalent_slots = List.filled(1 + rng.below(3), List<Name>()), slots = copy all_slots
+  rng.shuffle(edit slots)
+  for slot in slots[rng.below(3)..] {
+    equivalent_slots[rng.below(equivalent_slots.size)].push(slot)
+  }
+
+  matched_sets = models.filter(_ => rng.below(4) == 0)
+  var substitutes = List<Substitute>()
+  for _ in 0..rng.below(10) {
+    replaced = pick(edit rng, models)
+    others = models.filter(other => other != replaced)
+    var recipe: List<Name> = [pick(edit rng, others)]
+    if rng.below(2) == 0 {
+      recipe.push(if matched_sets.has(replaced) { recipe[0] } else { pick(edit rng, others) })
+    }
+
+    substitutes.push(Substitute { model: replaced, recipe })
+  }
+
+  RulesFile { equivalent_slots, substitutes, matched_sets }
+}
+
+pub fn Factory.order(self, edit rng: random.Rng, id: Str) -> Order {
+  var slots = copy all_slots, lines = List<Line>()
+  rng.shuffle(edit slots)
+  for slot in slots[..1 + rng.below(4)] {
+    lines.push(Line {
+      slot,
+      model: pick(edit rng, @ordered_models),
+      ban_substitutes: rng.below(6) == 0,
+    })
+  }
+
+  Order { id, ban_substitutes: rng.below(8) == 0, lines }
+}
+
+// Builds roughly what was ordered, ignoring bans, with a few wrong, missing or extra parts.
+pub fn Factory.machine(self, edit rng: random.Rng, id: Str, order: Order) -> Machine {
+  var free = copy all_slots, parts = List<Part>()
+  rng.shuffle(edit free)
+  lots: List<Text> = ["K", "L"]
+  usual_lot = pick(edit rng, lots)
+  for line in order.lines {
+    as_ordered: List<List<Name>> = [[line.model], [line.model]]
+    var recipe = pick(edit rng, as_ordered + model.substitutes(@rules, line.model))
+    if rng.below(10) == 0 { recipe.push(pick(edit rng, @built_models)) }
+    for built in recipe {
+      is_misplaced = rng.below(12) == 0
+      at = free.find_where(slot => is_misplaced or model.are_equivalent(@rules, slot, line.slot))
+        else continue
+      lot: Text? = match rng.below(12) {
+        0 => none
+        1 => pick(edit rng, lots)
+        else => copy usual_lot
+      }
+
+      slot = free.remove(at)
+      if rng.below(12) != 0 {
+        parts.push(Part { slot, model: built, serial: "{id}.{slot}", lot })
+      }
+    }
+  }
+
+  rng.shuffle(edit parts)
+  Machine { id, order: order.id, parts, empty_slots: free.filter(_ => rng.below(2) == 0) }
+}
+
+// Returns a line on which some parts went into the wrong machine, and some serials were misread.
+pub fn Factory.line(self, edit rng: random.Rng) -> (List<Order>, List<Machine>) {
+  orders = List.filled_by(1 + rng.below(6), position => @order(edit rng, "SO-{position}"))
+  var machines = orders.map(order => @machine(edit rng, "PC-{order.id}", order))
+  for _ in 0..rng.below(6) {
+    a = rng.below(machines.size)
+    b = rng.below(machines.size)
+    if machines[a].parts.is_empty() or machines[b].parts.is_empty() { continue }
+    i = rng.below(machines[a].parts.size)
+    j = rng.below(machines[b].parts.size)
+    first = machines[a].parts[i]
+    second = machines[b].parts[j]
+    if a != b and rng.below(12) == 0 {
+      machines[a].parts[i].serial = second.serial
+    } else {
+      machines[a].parts[i] = Part { ..second, slot: first.slot }
+      machines[b].parts[j] = Part { ..first, slot: second.slot }
+    }
+  }
+
+  (orders, machines)
+}
