@@ -25,7 +25,10 @@ SPEC.md is a brief, so these were decided here. The owner may want them otherwis
 6. The rework list can be followed from top to bottom, and then every reworked machine passes.
 
 ## Other rules
-- A machine that can't pass keeps the parts that fill the most lines, and prefers ordered models.
+- Each group of equivalent slots is judged by itself, and groups that share a matched set count as
+  one. If a group's parts can fill its lines with none left over, it needs no work and is left so,
+  even if that takes more substitutes. Otherwise it keeps the parts that fill the most lines. In
+  both cases, of the ways to do that, the one that gives the most lines their ordered model is used.
 - A ban on one line of a matched set covers the whole set.
 - A set of one module needs no lot. In a larger set, a module with no lot matches nothing.
 - A pair doesn't count if it would leave no known slot for another line of the order.

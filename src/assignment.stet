@@ -36,9 +36,9 @@ pub spec fn is_approved(requirements: [Requirement], parts: [Part], serves: [Siz
   }
 }
 
-// Returns, for each part, the index of the one requirement that it serves, if any. If the parts can
-// meet every requirement with none left over, they do. Otherwise they fill as many lines as they
-// can, and as many of those as they can with the ordered model.
+// Returns, for each part, the index of the one requirement that it serves, if any. If an area's
+// parts can meet all its requirements with none left over, they do, and otherwise they fill as many
+// lines as they can. Either way, as many of those lines as possible get the ordered model.
 pub fn assign(rules: Rules, requirements: [Requirement], parts: [Part], room: Room) -> List<Size?> {
   claim is_approved(requirements, parts, result)
 
@@ -58,8 +58,9 @@ pub fn assign(rules: Rules, requirements: [Requirement], parts: [Part], room: Ro
     }
 
     blank = Draft { serves: List.filled(candidates.size, none), room: copy room }
-    var seen = Set<Position>()
-    for index, served in area.search(rules, blank, 0, 0, edit seen).serves {
+    var best = area.finish(rules, blank.serves), seen = Set<Position>()
+    area.search(rules, blank, 0, 0, edit best, edit seen)
+    for index, served in best.serves {
       if served is some(member) { serves[candidates[index]] = members[member] }
     }
   }
@@ -92,37 +93,56 @@ fn search_key(rules: Rules, requirement: Requirement) -> (Bool, Name, Name, Int)
   (not requirement.is_matched, group, requirement.model, requirement.recipes.size)
 }
 
-// Returns the best answer that adds to the draft, giving several parts only to the requirements
-// from `start` on. A run of interchangeable requirements is filled from its front, with its ways in
-// order from `first_way`, so each combination is tried once.
+// Replaces `best` with any better answer that adds to the draft, giving several parts only to the
+// requirements from `start` on. A run of interchangeable requirements is filled from its front,
+// with its ways in order from `first_way`, so each combination is tried once.
 fn Area.search(
   self,
   rules: Rules,
   draft: Draft,
   start: Size,
   first_way: Size,
+  edit best: Answer,
   edit seen: Set<Position>,
-) -> Answer {
+) {
   proved require is_approved(@requirements, @parts, draft.serves)
-  claim is_approved(@requirements, @parts, result.serves)
+  proved require is_approved(@requirements, @parts, best.serves)
+  claim is_approved(@requirements, @parts, best.serves)
 
-  var best = @finish(rules, draft.serves)
   for index in start..@requirements.size {
     is_repeat = index > 0 and @requirements[index].is_like(rules, @requirements[index - 1])
     if is_repeat and index > start { continue }
     ways = @ways(@requirements[index])
     for way in (if is_repeat { first_way } else { 0 })..ways.size {
-      if best.score.is_complete { return best }
+      if best.score.is_complete and best.score.exact_lines >= @exact_limit(draft) { return }
       next = @give(rules, draft, index, ways[way]) else continue
       position = @position(next, way)
       if seen.has(position) { continue }
       seen.add(position)
-      answer = @search(rules, next, index + 1, way, edit seen)
+      answer = @finish(rules, next.serves)
       if answer.score > best.score { best = answer }
+      @search(rules, next, index + 1, way, edit best, edit seen)
+    }
+  }
+}
+
+// No complete answer that adds to the draft gives the ordered model to more lines than this.
+fn Area.exact_limit(self, draft: Draft) -> Int {
+  var free = indexes(@parts).filter(at => draft.serves[at] is none)
+  free_count = free.size
+  var open_lines = 0
+  for index, requirement in @requirements {
+    if draft.serves.has(index) { continue }
+    open_lines += requirement.slots.size
+    for _ in requirement.slots {
+      found = free.find_where(at => @parts[at].model == requirement.model) else break
+      _ = free.swap_remove(found)
     }
   }
 
-  best
+  // Each part beyond one for every line has to go in a pair, which is a substitute.
+  pairs = free_count - open_lines
+  @score(draft.serves).exact_lines + min(free_count - free.size, open_lines - pairs)
 }
 
 fn Area.position(self, draft: Draft, first_way: Size) -> Position {

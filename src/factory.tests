@@ -11,7 +11,10 @@ const all_slots: List<Name> = ["D1", "D2", "D3", "D4", "A1", "A2", "B1", "B2"]
 
 pub data Factory { rules: RulesFile, ordered_models: List<Name>, built_models: List<Name> }
 
-pub type Kind = sample_rules | random_rules
+pub type Kind =
+  | sample_rules
+  | random_rules
+  | crowded_rules  // All slots are equivalent and substitutes abound, so parts have many uses.
 
 pub fn Factory.new(edit rng: random.Rng, kind: Kind) -> Factory {
   match kind {
@@ -20,30 +23,32 @@ pub fn Factory.new(edit rng: random.Rng, kind: Kind) -> Factory {
       ordered_models: ["X", "Y", "BIG", "M16", "M16", "M32"],
       built_models: ["X", "Y", "Z", "W", "BIG", "M16", "N16", "M32"],
     }
-    :random_rules => {
-      // With few models, the rules often overlap, repeat and go round in circles.
-      models = List<Name>.filled_by(3 + rng.below(3), number => "P{number}")
-      Factory {
-        rules: random_rules(edit rng, models),
-        ordered_models: models,
-        built_models: models,
-      }
-    }
+    :random_rules =>
+      random_factory(edit rng, 3 + rng.below(3), 1 + rng.below(3), rng.below(3), rng.below(10))
+    :crowded_rules => random_factory(edit rng, 3, 1, 0, 6 + rng.below(6))
   }
 }
 
 fn pick<T: Copy>(edit rng: random.Rng, items: [T]) -> T { items[rng.below(items.size)] }
 
-fn random_rules(edit rng: random.Rng, models: [Name]) -> RulesFile {
-  var equivalent_slots = List.filled(1 + rng.below(3), List<Name>()), slots = copy all_slots
+// With few models, the rules often overlap, repeat and go round in circles.
+fn random_factory(
+  edit rng: random.Rng,
+  model_count: Size,
+  group_count: Size,
+  lone_slot_count: Size,
+  substitute_count: Size,
+) -> Factory {
+  models = List<Name>.filled_by(model_count, number => "P{number}")
+  var equivalent_slots = List.filled(group_count, List<Name>()), slots = copy all_slots
   rng.shuffle(edit slots)
-  for slot in slots[rng.below(3)..] {
+  for slot in slots[lone_slot_count..] {
     equivalent_slots[rng.below(equivalent_slots.size)].push(slot)
   }
 
   matched_sets = models.filter(_ => rng.below(4) == 0)
   var substitutes = List<Substitute>()
-  for _ in 0..rng.below(10) {
+  for _ in 0..substitute_count {
     replaced = pick(edit rng, models)
     others = models.filter(other => other != replaced)
     var recipe: List<Name> = [pick(edit rng, others)]
@@ -54,7 +59,11 @@ fn random_rules(edit rng: random.Rng, models: [Name]) -> RulesFile {
     substitutes.push(Substitute { model: replaced, recipe })
   }
 
-  RulesFile { equivalent_slots, substitutes, matched_sets }
+  Factory {
+    rules: RulesFile { equivalent_slots, substitutes, matched_sets },
+    ordered_models: models,
+    built_models: models,
+  }
 }
 
 pub fn Factory.order(self, edit rng: random.Rng, id: Str) -> Order {

@@ -3,6 +3,7 @@ import random
 import ./factory { Factory, Kind }
 import ./helpers { machine_of, order_of, sample_rules }
 import ./model
+import ./rules { RulesFile }
 
 // Returns "pass", or else the unmet slots with a - and the leftovers' slots with a +.
 fn outcome(lines: Str, parts: Str) -> Text { outcome_under(sample_rules(), lines, parts) }
@@ -78,6 +79,39 @@ test "the ordered part stays rather than a pair" {
   expect outcome("D1=BIG", "D1=X D2=X D3=BIG") == "+D1 +D2"
 }
 
+// Returns the models that serve each requirement.
+fn models_used(factory_rules: Rules, lines: Str, parts: Str) -> List<Text> {
+  findings = findings_of(inspect(factory_rules, order_of(lines), machine_of(parts)))
+  List.filled_by(findings.requirements.size, index => {
+    findings.parts_for(index).map(part => part.model).join("+")
+  })
+}
+
+fn findings_of(verdict: Verdict) -> Findings {
+  match verdict {
+    :pass(findings) | :rework(findings) => findings
+    :hold(_) => panic("inspect holds no machine")
+  }
+}
+
+test "slots that need no work are left alone, even if that takes more substitutes" {
+  circular = rules.parse(`
+    {"equivalent_slots": [["D1", "D2", "D3"]],
+     "substitutes": [{"for": "X", "use": ["Y"]}, {"for": "Y", "use": ["X", "X"]}]}
+    `)
+  expect models_used(circular, "D1=X D2=Y C=c", "D1=X D2=Y D3=X") == ["Y", "X+X", ""]
+  expect outcome_under(circular, "D1=X D2=Y C=c", "D1=X D2=Y D3=X") == "-C"
+}
+
+test "ordered models are preferred where every part is used either way" {
+  overlapping = rules.parse(`
+    {"equivalent_slots": [["D1", "D2", "D3"]], "substitutes": [
+      {"for": "C", "use": ["B", "B"]}, {"for": "B", "use": ["A"]}, {"for": "C", "use": ["B", "A"]}]}
+    `)
+  expect models_used(overlapping, "D1=C D2=B P=c", "D1=B D2=B D3=A") == ["B+A", "B", ""]
+  expect models_used(overlapping, "D1=C D2=B", "D1=B D2=B D3=A") == ["B+A", "B"]
+}
+
 test "a matched set is one model from one known lot" {
   expect outcome("A1=M16 B1=M16", "A2=M16/K B1=M16/K") == "pass"
   expect outcome("A1=M16 B1=M16", "A1=N16/K B1=N16/K") == "pass"
@@ -134,24 +168,45 @@ test "a slot can't be in two groups" {
   }
 }
 
-test "the verdict and the lines met agree with trying every assignment" {
+// Deals each requirement's parts out to its lines.
+fn parts_by_line(file: RulesFile, order: Order, findings: Findings) -> List<List<Part>> {
+  var given = List.filled(order.lines.size, List<Part>())
+  for index, requirement in findings.requirements {
+    for part in findings.parts_for(index) {
+      suitable = List.filled_by(given.size, at => at).filter(at => {
+        slot = order.lines[at].slot
+        requirement.slots.has(slot) and model.are_equivalent(file, slot, part.slot)
+      })
+
+      emptiest = suitable.min_by(at => given[at].size) else panic("the part is in a wrong slot")
+      given[emptiest].push(part)
+    }
+  }
+
+  given
+}
+
+// Expects the findings to be allowed, and as good as any. Returns whether the machine passes.
+fn check_against_judge(file: RulesFile, order: Order, machine: Machine) -> Bool {
+  verdict = inspect(Rules(file), order, machine)
+  findings = findings_of(verdict)
+  best = model.judge(file, order, machine)
+  expect (verdict is :pass(_)) == best.passes
+  expect order.lines.size - findings.unmet().sum(each => each.slots.size) == best.most_lines_met
+  expect model.assess(file, order, machine, parts_by_line(file, order, findings)) == best
+  best.passes
+}
+
+test "the verdict and the choice of parts agree with trying every assignment" {
+  set_time_limit(120s)
   kind = each(Kind.all)
   var rng = random.new(1), passed = 0
   for _ in 0..3000 {
     maker = Factory(edit rng, kind)
     order = maker.order(edit rng, "SO-0")
-    machine = maker.machine(edit rng, "PC-0", order)
-    verdict = inspect(Rules(maker.rules), order, machine)
-    unmet = if verdict is :rework(findings) {
-      findings.unmet().sum(each => each.slots.size)
-    } else {
-      0
+    if check_against_judge(maker.rules, order, maker.machine(edit rng, "PC-0", order)) {
+      passed += 1
     }
-
-    passes = verdict is :pass(_)
-    expect model.judge(maker.rules, order, machine)
-      == model.Judgment { passes, most_lines_met: order.lines.size - unmet }
-    if passes { passed += 1 }
   }
 
   // The factory has to make plenty of both kinds for this to show anything.

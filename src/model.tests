@@ -61,12 +61,55 @@ fn is_allowed(file: RulesFile, order: Order, machine: Machine, given: [List<Part
   })
 }
 
-pub data Judgment { passes: Bool, most_lines_met: Int }
+// Returns the slots that are judged together with this one: those that are equivalent to it, those
+// that a matched set ties to them, and so on.
+fn zone_of(file: RulesFile, order: Order, slots: [Name], slot: Name) -> List<Name> {
+  var zone: List<Name> = [slot]
+  while slots.first_where(other => {
+    not zone.has(other) and zone.any(member => are_tied(file, order, member, other))
+  }) is some(next) {
+    zone.push(next)
+  }
 
-// Tries every way to give each part to one line or to none.
+  zone
+}
+
+fn are_tied(file: RulesFile, order: Order, a: Name, b: Name) -> Bool {
+  are_equivalent(file, a, b) or file.matched_sets.any(model => {
+    order.lines.count(line => line.model == model and (line.slot == a or line.slot == b)) == 2
+  })
+}
+
+// How well a zone is filled. Higher is better, and the first field matters most.
+pub data Rank is Ordered { needs_no_work: Bool, lines_met: Int, lines_as_ordered: Int }
+
+// `ranks` has the rank of each line's zone.
+pub data Judgment { passes: Bool, most_lines_met: Int, ranks: List<Rank> }
+
+// Judges one way of giving out the parts, or returns none if it breaks a rule.
+pub fn assess(file: RulesFile, order: Order, machine: Machine, given: [List<Part>]) -> Judgment? {
+  if not is_allowed(file, order, machine, given) { return none }
+  ranks = order.lines.map(line => {
+    zone = zone_of(file, order, slots_of(order, machine), line.slot)
+    members = List.filled_by(given.size, at => at).filter(at => zone.has(order.lines[at].slot))
+    filled = members.filter(at => not given[at].is_empty())
+    Rank {
+      needs_no_work: filled == members
+        and members.sum(at => given[at].size) == machine.parts.count(part => zone.has(part.slot)),
+      lines_met: filled.size,
+      lines_as_ordered: filled.count(at => given[at][0].model == order.lines[at].model),
+    }
+  })
+
+  met = given.count(parts => not parts.is_empty())
+  passes = met == given.size and given.sum(parts => parts.size) == machine.parts.size
+  Judgment { passes, most_lines_met: met, ranks }
+}
+
+// Tries every way to give each part to one line or to none, and returns the best of each measure.
 pub fn judge(file: RulesFile, order: Order, machine: Machine) -> Judgment {
-  var judgment = Judgment { passes: false, most_lines_met: 0 }
   var given = List.filled(order.lines.size, List<Part>())
+  var judgment = assess(file, order, machine, given) else panic("giving nothing breaks no rule")
   try_all(file, order, machine, 0, edit given, edit judgment)
   judgment
 }
@@ -80,10 +123,13 @@ fn try_all(
   edit judgment: Judgment,
 ) {
   part = machine.parts.get(next) else {
-    if not is_allowed(file, order, machine, given) { return }
-    met = given.count(parts => not parts.is_empty())
-    judgment.most_lines_met = max(judgment.most_lines_met, met)
-    if met == given.size and given.sum(parts => parts.size) == next { judgment.passes = true }
+    found = assess(file, order, machine, given) else return
+    judgment.passes = judgment.passes or found.passes
+    judgment.most_lines_met = max(judgment.most_lines_met, found.most_lines_met)
+    for index, rank in found.ranks {
+      if rank > judgment.ranks[index] { judgment.ranks[index] = rank }
+    }
+
     return
   }
 

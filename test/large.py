@@ -73,3 +73,8 @@ server = order("server", {slot: f"BIG{n}" for n, slot in enumerate(BAYS[:12])})
 drives = {slot: "AB"[n % 2] for n, slot in enumerate(BAYS[:23])}
 check("a server full of pairs", [server], [machine(0, "server", drives)],
       "0 passed, 1 for rework, 0 on hold", {"Return": 1, "Fetch": 1})
+
+# A search that went on after the best answer would take minutes over these.
+full = {slot: "AB"[n % 2] for n, slot in enumerate(BAYS)}
+check("servers that pass with pairs", [server], [machine(n, "server", full) for n in range(1000)],
+      "1000 passed, 0 for rework, 0 on hold", {})
