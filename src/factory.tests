@@ -101,9 +101,8 @@ pub fn Factory.machine(self, edit rng: random.Rng, id: Str, order: Order) -> Mac
       }
 
       slot = free.remove(at)
-      if rng.below(12) != 0 {
-        parts.push(Part { slot, model: built, serial: "{id}.{slot}", lot })
-      }
+      serial: Text = if rng.below(8) == 0 { "" } else { "{id}.{slot}" }
+      if rng.below(12) != 0 { parts.push(Part { slot, model: built, serial, lot }) }
     }
   }
 
@@ -115,6 +114,8 @@ pub fn Factory.machine(self, edit rng: random.Rng, id: Str, order: Order) -> Mac
 pub fn Factory.line(self, edit rng: random.Rng) -> (List<Order>, List<Machine>) {
   orders = List.filled_by(1 + rng.below(6), position => @order(edit rng, "SO-{position}"))
   var machines = orders.map(order => @machine(edit rng, "PC-{order.id}", order))
+  machines.push(@machine(edit rng, "PC-twin", orders[0]))
+  rng.shuffle(edit machines)
   for _ in 0..rng.below(6) {
     a = rng.below(machines.size)
     b = rng.below(machines.size)

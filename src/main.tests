@@ -1,5 +1,9 @@
 // These tests run the real main on a simulated machine.
+import json
+import random
 import server/scenarios { CommandResult, run_command, write_file }
+import ./factory { Factory, Kind }
+import ./worker
 
 const one_order =
   `[{"id": "SO-1", "ban_substitutes": false, "lines": [{"slot": "CPU", "model": "C8"}]}]`
@@ -36,6 +40,24 @@ test "the example gives its report" with scenarios {
     write_file("batch.json", example_batch)
     expect run_command("--rules rules.json --orders orders.json batch.json")
       == CommandResult { exit_code: 1, stdout: example_report.utf8_lossy() }
+  })
+}
+
+test "from random files, the command prints a report that a worker can follow" with scenarios {
+  set_time_limit(120s)
+  with_tool(() => {
+    var rng = random.new(2)
+    for round in 0..30 {
+      maker = Factory(edit rng, Kind.all[round % Kind.all.size])
+      (ordered, machines) = maker.line(edit rng)
+      write_file("rules.json", json.encode(maker.rules))
+      write_file("orders.json", json.encode(ordered))
+      write_file("batch.json", json.encode(machines))
+      result = run_command("--rules rules.json --orders orders.json batch.json")
+      _ = worker.check_report(maker.rules, ordered, machines, result.stdout)
+      all_pass = result.stdout.ends_with(", 0 for rework, 0 on hold\n")
+      expect result.exit_code == if all_pass { 0 } else { 1 }
+    }
   })
 }
 
@@ -83,6 +105,7 @@ test "a held machine is reported with its reasons" with scenarios {
          {"slot": "FAN", "model": "F1", "serial": "S2"},
          {"slot": "FAN", "model": "F1", "serial": "S2"}]}]
       `
+    expect check(batch_json: held).exit_code == 1
     expect check(batch_json: held).stdout == """
       PC-1 (order SO-1): HOLD
         serial number S1 is also reported by PC-2

@@ -1,12 +1,11 @@
 import random
-import ./batch { Machine, Part }
+import ./batch { Machine }
 import ./factory { Factory, Kind }
 import ./helpers { machine_of, order_of, sample_rules }
 import ./inspection
-import ./model
 import ./orders { Order }
 import ./report
-import ./steps { Leftover }
+import ./worker
 
 fn verdicts_for(rules: Rules, orders: [Order], machines: [Machine]) -> List<Verdict> {
   inspection.inspect_batch(rules, Map.of(orders, order => (order.id, order)), machines)
@@ -118,85 +117,25 @@ test "a pair that was exchanged for one part takes a swap and a move" {
     == ["Swap X from a D1 with BIG from b D1 (neighbors)", "Move X from a D2 to b D2"]
 }
 
-// Follows a rework list as a person would, and objects to any step that can't be done.
-type Worker { machines: List<Machine>, may_touch: List<Bool>, bench: Part? = none }
-
-fn Worker.take_out(edit self, leftover: Leftover) -> Part {
-  expect @may_touch[leftover.machine]
-  edit parts = @machines[leftover.machine].parts
-  parts.remove(parts.find(leftover.part) else panic("the part isn't there"))
-}
-
-fn Worker.put_in(edit self, machine: Size, slot: Str, part: Part) {
-  expect @may_touch[machine]
-  expect @machines[machine].parts.all(other => other.slot != slot)
-  @machines[machine].parts.push(Part { ..part, slot })
-}
-
-fn Worker.follow(edit self, number: Int, step: Step) {
-  match step {
-    :remove(leftover) => _ = @take_out(leftover)
-    :swap(first, second) => {
-      first_part = @take_out(first)
-      second_part = @take_out(second)
-      @put_in(first.machine, first_part.slot, second_part)
-      @put_in(second.machine, second_part.slot, first_part)
-    }
-    :move(move) => {
-      part = @take_out(move.leftover)
-      @put_in(move.to.machine, move.to.slot, part)
-    }
-    :set_aside(leftover) => {
-      expect @bench is none
-      @bench = @take_out(leftover)
-    }
-    :refit(move) => {
-      expect @bench.take() == move.leftover.part
-      @put_in(move.to.machine, move.to.slot, move.leftover.part)
-    }
-    :fetch(fetch) => for slot in fetch.slots {
-      @put_in(fetch.machine, slot, Part { slot, model: fetch.model, lot: "new-{number}" })
-    }
-  }
-}
-
-fn shares_a_serial(machine: Machine, machines: [Machine]) -> Bool {
-  machines.any(other => {
-    other.id != machine.id
-      and other.parts.any(theirs => machine.parts.any(part => part.serial == theirs.serial))
-  })
-}
-
-fn check_rework(edit rng: random.Rng, kind: Kind) {
+// Returns the first word of each step that was followed.
+fn check_rework(edit rng: random.Rng, kind: Kind) -> List<Text> {
   maker = Factory(edit rng, kind)
   (orders, machines) = maker.line(edit rng)
   verdicts = verdicts_for(Rules(maker.rules), orders, machines)
-  var worker = Worker { machines, may_touch: [] }
-  for position, machine in machines {
-    is_held = shares_a_serial(machine, machines)
-      or Set.of(machine.parts.map(part => part.serial)).size < machine.parts.size
-    expect (verdicts[position] is :hold(_)) == is_held
-    worker.may_touch.push(
-      not is_held and not model.judge(maker.rules, orders[position], machine).passes
-    )
-  }
-
-  for number, step in plan(Rules(maker.rules), verdicts) { worker.follow(number, step) }
-  expect worker.bench is none
-
-  for position, machine in worker.machines {
-    expect machine.parts.all(
-      part => model.slots_of(orders[position], machines[position]).has(part.slot)
-    )
-    if worker.may_touch[position] {
-      expect model.judge(maker.rules, orders[position], machine).passes
-    }
-  }
+  printed = report.text(machines, verdicts, plan(Rules(maker.rules), verdicts))
+  worker.check_report(maker.rules, orders, machines, printed)
 }
 
 test "the list can be followed, touches only failing machines, and makes them pass" (seed: u64) {
   var rng = random.new(seed)
   for kind in Kind.all {
-    for _ in 0..10 { check_rework(edit rng, kind) }
+    for _ in 0..10 { _ = check_rework(edit rng, kind) }
   }
+}
+
+test "random batches give the worker every kind of step" {
+  set_time_limit(120s)
+  var rng = random.new(1), verbs = Set<Text>()
+  for _ in 0..1000 { verbs.extend(check_rework(edit rng, :random_rules)) }
+  expect verbs.keys().sorted() == ["Fetch", "Fit", "Move", "Return", "Set", "Swap"]
 }
