@@ -13,6 +13,10 @@ pub fn Machine.serials(self) -> List<Text> {
     part.serial.trim().is_empty() or result.has(part.serial.trim().upper_ascii())
   }
 
+  claim every serial in result {
+    not serial.is_empty() and any part in @parts { serial == part.serial.trim().upper_ascii() }
+  }
+
   @parts.map(part => part.serial.trim().upper_ascii()).filter(serial => not serial.is_empty())
 }
 

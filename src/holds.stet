@@ -19,6 +19,22 @@ pub spec fn shares_a_serial(machines: [Machine], position: Int) -> Bool {
   }
 }
 
+pub spec fn is_at_fault(order_book: Map<Name, Order>, machine: Machine) -> Bool {
+  not machine.serials().all_distinct(serial => serial)
+    or not (machine.parts.map(part => part.slot) + machine.empty_slots).all_distinct(slot => slot)
+    or not order_book.has(machine.order)
+}
+
+spec fn reports(machines: [Machine], position: Int, serial: Text) -> Bool {
+  0 <= position < machines.size and machines[position].serials().has(serial)
+}
+
+spec fn are_truthful(reporters: Map<Text, Reporters>, machines: [Machine]) -> Bool {
+  every serial, found in reporters {
+    reports(machines, found.first, serial) and reports(machines, found.last, serial)
+  }
+}
+
 spec fn covers(reporters: Map<Text, Reporters>, serial: Text, position: Int) -> Bool {
   reporters.get(serial) is some(found) and found.first <= position <= found.last
 }
@@ -27,7 +43,8 @@ spec fn covers(reporters: Map<Text, Reporters>, serial: Text, position: Int) -> 
 pub fn find(order_book: Map<Name, Order>, machines: [Machine]) -> List<List<Hold>> {
   claim result.size == machines.size
   claim every position in 0..machines.size {
-    if shares_a_serial(machines, position) { not result[position].is_empty() }
+    result[position].is_empty()
+      == not (shares_a_serial(machines, position) or is_at_fault(order_book, machines[position]))
   }
 
   reporters = reporters_by_serial(machines)
@@ -42,12 +59,14 @@ pub fn find(order_book: Map<Name, Order>, machines: [Machine]) -> List<List<Hold
 }
 
 fn reporters_by_serial(machines: [Machine]) -> Map<Text, Reporters> {
+  claim are_truthful(result, machines)
   claim every position, machine in machines {
     every serial in machine.serials() { covers(result, serial, position) }
   }
 
   var reporters = Map<Text, Reporters>()
   for position, machine in machines {
+    invariant are_truthful(reporters, machines)
     invariant every _, found in reporters { found.first <= position and found.last <= position }
     invariant every done in 0..position {
       every serial in machines[done].serials() { covers(reporters, serial, done) }
@@ -55,6 +74,7 @@ fn reporters_by_serial(machines: [Machine]) -> Map<Text, Reporters> {
 
     serials = machine.serials()
     for index, serial in serials {
+      invariant are_truthful(reporters, machines)
       invariant every _, found in reporters { found.first <= position and found.last <= position }
       invariant every done in 0..position {
         every earlier in machines[done].serials() { covers(reporters, earlier, done) }
@@ -75,10 +95,8 @@ fn shared_serials(
   reporters: Map<Text, Reporters>,
 ) -> List<Hold> {
   require position < machines.size
-  claim if result.is_empty() {
-    every serial in machines[position].serials() {
-      reporters.get(serial) is some(found) and found.first == found.last
-    }
+  claim result.is_empty() == every serial in machines[position].serials() {
+    reporters.get(serial) is some(found) and found.first == found.last
   }
 
   var holds = List<Hold>()
@@ -93,6 +111,8 @@ fn shared_serials(
 }
 
 fn own_faults(order_book: Map<Name, Order>, machine: Machine) -> List<Hold> {
+  claim result.is_empty() == not is_at_fault(order_book, machine)
+
   var holds = List<Hold>()
   if first_repeated(machine.serials()) is some(serial) { holds.push(:repeated_serial(serial)) }
   if first_repeated(machine.parts.map(part => part.slot) + machine.empty_slots) is some(slot) {

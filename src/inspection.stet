@@ -73,6 +73,7 @@ pub spec fn is_sound(order: Order, machine: Machine, findings: Findings) -> Bool
 }
 
 pub fn inspect(rules: Rules, order: Order, machine: Machine) -> Verdict {
+  claim result is not :hold(_)
   claim if result is :pass(findings) { is_sound(order, machine, findings) }
   claim if result is :rework(findings) { is_sound(order, machine, findings) }
 
@@ -106,6 +107,12 @@ pub fn inspect_batch(
   claim result.size == machines.size
   claim every position in 0..machines.size {
     if holds.shares_a_serial(machines, position) { result[position] is :hold(_) }
+  }
+
+  // A machine is held for that or for a fault in its own report, and for nothing else.
+  claim every position, machine in machines {
+    (result[position] is :hold(_))
+      == (holds.shares_a_serial(machines, position) or holds.is_at_fault(order_book, machine))
   }
 
   claim every position, machine in machines {

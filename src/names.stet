@@ -10,8 +10,13 @@ Repeated is Shown {
 }
 
 pub fn first_repeated(names: [Text]) -> Text? {
+  claim (result is none) == names.all_distinct(name => name)
+
   var seen = Set<Text>()
-  for name in names {
+  for at, name in names {
+    invariant every other: Text { seen.has(other) == names[..at].has(other) }
+    invariant names[..at].all_distinct(other => other)
+
     if seen.has(name) { return name }
     seen.add(name)
   }
@@ -20,6 +25,8 @@ pub fn first_repeated(names: [Text]) -> Text? {
 }
 
 pub fn refuse_repeats(kind: Str, names: [Name]) {
+  claim succeeds == names.all_distinct(name => name)
+
   if first_repeated(names) is some(name) { fail Repeated { kind, name } }
 }
 
