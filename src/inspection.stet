@@ -64,18 +64,16 @@ fn known_slots(order: Order, machine: Machine) -> List<Name> {
 
 // Each line has its requirement, and each of the machine's parts serves at most one requirement,
 // which allows its model.
-pub spec fn is_sound(order: Order, machine: Machine, findings: Findings) -> Bool {
+pub spec fn is_sound(rules: Rules, order: Order, machine: Machine, findings: Findings) -> Bool {
   findings.parts == machine.parts
     and assignment.is_approved(findings.requirements, findings.parts, findings.serves)
-    and every line in order.lines {
-      any requirement in findings.requirements { requirements.stands_for(order, requirement, line) }
-    }
+    and requirements.stand_for(rules, order, findings.requirements)
 }
 
 pub fn inspect(rules: Rules, order: Order, machine: Machine) -> Verdict {
   claim result is not :hold(_)
-  claim if result is :pass(findings) { is_sound(order, machine, findings) }
-  claim if result is :rework(findings) { is_sound(order, machine, findings) }
+  claim if result is :pass(findings) { is_sound(rules, order, machine, findings) }
+  claim if result is :rework(findings) { is_sound(rules, order, machine, findings) }
 
   // A customer who bans substitutes is never sent a machine without the model that they ordered.
   claim every line in order.lines {
@@ -117,7 +115,7 @@ pub fn inspect_batch(
 
   claim every position, machine in machines {
     if result[position] is :pass(findings) | :rework(findings) {
-      order_book.get(machine.order) is some(order) and is_sound(order, machine, findings)
+      order_book.get(machine.order) is some(order) and is_sound(rules, order, machine, findings)
     }
   }
 

@@ -9,8 +9,16 @@ pub data Order is Json { id: Name, ban_substitutes: Bool, lines: Lines }
 
 pub type Lines = List<Line> where it.size > 0, "can't be empty"
 
+pub spec fn Order.bans(self, line: Line) -> Bool { @ban_substitutes or line.ban_substitutes }
+
+pub spec fn Order.names_each_slot_once(self) -> Bool { @lines.all_distinct(line => line.slot) }
+
 // Returns the orders by id.
 pub fn parse(source: [u8]) -> Map<Name, Order> {
+  claim if succeeds {
+    every id, order in result { order.id == id and order.names_each_slot_once() }
+  }
+
   orders = json.decode_strict<List<Order>>(source)
   refuse_repeats("order", orders.map(order => order.id))
   for order in orders {

@@ -2,7 +2,7 @@
 import ./batch { Part }
 import ./names { Name }
 import ./orders { Line, Order }
-import ./rules { Recipe, Rules }
+import ./rules { Recipe, Rules, is_one_model }
 
 // One line of an order, or all the lines of a matched set. It's met whole or not at all, with the
 // same recipe for each slot. `recipes` has every way to meet it, so a ban is applied only here.
@@ -10,33 +10,65 @@ pub data Requirement { model: Name, slots: List<Name>, recipes: List<Recipe>, is
 
 pub fn Requirement.allows(self, model: Name) -> Bool { @recipes.any(recipe => recipe.has(model)) }
 
-// The requirement asks for the line's part, and allows nothing else if the customer has said so.
-pub spec fn stands_for(order: Order, requirement: Requirement, line: Line) -> Bool {
+// The requirement asks for the line's part, with the rest of its set if it has one. It allows only
+// approved substitutes, and none if the customer has said so.
+pub spec fn stands_for(rules: Rules, order: Order, requirement: Requirement, line: Line) -> Bool {
+  set = order.lines.filter(other => other.model == line.model).map(member => member.slot)
   requirement.model == line.model
+    and requirement.is_matched == rules.is_matched(line.model)
     and requirement.slots.has(line.slot)
-    and if order.ban_substitutes or line.ban_substitutes {
-      every recipe in requirement.recipes {
-        every model in recipe { model == line.model }
-      }
+    and (if requirement.is_matched {
+      requirement.slots == set
     } else {
-      true
+      requirement.slots.size == 1
+    })
+    and every recipe in requirement.recipes {
+      (recipe == [line.model] or (not order.bans(line) and rules.approves(line.model, recipe)))
+        and (is_one_model(recipe) or not requirement.is_matched)
     }
 }
 
-pub fn of(rules: Rules, order: Order) -> List<Requirement> {
-  claim every line in order.lines {
-    any requirement in result { stands_for(order, requirement, line) }
+spec fn are_apart(requirements: [Requirement]) -> Bool {
+  every j in 0..requirements.size {
+    every i in 0..j {
+      every slot in requirements[i].slots { not requirements[j].slots.has(slot) }
+    }
   }
+}
+
+// Each line of the order has one requirement, and there are no others.
+pub spec fn stand_for(rules: Rules, order: Order, requirements: [Requirement]) -> Bool {
+  (every line in order.lines {
+    any requirement in requirements { stands_for(rules, order, requirement, line) }
+  })
+    and (every requirement in requirements {
+      any line in order.lines { stands_for(rules, order, requirement, line) }
+    })
+    and (are_apart(requirements) or not order.names_each_slot_once())
+}
+
+pub fn of(rules: Rules, order: Order) -> List<Requirement> {
+  claim stand_for(rules, order, result)
 
   var requirements = List<Requirement>()
-  for line in order.lines {
+  for at, line in order.lines {
     invariant every requirement in requirements {
       every other in order.lines {
         if requirement.is_matched and other.model == requirement.model {
-          stands_for(order, requirement, other)
+          stands_for(rules, order, requirement, other)
         }
       }
     }
+
+    invariant every done in 0..at {
+      any requirement in requirements { stands_for(rules, order, requirement, order.lines[done]) }
+    }
+
+    invariant every requirement in requirements {
+      any done in 0..at { stands_for(rules, order, requirement, order.lines[done]) }
+    }
+
+    invariant are_apart(requirements) or not order.names_each_slot_once()
 
     if requirements.any(set => set.is_matched and set.model == line.model) { continue }
     requirements.push(for_line(rules, order, line))
@@ -47,9 +79,9 @@ pub fn of(rules: Rules, order: Order) -> List<Requirement> {
 
 fn for_line(rules: Rules, order: Order, line: Line) -> Requirement {
   claim result.model == line.model
-  claim if order.lines.has(line) { stands_for(order, result, line) }
+  claim if order.lines.has(line) { stands_for(rules, order, result, line) }
   claim every other in order.lines {
-    if result.is_matched and other.model == line.model { stands_for(order, result, other) }
+    if result.is_matched and other.model == line.model { stands_for(rules, order, result, other) }
   }
 
   is_matched = rules.is_matched(line.model)

@@ -20,6 +20,13 @@ pub data RulesFile is Json {
 }
 
 pub type Rules { groups: Map<Name, Name>, substitutes: Map<Name, List<Recipe>>, matched: Set<Name> }
+  claim every model, recipes in @substitutes {
+    every recipe in recipes { is_one_model(recipe) or not @matched.has(model) }
+  }
+
+pub spec fn is_one_model(recipe: Recipe) -> Bool {
+  every model in recipe { model == recipe[0] }
+}
 
 pub data MixedSet { model: Name }
 
@@ -31,14 +38,74 @@ MixedSet is Shown {
 
 pub fn parse(source: [u8]) -> Rules { Rules(json.decode_strict<RulesFile>(source)) }
 
+pub spec fn Rules.approves(self, model: Name, recipe: Recipe) -> Bool {
+  @substitutes.get(model) is some(approved) and approved.has(recipe)
+}
+
+// The rules allow no slot or substitute that the file doesn't, and match just the models it lists.
+pub spec fn Rules.keep_to(self, file: RulesFile) -> Bool {
+  (every a: Name {
+    every b: Name {
+      if a != b and @group(a) == @group(b) {
+        any slots in file.equivalent_slots { slots.has(a) and slots.has(b) }
+      }
+    }
+  })
+    and (every model: Name {
+      every recipe: Recipe {
+        if @approves(model, recipe) {
+          any listed in file.substitutes { listed.model == model and listed.recipe == recipe }
+        }
+      }
+    })
+    and every model: Name { @is_matched(model) == file.matched_sets.has(model) }
+}
+
+proof fn groups_are_apart(groups: [List<Name>], i: Int, j: Int, slot: Name) {
+  require 0 <= i < j < groups.size, groups[i].has(slot), groups[j].has(slot)
+  claim not groups.flat_map(slots => copy slots).all_distinct(name => name)
+
+  flat_map_join(groups[..j], groups[j..], slots => copy slots)
+  prove groups[..j] + groups[j..] == groups
+  prove groups[..j].flat_map(slots => copy slots).has(slot)
+  prove groups[j..].flat_map(slots => copy slots).has(slot)
+}
+
 pub fn Rules.new(file: RulesFile) -> Rules {
+  claim if succeeds { result.keep_to(file) }
+
   refuse_repeats("equivalent slot", file.equivalent_slots.flat_map(slots => copy slots))
+  spec groups = file.equivalent_slots
+  prove every j in 0..groups.size {
+    every i in 0..j {
+      if groups[i].size > 0 and groups[j].size > 0 { groups[i][0] != groups[j][0] }
+    }
+  } by {
+    if groups[i][0] == groups[j][0] { groups_are_apart(groups, i, j, groups[i][0]) }
+  }
+
   var rules = Rules { groups: Map(), substitutes: Map(), matched: Set.of(file.matched_sets) }
   for slots in file.equivalent_slots {
-    for slot in slots { rules.groups[slot] = slots[0] }
+    invariant every member, name in rules.groups {
+      any group in groups { group.has(member) and group[0] == name }
+    }
+
+    for slot in slots {
+      invariant every member, name in rules.groups {
+        any group in groups { group.has(member) and group[0] == name }
+      }
+
+      rules.groups[slot] = slots[0]
+    }
   }
 
   for substitute in file.substitutes {
+    invariant every model, recipes in rules.substitutes {
+      every recipe in recipes {
+        any listed in file.substitutes { listed.model == model and listed.recipe == recipe }
+      }
+    }
+
     is_mixed = substitute.recipe.any(model => model != substitute.recipe[0])
     if is_mixed and rules.is_matched(substitute.model) { fail MixedSet { model: substitute.model } }
     rules.substitutes.get_or_insert(substitute.model, []).push_unique(substitute.recipe)
@@ -58,6 +125,9 @@ pub fn Rules.recipes(self, model: Name, ban_substitutes: Bool) -> List<Recipe> {
   claim if ban_substitutes {
     result.size == 1 and result[0].size == 1 and result[0][0] == model
   }
+
+  claim every recipe in result { recipe == [model] or @approves(model, recipe) }
+  claim every recipe in result { is_one_model(recipe) or not @is_matched(model) }
 
   var recipes: List<Recipe> = [[model]]
   if not ban_substitutes and @substitutes.get(model) is some(approved) { recipes.extend(approved) }
