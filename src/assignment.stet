@@ -2,12 +2,17 @@
 //
 // Requirements that take one part each are a matching problem, which is quick to solve. Those that
 // take several parts aren't, so a search tries each choice for them, and matches the rest.
+part proofs/assignment
+
 import graph
 import ./batch { Part }
 import ./names { Name }
 import ./requirements { Requirement }
 import ./room { Room }
 import ./rules { Recipe, Rules }
+import ./meeting {
+  fitted, follows, giving_adds_one, is_whole, meets, order_is_ignored, serving, slots_in,
+}
 
 // Requirements that compete for the same parts, and those parts. Each area is searched by itself,
 // so that the choices in different areas don't multiply.
@@ -15,6 +20,10 @@ data Area { requirements: List<Requirement>, parts: List<Part> }
 
 // A way to meet a requirement with several parts. With no lot, they may come from any.
 data Way { recipe: Recipe, lot: Name? }
+
+spec fn Way.is_for(self, requirement: Requirement) -> Bool {
+  requirement.recipes.has(@recipe) and (@lot is not none or not requirement.is_matched)
+}
 
 // A partial answer for an area.
 data Draft { serves: List<Size?>, room: Room }
@@ -34,6 +43,10 @@ pub spec fn is_approved(requirements: [Requirement], parts: [Part], serves: [Siz
       index < requirements.size and requirements[index].allows(parts[at].model)
     }
   }
+}
+
+spec fn Area.allows(self, rules: Rules, serves: [Size?]) -> Bool {
+  is_approved(@requirements, @parts, serves) and is_whole(rules, @requirements, @parts, serves)
 }
 
 // Returns, for each part, the index of the one requirement that it serves, if any. If an area's
@@ -105,9 +118,12 @@ fn Area.search(
   edit best: Answer,
   edit seen: Set<Position>,
 ) {
-  proved require is_approved(@requirements, @parts, draft.serves)
-  proved require is_approved(@requirements, @parts, best.serves)
-  claim is_approved(@requirements, @parts, best.serves)
+  proved require @allows(rules, draft.serves) and @allows(rules, best.serves)
+  proved require every served in draft.serves {
+    if served is some(index) { index < start }
+  }
+
+  claim @allows(rules, best.serves)
 
   for index in start..@requirements.size {
     is_repeat = index > 0 and @requirements[index].is_like(rules, @requirements[index - 1])
@@ -155,7 +171,7 @@ fn Area.position(self, draft: Draft, first_way: Size) -> Position {
 }
 
 fn Area.ways(self, requirement: Requirement) -> List<Way> {
-  claim every way in result { requirement.recipes.has(way.recipe) }
+  claim every way in result { way.is_for(requirement) }
 
   var ways = List<Way>()
   for recipe in requirement.recipes {
@@ -175,13 +191,24 @@ fn Area.ways(self, requirement: Requirement) -> List<Way> {
 
 // Returns the draft with one more requirement met, or none if the parts or the room are lacking.
 fn Area.give(self, rules: Rules, draft: Draft, index: Size, way: Way) -> Draft? {
-  proved require is_approved(@requirements, @parts, draft.serves)
-  proved require index < @requirements.size and @requirements[index].recipes.has(way.recipe)
-  claim if result is some(next) { is_approved(@requirements, @parts, next.serves) }
+  proved require @allows(rules, draft.serves) and not draft.serves.has(index)
+  proved require index < @requirements.size and way.is_for(@requirements[index])
+  claim if result is some(next) { @allows(rules, next.serves) }
+  claim if result is some(next) {
+    every served in next.serves { served == index or draft.serves.has(served) }
+  }
 
   var serves = copy draft.serves
-  for slot in @requirements[index].slots {
-    for model in way.recipe {
+  spec slots = @requirements[index].slots
+  spec var given: [Part] = []
+  for line, slot in @requirements[index].slots {
+    invariant @has_given(draft.serves, serves, index, way, given)
+    invariant is_partway(rules, slots[..line], way.recipe, slots.get(line), 0, given)
+
+    for piece, model in way.recipe {
+      invariant @has_given(draft.serves, serves, index, way, given)
+      invariant is_partway(rules, slots[..line], way.recipe, slot, piece, given)
+
       found = try indexes(@parts).first_where(at => {
         part = @parts[at]
         serves[at] is none
@@ -190,17 +217,23 @@ fn Area.give(self, rules: Rules, draft: Draft, index: Size, way: Way) -> Draft? 
           and rules.group(part.slot) == rules.group(slot)
       })
 
+      proof gives_one_more(self, draft.serves, serves, index, way, given, found)
+      proof gets_further(rules, slots[..line], way.recipe, slot, piece, given, @parts[found])
+      spec given = given + [@parts[found]]
       serves[found] = index
     }
+
+    proof finishes_a_line(rules, slots, line, way.recipe, given)
   }
 
+  proof giving_ends_well(self, rules, draft.serves, serves, index, way, given)
   Draft { serves, room: try draft.room.after(rules, @requirements[index], way.recipe) }
 }
 
 // Matches the free parts, one each, with the requirements that are still open.
 fn Area.finish(self, rules: Rules, take serves: List<Size?>) -> Answer {
-  proved require is_approved(@requirements, @parts, serves)
-  claim is_approved(@requirements, @parts, result.serves)
+  proved require @allows(rules, serves)
+  claim @allows(rules, result.serves)
 
   open = indexes(@requirements).filter(index => not serves.has(index))
   free = indexes(@parts).filter(index => serves[index] is none)
@@ -212,8 +245,14 @@ fn Area.finish(self, rules: Rules, take serves: List<Size?>) -> Answer {
   }
 
   for row, chosen in graph.min_cost_assignment(open.size, free.size, costs) {
+    invariant @allows(rules, serves)
+    invariant every later in row..open.size { not serves.has(open[later]) }
+
     part = free[chosen else continue]
-    if @requirements[open[row]].accepts_alone(rules, @parts[part]) { serves[part] = open[row] }
+    if serves[part] is not none { panic("the matching gives each part to one row") }
+    if not @requirements[open[row]].accepts_alone(rules, @parts[part]) { continue }
+    proof one_part_is_enough(self, rules, serves, part, open[row])
+    serves[part] = open[row]
   }
 
   score = @score(serves)
