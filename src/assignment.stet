@@ -54,6 +54,7 @@ spec fn Area.allows(self, rules: Rules, serves: [Size?]) -> Bool {
 // lines as they can. Either way, as many of those lines as possible get the ordered model.
 pub fn assign(rules: Rules, requirements: [Requirement], parts: [Part], room: Room) -> List<Size?> {
   claim is_approved(requirements, parts, result)
+  claim is_whole(rules, requirements, parts, result)
 
   var serves = List<Size?>.filled(parts.size, none)
   areas = area_names(rules, requirements)
@@ -61,8 +62,22 @@ pub fn assign(rules: Rules, requirements: [Requirement], parts: [Part], room: Ro
   in_search_order = indexes(requirements).sorted_by(index => search_key(rules, requirements[index]))
   requirements_by_area =
     in_search_order.group_by(index => areas.get(rules.group(requirements[index].slots[0])))
+  prove in_search_order.all_distinct(index => index)
+  prove are_separate(parts_by_area) and are_separate(requirements_by_area)
   for name, members in requirements_by_area {
     invariant is_approved(requirements, parts, serves)
+    invariant is_whole(rules, requirements, parts, serves)
+    invariant every later, waiting in requirements_by_area {
+      if _rest.has(later) {
+        every index in waiting { not serves.has(index) }
+      }
+    }
+
+    invariant every later, waiting in parts_by_area {
+      if _rest.has(later) {
+        every at in waiting { at < serves.size and serves[at] is none }
+      }
+    }
 
     candidates = parts_by_area.get(name) else continue
     area = Area {
@@ -73,7 +88,13 @@ pub fn assign(rules: Rules, requirements: [Requirement], parts: [Part], room: Ro
     blank = Draft { serves: List.filled(candidates.size, none), room: copy room }
     var best = area.finish(rules, blank.serves), seen = Set<Position>()
     area.search(rules, blank, 0, 0, edit best, edit seen)
+    spec before = serves
+    proof merging_keeps_whole(
+      rules, requirements, parts, before, candidates, members, area, best.serves,
+    )
     for index, served in best.serves {
+      invariant serves == merged(before, candidates, members, best.serves[..index])
+
       if served is some(member) { serves[candidates[index]] = members[member] }
     }
   }

@@ -2,6 +2,7 @@
 import ./assignment
 import ./batch { Machine, Part }
 import ./holds { Hold }
+import ./meeting { is_whole, meets, serving, share_a_lot }
 import ./names { Name }
 import ./orders { Order }
 import ./requirements { Requirement }
@@ -22,13 +23,18 @@ pub spec fn in_rework(verdicts: [Verdict], machine: Int) -> Bool {
   0 <= machine < verdicts.size and verdicts[machine] is :rework(_)
 }
 
-pub fn Findings.parts_for(self, requirement: Int) -> List<Part> { @parts_serving(requirement) }
+pub fn Findings.parts_for(self, requirement: Size) -> List<Part> { @parts_serving(requirement) }
 
 pub fn Findings.leftovers(self) -> List<Part> { @parts_serving(none) }
 
-fn Findings.parts_serving(self, requirement: Int?) -> List<Part> {
+fn Findings.parts_serving(self, requirement: Size?) -> List<Part> {
+  claim if @serves.size == @parts.size { result == serving(@parts, @serves, requirement) }
+
   var parts = List<Part>()
   for index, part in @parts {
+    invariant index <= @serves.size
+      and parts == serving(@parts[..index], @serves[..index], requirement)
+
     if @serves[index] == requirement { parts.push(part) }
   }
 
@@ -36,9 +42,7 @@ fn Findings.parts_serving(self, requirement: Int?) -> List<Part> {
 }
 
 pub fn Findings.unmet(self) -> List<Requirement> {
-  claim if result.is_empty() {
-    every index in 0..@requirements.size { @serves.has(index) }
-  }
+  claim result.is_empty() == every index in 0..@requirements.size { @serves.has(index) }
 
   var unmet = List<Requirement>()
   for index, requirement in @requirements {
@@ -63,17 +67,38 @@ fn known_slots(order: Order, machine: Machine) -> List<Name> {
 }
 
 // Each line has its requirement, and each of the machine's parts serves at most one requirement,
-// which allows its model.
+// which is then met in full.
 pub spec fn is_sound(rules: Rules, order: Order, machine: Machine, findings: Findings) -> Bool {
   findings.parts == machine.parts
     and assignment.is_approved(findings.requirements, findings.parts, findings.serves)
+    and is_whole(rules, findings.requirements, findings.parts, findings.serves)
     and requirements.stand_for(rules, order, findings.requirements)
+}
+
+// Every requirement is met by parts of its own, and no part is left over.
+pub spec fn Findings.is_complete(self, rules: Rules) -> Bool {
+  not @serves.has(none) and every index, requirement in @requirements {
+    meets(rules, requirement, serving(@parts, @serves, index))
+  }
+}
+
+// Each matched set that has several modules is of one model, from one known lot.
+pub spec fn Findings.has_no_mixed_set(self, rules: Rules) -> Bool {
+  every index, requirement in @requirements {
+    modules = serving(@parts, @serves, index)
+    if rules.is_matched(requirement.model) and modules.size > 1 {
+      share_a_lot(modules) and every part in modules { part.model == modules[0].model }
+    }
+  }
 }
 
 pub fn inspect(rules: Rules, order: Order, machine: Machine) -> Verdict {
   claim result is not :hold(_)
   claim if result is :pass(findings) { is_sound(rules, order, machine, findings) }
   claim if result is :rework(findings) { is_sound(rules, order, machine, findings) }
+  claim if result is :pass(findings) | :rework(findings) {
+    (result is :pass(_)) == findings.is_complete(rules) and findings.has_no_mixed_set(rules)
+  }
 
   // A customer who bans substitutes is never sent a machine without the model that they ordered.
   claim every line in order.lines {
@@ -86,6 +111,15 @@ pub fn inspect(rules: Rules, order: Order, machine: Machine) -> Verdict {
   slots = known_slots(order, machine)
   serves = assignment.assign(rules, required, machine.parts, Room(rules, required, slots))
   findings = Findings { requirements: required, slots, parts: machine.parts, serves }
+  prove every index, requirement in findings.requirements {
+    modules = serving(machine.parts, findings.serves, index)
+    if requirement.is_matched and modules.size > 1 {
+      every part in modules { part.model == modules[0].model }
+    }
+  } by {
+    meeting.sets_are_one_model(rules, requirement, serving(machine.parts, findings.serves, index))
+  }
+
   if findings.unmet().is_empty() and findings.leftovers().is_empty() {
     prove every requirement in findings.requirements {
       any part in machine.parts { requirement.allows(part.model) }
@@ -116,6 +150,12 @@ pub fn inspect_batch(
   claim every position, machine in machines {
     if result[position] is :pass(findings) | :rework(findings) {
       order_book.get(machine.order) is some(order) and is_sound(rules, order, machine, findings)
+    }
+  }
+
+  claim every verdict in result {
+    if verdict is :pass(findings) {
+      findings.is_complete(rules) and findings.has_no_mixed_set(rules)
     }
   }
 

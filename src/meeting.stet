@@ -4,7 +4,7 @@
 import ./batch { Part }
 import ./names { Name }
 import ./requirements { Requirement }
-import ./rules { Recipe, Rules }
+import ./rules { Recipe, Rules, is_one_model }
 
 // The parts that serve a requirement, or for none, the leftovers.
 pub spec fn serving(parts: [Part], serves: [Size?], index: Size?) -> [Part] {
@@ -91,4 +91,13 @@ pub proof fn giving_adds_one(parts: [Part], serves: [Size?], at: Int, index: Siz
   } else {
     prove after[..last] == serves[..last]
   }
+}
+
+pub proof fn sets_are_one_model(rules: Rules, requirement: Requirement, parts: [Part]) {
+  claim if meets(rules, requirement, parts)
+      and (every recipe in requirement.recipes { is_one_model(recipe) }) {
+    every part in parts { part.model == parts[0].model }
+  }
+
+  prove every part in parts { fitted(rules, parts, rules.group(part.slot), part.model) > 0 }
 }

@@ -117,3 +117,130 @@ proof fn one_part_is_enough(area: Area, rules: Rules, serves: [Size?], at: Int, 
     part,
   ])
 }
+
+// No index is listed twice, in one area or in two.
+spec fn are_separate(areas: Map<Name?, List<Size>>) -> Bool {
+  every name, members in areas {
+    members.all_distinct(index => index) and every other_name, others in areas {
+      name == other_name or every index in members { not others.has(index) }
+    }
+  }
+}
+
+// A machine's answer with an area's copied into it. `candidates` and `members` give the machine's
+// indexes for the area's parts and requirements.
+spec fn merged(serves: [Size?], candidates: [Size], members: [Size], answer: [Size?]) -> [Size?] {
+  claim result.size == serves.size
+  claim every at in 0..serves.size {
+    result[at] == serves[at]
+      or (candidates.has(at) and result[at] is some(index) and members.has(index))
+  }
+
+  if answer.size == 0 { return serves }
+  last = answer.size - 1
+  earlier = merged(serves, candidates, members, answer[..last])
+  if answer[last] is some(member)
+      and member < members.size
+      and last < candidates.size
+      and candidates[last] < serves.size {
+    earlier.with_item_at(candidates[last], members[member])
+  } else {
+    earlier
+  }
+}
+
+spec fn can_merge(
+  parts: [Part],
+  serves: [Size?],
+  candidates: [Size],
+  members: [Size],
+  local: [Part],
+) -> Bool {
+  parts.size == serves.size
+    and local.size == candidates.size
+    and candidates.all_distinct(at => at)
+    and members.all_distinct(index => index)
+    and (every index in members { not serves.has(index) })
+    and every k, at in candidates {
+      at < serves.size and serves[at] is none and local[k] == parts[at]
+    }
+}
+
+proof fn merging_moves_parts(
+  parts: [Part],
+  serves: [Size?],
+  candidates: [Size],
+  members: [Size],
+  local: [Part],
+  answer: [Size?],
+) {
+  require can_merge(parts, serves, candidates, members, local), answer.size <= local.size
+  decreases answer.size
+
+  spec after = merged(serves, candidates, members, answer)
+  claim every k in answer.size..candidates.size { after[candidates[k]] is none }
+  claim every member: Size {
+    if member < members.size {
+      is_permutation(
+        serving(parts, after, members[member]),
+        serving(local[..answer.size], answer, member),
+      )
+    }
+  }
+
+  claim every other: Size {
+    members.has(other) or serving(parts, after, other) == serving(parts, serves, other)
+  }
+
+  if answer.size > 0 {
+    last = answer.size - 1
+    merging_moves_parts(parts, serves, candidates, members, local, answer[..last])
+    prove local[..answer.size][..last] == local[..last]
+    if answer[last] is some(member) and member < members.size {
+      giving_adds_one(
+        parts,
+        merged(serves, candidates, members, answer[..last]),
+        candidates[last],
+        members[member],
+      )
+    }
+  }
+}
+
+proof fn merging_keeps_whole(
+  rules: Rules,
+  requirements: [Requirement],
+  parts: [Part],
+  serves: [Size?],
+  candidates: [Size],
+  members: [Size],
+  area: Area,
+  answer: [Size?],
+) {
+  require can_merge(parts, serves, candidates, members, area.parts)
+  require area.requirements.size == members.size
+  require every member, index in members {
+    index < requirements.size and area.requirements[member] == requirements[index]
+  }
+
+  require is_whole(rules, requirements, parts, serves), area.allows(rules, answer)
+
+  spec after = merged(serves, candidates, members, answer)
+  claim is_whole(rules, requirements, parts, after)
+
+  merging_moves_parts(parts, serves, candidates, members, area.parts, answer)
+  prove area.parts[..answer.size] == area.parts
+  prove every member: Size {
+    if member < members.size and after.has(members[member]) {
+      meets(rules, requirements[members[member]], serving(parts, after, members[member]))
+    }
+  } by {
+    permutation_size(serving(parts, after, members[member]), serving(area.parts, answer, member))
+    order_is_ignored(
+      rules,
+      area.requirements[member],
+      serving(parts, after, members[member]),
+      serving(area.parts, answer, member),
+    )
+  }
+}
