@@ -1,5 +1,6 @@
 // Gives each machine in a batch its verdict.
 import ./assignment
+import ./bans
 import ./batch { Machine, Part }
 import ./holds { Hold }
 import ./meeting { is_whole, meets, serving, share_a_lot }
@@ -107,6 +108,9 @@ pub fn inspect(rules: Rules, order: Order, machine: Machine) -> Verdict {
     }
   }
 
+  // Nor with too few of it, or with it in the wrong slots.
+  claim if result is :pass(_) { bans.are_honored(rules, order, machine.parts) }
+
   required = requirements.of(rules, order)
   slots = known_slots(order, machine)
   serves = assignment.assign(rules, required, machine.parts, Room(rules, required, slots))
@@ -123,6 +127,18 @@ pub fn inspect(rules: Rules, order: Order, machine: Machine) -> Verdict {
   if findings.unmet().is_empty() and findings.leftovers().is_empty() {
     prove every requirement in findings.requirements {
       any part in machine.parts { requirement.allows(part.model) }
+    }
+
+    prove every group: Name {
+      every model: Name {
+        bans.reserved(rules, findings.requirements, group, model)
+          <= meeting.fitted(rules, machine.parts, group, model)
+      }
+    } by {
+      bans.reserved_slots_are_filled(
+        rules, findings.requirements, machine.parts, findings.serves, findings.requirements.size,
+        group, model,
+      )
     }
 
     :pass(findings)
@@ -156,6 +172,12 @@ pub fn inspect_batch(
   claim every verdict in result {
     if verdict is :pass(findings) {
       findings.is_complete(rules) and findings.has_no_mixed_set(rules)
+    }
+  }
+
+  claim every position, machine in machines {
+    if result[position] is :pass(_) {
+      order_book.get(machine.order) is some(order) and bans.are_honored(rules, order, machine.parts)
     }
   }
 

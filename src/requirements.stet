@@ -1,4 +1,5 @@
 // What an order asks of a machine, once the factory's rules and the customer's bans are applied.
+import ./bans
 import ./batch { Part }
 import ./names { Name }
 import ./orders { Line, Order }
@@ -49,6 +50,7 @@ pub spec fn stand_for(rules: Rules, order: Order, requirements: [Requirement]) -
 
 pub fn of(rules: Rules, order: Order) -> List<Requirement> {
   claim stand_for(rules, order, result)
+  claim bans.are_reserved(rules, order, result, order.lines.size)
 
   var requirements = List<Requirement>()
   for at, line in order.lines {
@@ -68,10 +70,13 @@ pub fn of(rules: Rules, order: Order) -> List<Requirement> {
       any done in 0..at { stands_for(rules, order, requirement, order.lines[done]) }
     }
 
+    invariant bans.are_reserved(rules, order, requirements, at)
     invariant are_apart(requirements) or not order.names_each_slot_once()
 
     if requirements.any(set => set.is_matched and set.model == line.model) { continue }
-    requirements.push(for_line(rules, order, line))
+    next = for_line(rules, order, line)
+    proof bans.a_line_is_reserved(rules, order, requirements, at, next)
+    requirements.push(next)
   }
 
   requirements
