@@ -42,11 +42,23 @@ fn Findings.parts_serving(self, requirement: Size?) -> List<Part> {
   parts
 }
 
+pub spec fn Findings.lacks(self, requirement: Requirement) -> Bool {
+  any index in 0..@requirements.size {
+    @requirements[index] == requirement and not @serves.has(index)
+  }
+}
+
 pub fn Findings.unmet(self) -> List<Requirement> {
+  claim every requirement: Requirement { result.has(requirement) == @lacks(requirement) }
   claim result.is_empty() == every index in 0..@requirements.size { @serves.has(index) }
 
   var unmet = List<Requirement>()
   for index, requirement in @requirements {
+    invariant every other: Requirement {
+      unmet.has(other)
+        == any done in 0..index { @requirements[done] == other and not @serves.has(done) }
+    }
+
     if not @serves.has(index) { unmet.push(requirement) }
   }
 
@@ -147,6 +159,20 @@ pub fn inspect(rules: Rules, order: Order, machine: Machine) -> Verdict {
   }
 }
 
+// Each machine that isn't held was compared with its own order.
+pub spec fn are_sound(
+  rules: Rules,
+  order_book: Map<Name, Order>,
+  machines: [Machine],
+  verdicts: [Verdict],
+) -> Bool {
+  verdicts.size == machines.size and every position, machine in machines {
+    if verdicts[position] is :pass(findings) | :rework(findings) {
+      order_book.get(machine.order) is some(order) and is_sound(rules, order, machine, findings)
+    }
+  }
+}
+
 pub fn inspect_batch(
   rules: Rules,
   order_book: Map<Name, Order>,
@@ -163,12 +189,7 @@ pub fn inspect_batch(
       == (holds.shares_a_serial(machines, position) or holds.is_at_fault(order_book, machine))
   }
 
-  claim every position, machine in machines {
-    if result[position] is :pass(findings) | :rework(findings) {
-      order_book.get(machine.order) is some(order) and is_sound(rules, order, machine, findings)
-    }
-  }
-
+  claim are_sound(rules, order_book, machines, result)
   claim every verdict in result {
     if verdict is :pass(findings) {
       findings.is_complete(rules) and findings.has_no_mixed_set(rules)

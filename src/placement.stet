@@ -2,7 +2,7 @@
 import ./inspection { Verdict, in_rework }
 import ./names { Name }
 import ./rules { Rules }
-import ./sourcing { Sources }
+import ./sourcing { Need, Sources }
 import ./steps { Fetch, Leftover, Move, Spot }
 
 pub data Placements { swaps: List<(Leftover, Leftover)>, moves: List<Move>, fetches: List<Fetch> }
@@ -16,6 +16,25 @@ data Arrival { leftover: Leftover, opening: Size }
 // `free` has each machine's slots that are empty or hold a leftover, and haven't been promised yet.
 type Layout { verdicts: [Verdict], free: List<List<Name>>, openings: List<Opening> }
   claim every opening in @openings { in_rework(@verdicts, opening.machine) }
+
+// There's an opening for each supply, with some of its need's slots.
+spec fn Layout.is_for(self, sources: Sources) -> Bool {
+  @openings.size == sources.from_line.size and every at, opening in @openings {
+    need = sources.from_line[at].need
+    opening.machine == need.machine
+      and every slot in opening.slots { need.requirement.slots.has(slot) }
+  }
+}
+
+spec fn were_chosen(sources: Sources, arrivals: [Arrival]) -> Bool {
+  every arrival in arrivals {
+    sources.from_line.get(arrival.opening) is some(supply) and supply.parts.has(arrival.leftover)
+  }
+}
+
+pub spec fn swap_as_chosen(rules: Rules, sources: Sources, swaps: [(Leftover, Leftover)]) -> Bool {
+  every (first, second) in swaps { sources.call_for(rules, :swap(first, second)) }
+}
 
 spec fn come_from_rework(verdicts: [Verdict], arrivals: [Arrival]) -> Bool {
   every arrival in arrivals { in_rework(verdicts, arrival.leftover.machine) }
@@ -32,6 +51,10 @@ pub fn place(rules: Rules, verdicts: [Verdict], sources: Sources) -> Placements 
   claim swap_in_rework(verdicts, result.swaps)
   claim every move in result.moves { move.stays_in_rework(verdicts) }
   claim every fetch in result.fetches { in_rework(verdicts, fetch.machine) }
+  claim swap_as_chosen(rules, sources, result.swaps)
+  claim every move in result.moves { sources.call_for(rules, :move(move)) }
+  claim result.fetches.size == sources.from_stores.size
+  claim every at, need in sources.from_stores { need.is_met_by(rules, result.fetches[at]) }
 
   var layout = Layout {
     verdicts,
@@ -45,10 +68,14 @@ pub fn place(rules: Rules, verdicts: [Verdict], sources: Sources) -> Placements 
   // The good half of a set or a pair stays where it is.
   var arrivals = List<Arrival>()
   for opening, supply in sources.from_line {
-    invariant come_from_rework(verdicts, arrivals)
+    invariant come_from_rework(verdicts, arrivals),
+      were_chosen(sources, arrivals),
+      layout.is_for(sources)
 
     for leftover in supply.parts {
-      invariant come_from_rework(verdicts, arrivals)
+      invariant come_from_rework(verdicts, arrivals),
+        were_chosen(sources, arrivals),
+        layout.is_for(sources)
 
       arrival = Arrival { leftover, opening }
       if layout.suits(rules, arrival, leftover.spot()) {
@@ -59,26 +86,35 @@ pub fn place(rules: Rules, verdicts: [Verdict], sources: Sources) -> Placements 
     }
   }
 
-  swaps = layout.take_swaps(rules, edit arrivals)
+  swaps = layout.take_swaps(rules, edit arrivals, proof_only(sources))
   var moves = List<Move>()
   for arrival in arrivals {
+    invariant layout.is_for(sources)
+    invariant every move in moves { sources.call_for(rules, :move(move)) }
+
     machine = layout.openings[arrival.opening].machine
     slot = layout.slot_like(rules, machine, layout.openings[arrival.opening].slots[0])
     layout.promise(rules, arrival, slot)
     moves.push(Move { leftover: arrival.leftover, to: Spot { machine, slot } })
   }
 
-  fetches = sources.from_stores.map(need => Fetch {
-    machine: need.machine,
-    model: need.requirement.model,
-    slots: need.requirement.slots.map(ordered => {
-      slot = layout.slot_like(rules, need.machine, ordered)
-      layout.free[need.machine].retain(other => other != slot)
-      slot
-    }),
-  })
+  var fetches = List<Fetch>()
+  for need in sources.from_stores { fetches.push(layout.fetch_for(rules, need)) }
 
   Placements { swaps, moves, fetches }
+}
+
+fn Layout.fetch_for(edit self, rules: Rules, need: Need) -> Fetch {
+  claim need.is_met_by(rules, result)
+
+  var slots = List<Name>()
+  for ordered in need.requirement.slots {
+    slot = @slot_like(rules, need.machine, ordered)
+    @free[need.machine].retain(other => other != slot)
+    slots.push(slot)
+  }
+
+  Fetch { machine: need.machine, model: need.requirement.model, slots }
 }
 
 // Takes out the arrivals that can go straight into each other's slots.
@@ -86,13 +122,20 @@ fn Layout.take_swaps(
   edit self,
   rules: Rules,
   edit arrivals: List<Arrival>,
+  sources: ProofOnly<Sources>,
 ) -> List<(Leftover, Leftover)> {
   proved require come_from_rework(@verdicts, arrivals)
+  proved require @is_for(sources) and were_chosen(sources, arrivals)
+  claim @is_for(sources)
+    and were_chosen(sources, arrivals)
+    and swap_as_chosen(rules, sources, result)
   claim come_from_rework(@verdicts, arrivals) and swap_in_rework(@verdicts, result)
 
   var swaps = List<(Leftover, Leftover)>(), by_route = Map<(Size, Size), List<Arrival>>()
   for arrival in arrivals {
     invariant every _, route in by_route { come_from_rework(@verdicts, route) }
+    invariant every _, route in by_route { were_chosen(sources, route) }
+    invariant @is_for(sources) and swap_as_chosen(rules, sources, swaps)
 
     from = arrival.leftover.machine
     to = @openings[arrival.opening].machine
@@ -122,6 +165,10 @@ fn Layout.suits(self, rules: Rules, arrival: Arrival, spot: Spot) -> Bool {
 }
 
 fn Layout.promise(edit self, rules: Rules, arrival: Arrival, slot: Name) {
+  claim every sources: Sources {
+    if (old self).is_for(sources) { @is_for(sources) }
+  }
+
   edit opening = @openings[arrival.opening]
   index = opening.slots.find(slot)
     else opening.slots.find_where(ordered => rules.group(ordered) == rules.group(slot))

@@ -43,7 +43,12 @@ pub spec fn stand_for(rules: Rules, order: Order, requirements: [Requirement]) -
     any requirement in requirements { stands_for(rules, order, requirement, line) }
   })
     and (every requirement in requirements {
-      any line in order.lines { stands_for(rules, order, requirement, line) }
+      (any line in order.lines { stands_for(rules, order, requirement, line) })
+        and every slot in requirement.slots {
+          any line in order.lines {
+            line.slot == slot and stands_for(rules, order, requirement, line)
+          }
+        }
     })
     and (are_apart(requirements) or not order.names_each_slot_once())
 }

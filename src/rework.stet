@@ -1,13 +1,43 @@
 // Writes the rework list, in an order in which it can be carried out.
+part proofs/rework
+
+import ./batch { Machine }
 import ./inspection { Verdict }
+import ./names { Name }
+import ./orders { Order }
 import ./placement
+import ./requirements { Requirement, stand_for, stands_for }
 import ./rules { Rules }
-import ./sourcing
-import ./steps { Move, Spot, Step }
+import ./sourcing { Need, Sources }
+import ./steps { Leftover, Move, Spot, Step, asks_for, may_get, order_at }
 
 pub fn plan(rules: Rules, verdicts: [Verdict]) -> List<Step> {
   // No step touches a machine that passes or is on hold.
   claim every step in result { step.stays_in_rework(verdicts) }
+
+  // A step puts in only what was chosen for that machine, in a slot where it counts.
+  claim every step in result { sourcing.choose(rules, verdicts).call_for(rules, step) }
+
+  // So no machine gets a part that its own order doesn't allow, and nothing fetched is a
+  // substitute.
+  claim every order_book: Map<Name, Order> {
+    every machines: List<Machine> {
+      if inspection.are_sound(rules, order_book, machines, verdicts) {
+        every step in result { step.keeps_to_orders(rules, order_book, machines) }
+      }
+    }
+  } by {
+    prove every step in result { step.keeps_to_orders(rules, order_book, machines) } by {
+      choices_keep_to_orders(
+        rules,
+        order_book,
+        machines,
+        verdicts,
+        sourcing.choose(rules, verdicts),
+        step,
+      )
+    }
+  }
 
   sources = sourcing.choose(rules, verdicts)
   placements = placement.place(rules, verdicts, sources)

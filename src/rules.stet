@@ -42,6 +42,10 @@ pub spec fn Rules.approves(self, model: Name, recipe: Recipe) -> Bool {
   @substitutes.get(model) is some(approved) and approved.has(recipe)
 }
 
+pub spec fn Rules.may_use(self, ordered: Name, model: Name) -> Bool {
+  @substitutes.get(ordered) is some(approved) and any recipe in approved { recipe.has(model) }
+}
+
 // The rules allow no slot or substitute that the file doesn't, and match just the models it lists.
 pub spec fn Rules.keep_to(self, file: RulesFile) -> Bool {
   (every a: Name {

@@ -6,7 +6,7 @@ import ./names { Name }
 import ./requirements { Requirement }
 import ./room { Room }
 import ./rules { Recipe, Rules }
-import ./steps { Leftover }
+import ./steps { Fetch, Leftover, Step }
 
 // A requirement that a machine doesn't meet.
 pub data Need { machine: Size, requirement: Requirement }
@@ -16,24 +16,64 @@ pub data Supply { need: Need, recipe: Recipe, parts: List<Leftover> }
 
 pub data Sources { from_line: List<Supply>, from_stores: List<Need>, unused: List<Leftover> }
 
-// The parts go from machines in rework to a machine in rework, whose requirement allows them.
+// The machine is in rework, and this is one of its own requirements that no part serves.
+pub spec fn is_need(verdicts: [Verdict], need: Need) -> Bool {
+  verdicts.get(need.machine) is some(:rework(findings)) and findings.lacks(need.requirement)
+}
+
+// The parts go from machines in rework to a real need, which allows them.
 pub spec fn is_permitted(verdicts: [Verdict], supply: Supply) -> Bool {
-  in_rework(verdicts, supply.need.machine) and every given in supply.parts {
+  is_need(verdicts, supply.need) and every given in supply.parts {
     in_rework(verdicts, given.machine) and supply.need.requirement.allows(given.part.model)
   }
 }
 
 pub spec fn Sources.stay_in_rework(self, verdicts: [Verdict]) -> Bool {
   (every supply in @from_line { is_permitted(verdicts, supply) })
-    and (every need in @from_stores { in_rework(verdicts, need.machine) })
+    and (every need in @from_stores { is_need(verdicts, need) })
     and every leftover in @unused { in_rework(verdicts, leftover.machine) }
+}
+
+// The leftover was chosen for a need of this machine, which this slot can serve.
+pub spec fn Sources.send(
+  self,
+  rules: Rules,
+  leftover: Leftover,
+  machine: Size,
+  slot: Name,
+) -> Bool {
+  any supply in @from_line {
+    supply.parts.has(leftover)
+      and supply.need.machine == machine
+      and any ordered in supply.need.requirement.slots { rules.group(ordered) == rules.group(slot) }
+  }
+}
+
+// The fetch is of the ordered model, with one part for each of the need's slots.
+pub spec fn Need.is_met_by(self, rules: Rules, fetch: Fetch) -> Bool {
+  fetch.machine == @machine
+    and fetch.model == @requirement.model
+    and fetch.slots.size == @requirement.slots.size
+    and every at, slot in fetch.slots { rules.group(slot) == rules.group(@requirement.slots[at]) }
+}
+
+// The step does only what was chosen.
+pub spec fn Sources.call_for(self, rules: Rules, step: Step) -> Bool {
+  match step {
+    :remove(leftover) => @unused.has(leftover)
+    :swap(first, second) => @send(rules, first, second.machine, second.part.slot)
+      and @send(rules, second, first.machine, first.part.slot)
+    :move(move) | :refit(move) => @send(rules, move.leftover, move.to.machine, move.to.slot)
+    :set_aside(leftover) => any supply in @from_line { supply.parts.has(leftover) }
+    :fetch(fetch) => any need in @from_stores { need.is_met_by(rules, fetch) }
+  }
 }
 
 // What one machine still needs, and what it can still give.
 data Station { needs: List<Need>, leftovers: List<Leftover>, room: Room }
 
 spec fn Station.stays_in_rework(self, verdicts: [Verdict]) -> Bool {
-  (every need in @needs { in_rework(verdicts, need.machine) })
+  (every need in @needs { is_need(verdicts, need) })
     and every leftover in @leftovers { in_rework(verdicts, leftover.machine) }
 }
 
@@ -161,7 +201,7 @@ fn Line.find_supply(
   reach: Reach,
   taken: [Leftover] = [],
 ) -> Supply? {
-  proved require in_rework(@verdicts, need.machine)
+  proved require is_need(@verdicts, need)
   claim if result is some(supply) { is_permitted(@verdicts, supply) }
 
   for recipe in need.requirement.recipes {

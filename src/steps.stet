@@ -1,7 +1,9 @@
 // The steps of a rework list. A machine is named by its position in the batch.
-import ./batch { Part }
+import ./batch { Machine, Part }
 import ./inspection { Verdict, in_rework }
 import ./names { Name }
+import ./orders { Order }
+import ./rules { Rules }
 
 pub data Spot { machine: Size, slot: Name }
 
@@ -35,5 +37,44 @@ pub spec fn Step.stays_in_rework(self, verdicts: [Verdict]) -> Bool {
       in_rework(verdicts, first.machine) and in_rework(verdicts, second.machine)
     :move(move) | :refit(move) => move.stays_in_rework(verdicts)
     :fetch(fetch) => in_rework(verdicts, fetch.machine)
+  }
+}
+
+// A line for this slot or an equivalent one asks for the model, or has no ban and an approved
+// substitute that uses it.
+pub spec fn may_get(rules: Rules, order: Order, slot: Name, model: Name) -> Bool {
+  any line in order.lines {
+    rules.group(line.slot) == rules.group(slot)
+      and (line.model == model or (not order.bans(line) and rules.may_use(line.model, model)))
+  }
+}
+
+pub spec fn asks_for(rules: Rules, order: Order, slot: Name, model: Name) -> Bool {
+  any line in order.lines {
+    rules.group(line.slot) == rules.group(slot) and line.model == model
+  }
+}
+
+pub spec fn order_at(order_book: Map<Name, Order>, machines: [Machine], position: Int) -> Order? {
+  order_book.get((try machines.get(position)).order)
+}
+
+// Whatever the step puts in a machine is allowed by that machine's own order.
+pub spec fn Step.keeps_to_orders(
+  self,
+  rules: Rules,
+  order_book: Map<Name, Order>,
+  machines: [Machine],
+) -> Bool {
+  match self {
+    :remove(_) | :set_aside(_) => true
+    :swap(first, second) => order_at(order_book, machines, first.machine) is some(first_order)
+      and order_at(order_book, machines, second.machine) is some(second_order)
+      and may_get(rules, first_order, first.part.slot, second.part.model)
+      and may_get(rules, second_order, second.part.slot, first.part.model)
+    :move(move) | :refit(move) => order_at(order_book, machines, move.to.machine) is some(order)
+      and may_get(rules, order, move.to.slot, move.leftover.part.model)
+    :fetch(fetch) => order_at(order_book, machines, fetch.machine) is some(order)
+      and every slot in fetch.slots { asks_for(rules, order, slot, fetch.model) }
   }
 }

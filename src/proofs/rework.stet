@@ -1,0 +1,106 @@
+// Lemmas which lead from what sourcing chose to what the rework list does.
+part of rework
+
+proof fn a_requirement_keeps_to_its_order(
+  rules: Rules,
+  order: Order,
+  required: [Requirement],
+  requirement: Requirement,
+  model: Name,
+) {
+  require stand_for(rules, order, required), required.has(requirement)
+  claim every slot in requirement.slots { asks_for(rules, order, slot, requirement.model) }
+  claim if requirement.allows(model) {
+    every slot in requirement.slots { may_get(rules, order, slot, model) }
+  }
+
+  prove every line in order.lines {
+    if stands_for(rules, order, requirement, line) and requirement.allows(model) {
+      line.model == model or (not order.bans(line) and rules.may_use(line.model, model))
+    }
+  }
+}
+
+proof fn a_need_was_ordered(
+  rules: Rules,
+  order_book: Map<Name, Order>,
+  machines: [Machine],
+  verdicts: [Verdict],
+  need: Need,
+  model: Name,
+) {
+  require inspection.are_sound(rules, order_book, machines, verdicts),
+    sourcing.is_need(verdicts, need)
+  claim order_at(order_book, machines, need.machine) is some(order)
+    and every slot in need.requirement.slots {
+      asks_for(rules, order, slot, need.requirement.model)
+        and (may_get(rules, order, slot, model) or not need.requirement.allows(model))
+    }
+
+  if verdicts[need.machine] is :rework(findings)
+      and order_at(order_book, machines, need.machine) is some(order) {
+    a_requirement_keeps_to_its_order(rules, order, findings.requirements, need.requirement, model)
+  }
+}
+
+proof fn a_choice_is_allowed(
+  rules: Rules,
+  order_book: Map<Name, Order>,
+  machines: [Machine],
+  verdicts: [Verdict],
+  sources: Sources,
+  leftover: Leftover,
+  machine: Size,
+  slot: Name,
+) {
+  require inspection.are_sound(rules, order_book, machines, verdicts)
+  require sources.stay_in_rework(verdicts), sources.send(rules, leftover, machine, slot)
+  claim order_at(order_book, machines, machine) is some(order)
+    and may_get(rules, order, slot, leftover.part.model)
+
+  prove every supply in sources.from_line {
+    if supply.parts.has(leftover) and supply.need.machine == machine {
+      every ordered in supply.need.requirement.slots {
+        order_at(order_book, machines, machine) is some(order)
+          and may_get(rules, order, ordered, leftover.part.model)
+      }
+    }
+  } by {
+    a_need_was_ordered(rules, order_book, machines, verdicts, supply.need, leftover.part.model)
+  }
+}
+
+proof fn choices_keep_to_orders(
+  rules: Rules,
+  order_book: Map<Name, Order>,
+  machines: [Machine],
+  verdicts: [Verdict],
+  sources: Sources,
+  step: Step,
+) {
+  require inspection.are_sound(rules, order_book, machines, verdicts)
+  require sources.stay_in_rework(verdicts), sources.call_for(rules, step)
+  claim step.keeps_to_orders(rules, order_book, machines)
+
+  match step {
+    :remove(_) | :set_aside(_) => {}
+    :swap(first, second) => {
+      a_choice_is_allowed(
+        rules, order_book, machines, verdicts, sources, first, second.machine, second.part.slot,
+      )
+      a_choice_is_allowed(
+        rules, order_book, machines, verdicts, sources, second, first.machine, first.part.slot,
+      )
+    }
+    :move(move) | :refit(move) => {
+      a_choice_is_allowed(
+        rules, order_book, machines, verdicts, sources, move.leftover, move.to.machine,
+        move.to.slot,
+      )
+    }
+    :fetch(fetch) => if sources.from_stores.first_where(need => need.is_met_by(rules, fetch))
+        is some(need) {
+      a_need_was_ordered(rules, order_book, machines, verdicts, need, fetch.model)
+    }
+  }
+}
