@@ -50,10 +50,12 @@ pub spec fn Findings.lacks(self, requirement: Requirement) -> Bool {
 
 pub fn Findings.unmet(self) -> List<Requirement> {
   claim every requirement: Requirement { result.has(requirement) == @lacks(requirement) }
+  claim if @requirements.all_distinct(each => each) { result.all_distinct(each => each) }
   claim result.is_empty() == every index in 0..@requirements.size { @serves.has(index) }
 
   var unmet = List<Requirement>()
   for index, requirement in @requirements {
+    invariant if @requirements.all_distinct(each => each) { unmet.all_distinct(each => each) }
     invariant every other: Requirement {
       unmet.has(other)
         == any done in 0..index { @requirements[done] == other and not @serves.has(done) }
@@ -107,6 +109,10 @@ pub spec fn Findings.has_no_mixed_set(self, rules: Rules) -> Bool {
 
 pub fn inspect(rules: Rules, order: Order, machine: Machine) -> Verdict {
   claim result is not :hold(_)
+  claim if result is :rework(findings) and order.names_each_slot_once() {
+    findings.requirements.all_distinct(each => each)
+  }
+
   claim if result is :pass(findings) { is_sound(rules, order, machine, findings) }
   claim if result is :rework(findings) { is_sound(rules, order, machine, findings) }
   claim if result is :pass(findings) | :rework(findings) {
@@ -173,6 +179,17 @@ pub spec fn are_sound(
   }
 }
 
+// Rework tells a machine's parts apart by their slots, and its requirements by their values.
+pub spec fn are_unambiguous(verdicts: [Verdict]) -> Bool {
+  every verdict in verdicts {
+    if verdict is :rework(findings) {
+      findings.serves.size == findings.parts.size
+        and findings.parts.all_distinct(part => part.slot)
+        and findings.requirements.all_distinct(each => each)
+    }
+  }
+}
+
 pub fn inspect_batch(
   rules: Rules,
   order_book: Map<Name, Order>,
@@ -190,6 +207,7 @@ pub fn inspect_batch(
   }
 
   claim are_sound(rules, order_book, machines, result)
+  claim if every _, order in order_book { order.names_each_slot_once() } { are_unambiguous(result) }
   claim every verdict in result {
     if verdict is :pass(findings) {
       findings.is_complete(rules) and findings.has_no_mixed_set(rules)
@@ -205,8 +223,15 @@ pub fn inspect_batch(
   reasons = holds.find(order_book, machines)
   var verdicts = List<Verdict>()
   for position, machine in machines {
+    invariant if every _, order in order_book { order.names_each_slot_once() } {
+      are_unambiguous(verdicts)
+    }
+
     if reasons[position].is_empty() {
       order = order_book.get(machine.order) else panic("a machine with an unknown order is held")
+      spec reported = machine.parts.map(part => part.slot) + machine.empty_slots
+      prove every at, part in machine.parts { reported[at] == part.slot }
+      prove machine.parts.all_distinct(part => part.slot)
       verdicts.push(inspect(rules, order, machine))
     } else {
       verdicts.push(:hold(reasons[position]))

@@ -75,6 +75,14 @@ pub fn of(rules: Rules, order: Order) -> List<Requirement> {
       any done in 0..at { stands_for(rules, order, requirement, order.lines[done]) }
     }
 
+    invariant every requirement in requirements {
+      every slot in requirement.slots {
+        any own in order.lines {
+          own.slot == slot and stands_for(rules, order, requirement, own)
+        }
+      }
+    }
+
     invariant bans.are_reserved(rules, order, requirements, at)
     invariant are_apart(requirements) or not order.names_each_slot_once()
 

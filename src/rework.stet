@@ -12,6 +12,8 @@ import ./sourcing { Need, Sources }
 import ./steps { Leftover, Move, Spot, Step, asks_for, may_get, order_at }
 
 pub fn plan(rules: Rules, verdicts: [Verdict]) -> List<Step> {
+  proved require inspection.are_unambiguous(verdicts)
+
   // No step touches a machine that passes or is on hold.
   claim every step in result { step.stays_in_rework(verdicts) }
 

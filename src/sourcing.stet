@@ -1,7 +1,10 @@
 // Decides where the parts for each unmet requirement come from: the nearest leftovers that will do,
 // or else stores.
+part proofs/sourcing
+
 import ./batch { Part }
-import ./inspection { Verdict, in_rework }
+import ./inspection { Verdict, are_unambiguous, in_rework }
+import ./meeting { serving }
 import ./names { Name }
 import ./requirements { Requirement }
 import ./room { Room }
@@ -19,6 +22,32 @@ pub data Sources { from_line: List<Supply>, from_stores: List<Need>, unused: Lis
 // The machine is in rework, and this is one of its own requirements that no part serves.
 pub spec fn is_need(verdicts: [Verdict], need: Need) -> Bool {
   verdicts.get(need.machine) is some(:rework(findings)) and findings.lacks(need.requirement)
+}
+
+// The machine is in rework, and this is one of its parts that serves no requirement.
+pub spec fn is_leftover(verdicts: [Verdict], leftover: Leftover) -> Bool {
+  verdicts.get(leftover.machine) is some(:rework(findings))
+    and serving(findings.parts, findings.serves, none).has(leftover.part)
+}
+
+pub spec fn times_given(supplies: [Supply], leftover: Leftover) -> Int {
+  supplies.sum(supply => supply.parts.count_of(leftover))
+}
+
+pub spec fn times_met(supplies: [Supply], need: Need) -> Int {
+  supplies.count(supply => supply.need == need)
+}
+
+// Each leftover goes to one need or back to stores, and each need is met once, from the line or
+// from stores.
+pub spec fn Sources.account_for(self, verdicts: [Verdict]) -> Bool {
+  (every leftover: Leftover {
+    times_given(@from_line, leftover) + @unused.count_of(leftover)
+      == Int(is_leftover(verdicts, leftover))
+  })
+    and every need: Need {
+      times_met(@from_line, need) + @from_stores.count_of(need) == Int(is_need(verdicts, need))
+    }
 }
 
 // The parts go from machines in rework to a real need, which allows them.
@@ -77,6 +106,26 @@ spec fn Station.stays_in_rework(self, verdicts: [Verdict]) -> Bool {
     and every leftover in @leftovers { in_rework(verdicts, leftover.machine) }
 }
 
+spec fn Station.belongs_to(self, machine: Int) -> Bool {
+  @needs.all_distinct(need => need)
+    and @leftovers.all_distinct(leftover => leftover)
+    and (every need in @needs { need.machine == machine })
+    and every leftover in @leftovers { leftover.machine == machine }
+}
+
+spec fn is_open(stations: [Station], need: Need) -> Bool {
+  need.machine < stations.size and stations[need.machine].needs.has(need)
+}
+
+spec fn is_spare(stations: [Station], leftover: Leftover) -> Bool {
+  leftover.machine < stations.size and stations[leftover.machine].leftovers.has(leftover)
+}
+
+spec fn are_spare(stations: [Station], parts: [Leftover], taken: [Leftover]) -> Bool {
+  parts.all_distinct(given => given)
+    and every given in parts { is_spare(stations, given) and not taken.has(given) }
+}
+
 // All that decides whether some leftovers are enough for a requirement.
 data Shape { recipe: Recipe, line_count: Size, is_matched: Bool }
 
@@ -90,6 +139,14 @@ type Line {
 }
   claim every station in @stations { station.stays_in_rework(@verdicts) }
   claim every supply in @supplies { is_permitted(@verdicts, supply) }
+  claim every machine, station in @stations { station.belongs_to(machine) }
+  claim every leftover: Leftover {
+    times_given(@supplies, leftover) + Int(is_spare(@stations, leftover))
+      == Int(is_leftover(@verdicts, leftover))
+  }
+  claim every need: Need {
+    times_met(@supplies, need) + Int(is_open(@stations, need)) == Int(is_need(@verdicts, need))
+  }
 
 // The positions of the machines that may give parts, from `first` to `last` inclusive.
 data Reach { first: Size, last: Size }
@@ -99,7 +156,9 @@ data Reach { first: Size, last: Size }
 type Models = ordered | approved
 
 pub fn choose(rules: Rules, verdicts: [Verdict]) -> Sources {
+  proved require are_unambiguous(verdicts)
   claim result.stay_in_rework(verdicts)
+  claim result.account_for(verdicts)
 
   var line = Line {
     verdicts,
@@ -110,6 +169,7 @@ pub fn choose(rules: Rules, verdicts: [Verdict]) -> Sources {
   line.undo_exchanges(rules)
   line.supply_within(rules, 1)
   line.supply_within(rules, verdicts.size)
+  proof lists_each_once(line.stations)
   Sources {
     from_stores: line.stations.flat_map(each => copy each.needs),
     unused: line.stations.flat_map(each => copy each.leftovers),
@@ -119,6 +179,22 @@ pub fn choose(rules: Rules, verdicts: [Verdict]) -> Sources {
 
 // A machine that passes or is on hold has nothing to give.
 fn station(rules: Rules, machine: Size, verdict: Verdict) -> Station {
+  proved require are_unambiguous([verdict])
+  claim result.belongs_to(machine)
+  claim every need: Need {
+    result.needs.has(need)
+      == (need.machine == machine
+        and verdict is :rework(findings)
+        and findings.lacks(need.requirement))
+  }
+
+  claim every leftover: Leftover {
+    result.leftovers.has(leftover)
+      == (leftover.machine == machine
+        and verdict is :rework(findings)
+        and serving(findings.parts, findings.serves, none).has(leftover.part))
+  }
+
   :rework(findings) = verdict
     else return Station { needs: [], leftovers: [], room: Room(rules, [], []) }
   unmet = findings.unmet()
@@ -137,7 +213,10 @@ fn Line.supply_within(edit self, rules: Rules, distance: Size) {
         last: min(machine + distance, @stations.size - 1),
       }
 
-      for need in copy @stations[machine].needs {
+      needs = copy @stations[machine].needs
+      for at, need in needs {
+        invariant every later in at..needs.size { is_open(@stations, needs[later]) }
+
         if @find_supply(rules, need, models, reach) is some(supply) { @commit(rules, supply) }
       }
     }
@@ -165,7 +244,14 @@ fn Line.find_exchange(
   neighbors: Reach,
 ) -> (Supply, Supply)? {
   claim if result is some((first, second)) {
-    is_permitted(@verdicts, first) and is_permitted(@verdicts, second)
+    is_permitted(@verdicts, first)
+      and is_permitted(@verdicts, second)
+      and is_open(@stations, first.need)
+      and is_open(@stations, second.need)
+      and first.need.machine == neighbors.first
+      and second.need.machine == neighbors.last
+      and are_spare(@stations, first.parts, [])
+      and are_spare(@stations, second.parts, first.parts)
   }
 
   for need in copy @stations[neighbors.first].needs {
@@ -181,12 +267,34 @@ fn Line.find_exchange(
 
 fn Line.commit(edit self, rules: Rules, supply: Supply) {
   proved require is_permitted(@verdicts, supply)
+  proved require is_open(@stations, supply.need) and are_spare(@stations, supply.parts, [])
+  claim every need: Need {
+    is_open(@stations, need) == (is_open(old @stations, need) and need != supply.need)
+  }
+
+  claim every leftover: Leftover {
+    is_spare(@stations, leftover)
+      == (is_spare(old @stations, leftover) and not supply.parts.has(leftover))
+  }
 
   edit receiver = @stations[supply.need.machine]
   receiver.needs.retain(need => need != supply.need)
   receiver.room = receiver.room.after(rules, supply.need.requirement, supply.recipe)
     else panic("find_supply checks the room")
-  for given in supply.parts {
+  for at, given in supply.parts {
+    invariant every machine, station in @stations {
+      station.belongs_to(machine) and station.stays_in_rework(@verdicts)
+    }
+
+    invariant every need: Need {
+      is_open(@stations, need) == (is_open(old @stations, need) and need != supply.need)
+    }
+
+    invariant every leftover: Leftover {
+      is_spare(@stations, leftover)
+        == (is_spare(old @stations, leftover) and not supply.parts[..at].has(leftover))
+    }
+
     @stations[given.machine].leftovers.retain(other => other != given)
   }
 
@@ -203,6 +311,9 @@ fn Line.find_supply(
 ) -> Supply? {
   proved require is_need(@verdicts, need)
   claim if result is some(supply) { is_permitted(@verdicts, supply) }
+  claim if result is some(supply) {
+    supply.need == need and are_spare(@stations, supply.parts, taken)
+  }
 
   for recipe in need.requirement.recipes {
     if models is :ordered and recipe[0] != need.requirement.model { continue }
@@ -222,8 +333,8 @@ fn Line.find_supply(
   none
 }
 
-spec fn Line.may_give(self, recipe: Recipe, parts: [Leftover]) -> Bool {
-  every given in parts {
+spec fn Line.may_give(self, recipe: Recipe, parts: [Leftover], taken: [Leftover]) -> Bool {
+  are_spare(@stations, parts, taken) and every given in parts {
     in_rework(@verdicts, given.machine) and recipe.has(given.part.model)
   }
 }
@@ -236,21 +347,39 @@ fn Line.gather(
   reach: Reach,
   taken: [Leftover],
 ) -> List<Leftover>? {
-  claim if result is some(parts) { @may_give(recipe, parts) }
+  claim if result is some(parts) { @may_give(recipe, parts, taken) }
 
   var by_lot = Map<Name?, List<Leftover>>(), complete = List<List<Leftover>>()
   for distance in 0..=max(need.machine - reach.first, reach.last - need.machine) {
-    invariant every _, parts in by_lot { @may_give(recipe, parts) }
-    invariant every parts in complete { @may_give(recipe, parts) }
+    invariant every parts in complete { @may_give(recipe, parts, taken) }
+    invariant every _, parts in by_lot { @may_give(recipe, parts, taken) }
+    invariant were_passed(by_lot, need.machine, distance, 0, [])
 
-    for source in [need.machine - distance, need.machine + distance] {
+    for side, source in [need.machine - distance, need.machine + distance] {
+      invariant side == 0 or distance > 0 or not reach.first <= need.machine <= reach.last
+      invariant every parts in complete { @may_give(recipe, parts, taken) }
+      invariant every _, parts in by_lot { @may_give(recipe, parts, taken) }
+      invariant were_passed(by_lot, need.machine, distance, side, [])
+
       if not reach.first <= source <= reach.last { continue }
-      for leftover in @stations[source].leftovers {
+      for at, leftover in @stations[source].leftovers {
+        invariant every parts in complete { @may_give(recipe, parts, taken) }
+        invariant every _, parts in by_lot { @may_give(recipe, parts, taken) }
+        invariant were_passed(
+          by_lot,
+          need.machine,
+          distance,
+          side,
+          @stations[source].leftovers[..at],
+        )
+
         if not can_help(need.requirement, recipe, leftover.part) or taken.has(leftover) { continue }
         lot = if need.requirement.needs_one_lot(recipe) { leftover.part.lot } else { none }
         edit bundle = by_lot.get_or_insert(lot, [])
         if not is_short_of(need.requirement, recipe, bundle, leftover.part.model) { continue }
+        prove not bundle.has(leftover)
         bundle.push(leftover)
+        prove @may_give(recipe, bundle, taken)
         if bundle.size == need.requirement.part_count(recipe) { complete.push(bundle) }
       }
 
