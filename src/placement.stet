@@ -2,8 +2,8 @@
 import ./inspection { Verdict, in_rework }
 import ./names { Name }
 import ./rules { Rules }
-import ./sourcing { Need, Sources }
-import ./steps { Fetch, Leftover, Move, Spot }
+import ./sourcing { Need, Sources, times_given }
+import ./steps { Fetch, Leftover, Move, Spot, times_moved, times_swapped }
 
 pub data Placements { swaps: List<(Leftover, Leftover)>, moves: List<Move>, fetches: List<Fetch> }
 
@@ -36,6 +36,10 @@ pub spec fn swap_as_chosen(rules: Rules, sources: Sources, swaps: [(Leftover, Le
   every (first, second) in swaps { sources.call_for(rules, :swap(first, second)) }
 }
 
+spec fn times_sent(arrivals: [Arrival], part: Leftover) -> Int {
+  arrivals.count(arrival => arrival.leftover == part)
+}
+
 spec fn come_from_rework(verdicts: [Verdict], arrivals: [Arrival]) -> Bool {
   every arrival in arrivals { in_rework(verdicts, arrival.leftover.machine) }
 }
@@ -55,6 +59,10 @@ pub fn place(rules: Rules, verdicts: [Verdict], sources: Sources) -> Placements 
   claim every move in result.moves { sources.call_for(rules, :move(move)) }
   claim result.fetches.size == sources.from_stores.size
   claim every at, need in sources.from_stores { need.is_met_by(rules, result.fetches[at]) }
+  claim every part: Leftover {
+    times_swapped(result.swaps, part) + times_moved(result.moves, part)
+      <= times_given(sources.from_line, part)
+  }
 
   var layout = Layout {
     verdicts,
@@ -68,11 +76,20 @@ pub fn place(rules: Rules, verdicts: [Verdict], sources: Sources) -> Placements 
   // The good half of a set or a pair stays where it is.
   var arrivals = List<Arrival>()
   for opening, supply in sources.from_line {
+    invariant every part: Leftover {
+      times_sent(arrivals, part) <= times_given(sources.from_line[..opening], part)
+    }
+
     invariant come_from_rework(verdicts, arrivals),
       were_chosen(sources, arrivals),
       layout.is_for(sources)
 
-    for leftover in supply.parts {
+    for at, leftover in supply.parts {
+      invariant every part: Leftover {
+        times_sent(arrivals, part)
+          <= times_given(sources.from_line[..opening], part) + supply.parts[..at].count_of(part)
+      }
+
       invariant come_from_rework(verdicts, arrivals),
         were_chosen(sources, arrivals),
         layout.is_for(sources)
@@ -88,7 +105,8 @@ pub fn place(rules: Rules, verdicts: [Verdict], sources: Sources) -> Placements 
 
   swaps = layout.take_swaps(rules, edit arrivals, proof_only(sources))
   var moves = List<Move>()
-  for arrival in arrivals {
+  for at, arrival in arrivals {
+    invariant every part: Leftover { times_moved(moves, part) == times_sent(arrivals[..at], part) }
     invariant layout.is_for(sources)
     invariant every move in moves { sources.call_for(rules, :move(move)) }
 
@@ -130,9 +148,17 @@ fn Layout.take_swaps(
     and were_chosen(sources, arrivals)
     and swap_as_chosen(rules, sources, result)
   claim come_from_rework(@verdicts, arrivals) and swap_in_rework(@verdicts, result)
+  claim every part: Leftover {
+    times_swapped(result, part) + times_sent(arrivals, part) == times_sent(old arrivals, part)
+  }
 
   var swaps = List<(Leftover, Leftover)>(), by_route = Map<(Size, Size), List<Arrival>>()
-  for arrival in arrivals {
+  for at, arrival in arrivals {
+    invariant every part: Leftover {
+      times_swapped(swaps, part) + by_route.values().sum(route => times_sent(route, part))
+        == times_sent(arrivals[..at], part)
+    }
+
     invariant every _, route in by_route { come_from_rework(@verdicts, route) }
     invariant every _, route in by_route { were_chosen(sources, route) }
     invariant @is_for(sources) and swap_as_chosen(rules, sources, swaps)
@@ -154,8 +180,19 @@ fn Layout.take_swaps(
     swaps.push((arrival.leftover, partner.leftover))
   }
 
+  prove arrivals[..arrivals.size] == arrivals
+  proof routes_add_up(by_route.values())
   arrivals = by_route.values().flat_map(route => copy route)
   swaps
+}
+
+proof fn routes_add_up(routes: [List<Arrival>]) {
+  claim every part: Leftover {
+    times_sent(routes.flat_map(route => copy route), part)
+      == routes.sum(route => times_sent(route, part))
+  }
+
+  if routes.size > 0 { routes_add_up(routes[..routes.size - 1]) }
 }
 
 fn Layout.suits(self, rules: Rules, arrival: Arrival, spot: Spot) -> Bool {

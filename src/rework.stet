@@ -9,13 +9,22 @@ import ./placement
 import ./requirements { Requirement, stand_for, stands_for }
 import ./rules { Rules }
 import ./sourcing { Need, Sources }
-import ./steps { Leftover, Move, Spot, Step, asks_for, may_get, order_at }
+import ./steps {
+  Leftover, Move, Spot, Step, asks_for, may_get, order_at, times_delivered, times_moved,
+  times_swapped, times_taken_out,
+}
 
 pub fn plan(rules: Rules, verdicts: [Verdict]) -> List<Step> {
   proved require inspection.are_unambiguous(verdicts)
 
   // No step touches a machine that passes or is on hold.
   claim every step in result { step.stays_in_rework(verdicts) }
+
+  // Only leftovers are taken out, each at most once, and each then goes to exactly one place.
+  claim every part: Leftover {
+    times_taken_out(result, part) <= Int(sourcing.is_leftover(verdicts, part))
+      and times_delivered(result, part) == times_taken_out(result, part)
+  }
 
   // A step puts in only what was chosen for that machine, in a slot where it counts.
   claim every step in result { sourcing.choose(rules, verdicts).call_for(rules, step) }
@@ -43,6 +52,7 @@ pub fn plan(rules: Rules, verdicts: [Verdict]) -> List<Step> {
 
   sources = sourcing.choose(rules, verdicts)
   placements = placement.place(rules, verdicts, sources)
+  proof steps_count_as_their_parts(sources.unused, placements)
   sources.unused.map(leftover => Step.remove(leftover))
     + placements.swaps.map(((first, second)) => Step.swap(first, second))
     + sequence(placements.moves)
@@ -61,27 +71,60 @@ spec fn carries_out(moves: [Move], step: Step) -> Bool {
 // and one enters it, so the moves form separate chains and circles.
 fn sequence(moves: [Move]) -> List<Step> {
   claim every step in result { carries_out(moves, step) }
+  claim every part: Leftover {
+    times_taken_out(result, part) <= times_moved(moves, part)
+      and times_delivered(result, part) == times_taken_out(result, part)
+  }
 
   var waiting = Map.of(moves, move => (move.leftover.spot(), move)), steps = List<Step>()
-  for first in moves {
+  for start in moves {
     invariant every step in steps { carries_out(moves, step) }
-    invariant every _, move in waiting { moves.has(move) }
+    invariant every from, move in waiting { moves.has(move) and move.leftover.spot() == from }
+    invariant every part: Leftover {
+      times_taken_out(steps, part) + Int(is_waiting(waiting, part)) <= times_moved(moves, part)
+        and times_delivered(steps, part) == times_taken_out(steps, part)
+    }
 
-    var chain = List<Move>(), spot = first.leftover.spot()
+    var chain = List<Move>(), spot = start.leftover.spot()
     while waiting.swap_remove(spot) is some(move) {
       invariant every link in chain { moves.has(link) }
-      invariant every _, other in waiting { moves.has(other) }
+      invariant every from, other in waiting { moves.has(other) and other.leftover.spot() == from }
+      invariant every part: Leftover {
+        times_taken_out(steps, part) + times_moved(chain, part) + Int(is_waiting(waiting, part))
+          <= times_moved(moves, part)
+      }
 
       spot = move.to
       chain.push(move)
     }
 
-    if chain.is_empty() { continue }
-    is_circle = spot == first.leftover.spot()
-    if is_circle { steps.push(:set_aside(first.leftover)) }
-    for move in reverse chain[1..] { steps.push(:move(move)) }
-    steps.push(if is_circle { :refit(first) } else { :move(first) })
+    steps.append(from_far_end(chain, is_circle: spot == start.leftover.spot()))
   }
 
+  steps
+}
+
+// Each move in the chain fills the slot that the next one empties.
+fn from_far_end(chain: [Move], is_circle: Bool) -> List<Step> {
+  claim every step in result { carries_out(chain, step) }
+  claim every part: Leftover {
+    times_taken_out(result, part) == times_moved(chain, part)
+      and times_delivered(result, part) == times_moved(chain, part)
+  }
+
+  first = chain.first() else return []
+  var steps = List<Step>()
+  if is_circle { steps.push(:set_aside(first.leftover)) }
+  for at in reverse 1..chain.size {
+    invariant every part: Leftover {
+      times_delivered(steps, part) == times_moved(chain[at..], part)
+        and times_taken_out(steps, part)
+          == times_delivered(steps, part) + Int(is_circle and first.leftover == part)
+    }
+
+    steps.push(:move(chain[at]))
+  }
+
+  steps.push(if is_circle { :refit(first) } else { :move(first) })
   steps
 }

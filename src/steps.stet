@@ -78,3 +78,30 @@ pub spec fn Step.keeps_to_orders(
       and every slot in fetch.slots { asks_for(rules, order, slot, fetch.model) }
   }
 }
+
+pub spec fn times_taken_out(steps: [Step], part: Leftover) -> Int {
+  steps.sum(step => match step {
+    :remove(leftover) | :set_aside(leftover) => Int(leftover == part)
+    :swap(first, second) => Int(first == part) + Int(second == part)
+    :move(move) => Int(move.leftover == part)
+    :refit(_) | :fetch(_) => 0
+  })
+}
+
+// How often the steps put the part in a machine or return it to stores.
+pub spec fn times_delivered(steps: [Step], part: Leftover) -> Int {
+  steps.sum(step => match step {
+    :remove(leftover) => Int(leftover == part)
+    :swap(first, second) => Int(first == part) + Int(second == part)
+    :move(move) | :refit(move) => Int(move.leftover == part)
+    :set_aside(_) | :fetch(_) => 0
+  })
+}
+
+pub spec fn times_moved(moves: [Move], part: Leftover) -> Int {
+  moves.count(move => move.leftover == part)
+}
+
+pub spec fn times_swapped(swaps: [(Leftover, Leftover)], part: Leftover) -> Int {
+  swaps.sum(((first, second)) => Int(first == part) + Int(second == part))
+}

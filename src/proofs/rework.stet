@@ -104,3 +104,21 @@ proof fn choices_keep_to_orders(
     }
   }
 }
+
+spec fn is_waiting(waiting: Map<Spot, Move>, part: Leftover) -> Bool {
+  waiting.get(part.spot()) is some(move) and move.leftover == part
+}
+
+proof fn steps_count_as_their_parts(unused: [Leftover], placements: placement.Placements) {
+  spec removals = unused.map(leftover => Step.remove(leftover))
+  spec swaps = placements.swaps.map(((first, second)) => Step.swap(first, second))
+  spec fetches = placements.fetches.map(fetch => Step.fetch(fetch))
+  claim every part: Leftover {
+    times_taken_out(removals, part) == unused.count_of(part)
+      and times_delivered(removals, part) == unused.count_of(part)
+      and times_taken_out(swaps, part) == times_swapped(placements.swaps, part)
+      and times_delivered(swaps, part) == times_swapped(placements.swaps, part)
+      and times_taken_out(fetches, part) == 0
+      and times_delivered(fetches, part) == 0
+  }
+}
