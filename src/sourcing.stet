@@ -50,6 +50,24 @@ pub spec fn Sources.account_for(self, verdicts: [Verdict]) -> Bool {
     }
 }
 
+spec fn count_model(parts: [Leftover], model: Name) -> Int {
+  parts.count(given => given.part.model == model)
+}
+
+// The parts are exactly one recipe for each of the requirement's slots, and a set is of one lot.
+pub spec fn are_enough(requirement: Requirement, recipe: Recipe, parts: [Leftover]) -> Bool {
+  (every model: Name {
+    count_model(parts, model) == requirement.slots.size * recipe.count_of(model)
+  })
+    and (not requirement.is_matched or parts.size <= 1 or every given in parts {
+      given.part.lot is not none and given.part.lot == parts[0].part.lot
+    })
+}
+
+pub spec fn Supply.is_whole(self) -> Bool {
+  @need.requirement.recipes.has(@recipe) and are_enough(@need.requirement, @recipe, @parts)
+}
+
 // The parts go from machines in rework to a real need, which allows them.
 pub spec fn is_permitted(verdicts: [Verdict], supply: Supply) -> Bool {
   is_need(verdicts, supply.need) and every given in supply.parts {
@@ -138,7 +156,7 @@ type Line {
   exhausted: Set<Shape> = Set(),
 }
   claim every station in @stations { station.stays_in_rework(@verdicts) }
-  claim every supply in @supplies { is_permitted(@verdicts, supply) }
+  claim every supply in @supplies { is_permitted(@verdicts, supply) and supply.is_whole() }
   claim every machine, station in @stations { station.belongs_to(machine) }
   claim every leftover: Leftover {
     times_given(@supplies, leftover) + Int(is_spare(@stations, leftover))
@@ -159,6 +177,7 @@ pub fn choose(rules: Rules, verdicts: [Verdict]) -> Sources {
   proved require are_unambiguous(verdicts)
   claim result.stay_in_rework(verdicts)
   claim result.account_for(verdicts)
+  claim every supply in result.from_line { supply.is_whole() }
 
   var line = Line {
     verdicts,
@@ -243,6 +262,7 @@ fn Line.find_exchange(
   models: Models,
   neighbors: Reach,
 ) -> (Supply, Supply)? {
+  claim if result is some((first, second)) { first.is_whole() and second.is_whole() }
   claim if result is some((first, second)) {
     is_permitted(@verdicts, first)
       and is_permitted(@verdicts, second)
@@ -266,7 +286,7 @@ fn Line.find_exchange(
 }
 
 fn Line.commit(edit self, rules: Rules, supply: Supply) {
-  proved require is_permitted(@verdicts, supply)
+  proved require is_permitted(@verdicts, supply) and supply.is_whole()
   proved require is_open(@stations, supply.need) and are_spare(@stations, supply.parts, [])
   claim every need: Need {
     is_open(@stations, need) == (is_open(old @stations, need) and need != supply.need)
@@ -310,7 +330,7 @@ fn Line.find_supply(
   taken: [Leftover] = [],
 ) -> Supply? {
   proved require is_need(@verdicts, need)
-  claim if result is some(supply) { is_permitted(@verdicts, supply) }
+  claim if result is some(supply) { is_permitted(@verdicts, supply) and supply.is_whole() }
   claim if result is some(supply) {
     supply.need == need and are_spare(@stations, supply.parts, taken)
   }
@@ -348,23 +368,21 @@ fn Line.gather(
   taken: [Leftover],
 ) -> List<Leftover>? {
   claim if result is some(parts) { @may_give(recipe, parts, taken) }
+  claim if result is some(parts) { are_enough(need.requirement, recipe, parts) }
 
   var by_lot = Map<Name?, List<Leftover>>(), complete = List<List<Leftover>>()
   for distance in 0..=max(need.machine - reach.first, reach.last - need.machine) {
-    invariant every parts in complete { @may_give(recipe, parts, taken) }
-    invariant every _, parts in by_lot { @may_give(recipe, parts, taken) }
+    invariant @has_gathered(need, recipe, taken, by_lot, complete)
     invariant were_passed(by_lot, need.machine, distance, 0, [])
 
     for side, source in [need.machine - distance, need.machine + distance] {
       invariant side == 0 or distance > 0 or not reach.first <= need.machine <= reach.last
-      invariant every parts in complete { @may_give(recipe, parts, taken) }
-      invariant every _, parts in by_lot { @may_give(recipe, parts, taken) }
+      invariant @has_gathered(need, recipe, taken, by_lot, complete)
       invariant were_passed(by_lot, need.machine, distance, side, [])
 
       if not reach.first <= source <= reach.last { continue }
       for at, leftover in @stations[source].leftovers {
-        invariant every parts in complete { @may_give(recipe, parts, taken) }
-        invariant every _, parts in by_lot { @may_give(recipe, parts, taken) }
+        invariant @has_gathered(need, recipe, taken, by_lot, complete)
         invariant were_passed(
           by_lot,
           need.machine,
@@ -380,6 +398,8 @@ fn Line.gather(
         prove not bundle.has(leftover)
         bundle.push(leftover)
         prove @may_give(recipe, bundle, taken)
+        prove is_a_start(need.requirement, recipe, lot, bundle)
+        proof a_full_bundle_is_enough(need.requirement, recipe, lot, bundle)
         if bundle.size == need.requirement.part_count(recipe) { complete.push(bundle) }
       }
 
