@@ -20,6 +20,18 @@ Options is cli.Cli {
   rules as "--rules FILE", orders as "--orders FILE", batch as "BATCH"
 }
 
+// What's worded is what the other claims are about: the verdicts on the files as they were read,
+// and the plan for those verdicts.
+claim before report.text(machines, verdicts, steps) {
+  last rules.parse returned factory_rules
+    and last orders.parse returned order_book
+    and last batch.parse returned detected
+    and identical(machines, detected)
+    and identical(verdicts, inspection.inspect_batch(factory_rules, order_book, machines))
+    and inspection.are_unambiguous(verdicts)
+    and identical(steps, rework.plan(factory_rules, verdicts))
+}
+
 data BadInput { message: Text }
 
 fn load<T: Owned, E: Shown>(file: cli.File, parse: fn([u8]) -> T fails E) -> T {

@@ -36,7 +36,11 @@ MixedSet is Shown {
   }
 }
 
-pub fn parse(source: [u8]) -> Rules { Rules(json.decode_strict<RulesFile>(source)) }
+pub fn parse(source: [u8]) -> Rules {
+  claim if succeeds { result.keep_to(json.decode_strict<RulesFile>(source)) }
+
+  Rules(json.decode_strict<RulesFile>(source))
+}
 
 pub spec fn Rules.approves(self, model: Name, recipe: Recipe) -> Bool {
   @substitutes.get(model) is some(approved) and approved.has(recipe)
