@@ -138,6 +138,18 @@ test "a ban can't be lost by a misspelling or by leaving it out" with scenarios 
   })
 }
 
+test "an unknown field is refused in the batch and in the rules too" {
+  expect batch.parse(one_machine.replace(`"C8"`, `"C8", "serial_no": "1"`)) fails json.Error { .. }
+  expect rules.parse(`{"matched_set": ["M"]}`) fails json.Error { .. }
+}
+
+test "an order that no machine names is ignored" with scenarios {
+  with_tool(() => {
+    unbuilt = one_order.replace("SO-1", "SO-2")
+    expect check(orders_json: "{one_order[..one_order.size - 1]}, {unbuilt[1..]}") == check()
+  })
+}
+
 test "ambiguous or empty orders are refused" with scenarios {
   with_tool(() => {
     line = `{"slot": "CPU", "model": "C8"}`

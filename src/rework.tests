@@ -53,6 +53,27 @@ test "a leftover goes to a neighbor first, and otherwise anywhere in the batch" 
   expect rework_list(["D1=W |", "D1=X | D1=X", "D1=X | D1=X D2=W"]) == ["Move W from c D2 to a D1"]
 }
 
+test "a machine's own leftover comes first, even as a substitute that a neighbor ordered" {
+  expect rework_list(["D1=Y |", "D1=X | A1=Y"]) == ["Move Y from b A1 to b D1", "Fetch Y for a D1"]
+}
+
+test "the nearer of two distant leftovers is used, and equal claims go in line order" {
+  good = "S=P | S=P"
+  expect rework_list(["S=P | S=P T=W", good, good, "S=W |", good, "S=P | S=P T=W"])
+    == ["Return W from a T to stores", "Move W from f T to d S"]
+  expect rework_list(["S=W |", "S=P | S=P T=W", "S=W |"])
+    == ["Move W from b T to a S", "Fetch W for c S"]
+}
+
+test "a failing machine keeps a substitute that serves it, though its neighbor ordered that model" {
+  expect rework_list(["D1=X S=P | D1=Y", "D1=Y |"]) == ["Fetch P for a S", "Fetch Y for b D1"]
+}
+
+test "a line's ban holds in rework when an equivalent line has none" {
+  expect rework_list(["D1=X! D2=X |", "S=P | S=P D1=Y D2=Y"])
+    == ["Return Y from b D2 to stores", "Move Y from b D1 to a D2", "Fetch X for a D1"]
+}
+
 test "a leftover is used as a substitute, but not against a ban" {
   expect rework_list(["D1=X |", "A1=W | A1=W D1=Y"]) == ["Move Y from b D1 to a D1"]
   expect rework_list(["D1=X! |", "A1=W | A1=W D1=Y"])
