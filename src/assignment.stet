@@ -223,11 +223,10 @@ fn Area.give(self, rules: Rules, draft: Draft, index: Size, way: Way) -> Draft? 
   spec slots = @requirements[index].slots
   spec var given: [Part] = []
   for line, slot in @requirements[index].slots {
-    invariant @has_given(draft.serves, serves, index, way, given)
-    invariant is_partway(rules, slots[..line], way.recipe, slots.get(line), 0, given)
-
     for piece, model in way.recipe {
       invariant @has_given(draft.serves, serves, index, way, given)
+
+      // `given` is a whole recipe for each earlier line, and the first pieces of this one's.
       invariant is_partway(rules, slots[..line], way.recipe, slot, piece, given)
 
       found = try indexes(@parts).first_where(at => {
@@ -266,7 +265,6 @@ fn Area.finish(self, rules: Rules, take serves: List<Size?>) -> Answer {
   }
 
   for row, chosen in graph.min_cost_assignment(open.size, free.size, costs) {
-    invariant @allows(rules, serves)
     invariant every later in row..open.size { not serves.has(open[later]) }
 
     part = free[chosen else continue]

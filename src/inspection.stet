@@ -33,9 +33,6 @@ fn Findings.parts_serving(self, requirement: Size?) -> List<Part> {
 
   var parts = List<Part>()
   for index, part in @parts {
-    invariant index <= @serves.size
-      and parts == serving(@parts[..index], @serves[..index], requirement)
-
     if @serves[index] == requirement { parts.push(part) }
   }
 
@@ -55,7 +52,6 @@ pub fn Findings.unmet(self) -> List<Requirement> {
 
   var unmet = List<Requirement>()
   for index, requirement in @requirements {
-    invariant if @requirements.all_distinct(each => each) { unmet.all_distinct(each => each) }
     invariant every other: Requirement {
       unmet.has(other)
         == any done in 0..index { @requirements[done] == other and not @serves.has(done) }
@@ -223,15 +219,8 @@ pub fn inspect_batch(
   reasons = holds.find(order_book, machines)
   var verdicts = List<Verdict>()
   for position, machine in machines {
-    invariant if every _, order in order_book { order.names_each_slot_once() } {
-      are_unambiguous(verdicts)
-    }
-
     if reasons[position].is_empty() {
       order = order_book.get(machine.order) else panic("a machine with an unknown order is held")
-      spec reported = machine.parts.map(part => part.slot) + machine.empty_slots
-      prove every at, part in machine.parts { reported[at] == part.slot }
-      prove machine.parts.all_distinct(part => part.slot)
       verdicts.push(inspect(rules, order, machine))
     } else {
       verdicts.push(:hold(reasons[position]))

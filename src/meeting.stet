@@ -64,14 +64,6 @@ pub spec fn is_whole(
 pub proof fn order_is_ignored(rules: Rules, requirement: Requirement, a: [Part], b: [Part]) {
   require is_permutation(a, b), meets(rules, requirement, b)
   claim meets(rules, requirement, a)
-
-  permutation_size(a, b)
-  permutation_has_same_items(a, b)
-  prove every group: Name {
-    every model: Name {
-      fitted(rules, a, group, model) == fitted(rules, b, group, model)
-    }
-  }
 }
 
 // Giving a free part to a requirement adds it to that one's parts, and to no other's.
@@ -86,12 +78,7 @@ pub proof fn giving_adds_one(parts: [Part], serves: [Size?], at: Int, index: Siz
   }
 
   last = parts.size - 1
-  if at < last {
-    giving_adds_one(parts[..last], serves[..last], at, index)
-    prove after[..last] == serves[..last].with_item_at(at, index)
-  } else {
-    prove after[..last] == serves[..last]
-  }
+  if at < last { giving_adds_one(parts[..last], serves[..last], at, index) }
 }
 
 pub proof fn sets_are_one_model(rules: Rules, requirement: Requirement, parts: [Part]) {

@@ -15,7 +15,6 @@ pub fn first_repeated(names: [Text]) -> Text? {
   var seen = Set<Text>()
   for at, name in names {
     invariant every other: Text { seen.has(other) == names[..at].has(other) }
-    invariant names[..at].all_distinct(other => other)
 
     if seen.has(name) { return name }
     seen.add(name)

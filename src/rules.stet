@@ -72,11 +72,6 @@ pub spec fn Rules.keep_to(self, file: RulesFile) -> Bool {
 proof fn groups_are_apart(groups: [List<Name>], i: Int, j: Int, slot: Name) {
   require 0 <= i < j < groups.size, groups[i].has(slot), groups[j].has(slot)
   claim not groups.flat_map(slots => copy slots).all_distinct(name => name)
-
-  flat_map_join(groups[..j], groups[j..], slots => copy slots)
-  prove groups[..j] + groups[j..] == groups
-  prove groups[..j].flat_map(slots => copy slots).has(slot)
-  prove groups[j..].flat_map(slots => copy slots).has(slot)
 }
 
 pub fn Rules.new(file: RulesFile) -> Rules {

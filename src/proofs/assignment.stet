@@ -95,8 +95,6 @@ proof fn giving_ends_well(
   require is_partway(rules, area.requirements[index].slots, way.recipe, none, 0, given)
   claim area.allows(rules, serves)
 
-  prove follows(rules, area.requirements[index], way.recipe, given)
-
   order_is_ignored(rules, area.requirements[index], serving(area.parts, serves, index), given)
 }
 
@@ -235,7 +233,6 @@ proof fn merging_keeps_whole(
       meets(rules, requirements[members[member]], serving(parts, after, members[member]))
     }
   } by {
-    permutation_size(serving(parts, after, members[member]), serving(area.parts, answer, member))
     order_is_ignored(
       rules,
       area.requirements[member],

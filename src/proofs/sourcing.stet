@@ -83,9 +83,6 @@ proof fn a_full_bundle_is_enough(
   first = recipe[0]
   last = recipe[recipe.size - 1]
   two_models_add_up(bundle, first, last)
-  prove every model: Name {
-    recipe.count_of(model) == Int(first == model) + Int(recipe.size == 2 and last == model)
-  }
 }
 
 proof fn two_models_add_up(bundle: [Leftover], a: Name, b: Name) {
