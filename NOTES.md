@@ -23,6 +23,7 @@ SPEC.md is a brief, so these were decided here. The owner may want them otherwis
 4. A serial number reported by two machines puts both on hold.
 5. A machine that isn't on hold passes exactly when its parts can fill its order with none left over.
 6. The rework list can be followed from top to bottom, and then every reworked machine passes.
+7. The rework list takes out only leftovers, and uses each at most once.
 
 ## Other rules
 - Each group of equivalent slots is judged by itself, and groups that share a matched set count as

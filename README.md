@@ -40,21 +40,41 @@ A machine is held if another reports one of its serial numbers, if it reports a 
 slot twice, or if its order is unknown. [NOTES.md](NOTES.md) has the finer rules.
 
 ## How sure it is
-**Proved,** from the files as they were read to the verdicts and steps, before they're worded:
-- A serial number reported by two machines puts both on hold.
-- Each reported part serves at most one requirement, which allows its model.
-- Where a customer bans substitutes, the line's requirement allows only the ordered model, and the
-  machine doesn't pass without that model. Leftovers chosen for a requirement are of models that it
-  allows. Turning those choices into steps, and the model that's fetched, are only tested.
-- No step takes a part from, or puts one in, a machine that passes or is on hold.
+**Proved,** for every run that ends with a report, from the files as they were read to the verdicts
+and steps, before they're worded:
+- **Holds.** A machine is held exactly when another reports one of its serial numbers, it reports a
+  serial number or a slot twice, or its order is unknown.
+- **Rules.** No slots count as equivalent, and no substitute as approved, unless the rules file
+  says so. The models that have to be matched are exactly those that it lists.
+- **Parts.** Each part serves at most one line or matched set of its machine's own order. That gets
+  all its parts or none: the ordered model or one whole approved substitute for each line, in
+  equivalent slots. A set of several modules is of one model and one known lot.
+- **PASS.** A machine passes only if every line is filled in that way, with no part left over.
+- **Bans.** A line with a ban is only ever filled by the ordered model. In a machine that passes,
+  each such line has a part of its own of that model, in its slot or an equivalent one.
+- **Choosing parts.** Each unfilled line or set is supplied exactly once: from stores, or by
+  leftovers that fill it whole, under the same rules for substitutes, bans and lots.
+- **Steps.** No step touches a machine that passes or is on hold. Only leftovers are taken out, each
+  at most once, and each then goes to exactly one place. A leftover is put only in the machine that
+  it was chosen for, in a slot equivalent to one that it was chosen for. What's fetched is a model
+  that the machine's own order names, for that slot or an equivalent one.
 
-**Only tested,** by examples and by random batches against a judge that tries every assignment:
-- A machine passes exactly when it should, given part counts, slots, pairs and lots.
-- A machine that reports one serial number twice is held, and none is held without a reason.
-- The list can be followed in order, and then every reworked machine passes.
+Those proofs say that nothing wrong is accepted or listed. They don't say that every good machine
+passes, or that the list is complete and in a workable order.
 
-Reading the files and wording the report are tested by examples.
+**Checked on every run,** which stops with no report if a check fails: that the library's matching
+gives no part to two lines, which the proof about parts relies on, and that each part that goes
+into a machine has a slot.
+
+**Only tested,** by examples and on random batches, under the sample rules and random ones:
+- Against a judge that tries every assignment: a machine that could pass does, a pair leaves room
+  for the other lines, and parts are kept by the preference that NOTES.md gives.
+- By a simulated worker who reads the printed report: its verdicts and totals are right, its list
+  can be followed from top to bottom, and then every reworked machine passes.
+
+Random orders have up to four lines, and random batches up to seven machines. Refusing bad files,
+the lines under each verdict and the preference for near parts are tested by examples alone.
 
 The list prefers near parts, but isn't always the shortest possible. The tests' batches of 10,000
 machines each take under a second. The search within a machine is exact, so it slows down steeply
-when many different ordered models compete for the same pairs: twelve of them, in 24 bays, take 0.3 s.
+when many different ordered models compete for the same pairs: twelve of them, in 24 bays, take 0.4 s.
