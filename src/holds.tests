@@ -32,7 +32,15 @@ test "case and padding don't hide a shared serial number" {
     == [[:shared_serial("AB1", "PC-1")], [:shared_serial("AB1", "PC-0")]]
 }
 
-test "parts with no serial number don't clash" { expect holds_for([["", " "], [""]]) == [[], []] }
+test "nor does padding that isn't a plain space, or the case of a letter outside ASCII" {
+  expect holds_for([["É1"], [each("É1\u{0}\u{0}", "É1\u{A0}", "\u{FEFF}É1", "é1")]])
+    == [[:shared_serial("É1", "PC-1")], [:shared_serial("É1", "PC-0")]]
+}
+
+test "parts with no serial number don't clash" {
+  blank: Text = each("", " ", "\u{0}\u{0}", "\u{A0}")
+  expect holds_for([["", blank], [blank]]) == [[], []]
+}
 
 test "one part can't be counted twice by being reported in two slots" {
   expect holds_for([["X", "x"], ["Y"]]) == [[:repeated_serial("X")], []]

@@ -161,6 +161,10 @@ test "a substitute is one part or two, and doesn't include what it replaces" {
   expect rules.parse(`{"substitutes": [{"for": "A", "use": ` + use + `}]}`) fails json.Error { .. }
 }
 
+test "a no-break space after a model can't turn off its matching" {
+  expect rules.parse(`{"matched_sets": ["M16\u00A0"]}`) fails json.Error { .. }
+}
+
 test "a slot can't be in two groups" {
   expect rules.parse(`{"equivalent_slots": [["A", "B"], ["B", "C"]]}`) fails names.Repeated {
     kind: "equivalent slot",
