@@ -1,6 +1,7 @@
 // A short notation for tests. An order's line is SLOT=MODEL, followed by ! if it bans substitutes.
 // A part is SLOT=MODEL or SLOT=MODEL/LOT, and a slot by itself is reported as empty.
 import json
+import unicode
 import ./batch { Machine, Part }
 import ./orders { Line, Order }
 import ./rules { Rules, RulesFile }
@@ -54,4 +55,19 @@ pub fn machine_of(parts: Str, id: Str = "PC-0", order: Str = "SO-0") -> Machine 
       Part { slot, model, lot }
     }),
   }
+}
+
+pub fn chars_where(is_wanted: fn(Char) -> Bool) -> List<Char> {
+  var chars = List<Char>()
+  for code in 0..=0x10FFFF {
+    if Char.of(u32(code)) is some(c) and is_wanted(c) { chars.push(c) }
+  }
+
+  chars
+}
+
+// Whether a person who reads the files would see nothing there.
+pub fn is_unseen(c: Char) -> Bool {
+  unicode.category(c) is :space_separator | :line_separator | :paragraph_separator | :control
+    or unicode.is_default_ignorable(c)
 }

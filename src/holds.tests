@@ -1,5 +1,6 @@
+import unicode
 import ./batch { Part }
-import ./helpers { machine_of, order_of }
+import ./helpers { chars_where, is_unseen, machine_of, order_of }
 import ./orders { Line }
 
 // Returns the holds for machines PC-0, PC-1 and so on, given the serial numbers of each.
@@ -40,6 +41,27 @@ test "nor does padding that isn't a plain space, or the case of a letter outside
 test "parts with no serial number don't clash" {
   blank: Text = each("", " ", "\u{0}\u{0}", "\u{A0}")
   expect holds_for([["", blank], [blank]]) == [[], []]
+}
+
+fn are_both_held(first: Text, second: Text) -> Bool {
+  holds_for([[first], [second]]).all(holds => not holds.is_empty())
+}
+
+test "no character that can't be seen hides a serial number, or makes one" {
+  for c in chars_where(is_unseen) {
+    expect are_both_held("S1", "{c}S1{c}{c}")
+    expect holds_for([["{c}"], ["{c}"]]) == [[], []]
+  }
+}
+
+test "no letter's case or encoding hides a serial number, and every letter counts" {
+  for c in chars_where(c => unicode.is_upper(c) or unicode.is_lower(c)) {
+    serial = "S1{c}"
+    expect are_both_held(serial, "S1{unicode.lower_char(c)}")
+    expect are_both_held(serial, "S1{unicode.upper_char(c)}")
+    expect are_both_held(serial, unicode.nfd(serial))
+    expect holds_for([[serial], ["S1"]]) == [[], []]
+  }
 }
 
 test "one part can't be counted twice by being reported in two slots" {
