@@ -39,7 +39,9 @@ SPEC.md is a brief, so these were decided here. The owner may want them otherwis
 - What's fetched is always the ordered model. Stores are assumed to have it.
 - An order that no machine names is ignored, and several machines may name the same order.
 - A held machine isn't compared with its order, but its serial numbers can still hold others.
-- A file is refused if it has an unknown field, a name that's empty or padded with spaces, an order
+- Padding is any character at either end that can't be seen: a space of any kind, a control
+  character such as NUL, or a zero-width one. A serial number that's all padding counts as none.
+- A file is refused if it has an unknown field, a name that's empty or padded, an order
   with no lines, or a machine, an order, an ordered slot or an equivalent slot that's listed twice.
 - The rules are refused if a substitute includes the model that it replaces, or if two different
   models replace one that comes in matched sets.

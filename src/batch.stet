@@ -1,23 +1,29 @@
 // What the machines detected.
 import json { Json }
-import ./names { Name, refuse_repeats }
+import unicode
+import ./names { Name, refuse_repeats, unpadded }
 
 pub data Part is Json { slot: Name, model: Name, serial: Text = "", lot: Name? = none }
 
 pub data Machine is Json { id: Name, order: Name, parts: List<Part>, empty_slots: List<Name> = [] }
 
-// Returns the serial numbers in one spelling, since detection tools differ in case and padding. A
-// blank one means that the part has none.
+// Returns the serial number in one spelling, since detection tools differ in case and padding. It's
+// empty if the part has none.
+fn Part.plain_serial(self) -> Text {
+  // The key keeps the dot of a Turkish İ, which is the capital of a plain i there.
+  unicode.upper(unicode.name_key(unpadded(@serial))).replace("I\u{307}", "I")
+}
+
 pub fn Machine.serials(self) -> List<Text> {
   claim every part in @parts {
-    part.serial.trim().is_empty() or result.has(part.serial.trim().upper_ascii())
+    part.plain_serial().is_empty() or result.has(part.plain_serial())
   }
 
   claim every serial in result {
-    not serial.is_empty() and any part in @parts { serial == part.serial.trim().upper_ascii() }
+    not serial.is_empty() and any part in @parts { serial == part.plain_serial() }
   }
 
-  @parts.map(part => part.serial.trim().upper_ascii()).filter(serial => not serial.is_empty())
+  @parts.map(part => part.plain_serial()).filter(serial => not serial.is_empty())
 }
 
 // Returns the machines in the order in which they stand on the line.

@@ -72,7 +72,7 @@ test "a machine passes, and any substitute is named" with scenarios {
 
 test "a machine with the wrong part needs rework" with scenarios {
   with_tool(() => {
-    result = check(batch_json: one_machine.replace(`"C8"`, `"C4", "serial": "S1 "`))
+    result = check(batch_json: one_machine.replace(`"C8"`, `"C4", "serial": "S1 \u0000"`))
     expect result.exit_code == 1
     expect result.stdout == """
       PC-1 (order SO-1): REWORK

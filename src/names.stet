@@ -1,6 +1,19 @@
+// Names from the input files, and what counts as padding around them.
+import unicode
+
 // An id, a slot, a model or a lot. Names are compared exactly, so padding is refused rather than
 // left to cause a mismatch that nobody can see.
-pub type Name = Text where it.size > 0 and it == it.trim(), "can't be empty or padded with spaces"
+pub type Name = Text where it.size > 0 and not is_padded(it), "can't be empty or padded with spaces"
+
+fn is_padded(text: Str) -> Bool { unpadded(text).size < text.size }
+
+// Padding is whatever can't be seen, such as the NULs that fill a firmware field or a spreadsheet's
+// no-break space.
+pub fn unpadded(text: Str) -> Str {
+  unicode.trim_where(text, c => {
+    c.is_space() or c.is_unsafe_to_print() or unicode.is_default_ignorable(c)
+  })
+}
 
 // A name that has to be unique in its file, and isn't.
 pub data Repeated { kind: Text, name: Text }

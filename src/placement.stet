@@ -163,6 +163,11 @@ fn Layout.take_swaps(
     invariant every _, route in by_route { were_chosen(sources, route) }
     invariant @is_for(sources) and swap_as_chosen(rules, sources, swaps)
 
+    prove every part: Leftover {
+      times_sent(arrivals[..at + 1], part)
+        == times_sent(arrivals[..at], part) + Int(arrival.leftover == part)
+    }
+
     from = arrival.leftover.machine
     to = @openings[arrival.opening].machine
     edit opposite = by_route.get_or_insert((to, from), [])
@@ -174,7 +179,14 @@ fn Layout.take_swaps(
       continue
     }
 
+    spec waiting = opposite
     partner = opposite.remove(index)
+    prove every part: Leftover {
+      times_sent(opposite, part) + Int(partner.leftover == part) == times_sent(waiting, part)
+    }
+
+    proof a_suitable_spot_was_chosen(self, rules, sources, arrival, partner.leftover.spot())
+    proof a_suitable_spot_was_chosen(self, rules, sources, partner, arrival.leftover.spot())
     @promise(rules, arrival, partner.leftover.part.slot)
     @promise(rules, partner, arrival.leftover.part.slot)
     swaps.push((arrival.leftover, partner.leftover))
@@ -184,6 +196,18 @@ fn Layout.take_swaps(
   proof routes_add_up(by_route.values())
   arrivals = by_route.values().flat_map(route => copy route)
   swaps
+}
+
+proof fn a_suitable_spot_was_chosen(
+  layout: Layout,
+  rules: Rules,
+  sources: Sources,
+  arrival: Arrival,
+  spot: Spot,
+) {
+  require layout.is_for(sources), were_chosen(sources, [arrival])
+  require layout.suits(rules, arrival, spot)
+  claim sources.send(rules, arrival.leftover, spot.machine, spot.slot)
 }
 
 proof fn routes_add_up(routes: [List<Arrival>]) {

@@ -3,6 +3,7 @@ import printf
 import ./batch { Machine, Part }
 import ./holds { Hold }
 import ./inspection { Findings, Verdict }
+import ./names { unpadded }
 import ./requirements { Requirement }
 import ./steps { Leftover, Spot, Step }
 
@@ -56,7 +57,8 @@ fn ordered_text(model: Str, count: Size) -> Text {
 
 fn part_text(part: Part) -> Text {
   var words: Text = part.model
-  if not part.serial.is_blank() { words += " #{part.serial.trim()}" }
+  serial = unpadded(part.serial)
+  if not serial.is_empty() { words += " #{serial}" }
   if part.lot is some(lot) { words += " (lot {lot})" }
   words
 }
