@@ -11,8 +11,10 @@ fn verdicts_for(rules: Rules, orders: [Order], machines: [Machine]) -> List<Verd
   inspection.inspect_batch(rules, Map.of(orders, order => (order.id, order)), machines)
 }
 
+fn rework_list(line: [Str]) -> List<Text> { rework_list_under(sample_rules(), line) }
+
 // Each item is a machine, as "its order's lines | its parts". They're named a, b, c and so on.
-fn rework_list(line: [Str]) -> List<Text> {
+fn rework_list_under(factory_rules: Rules, line: [Str]) -> List<Text> {
   var orders = List<Order>(), machines = List<Machine>()
   for position, item in line {
     (lines, some(parts)) = item.cut('|') else panic("expected LINES | PARTS")
@@ -21,7 +23,7 @@ fn rework_list(line: [Str]) -> List<Text> {
     machines.push(machine_of(parts, id, order: id))
   }
 
-  plan(sample_rules(), verdicts_for(sample_rules(), orders, machines))
+  plan(factory_rules, verdicts_for(factory_rules, orders, machines))
     .map(step => report.step_text(machines, step))
 }
 
@@ -131,6 +133,25 @@ test "one swap mends two mixed sets" {
     "{order} | D1=M16/L D2=M16/K D3=M16/K D4=M16/K",
     "{order} | D1=M16/L D2=M16/L D3=M16/L D4=M16/K",
   ]) == ["Swap M16 (lot L) from a D1 with M16 (lot K) from b D4 (neighbors)"]
+}
+
+test "one swap mends a small set and a large one, whichever stands first" {
+  small = "D1=M16 D2=M16 | D1=M16/L D2=M16/K"
+  large = "D1=M16 D2=M16 D3=M16 D4=M16 | D1=M16/L D2=M16/K D3=M16/L D4=M16/L"
+  expect rework_list([large, small])
+    == ["Swap M16 (lot K) from a D2 with M16 (lot L) from b D1 (neighbors)"]
+  expect rework_list([small, large])
+    == ["Swap M16 (lot K) from b D2 with M16 (lot L) from a D1 (neighbors)"]
+}
+
+test "halves of pairs are swapped back, though another pair is listed first" {
+  pairs = rules.parse(`
+    {"equivalent_slots": [["D1", "D2"]], "substitutes": [
+      {"for": "P", "use": ["X", "X"]}, {"for": "P", "use": ["X", "Z"]},
+      {"for": "Q", "use": ["X", "X"]}, {"for": "Q", "use": ["X", "Y"]}]}
+    `)
+  expect rework_list_under(pairs, ["D1=P | D1=X D2=Y", "D1=Q | D1=X D2=Z"])
+    == ["Swap Y from a D2 with Z from b D2 (neighbors)"]
 }
 
 test "a pair that was exchanged for one part takes a swap and a move" {
