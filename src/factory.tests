@@ -110,6 +110,22 @@ pub fn Factory.machine(self, edit rng: random.Rng, id: Str, order: Order) -> Mac
   Machine { id, order: order.id, parts, empty_slots: free.filter(_ => rng.below(2) == 0) }
 }
 
+// Returns an order for one part or one set, and a machine that fills it from one lot. All slots have
+// to be equivalent.
+pub fn Factory.good_machine(self, edit rng: random.Rng, id: Str) -> (Order, Machine) {
+  ordered = pick(edit rng, @ordered_models)
+  count = if @rules.matched_sets.has(ordered) { 1 + rng.below(4) } else { 1 }
+  lines = all_slots[..count].map(slot => Line { slot, model: ordered })
+  as_ordered: List<List<Name>> = [[ordered]]
+  recipe = pick(edit rng, as_ordered + model.substitutes(@rules, ordered))
+  lot: Name = if rng.below(2) == 0 { "K" } else { "L" }
+  parts = List.filled_by(count * recipe.size, at => {
+    Part { slot: all_slots[at], model: recipe[at % recipe.size], lot }
+  })
+
+  (Order { id, ban_substitutes: false, lines }, Machine { id, order: id, parts })
+}
+
 // Returns a line on which some parts went into the wrong machine, and some serials were misread.
 pub fn Factory.line(self, edit rng: random.Rng) -> (List<Order>, List<Machine>) {
   orders = List.filled_by(1 + rng.below(6), position => @order(edit rng, "SO-{position}"))

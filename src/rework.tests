@@ -1,5 +1,5 @@
 import random
-import ./batch { Machine }
+import ./batch { Machine, Part }
 import ./factory { Factory, Kind }
 import ./helpers { machine_of, order_of, sample_rules }
 import ./inspection
@@ -180,4 +180,32 @@ test "random batches give the worker every kind of step" {
   var rng = random.new(1), verbs = Set<Text>()
   for _ in 0..1000 { verbs.extend(check_rework(edit rng, :random_rules)) }
   expect verbs.keys().sorted() == ["Fetch", "Fit", "Move", "Return", "Set", "Swap"]
+}
+
+test "nothing is fetched for neighbors whose leftovers can fill both their orders" {
+  set_time_limit(120s)
+  var rng = random.new(1), exchanges = 0
+  for _ in 0..5000 {
+    maker = Factory(edit rng, :crowded_rules)
+    (left_order, left) = maker.good_machine(edit rng, "a")
+    (right_order, right) = maker.good_machine(edit rng, "b")
+    orders = [left_order, right_order]
+    var machines = [left, right]
+    i = rng.below(left.parts.size)
+    j = rng.below(right.parts.size)
+    machines[0].parts[i] = Part { ..right.parts[j], slot: left.parts[i].slot }
+    machines[1].parts[j] = Part { ..left.parts[i], slot: right.parts[j].slot }
+    verdicts = verdicts_for(Rules(maker.rules), orders, machines)
+
+    // A part that serves its new machine stays there.
+    if not verdicts.all(verdict => verdict is :rework(found) and found.leftovers() == found.parts) {
+      continue
+    }
+
+    exchanges += 1
+    printed = report.text(machines, verdicts, plan(Rules(maker.rules), verdicts))
+    expect not printed.contains("Fetch")
+  }
+
+  expect exchanges > 500
 }
