@@ -36,6 +36,8 @@ SPEC.md is a brief, so these were decided here. The owner may want them otherwis
 - Needs are met from the machine's own leftovers, then by exchanges between neighbors, then from
   neighbors, and then from the nearest in the batch. Each stage hands out ordered models before
   substitutes, and otherwise goes in line order.
+- An exchange is any way for two neighbors' leftovers to meet a need of each. It comes before either
+  one's first choice of lot or substitute.
 - What's fetched is always the ordered model. Stores are assumed to have it.
 - An order that no machine names is ignored, and several machines may name the same order.
 - A held machine isn't compared with its order, but its serial numbers can still hold others.

@@ -110,8 +110,8 @@ pub fn Factory.machine(self, edit rng: random.Rng, id: Str, order: Order) -> Mac
   Machine { id, order: order.id, parts, empty_slots: free.filter(_ => rng.below(2) == 0) }
 }
 
-// Returns an order for one part or one set, and a machine that fills it from one lot. All slots have
-// to be equivalent.
+// Returns an order for one part or one set, and a machine that fills it from one lot. All slots
+// have to be equivalent.
 pub fn Factory.good_machine(self, edit rng: random.Rng, id: Str) -> (Order, Machine) {
   ordered = pick(edit rng, @ordered_models)
   count = if @rules.matched_sets.has(ordered) { 1 + rng.below(4) } else { 1 }

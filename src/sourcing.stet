@@ -173,6 +173,12 @@ data Reach { first: Size, last: Size }
 // anything doesn't get a part that another was meant to have.
 type Models = ordered | approved
 
+fn Need.recipes(self, models: Models) -> List<Recipe> {
+  claim every recipe in result { @requirement.recipes.has(recipe) }
+
+  @requirement.recipes.filter(recipe => models is :approved or recipe[0] == @requirement.model)
+}
+
 pub fn choose(rules: Rules, verdicts: [Verdict]) -> Sources {
   proved require are_unambiguous(verdicts)
   claim result.stay_in_rework(verdicts)
@@ -236,7 +242,8 @@ fn Line.supply_within(edit self, rules: Rules, distance: Size) {
       for at, need in needs {
         invariant every later in at..needs.size { is_open(@stations, needs[later]) }
 
-        if @find_supply(rules, need, models, reach) is some(supply) { @commit(rules, supply) }
+        supply = @find_supply(rules, need, need.recipes(models), reach) else continue
+        @commit(rules, supply)
       }
     }
   }
@@ -247,10 +254,12 @@ fn Line.supply_within(edit self, rules: Rules, distance: Size) {
 fn Line.undo_exchanges(edit self, rules: Rules) {
   for models in Models.all {
     for right in 1..@stations.size {
-      neighbors = Reach { first: right - 1, last: right }
-      while @find_exchange(rules, models, neighbors) is some((first, second)) {
-        @commit(rules, first)
-        @commit(rules, second)
+      // Each gets a turn to choose first, since one may take the only lot that suits the other.
+      for (chooser, neighbor) in [(right - 1, right), (right, right - 1)] {
+        while @find_exchange(rules, models, chooser, neighbor) is some((first, second)) {
+          @commit(rules, first)
+          @commit(rules, second)
+        }
       }
     }
   }
@@ -260,7 +269,8 @@ fn Line.find_exchange(
   edit self,
   rules: Rules,
   models: Models,
-  neighbors: Reach,
+  chooser: Size,
+  neighbor: Size,
 ) -> (Supply, Supply)? {
   claim if result is some((first, second)) { first.is_whole() and second.is_whole() }
   claim if result is some((first, second)) {
@@ -268,17 +278,21 @@ fn Line.find_exchange(
       and is_permitted(@verdicts, second)
       and is_open(@stations, first.need)
       and is_open(@stations, second.need)
-      and first.need.machine == neighbors.first
-      and second.need.machine == neighbors.last
+      and first.need.machine == chooser
+      and second.need.machine == neighbor
       and are_spare(@stations, first.parts, [])
       and are_spare(@stations, second.parts, first.parts)
   }
 
-  for need in copy @stations[neighbors.first].needs {
-    first = @find_supply(rules, need, models, neighbors) else continue
-    for other in copy @stations[neighbors.last].needs {
-      second = @find_supply(rules, other, models, neighbors, taken: first.parts) else continue
-      return (first, second)
+  both = Reach { first: min(chooser, neighbor), last: max(chooser, neighbor) }
+  for need in copy @stations[chooser].needs {
+    for recipe in need.recipes(models) {
+      first = @find_supply(rules, need, [recipe], both) else continue
+      for other in copy @stations[neighbor].needs {
+        second =
+          @find_supply(rules, other, other.recipes(models), both, taken: first.parts) else continue
+        return (first, second)
+      }
     }
   }
 
@@ -325,18 +339,18 @@ fn Line.find_supply(
   edit self,
   rules: Rules,
   need: Need,
-  models: Models,
+  recipes: [Recipe],
   reach: Reach,
   taken: [Leftover] = [],
 ) -> Supply? {
   proved require is_need(@verdicts, need)
+  proved require every recipe in recipes { need.requirement.recipes.has(recipe) }
   claim if result is some(supply) { is_permitted(@verdicts, supply) and supply.is_whole() }
   claim if result is some(supply) {
     supply.need == need and are_spare(@stations, supply.parts, taken)
   }
 
-  for recipe in need.requirement.recipes {
-    if models is :ordered and recipe[0] != need.requirement.model { continue }
+  for recipe in recipes {
     if @stations[need.machine].room.after(rules, need.requirement, recipe) is none { continue }
     shape = Shape {
       recipe,
