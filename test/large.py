@@ -33,8 +33,8 @@ def machine(number, order_id, models, lots=()):
     return {"id": f"PC{number}", "order": order_id, "parts": parts}
 
 
-def check(name, orders, machines, summary, steps):
-    for file, value in (("rules", RULES), ("orders", orders), ("batch", machines)):
+def check(name, orders, machines, summary, steps, rules=RULES):
+    for file, value in (("rules", rules), ("orders", orders), ("batch", machines)):
         with open(f"{file}.json", "w") as out:
             json.dump(value, out)
     command = [os.environ["PROGRAM"], "--rules", "rules.json", "--orders", "orders.json", "batch.json"]
@@ -78,3 +78,12 @@ check("a server full of pairs", [server], [machine(0, "server", drives)],
 full = {slot: "AB"[n % 2] for n, slot in enumerate(BAYS)}
 check("servers that pass with pairs", [server], [machine(n, "server", full) for n in range(1000)],
       "1000 passed, 0 for rework, 0 on hold", {})
+
+# One drive is missing from 48 bays, so no answer uses every part.
+wide = [f"BAY{n}" for n in range(48)]
+any_pair = [{"for": f"BIG{n}", "use": list(use)} for n in range(24) for use in ("AA", "AB", "BB")]
+check("a wide server lacks a drive",
+      [order("wide", {slot: f"BIG{n}" for n, slot in enumerate(wide[:24])})],
+      [machine(0, "wide", {slot: "AB"[n % 2] for n, slot in enumerate(wide[:47])})],
+      "0 passed, 1 for rework, 0 on hold", {"Return": 1, "Fetch": 1},
+      {"equivalent_slots": [wide], "substitutes": any_pair})
