@@ -3,6 +3,7 @@
 import collections
 import json
 import os
+import random
 import subprocess
 import time
 
@@ -33,7 +34,8 @@ def machine(number, order_id, models, lots=()):
     return {"id": f"PC{number}", "order": order_id, "parts": parts}
 
 
-def check(name, orders, machines, summary, steps, rules=RULES):
+# Checks the totals, and returns the report.
+def run(name, rules, orders, machines, summary):
     for file, value in (("rules", rules), ("orders", orders), ("batch", machines)):
         with open(f"{file}.json", "w") as out:
             json.dump(value, out)
@@ -41,9 +43,13 @@ def check(name, orders, machines, summary, steps, rules=RULES):
     start = time.monotonic()
     result = subprocess.run(command, capture_output=True, text=True, timeout=60)
     print(f"{name}: {time.monotonic() - start:.2f} s")
-    assert result.returncode == (1 if steps else 0), result.stderr
+    assert result.returncode == (0 if ", 0 for rework" in summary else 1), result.stderr
     assert result.stdout.splitlines()[-1] == summary, result.stdout[-200:]
-    listed = result.stdout.partition("Rework list\n")[2].splitlines()[:-2]
+    return result.stdout
+
+
+def check(name, orders, machines, summary, steps, rules=RULES):
+    listed = run(name, rules, orders, machines, summary).partition("Rework list\n")[2].splitlines()[:-2]
     found = collections.Counter(line.split()[1] for line in listed)
     assert found == steps, found
 
@@ -87,3 +93,27 @@ check("a wide server lacks a drive",
       [machine(0, "wide", {slot: "AB"[n % 2] for n, slot in enumerate(wide[:47])})],
       "0 passed, 1 for rework, 0 on hold", {"Return": 1, "Fetch": 1},
       {"equivalent_slots": [wide], "substitutes": any_pair})
+
+# Servers of every make-up, with drives missing or wrong, under each style of rule for pairs.
+STYLES = {
+    "a pair of its own": lambda n: [[f"HALF{n}"] * 2],
+    "two of a make": lambda n: [[a, a] for a in "ABCD"],
+    "two makes": lambda n: [list(pair) for pair in ("AB", "BC", "CD")],
+    "any two": lambda n: [[a, b] for a in "ABCD" for b in "ABCD" if a <= b],
+}
+rng = random.Random(1)
+for style, pairs in STYLES.items():
+    server_orders, servers = [], []
+    for number in range(500):
+        model_count = rng.choice([1, 2, 3, 4, 12])
+        ordered = [n % model_count for n in range(12)]
+        built = [m for n in ordered for m in ([f"BIG{n}"] if rng.random() < 0.15 else rng.choice(pairs(n)))]
+        rng.shuffle(built)
+        for _ in range(rng.randint(1, 3)):
+            at = rng.randrange(len(built))
+            built[at:at + 1] = rng.choice([[], ["WRONG"]])
+        server_orders.append(order(f"O{number}", {slot: f"BIG{n}" for slot, n in zip(BAYS, ordered)}))
+        servers.append(machine(number, f"O{number}", dict(zip(BAYS, built))))
+    substitutes = [{"for": f"BIG{n}", "use": use} for n in range(12) for use in pairs(n)]
+    run(f"faulty servers, {style}", {"equivalent_slots": [BAYS], "substitutes": substitutes},
+        server_orders, servers, "0 passed, 500 for rework, 0 on hold")
