@@ -76,5 +76,6 @@ Random orders have up to four lines, and random batches up to seven machines. Re
 the lines under each verdict and the preference for near parts are tested by examples alone.
 
 The list prefers near parts, but isn't always the shortest possible. The tests' batches of 10,000
-machines each take under a second. The search within a machine is exact, so it slows down steeply
-when many different ordered models compete for the same pairs: twelve of them, in 24 bays, take 0.4 s.
+machines each take under a second. The search within a machine is exact, and has no time limit.
+The tests' faulty servers, with pairs in 24 bays, average under 2 ms each. With 48 bays and pairs of
+mixed makes, about one faulty server in a hundred takes over 3 s, and may take far longer.

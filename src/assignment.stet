@@ -150,8 +150,10 @@ fn Area.search(
     is_repeat = index > 0 and @requirements[index].is_like(rules, @requirements[index - 1])
     if is_repeat and index > start { continue }
     ways = @ways(@requirements[index])
+    if ways.is_empty() { continue }
+    limit = @limit(rules, draft, index)
     for way in (if is_repeat { first_way } else { 0 })..ways.size {
-      if best.score.is_complete and best.score.exact_lines >= @exact_limit(draft) { return }
+      if best.score >= limit { return }
       next = @give(rules, draft, index, ways[way]) else continue
       position = @position(next, way)
       if seen.has(position) { continue }
@@ -163,23 +165,60 @@ fn Area.search(
   }
 }
 
-// No complete answer that adds to the draft gives the ordered model to more lines than this.
-fn Area.exact_limit(self, draft: Draft) -> Int {
-  var free = indexes(@parts).filter(at => draft.serves[at] is none)
-  free_count = free.size
-  var open_lines = 0
+// No answer that adds to the draft, giving several parts only to the requirements from `start` on,
+// scores higher than this. It counts the free parts by model, and ignores their lots and groups.
+fn Area.limit(self, rules: Rules, draft: Draft, start: Size) -> Score {
+  var stock = Map<Name, Int>()
+  for at, part in @parts {
+    if draft.serves[at] is none { stock.increment(part.model) }
+  }
+
+  // The lines that the stock is enough for, by ordered model, and the recipes that they could use.
+  var wanted = Map<Name, Int>(), recipes = Set<Recipe>()
   for index, requirement in @requirements {
     if draft.serves.has(index) { continue }
-    open_lines += requirement.slots.size
-    for _ in requirement.slots {
-      found = free.find_where(at => @parts[at].model == requirement.model) else break
-      _ = free.swap_remove(found)
+    usable = requirement.recipes.filter(recipe => {
+      (index >= start or requirement.part_count(recipe) == 1) and recipe.all(model => {
+        (stock.get(model) else 0) >= requirement.slots.size * recipe.count(each => each == model)
+      })
+    })
+
+    if usable.is_empty() { continue }
+    wanted.get_or_insert(requirement.model, 0) += requirement.slots.size
+    recipes.extend(usable)
+  }
+
+  so_far = @score(draft.serves)
+  spare_slots = draft.room.spare_beside(rules, @requirements)
+  added = min(wanted.values().sum(), most_lines(stock, recipes, spare_slots))
+  exact = wanted.map((model, count) => min(count, stock.get(model) else 0)).sum()
+
+  // To use every part, each one beyond one for every line has to go in a pair.
+  pairs = stock.values().sum() - added
+  is_complete = so_far.met_lines + added == @line_count()
+    and pairs <= added
+    and stock.all((model, _) => recipes.any(recipe => recipe.has(model)))
+  Score {
+    is_complete,
+    met_lines: so_far.met_lines + added,
+    exact_lines: so_far.exact_lines + min(exact, if is_complete { added - pairs } else { added }),
+  }
+}
+
+// The parts in `stock` can't fill more lines than this, if each pair needs a spare slot.
+fn most_lines(stock: Map<Name, Int>, recipes: Set<Recipe>, spare_slots: Int) -> Int {
+  var singles = 0, twins = 0, mixable = 0
+  for model, count in stock {
+    if recipes.has([model]) {
+      singles += count
+    } else if recipes.any(recipe => recipe.has(model) and recipe.any(other => other != model)) {
+      mixable += count
+    } else if recipes.has([model, model]) {
+      twins += count / 2
     }
   }
 
-  // Each part beyond one for every line has to go in a pair, which is a substitute.
-  pairs = free_count - open_lines
-  @score(draft.serves).exact_lines + min(free_count - free.size, open_lines - pairs)
+  singles + min(twins + mixable / 2, spare_slots)
 }
 
 fn Area.position(self, draft: Draft, first_way: Size) -> Position {
@@ -295,7 +334,8 @@ fn Area.score(self, serves: [Size?]) -> Score {
     if @parts[part].model == requirement.model { exact_lines += requirement.slots.size }
   }
 
-  line_count = @requirements.sum(requirement => requirement.slots.size)
-  is_complete = met_lines == line_count and not serves.has(none)
+  is_complete = met_lines == @line_count() and not serves.has(none)
   Score { is_complete, met_lines, exact_lines }
 }
+
+fn Area.line_count(self) -> Int { @requirements.sum(requirement => requirement.slots.size) }

@@ -24,3 +24,9 @@ pub fn Room.after(self, rules: Rules, requirement: Requirement, recipe: Recipe) 
   for slot in requirement.slots { spare.get_or_insert(rules.group(slot), 0) -= recipe.size - 1 }
   if spare.any((_, count) => count < 0) { none } else { Room { spare } }
 }
+
+// How many slots are left in the groups that these requirements are in.
+pub fn Room.spare_beside(self, rules: Rules, requirements: [Requirement]) -> Int {
+  slots = requirements.flat_map(requirement => copy requirement.slots)
+  Set.of(slots.map(slot => rules.group(slot))).map(group => @spare.get(group) else 0).sum()
+}
