@@ -30,5 +30,13 @@ if [ -w /dev/full ]; then
   expect_text err 'the report is incomplete'
 fi
 
+# A pipe whose reader has gone.
+mkfifo pipe
+: < pipe &
+exec 4> pipe
+wait
+expect_exit 3 sh -c '"$PROGRAM" --rules rules.json --orders empty.json empty.json >&4'
+expect_text err 'the report is incomplete'
+
 expect_exit 0 "$PROGRAM" --help
 expect_text out usage
