@@ -58,7 +58,7 @@ fn main() -> u8 {
     return io.report(2, "buildcheck: {system.unquoted_line(e.message)}")
   }
 
-  io.with_stdout(add => add(outcome.report)) catch e {
+  io.write_stdout(outcome.report) catch e {
     return io.report(3, "buildcheck: the report is incomplete: {e}")
   }
 
