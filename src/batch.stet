@@ -28,6 +28,10 @@ pub fn Machine.serials(self) -> List<Text> {
 
 // Returns the machines in the order in which they stand on the line.
 pub fn parse(source: [u8]) -> List<Machine> {
+  // No machine, part or serial number is dropped or changed before it can be compared.
+  claim if succeeds { result == json.decode_strict<List<Machine>>(source) }
+  claim if succeeds { result.all_distinct(machine => machine.id) }
+
   machines = json.decode_strict<List<Machine>>(source)
   refuse_repeats("machine", machines.map(machine => machine.id))
   machines

@@ -19,6 +19,13 @@ pub fn parse(source: [u8]) -> Map<Name, Order> {
     every id, order in result { order.id == id and order.names_each_slot_once() }
   }
 
+  // They're the file's orders, with every line and ban as it was written.
+  claim if succeeds {
+    listed = json.decode_strict<List<Order>>(source)
+    (every order in listed { result.get(order.id) == order })
+      and every _, order in result { listed.has(order) }
+  }
+
   orders = json.decode_strict<List<Order>>(source)
   refuse_repeats("order", orders.map(order => order.id))
   for order in orders {
