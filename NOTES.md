@@ -9,12 +9,24 @@ SPEC.md is a brief, so these were decided here. The owner may want them otherwis
   the batch can't complete it, its modules go back to stores and a whole new set is fetched.
 - **May a set have one module on one line and a pair on another?** No, all of its lines are filled
   alike. That only matters if both one N and two Ns are approved for the same model.
+- **Must modules match when they stand in for a model that isn't in `matched_sets`?** No, only the
+  ordered model decides. If RAM-16 is listed and RAM-32 isn't, two RAM-16s of different lots pass
+  for a RAM-32. Listing RAM-32 too prevents that, or the program could match them whenever either
+  is.
+- **Is a placeholder such as "N/A" or "00000000" a serial number?** Yes, so every machine that
+  reports the same one is held. The rules could instead list the placeholders to ignore.
 - **Who are neighbors?** Machines that are next to each other in the batch file. They're compared
   first, but a leftover may move to any machine in the batch.
 - **What about a serial number that one machine reports twice?** That machine is held, since one
   physical part could otherwise count for two requirements.
 - **May rework take an approved substitute out of a failing machine, for another that ordered that
   model?** No. A part that serves a requirement stays, and only leftovers move.
+- **Must every exchange be swapped back, where a machine was built with substitutes?** No. Each
+  machine's parts are given to its lines before its neighbors are looked at. So a part that came in
+  or stayed may serve another line than was meant, and then the list returns one part and fetches
+  another where a swap would do. Finding those swaps would mean moving parts that serve a line.
+- **Must the list be as short as possible?** No, needs are met one at a time. One may take a part
+  that would have completed another's set, and a part may be replaced by a leftover just like it.
 
 ## Rules that must always hold
 1. Each physical part satisfies at most one requirement.
@@ -35,7 +47,8 @@ SPEC.md is a brief, so these were decided here. The owner may want them otherwis
 - A pair doesn't count if it would leave no known slot for another line of the order.
 - Needs are met from the machine's own leftovers, then by exchanges between neighbors, then from
   neighbors, and then from the nearest in the batch. Each stage hands out ordered models before
-  substitutes, and otherwise goes in line order.
+  substitutes, and otherwise goes in line order. A need tries its substitutes in the order of the
+  rules file, even if a later one is nearer.
 - An exchange is any way for two neighbors' leftovers to meet a need of each. It comes before either
   one's first choice of lot or substitute.
 - What's fetched is always the ordered model. Stores are assumed to have it.

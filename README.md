@@ -32,9 +32,10 @@ All three are JSON, and [example/](example) has one of each. Names are compared 
 `model`, and may have a `ban_substitutes` of its own. A ban covers pairs too.
 
 **The batch** lists the machines as they stand on the line. Each has an `id`, its `order` and its
-`parts`. A part has a `slot` and a `model`, and a `serial` and a `lot` if they're known. Serial
-numbers are compared without regard to case or padding. Rework uses only the slots that a machine's
-order or report names, so list `empty_slots` too if a pair should be able to move in.
+`parts`. A part has a `slot`, a `model`, a `serial` and a `lot`. Leave out either of the last two if
+it isn't known. Serial numbers are compared without regard to case or padding. Rework uses only the
+slots that a machine's order or report names, so list `empty_slots` too if a pair should be able to
+move in.
 
 A machine is held if another reports one of its serial numbers, if it reports a serial number or a
 slot twice, or if its order is unknown. [NOTES.md](NOTES.md) has the finer rules.
@@ -43,7 +44,8 @@ slot twice, or if its order is unknown. [NOTES.md](NOTES.md) has the finer rules
 **Proved,** for every run that ends with a report, from the files as they were read to the verdicts
 and steps, before they're worded:
 - **Holds.** A machine is held exactly when another reports one of its serial numbers, it reports a
-  serial number or a slot twice, or its order is unknown.
+  serial number or a slot twice, or its order is unknown. Which spellings count as the same serial
+  number is only tested.
 - **Rules.** No slots count as equivalent, and no substitute as approved, unless the rules file
   says so. The models that have to be matched are exactly those that it lists.
 - **Parts.** Each part serves at most one line or matched set of its machine's own order. That gets
@@ -71,6 +73,10 @@ into a machine has a slot.
   for the other lines, and parts are kept by the preference that NOTES.md gives.
 - By a simulated worker who reads the printed report: its verdicts and totals are right, its list
   can be followed from top to bottom, and then every reworked machine passes.
+- Nothing is fetched for two neighbors that exchanged a part, if each ordered one part or one set
+  and can't fill it alone.
+- Serial numbers match whatever their case or padding, for every cased letter and invisible
+  character in Unicode.
 
 Random orders have up to four lines, and random batches up to seven machines. Refusing bad files,
 the lines under each verdict and the preference for near parts are tested by examples alone.

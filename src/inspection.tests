@@ -131,6 +131,10 @@ test "pairs in a set all match" {
   expect outcome("A1=M32", "A1=M16/K A2=M16/L") == "-A1 +A1 +A2"
 }
 
+test "modules that stand in for a model that isn't matched needn't match" {
+  expect outcome("D1=X D2=X", "D1=M16/K D2=M16/L") == "pass"
+}
+
 test "a set doesn't mix single modules with pairs, even of one model and lot" {
   one_or_two = rules.parse(`
     {"equivalent_slots": [["D1", "D2", "D3", "D4"]], "matched_sets": ["M"],

@@ -67,6 +67,12 @@ test "the nearer of two distant leftovers is used, and equal claims go in line o
     == ["Move W from b T to a S", "Fetch W for c S"]
 }
 
+test "within a stage, the substitute that's listed first is used, though another is nearer" {
+  good = "S=P | S=P"
+  expect rework_list(["D1=X |", good, "S=P | S=P T=M16", "S=P | S=P T=Y"])
+    == ["Return M16 from c T to stores", "Move Y from d T to a D1"]
+}
+
 test "a failing machine keeps a substitute that serves it, though its neighbor ordered that model" {
   expect rework_list(["D1=X S=P | D1=Y", "D1=Y |"]) == ["Fetch P for a S", "Fetch Y for b D1"]
 }
@@ -157,6 +163,11 @@ test "halves of pairs are swapped back, though another pair is listed first" {
 test "a pair that was exchanged for one part takes a swap and a move" {
   expect rework_list(["D1=BIG! | D1=X D2=X", "D1=X D2=X | D1=BIG"])
     == ["Swap X from a D1 with BIG from b D1 (neighbors)", "Move X from a D2 to b D2"]
+}
+
+test "an exchange is missed if a part that stayed now serves another line" {
+  expect rework_list(["D1=X D2=Y | D1=Y D2=P", "D1=P | D1=Z"])
+    == ["Return Z from b D1 to stores", "Move P from a D2 to b D1", "Fetch X for a D2"]
 }
 
 // Returns the first word of each step that was followed.
