@@ -63,7 +63,9 @@ pub fn assign(rules: Rules, requirements: [Requirement], parts: [Part], room: Ro
   requirements_by_area =
     in_search_order.group_by(index => areas.get(rules.group(requirements[index].slots[0])))
   prove in_search_order.all_distinct(index => index)
-  prove are_separate(parts_by_area) and are_separate(requirements_by_area)
+  prove every _, members in requirements_by_area { members.all_distinct(index => index) }
+  prove are_separate(parts_by_area)
+  prove are_separate(requirements_by_area)
   for name, members in requirements_by_area {
     invariant is_approved(requirements, parts, serves)
     invariant is_whole(rules, requirements, parts, serves)
