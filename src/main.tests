@@ -5,6 +5,8 @@ import server/scenarios { CommandResult, run_command, write_file }
 import ./factory { Factory, Kind }
 import ./worker
 
+const one_substitute = `{"substitutes": [{"for": "C8", "use": ["C9"]}]}`
+
 const one_order =
   `[{"id": "SO-1", "ban_substitutes": false, "lines": [{"slot": "CPU", "model": "C8"}]}]`
 
@@ -19,8 +21,12 @@ const example_report: [u8] = embed "../example/report.txt"
 
 fn with_tool(scene: fn()) { scenarios.run(main, autostart: false, scene) }
 
-fn check(orders_json: Str = one_order, batch_json: Str = one_machine) -> CommandResult {
-  write_file("rules.json", `{"substitutes": [{"for": "C8", "use": ["C9"]}]}`)
+fn check(
+  rules_json: Str = one_substitute,
+  orders_json: Str = one_order,
+  batch_json: Str = one_machine,
+) -> CommandResult {
+  write_file("rules.json", rules_json)
   write_file("orders.json", orders_json)
   write_file("batch.json", batch_json)
   run_command("--rules rules.json --orders orders.json batch.json")
@@ -168,5 +174,94 @@ test "a repeated machine or a padded name is refused" with scenarios {
       == refusal("batch.json: machine PC-1 is listed twice")
     expect check(batch_json: one_machine.replace("C8", "C8 "))
       == refusal(`batch.json: "[0].parts[0].model": can't be empty or padded with spaces`)
+  })
+}
+
+fn unmatched_refusal(used: Str, replaced: Str) -> CommandResult {
+  refusal(
+    "rules.json: {used} comes in matched sets, so {replaced}, which it replaces, "
+      + "must be in matched_sets too"
+  )
+}
+
+test "rules that would let modules of two lots pass as a substitute are refused" with scenarios {
+  with_tool(() => {
+    rules_json = `
+      {"equivalent_slots": [["A1", "A2"]], "matched_sets": ["RAM-16"],
+       "substitutes": [{"for": "RAM-32", "use": ["RAM-16", "RAM-16"]}]}
+      `
+    orders_json =
+      `[{"id": "SO-1", "ban_substitutes": false, "lines": [{"slot": "A1", "model": "RAM-32"}]}]`
+    batch_json = `
+      [{"id": "PC-1", "order": "SO-1", "parts": [
+        {"slot": "A1", "model": "RAM-16", "serial": "R1", "lot": "K1"},
+        {"slot": "A2", "model": "RAM-16", "serial": "R2", "lot": "K2"}]}]
+      `
+    expect check(rules_json, orders_json, batch_json) == unmatched_refusal("RAM-16", "RAM-32")
+  })
+}
+
+test "the first such substitute is named, though it's single and isn't ordered" with scenarios {
+  with_tool(() => {
+    rules_json = `
+      {"matched_sets": ["RAM-16"], "substitutes": [
+        {"for": "SSD-1T", "use": ["SSD-1T-PRO"]},
+        {"for": "ECO-16", "use": ["RAM-16"]},
+        {"for": "RAM-32", "use": ["RAM-16", "RAM-16"]}]}
+      `
+    expect check(rules_json) == unmatched_refusal("RAM-16", "ECO-16")
+  })
+}
+
+test "the model that's named is the first in the substitute that comes in sets" with scenarios {
+  with_tool(() => {
+    use = each(`["B", "A"]`, `["PLAIN", "B"]`)
+    expect check(`{"matched_sets": ["A", "B"], "substitutes": [{"for": "C", "use": ` + use + `}]}`)
+      == unmatched_refusal("B", "C")
+  })
+}
+
+test "substitutes for a listed model are matched, whether or not they're listed" with scenarios {
+  with_tool(() => {
+    rules_json = `
+      {"equivalent_slots": [["A1", "A2"]], "matched_sets": ["RAM-16", "RAM-32"], "substitutes": [
+        {"for": "RAM-32", "use": ["RAM-16", "RAM-16"]}, {"for": "RAM-16", "use": ["ECO-16"]}]}
+      `
+    orders_json = `
+      [{"id": "SO-1", "ban_substitutes": false, "lines": [{"slot": "A1", "model": "RAM-32"}]},
+       {"id": "SO-2", "ban_substitutes": false, "lines": [
+         {"slot": "A1", "model": "RAM-16"}, {"slot": "A2", "model": "RAM-16"}]}]
+      `
+    batch_json = `
+      [{"id": "PC-1", "order": "SO-1", "parts": [
+         {"slot": "A1", "model": "RAM-16", "serial": "R1", "lot": "K1"},
+         {"slot": "A2", "model": "RAM-16", "serial": "R2", "lot": "K2"}]},
+       {"id": "PC-2", "order": "SO-1", "parts": [
+         {"slot": "A1", "model": "RAM-16", "serial": "R3", "lot": "K1"},
+         {"slot": "A2", "model": "RAM-16", "serial": "R4", "lot": "K1"}]},
+       {"id": "PC-3", "order": "SO-2", "parts": [
+         {"slot": "A1", "model": "ECO-16", "serial": "E1", "lot": "L1"},
+         {"slot": "A2", "model": "ECO-16", "serial": "E2", "lot": "L1"}]}]
+      `
+    result = check(rules_json, orders_json, batch_json)
+    expect result.exit_code == 1
+    expect result.stdout == """
+      PC-1 (order SO-1): REWORK
+        missing: RAM-32 in A1
+        left over: RAM-16 #R1 (lot K1) in A1
+        left over: RAM-16 #R2 (lot K2) in A2
+      PC-2 (order SO-1): PASS
+        substitute for RAM-32 in A1: RAM-16 #R3 (lot K1) in A1 and RAM-16 #R4 (lot K1) in A2
+      PC-3 (order SO-2): PASS
+        substitute for a matched set of 2 x RAM-16 in A1, A2: ECO-16 #E1 (lot L1) in A1 and ECO-16 #E2 (lot L1) in A2
+
+      Rework list
+        1. Return RAM-16 #R1 (lot K1) from PC-1 A1 to stores
+        2. Return RAM-16 #R2 (lot K2) from PC-1 A2 to stores
+        3. Fetch RAM-32 for PC-1 A1
+
+      2 passed, 1 for rework, 0 on hold
+
+      """
   })
 }
