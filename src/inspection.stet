@@ -9,6 +9,7 @@ import ./orders { Order }
 import ./requirements { Requirement }
 import ./room { Room }
 import ./rules { Rules }
+import ./sets
 
 // `serves` has one entry for each part, so no part can serve two requirements.
 pub data Findings {
@@ -103,6 +104,13 @@ pub spec fn Findings.has_no_mixed_set(self, rules: Rules) -> Bool {
   }
 }
 
+// No module that comes in matched sets is mixed with others, whichever model it stands in for.
+pub spec fn Findings.mix_no_modules(self, rules: Rules, order: Order) -> Bool {
+  every index, requirement in @requirements {
+    sets.are_unmixed(rules, order, requirement, serving(@parts, @serves, index))
+  }
+}
+
 pub fn inspect(rules: Rules, order: Order, machine: Machine) -> Verdict {
   claim result is not :hold(_)
   claim if result is :rework(findings) and order.names_each_slot_once() {
@@ -114,6 +122,8 @@ pub fn inspect(rules: Rules, order: Order, machine: Machine) -> Verdict {
   claim if result is :pass(findings) | :rework(findings) {
     (result is :pass(_)) == findings.is_complete(rules) and findings.has_no_mixed_set(rules)
   }
+
+  claim if result is :pass(findings) | :rework(findings) { findings.mix_no_modules(rules, order) }
 
   // A customer who bans substitutes is never sent a machine without the model that they ordered.
   claim every line in order.lines {
@@ -213,6 +223,12 @@ pub fn inspect_batch(
   claim every position, machine in machines {
     if result[position] is :pass(_) {
       order_book.get(machine.order) is some(order) and bans.are_honored(rules, order, machine.parts)
+    }
+  }
+
+  claim every position, machine in machines {
+    if result[position] is :pass(findings) | :rework(findings) {
+      order_book.get(machine.order) is some(order) and findings.mix_no_modules(rules, order)
     }
   }
 

@@ -39,10 +39,13 @@ fn is_allowed(file: RulesFile, order: Order, machine: Machine, given: [List<Part
   }
 
   positions = List.filled_by(given.size, index => index)
-  for model in file.matched_sets {
-    members = positions.filter(index => order.lines[index].model == model)
+  for line in order.lines {
+    members = positions.filter(index => order.lines[index].model == line.model)
     modules = members.flat_map(index => copy given[index])
-    if modules.is_empty() { continue }
+    if not modules.any(part => [line.model, part.model].any(each => file.matched_sets.has(each))) {
+      continue
+    }
+
     if members.any(index => given[index].size != given[members[0]].size) { return false }
     first = modules[0]
     if modules[1..].any(

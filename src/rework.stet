@@ -8,7 +8,8 @@ import ./orders { Order }
 import ./placement
 import ./requirements { Requirement, stand_for, stands_for }
 import ./rules { Rules }
-import ./sourcing { Need, Sources }
+import ./sets
+import ./sourcing { Need, Sources, Supply }
 import ./steps {
   Leftover, Move, Spot, Step, asks_for, may_get, order_at, times_delivered, times_moved,
   times_swapped, times_taken_out,
@@ -50,6 +51,17 @@ pub fn plan(rules: Rules, verdicts: [Verdict]) -> List<Step> {
     }
   }
 
+  // Nor are leftovers put together into mixed memory.
+  claim every order_book: Map<Name, Order> {
+    every machines: List<Machine> {
+      if inspection.are_sound(rules, order_book, machines, verdicts) {
+        every supply in sourcing.choose(rules, verdicts).from_line {
+          mixes_no_modules(rules, order_book, machines, supply)
+        }
+      }
+    }
+  }
+
   sources = sourcing.choose(rules, verdicts)
   placements = placement.place(rules, verdicts, sources)
   proof steps_count_as_their_parts(sources.unused, placements)
@@ -57,6 +69,16 @@ pub fn plan(rules: Rules, verdicts: [Verdict]) -> List<Step> {
     + placements.swaps.map(((first, second)) => Step.swap(first, second))
     + sequence(placements.moves)
     + placements.fetches.map(fetch => Step.fetch(fetch))
+}
+
+spec fn mixes_no_modules(
+  rules: Rules,
+  order_book: Map<Name, Order>,
+  machines: [Machine],
+  supply: Supply,
+) -> Bool {
+  order_at(order_book, machines, supply.need.machine) is some(order)
+    and sets.are_unmixed(rules, order, supply.need.requirement, supply.parts.map(each => each.part))
 }
 
 spec fn carries_out(moves: [Move], step: Step) -> Bool {
