@@ -9,10 +9,6 @@ SPEC.md is a brief, so these were decided here. The owner may want them otherwis
   the batch can't complete it, its modules go back to stores and a whole new set is fetched.
 - **May a set have one module on one line and a pair on another?** No, all of its lines are filled
   alike. That only matters if both one N and two Ns are approved for the same model.
-- **Must modules match when they stand in for a model that isn't in `matched_sets`?** No, only the
-  ordered model decides. If RAM-16 is listed and RAM-32 isn't, two RAM-16s of different lots pass
-  for a RAM-32. Listing RAM-32 too prevents that, or the program could match them whenever either
-  is.
 - **Is a placeholder such as "N/A" or "00000000" a serial number?** Yes, so every machine that
   reports the same one is held. The rules could instead list the placeholders to ignore.
 - **Who are neighbors?** Machines that are next to each other in the batch file. They're compared
@@ -36,6 +32,9 @@ SPEC.md is a brief, so these were decided here. The owner may want them otherwis
 5. A machine that isn't on hold passes exactly when its parts can fill its order with none left over.
 6. The rework list can be followed from top to bottom, and then every reworked machine passes.
 7. The rework list takes out only leftovers, and uses each at most once.
+8. Where two or more modules fill an order's lines for one model, and any of them is of a model in
+   `matched_sets`, they're all of one model and one known lot, in a machine that passes and after
+   rework.
 
 ## Other rules
 - Each group of equivalent slots is judged by itself, and groups that share a matched set count as
@@ -60,3 +59,5 @@ SPEC.md is a brief, so these were decided here. The owner may want them otherwis
   with no lines, or a machine, an order, an ordered slot or an equivalent slot that's listed twice.
 - The rules are refused if a substitute includes the model that it replaces, or if two different
   models replace one that comes in matched sets.
+- Of several faulty substitutes, the refusal names the first in the file. If a pair has two models
+  that come in matched sets, it names the first in `use`.

@@ -26,7 +26,10 @@ All three are JSON, and [example/](example) has one of each. Names are compared 
 - `substitutes`: `{"for": MODEL, "use": [MODEL]}`, or two models in `use` for a pair of smaller
   parts, which go in equivalent slots. A rule works one way, and rules don't chain.
 - `matched_sets`: models that come in sets. All of an order's lines for such a model have to be
-  filled with one model from one lot, even if that's a substitute.
+  filled with one model from one lot, even if that's a substitute. The rules are refused if a
+  substitute uses a listed model for one that isn't listed, even if no order names either. So if
+  RAM-16 is listed and two of them may replace a RAM-32, list RAM-32 too. A listed model may be
+  replaced by one that isn't.
 
 **Orders** is a list. Each has an `id`, `ban_substitutes` and `lines`. A line has a `slot` and a
 `model`, and may have a `ban_substitutes` of its own. A ban covers pairs too.

@@ -50,7 +50,13 @@ fn random_factory(
   var substitutes = List<Substitute>()
   for _ in 0..substitute_count {
     replaced = pick(edit rng, models)
-    others = models.filter(other => other != replaced)
+
+    // Rules are refused if a model that comes in sets replaces one that doesn't.
+    others = models.filter(other => {
+      other != replaced and (matched_sets.has(replaced) or not matched_sets.has(other))
+    })
+
+    if others.is_empty() { continue }
     var recipe: List<Name> = [pick(edit rng, others)]
     if rng.below(2) == 0 {
       recipe.push(if matched_sets.has(replaced) { recipe[0] } else { pick(edit rng, others) })

@@ -18,7 +18,7 @@ const rules_json = `
       {"for": "BIG", "use": ["W"]},
       {"for": "M32", "use": ["M16", "M16"]},
       {"for": "M16", "use": ["N16"]},
-      {"for": "X", "use": ["M16"]}
+      {"for": "X", "use": ["N16"]}
     ],
     "matched_sets": ["M16", "M32"]
   }

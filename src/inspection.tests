@@ -131,8 +131,8 @@ test "pairs in a set all match" {
   expect outcome("A1=M32", "A1=M16/K A2=M16/L") == "-A1 +A1 +A2"
 }
 
-test "modules that stand in for a model that isn't matched needn't match" {
-  expect outcome("D1=X D2=X", "D1=M16/K D2=M16/L") == "pass"
+test "modules needn't match if neither they nor the model that they stand in for is listed" {
+  expect outcome("D1=X D2=X", "D1=N16/K D2=N16/L") == "pass"
 }
 
 test "a set doesn't mix single modules with pairs, even of one model and lot" {
@@ -150,7 +150,7 @@ test "a ban on one line of a set covers the set" {
 }
 
 test "a set gets the lot that's complete, whatever comes first" {
-  expect outcome("D1=X D2=M16 D3=M16", "D1=M16/K D2=M16/L D3=M16/K") == "pass"
+  expect outcome("D1=X D2=M16 D3=M16", "D1=N16/K D2=N16/L D3=N16/K") == "pass"
   expect outcome("D1=M16 D2=M16 D3=M32", "D1=M16/K D2=M16/L D3=M16/K D4=M16/L") == "pass"
 }
 

@@ -69,8 +69,8 @@ test "the nearer of two distant leftovers is used, and equal claims go in line o
 
 test "within a stage, the substitute that's listed first is used, though another is nearer" {
   good = "S=P | S=P"
-  expect rework_list(["D1=X |", good, "S=P | S=P T=M16", "S=P | S=P T=Y"])
-    == ["Return M16 from c T to stores", "Move Y from d T to a D1"]
+  expect rework_list(["D1=X |", good, "S=P | S=P T=N16", "S=P | S=P T=Y"])
+    == ["Return N16 from c T to stores", "Move Y from d T to a D1"]
 }
 
 test "a failing machine keeps a substitute that serves it, though its neighbor ordered that model" {

@@ -23,6 +23,12 @@ pub type Rules { groups: Map<Name, Name>, substitutes: Map<Name, List<Recipe>>, 
   claim every model, recipes in @substitutes {
     every recipe in recipes { is_one_model(recipe) or not @matched.has(model) }
   }
+  // The ordered model decides what's matched, so a listed model replaces only a listed one.
+  claim every model, recipes in @substitutes {
+    every recipe in recipes {
+      @matched.has(model) or every used in recipe { not @matched.has(used) }
+    }
+  }
 
 pub spec fn is_one_model(recipe: Recipe) -> Bool {
   every model in recipe { model == recipe[0] }
@@ -33,6 +39,15 @@ pub data MixedSet { model: Name }
 MixedSet is Shown {
   fn text(self) -> Text {
     "{@model} comes in matched sets, so two different models can't replace it"
+  }
+}
+
+pub data UnmatchedModel { model: Name, replaced_by: Name }
+
+UnmatchedModel is Shown {
+  fn text(self) -> Text {
+    "{@replaced_by} comes in matched sets, so {@model}, which it replaces, "
+      + "must be in matched_sets too"
   }
 }
 
@@ -111,6 +126,11 @@ pub fn Rules.new(file: RulesFile) -> Rules {
 
     is_mixed = substitute.recipe.any(model => model != substitute.recipe[0])
     if is_mixed and rules.is_matched(substitute.model) { fail MixedSet { model: substitute.model } }
+    if not rules.is_matched(substitute.model)
+        and substitute.recipe.first_where(model => rules.is_matched(model)) is some(replaced_by) {
+      fail UnmatchedModel { model: substitute.model, replaced_by }
+    }
+
     rules.substitutes.get_or_insert(substitute.model, []).push_unique(substitute.recipe)
   }
 
