@@ -148,6 +148,18 @@ pub fn inspect(rules: Rules, order: Order, machine: Machine) -> Verdict {
     meeting.sets_are_one_model(rules, requirement, serving(machine.parts, findings.serves, index))
   }
 
+  prove every index, requirement in findings.requirements {
+    sets.are_unmixed(rules, order, requirement, serving(machine.parts, findings.serves, index))
+  } by {
+    sets.a_met_requirement_is_unmixed(
+      rules,
+      order,
+      findings.requirements,
+      requirement,
+      serving(machine.parts, findings.serves, index),
+    )
+  }
+
   if findings.unmet().is_empty() and findings.leftovers().is_empty() {
     prove every requirement in findings.requirements {
       any part in machine.parts { requirement.allows(part.model) }

@@ -60,6 +60,12 @@ pub fn plan(rules: Rules, verdicts: [Verdict]) -> List<Step> {
         }
       }
     }
+  } by {
+    prove every supply in sourcing.choose(rules, verdicts).from_line {
+      mixes_no_modules(rules, order_book, machines, supply)
+    } by {
+      a_whole_supply_is_unmixed(rules, order_book, machines, verdicts, supply)
+    }
   }
 
   sources = sourcing.choose(rules, verdicts)

@@ -105,6 +105,25 @@ proof fn choices_keep_to_orders(
   }
 }
 
+proof fn a_whole_supply_is_unmixed(
+  rules: Rules,
+  order_book: Map<Name, Order>,
+  machines: [Machine],
+  verdicts: [Verdict],
+  supply: Supply,
+) {
+  require inspection.are_sound(rules, order_book, machines, verdicts)
+  require sourcing.is_permitted(verdicts, supply), supply.is_whole()
+  claim mixes_no_modules(rules, order_book, machines, supply)
+
+  if verdicts[supply.need.machine] is :rework(findings)
+      and order_at(order_book, machines, supply.need.machine) is some(order) {
+    sets.only_sets_allow_listed_models(rules, order, findings.requirements, supply.need.requirement)
+    prove every given in supply.parts { sourcing.count_model(supply.parts, given.part.model) > 0 }
+    prove every given in supply.parts { supply.recipe.has(given.part.model) }
+  }
+}
+
 spec fn is_waiting(waiting: Map<Spot, Move>, part: Leftover) -> Bool {
   waiting.get(part.spot()) is some(move) and move.leftover == part
 }
