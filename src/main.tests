@@ -2,6 +2,7 @@
 import json
 import random
 import server/scenarios { CommandResult, run_command, write_file }
+import ./batch { Machine, Part }
 import ./factory { Factory, Kind }
 import ./worker
 
@@ -261,6 +262,129 @@ test "substitutes for a listed model are matched, whether or not they're listed"
         3. Fetch RAM-32 for PC-1 A1
 
       2 passed, 1 for rework, 0 on hold
+
+      """
+  })
+}
+
+const cpu_and_drive_orders = `
+  [{"id": "SO-1", "ban_substitutes": false, "lines": [
+     {"slot": "CPU", "model": "CPU-8C"}, {"slot": "M2", "model": "SSD-1T"}]},
+   {"id": "SO-2", "ban_substitutes": false, "lines": [
+     {"slot": "CPU", "model": "CPU-6C"}, {"slot": "M2", "model": "SSD-1T"}]}]
+  `
+
+// Checks PC-1, PC-2 and so on, which were built as SO-1 asks, given each one's two serial numbers.
+fn check_serials(placeholders_json: Str, serials: [(Str, Str)]) -> CommandResult {
+  machines = List.filled_by(serials.size, at => Machine {
+    id: "PC-{at + 1}",
+    order: "SO-1",
+    parts: [
+      Part { slot: "CPU", model: "CPU-8C", serial: serials[at].0 },
+      Part { slot: "M2", model: "SSD-1T", serial: serials[at].1 },
+    ],
+  })
+
+  rules_json = `{"placeholder_serials": ` + placeholders_json + `}`
+  check(rules_json, cpu_and_drive_orders, json.encode(machines))
+}
+
+test "a listed placeholder holds no machine, whatever its case or padding" with scenarios {
+  with_tool(() => {
+    result = check_serials(`["Not Specified", " 00000000 ", "not specified", ""]`, [
+      ("Not Specified", "D1"),
+      (" NOT SPECIFIED\u{0}\u{0}", "00000000"),
+      ("00000000", "00000000"),
+    ])
+    expect result.exit_code == 0
+    expect result.stdout == """
+      PC-1 (order SO-1): PASS
+      PC-2 (order SO-1): PASS
+      PC-3 (order SO-1): PASS
+
+      3 passed, 0 for rework, 0 on hold
+
+      """
+  })
+}
+
+test "only the whole of a listed text is a placeholder" with scenarios {
+  with_tool(() => {
+    result = check_serials(`["N/A"]`, [
+      ("N/A", "N/A-7"),
+      ("N/A", "D2"),
+      ("n/a", "N/A-7"),
+      ("Not Specified", "D4"),
+      ("Not Specified", "D5"),
+    ])
+    expect result.exit_code == 1
+    expect result.stdout == """
+      PC-1 (order SO-1): HOLD
+        serial number N/A-7 is also reported by PC-3
+      PC-2 (order SO-1): PASS
+      PC-3 (order SO-1): HOLD
+        serial number N/A-7 is also reported by PC-1
+      PC-4 (order SO-1): HOLD
+        serial number NOT SPECIFIED is also reported by PC-5
+      PC-5 (order SO-1): HOLD
+        serial number NOT SPECIFIED is also reported by PC-4
+
+      1 passed, 0 for rework, 4 on hold
+
+      """
+  })
+}
+
+test "a part with a placeholder is printed with no serial number" with scenarios {
+  with_tool(() => {
+    rules_json = `
+      {"substitutes": [{"for": "SSD-1T", "use": ["SSD-1T-PRO"]}],
+       "placeholder_serials": ["Not Specified"]}
+      `
+    batch_json = `
+      [{"id": "PC-1", "order": "SO-1", "parts": [
+         {"slot": "CPU", "model": "CPU-6C", "serial": "Not Specified"},
+         {"slot": "M2", "model": "SSD-1T-PRO", "serial": "Not Specified"}]},
+       {"id": "PC-2", "order": "SO-2", "parts": [
+         {"slot": "CPU", "model": "CPU-8C", "serial": "Not Specified"},
+         {"slot": "M2", "model": "SSD-1T", "serial": "D2"}]}]
+      `
+    result = check(rules_json, cpu_and_drive_orders, batch_json)
+    expect result.exit_code == 1
+    expect result.stdout == """
+      PC-1 (order SO-1): REWORK
+        missing: CPU-8C in CPU
+        substitute for SSD-1T in M2: SSD-1T-PRO in M2
+        left over: CPU-6C in CPU
+      PC-2 (order SO-2): REWORK
+        missing: CPU-6C in CPU
+        left over: CPU-8C in CPU
+
+      Rework list
+        1. Swap CPU-6C from PC-1 CPU with CPU-8C from PC-2 CPU (neighbors)
+
+      0 passed, 2 for rework, 0 on hold
+
+      """
+  })
+}
+
+test "a machine with a placeholder is still held for any other cause" with scenarios {
+  with_tool(() => {
+    batch_json = `
+      [{"id": "PC-1", "order": "SO-9", "parts": [
+        {"slot": "CPU", "model": "C8", "serial": "N/A"},
+        {"slot": "CPU", "model": "C8", "serial": "N/A"},
+        {"slot": "F1", "model": "FAN", "serial": "S1"},
+        {"slot": "F2", "model": "FAN", "serial": "S1"}]}]
+      `
+    expect check(`{"placeholder_serials": ["N/A"]}`, one_order, batch_json).stdout == """
+      PC-1 (order SO-9): HOLD
+        serial number S1 is reported twice
+        slot CPU is reported twice
+        the order is unknown
+
+      0 passed, 0 for rework, 1 on hold
 
       """
   })
