@@ -8,22 +8,22 @@ pub data Part is Json { slot: Name, model: Name, serial: Text = "", lot: Name? =
 pub data Machine is Json { id: Name, order: Name, parts: List<Part>, empty_slots: List<Name> = [] }
 
 // Returns the serial number in one spelling, since detection tools differ in case and padding. It's
-// empty if the part has none.
-fn Part.plain_serial(self) -> Text {
+// empty if there's none.
+pub fn plain_serial(serial: Str) -> Text {
   // The key keeps the dot of a Turkish İ, which is the capital of a plain i there.
-  unicode.upper(unicode.name_key(unpadded(@serial))).replace("I\u{307}", "I")
+  unicode.upper(unicode.name_key(unpadded(serial))).replace("I\u{307}", "I")
 }
 
 pub fn Machine.serials(self) -> List<Text> {
   claim every part in @parts {
-    part.plain_serial().is_empty() or result.has(part.plain_serial())
+    plain_serial(part.serial).is_empty() or result.has(plain_serial(part.serial))
   }
 
   claim every serial in result {
-    not serial.is_empty() and any part in @parts { serial == part.plain_serial() }
+    not serial.is_empty() and any part in @parts { serial == plain_serial(part.serial) }
   }
 
-  @parts.map(part => part.plain_serial()).filter(serial => not serial.is_empty())
+  @parts.map(part => plain_serial(part.serial)).filter(serial => not serial.is_empty())
 }
 
 // Returns the machines in the order in which they stand on the line.

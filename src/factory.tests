@@ -29,7 +29,7 @@ pub fn Factory.new(edit rng: random.Rng, kind: Kind) -> Factory {
   }
 }
 
-fn pick<T: Copy>(edit rng: random.Rng, items: [T]) -> T { items[rng.below(items.size)] }
+pub fn pick<T: Copy>(edit rng: random.Rng, items: [T]) -> T { items[rng.below(items.size)] }
 
 // With few models, the rules often overlap, repeat and go round in circles.
 fn random_factory(

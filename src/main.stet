@@ -5,6 +5,7 @@ import system
 import ./batch
 import ./inspection
 import ./orders
+import ./placeholders
 import ./report
 import ./rework
 import ./rules
@@ -30,6 +31,20 @@ claim before report.text(machines, verdicts, steps) {
     and identical(verdicts, inspection.inspect_batch(factory_rules, order_book, machines))
     and inspection.are_unambiguous(verdicts)
     and identical(steps, rework.plan(factory_rules, verdicts))
+}
+
+// A machine is held exactly when the batch, as it was read, gives a cause. A listed placeholder is
+// never one.
+claim before report.text(_, verdicts, _) {
+  last rules.parse returned factory_rules
+    and last orders.parse returned order_book
+    and last batch.parse returned detected
+    and verdicts.size == detected.size
+    and every position, verdict in verdicts {
+      (verdict is :hold(_)) == placeholders.calls_for_a_hold(
+        factory_rules.placeholder_serials, order_book, detected, position,
+      )
+    }
 }
 
 data BadInput { message: Text }

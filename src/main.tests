@@ -1,9 +1,11 @@
 // These tests run the real main on a simulated machine.
 import json
 import random
+import unicode
 import server/scenarios { CommandResult, run_command, write_file }
 import ./batch { Machine, Part }
-import ./factory { Factory, Kind }
+import ./factory { Factory, Kind, pick }
+import ./rules { RulesFile }
 import ./worker
 
 const one_substitute = `{"substitutes": [{"for": "C8", "use": ["C9"]}]}`
@@ -387,5 +389,44 @@ test "a machine with a placeholder is still held for any other cause" with scena
       0 passed, 0 for rework, 1 on hold
 
       """
+  })
+}
+
+fn respelled(edit rng: random.Rng, text: Str) -> Text {
+  paddings: List<Text> = ["", "", " ", "\u{0}\u{0}", "\u{A0}", "\u{FEFF}\t"]
+  cased = if rng.below(2) == 0 { unicode.lower(text) } else { unicode.upper(text) }
+  "{pick(edit rng, paddings)}{cased}{pick(edit rng, paddings)}"
+}
+
+test "parts with listed placeholders give the report that they would with no serial number"
+    with scenarios {
+  set_time_limit(120s)
+  with_tool(() => {
+    // The last two are also the start and the end of many real serial numbers.
+    texts: List<Text> = ["Not Specified", "00000000", "Non défini", "", "PC-SO-0", "D1"]
+    var rng = random.new(3)
+    for round in 0..30 {
+      maker = Factory(edit rng, Kind.all[round % Kind.all.size])
+      (ordered, machines) = maker.line(edit rng)
+      listed = List.filled_by(1 + rng.below(4), _ => pick(edit rng, texts))
+      var reported = copy machines, blanked = copy machines
+      for position, machine in machines {
+        for at in 0..machine.parts.size {
+          if rng.below(2) == 0 { continue }
+          placeholder = pick(edit rng, listed)
+          reported[position].parts[at].serial = respelled(edit rng, placeholder)
+          blanked[position].parts[at].serial = ""
+        }
+      }
+
+      listing = RulesFile {
+        ..maker.rules,
+        placeholder_serials: listed.map(text => respelled(edit rng, text)),
+      }
+
+      result = check(json.encode(listing), json.encode(ordered), json.encode(reported))
+      expect result == check(json.encode(maker.rules), json.encode(ordered), json.encode(blanked))
+      _ = worker.check_report(maker.rules, ordered, blanked, result.stdout)
+    }
   })
 }

@@ -17,9 +17,15 @@ pub data RulesFile is Json {
   equivalent_slots: List<List<Name>> = [],
   substitutes: List<Substitute> = [],
   matched_sets: List<Name> = [],
+  placeholder_serials: List<Text> = [],
 }
 
-pub type Rules { groups: Map<Name, Name>, substitutes: Map<Name, List<Recipe>>, matched: Set<Name> }
+pub type Rules {
+  groups: Map<Name, Name>,
+  substitutes: Map<Name, List<Recipe>>,
+  matched: Set<Name>,
+  pub readonly placeholder_serials: List<Text>,
+}
   claim every model, recipes in @substitutes {
     every recipe in recipes { is_one_model(recipe) or not @matched.has(model) }
   }
@@ -65,7 +71,8 @@ pub spec fn Rules.may_use(self, ordered: Name, model: Name) -> Bool {
   @substitutes.get(ordered) is some(approved) and any recipe in approved { recipe.has(model) }
 }
 
-// The rules allow no slot or substitute that the file doesn't, and match just the models it lists.
+// The rules allow no slot or substitute that the file doesn't, and have just the matched models and
+// the placeholders that it lists.
 pub spec fn Rules.keep_to(self, file: RulesFile) -> Bool {
   (every a: Name {
     every b: Name {
@@ -81,6 +88,7 @@ pub spec fn Rules.keep_to(self, file: RulesFile) -> Bool {
         }
       }
     })
+    and @placeholder_serials == file.placeholder_serials
     and every model: Name { @is_matched(model) == file.matched_sets.has(model) }
 }
 
@@ -102,7 +110,7 @@ pub fn Rules.new(file: RulesFile) -> Rules {
     if groups[i][0] == groups[j][0] { groups_are_apart(groups, i, j, groups[i][0]) }
   }
 
-  var rules = Rules { groups: Map(), substitutes: Map(), matched: Set.of(file.matched_sets) }
+  var rules = Rules { groups: Map(), substitutes: Map(), matched: Set.of(file.matched_sets), placeholder_serials: file.placeholder_serials }
   for slots in file.equivalent_slots {
     invariant every member, name in rules.groups {
       any group in groups { group.has(member) and group[0] == name }
