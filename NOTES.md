@@ -9,8 +9,6 @@ SPEC.md is a brief, so these were decided here. The owner may want them otherwis
   the batch can't complete it, its modules go back to stores and a whole new set is fetched.
 - **May a set have one module on one line and a pair on another?** No, all of its lines are filled
   alike. That only matters if both one N and two Ns are approved for the same model.
-- **Is a placeholder such as "N/A" or "00000000" a serial number?** Yes, so every machine that
-  reports the same one is held. The rules could instead list the placeholders to ignore.
 - **Who are neighbors?** Machines that are next to each other in the batch file. They're compared
   first, but a leftover may move to any machine in the batch.
 - **What about a serial number that one machine reports twice?** That machine is held, since one
@@ -28,13 +26,14 @@ SPEC.md is a brief, so these were decided here. The owner may want them otherwis
 1. Each physical part satisfies at most one requirement.
 2. A customer who bans substitutes never gets one, either as built or through rework.
 3. Rework never touches a machine that already passes, or one that's on hold.
-4. A serial number reported by two machines puts both on hold.
+4. A serial number that two machines report, and that isn't a listed placeholder, puts both on hold.
 5. A machine that isn't on hold passes exactly when its parts can fill its order with none left over.
 6. The rework list can be followed from top to bottom, and then every reworked machine passes.
 7. The rework list takes out only leftovers, and uses each at most once.
 8. Where two or more modules fill an order's lines for one model, and any of them is of a model in
    `matched_sets`, they're all of one model and one known lot, in a machine that passes and after
    rework.
+9. A part with a listed placeholder gives exactly the report that it would with no serial number.
 
 ## Other rules
 - Each group of equivalent slots is judged by itself, and groups that share a matched set count as

@@ -21,7 +21,7 @@ couldn't be written.
 ## The files
 All three are JSON, and [example/](example) has one of each. Names are compared exactly.
 
-**Rules** has three lists, each optional.
+**Rules** has four lists, each optional.
 - `equivalent_slots`: groups of slots. A part ordered for one may be in any other of its group.
 - `substitutes`: `{"for": MODEL, "use": [MODEL]}`, or two models in `use` for a pair of smaller
   parts, which go in equivalent slots. A rule works one way, and rules don't chain.
@@ -30,6 +30,11 @@ All three are JSON, and [example/](example) has one of each. Names are compared 
   substitute uses a listed model for one that isn't listed, even if no order names either. So if
   RAM-16 is listed and two of them may replace a RAM-32, list RAM-32 too. A listed model may be
   replaced by one that isn't.
+- `placeholder_serials`: texts such as "Not Specified", which parts report in place of a serial
+  number. A part that reports one has no serial number, so it holds no machine and is printed with
+  no `#`. They're compared as serial numbers are, and the whole text has to match, so listing "N/A"
+  leaves "N/A-7" a serial number. An entry that's repeated or blank changes nothing. Nothing is a
+  placeholder unless it's listed.
 
 **Orders** is a list. Each has an `id`, `ban_substitutes` and `lines`. A line has a `slot` and a
 `model`, and may have a `ban_substitutes` of its own. A ban covers pairs too.
@@ -41,7 +46,8 @@ slots that a machine's order or report names, so list `empty_slots` too if a pai
 move in.
 
 A machine is held if another reports one of its serial numbers, if it reports a serial number or a
-slot twice, or if its order is unknown. [NOTES.md](NOTES.md) has the finer rules.
+slot twice, or if its order is unknown. A listed placeholder isn't a serial number.
+[NOTES.md](NOTES.md) has the finer rules.
 
 ## How sure it is
 **Proved,** for every run that ends with a report, from the files as they were read to the verdicts

@@ -64,7 +64,9 @@ test "no letter's case or encoding hides a serial number, and every letter count
   }
 }
 
-test "a placeholder counts as a serial number" { expect are_both_held("N/A", "N/A") }
+test "a placeholder that isn't listed counts as a serial number" {
+  expect are_both_held("N/A", "N/A")
+}
 
 test "one part can't be counted twice by being reported in two slots" {
   expect holds_for([["X", "x"], ["Y"]]) == [[:repeated_serial("X")], []]

@@ -22,12 +22,12 @@ Options is cli.Cli {
 }
 
 // What's worded is what the other claims are about: the verdicts on the files as they were read,
-// and the plan for those verdicts.
+// less any placeholders, and the plan for those verdicts.
 claim before report.text(machines, verdicts, steps) {
   last rules.parse returned factory_rules
     and last orders.parse returned order_book
     and last batch.parse returned detected
-    and identical(machines, detected)
+    and identical(machines, placeholders.cleared(factory_rules.placeholder_serials, detected))
     and identical(verdicts, inspection.inspect_batch(factory_rules, order_book, machines))
     and inspection.are_unambiguous(verdicts)
     and identical(steps, rework.plan(factory_rules, verdicts))
@@ -59,7 +59,8 @@ data Outcome { report: Text, all_pass: Bool }
 fn run(options: Options) -> Outcome {
   factory_rules = load(options.rules, source => rules.parse(source))
   order_book = load(options.orders, source => orders.parse(source))
-  machines = load(options.batch, source => batch.parse(source))
+  detected = load(options.batch, source => batch.parse(source))
+  machines = placeholders.cleared(factory_rules.placeholder_serials, detected)
   verdicts = inspection.inspect_batch(factory_rules, order_book, machines)
   Outcome {
     report: report.text(machines, verdicts, rework.plan(factory_rules, verdicts)),

@@ -1,6 +1,6 @@
 // Texts such as "Not Specified", which some parts report in place of a serial number. `listed` is
 // always the rules file's list of them, as it was written.
-import ./batch { Machine, plain_serial }
+import ./batch { Machine, Part, plain_serial }
 import ./names { Name }
 import ./orders { Order }
 
@@ -28,4 +28,30 @@ pub spec fn calls_for_a_hold(
     or not real_serials(listed, machine).all_distinct(serial => serial)
     or not (machine.parts.map(part => part.slot) + machine.empty_slots).all_distinct(slot => slot)
     or not order_book.has(machine.order)
+}
+
+// The part with no serial number, if its own is a placeholder.
+spec fn cleared_part(listed: [Text], part: Part) -> Part {
+  if is_listed(listed, plain_serial(part.serial)) { Part { ..part, serial: "" } } else { part }
+}
+
+spec fn is_cleared(listed: [Text], detected: Machine, machine: Machine) -> Bool {
+  machine == Machine { ..detected, parts: machine.parts }
+    and machine.parts == detected.parts.map(part => cleared_part(listed, part))
+}
+
+// Returns the machines as if their parts had reported no serial number in place of a placeholder.
+pub fn cleared(listed: [Text], take machines: List<Machine>) -> List<Machine> {
+  claim result.size == (old machines).size
+  claim every position, machine in result { is_cleared(listed, (old machines)[position], machine) }
+
+  if listed.is_empty() { return machines }
+  placeholders = Set.of(listed.map(entry => plain_serial(entry)))
+  for edit machine in machines {
+    for edit part in machine.parts {
+      if placeholders.has(plain_serial(part.serial)) { part.serial = "" }
+    }
+  }
+
+  machines
 }

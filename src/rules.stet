@@ -110,7 +110,13 @@ pub fn Rules.new(file: RulesFile) -> Rules {
     if groups[i][0] == groups[j][0] { groups_are_apart(groups, i, j, groups[i][0]) }
   }
 
-  var rules = Rules { groups: Map(), substitutes: Map(), matched: Set.of(file.matched_sets), placeholder_serials: file.placeholder_serials }
+  var rules = Rules {
+    groups: Map(),
+    substitutes: Map(),
+    matched: Set.of(file.matched_sets),
+    placeholder_serials: file.placeholder_serials,
+  }
+
   for slots in file.equivalent_slots {
     invariant every member, name in rules.groups {
       any group in groups { group.has(member) and group[0] == name }

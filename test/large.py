@@ -70,6 +70,14 @@ check("neighbors exchanged a module", orders, desktops(lambda n: [f"L{n}"] * 3 +
 check("no set can be completed", orders, desktops(lambda n: [f"L{n}"] * 3 + [f"M{n}"]),
       all_rework, {"Return": COUNT * 4, "Fetch": COUNT})
 
+unnumbered = desktops(lambda n: [f"L{n}"] * 4)
+for n, built in enumerate(unnumbered):
+    for part in built["parts"]:
+        part["serial"] = f" none {n // 2}"
+check("every serial number is a placeholder", orders, unnumbered,
+      f"{COUNT} passed, 0 for rework, 0 on hold", {},
+      RULES | {"placeholder_serials": [f"NONE {n}" for n in range(COUNT)]})
+
 mirrored = [machine(n, f"O{n}", {"CPU": f"C{COUNT - 1 - n}"}) for n in range(COUNT)]
 check("every part is at the far end", [order(f"O{n}", {"CPU": f"C{n}"}) for n in range(COUNT)],
       mirrored, all_rework, {"Swap": COUNT // 2})
