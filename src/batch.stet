@@ -15,12 +15,18 @@ pub fn plain_serial(serial: Str) -> Text {
 }
 
 pub fn Machine.serials(self) -> List<Text> {
+  claim every part in @parts { plain_serial(part.serial) returns _ }
   claim every part in @parts {
     plain_serial(part.serial).is_empty() or result.has(plain_serial(part.serial))
   }
 
   claim every serial in result {
     not serial.is_empty() and any part in @parts { serial == plain_serial(part.serial) }
+  }
+
+  claim result.all_distinct(serial => serial) == every j in 0..@parts.size {
+    serial = plain_serial(@parts[j].serial)
+    serial.is_empty() or every i in 0..j { plain_serial(@parts[i].serial) != serial }
   }
 
   @parts.map(part => plain_serial(part.serial)).filter(serial => not serial.is_empty())

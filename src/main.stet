@@ -33,20 +33,6 @@ claim before report.text(machines, verdicts, steps) {
     and identical(steps, rework.plan(factory_rules, verdicts))
 }
 
-// A machine is held exactly when the batch, as it was read, gives a cause. A listed placeholder is
-// never one.
-claim before report.text(_, verdicts, _) {
-  last rules.parse returned factory_rules
-    and last orders.parse returned order_book
-    and last batch.parse returned detected
-    and verdicts.size == detected.size
-    and every position, verdict in verdicts {
-      (verdict is :hold(_)) == placeholders.calls_for_a_hold(
-        factory_rules.placeholder_serials, order_book, detected, position,
-      )
-    }
-}
-
 data BadInput { message: Text }
 
 fn load<T: Owned, E: Shown>(file: cli.File, parse: fn([u8]) -> T fails E) -> T {

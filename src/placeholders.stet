@@ -1,6 +1,9 @@
 // Texts such as "Not Specified", which some parts report in place of a serial number. `listed` is
 // always the rules file's list of them, as it was written.
+part proofs/placeholders
+
 import ./batch { Machine, Part, plain_serial }
+import ./holds
 import ./names { Name }
 import ./orders { Order }
 
@@ -8,8 +11,22 @@ spec fn is_listed(listed: [Text], serial: Text) -> Bool {
   any entry in listed { plain_serial(entry) == serial }
 }
 
-spec fn real_serials(listed: [Text], machine: Machine) -> [Text] {
-  machine.serials().filter(serial => not is_listed(listed, serial))
+// The two parts report one serial number, which isn't a placeholder.
+spec fn clash(listed: [Text], a: Part, b: Part) -> Bool {
+  serial = plain_serial(a.serial)
+  serial == plain_serial(b.serial) and not serial.is_empty() and not is_listed(listed, serial)
+}
+
+spec fn clash_between(listed: [Text], a: Machine, b: Machine) -> Bool {
+  any i in 0..a.parts.size {
+    any j in 0..b.parts.size { clash(listed, a.parts[i], b.parts[j]) }
+  }
+}
+
+spec fn clash_within(listed: [Text], machine: Machine) -> Bool {
+  any j in 0..machine.parts.size {
+    any i in 0..j { clash(listed, machine.parts[i], machine.parts[j]) }
+  }
 }
 
 // Every cause for a hold, in terms of what the machines reported, placeholders and all.
@@ -21,11 +38,9 @@ pub spec fn calls_for_a_hold(
 ) -> Bool {
   machine = detected.get(position) else return false
   (any other in 0..detected.size {
-    other != position and any serial in machine.serials() {
-      not is_listed(listed, serial) and detected[other].serials().has(serial)
-    }
+    other != position and clash_between(listed, machine, detected[other])
   })
-    or not real_serials(listed, machine).all_distinct(serial => serial)
+    or clash_within(listed, machine)
     or not (machine.parts.map(part => part.slot) + machine.empty_slots).all_distinct(slot => slot)
     or not order_book.has(machine.order)
 }
@@ -47,11 +62,49 @@ pub fn cleared(listed: [Text], take machines: List<Machine>) -> List<Machine> {
 
   if listed.is_empty() { return machines }
   placeholders = Set.of(listed.map(entry => plain_serial(entry)))
-  for edit machine in machines {
-    for edit part in machine.parts {
+  for position, edit machine in machines {
+    invariant every at in 0..machines.size {
+      if at < position {
+        is_cleared(listed, (old machines)[at], machines[at])
+      } else {
+        machines[at] == (old machines)[at]
+      }
+    }
+
+    spec detected = machine
+    for index, edit part in machine.parts {
+      invariant every at in 0..machine.parts.size {
+        machine.parts[at]
+          == if at < index { cleared_part(listed, detected.parts[at]) } else { detected.parts[at] }
+      }
+
       if placeholders.has(plain_serial(part.serial)) { part.serial = "" }
     }
   }
 
   machines
+}
+
+// What holds a machine once it's cleared is exactly what calls for a hold in the batch as it was
+// read. So a placeholder holds nothing, and hides no other cause.
+pub proof fn holds_ignore_placeholders(
+  listed: [Text],
+  order_book: Map<Name, Order>,
+  detected: [Machine],
+  machines: [Machine],
+) {
+  require machines.size == detected.size, every machine in machines { machine.serials() returns _ }
+  require every position, machine in machines { is_cleared(listed, detected[position], machine) }
+  claim every position, machine in machines {
+    calls_for_a_hold(listed, order_book, detected, position)
+      == (holds.shares_a_serial(machines, position) or holds.is_at_fault(order_book, machine))
+  } by {
+    repeating_is_a_clash(listed, detected[position], machine)
+    prove every other in 0..machines.size {
+      (any serial in machine.serials() { machines[other].serials().has(serial) })
+        == clash_between(listed, detected[position], detected[other])
+    } by {
+      sharing_is_a_clash(listed, detected[position], detected[other], machine, machines[other])
+    }
+  }
 }
