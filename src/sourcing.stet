@@ -50,7 +50,7 @@ pub spec fn Sources.account_for(self, verdicts: [Verdict]) -> Bool {
     }
 }
 
-pub spec fn count_model(parts: [Leftover], model: Name) -> Int {
+spec fn count_model(parts: [Leftover], model: Name) -> Int {
   parts.count(given => given.part.model == model)
 }
 

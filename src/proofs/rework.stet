@@ -119,7 +119,6 @@ proof fn a_whole_supply_is_unmixed(
   if verdicts[supply.need.machine] is :rework(findings)
       and order_at(order_book, machines, supply.need.machine) is some(order) {
     sets.only_sets_allow_listed_models(rules, order, findings.requirements, supply.need.requirement)
-    prove every given in supply.parts { sourcing.count_model(supply.parts, given.part.model) > 0 }
     prove every given in supply.parts { supply.recipe.has(given.part.model) }
   }
 }
