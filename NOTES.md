@@ -1,26 +1,7 @@
 # Notes
 
 ## Open questions
-SPEC.md is a brief, so these were decided here. The owner may want them otherwise.
-
-- **Does a machine with a part too many pass?** No. It goes to rework, so a stray part can go back
-  to the machine that lacks it.
-- **What makes memory "matched"?** One model from one lot. A set counts whole or not at all, so if
-  the batch can't complete it, its modules go back to stores and a whole new set is fetched.
-- **May a set have one module on one line and a pair on another?** No, all of its lines are filled
-  alike. That only matters if both one N and two Ns are approved for the same model.
-- **Who are neighbors?** Machines that are next to each other in the batch file. They're compared
-  first, but a leftover may move to any machine in the batch.
-- **What about a serial number that one machine reports twice?** That machine is held, since one
-  physical part could otherwise count for two requirements.
-- **May rework take an approved substitute out of a failing machine, for another that ordered that
-  model?** No. A part that serves a requirement stays, and only leftovers move.
-- **Must every exchange be swapped back, where a machine was built with substitutes?** No. Each
-  machine's parts are given to its lines before its neighbors are looked at. So a part that came in
-  or stayed may serve another line than was meant, and then the list returns one part and fetches
-  another where a swap would do. Finding those swaps would mean moving parts that serve a line.
-- **Must the list be as short as possible?** No, needs are met one at a time. One may take a part
-  that would have completed another's set, and a part may be replaced by a leftover just like it.
+None.
 
 ## Rules that must always hold
 1. Each physical part satisfies at most one requirement.
@@ -35,9 +16,28 @@ SPEC.md is a brief, so these were decided here. The owner may want them otherwis
    rework.
 9. A part with a listed placeholder gives exactly the report that it would with no serial number.
 
+## Rules that the owner has settled
+- A machine with a part too many goes to rework, so a stray part can go back to the machine that
+  lacks it.
+- Matched memory is one model from one lot. A set counts whole or not at all, so if the batch can't
+  complete it, its modules go back to stores and a whole new set is fetched.
+- All of a set's lines are filled alike, never one with a module and another with a pair.
+- Neighbors are next to each other in the batch file. They're compared first, but a leftover may
+  move to any machine in the batch.
+- A machine that reports a serial number twice is held, since one physical part could otherwise
+  count for two requirements.
+- A part that serves a requirement stays, even a substitute in a failing machine whose model another
+  machine ordered. Only leftovers move.
+- Each machine's parts are given to its lines before its neighbors are looked at. So where a machine
+  was built with substitutes, an exchange may end in a return and a fetch where a swap would do.
+- The list needn't be as short as possible. Needs are met one at a time, so one may take a part that
+  would have completed another's set, and a part may be replaced by a leftover just like it.
+- Each group of equivalent slots is judged by itself, but groups that share a matched set are judged
+  as one.
+- The search within a machine has no time limit. README.md has to warn of that.
+
 ## Other rules
-- Each group of equivalent slots is judged by itself, and groups that share a matched set count as
-  one. If a group's parts can fill its lines with none left over, it needs no work and is left so,
+- If a slot group's parts can fill its lines with none left over, it needs no work and is left so,
   even if that takes more substitutes. Otherwise it keeps the parts that fill the most lines. In
   both cases, of the ways to do that, the one that gives the most lines their ordered model is used.
 - A ban on one line of a matched set covers the whole set.

@@ -23,6 +23,7 @@ All three are JSON, and [example/](example) has one of each. Names are compared 
 
 **Rules** has four lists, each optional.
 - `equivalent_slots`: groups of slots. A part ordered for one may be in any other of its group.
+  Groups that share a matched set are judged as one.
 - `substitutes`: `{"for": MODEL, "use": [MODEL]}`, or two models in `use` for a pair of smaller
   parts, which go in equivalent slots. A rule works one way, and rules don't chain.
 - `matched_sets`: models that come in sets. All of an order's lines for such a model have to be
