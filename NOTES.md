@@ -58,5 +58,5 @@ None.
   with no lines, or a machine, an order, an ordered slot or an equivalent slot that's listed twice.
 - The rules are refused if a substitute includes the model that it replaces, or if two different
   models replace one that comes in matched sets.
-- Of several faulty substitutes, the refusal names the first in the file. If a pair has two models
-  that come in matched sets, it names the first in `use`.
+- Of several substitutes that could mix a set, in either way, the refusal names the first in the
+  file. If a pair has two models that come in matched sets, it names the first in `use`.

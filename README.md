@@ -54,10 +54,13 @@ slot twice, or if its order is unknown. A listed placeholder isn't a serial numb
 **Proved,** for every run that ends with a report, from the files as they were read to the verdicts
 and steps, before they're worded:
 - **Holds.** A machine is held exactly when another reports one of its serial numbers, it reports a
-  serial number or a slot twice, or its order is unknown. Which spellings count as the same serial
-  number is only tested.
+  serial number or a slot twice, or its order is unknown. A listed placeholder doesn't count as a
+  serial number. Which spellings count as the same serial number or placeholder is only tested.
+- **Placeholders.** A part with a listed placeholder has its serial number blanked before anything
+  is judged or worded. Nothing else in the batch is changed.
 - **Rules.** No slots count as equivalent, and no substitute as approved, unless the rules file
-  says so. The models that have to be matched are exactly those that it lists.
+  says so. The models that have to be matched, and the placeholders, are exactly those that it
+  lists.
 - **Parts.** Each part serves at most one line or matched set of its machine's own order. That gets
   all its parts or none: the ordered model or one whole approved substitute for each line, in
   equivalent slots. A set of several modules is of one model and one known lot.
@@ -66,6 +69,9 @@ and steps, before they're worded:
   each such line has a part of its own of that model, in its slot or an equivalent one.
 - **Choosing parts.** Each unfilled line or set is supplied exactly once: from stores, or by
   leftovers that fill it whole, under the same rules for substitutes, bans and lots.
+- **Matched modules.** If a module of a model in `matched_sets` serves a line, or is a leftover
+  that's chosen for one, then it's part of one set that fills all of the order's lines for that
+  line's model. If the set has several modules, they're of one model and one known lot.
 - **Steps.** No step touches a machine that passes or is on hold. Only leftovers are taken out, each
   at most once, and each then goes to exactly one place. A leftover is put only in the machine that
   it was chosen for, in a slot equivalent to one that it was chosen for. What's fetched is a model
@@ -87,9 +93,12 @@ into a machine has a slot.
   and can't fill it alone.
 - Serial numbers match whatever their case or padding, for every cased letter and invisible
   character in Unicode.
+- A batch with listed placeholders prints the same report as one with those serial numbers blank.
+- Rules are refused for a substitute that could mix a set and for no other, naming the first, for
+  every list of two substitutes among three models.
 
-Random orders have up to four lines, and random batches up to seven machines. Refusing bad files,
-the lines under each verdict and the preference for near parts are tested by examples alone.
+Random orders have up to four lines, and random batches up to seven machines. Refusing other bad
+files, the lines under each verdict and the preference for near parts are tested by examples alone.
 
 The list prefers near parts, but isn't always the shortest possible. The tests' batches of 10,000
 machines each take under a second. The search within a machine is exact, and has no time limit.
