@@ -9,18 +9,24 @@ None.
 3. Rework never touches a machine that already passes, or one that's on hold.
 4. A serial number that two machines report, and that isn't a listed placeholder, puts both on hold.
 5. A machine that isn't on hold passes exactly when its parts can fill its order with none left over.
-6. The rework list can be followed from top to bottom, and then every reworked machine passes.
+6. The rework list can be followed from top to bottom, and then every machine in rework that isn't
+   listed as short passes.
 7. The rework list takes out only leftovers, and uses each at most once.
 8. Where two or more modules fill an order's lines for one model, and any of them is of a model in
    `matched_sets`, they're all of one model and one known lot, in a machine that passes and after
    rework.
 9. A part with a listed placeholder gives exactly the report that it would with no serial number.
+10. With `--stock`, the list never fetches more of a model and lot than the stock has, and the pick
+    list is exactly what it fetches.
+11. A need is listed as short only if the stock that's left, with the machine's own returned parts,
+    couldn't fill it.
 
 ## Rules that the owner has settled
 - A machine with a part too many goes to rework, so a stray part can go back to the machine that
   lacks it.
 - Matched memory is one model from one lot. A set counts whole or not at all, so if the batch can't
-  complete it, its modules go back to stores and a whole new set is fetched.
+  complete it, its modules go back to stores and a whole new set is fetched. With `--stock`, they
+  stay if the stock can complete it from their lot.
 - All of a set's lines are filled alike, never one with a module and another with a pair.
 - Neighbors are next to each other in the batch file. They're compared first, but a leftover may
   move to any machine in the batch.
@@ -35,6 +41,18 @@ None.
 - Each group of equivalent slots is judged by itself, but groups that share a matched set are judged
   as one.
 - The search within a machine has no time limit. README.md has to warn of that.
+- Stock serves only the needs that leftovers don't, and returned parts aren't added to it.
+- Stock is drawn in three rounds: by machines that ordered models alone would finish, by those that
+  substitutes too would finish, and by the rest, which draw what they can. In each round, machines
+  with a ban on a remaining need go first, and otherwise it's line order.
+- In a machine's turn, its needs take the ordered model, in the order of its `missing` lines. From
+  round 2, those still open then try their substitutes, in the rules' order. No choice is revisited,
+  and a need is filled whole or draws nothing. Bans, sets and room for a pair are as for leftovers.
+- A machine's own leftovers that would be returned count toward a set or a pair from stock. They
+  stay put if their slots suit, and otherwise are moved.
+- A set of several modules takes the lot that needs the fewest fetched, then the one with the fewest
+  left, then the first in the file. Any other part comes from its model's entry with the fewest left
+  above zero, then the first in the file.
 
 ## Other rules
 - If a slot group's parts can fill its lines with none left over, it needs no work and is left so,
@@ -49,7 +67,12 @@ None.
   rules file, even if a later one is nearer.
 - An exchange is any way for two neighbors' leftovers to meet a need of each. It comes before either
   one's first choice of lot or substitute.
-- What's fetched is always the ordered model. Stores are assumed to have it.
+- Without `--stock`, what's fetched is always the ordered model. Stores are assumed to have it.
+- A ban puts a machine first in a round even if the rules have no substitute for that model.
+- The halves of a pair that isn't a matched set are drawn one at a time, so their lots may differ.
+- If a machine has more leftovers of a model than a pair from stock can use, it keeps one whose slot
+  suits, and otherwise the first that it reported.
+- A leftover that stays put keeps its slot, so a part that's moved in may get an equivalent one.
 - An order that no machine names is ignored, and several machines may name the same order.
 - A held machine isn't compared with its order, but its serial numbers can still hold others.
 - Padding is any character at either end that can't be seen: a space of any kind, a control
