@@ -19,8 +19,8 @@ type Layout { verdicts: [Verdict], free: List<List<Name>>, openings: List<Openin
 
 // There's an opening for each supply, with some of its need's slots.
 spec fn Layout.is_for(self, sources: Sources) -> Bool {
-  @openings.size == sources.from_line.size and every at, opening in @openings {
-    need = sources.from_line[at].need
+  @openings.size == sources.supplies.size and every at, opening in @openings {
+    need = sources.supplies[at].need
     opening.machine == need.machine
       and every slot in opening.slots { need.requirement.slots.has(slot) }
   }
@@ -28,7 +28,7 @@ spec fn Layout.is_for(self, sources: Sources) -> Bool {
 
 spec fn were_chosen(sources: Sources, arrivals: [Arrival]) -> Bool {
   every arrival in arrivals {
-    sources.from_line.get(arrival.opening) is some(supply) and supply.parts.has(arrival.leftover)
+    sources.supplies.get(arrival.opening) is some(supply) and supply.parts.has(arrival.leftover)
   }
 }
 
@@ -61,13 +61,13 @@ pub fn place(rules: Rules, verdicts: [Verdict], sources: Sources) -> Placements 
   claim every at, need in sources.from_stores { need.is_met_by(rules, result.fetches[at]) }
   claim every part: Leftover {
     times_swapped(result.swaps, part) + times_moved(result.moves, part)
-      <= times_given(sources.from_line, part)
+      <= times_given(sources.supplies, part)
   }
 
   var layout = Layout {
     verdicts,
     free: verdicts.map(verdict => if verdict is :rework(found) { found.free_slots() } else { [] }),
-    openings: sources.from_line.map(supply => Opening {
+    openings: sources.supplies.map(supply => Opening {
       machine: supply.need.machine,
       slots: supply.need.requirement.slots.flat_map(slot => List.filled(supply.recipe.size, slot)),
     }),
@@ -75,9 +75,9 @@ pub fn place(rules: Rules, verdicts: [Verdict], sources: Sources) -> Placements 
 
   // The good half of a set or a pair stays where it is.
   var arrivals = List<Arrival>()
-  for opening, supply in sources.from_line {
+  for opening, supply in sources.supplies {
     invariant every part: Leftover {
-      times_sent(arrivals, part) <= times_given(sources.from_line[..opening], part)
+      times_sent(arrivals, part) <= times_given(sources.supplies[..opening], part)
     }
 
     invariant come_from_rework(verdicts, arrivals),
@@ -87,7 +87,7 @@ pub fn place(rules: Rules, verdicts: [Verdict], sources: Sources) -> Placements 
     for at, leftover in supply.parts {
       invariant every part: Leftover {
         times_sent(arrivals, part)
-          <= times_given(sources.from_line[..opening], part) + supply.parts[..at].count_of(part)
+          <= times_given(sources.supplies[..opening], part) + supply.parts[..at].count_of(part)
       }
 
       invariant come_from_rework(verdicts, arrivals),

@@ -55,13 +55,13 @@ pub fn plan(rules: Rules, verdicts: [Verdict]) -> List<Step> {
   claim every order_book: Map<Name, Order> {
     every machines: List<Machine> {
       if inspection.are_sound(rules, order_book, machines, verdicts) {
-        every supply in sourcing.choose(rules, verdicts).from_line {
+        every supply in sourcing.choose(rules, verdicts).supplies {
           mixes_no_modules(rules, order_book, machines, supply)
         }
       }
     }
   } by {
-    prove every supply in sourcing.choose(rules, verdicts).from_line {
+    prove every supply in sourcing.choose(rules, verdicts).supplies {
       mixes_no_modules(rules, order_book, machines, supply)
     } by {
       a_whole_supply_is_unmixed(rules, order_book, machines, verdicts, supply)

@@ -17,7 +17,7 @@ pub data Need { machine: Size, requirement: Requirement }
 // Leftovers that together meet a need.
 pub data Supply { need: Need, recipe: Recipe, parts: List<Leftover> }
 
-pub data Sources { from_line: List<Supply>, from_stores: List<Need>, unused: List<Leftover> }
+pub data Sources { supplies: List<Supply>, from_stores: List<Need>, unused: List<Leftover> }
 
 // The machine is in rework, and this is one of its own requirements that no part serves.
 pub spec fn is_need(verdicts: [Verdict], need: Need) -> Bool {
@@ -42,11 +42,11 @@ pub spec fn times_met(supplies: [Supply], need: Need) -> Int {
 // from stores.
 pub spec fn Sources.account_for(self, verdicts: [Verdict]) -> Bool {
   (every leftover: Leftover {
-    times_given(@from_line, leftover) + @unused.count_of(leftover)
+    times_given(@supplies, leftover) + @unused.count_of(leftover)
       == Int(is_leftover(verdicts, leftover))
   })
     and every need: Need {
-      times_met(@from_line, need) + @from_stores.count_of(need) == Int(is_need(verdicts, need))
+      times_met(@supplies, need) + @from_stores.count_of(need) == Int(is_need(verdicts, need))
     }
 }
 
@@ -76,7 +76,7 @@ pub spec fn is_permitted(verdicts: [Verdict], supply: Supply) -> Bool {
 }
 
 pub spec fn Sources.stay_in_rework(self, verdicts: [Verdict]) -> Bool {
-  (every supply in @from_line { is_permitted(verdicts, supply) })
+  (every supply in @supplies { is_permitted(verdicts, supply) })
     and (every need in @from_stores { is_need(verdicts, need) })
     and every leftover in @unused { in_rework(verdicts, leftover.machine) }
 }
@@ -89,7 +89,7 @@ pub spec fn Sources.send(
   machine: Size,
   slot: Name,
 ) -> Bool {
-  any supply in @from_line {
+  any supply in @supplies {
     supply.parts.has(leftover)
       and supply.need.machine == machine
       and any ordered in supply.need.requirement.slots { rules.group(ordered) == rules.group(slot) }
@@ -111,7 +111,7 @@ pub spec fn Sources.call_for(self, rules: Rules, step: Step) -> Bool {
     :swap(first, second) => @send(rules, first, second.machine, second.part.slot)
       and @send(rules, second, first.machine, first.part.slot)
     :move(move) | :refit(move) => @send(rules, move.leftover, move.to.machine, move.to.slot)
-    :set_aside(leftover) => any supply in @from_line { supply.parts.has(leftover) }
+    :set_aside(leftover) => any supply in @supplies { supply.parts.has(leftover) }
     :fetch(fetch) => any need in @from_stores { need.is_met_by(rules, fetch) }
   }
 }
@@ -183,7 +183,7 @@ pub fn choose(rules: Rules, verdicts: [Verdict]) -> Sources {
   proved require are_unambiguous(verdicts)
   claim result.stay_in_rework(verdicts)
   claim result.account_for(verdicts)
-  claim every supply in result.from_line { supply.is_whole() }
+  claim every supply in result.supplies { supply.is_whole() }
 
   var line = Line {
     verdicts,
@@ -198,7 +198,7 @@ pub fn choose(rules: Rules, verdicts: [Verdict]) -> Sources {
   Sources {
     from_stores: line.stations.flat_map(each => copy each.needs),
     unused: line.stations.flat_map(each => copy each.leftovers),
-    from_line: line.supplies,
+    supplies: line.supplies,
   }
 }
 

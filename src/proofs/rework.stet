@@ -58,7 +58,7 @@ proof fn a_choice_is_allowed(
   claim order_at(order_book, machines, machine) is some(order)
     and may_get(rules, order, slot, leftover.part.model)
 
-  prove every supply in sources.from_line {
+  prove every supply in sources.supplies {
     if supply.parts.has(leftover) and supply.need.machine == machine {
       every ordered in supply.need.requirement.slots {
         order_at(order_book, machines, machine) is some(order)
