@@ -5,6 +5,7 @@ import unicode
 import ./batch { Machine, Part }
 import ./orders { Line, Order }
 import ./rules { Rules, RulesFile }
+import ./stock { Entry }
 
 // D1 to D4 are equivalent, and so are A1 with A2, and B1 with B2. Every other slot stands alone.
 const rules_json = `
@@ -55,6 +56,28 @@ pub fn machine_of(parts: Str, id: Str = "PC-0", order: Str = "SO-0") -> Machine 
       Part { slot, model, lot }
     }),
   }
+}
+
+// Each item is a machine, as "its order's lines | its parts". They're named a, b, c and so on.
+pub fn line_of(line: [Str]) -> (List<Order>, List<Machine>) {
+  var orders = List<Order>(), machines = List<Machine>()
+  for position, item in line {
+    (lines, some(parts)) = item.cut('|') else panic("expected LINES | PARTS")
+    id = "abcdefgh"[position..position + 1]
+    orders.push(order_of(lines, id))
+    machines.push(machine_of(parts, id, order: id))
+  }
+
+  (orders, machines)
+}
+
+// An entry is MODEL=COUNT or MODEL/LOT=COUNT.
+pub fn entries_of(entries: Str) -> List<Entry> {
+  entries.words().map(word => {
+    (item, some(count)) = word.cut('=') else panic("expected MODEL=COUNT")
+    (model, lot) = item.cut('/')
+    Entry { model, lot, count: count.to_int() else panic("expected a count") }
+  })
 }
 
 pub fn chars_where(is_wanted: fn(Char) -> Bool) -> List<Char> {

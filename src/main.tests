@@ -430,3 +430,121 @@ test "parts with listed placeholders give the report that they would with no ser
     }
   })
 }
+
+fn check_with_stock(
+  stock_json: Str,
+  rules_json: Str = one_substitute,
+  orders_json: Str = one_order,
+  batch_json: Str = one_machine,
+) -> CommandResult {
+  write_file("rules.json", rules_json)
+  write_file("orders.json", orders_json)
+  write_file("batch.json", batch_json)
+  write_file("stock.json", stock_json)
+  run_command("--rules rules.json --orders orders.json --stock stock.json batch.json")
+}
+
+test "an empty stock has nothing, and a missing one is refused" with scenarios {
+  with_tool(() => {
+    expect check_with_stock("[]") == check()
+    bare = `[{"id": "PC-1", "order": "SO-1", "parts": []}]`
+    expect check_with_stock("[]", batch_json: bare).stdout
+      .contains("  missing: C8 in CPU\n\nShort\n  PC-1: C8 in CPU\n\n0 passed")
+    expect run_command("--rules rules.json --orders orders.json --stock x batch.json")
+      == refusal(`"x": no such file or folder`)
+  })
+}
+
+test "stock changes nothing where leftovers meet every need" with scenarios {
+  with_tool(() => {
+    rules_json = `{}`
+    orders_json = `
+      [{"id": "SO-1", "ban_substitutes": false, "lines": [{"slot": "CPU", "model": "C5"}]},
+       {"id": "SO-2", "ban_substitutes": false, "lines": [{"slot": "CPU", "model": "C7"}]}]
+      `
+    batch_json = `
+      [{"id": "PC-1", "order": "SO-1", "parts": [{"slot": "CPU", "model": "C7", "serial": "X1"}]},
+       {"id": "PC-2", "order": "SO-2", "parts": [{"slot": "CPU", "model": "C5", "serial": "X2"}]},
+       {"id": "PC-3", "order": "SO-1", "parts": [{"slot": "CPU", "model": "C5", "serial": "X3"}]},
+       {"id": "PC-4", "order": "SO-1", "parts": [{"slot": "CPU", "model": "C9", "serial": "X4"}]},
+       {"id": "PC-5", "order": "SO-2", "parts": [{"slot": "CPU", "model": "C9", "serial": "X4"}]}]
+      `
+    stock_json = `[{"model": "C5", "count": 3}, {"model": "C7", "count": 3}]`
+    result = check_with_stock(stock_json, rules_json, orders_json, batch_json)
+    expect result.exit_code == 1
+    expect result.stdout == """
+      PC-1 (order SO-1): REWORK
+        missing: C5 in CPU
+        left over: C7 #X1 in CPU
+      PC-2 (order SO-2): REWORK
+        missing: C7 in CPU
+        left over: C5 #X2 in CPU
+      PC-3 (order SO-1): PASS
+      PC-4 (order SO-1): HOLD
+        serial number X4 is also reported by PC-5
+      PC-5 (order SO-2): HOLD
+        serial number X4 is also reported by PC-4
+
+      Rework list
+        1. Swap C7 #X1 from PC-1 CPU with C5 #X2 from PC-2 CPU (neighbors)
+
+      1 passed, 2 for rework, 2 on hold
+
+      """
+  })
+}
+
+test "a set that no lot can fill is short, and its module is still returned" with scenarios {
+  with_tool(() => {
+    rules_json = `{"matched_sets": ["RAM-16"]}`
+    orders_json = `
+      [{"id": "SO-1", "ban_substitutes": false, "lines": [
+         {"slot": "A1", "model": "RAM-16"},
+         {"slot": "B1", "model": "RAM-16"}]}]
+      `
+    batch_json = `
+      [{"id": "PC-1", "order": "SO-1", "parts": [
+         {"slot": "A1", "model": "RAM-16", "serial": "R1", "lot": "K1"}]}]
+      `
+    stock_json = `
+      [{"model": "RAM-16", "count": 9},
+       {"model": "RAM-16", "lot": "K2", "count": 1},
+       {"model": "RAM-16", "lot": "K3", "count": 1}]
+      `
+    result = check_with_stock(stock_json, rules_json, orders_json, batch_json)
+    expect result.exit_code == 1
+    expect result.stdout == """
+      PC-1 (order SO-1): REWORK
+        missing: a matched set of 2 x RAM-16 in A1, B1
+        left over: RAM-16 #R1 (lot K1) in A1
+
+      Rework list
+        1. Return RAM-16 #R1 (lot K1) from PC-1 A1 to stores
+
+      Short
+        PC-1: a matched set of 2 x RAM-16 in A1, B1
+
+      0 passed, 1 for rework, 0 on hold
+
+      """
+  })
+}
+
+test "a stock file with a repeated entry is refused, even if every machine passes" with scenarios {
+  with_tool(() => {
+    rules_json = `{}`
+    orders_json = `
+      [{"id": "SO-1", "ban_substitutes": false, "lines": [{"slot": "CPU", "model": "C5"}]}]
+      `
+    batch_json = `
+      [{"id": "PC-1", "order": "SO-1", "parts": [{"slot": "CPU", "model": "C5", "serial": "X1"}]}]
+      `
+    stock_json = `
+      [{"model": "RAM-16", "lot": "K1", "count": 2},
+       {"model": "RAM-16", "lot": "K2", "count": 2},
+       {"model": "RAM-16", "lot": "K1", "count": 0}]
+      `
+    result = check_with_stock(stock_json, rules_json, orders_json, batch_json)
+    expect result == refusal("stock.json: entry RAM-16 (lot K1) is listed twice")
+  })
+}

@@ -3,9 +3,14 @@ import ./inspection { Verdict, in_rework }
 import ./names { Name }
 import ./rules { Rules }
 import ./sourcing { Need, Sources, times_given }
-import ./steps { Fetch, Leftover, Move, Spot, times_moved, times_swapped }
+import ./steps { Draw, Fetch, Leftover, Move, Spot, times_moved, times_swapped }
 
-pub data Placements { swaps: List<(Leftover, Leftover)>, moves: List<Move>, fetches: List<Fetch> }
+pub data Placements {
+  swaps: List<(Leftover, Leftover)>,
+  moves: List<Move>,
+  fetches: List<Fetch>,
+  draws: List<Draw>,
+}
 
 // The ordered slots that a supply's parts have yet to fill. A slot is listed twice for a pair.
 data Opening { machine: Size, slots: List<Name> }
@@ -96,7 +101,7 @@ pub fn place(rules: Rules, verdicts: [Verdict], sources: Sources) -> Placements 
 
       arrival = Arrival { leftover, opening }
       if layout.suits(rules, arrival, leftover.spot()) {
-        layout.promise(rules, arrival, leftover.part.slot)
+        layout.promise(rules, arrival.opening, leftover.part.slot)
       } else {
         arrivals.push(arrival)
       }
@@ -110,16 +115,26 @@ pub fn place(rules: Rules, verdicts: [Verdict], sources: Sources) -> Placements 
     invariant layout.is_for(sources)
     invariant every move in moves { sources.call_for(rules, :move(move)) }
 
-    machine = layout.openings[arrival.opening].machine
-    slot = layout.slot_like(rules, machine, layout.openings[arrival.opening].slots[0])
-    layout.promise(rules, arrival, slot)
-    moves.push(Move { leftover: arrival.leftover, to: Spot { machine, slot } })
+    moves.push(Move { leftover: arrival.leftover, to: layout.promise_next(rules, arrival.opening) })
   }
 
   var fetches = List<Fetch>()
   for need in sources.from_stores { fetches.push(layout.fetch_for(rules, need)) }
 
-  Placements { swaps, moves, fetches }
+  draws = layout.draws_for(rules, sources)
+  Placements { swaps, moves, fetches, draws }
+}
+
+fn Layout.draws_for(edit self, rules: Rules, sources: Sources) -> List<Draw> {
+  var draws = List<Draw>()
+  for opening, supply in sources.supplies {
+    for item in supply.drawn {
+      to = @promise_next(rules, opening)
+      draws.push(Draw { item, to, ordered: supply.need.requirement.model })
+    }
+  }
+
+  draws
 }
 
 fn Layout.fetch_for(edit self, rules: Rules, need: Need) -> Fetch {
@@ -187,8 +202,8 @@ fn Layout.take_swaps(
 
     proof a_suitable_spot_was_chosen(self, rules, sources, arrival, partner.leftover.spot())
     proof a_suitable_spot_was_chosen(self, rules, sources, partner, arrival.leftover.spot())
-    @promise(rules, arrival, partner.leftover.part.slot)
-    @promise(rules, partner, arrival.leftover.part.slot)
+    @promise(rules, arrival.opening, partner.leftover.part.slot)
+    @promise(rules, partner.opening, arrival.leftover.part.slot)
     swaps.push((arrival.leftover, partner.leftover))
   }
 
@@ -225,12 +240,20 @@ fn Layout.suits(self, rules: Rules, arrival: Arrival, spot: Spot) -> Bool {
     and opening.slots.any(ordered => rules.group(ordered) == rules.group(spot.slot))
 }
 
-fn Layout.promise(edit self, rules: Rules, arrival: Arrival, slot: Name) {
+// Chooses a slot for the opening's next part.
+fn Layout.promise_next(edit self, rules: Rules, opening: Size) -> Spot {
+  machine = @openings[opening].machine
+  slot = @slot_like(rules, machine, @openings[opening].slots[0])
+  @promise(rules, opening, slot)
+  Spot { machine, slot }
+}
+
+fn Layout.promise(edit self, rules: Rules, at: Size, slot: Name) {
   claim every sources: Sources {
     if (old self).is_for(sources) { @is_for(sources) }
   }
 
-  edit opening = @openings[arrival.opening]
+  edit opening = @openings[at]
   index = opening.slots.find(slot)
     else opening.slots.find_where(ordered => rules.group(ordered) == rules.group(slot))
     else panic("the slot suits the part")

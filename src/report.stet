@@ -5,14 +5,23 @@ import ./holds { Hold }
 import ./inspection { Findings, Verdict }
 import ./names { unpadded }
 import ./requirements { Requirement }
+import ./rework { Plan }
 import ./steps { Leftover, Spot, Step }
 
-pub fn text(machines: [Machine], verdicts: [Verdict], rework: [Step]) -> Text {
+pub fn text(machines: [Machine], verdicts: [Verdict], plan: Plan) -> Text {
   var lines = List<Text>()
   for position, machine in machines { lines.append(machine_lines(machine, verdicts[position])) }
 
-  if not rework.is_empty() { lines.append(["", "Rework list"]) }
-  for index, step in rework { lines.push("  {index + 1}. {step_text(machines, step)}") }
+  if not plan.steps.is_empty() { lines.append(["", "Rework list"]) }
+  for index, step in plan.steps { lines.push("  {index + 1}. {step_text(machines, step)}") }
+
+  if not plan.picks.is_empty() { lines.append(["", "Pick list"]) }
+  for pick in plan.picks { lines.push("  {pick.count} x {pick.item()}") }
+
+  if not plan.short.is_empty() { lines.append(["", "Short"]) }
+  for need in plan.short {
+    lines.push("  {machines[need.machine].id}: {requirement_text(need.requirement)}")
+  }
 
   passed = verdicts.count(verdict => verdict is :pass(_))
   held = verdicts.count(verdict => verdict is :hold(_))
@@ -88,6 +97,10 @@ pub fn step_text(machines: [Machine], step: Step) -> Text {
     :fetch(fetch) => {
       parts = ordered_text(fetch.model, fetch.slots.size)
       "Fetch {parts} for {machines[fetch.machine].id} {fetch.slots.join(", ")}"
+    }
+    :draw(draw) => {
+      note = if draw.item.model == draw.ordered { "" } else { " (substitute for {draw.ordered})" }
+      "Fetch {draw.item} for {spot_text(machines, draw.to)}{note}"
     }
   }
 }

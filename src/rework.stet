@@ -10,42 +10,48 @@ import ./requirements { Requirement, stand_for, stands_for }
 import ./rules { Rules }
 import ./sets
 import ./sourcing { Need, Sources, Supply }
+import ./stock { Entry, Item, Stock }
 import ./steps {
-  Leftover, Move, Spot, Step, asks_for, may_get, order_at, times_delivered, times_moved,
+  Draw, Leftover, Move, Spot, Step, asks_for, may_get, order_at, times_delivered, times_moved,
   times_swapped, times_taken_out,
 }
 
-pub fn plan(rules: Rules, verdicts: [Verdict]) -> List<Step> {
+// `picks` and `short` are empty if the stock isn't known.
+pub data Plan { steps: List<Step>, picks: List<Entry>, short: List<Need> }
+
+pub fn plan(rules: Rules, verdicts: [Verdict], stock: Stock?) -> Plan {
   proved require inspection.are_unambiguous(verdicts)
 
   // No step touches a machine that passes or is on hold.
-  claim every step in result { step.stays_in_rework(verdicts) }
+  claim every step in result.steps { step.stays_in_rework(verdicts) }
 
   // Only leftovers are taken out, each at most once, and each then goes to exactly one place.
   claim every part: Leftover {
-    times_taken_out(result, part) <= Int(sourcing.is_leftover(verdicts, part))
-      and times_delivered(result, part) == times_taken_out(result, part)
+    times_taken_out(result.steps, part) <= Int(sourcing.is_leftover(verdicts, part))
+      and times_delivered(result.steps, part) == times_taken_out(result.steps, part)
   }
 
   // A step puts in only what was chosen for that machine, in a slot where it counts.
-  claim every step in result { sourcing.choose(rules, verdicts).call_for(rules, step) }
+  claim every step in result.steps {
+    sourcing.choose(rules, verdicts, stock).call_for(rules, step)
+  }
 
-  // So no machine gets a part that its own order doesn't allow, and nothing fetched is a
-  // substitute.
+  // So no machine gets a part that its own order doesn't allow, and only a known stock
+  // gives substitutes.
   claim every order_book: Map<Name, Order> {
     every machines: List<Machine> {
       if inspection.are_sound(rules, order_book, machines, verdicts) {
-        every step in result { step.keeps_to_orders(rules, order_book, machines) }
+        every step in result.steps { step.keeps_to_orders(rules, order_book, machines) }
       }
     }
   } by {
-    prove every step in result { step.keeps_to_orders(rules, order_book, machines) } by {
+    prove every step in result.steps { step.keeps_to_orders(rules, order_book, machines) } by {
       choices_keep_to_orders(
         rules,
         order_book,
         machines,
         verdicts,
-        sourcing.choose(rules, verdicts),
+        sourcing.choose(rules, verdicts, stock),
         step,
       )
     }
@@ -55,26 +61,38 @@ pub fn plan(rules: Rules, verdicts: [Verdict]) -> List<Step> {
   claim every order_book: Map<Name, Order> {
     every machines: List<Machine> {
       if inspection.are_sound(rules, order_book, machines, verdicts) {
-        every supply in sourcing.choose(rules, verdicts).supplies {
+        every supply in sourcing.choose(rules, verdicts, stock).supplies {
           mixes_no_modules(rules, order_book, machines, supply)
         }
       }
     }
   } by {
-    prove every supply in sourcing.choose(rules, verdicts).supplies {
+    prove every supply in sourcing.choose(rules, verdicts, stock).supplies {
       mixes_no_modules(rules, order_book, machines, supply)
     } by {
       a_whole_supply_is_unmixed(rules, order_book, machines, verdicts, supply)
     }
   }
 
-  sources = sourcing.choose(rules, verdicts)
+  sources = sourcing.choose(rules, verdicts, stock)
   placements = placement.place(rules, verdicts, sources)
   proof steps_count_as_their_parts(sources.unused, placements)
-  sources.unused.map(leftover => Step.remove(leftover))
+  listed = sources.unused.map(leftover => Step.remove(leftover))
     + placements.swaps.map(((first, second)) => Step.swap(first, second))
     + sequence(placements.moves)
     + placements.fetches.map(fetch => Step.fetch(fetch))
+    + placements.draws.map(draw => Step.draw(draw))
+  picks = if stock is some(known) { pick_list(known, placements.draws) } else { [] }
+  Plan { steps: listed, picks, short: sources.short }
+}
+
+// Totals each entry that's drawn on, in the stock's order.
+fn pick_list(stock: Stock, draws: [Draw]) -> List<Entry> {
+  var totals = Map<Item, Int>()
+  for draw in draws { totals.increment(draw.item) }
+  stock.counts.filter_map((item, _) => {
+    Entry { model: item.model, lot: item.lot, count: try totals.get(item) }
+  })
 }
 
 spec fn mixes_no_modules(

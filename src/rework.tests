@@ -1,7 +1,7 @@
 import random
 import ./batch { Machine, Part }
 import ./factory { Factory, Kind }
-import ./helpers { machine_of, order_of, sample_rules }
+import ./helpers { line_of, sample_rules }
 import ./inspection
 import ./orders { Order }
 import ./report
@@ -13,17 +13,9 @@ fn verdicts_for(rules: Rules, orders: [Order], machines: [Machine]) -> List<Verd
 
 fn rework_list(line: [Str]) -> List<Text> { rework_list_under(sample_rules(), line) }
 
-// Each item is a machine, as "its order's lines | its parts". They're named a, b, c and so on.
 fn rework_list_under(factory_rules: Rules, line: [Str]) -> List<Text> {
-  var orders = List<Order>(), machines = List<Machine>()
-  for position, item in line {
-    (lines, some(parts)) = item.cut('|') else panic("expected LINES | PARTS")
-    id = "abcdefgh"[position..position + 1]
-    orders.push(order_of(lines, id))
-    machines.push(machine_of(parts, id, order: id))
-  }
-
-  plan(factory_rules, verdicts_for(factory_rules, orders, machines))
+  (orders, machines) = line_of(line)
+  plan(factory_rules, verdicts_for(factory_rules, orders, machines), none).steps
     .map(step => report.step_text(machines, step))
 }
 
@@ -175,7 +167,7 @@ fn check_rework(edit rng: random.Rng, kind: Kind) -> List<Text> {
   maker = Factory(edit rng, kind)
   (orders, machines) = maker.line(edit rng)
   verdicts = verdicts_for(Rules(maker.rules), orders, machines)
-  printed = report.text(machines, verdicts, plan(Rules(maker.rules), verdicts))
+  printed = report.text(machines, verdicts, plan(Rules(maker.rules), verdicts, none))
   worker.check_report(maker.rules, orders, machines, printed)
 }
 
@@ -214,7 +206,7 @@ test "nothing is fetched for neighbors whose leftovers can fill both their order
     }
 
     exchanges += 1
-    printed = report.text(machines, verdicts, plan(Rules(maker.rules), verdicts))
+    printed = report.text(machines, verdicts, plan(Rules(maker.rules), verdicts, none))
     expect not printed.contains("Fetch")
   }
 

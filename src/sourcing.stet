@@ -1,6 +1,6 @@
 // Decides where the parts for each unmet requirement come from: the nearest leftovers that will do,
 // or else stores.
-part proofs/sourcing
+part drawing, proofs/sourcing
 
 import ./batch { Part }
 import ./inspection { Verdict, are_unambiguous, in_rework }
@@ -9,15 +9,24 @@ import ./names { Name }
 import ./requirements { Requirement }
 import ./room { Room }
 import ./rules { Recipe, Rules }
-import ./steps { Fetch, Leftover, Step }
+import ./shelves { Shelves }
+import ./stock { Item, Stock }
+import ./steps { Draw, Fetch, Leftover, Step }
 
 // A requirement that a machine doesn't meet.
 pub data Need { machine: Size, requirement: Requirement }
 
-// Leftovers that together meet a need.
-pub data Supply { need: Need, recipe: Recipe, parts: List<Leftover> }
+// Leftovers that together meet a need, with an item in `drawn` for each part that the stock adds.
+pub data Supply { need: Need, recipe: Recipe, parts: List<Leftover>, drawn: List<Item> = [] }
 
-pub data Sources { supplies: List<Supply>, from_stores: List<Need>, unused: List<Leftover> }
+// The needs with no supply are `short` if the stock is known. Otherwise they're `from_stores`,
+// which are assumed to have the ordered model.
+pub data Sources {
+  supplies: List<Supply>,
+  from_stores: List<Need>,
+  short: List<Need>,
+  unused: List<Leftover>,
+}
 
 // The machine is in rework, and this is one of its own requirements that no part serves.
 pub spec fn is_need(verdicts: [Verdict], need: Need) -> Bool {
@@ -38,15 +47,16 @@ pub spec fn times_met(supplies: [Supply], need: Need) -> Int {
   supplies.count(supply => supply.need == need)
 }
 
-// Each leftover goes to one need or back to stores, and each need is met once, from the line or
-// from stores.
+// Each leftover goes to one need or back to stores, and each need is met once, by a supply or from
+// stores, or else is short.
 pub spec fn Sources.account_for(self, verdicts: [Verdict]) -> Bool {
   (every leftover: Leftover {
     times_given(@supplies, leftover) + @unused.count_of(leftover)
       == Int(is_leftover(verdicts, leftover))
   })
     and every need: Need {
-      times_met(@supplies, need) + @from_stores.count_of(need) == Int(is_need(verdicts, need))
+      times_met(@supplies, need) + @from_stores.count_of(need) + @short.count_of(need)
+        == Int(is_need(verdicts, need))
     }
 }
 
@@ -104,6 +114,14 @@ pub spec fn Need.is_met_by(self, rules: Rules, fetch: Fetch) -> Bool {
     and every at, slot in fetch.slots { rules.group(slot) == rules.group(@requirement.slots[at]) }
 }
 
+// The part was drawn for this need, which this slot can serve.
+pub spec fn Supply.calls_for(self, rules: Rules, draw: Draw) -> Bool {
+  @drawn.has(draw.item)
+    and draw.to.machine == @need.machine
+    and draw.ordered == @need.requirement.model
+    and any ordered in @need.requirement.slots { rules.group(ordered) == rules.group(draw.to.slot) }
+}
+
 // The step does only what was chosen.
 pub spec fn Sources.call_for(self, rules: Rules, step: Step) -> Bool {
   match step {
@@ -113,6 +131,7 @@ pub spec fn Sources.call_for(self, rules: Rules, step: Step) -> Bool {
     :move(move) | :refit(move) => @send(rules, move.leftover, move.to.machine, move.to.slot)
     :set_aside(leftover) => any supply in @supplies { supply.parts.has(leftover) }
     :fetch(fetch) => any need in @from_stores { need.is_met_by(rules, fetch) }
+    :draw(draw) => any supply in @supplies { supply.calls_for(rules, draw) }
   }
 }
 
@@ -152,6 +171,7 @@ data Shape { recipe: Recipe, line_count: Size, is_matched: Bool }
 type Line {
   verdicts: [Verdict],
   stations: List<Station>,
+  shelves: Shelves,
   supplies: List<Supply> = [],
   exhausted: Set<Shape> = Set(),
 }
@@ -179,7 +199,7 @@ fn Need.recipes(self, models: Models) -> List<Recipe> {
   @requirement.recipes.filter(recipe => models is :approved or recipe[0] == @requirement.model)
 }
 
-pub fn choose(rules: Rules, verdicts: [Verdict]) -> Sources {
+pub fn choose(rules: Rules, verdicts: [Verdict], stock: Stock?) -> Sources {
   proved require are_unambiguous(verdicts)
   claim result.stay_in_rework(verdicts)
   claim result.account_for(verdicts)
@@ -188,15 +208,19 @@ pub fn choose(rules: Rules, verdicts: [Verdict]) -> Sources {
   var line = Line {
     verdicts,
     stations: List.filled_by(verdicts.size, machine => station(rules, machine, verdicts[machine])),
+    shelves: Shelves(stock else Stock {}),
   }
 
   line.supply_within(rules, 0)
   line.undo_exchanges(rules)
   line.supply_within(rules, 1)
   line.supply_within(rules, verdicts.size)
+  if stock is not none { line.draw_from_stock(rules) }
   proof lists_each_once(line.stations)
+  unmet = line.stations.flat_map(each => copy each.needs)
   Sources {
-    from_stores: line.stations.flat_map(each => copy each.needs),
+    from_stores: if stock is none { unmet } else { [] },
+    short: if stock is none { [] } else { unmet },
     unused: line.stations.flat_map(each => copy each.leftovers),
     supplies: line.supplies,
   }
@@ -332,6 +356,7 @@ fn Line.commit(edit self, rules: Rules, supply: Supply) {
     @stations[given.machine].leftovers.retain(other => other != given)
   }
 
+  @shelves.draw(supply.drawn)
   @supplies.push(supply)
 }
 

@@ -4,6 +4,7 @@ import ./inspection { Verdict, in_rework }
 import ./names { Name }
 import ./orders { Order }
 import ./rules { Rules }
+import ./stock { Item }
 
 pub data Spot { machine: Size, slot: Name }
 
@@ -14,8 +15,12 @@ pub fn Leftover.spot(self) -> Spot { Spot { machine: @machine, slot: @part.slot 
 
 pub data Move { leftover: Leftover, to: Spot }
 
-// New parts from stores, one for each slot. More than one are a matched set.
+// New parts from stores whose stock isn't known, one for each slot. More than one are a matched
+// set.
 pub data Fetch { machine: Size, model: Name, slots: List<Name> }
+
+// One part from the stock, for a line that ordered this model.
+pub data Draw { item: Item, to: Spot, ordered: Name }
 
 pub type Step =
   | remove(Leftover)
@@ -24,6 +29,7 @@ pub type Step =
   | set_aside(Leftover)  // Frees a slot when parts have to go round in a circle.
   | refit(Move)          // Fits the part that was set aside.
   | fetch(Fetch)
+  | draw(Draw)
 
 pub spec fn Move.stays_in_rework(self, verdicts: [Verdict]) -> Bool {
   in_rework(verdicts, @leftover.machine) and in_rework(verdicts, @to.machine)
@@ -37,6 +43,7 @@ pub spec fn Step.stays_in_rework(self, verdicts: [Verdict]) -> Bool {
       in_rework(verdicts, first.machine) and in_rework(verdicts, second.machine)
     :move(move) | :refit(move) => move.stays_in_rework(verdicts)
     :fetch(fetch) => in_rework(verdicts, fetch.machine)
+    :draw(draw) => in_rework(verdicts, draw.to.machine)
   }
 }
 
@@ -76,6 +83,8 @@ pub spec fn Step.keeps_to_orders(
       and may_get(rules, order, move.to.slot, move.leftover.part.model)
     :fetch(fetch) => order_at(order_book, machines, fetch.machine) is some(order)
       and every slot in fetch.slots { asks_for(rules, order, slot, fetch.model) }
+    :draw(draw) => order_at(order_book, machines, draw.to.machine) is some(order)
+      and may_get(rules, order, draw.to.slot, draw.item.model)
   }
 }
 
@@ -84,7 +93,7 @@ pub spec fn times_taken_out(steps: [Step], part: Leftover) -> Int {
     :remove(leftover) | :set_aside(leftover) => Int(leftover == part)
     :swap(first, second) => Int(first == part) + Int(second == part)
     :move(move) => Int(move.leftover == part)
-    :refit(_) | :fetch(_) => 0
+    :refit(_) | :fetch(_) | :draw(_) => 0
   })
 }
 
@@ -94,7 +103,7 @@ pub spec fn times_delivered(steps: [Step], part: Leftover) -> Int {
     :remove(leftover) => Int(leftover == part)
     :swap(first, second) => Int(first == part) + Int(second == part)
     :move(move) | :refit(move) => Int(move.leftover == part)
-    :set_aside(_) | :fetch(_) => 0
+    :set_aside(_) | :fetch(_) | :draw(_) => 0
   })
 }
 

@@ -102,6 +102,10 @@ proof fn choices_keep_to_orders(
         is some(need) {
       a_need_was_ordered(rules, order_book, machines, verdicts, need, fetch.model)
     }
+    :draw(draw) => if sources.supplies.first_where(supply => supply.calls_for(rules, draw))
+        is some(supply) {
+      a_need_was_ordered(rules, order_book, machines, verdicts, supply.need, draw.item.model)
+    }
   }
 }
 

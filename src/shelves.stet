@@ -1,0 +1,52 @@
+// What's left of the stock as parts are drawn, and which lot each should come from.
+import ./names { Name }
+import ./stock { Count, Item, Stock }
+
+// Each model's lots are in the file's order, which settles ties.
+pub type Shelves { by_model: Map<Name, Map<Name?, Count>> }
+
+pub fn Shelves.new(stock: Stock) -> Shelves {
+  var shelves = Shelves { by_model: Map() }
+  for item, count in stock.counts { shelves.set_left(item, count) }
+  shelves
+}
+
+pub fn Shelves.left(self, item: Item) -> Count {
+  lots = @by_model.get(item.model) else return 0
+  lots.get(item.lot) else 0
+}
+
+fn Shelves.set_left(edit self, item: Item, count: Count) {
+  @by_model.get_or_insert(item.model, Map())[item.lot] = count
+}
+
+pub fn Shelves.draw(edit self, items: [Item]) {
+  for item in items { @set_left(item, @left(item) - 1) }
+}
+
+// Returns the model's entry with the fewest left above zero, once `taken` has been drawn.
+pub fn Shelves.scarcest(self, model: Name, taken: [Item]) -> Item? {
+  var best: Item? = none, fewest = 0
+  for lot, count in try @by_model.get(model) {
+    left = count - taken.count(item => item.model == model and item.lot == lot)
+    if left > 0 and (best is none or left < fewest) {
+      best = Item { model, lot }
+      fewest = left
+    }
+  }
+
+  best
+}
+
+// Of the known lots that can fill a set of this size, returns the one with the fewest left.
+pub fn Shelves.best_for_set(self, model: Name, size: Int) -> Item? {
+  var best: Item? = none, fewest = 0
+  for lot, left in try @by_model.get(model) {
+    if lot is not none and size <= left and (best is none or left < fewest) {
+      best = Item { model, lot }
+      fewest = left
+    }
+  }
+
+  best
+}
