@@ -17,12 +17,13 @@ fn Line.draw_for(edit self, rules: Rules, machine: Size, models: Models) {
 }
 
 fn Line.find_in_stock(self, rules: Rules, need: Need, recipes: [Recipe]) -> Supply? {
+  own = @stations[need.machine].leftovers
   for recipe in recipes {
     if @stations[need.machine].room.after(rules, need.requirement, recipe) is none { continue }
     found = if need.requirement.needs_one_lot(recipe) {
-      from_one_lot(@shelves, need, recipe)
+      from_one_lot(@shelves, need, recipe, own)
     } else {
-      from_any_lots(@shelves, need, recipe)
+      from_any_lots(rules, @shelves, need, recipe, own)
     }
 
     if found is not none { return found }
@@ -31,17 +32,37 @@ fn Line.find_in_stock(self, rules: Rules, need: Need, recipes: [Recipe]) -> Supp
   none
 }
 
-fn from_one_lot(shelves: Shelves, need: Need, recipe: Recipe) -> Supply? {
+// Fills a set of several modules. `own` has the leftovers that its machine would return.
+fn from_one_lot(shelves: Shelves, need: Need, recipe: Recipe, own: [Leftover]) -> Supply? {
   size = need.requirement.part_count(recipe)
-  item = try shelves.best_for_set(recipe[0], size)
-  Supply { need, recipe, parts: [], drawn: List.filled(size, item) }
+  modules = own.filter(leftover => leftover.part.model == recipe[0])
+  item = try shelves.best_for_set(recipe[0], size, modules.map(module => module.part.lot))
+  parts = copy modules.filter(module => module.part.lot == item.lot).first_items(size)
+  Supply { need, recipe, parts, drawn: List.filled(size - parts.size, item) }
 }
 
-// Fills a need that has one line.
-fn from_any_lots(shelves: Shelves, need: Need, recipe: Recipe) -> Supply? {
-  var drawn = List<Item>()
-  for model in recipe { drawn.push(try shelves.scarcest(model, taken: drawn)) }
-  Supply { need, recipe, parts: [], drawn }
+// Fills one line, with one part or a pair.
+fn from_any_lots(
+  rules: Rules,
+  shelves: Shelves,
+  need: Need,
+  recipe: Recipe,
+  own: [Leftover],
+) -> Supply? {
+  group = rules.group(need.requirement.slots[0])
+  var parts = List<Leftover>(), drawn = List<Item>()
+  for model in recipe {
+    usable = own.filter(leftover => leftover.part.model == model and not parts.has(leftover))
+
+    // One that can stay where it is saves a step.
+    if usable.min_by(leftover => rules.group(leftover.part.slot) != group) is some(kept) {
+      parts.push(kept)
+    } else {
+      drawn.push(try shelves.scarcest(model, taken: drawn))
+    }
+  }
+
+  Supply { need, recipe, parts, drawn }
 }
 
 // Supplies of leftovers alone stay first. The rest go by machine, and then by `missing` line.

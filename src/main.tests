@@ -548,3 +548,103 @@ test "a stock file with a repeated entry is refused, even if every machine passe
     expect result == refusal("stock.json: entry RAM-16 (lot K1) is listed twice")
   })
 }
+
+test "a set keeps its good modules, and only the rest is fetched" with scenarios {
+  with_tool(() => {
+    rules_json = `{"matched_sets": ["RAM-16"]}`
+    orders_json = `
+      [{"id": "SO-1", "ban_substitutes": false, "lines": [
+         {"slot": "A1", "model": "RAM-16"},
+         {"slot": "B1", "model": "RAM-16"},
+         {"slot": "C1", "model": "RAM-16"},
+         {"slot": "D1", "model": "RAM-16"}]}]
+      `
+    batch_json = `
+      [{"id": "PC-1", "order": "SO-1", "parts": [
+         {"slot": "A1", "model": "RAM-16", "serial": "R1", "lot": "K1"},
+         {"slot": "B1", "model": "RAM-16", "serial": "R2", "lot": "K1"},
+         {"slot": "D1", "model": "RAM-16", "serial": "R3", "lot": "K1"}]},
+       {"id": "PC-2", "order": "SO-1", "parts": []}]
+      `
+    stock_json = `
+      [{"model": "RAM-16", "count": 4},
+       {"model": "RAM-16", "lot": "K2", "count": 8},
+       {"model": "RAM-16", "lot": "K3", "count": 5},
+       {"model": "RAM-16", "lot": "K4", "count": 3},
+       {"model": "RAM-16", "lot": "K1", "count": 20}]
+      `
+    result = check_with_stock(stock_json, rules_json, orders_json, batch_json)
+    expect result.exit_code == 1
+    expect result.stdout == """
+      PC-1 (order SO-1): REWORK
+        missing: a matched set of 4 x RAM-16 in A1, B1, C1, D1
+        left over: RAM-16 #R1 (lot K1) in A1
+        left over: RAM-16 #R2 (lot K1) in B1
+        left over: RAM-16 #R3 (lot K1) in D1
+      PC-2 (order SO-1): REWORK
+        missing: a matched set of 4 x RAM-16 in A1, B1, C1, D1
+
+      Rework list
+        1. Fetch RAM-16 (lot K1) for PC-1 C1
+        2. Fetch RAM-16 (lot K3) for PC-2 A1
+        3. Fetch RAM-16 (lot K3) for PC-2 B1
+        4. Fetch RAM-16 (lot K3) for PC-2 C1
+        5. Fetch RAM-16 (lot K3) for PC-2 D1
+
+      Pick list
+        4 x RAM-16 (lot K3)
+        1 x RAM-16 (lot K1)
+
+      0 passed, 2 for rework, 0 on hold
+
+      """
+  })
+}
+
+test "a pair from stock needs room, and counts the half that's there" with scenarios {
+  with_tool(() => {
+    rules_json = `
+      {"equivalent_slots": [["M1", "M2"]], "substitutes": [
+        {"for": "SSD-2T", "use": ["SSD-1T", "SSD-1T"]}]}
+      `
+    orders_json = `
+      [{"id": "SO-1", "ban_substitutes": false, "lines": [{"slot": "M1", "model": "SSD-2T"}]}]
+      `
+    batch_json = `
+      [{"id": "PC-1", "order": "SO-1", "parts": [
+         {"slot": "M1", "model": "SSD-1T", "serial": "D1"}], "empty_slots": ["M2"]},
+       {"id": "PC-2", "order": "SO-1", "parts": []},
+       {"id": "PC-3", "order": "SO-1", "parts": [], "empty_slots": ["M2"]},
+       {"id": "PC-4", "order": "SO-1", "parts": [], "empty_slots": ["M2"]}]
+      `
+    stock_json = `[{"model": "SSD-1T", "count": 4}]`
+    result = check_with_stock(stock_json, rules_json, orders_json, batch_json)
+    expect result.exit_code == 1
+    expect result.stdout == """
+      PC-1 (order SO-1): REWORK
+        missing: SSD-2T in M1
+        left over: SSD-1T #D1 in M1
+      PC-2 (order SO-1): REWORK
+        missing: SSD-2T in M1
+      PC-3 (order SO-1): REWORK
+        missing: SSD-2T in M1
+      PC-4 (order SO-1): REWORK
+        missing: SSD-2T in M1
+
+      Rework list
+        1. Fetch SSD-1T for PC-1 M2 (substitute for SSD-2T)
+        2. Fetch SSD-1T for PC-3 M1 (substitute for SSD-2T)
+        3. Fetch SSD-1T for PC-3 M2 (substitute for SSD-2T)
+
+      Pick list
+        3 x SSD-1T
+
+      Short
+        PC-2: SSD-2T in M1
+        PC-4: SSD-2T in M1
+
+      0 passed, 4 for rework, 0 on hold
+
+      """
+  })
+}

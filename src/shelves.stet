@@ -38,13 +38,16 @@ pub fn Shelves.scarcest(self, model: Name, taken: [Item]) -> Item? {
   best
 }
 
-// Of the known lots that can fill a set of this size, returns the one with the fewest left.
-pub fn Shelves.best_for_set(self, model: Name, size: Int) -> Item? {
-  var best: Item? = none, fewest = 0
+// Of the known lots that can fill a set of this size, returns the one that needs the fewest
+// fetched, and then the one with the fewest left. `own` has the lot of each module that's there
+// already.
+pub fn Shelves.best_for_set(self, model: Name, size: Int, own: [Name?]) -> Item? {
+  var best: Item? = none, lowest = (0, 0)
   for lot, left in try @by_model.get(model) {
-    if lot is not none and size <= left and (best is none or left < fewest) {
+    fetched = size - own.count(each => each == lot)
+    if lot is not none and fetched <= left and (best is none or (fetched, left) < lowest) {
       best = Item { model, lot }
-      fewest = left
+      lowest = (fetched, left)
     }
   }
 

@@ -67,3 +67,49 @@ test "a pair leaves a slot for every other line, even one that's short" {
     "a is short of BIG",
   ]
 }
+
+test "a set keeps the lot that needs the fewest fetched, of those that can fill it" {
+  line = ["D1=M16 D2=M16 D3=M16 D4=M16 | D1=M16/L D2=M16/K D3=M16/K"]
+  expect work_from("M16/J=4 M16/L=3 M16/K=9", line) == [
+    "Return M16 (lot L) from a D1 to stores",
+    "Fetch M16 (lot K) for a D1",
+    "Fetch M16 (lot K) for a D4",
+  ]
+  expect work_from("M16/J=4 M16/L=3 M16/K=1", line).last() == "Fetch M16 (lot L) for a D4"
+}
+
+test "a module with no lot doesn't count toward a set" {
+  expect work_from("M16=1 M16/K=1", ["A1=M16 B1=M16 | A1=M16"])
+    == ["Return M16 from a A1 to stores", "a is short of M16"]
+}
+
+test "a set is replaced with the ordered model before its substitutes are topped up" {
+  line = ["A1=M16 B1=M16 | A1=N16/K"]
+  expect work_from("N16/K=1 M16/L=2", line).first() == "Return N16 (lot K) from a A1 to stores"
+  expect work_from("N16/K=1 M16/L=1", line) == ["Fetch N16 (lot K) for a B1 (substitute for M16)"]
+}
+
+test "a leftover that counts is moved if its slot doesn't suit" {
+  expect work_from("M16/K=1", ["A1=M16 B1=M16 | S=M16/K"])
+    == ["Move M16 (lot K) from a S to a A1", "Fetch M16 (lot K) for a B1"]
+}
+
+test "a leftover that counts keeps its slot, and a part that moves in takes another" {
+  expect work_from("M16/K=1", ["D1=P D2=M16 D3=M16 | D1=M16/K", "S=Q | S=Q T=P"])
+    == ["Move P from b T to a D3", "Fetch M16 (lot K) for a D2"]
+}
+
+test "a leftover that another machine gets doesn't count" {
+  expect work_from("X=1", ["D1=BIG | D1=X D2", "S=X |"])
+    == ["Move X from a D1 to b S", "a is short of BIG"]
+}
+
+test "a leftover counts toward only one pair" {
+  expect work_from("X=2", ["D1=BIG D2=BIG | D1=X D3 D4"])
+    == ["Fetch X for a D4 (substitute for BIG)", "a is short of BIG"]
+}
+
+test "of two leftovers for one half of a pair, the one whose slot suits is kept" {
+  expect work_from("X=1", ["D1=BIG | S=Z D2=Z"])
+    == ["Return Z from a S to stores", "Fetch X for a D1 (substitute for BIG)"]
+}
