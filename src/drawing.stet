@@ -2,11 +2,33 @@
 part of sourcing
 
 fn Line.draw_from_stock(edit self, rules: Rules) {
-  for machine in 0..@stations.size {
-    for models in Models.all { @draw_for(rules, machine, models) }
+  queue = List<Size>
+    .filled_by(@stations.size, machine => machine)
+    .sorted_by(machine => not @stations[machine].needs.any(need => need.requirement.has_ban))
+
+  // Scarce parts should finish machines, so those that can't be finished go last.
+  for models in Models.all {
+    for machine in queue { @finish_or_leave(rules, machine, models) }
   }
 
+  for machine in queue { @take_turn(rules, machine, :approved) }
+
   @supplies.sort_by(supply => supply.rank(@verdicts))
+}
+
+// Takes the machine's turn, and undoes it unless it meets every need.
+fn Line.finish_or_leave(edit self, rules: Rules, machine: Size, models: Models) {
+  before = copy @stations[machine]
+  supply_count = @supplies.size
+  @take_turn(rules, machine, models)
+  if @stations[machine].needs.is_empty() { return }
+  @shelves.put_back(@supplies.split_off(supply_count).flat_map(supply => copy supply.drawn))
+  @stations[machine] = before
+}
+
+fn Line.take_turn(edit self, rules: Rules, machine: Size, models: Models) {
+  @draw_for(rules, machine, :ordered)
+  if models is :approved { @draw_for(rules, machine, :approved) }
 }
 
 fn Line.draw_for(edit self, rules: Rules, machine: Size, models: Models) {

@@ -648,3 +648,135 @@ test "a pair from stock needs room, and counts the half that's there" with scena
       """
   })
 }
+
+test "the machine that ordered a model draws it before one that would accept it" with scenarios {
+  with_tool(() => {
+    rules_json = `{"substitutes": [{"for": "SSD-1T", "use": ["SSD-1T-PRO"]}]}`
+    orders_json = `
+      [{"id": "SO-1", "ban_substitutes": true, "lines": [{"slot": "M1", "model": "SSD-1T"}]},
+       {"id": "SO-2", "ban_substitutes": false, "lines": [{"slot": "M1", "model": "SSD-1T"}]},
+       {"id": "SO-3", "ban_substitutes": false, "lines": [{"slot": "M1", "model": "SSD-1T-PRO"}]}]
+      `
+    batch_json = `
+      [{"id": "PC-1", "order": "SO-1", "parts": []},
+       {"id": "PC-2", "order": "SO-2", "parts": []},
+       {"id": "PC-3", "order": "SO-2", "parts": []},
+       {"id": "PC-4", "order": "SO-3", "parts": []}]
+      `
+    stock_json = `[{"model": "SSD-1T", "count": 0}, {"model": "SSD-1T-PRO", "count": 2}]`
+    result = check_with_stock(stock_json, rules_json, orders_json, batch_json)
+    expect result.exit_code == 1
+    expect result.stdout == """
+      PC-1 (order SO-1): REWORK
+        missing: SSD-1T in M1
+      PC-2 (order SO-2): REWORK
+        missing: SSD-1T in M1
+      PC-3 (order SO-2): REWORK
+        missing: SSD-1T in M1
+      PC-4 (order SO-3): REWORK
+        missing: SSD-1T-PRO in M1
+
+      Rework list
+        1. Fetch SSD-1T-PRO for PC-2 M1 (substitute for SSD-1T)
+        2. Fetch SSD-1T-PRO for PC-4 M1
+
+      Pick list
+        2 x SSD-1T-PRO
+
+      Short
+        PC-1: SSD-1T in M1
+        PC-3: SSD-1T in M1
+
+      0 passed, 4 for rework, 0 on hold
+
+      """
+  })
+}
+
+test "a machine with a ban draws first" with scenarios {
+  with_tool(() => {
+    rules_json = `{"substitutes": [{"for": "SSD-1T", "use": ["SSD-1T-PRO"]}]}`
+    orders_json = `
+      [{"id": "SO-1", "ban_substitutes": false, "lines": [{"slot": "M1", "model": "SSD-1T"}]},
+       {"id": "SO-2", "ban_substitutes": false, "lines": [
+         {"slot": "M1", "model": "SSD-1T", "ban_substitutes": true}]}]
+      `
+    batch_json = `
+      [{"id": "PC-1", "order": "SO-1", "parts": []}, {"id": "PC-2", "order": "SO-2", "parts": []}]
+      `
+    stock_json = `
+      [{"model": "SSD-1T-PRO", "count": 9},
+       {"model": "SSD-1T-PRO", "lot": "P1", "count": 0},
+       {"model": "SSD-1T-PRO", "lot": "P3", "count": 2},
+       {"model": "SSD-1T-PRO", "lot": "P2", "count": 2},
+       {"model": "SSD-1T", "count": 1}]
+      `
+    result = check_with_stock(stock_json, rules_json, orders_json, batch_json)
+    expect result.exit_code == 1
+    expect result.stdout == """
+      PC-1 (order SO-1): REWORK
+        missing: SSD-1T in M1
+      PC-2 (order SO-2): REWORK
+        missing: SSD-1T in M1
+
+      Rework list
+        1. Fetch SSD-1T-PRO (lot P3) for PC-1 M1 (substitute for SSD-1T)
+        2. Fetch SSD-1T for PC-2 M1
+
+      Pick list
+        1 x SSD-1T-PRO (lot P3)
+        1 x SSD-1T
+
+      0 passed, 2 for rework, 0 on hold
+
+      """
+  })
+}
+
+test "a scarce part goes to the machine that it finishes" with scenarios {
+  with_tool(() => {
+    rules_json = `{}`
+    orders_json = `
+      [{"id": "SO-1", "ban_substitutes": false, "lines": [
+         {"slot": "CPU", "model": "C7"},
+         {"slot": "M1", "model": "SSD-1T"},
+         {"slot": "PCIE1", "model": "GPU-70"}]}]
+      `
+    batch_json = `
+      [{"id": "PC-1", "order": "SO-1", "parts": []},
+       {"id": "PC-2", "order": "SO-1", "parts": [
+         {"slot": "CPU", "model": "C7", "serial": "C2"},
+         {"slot": "PCIE1", "model": "GPU-70", "serial": "G2"}]}]
+      `
+    stock_json = `
+      [{"model": "SSD-1T", "count": 1},
+       {"model": "C7", "count": 5},
+       {"model": "GPU-60", "count": 5}]
+      `
+    result = check_with_stock(stock_json, rules_json, orders_json, batch_json)
+    expect result.exit_code == 1
+    expect result.stdout == """
+      PC-1 (order SO-1): REWORK
+        missing: C7 in CPU
+        missing: SSD-1T in M1
+        missing: GPU-70 in PCIE1
+      PC-2 (order SO-1): REWORK
+        missing: SSD-1T in M1
+
+      Rework list
+        1. Fetch C7 for PC-1 CPU
+        2. Fetch SSD-1T for PC-2 M1
+
+      Pick list
+        1 x SSD-1T
+        1 x C7
+
+      Short
+        PC-1: SSD-1T in M1
+        PC-1: GPU-70 in PCIE1
+
+      0 passed, 2 for rework, 0 on hold
+
+      """
+  })
+}

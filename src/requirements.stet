@@ -7,7 +7,14 @@ import ./rules { Recipe, Rules, is_one_model }
 
 // One line of an order, or all the lines of a matched set. It's met whole or not at all, with the
 // same recipe for each slot. `recipes` has every way to meet it, so a ban is applied only here.
-pub data Requirement { model: Name, slots: List<Name>, recipes: List<Recipe>, is_matched: Bool }
+// `has_ban` just says who draws stock first.
+pub data Requirement {
+  model: Name,
+  slots: List<Name>,
+  recipes: List<Recipe>,
+  is_matched: Bool,
+  has_ban: Bool,
+}
 
 pub fn Requirement.allows(self, model: Name) -> Bool { @recipes.any(recipe => recipe.has(model)) }
 
@@ -116,6 +123,7 @@ fn for_line(rules: Rules, order: Order, line: Line) -> Requirement {
     slots: lines.map(member => member.slot),
     recipes: rules.recipes(line.model, ban_substitutes),
     is_matched,
+    has_ban: ban_substitutes,
   }
 }
 

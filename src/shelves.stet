@@ -24,6 +24,10 @@ pub fn Shelves.draw(edit self, items: [Item]) {
   for item in items { @set_left(item, @left(item) - 1) }
 }
 
+pub fn Shelves.put_back(edit self, items: [Item]) {
+  for item in items { @set_left(item, @left(item) + 1) }
+}
+
 // Returns the model's entry with the fewest left above zero, once `taken` has been drawn.
 pub fn Shelves.scarcest(self, model: Name, taken: [Item]) -> Item? {
   var best: Item? = none, fewest = 0

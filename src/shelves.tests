@@ -113,3 +113,37 @@ test "of two leftovers for one half of a pair, the one whose slot suits is kept"
   expect work_from("X=1", ["D1=BIG | S=Z D2=Z"])
     == ["Return Z from a S to stores", "Fetch X for a D1 (substitute for BIG)"]
 }
+
+test "a machine that substitutes would finish draws before one that can't be finished" {
+  expect work_from("P=1 Y=1", ["S=P T=Q |", "S=P T=X |"]) == [
+    "Fetch P for b S",
+    "Fetch Y for b T (substitute for X)",
+    "a is short of P",
+    "a is short of Q",
+  ]
+}
+
+test "a ban goes first in each round, even on a model that has no substitute" {
+  expect work_from("P=1", ["S=P |", "S=P! |"]) == ["Fetch P for b S", "a is short of P"]
+  expect work_from("Y=1 P=2", ["S=X T=P |", "S=X T=P! |"]).has("a is short of X")
+  expect work_from("P=1", ["S=P T=Q |", "S=P T=Q! |"]).first() == "Fetch P for b S"
+}
+
+test "a ban doesn't go ahead of an earlier round" {
+  expect work_from("P=1", ["S=P! T=Q |", "S=P |"]).first() == "Fetch P for b S"
+}
+
+test "a ban on a line that's filled, as built or by a leftover, doesn't go first" {
+  expect work_from("P=1", ["S=P |", "S=P T=Q! | T=Q"]) == ["Fetch P for a S", "b is short of P"]
+  expect work_from("P=1", ["S=P |", "S=P T=Q! | U=Q"]).last() == "b is short of P"
+}
+
+test "a turn that doesn't finish a machine uses up neither its room nor its leftovers" {
+  expect work_from("X=1", ["D1=BIG S=P | D1=X D2"])
+    == ["Fetch X for a D2 (substitute for BIG)", "a is short of P"]
+}
+
+test "the rounds don't always finish the most machines" {
+  expect work_from("P=1 Q=1", ["S=P T=Q |", "S=P |", "S=Q |"])
+    == ["Fetch P for a S", "Fetch Q for a T", "b is short of P", "c is short of Q"]
+}
