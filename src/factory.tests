@@ -6,6 +6,7 @@ import ./model
 import ./names { Name }
 import ./orders { Line, Order }
 import ./rules { RulesFile, Substitute }
+import ./stock { Entry }
 
 const all_slots: List<Name> = ["D1", "D2", "D3", "D4", "A1", "A2", "B1", "B2"]
 
@@ -155,4 +156,22 @@ pub fn Factory.line(self, edit rng: random.Rng) -> (List<Order>, List<Machine>) 
   }
 
   (orders, machines)
+}
+
+// Returns a stock that's anything from bare to ample, in the lots that machines have and one more.
+pub fn Factory.stock(self, edit rng: random.Rng) -> List<Entry> {
+  lots: List<Name?> = [none, "J", "K", "L"]
+  rarity = 1 + rng.below(4)
+  most = 1 + rng.below(5)
+  var entries = List<Entry>()
+  for built in @built_models {
+    for lot in lots {
+      if rng.below(rarity) == 0 {
+        entries.push(Entry { model: built, lot, count: rng.below(most + 1) })
+      }
+    }
+  }
+
+  rng.shuffle(edit entries)
+  entries
 }

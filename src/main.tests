@@ -55,7 +55,7 @@ test "the example gives its report" with scenarios {
 test "from random files, the command prints a report that a worker can follow" with scenarios {
   set_time_limit(120s)
   with_tool(() => {
-    var rng = random.new(2)
+    var rng = random.new(2), stock_rng = random.new(4)
     for round in 0..30 {
       maker = Factory(edit rng, Kind.all[round % Kind.all.size])
       (ordered, machines) = maker.line(edit rng)
@@ -66,6 +66,13 @@ test "from random files, the command prints a report that a worker can follow" w
       _ = worker.check_report(maker.rules, ordered, machines, result.stdout)
       all_pass = result.stdout.ends_with(", 0 for rework, 0 on hold\n")
       expect result.exit_code == if all_pass { 0 } else { 1 }
+
+      entries = maker.stock(edit stock_rng)
+      write_file("stock.json", json.encode(entries))
+      stocked = run_command("--rules rules.json --orders orders.json --stock stock.json batch.json")
+      _ = worker.check_report(maker.rules, ordered, machines, stocked.stdout, entries)
+      expect stocked.exit_code == result.exit_code
+      expect stocked.stdout.cut_text("\n\n").0 == result.stdout.cut_text("\n\n").0
     }
   })
 }

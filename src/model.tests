@@ -13,7 +13,7 @@ pub fn substitutes(file: RulesFile, model: Name) -> List<List<Name>> {
   file.substitutes.filter(rule => rule.model == model).map(rule => copy rule.recipe[..])
 }
 
-fn choices(file: RulesFile, order: Order, line: Line) -> List<List<Name>> {
+pub fn choices(file: RulesFile, order: Order, line: Line) -> List<List<Name>> {
   var found: List<List<Name>> = [[line.model]]
   if not (order.ban_substitutes or line.ban_substitutes) { found += substitutes(file, line.model) }
   found

@@ -178,6 +178,20 @@ test "the list can be followed, touches only failing machines, and makes them pa
   }
 }
 
+test "a list from stock can be followed, and leaves short only what can't be filled" (seed: u64) {
+  var rng = random.new(seed)
+  for kind in Kind.all {
+    for _ in 0..10 {
+      maker = Factory(edit rng, kind)
+      (orders, machines) = maker.line(edit rng)
+      entries = maker.stock(edit rng)
+      verdicts = verdicts_for(Rules(maker.rules), orders, machines)
+      printed = report.text(machines, verdicts, plan(Rules(maker.rules), verdicts, Stock(entries)))
+      _ = worker.check_report(maker.rules, orders, machines, printed, entries)
+    }
+  }
+}
+
 test "random batches give the worker every kind of step" {
   set_time_limit(120s)
   var rng = random.new(1), verbs = Set<Text>()

@@ -2,15 +2,25 @@
 // objects to any line that's untrue or can't be followed. Names here have no spaces.
 import ./batch { Machine, Part }
 import ./model
-import ./orders { Order }
+import ./names { Name }
+import ./orders { Line, Order }
 import ./rules { RulesFile }
+import ./stock { Entry }
 
 // A machine on the line, with all the slots that it's known to have.
-data Stand { machine: Machine, order: Order, slots: List<Text>, verdict: Text }
+data Stand {
+  machine: Machine,
+  order: Order,
+  slots: List<Text>,
+  verdict: Text,
+  returned: List<Part> = [],
+  short: List<List<Line>> = [],  // the lines of each need that's listed as short
+}
 
 data Place { stand: Size, slot: Text }
 
-type Worker { stands: List<Stand>, bench: Part? = none }
+// `stores` has what's left of the stock, if that's known.
+type Worker { stands: List<Stand>, stores: List<Entry>?, bench: Part? = none }
 
 fn around(text: Str, separator: Str) -> (Text, Text) {
   (before, some(after)) = text.cut_text(separator) else panic("expected {separator} in {text}")
@@ -61,10 +71,30 @@ fn Worker.fetch(edit self, number: Int, text: Str) {
   }
 }
 
+fn entry_label(entry: Entry) -> Text {
+  label(Part { slot: "stores", model: entry.model, lot: entry.lot })
+}
+
+// Stores hand over one part, if they have it.
+fn Worker.draw(edit self, text: Str) {
+  (wanted, destination) = around(text, " for ")
+  (location, replaced) = destination.trim_suffix(")").cut_text(" (substitute for ")
+  edit stores = @stores else panic("the stock isn't known")
+  at = stores.find_where(entry => entry_label(entry) == wanted) else panic("there's no {wanted}")
+  expect stores[at].count > 0
+  stores[at].count -= 1
+  part = Part { slot: "stores", model: stores[at].model, lot: stores[at].lot }
+  place = @locate(location)
+  expect replaced != part.model
+  expect @stands[place.stand].order.lines.any(line => line.model == (replaced else part.model))
+  @put_in(place, part)
+}
+
 fn Worker.follow(edit self, number: Int, step: Str) {
   if step.strip_prefix("Return ") is some(rest)
       and rest.strip_suffix(" to stores") is some(source) {
-    _ = @take_out(source)
+    (part, place) = @take_out(source)
+    @stands[place.stand].returned.push(part)
   } else if step.strip_prefix("Swap ") is some(rest) {
     (one, other) = around(rest.trim_suffix(" (neighbors)"), " with ")
     (first, first_place) = @take_out(one)
@@ -85,8 +115,74 @@ fn Worker.follow(edit self, number: Int, step: Str) {
     expect label(part) == named
     @put_in(@locate(destination), part)
   } else {
-    @fetch(number, step.strip_prefix("Fetch ") else panic("can't follow {step}"))
+    wanted = step.strip_prefix("Fetch ") else panic("can't follow {step}")
+    if @stores is none { @fetch(number, wanted) } else { @draw(wanted) }
   }
+}
+
+// Reads "MACHINE: PARTS in SLOTS".
+fn Worker.note_short(edit self, text: Str) {
+  (id, need) = around(text, ": ")
+  (parts, listed) = around(need, " in ")
+  slots = listed.split_text(", ").list()
+  edit stand = @stands[@locate("{id} {slots[0]}").stand]
+  lines = stand.order.lines.filter(line => slots.has(line.slot))
+  expect lines.size == slots.size
+  expect lines.all(line => line.model == parts.trim_prefix("a matched set of {slots.size} x "))
+  stand.short.push(lines)
+}
+
+fn Stand.empty_slots_like(self, file: RulesFile, slot: Name) -> List<Text> {
+  @slots.filter(other => {
+    model.are_equivalent(file, slot, other) and @machine.parts.all(part => part.slot != other)
+  })
+}
+
+// Whether the stock and the machine's returned parts could fill these lines, which are short.
+fn Stand.could_fill(self, file: RulesFile, stores: [Entry], lines: [Line]) -> Bool {
+  at_hand = @returned + stores.flat_map(entry => {
+    List.filled(entry.count, Part { slot: "stores", model: entry.model, lot: entry.lot })
+  })
+
+  model.choices(file, @order, lines[0]).any(choice => {
+    is_allowed = lines.all(line => model.choices(file, @order, line).has(choice))
+    has_room = lines.all(line => {
+      wanted = @short.sum(need => {
+        need.count(other => model.are_equivalent(file, line.slot, other.slot))
+          * if need == lines { choice.size } else { 1 }
+      })
+
+      wanted <= @empty_slots_like(file, line.slot).size
+    })
+
+    size = lines.size * choice.size
+    has_parts = if size > 1 and file.matched_sets.has(lines[0].model) {
+      modules = at_hand.filter(part => part.model == choice[0] and part.lot is not none)
+      modules.any(first => modules.count(other => other.lot == first.lot) >= size)
+    } else {
+      choice.all(half => {
+        at_hand.count(part => part.model == half) >= choice.count(other => other == half)
+      })
+    }
+
+    is_allowed and has_room and has_parts
+  })
+}
+
+// Returns the machine as it will be once what's short has been delivered.
+fn Stand.completed(take self, file: RulesFile) -> Machine {
+  for line in @short.flat_map(need => copy need) {
+    slot = copy @empty_slots_like(file, line.slot)[0]
+    @machine.parts.push(Part { slot, model: line.model, lot: "late" })
+  }
+
+  @machine
+}
+
+// Returns the lines of the section with this title, which is left out if it has none.
+fn section(report: Str, title: Str) -> List<Text> {
+  (_, some(rest)) = report.cut_text("\n\n{title}\n") else return []
+  around(rest, "\n\n").0.lines().map(line => "{line.strip_prefix("  ") else panic("{line}")}")
 }
 
 fn has_a_doubtful_serial(machine: Machine, machines: [Machine]) -> Bool {
@@ -110,12 +206,14 @@ fn stand_for(file: RulesFile, orders: [Order], machines: [Machine], machine: Mac
 }
 
 // Expects the report to give the judge's verdicts, and a list that touches only the machines in
-// rework and makes them all pass. Returns the first word of each step.
+// rework and makes them all pass, but for what stores can't supply. Returns the first word of each
+// step.
 pub fn check_report(
   file: RulesFile,
   orders: [Order],
   machines: [Machine],
   report: Str,
+  stock: List<Entry>? = none,
 ) -> List<Text> {
   stands = machines.map(machine => stand_for(file, orders, machines, machine))
   sections = report.split_text("\n\n").list()
@@ -124,18 +222,39 @@ pub fn check_report(
   totals = ["PASS", "REWORK", "HOLD"].map(word => stands.count(each => each.verdict == word))
   expect sections.last() == "{totals[0]} passed, {totals[1]} for rework, {totals[2]} on hold\n"
 
-  var worker = Worker { stands }, verbs = List<Text>()
-  if sections is [_, list, _] {
-    for index, line in around(list, "Rework list\n").1.lines() {
-      step = line.strip_prefix("  {index + 1}. ") else panic("{line} is misnumbered")
-      worker.follow(index, step)
-      verbs.push(around(step, " ").0)
-    }
+  titles: List<Text> = if stock is none {
+    ["Rework list"]
+  } else {
+    ["Rework list", "Pick list", "Short"]
+  }
+
+  expect sections[1..sections.size - 1].map(text => around(text, "\n").0)
+    == titles.filter(title => not section(report, title).is_empty())
+
+  var worker = Worker { stands, stores: stock }, verbs = List<Text>()
+  for index, line in section(report, "Rework list") {
+    step = line.strip_prefix("{index + 1}. ") else panic("{line} is misnumbered")
+    worker.follow(index, step)
+    verbs.push(around(step, " ").0)
   }
 
   expect worker.bench is none
+  if stock is some(before) and worker.stores is some(after) {
+    var picks = List<Text>()
+    for at, entry in before {
+      if after[at] != entry {
+        picks.push("{entry.count - after[at].count} x {entry_label(entry)}")
+      }
+    }
+
+    expect section(report, "Pick list") == picks
+  }
+
+  for line in section(report, "Short") { worker.note_short(line) }
   for stand in worker.stands {
-    if stand.verdict == "REWORK" { expect model.judge(file, stand.order, stand.machine).passes }
+    if stand.verdict != "REWORK" { continue }
+    expect not stand.short.any(lines => stand.could_fill(file, worker.stores else [], lines))
+    expect model.judge(file, stand.order, stand.completed(file)).passes
   }
 
   verbs
