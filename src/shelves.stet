@@ -46,12 +46,27 @@ pub fn Shelves.scarcest(self, model: Name, taken: [Item]) -> Item? {
 // fetched, and then the one with the fewest left. `own` has the lot of each module that's there
 // already.
 pub fn Shelves.best_for_set(self, model: Name, size: Int, own: [Name?]) -> Item? {
-  var best: Item? = none, lowest = (0, 0)
-  for lot, left in try @by_model.get(model) {
-    fetched = size - own.count(each => each == lot)
-    if lot is not none and fetched <= left and (best is none or (fetched, left) < lowest) {
+  lots = try @by_model.get(model)
+
+  // A lot that's there already needs fewer fetched than any other, so the rest needn't be searched.
+  started = own.filter(lot => {
+    lot is not none
+      and lots.get(lot) is some(left)
+      and size - own.count(each => each == lot) <= left
+  })
+
+  topped_up = started.min_by(lot => {
+    at = lots.position(lot) else panic("the lot is in stock")
+    (size - own.count(each => each == lot), lots.value_at(at), at)
+  })
+
+  if topped_up is some(lot) { return Item { model, lot } }
+
+  var best: Item? = none, fewest = 0
+  for lot, left in lots {
+    if lot is not none and size <= left and (best is none or left < fewest) {
       best = Item { model, lot }
-      lowest = (fetched, left)
+      fewest = left
     }
   }
 

@@ -78,6 +78,13 @@ test "a set keeps the lot that needs the fewest fetched, of those that can fill 
   expect work_from("M16/J=4 M16/L=3 M16/K=1", line).last() == "Fetch M16 (lot L) for a D4"
 }
 
+test "of a machine's lots that need as many fetched, the scarcer is kept, and then the first" {
+  line = ["A1=M16 B1=M16 | A1=M16/K B1=M16/L"]
+  expect work_from("M16/K=2 M16/L=1", line).last() == "Fetch M16 (lot L) for a A1"
+  expect work_from("M16/L=1 M16/K=1", line).last() == "Fetch M16 (lot L) for a A1"
+  expect work_from("M16/K=1 M16/L=1", line).last() == "Fetch M16 (lot K) for a B1"
+}
+
 test "a module with no lot doesn't count toward a set" {
   expect work_from("M16=1 M16/K=1", ["A1=M16 B1=M16 | A1=M16"])
     == ["Return M16 from a A1 to stores", "a is short of M16"]

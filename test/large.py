@@ -35,11 +35,13 @@ def machine(number, order_id, models, lots=()):
 
 
 # Checks the totals, and returns the report.
-def run(name, rules, orders, machines, summary):
-    for file, value in (("rules", rules), ("orders", orders), ("batch", machines)):
+def run(name, rules, orders, machines, summary, stock=None):
+    for file, value in (("rules", rules), ("orders", orders), ("batch", machines), ("stock", stock)):
         with open(f"{file}.json", "w") as out:
             json.dump(value, out)
     command = [os.environ["PROGRAM"], "--rules", "rules.json", "--orders", "orders.json", "batch.json"]
+    if stock is not None:
+        command += ["--stock", "stock.json"]
     start = time.monotonic()
     result = subprocess.run(command, capture_output=True, text=True, timeout=60)
     print(f"{name}: {time.monotonic() - start:.2f} s")
@@ -52,6 +54,16 @@ def check(name, orders, machines, summary, steps, rules=RULES):
     listed = run(name, rules, orders, machines, summary).partition("Rework list\n")[2].splitlines()[:-2]
     found = collections.Counter(line.split()[1] for line in listed)
     assert found == steps, found
+
+
+# Checks how many steps there are of each kind, and how many parts are picked and needs are short.
+def check_stock(name, orders, machines, stock, counts):
+    report = run(name, RULES, orders, machines, all_rework, stock)
+    sections = {title: lines for title, *lines in map(str.splitlines, report.split("\n\n"))}
+    found = collections.Counter(line.split()[1] for line in sections.get("Rework list", []))
+    found["picked"] = sum(int(line.split()[0]) for line in sections.get("Pick list", []))
+    found["short"] = len(sections.get("Short", []))
+    assert +found == counts, found
 
 
 desktop = {slot: "RAM" for slot in DIMMS} | {slot: f"PART-{slot}" for slot in FIXED}
@@ -69,6 +81,22 @@ check("neighbors exchanged a module", orders, desktops(lambda n: [f"L{n}"] * 3 +
       all_rework, {"Swap": COUNT // 2})
 check("no set can be completed", orders, desktops(lambda n: [f"L{n}"] * 3 + [f"M{n}"]),
       all_rework, {"Return": COUNT * 4, "Fetch": COUNT})
+
+mixed = desktops(lambda n: [f"L{n}"] * 3 + [f"M{n}"])
+lot_each = [{"model": "RAM", "lot": f"L{n}", "count": 1} for n in range(COUNT)]
+check_stock("each set is topped up from its own lot", orders, mixed, lot_each,
+            {"Return": COUNT, "Fetch": COUNT, "picked": COUNT})
+check_stock("one lot has enough for half the sets", orders, mixed,
+            [{"model": "RAM", "lot": "NEW", "count": COUNT * 2}],
+            {"Return": COUNT * 4, "Fetch": COUNT * 2, "picked": COUNT * 2, "short": COUNT // 2})
+check_stock("no machine can be finished, so each takes three turns",
+            [order("desktop", desktop | {"GPU": "OUT"})], mixed, lot_each,
+            {"Return": COUNT, "Fetch": COUNT, "picked": COUNT, "short": COUNT})
+check_stock("bare machines draw on many lots", orders,
+            [machine(n, "desktop", {}) for n in range(COUNT)],
+            [{"model": model, "lot": f"L{n}", "count": 40}
+             for model in sorted(set(desktop.values())) for n in range(COUNT // 10)],
+            {"Fetch": COUNT * 12, "picked": COUNT * 12})
 
 unnumbered = desktops(lambda n: [f"L{n}"] * 4)
 for n, built in enumerate(unnumbered):
