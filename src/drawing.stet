@@ -22,23 +22,52 @@ fn Line.finish_or_leave(edit self, rules: Rules, machine: Size, models: Models) 
   supply_count = @supplies.size
   @take_turn(rules, machine, models)
   if @stations[machine].needs.is_empty() { return }
-  @shelves.put_back(@supplies.split_off(supply_count).flat_map(supply => copy supply.drawn))
+  spec tried = @supplies
+  undone = @supplies.split_off(supply_count)
+  prove tried == @supplies + undone and @supplies == old @supplies
+  proof draws_add_up(undone)
+  @shelves.put_back(undone.flat_map(supply => copy supply.drawn))
   @stations[machine] = before
 }
 
+// All that has happened since is that this machine has drawn.
+spec fn Line.continues(self, earlier: Line, machine: Size) -> Bool {
+  @supplies.size >= earlier.supplies.size
+    and @supplies[..earlier.supplies.size] == earlier.supplies
+    and @stations.size == earlier.stations.size
+    and every other in 0..@stations.size {
+      other == machine or identical(@stations[other], earlier.stations[other])
+    }
+}
+
 fn Line.take_turn(edit self, rules: Rules, machine: Size, models: Models) {
+  claim @continues(old self, machine)
+
   @draw_for(rules, machine, :ordered)
   if models is :approved { @draw_for(rules, machine, :approved) }
 }
 
 fn Line.draw_for(edit self, rules: Rules, machine: Size, models: Models) {
-  for need in copy @stations[machine].needs {
+  claim @continues(old self, machine)
+
+  needs = copy @stations[machine].needs
+  for at, need in needs {
+    invariant every later in at..needs.size { is_open(@stations, needs[later]) }
+    invariant @continues(old self, machine)
+
     supply = @find_in_stock(rules, need, need.recipes(models)) else continue
     @commit(rules, supply)
   }
 }
 
 fn Line.find_in_stock(self, rules: Rules, need: Need, recipes: [Recipe]) -> Supply? {
+  proved require is_open(@stations, need)
+  proved require every recipe in recipes { need.requirement.recipes.has(recipe) }
+  claim if result is some(supply) {
+    supply.tops_up(need, @stations[need.machine].leftovers, @shelves)
+      and is_permitted(@verdicts, supply)
+  }
+
   own = @stations[need.machine].leftovers
   for recipe in recipes {
     if @stations[need.machine].room.after(rules, need.requirement, recipe) is none { continue }
@@ -54,13 +83,35 @@ fn Line.find_in_stock(self, rules: Rules, need: Need, recipes: [Recipe]) -> Supp
   none
 }
 
+// The supply fills the need whole, with some of these leftovers and parts that the shelves have.
+spec fn Supply.tops_up(self, need: Need, own: [Leftover], shelves: Shelves) -> Bool {
+  @need == need
+    and @is_whole()
+    and shelves.have(@drawn)
+    and @parts.all_distinct(given => given)
+    and (every given in @parts { own.has(given) and @recipe.has(given.part.model) })
+    and every item in @drawn { @recipe.has(item.model) }
+}
+
 // Fills a set of several modules. `own` has the leftovers that its machine would return.
 fn from_one_lot(shelves: Shelves, need: Need, recipe: Recipe, own: [Leftover]) -> Supply? {
+  proved require need.requirement.recipes.has(recipe) and need.requirement.is_matched
+  proved require own.all_distinct(leftover => leftover)
+  claim if result is some(supply) { supply.tops_up(need, own, shelves) }
+
   size = need.requirement.part_count(recipe)
   modules = own.filter(leftover => leftover.part.model == recipe[0])
   item = try shelves.best_for_set(recipe[0], size, modules.map(module => module.part.lot))
   parts = copy modules.filter(module => module.part.lot == item.lot).first_items(size)
-  Supply { need, recipe, parts, drawn: List.filled(size - parts.size, item) }
+  drawn = List.filled(size - parts.size, item)
+  prove modules.all_distinct(module => module)
+  prove modules.filter(module => module.part.lot == item.lot).all_distinct(module => module)
+  prove every given in parts {
+    given.part.model == item.model and given.part.lot == item.lot
+  }
+
+  proof one_lot_is_whole(Supply { need, recipe, parts, drawn }, item)
+  Supply { need, recipe, parts, drawn }
 }
 
 // Fills one line, with one part or a pair.
@@ -71,9 +122,21 @@ fn from_any_lots(
   recipe: Recipe,
   own: [Leftover],
 ) -> Supply? {
+  proved require need.requirement.recipes.has(recipe) and not need.requirement.needs_one_lot(recipe)
+  claim if result is some(supply) { supply.tops_up(need, own, shelves) }
+
   group = rules.group(need.requirement.slots[0])
   var parts = List<Leftover>(), drawn = List<Item>()
-  for model in recipe {
+  for at, model in recipe {
+    invariant parts.size + drawn.size == at and shelves.have(drawn)
+    invariant parts.all_distinct(given => given)
+    invariant every given in parts { own.has(given) and recipe.has(given.part.model) }
+    invariant every item in drawn { recipe.has(item.model) }
+    invariant every name: Name {
+      count_model(parts, name) + drawn.count(item => item.model == name)
+        == recipe[..at].count_of(name)
+    }
+
     usable = own.filter(leftover => leftover.part.model == model and not parts.has(leftover))
 
     // One that can stay where it is saves a step.

@@ -2,7 +2,8 @@
 import ./inspection { Verdict, in_rework }
 import ./names { Name }
 import ./rules { Rules }
-import ./sourcing { Need, Sources, times_given }
+import ./sourcing { Need, Sources, times_drawn, times_given }
+import ./stock { Item }
 import ./steps { Draw, Fetch, Leftover, Move, Spot, times_moved, times_swapped }
 
 pub data Placements {
@@ -41,6 +42,13 @@ pub spec fn swap_as_chosen(rules: Rules, sources: Sources, swaps: [(Leftover, Le
   every (first, second) in swaps { sources.call_for(rules, :swap(first, second)) }
 }
 
+// The draws are just the parts that were chosen from the stock.
+pub spec fn draw_as_chosen(rules: Rules, sources: Sources, draws: [Draw]) -> Bool {
+  (every draw in draws { sources.call_for(rules, :draw(draw)) }) and every item: Item {
+    draws.count(draw => draw.item == item) == times_drawn(sources.supplies, item)
+  }
+}
+
 spec fn times_sent(arrivals: [Arrival], part: Leftover) -> Int {
   arrivals.count(arrival => arrival.leftover == part)
 }
@@ -64,6 +72,7 @@ pub fn place(rules: Rules, verdicts: [Verdict], sources: Sources) -> Placements 
   claim every move in result.moves { sources.call_for(rules, :move(move)) }
   claim result.fetches.size == sources.from_stores.size
   claim every at, need in sources.from_stores { need.is_met_by(rules, result.fetches[at]) }
+  claim draw_as_chosen(rules, sources, result.draws)
   claim every part: Leftover {
     times_swapped(result.swaps, part) + times_moved(result.moves, part)
       <= times_given(sources.supplies, part)
@@ -126,9 +135,23 @@ pub fn place(rules: Rules, verdicts: [Verdict], sources: Sources) -> Placements 
 }
 
 fn Layout.draws_for(edit self, rules: Rules, sources: Sources) -> List<Draw> {
+  proved require @is_for(sources)
+  claim draw_as_chosen(rules, sources, result)
+
   var draws = List<Draw>()
   for opening, supply in sources.supplies {
-    for item in supply.drawn {
+    invariant @is_for(sources) and every draw in draws { sources.call_for(rules, :draw(draw)) }
+    invariant every other: Item {
+      draws.count(draw => draw.item == other) == times_drawn(sources.supplies[..opening], other)
+    }
+
+    for at, item in supply.drawn {
+      invariant @is_for(sources) and every draw in draws { sources.call_for(rules, :draw(draw)) }
+      invariant every other: Item {
+        draws.count(draw => draw.item == other)
+          == times_drawn(sources.supplies[..opening], other) + supply.drawn[..at].count_of(other)
+      }
+
       to = @promise_next(rules, opening)
       draws.push(Draw { item, to, ordered: supply.need.requirement.model })
     }
@@ -242,6 +265,17 @@ fn Layout.suits(self, rules: Rules, arrival: Arrival, spot: Spot) -> Bool {
 
 // Chooses a slot for the opening's next part.
 fn Layout.promise_next(edit self, rules: Rules, opening: Size) -> Spot {
+  claim every sources: Sources {
+    if (old self).is_for(sources) {
+      need = sources.supplies[opening].need
+      @is_for(sources)
+        and result.machine == need.machine
+        and any ordered in need.requirement.slots {
+          rules.group(ordered) == rules.group(result.slot)
+        }
+    }
+  }
+
   machine = @openings[opening].machine
   slot = @slot_like(rules, machine, @openings[opening].slots[0])
   @promise(rules, opening, slot)

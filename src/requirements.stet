@@ -15,6 +15,11 @@ pub data Requirement {
   is_matched: Bool,
   has_ban: Bool,
 }
+  where if is_matched {
+    slots.size > 0 and recipes.all(recipe => recipe.all(used => used == recipe[0]))
+  } else {
+    slots.size == 1
+  }
 
 pub fn Requirement.allows(self, model: Name) -> Bool { @recipes.any(recipe => recipe.has(model)) }
 

@@ -3,6 +3,7 @@ part proofs/rework
 
 import ./batch { Machine }
 import ./inspection { Verdict }
+import ./meeting { share_a_lot }
 import ./names { Name }
 import ./orders { Order }
 import ./placement
@@ -10,10 +11,10 @@ import ./requirements { Requirement, stand_for, stands_for }
 import ./rules { Rules }
 import ./sets
 import ./sourcing { Need, Sources, Supply }
-import ./stock { Entry, Item, Stock }
+import ./stock { Count, Entry, Item, Stock, stocked }
 import ./steps {
-  Draw, Leftover, Move, Spot, Step, asks_for, may_get, order_at, times_delivered, times_moved,
-  times_swapped, times_taken_out,
+  Draw, Leftover, Move, Spot, Step, asks_for, may_get, order_at, times_delivered, times_fetched,
+  times_moved, times_swapped, times_taken_out,
 }
 
 // `picks` and `short` are empty if the stock isn't known.
@@ -29,6 +30,19 @@ pub fn plan(rules: Rules, verdicts: [Verdict], stock: Stock?) -> Plan {
   claim every part: Leftover {
     times_taken_out(result.steps, part) <= Int(sourcing.is_leftover(verdicts, part))
       and times_delivered(result.steps, part) == times_taken_out(result.steps, part)
+  }
+
+  // With a stock, every part that's fetched is drawn from it, and no more than it has. The pick
+  // list is exactly those parts.
+  claim every step in result.steps {
+    if stock is none { step is not :draw(_) } else { step is not :fetch(_) }
+  }
+
+  claim every item: Item {
+    times_fetched(result.steps, item) <= stocked(stock, item)
+      and times_fetched(result.steps, item) == times_picked(result.picks, item)
+      and times_fetched(result.steps, item)
+        == sourcing.times_drawn(sourcing.choose(rules, verdicts, stock).supplies, item)
   }
 
   // A step puts in only what was chosen for that machine, in a slot where it counts.
@@ -57,7 +71,7 @@ pub fn plan(rules: Rules, verdicts: [Verdict], stock: Stock?) -> Plan {
     }
   }
 
-  // Nor are leftovers put together into mixed memory.
+  // Nor are leftovers or stock put together into mixed memory.
   claim every order_book: Map<Name, Order> {
     every machines: List<Machine> {
       if inspection.are_sound(rules, order_book, machines, verdicts) {
@@ -88,11 +102,39 @@ pub fn plan(rules: Rules, verdicts: [Verdict], stock: Stock?) -> Plan {
 
 // Totals each entry that's drawn on, in the stock's order.
 fn pick_list(stock: Stock, draws: [Draw]) -> List<Entry> {
-  var totals = Map<Item, Int>()
-  for draw in draws { totals.increment(draw.item) }
-  stock.counts.filter_map((item, _) => {
-    Entry { model: item.model, lot: item.lot, count: try totals.get(item) }
-  })
+  claim every item: Item {
+    times_picked(result, item)
+      == if stock.counts.has(item) { draws.count(draw => draw.item == item) } else { 0 }
+  }
+
+  var totals = Map<Item, Count>(), picks = List<Entry>()
+  for at, draw in draws {
+    invariant every item: Item {
+      (totals.get(item) else 0) == draws[..at].count(other => other.item == item)
+    }
+
+    totals.get_or_insert(draw.item, 0) += 1
+  }
+
+  for item, _ in stock.counts {
+    invariant every other: Item {
+      times_picked(picks, other)
+        == if stock.counts.has(other) and not _rest.has(other) {
+          totals.get(other) else 0
+        } else {
+          0
+        }
+    }
+
+    count = totals.get(item) else continue
+    picks.push(Entry { model: item.model, lot: item.lot, count })
+  }
+
+  picks
+}
+
+spec fn times_picked(picks: [Entry], item: Item) -> Int {
+  picks.sum(pick => if pick.item() == item { pick.count } else { 0 })
 }
 
 spec fn mixes_no_modules(
@@ -102,7 +144,7 @@ spec fn mixes_no_modules(
   supply: Supply,
 ) -> Bool {
   order_at(order_book, machines, supply.need.machine) is some(order)
-    and sets.are_unmixed(rules, order, supply.need.requirement, supply.parts.map(each => each.part))
+    and sets.are_unmixed(rules, order, supply.need.requirement, supply.modules())
 }
 
 spec fn carries_out(moves: [Move], step: Step) -> Bool {

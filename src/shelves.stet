@@ -6,6 +6,8 @@ import ./stock { Count, Item, Stock }
 pub type Shelves { by_model: Map<Name, Map<Name?, Count>> }
 
 pub fn Shelves.new(stock: Stock) -> Shelves {
+  claim every item: Item { result.left(item) == stock.count(item) }
+
   var shelves = Shelves { by_model: Map() }
   for item, count in stock.counts { shelves.set_left(item, count) }
   shelves
@@ -17,19 +19,46 @@ pub fn Shelves.left(self, item: Item) -> Count {
 }
 
 fn Shelves.set_left(edit self, item: Item, count: Count) {
+  claim every other: Item {
+    @left(other) == if other == item { count } else { (old self).left(other) }
+  }
+
   @by_model.get_or_insert(item.model, Map())[item.lot] = count
 }
 
+pub spec fn Shelves.have(self, items: [Item]) -> Bool {
+  every item: Item { items.count_of(item) <= @left(item) }
+}
+
 pub fn Shelves.draw(edit self, items: [Item]) {
-  for item in items { @set_left(item, @left(item) - 1) }
+  proved require @have(items)
+  claim every item: Item { @left(item) == (old self).left(item) - items.count_of(item) }
+
+  for at, item in items {
+    invariant every other: Item {
+      @left(other) == (old self).left(other) - items[..at].count_of(other)
+    }
+
+    @set_left(item, @left(item) - 1)
+  }
 }
 
 pub fn Shelves.put_back(edit self, items: [Item]) {
-  for item in items { @set_left(item, @left(item) + 1) }
+  claim every item: Item { @left(item) == (old self).left(item) + items.count_of(item) }
+
+  for at, item in items {
+    invariant every other: Item {
+      @left(other) == (old self).left(other) + items[..at].count_of(other)
+    }
+
+    @set_left(item, @left(item) + 1)
+  }
 }
 
 // Returns the model's entry with the fewest left above zero, once `taken` has been drawn.
 pub fn Shelves.scarcest(self, model: Name, taken: [Item]) -> Item? {
+  claim if result is some(item) { item.model == model and taken.count_of(item) < @left(item) }
+
   var best: Item? = none, fewest = 0
   for lot, count in try @by_model.get(model) {
     left = count - taken.count(item => item.model == model and item.lot == lot)
@@ -46,6 +75,10 @@ pub fn Shelves.scarcest(self, model: Name, taken: [Item]) -> Item? {
 // fetched, and then the one with the fewest left. `own` has the lot of each module that's there
 // already.
 pub fn Shelves.best_for_set(self, model: Name, size: Int, own: [Name?]) -> Item? {
+  claim if result is some(item) {
+    item.model == model and item.lot is not none and size <= own.count_of(item.lot) + @left(item)
+  }
+
   lots = try @by_model.get(model)
 
   // A lot that's there already needs fewer fetched than any other, so the rest needn't be searched.

@@ -1,6 +1,6 @@
 // Decides where the parts for each unmet requirement come from: the nearest leftovers that will do,
 // or else stores.
-part drawing, proofs/sourcing
+part drawing, proofs/drawing, proofs/sourcing
 
 import ./batch { Part }
 import ./inspection { Verdict, are_unambiguous, in_rework }
@@ -10,7 +10,7 @@ import ./requirements { Requirement }
 import ./room { Room }
 import ./rules { Recipe, Rules }
 import ./shelves { Shelves }
-import ./stock { Item, Stock }
+import ./stock { Item, Stock, stocked }
 import ./steps { Draw, Fetch, Leftover, Step }
 
 // A requirement that a machine doesn't meet.
@@ -41,6 +41,10 @@ pub spec fn is_leftover(verdicts: [Verdict], leftover: Leftover) -> Bool {
 
 pub spec fn times_given(supplies: [Supply], leftover: Leftover) -> Int {
   supplies.sum(supply => supply.parts.count_of(leftover))
+}
+
+pub spec fn times_drawn(supplies: [Supply], item: Item) -> Int {
+  supplies.sum(supply => supply.drawn.count_of(item))
 }
 
 pub spec fn times_met(supplies: [Supply], need: Need) -> Int {
@@ -74,15 +78,38 @@ pub spec fn are_enough(requirement: Requirement, recipe: Recipe, parts: [Leftove
     })
 }
 
-pub spec fn Supply.is_whole(self) -> Bool {
-  @need.requirement.recipes.has(@recipe) and are_enough(@need.requirement, @recipe, @parts)
+// The leftovers and what's drawn, as the parts that they are.
+pub spec fn Supply.modules(self) -> [Part] {
+  @parts.map(given => given.part)
+    + @drawn.map(item => Part { slot: "stores", model: item.model, lot: item.lot })
 }
 
-// The parts go from machines in rework to a real need, which allows them.
+// The same goes for a supply's leftovers and what's drawn, taken together.
+pub spec fn Supply.is_whole(self) -> Bool {
+  requirement = @need.requirement
+  requirement.recipes.has(@recipe)
+    and if @drawn.is_empty() {
+      are_enough(requirement, @recipe, @parts)
+    } else {
+      (every model: Name {
+        count_model(@parts, model) + @drawn.count(item => item.model == model)
+          == requirement.slots.size * @recipe.count_of(model)
+      })
+        and (not requirement.is_matched
+          or @parts.size + @drawn.size == 1
+          or (@drawn[0].lot is not none
+            and (every item in @drawn { item.lot == @drawn[0].lot })
+            and every given in @parts { given.part.lot == @drawn[0].lot }))
+    }
+}
+
+// The parts go from the stock, or from machines in rework, to a real need, which allows them.
 pub spec fn is_permitted(verdicts: [Verdict], supply: Supply) -> Bool {
-  is_need(verdicts, supply.need) and every given in supply.parts {
-    in_rework(verdicts, given.machine) and supply.need.requirement.allows(given.part.model)
-  }
+  is_need(verdicts, supply.need)
+    and (every item in supply.drawn { supply.need.requirement.allows(item.model) })
+    and every given in supply.parts {
+      in_rework(verdicts, given.machine) and supply.need.requirement.allows(given.part.model)
+    }
 }
 
 pub spec fn Sources.stay_in_rework(self, verdicts: [Verdict]) -> Bool {
@@ -171,6 +198,7 @@ data Shape { recipe: Recipe, line_count: Size, is_matched: Bool }
 type Line {
   verdicts: [Verdict],
   stations: List<Station>,
+  stock: ProofOnly<Stock>,
   shelves: Shelves,
   supplies: List<Supply> = [],
   exhausted: Set<Shape> = Set(),
@@ -184,6 +212,9 @@ type Line {
   }
   claim every need: Need {
     times_met(@supplies, need) + Int(is_open(@stations, need)) == Int(is_need(@verdicts, need))
+  }
+  claim every item: Item {
+    times_drawn(@supplies, item) + @shelves.left(item) == @stock.count(item)
   }
 
 // The positions of the machines that may give parts, from `first` to `last` inclusive.
@@ -204,11 +235,15 @@ pub fn choose(rules: Rules, verdicts: [Verdict], stock: Stock?) -> Sources {
   claim result.stay_in_rework(verdicts)
   claim result.account_for(verdicts)
   claim every supply in result.supplies { supply.is_whole() }
+  claim every item: Item { times_drawn(result.supplies, item) <= stocked(stock, item) }
+  claim if stock is none { result.short.is_empty() } else { result.from_stores.is_empty() }
 
+  known = stock else Stock {}
   var line = Line {
     verdicts,
     stations: List.filled_by(verdicts.size, machine => station(rules, machine, verdicts[machine])),
-    shelves: Shelves(stock else Stock {}),
+    stock: proof_only(known),
+    shelves: Shelves(known),
   }
 
   line.supply_within(rules, 0)
@@ -306,6 +341,8 @@ fn Line.find_exchange(
       and second.need.machine == neighbor
       and are_spare(@stations, first.parts, [])
       and are_spare(@stations, second.parts, first.parts)
+      and first.drawn.is_empty()
+      and second.drawn.is_empty()
   }
 
   both = Reach { first: min(chooser, neighbor), last: max(chooser, neighbor) }
@@ -326,6 +363,8 @@ fn Line.find_exchange(
 fn Line.commit(edit self, rules: Rules, supply: Supply) {
   proved require is_permitted(@verdicts, supply) and supply.is_whole()
   proved require is_open(@stations, supply.need) and are_spare(@stations, supply.parts, [])
+  proved require @shelves.have(supply.drawn)
+  claim @supplies == old @supplies + [supply]
   claim every need: Need {
     is_open(@stations, need) == (is_open(old @stations, need) and need != supply.need)
   }
@@ -372,7 +411,7 @@ fn Line.find_supply(
   proved require every recipe in recipes { need.requirement.recipes.has(recipe) }
   claim if result is some(supply) { is_permitted(@verdicts, supply) and supply.is_whole() }
   claim if result is some(supply) {
-    supply.need == need and are_spare(@stations, supply.parts, taken)
+    supply.need == need and are_spare(@stations, supply.parts, taken) and supply.drawn.is_empty()
   }
 
   for recipe in recipes {

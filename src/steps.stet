@@ -107,6 +107,10 @@ pub spec fn times_delivered(steps: [Step], part: Leftover) -> Int {
   })
 }
 
+pub spec fn times_fetched(steps: [Step], item: Item) -> Int {
+  steps.count(step => step is :draw(draw) and draw.item == item)
+}
+
 pub spec fn times_moved(moves: [Move], part: Leftover) -> Int {
   moves.count(move => move.leftover == part)
 }

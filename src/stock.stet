@@ -22,6 +22,10 @@ pub data Stock { counts: Map<Item, Count> = Map() }
 
 pub fn Stock.count(self, item: Item) -> Count { @counts.get(item) else 0 }
 
+pub spec fn stocked(stock: Stock?, item: Item) -> Int {
+  if stock is some(known) { known.count(item) } else { 0 }
+}
+
 pub fn parse(source: [u8]) -> Stock {
   claim if succeeds { result.is_just(json.decode_strict<List<Entry>>(source)) }
 

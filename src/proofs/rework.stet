@@ -123,7 +123,26 @@ proof fn a_whole_supply_is_unmixed(
   if verdicts[supply.need.machine] is :rework(findings)
       and order_at(order_book, machines, supply.need.machine) is some(order) {
     sets.only_sets_allow_listed_models(rules, order, findings.requirements, supply.need.requirement)
-    prove every given in supply.parts { supply.recipe.has(given.part.model) }
+    a_whole_supply_follows_its_recipe(supply)
+    prove every module in supply.modules() { supply.need.requirement.allows(module.model) }
+  }
+}
+
+proof fn a_whole_supply_follows_its_recipe(supply: Supply) {
+  require supply.is_whole()
+  claim every module in supply.modules() { supply.recipe.has(module.model) }
+  claim if supply.need.requirement.is_matched and supply.modules().size > 1 {
+    share_a_lot(supply.modules())
+  }
+
+  prove every given in supply.parts { supply.recipe.has(given.part.model) }
+  prove every item in supply.drawn { supply.recipe.has(item.model) }
+
+  if supply.need.requirement.is_matched and supply.modules().size > 1 {
+    spec lot = if supply.drawn.is_empty() { supply.parts[0].part.lot } else { supply.drawn[0].lot }
+    prove every given in supply.parts { given.part.lot == lot }
+    prove every item in supply.drawn { item.lot == lot }
+    prove every module in supply.modules() { module.lot == lot }
   }
 }
 
@@ -135,6 +154,7 @@ proof fn steps_count_as_their_parts(unused: [Leftover], placements: placement.Pl
   spec removals = unused.map(leftover => Step.remove(leftover))
   spec swaps = placements.swaps.map(((first, second)) => Step.swap(first, second))
   spec fetches = placements.fetches.map(fetch => Step.fetch(fetch))
+  spec draws = placements.draws.map(draw => Step.draw(draw))
   claim every part: Leftover {
     times_taken_out(removals, part) == unused.count_of(part)
       and times_delivered(removals, part) == unused.count_of(part)
@@ -142,5 +162,14 @@ proof fn steps_count_as_their_parts(unused: [Leftover], placements: placement.Pl
       and times_delivered(swaps, part) == times_swapped(placements.swaps, part)
       and times_taken_out(fetches, part) == 0
       and times_delivered(fetches, part) == 0
+      and times_taken_out(draws, part) == 0
+      and times_delivered(draws, part) == 0
+  }
+
+  claim every item: Item {
+    times_fetched(removals, item) == 0
+      and times_fetched(swaps, item) == 0
+      and times_fetched(fetches, item) == 0
+      and times_fetched(draws, item) == placements.draws.count(draw => draw.item == item)
   }
 }
