@@ -2,6 +2,10 @@
 part of sourcing
 
 fn Line.draw_from_stock(edit self, rules: Rules) {
+  claim every need: Need {
+    if is_open(@stations, need) { @has_nothing_for(need) }
+  }
+
   queue = List<Size>
     .filled_by(@stations.size, machine => machine)
     .sorted_by(machine => not @stations[machine].needs.any(need => need.requirement.has_ban))
@@ -11,7 +15,17 @@ fn Line.draw_from_stock(edit self, rules: Rules) {
     for machine in queue { @finish_or_leave(rules, machine, models) }
   }
 
-  for machine in queue { @take_turn(rules, machine, :approved) }
+  prove every machine: Size {
+    if machine < @stations.size { queue.has(machine) }
+  }
+
+  for at, machine in queue {
+    invariant every need: Need {
+      if is_open(@stations, need) and queue[..at].has(need.machine) { @has_nothing_for(need) }
+    }
+
+    @take_turn(rules, machine, :approved)
+  }
 
   @supplies.sort_by(supply => supply.rank(@verdicts))
 }
@@ -41,19 +55,34 @@ spec fn Line.continues(self, earlier: Line, machine: Size) -> Bool {
 }
 
 fn Line.take_turn(edit self, rules: Rules, machine: Size, models: Models) {
-  claim @continues(old self, machine)
+  claim @continues(old self, machine) and @has_no_more_than(old self)
+  claim every need: Need {
+    if models is :approved and need.machine == machine and is_open(@stations, need) {
+      @has_nothing_for(need)
+    }
+  }
 
   @draw_for(rules, machine, :ordered)
   if models is :approved { @draw_for(rules, machine, :approved) }
 }
 
 fn Line.draw_for(edit self, rules: Rules, machine: Size, models: Models) {
-  claim @continues(old self, machine)
+  claim @continues(old self, machine) and @has_no_more_than(old self)
+  claim every need: Need {
+    if models is :approved and need.machine == machine and is_open(@stations, need) {
+      @has_nothing_for(need)
+    }
+  }
 
   needs = copy @stations[machine].needs
   for at, need in needs {
     invariant every later in at..needs.size { is_open(@stations, needs[later]) }
-    invariant @continues(old self, machine)
+    invariant @continues(old self, machine) and @has_no_more_than(old self)
+    invariant every other: Need {
+      if models is :approved and needs[..at].has(other) and is_open(@stations, other) {
+        @has_nothing_for(other)
+      }
+    }
 
     supply = @find_in_stock(rules, need, need.recipes(models)) else continue
     @commit(rules, supply)
@@ -68,8 +97,18 @@ fn Line.find_in_stock(self, rules: Rules, need: Need, recipes: [Recipe]) -> Supp
       and is_permitted(@verdicts, supply)
   }
 
+  claim every item: Item {
+    if result is none and recipes.has([item.model]) {
+      not need.could_have(item, @shelves.left(item), @stations[need.machine].leftovers)
+    }
+  }
+
   own = @stations[need.machine].leftovers
-  for recipe in recipes {
+  for at, recipe in recipes {
+    invariant every item: Item {
+      if recipes[..at].has([item.model]) { not need.could_have(item, @shelves.left(item), own) }
+    }
+
     if @stations[need.machine].room.after(rules, need.requirement, recipe) is none { continue }
     found = if need.requirement.needs_one_lot(recipe) {
       from_one_lot(@shelves, need, recipe, own)
@@ -95,9 +134,14 @@ spec fn Supply.tops_up(self, need: Need, own: [Leftover], shelves: Shelves) -> B
 
 // Fills a set of several modules. `own` has the leftovers that its machine would return.
 fn from_one_lot(shelves: Shelves, need: Need, recipe: Recipe, own: [Leftover]) -> Supply? {
-  proved require need.requirement.recipes.has(recipe) and need.requirement.is_matched
+  proved require need.requirement.recipes.has(recipe) and need.requirement.needs_one_lot(recipe)
   proved require own.all_distinct(leftover => leftover)
   claim if result is some(supply) { supply.tops_up(need, own, shelves) }
+  claim every item: Item {
+    if result is none and recipe == [item.model] {
+      not need.could_have(item, shelves.left(item), own)
+    }
+  }
 
   size = need.requirement.part_count(recipe)
   modules = own.filter(leftover => leftover.part.model == recipe[0])
@@ -124,6 +168,11 @@ fn from_any_lots(
 ) -> Supply? {
   proved require need.requirement.recipes.has(recipe) and not need.requirement.needs_one_lot(recipe)
   claim if result is some(supply) { supply.tops_up(need, own, shelves) }
+  claim every item: Item {
+    if result is none and recipe == [item.model] {
+      not need.could_have(item, shelves.left(item), own)
+    }
+  }
 
   group = rules.group(need.requirement.slots[0])
   var parts = List<Leftover>(), drawn = List<Item>()

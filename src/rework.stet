@@ -45,6 +45,16 @@ pub fn plan(rules: Rules, verdicts: [Verdict], stock: Stock?) -> Plan {
         == sourcing.times_drawn(sourcing.choose(rules, verdicts, stock).supplies, item)
   }
 
+  // A need is short only if what's left of the stock, with the parts that its machine returns,
+  // couldn't give each of its lines one part. Pairs are only tested.
+  claim result.short == sourcing.choose(rules, verdicts, stock).short
+  claim every need in result.short {
+    every item: Item {
+      left = stocked(stock, item) - times_fetched(result.steps, item)
+      not need.could_have(item, left, sourcing.choose(rules, verdicts, stock).unused)
+    }
+  }
+
   // A step puts in only what was chosen for that machine, in a slot where it counts.
   claim every step in result.steps {
     sourcing.choose(rules, verdicts, stock).call_for(rules, step)

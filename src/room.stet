@@ -5,6 +5,7 @@ import ./rules { Recipe, Rules }
 
 // The slots in each group that are left once every line has one.
 pub type Room { spare: Map<Name, Int> }
+  claim every _, count in @spare { count >= 0 }
 
 // `slots` has each of the machine's slots once, including all that its order names.
 pub fn Room.new(rules: Rules, requirements: [Requirement], slots: [Name]) -> Room {
@@ -20,8 +21,15 @@ pub fn Room.new(rules: Rules, requirements: [Requirement], slots: [Name]) -> Roo
 
 // Returns the room that's left if the requirement is met in this way, or none if it doesn't fit.
 pub fn Room.after(self, rules: Rules, requirement: Requirement, recipe: Recipe) -> Room? {
+  claim if recipe.size == 1 { result is not none }
+
   var spare = copy @spare
-  for slot in requirement.slots { spare.get_or_insert(rules.group(slot), 0) -= recipe.size - 1 }
+  for slot in requirement.slots {
+    invariant recipe.size > 1 or every _, count in spare { count >= 0 }
+
+    spare.get_or_insert(rules.group(slot), 0) -= recipe.size - 1
+  }
+
   if spare.any((_, count) => count < 0) { none } else { Room { spare } }
 }
 

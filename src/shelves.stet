@@ -58,10 +58,21 @@ pub fn Shelves.put_back(edit self, items: [Item]) {
 // Returns the model's entry with the fewest left above zero, once `taken` has been drawn.
 pub fn Shelves.scarcest(self, model: Name, taken: [Item]) -> Item? {
   claim if result is some(item) { item.model == model and taken.count_of(item) < @left(item) }
+  claim every item: Item {
+    if result is none and item.model == model { @left(item) <= taken.count_of(item) }
+  }
 
+  lots = try @by_model.get(model)
   var best: Item? = none, fewest = 0
-  for lot, count in try @by_model.get(model) {
+  for lot, count in lots {
+    invariant every item: Item {
+      if best is none and item.model == model and not _rest.has(item.lot) {
+        @left(item) <= taken.count_of(item)
+      }
+    }
+
     left = count - taken.count(item => item.model == model and item.lot == lot)
+    prove left == count - taken.count_of(Item { model, lot })
     if left > 0 and (best is none or left < fewest) {
       best = Item { model, lot }
       fewest = left
@@ -77,6 +88,12 @@ pub fn Shelves.scarcest(self, model: Name, taken: [Item]) -> Item? {
 pub fn Shelves.best_for_set(self, model: Name, size: Int, own: [Name?]) -> Item? {
   claim if result is some(item) {
     item.model == model and item.lot is not none and size <= own.count_of(item.lot) + @left(item)
+  }
+
+  claim every item: Item {
+    if result is none and item.model == model and item.lot is not none and @left(item) > 0 {
+      own.count_of(item.lot) + @left(item) < size
+    }
   }
 
   lots = try @by_model.get(model)
@@ -97,6 +114,10 @@ pub fn Shelves.best_for_set(self, model: Name, size: Int, own: [Name?]) -> Item?
 
   var best: Item? = none, fewest = 0
   for lot, left in lots {
+    invariant every other, count in lots {
+      if best is none and other is not none and not _rest.has(other) { count < size }
+    }
+
     if lot is not none and size <= left and (best is none or left < fewest) {
       best = Item { model, lot }
       fewest = left

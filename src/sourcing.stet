@@ -118,6 +118,23 @@ pub spec fn Sources.stay_in_rework(self, verdicts: [Verdict]) -> Bool {
     and every leftover in @unused { in_rework(verdicts, leftover.machine) }
 }
 
+// How many of the leftovers are this machine's, and of this model and lot.
+pub spec fn own_count(leftovers: [Leftover], machine: Size, item: Item) -> Int {
+  leftovers.count(
+    each => each.machine == machine and each.part.model == item.model and each.part.lot == item.lot
+  )
+}
+
+// The stock has `left` of the item. With its machine's own parts among `returned`, that could give
+// each of the need's lines one part.
+pub spec fn Need.could_have(self, item: Item, left: Int, returned: [Leftover]) -> Bool {
+  lines = @requirement.slots.size
+  left > 0
+    and @requirement.recipes.has([item.model])
+    and (lines == 1
+      or (item.lot is not none and left + own_count(returned, @machine, item) >= lines))
+}
+
 // The leftover was chosen for a need of this machine, which this slot can serve.
 pub spec fn Sources.send(
   self,
@@ -226,6 +243,7 @@ type Models = ordered | approved
 
 fn Need.recipes(self, models: Models) -> List<Recipe> {
   claim every recipe in result { @requirement.recipes.has(recipe) }
+  claim if models is :approved { result == @requirement.recipes }
 
   @requirement.recipes.filter(recipe => models is :approved or recipe[0] == @requirement.model)
 }
@@ -237,6 +255,15 @@ pub fn choose(rules: Rules, verdicts: [Verdict], stock: Stock?) -> Sources {
   claim every supply in result.supplies { supply.is_whole() }
   claim every item: Item { times_drawn(result.supplies, item) <= stocked(stock, item) }
   claim if stock is none { result.short.is_empty() } else { result.from_stores.is_empty() }
+  claim every need in result.short {
+    every item: Item {
+      not need.could_have(
+        item,
+        stocked(stock, item) - times_drawn(result.supplies, item),
+        result.unused,
+      )
+    }
+  }
 
   known = stock else Stock {}
   var line = Line {
@@ -252,6 +279,17 @@ pub fn choose(rules: Rules, verdicts: [Verdict], stock: Stock?) -> Sources {
   line.supply_within(rules, verdicts.size)
   if stock is not none { line.draw_from_stock(rules) }
   proof lists_each_once(line.stations)
+  prove every machine: Size {
+    every item: Item {
+      if machine < line.stations.size {
+        own_count(line.stations.flat_map(each => copy each.leftovers), machine, item)
+          == own_count(line.stations[machine].leftovers, machine, item)
+      }
+    }
+  } by {
+    own_parts_are_in_one_station(line.stations, machine, item)
+  }
+
   unmet = line.stations.flat_map(each => copy each.needs)
   Sources {
     from_stores: if stock is none { unmet } else { [] },
@@ -365,6 +403,7 @@ fn Line.commit(edit self, rules: Rules, supply: Supply) {
   proved require is_open(@stations, supply.need) and are_spare(@stations, supply.parts, [])
   proved require @shelves.have(supply.drawn)
   claim @supplies == old @supplies + [supply]
+  claim @has_no_more_than(old self)
   claim every need: Need {
     is_open(@stations, need) == (is_open(old @stations, need) and need != supply.need)
   }
@@ -391,6 +430,8 @@ fn Line.commit(edit self, rules: Rules, supply: Supply) {
       is_spare(@stations, leftover)
         == (is_spare(old @stations, leftover) and not supply.parts[..at].has(leftover))
     }
+
+    invariant have_no_more_than(@stations, old @stations)
 
     @stations[given.machine].leftovers.retain(other => other != given)
   }

@@ -31,3 +31,44 @@ proof fn one_lot_is_whole(supply: Supply, item: Item) {
         == if model == item.model { supply.drawn.size } else { 0 }
   }
 }
+
+spec fn Line.has_nothing_for(self, need: Need) -> Bool {
+  need.machine < @stations.size and every item: Item {
+    not need.could_have(item, @shelves.left(item), @stations[need.machine].leftovers)
+  }
+}
+
+// The stock, the needs and the leftovers only dwindle, so what can't be filled now never can.
+spec fn Line.has_no_more_than(self, earlier: Line) -> Bool {
+  have_no_more_than(@stations, earlier.stations)
+    and (every need: Need {
+      if is_open(@stations, need) { is_open(earlier.stations, need) }
+    })
+    and every item: Item { @shelves.left(item) <= earlier.shelves.left(item) }
+}
+
+spec fn have_no_more_than(stations: [Station], earlier: [Station]) -> Bool {
+  stations.size == earlier.size and every machine: Size {
+    every item: Item {
+      if machine < stations.size {
+        own_count(stations[machine].leftovers, machine, item)
+          <= own_count(earlier[machine].leftovers, machine, item)
+      }
+    }
+  }
+}
+
+proof fn own_parts_are_in_one_station(stations: [Station], machine: Size, item: Item) {
+  require every at, station in stations { station.belongs_to(at) }
+  decreases stations.size
+  claim own_count(stations.flat_map(each => copy each.leftovers), machine, item)
+    == if machine < stations.size {
+      own_count(stations[machine].leftovers, machine, item)
+    } else {
+      0
+    }
+
+  if stations.size > 0 {
+    own_parts_are_in_one_station(stations[..stations.size - 1], machine, item)
+  }
+}
