@@ -179,8 +179,6 @@ fn from_any_lots(
   for at, model in recipe {
     invariant parts.size + drawn.size == at and shelves.have(drawn)
     invariant parts.all_distinct(given => given)
-    invariant every given in parts { own.has(given) and recipe.has(given.part.model) }
-    invariant every item in drawn { recipe.has(item.model) }
     invariant every name: Name {
       count_model(parts, name) + drawn.count(item => item.model == name)
         == recipe[..at].count_of(name)

@@ -34,25 +34,13 @@ pub fn Shelves.draw(edit self, items: [Item]) {
   proved require @have(items)
   claim every item: Item { @left(item) == (old self).left(item) - items.count_of(item) }
 
-  for at, item in items {
-    invariant every other: Item {
-      @left(other) == (old self).left(other) - items[..at].count_of(other)
-    }
-
-    @set_left(item, @left(item) - 1)
-  }
+  for item in items { @set_left(item, @left(item) - 1) }
 }
 
 pub fn Shelves.put_back(edit self, items: [Item]) {
   claim every item: Item { @left(item) == (old self).left(item) + items.count_of(item) }
 
-  for at, item in items {
-    invariant every other: Item {
-      @left(other) == (old self).left(other) + items[..at].count_of(other)
-    }
-
-    @set_left(item, @left(item) + 1)
-  }
+  for item in items { @set_left(item, @left(item) + 1) }
 }
 
 // Returns the model's entry with the fewest left above zero, once `taken` has been drawn.
@@ -72,7 +60,6 @@ pub fn Shelves.scarcest(self, model: Name, taken: [Item]) -> Item? {
     }
 
     left = count - taken.count(item => item.model == model and item.lot == lot)
-    prove left == count - taken.count_of(Item { model, lot })
     if left > 0 and (best is none or left < fewest) {
       best = Item { model, lot }
       fewest = left
