@@ -44,16 +44,6 @@ fn Line.finish_or_leave(edit self, rules: Rules, machine: Size, models: Models) 
   @stations[machine] = before
 }
 
-// All that has happened since is that this machine has drawn.
-spec fn Line.continues(self, earlier: Line, machine: Size) -> Bool {
-  @supplies.size >= earlier.supplies.size
-    and @supplies[..earlier.supplies.size] == earlier.supplies
-    and @stations.size == earlier.stations.size
-    and every other in 0..@stations.size {
-      other == machine or identical(@stations[other], earlier.stations[other])
-    }
-}
-
 fn Line.take_turn(edit self, rules: Rules, machine: Size, models: Models) {
   claim @continues(old self, machine) and @has_no_more_than(old self)
   claim every need: Need {
@@ -85,7 +75,10 @@ fn Line.draw_for(edit self, rules: Rules, machine: Size, models: Models) {
     }
 
     supply = @find_in_stock(rules, need, need.recipes(models)) else continue
+    spec before = self
+    prove every given in supply.parts { given.machine == machine }
     @commit(rules, supply)
+    prove @continues(before, machine)
   }
 }
 

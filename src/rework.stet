@@ -60,8 +60,8 @@ pub fn plan(rules: Rules, verdicts: [Verdict], stock: Stock?) -> Plan {
     sourcing.choose(rules, verdicts, stock).call_for(rules, step)
   }
 
-  // So no machine gets a part that its own order doesn't allow, and only a known stock
-  // gives substitutes.
+  // So no machine gets a part that its own order doesn't allow, and a substitute is fetched only
+  // from a known stock.
   claim every order_book: Map<Name, Order> {
     every machines: List<Machine> {
       if inspection.are_sound(rules, order_book, machines, verdicts) {

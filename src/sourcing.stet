@@ -1,5 +1,5 @@
 // Decides where the parts for each unmet requirement come from: the nearest leftovers that will do,
-// or else stores.
+// or else stores. drawing.stet shares out their stock, if that's known.
 part drawing, proofs/drawing, proofs/sourcing
 
 import ./batch { Part }

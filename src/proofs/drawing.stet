@@ -1,4 +1,5 @@
-// Lemmas about what's drawn from the stock.
+// Terms and lemmas which show that the stock isn't overdrawn, and that what's short can't be
+// filled.
 part of sourcing
 
 proof fn draws_add_up(supplies: [Supply]) {
@@ -30,6 +31,16 @@ proof fn one_lot_is_whole(supply: Supply, item: Item) {
       and supply.drawn.count(other => other.model == model)
         == if model == item.model { supply.drawn.size } else { 0 }
   }
+}
+
+// All that has happened since is that this machine has drawn.
+spec fn Line.continues(self, earlier: Line, machine: Size) -> Bool {
+  @supplies.size >= earlier.supplies.size
+    and @supplies[..earlier.supplies.size] == earlier.supplies
+    and @stations.size == earlier.stations.size
+    and every other in 0..@stations.size {
+      other == machine or identical(@stations[other], earlier.stations[other])
+    }
 }
 
 spec fn Line.has_nothing_for(self, need: Need) -> Bool {
