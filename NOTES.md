@@ -68,6 +68,7 @@ None.
 - An exchange is any way for two neighbors' leftovers to meet a need of each. It comes before either
   one's first choice of lot or substitute.
 - Without `--stock`, what's fetched is always the ordered model. Stores are assumed to have it.
+- A count is written in plain digits, so `2.0` and `1e2` are refused, as is one that's over 2^63 - 1.
 - A ban puts a machine first in a round even if the rules have no substitute for that model.
 - The halves of a pair that isn't a matched set are drawn one at a time, so their lots may differ.
 - If a machine has more leftovers of a model than a pair from stock can use, it keeps one whose slot

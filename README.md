@@ -18,8 +18,36 @@ steps to carry out, from top to bottom:
 It exits with 0 if every machine passes, 1 if any doesn't, 2 for bad input, and 3 if the report
 couldn't be written.
 
+## Working from stock
+That list assumes that stores have everything. Give `--stock`, and it fetches only what they have:
+
+    tmp/buildcheck --rules example/rules.json --orders example/orders.json \
+      --stock example/stock.json example/stock_batch.json
+
+Verdicts, totals and exit codes are the same either way. In [this report](example/stock_report.txt),
+PC-7 keeps its good module, PC-8 gets a substitute, and PC-9 has to wait:
+
+    Rework list
+      1. Fetch RAM-16 (lot K2) for PC-7 DIMM_B1
+      2. Fetch SSD-1T for PC-8 M2_1 (substitute for SSD-2T)
+      3. Fetch SSD-1T for PC-8 M2_2 (substitute for SSD-2T)
+
+    Pick list
+      1 x RAM-16 (lot K2)
+      2 x SSD-1T
+
+    Short
+      PC-9: CPU-8C in CPU
+
+Leftovers are shared out first. Then stock goes to the machines that ordered models alone would
+finish, then to those that substitutes too would finish, and then the rest draw what they can. In
+each round, machines with a ban on a remaining need go first, and otherwise it's line order.
+
+**The rounds don't always finish the most machines possible,** since no choice is revisited. A
+machine that takes the last CPU and the last drive may leave two others short of one each.
+
 ## The files
-All three are JSON, and [example/](example) has one of each. Names are compared exactly.
+They're all JSON, and [example/](example) has each kind. Names are compared exactly.
 
 **Rules** has four lists, each optional.
 - `equivalent_slots`: groups of slots. A part ordered for one may be in any other of its group.
@@ -46,13 +74,18 @@ it isn't known. Serial numbers are compared without regard to case or padding. R
 slots that a machine's order or report names, so list `empty_slots` too if a pair should be able to
 move in.
 
+**The stock** is a list of entries like `{"model": "RAM-16", "lot": "K2", "count": 6}`, and is only
+read. The lot is optional, but a set of several modules can't come from an entry without one. The
+count is a whole number, 0 or more. No two entries may have the same model and lot, or the same
+model and no lot. What isn't listed is out of stock.
+
 A machine is held if another reports one of its serial numbers, if it reports a serial number or a
 slot twice, or if its order is unknown. A listed placeholder isn't a serial number.
 [NOTES.md](NOTES.md) has the finer rules.
 
 ## How sure it is
-**Proved,** for every run that ends with a report, from the files as they were read to the verdicts
-and steps, before they're worded:
+**Proved,** for every run that ends with a report, with or without stock, from the files as they
+were read to the verdicts and lists, before they're worded:
 - **Holds.** A machine is held exactly when another reports one of its serial numbers, it reports a
   serial number or a slot twice, or its order is unknown. A listed placeholder doesn't count as a
   serial number. Which spellings count as the same serial number or placeholder is only tested.
@@ -67,15 +100,22 @@ and steps, before they're worded:
 - **PASS.** A machine passes only if every line is filled in that way, with no part left over.
 - **Bans.** A line with a ban is only ever filled by the ordered model. In a machine that passes,
   each such line has a part of its own of that model, in its slot or an equivalent one.
-- **Choosing parts.** Each unfilled line or set is supplied exactly once: from stores, or by
-  leftovers that fill it whole, under the same rules for substitutes, bans and lots.
-- **Matched modules.** If a module of a model in `matched_sets` serves a line, or is a leftover
-  that's chosen for one, then it's part of one set that fills all of the order's lines for that
+- **Choosing parts.** Each unfilled line or set is supplied exactly once, or with stock may be
+  listed as short instead. Leftovers, stock or both together fill it whole, under the same rules for
+  substitutes, bans and lots. Without stock, what leftovers don't fill comes from stores.
+- **Matched modules.** If a module of a model in `matched_sets` serves a line, or is chosen for one
+  from leftovers or stock, then it's part of one set that fills all of the order's lines for that
   line's model. If the set has several modules, they're of one model and one known lot.
 - **Steps.** No step touches a machine that passes or is on hold. Only leftovers are taken out, each
   at most once, and each then goes to exactly one place. A leftover is put only in the machine that
   it was chosen for, in a slot equivalent to one that it was chosen for. What's fetched is a model
-  that the machine's own order names, for that slot or an equivalent one.
+  that the machine's own order names, for that slot or an equivalent one. With stock, it may also be
+  an approved substitute for such a line that has no ban.
+- **Stock.** No more of a model and lot is fetched than the stock file has, and the pick list totals
+  exactly what's fetched. Each fetched part goes to a machine that it was chosen for.
+- **Short.** A need isn't short if an entry that has parts left could, with the machine's own
+  returned parts, give each of its lines one part of a model that the need accepts. That it accepts
+  every approved substitute, and that no pair could fill it, are only tested.
 
 Those proofs say that nothing wrong is accepted or listed. They don't say that every good machine
 passes, or that the list is complete and in a workable order.
@@ -88,7 +128,10 @@ into a machine has a slot.
 - Against a judge that tries every assignment: a machine that could pass does, a pair leaves room
   for the other lines, and parts are kept by the preference that NOTES.md gives.
 - By a simulated worker who reads the printed report: its verdicts and totals are right, its list
-  can be followed from top to bottom, and then every reworked machine passes.
+  can be followed from top to bottom, and then every machine in rework that isn't short passes. With
+  stock, the printed pick list is right, nothing that's short could be filled, and a short machine
+  passes once what it lacks is delivered.
+- Against a slow storekeeper: the rounds, their order and the choice of lots.
 - Nothing is fetched for two neighbors that exchanged a part, if each ordered one part or one set
   and can't fill it alone.
 - Serial numbers match whatever their case or padding, for every cased letter and invisible
@@ -101,6 +144,7 @@ Random orders have up to four lines, and random batches up to seven machines. Re
 files, the lines under each verdict and the preference for near parts are tested by examples alone.
 
 The list prefers near parts, but isn't always the shortest possible. The tests' batches of 10,000
-machines each take under a second. The search within a machine is exact, and has no time limit.
+machines each take under a second, with up to 10,000 entries of stock. The search within a machine
+is exact, and has no time limit.
 The tests' faulty servers, with pairs in 24 bays, average under 2 ms each. With 48 bays and pairs of
 mixed makes, about one faulty server in a hundred takes over 3 s, and may take far longer.

@@ -21,6 +21,9 @@ const example_rules: [u8] = embed "../example/rules.json"
 const example_orders: [u8] = embed "../example/orders.json"
 const example_batch: [u8] = embed "../example/batch.json"
 const example_report: [u8] = embed "../example/report.txt"
+const example_stock: [u8] = embed "../example/stock.json"
+const example_stock_batch: [u8] = embed "../example/stock_batch.json"
+const example_stock_report: [u8] = embed "../example/stock_report.txt"
 
 fn with_tool(scene: fn()) { scenarios.run(main, autostart: false, scene) }
 
@@ -49,6 +52,18 @@ test "the example gives its report" with scenarios {
     write_file("batch.json", example_batch)
     expect run_command("--rules rules.json --orders orders.json batch.json")
       == CommandResult { exit_code: 1, stdout: example_report.utf8_lossy() }
+  })
+}
+
+test "the example with stock gives its report, and leaves the stock file as it was" with scenarios {
+  with_tool(() => {
+    write_file("rules.json", example_rules)
+    write_file("orders.json", example_orders)
+    write_file("stock.json", example_stock)
+    write_file("batch.json", example_stock_batch)
+    expect run_command("--rules rules.json --orders orders.json --stock stock.json batch.json")
+      == CommandResult { exit_code: 1, stdout: example_stock_report.utf8_lossy() }
+    expect scenarios.read_file("stock.json") == example_stock.utf8_lossy()
   })
 }
 
