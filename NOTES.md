@@ -1,7 +1,16 @@
 # Notes
 
 ## Open questions
-None.
+Parts of `ignored_models` are meant never to be left over or mentioned. Is it right that they still
+count in these three cases?
+- **Holds.** A chip's serial number that two machines report holds both, and is printed, since rule
+  4 has to hold. So does a serial number or a slot that one machine reports twice, as before. If the
+  chips all report one text, list it in `placeholder_serials`.
+- **In the way.** If an ignored part takes up a slot that a missing line can't do without, it's a
+  leftover like any other, or the list couldn't be followed (rule 6). If it's really soldered on,
+  then the order or the report names the wrong slot, and a hold might suit better.
+- **Ordered.** If an order does name an ignored model, or accepts it as a substitute, such a part
+  can fill that line (rules 5 and 6). It's then named if it's a substitute, as any other is.
 
 ## Rules that must always hold
 1. Each physical part satisfies at most one requirement.
@@ -20,10 +29,13 @@ None.
     list is exactly what it fetches.
 11. A need is listed as short only if the stock that's left, with the machine's own returned parts,
     couldn't fill it.
+12. A machine that's built as ordered doesn't go to rework for also reporting a part of an ignored
+    model.
+13. A stray part of any other model still sends its machine to rework.
 
 ## Rules that the owner has settled
 - A machine with a part too many goes to rework, so a stray part can go back to the machine that
-  lacks it.
+  lacks it. A part of an ignored model isn't one too many, and stays where it is.
 - Matched memory is one model from one lot. A set counts whole or not at all, so if the batch can't
   complete it, its modules go back to stores and a whole new set is fetched. With `--stock`, they
   stay if the stock can complete it from their lot.
@@ -60,7 +72,11 @@ None.
   both cases, of the ways to do that, the one that gives the most lines their ordered model is used.
 - A ban on one line of a matched set covers the whole set.
 - A set of one module needs no lot. In a larger set, a module with no lot matches nothing.
-- A pair doesn't count if it would leave no known slot for another line of the order.
+- A pair doesn't count if it would leave no known slot for another line of the order. A slot isn't
+  available if it has an ignored part that no line for that slot group could use.
+- Rework puts nothing in an ignored part's slot. If that leaves a slot group too few slots for its
+  missing lines, just enough ignored parts become leftovers: first those in a missing line's own
+  slot, and otherwise the first that were reported.
 - Needs are met from the machine's own leftovers, then by exchanges between neighbors, then from
   neighbors, and then from the nearest in the batch. Each stage hands out ordered models before
   substitutes, and otherwise goes in line order. A need tries its substitutes in the order of the
