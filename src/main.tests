@@ -802,3 +802,10 @@ test "a scarce part goes to the machine that it finishes" with scenarios {
       """
   })
 }
+
+test "an ignored model that's empty or padded is refused, naming the list" with scenarios {
+  with_tool(() => {
+    expect check(`{"ignored_models": ["ALC897", "` + each("I225 ", "", `\u00A0I225`) + `"]}`)
+      == refusal(`rules.json: "ignored_models[1]": can't be empty or padded with spaces`)
+  })
+}

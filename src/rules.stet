@@ -18,12 +18,14 @@ pub data RulesFile is Json {
   substitutes: List<Substitute> = [],
   matched_sets: List<Name> = [],
   placeholder_serials: List<Text> = [],
+  ignored_models: List<Name> = [],
 }
 
 pub type Rules {
   groups: Map<Name, Name>,
   substitutes: Map<Name, List<Recipe>>,
   matched: Set<Name>,
+  ignored: Set<Name>,
   pub readonly placeholder_serials: List<Text>,
 }
   claim every model, recipes in @substitutes {
@@ -71,8 +73,8 @@ pub spec fn Rules.may_use(self, ordered: Name, model: Name) -> Bool {
   @substitutes.get(ordered) is some(approved) and any recipe in approved { recipe.has(model) }
 }
 
-// The rules allow no slot or substitute that the file doesn't, and have just the matched models and
-// the placeholders that it lists.
+// The rules allow no slot or substitute that the file doesn't, and have just the matched models,
+// ignored models and placeholders that it lists.
 pub spec fn Rules.keep_to(self, file: RulesFile) -> Bool {
   (every a: Name {
     every b: Name {
@@ -89,6 +91,7 @@ pub spec fn Rules.keep_to(self, file: RulesFile) -> Bool {
       }
     })
     and @placeholder_serials == file.placeholder_serials
+    and (every model: Name { @is_ignored(model) == file.ignored_models.has(model) })
     and every model: Name { @is_matched(model) == file.matched_sets.has(model) }
 }
 
@@ -114,6 +117,7 @@ pub fn Rules.new(file: RulesFile) -> Rules {
     groups: Map(),
     substitutes: Map(),
     matched: Set.of(file.matched_sets),
+    ignored: Set.of(file.ignored_models),
     placeholder_serials: file.placeholder_serials,
   }
 
@@ -156,6 +160,9 @@ pub fn Rules.group(self, slot: Name) -> Name { @groups.get(slot) else slot }
 
 // Whether all of an order's lines for this model have to be filled from one model and one lot.
 pub fn Rules.is_matched(self, model: Name) -> Bool { @matched.has(model) }
+
+// Whether a machine may have parts of this model that its order doesn't ask for.
+pub fn Rules.is_ignored(self, model: Name) -> Bool { @ignored.has(model) }
 
 // Returns the ways to fill a line: the ordered model first, and then its substitutes.
 pub fn Rules.recipes(self, model: Name, ban_substitutes: Bool) -> List<Recipe> {

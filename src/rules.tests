@@ -39,3 +39,10 @@ test "of any two substitutes, the first that could mix a set is refused, and no 
     }
   }
 }
+
+test "a model is ignored only if it's listed exactly" {
+  listing = parse(`{"ignored_models": ["I225", "ALC897", "I225"]}`)
+  expect listing.is_ignored(each("I225", "ALC897"))
+  expect not listing.is_ignored(each("I225-V", "i225", "I22"))
+  expect not parse(each(`{}`, `{"ignored_models": []}`)).is_ignored("I225")
+}
