@@ -11,12 +11,14 @@ import ./room { Room }
 import ./rules { Rules }
 import ./sets
 
-// `serves` has one entry for each part, so no part can serve two requirements.
+// `serves` has one entry for each part, so no part can serve two requirements. A part that serves
+// none is a leftover, unless it's in `ignored`, and then it stays in its slot.
 pub data Findings {
   requirements: List<Requirement>,
   slots: List<Name>,
   parts: List<Part>,
   serves: List<Size?>,
+  ignored: Set<Part>,
 }
 
 pub type Verdict = pass(Findings) | rework(Findings) | hold(List<Hold>)
@@ -27,7 +29,13 @@ pub spec fn in_rework(verdicts: [Verdict], machine: Int) -> Bool {
 
 pub fn Findings.parts_for(self, requirement: Size) -> List<Part> { @parts_serving(requirement) }
 
-pub fn Findings.leftovers(self) -> List<Part> { @parts_serving(none) }
+pub spec fn Findings.leaves_over(self, part: Part) -> Bool {
+  serving(@parts, @serves, none).has(part) and not @ignored.has(part)
+}
+
+pub fn Findings.leftovers(self) -> List<Part> {
+  @parts_serving(none).filter(part => not @ignored.has(part))
+}
 
 fn Findings.parts_serving(self, requirement: Size?) -> List<Part> {
   claim if @serves.size == @parts.size { result == serving(@parts, @serves, requirement) }
@@ -68,7 +76,7 @@ pub fn Findings.unmet(self) -> List<Requirement> {
 pub fn Findings.free_slots(self) -> List<Name> {
   @slots.filter(slot => {
     index = @parts.find_where(part => part.slot == slot) else return true
-    @serves[index] is none
+    @serves[index] is none and not @ignored.has(@parts[index])
   })
 }
 
@@ -87,11 +95,12 @@ pub spec fn is_sound(rules: Rules, order: Order, machine: Machine, findings: Fin
     and requirements.stand_for(rules, order, findings.requirements)
 }
 
-// Every requirement is met by parts of its own, and no part is left over.
+// Every requirement is met by parts of its own, and any other part is of an ignored model.
 pub spec fn Findings.is_complete(self, rules: Rules) -> Bool {
-  not @serves.has(none) and every index, requirement in @requirements {
-    meets(rules, requirement, serving(@parts, @serves, index))
-  }
+  (every part in serving(@parts, @serves, none) { rules.is_ignored(part.model) })
+    and every index, requirement in @requirements {
+      meets(rules, requirement, serving(@parts, @serves, index))
+    }
 }
 
 // Each matched set that has several modules is of one model, from one known lot.
@@ -138,7 +147,15 @@ pub fn inspect(rules: Rules, order: Order, machine: Machine) -> Verdict {
   required = requirements.of(rules, order)
   slots = known_slots(order, machine)
   serves = assignment.assign(rules, required, machine.parts, Room(rules, required, slots))
-  findings = Findings { requirements: required, slots, parts: machine.parts, serves }
+  var findings = Findings {
+    requirements: required,
+    slots,
+    parts: machine.parts,
+    serves,
+    ignored: Set(),
+  }
+
+  findings.ignored = Set.of(findings.leftovers().filter(part => rules.is_ignored(part.model)))
   prove every index, requirement in findings.requirements {
     modules = serving(machine.parts, findings.serves, index)
     if requirement.is_matched and modules.size > 1 {

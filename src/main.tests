@@ -809,3 +809,221 @@ test "an ignored model that's empty or padded is refused, naming the list" with 
       == refusal(`rules.json: "ignored_models[1]": can't be empty or padded with spaces`)
   })
 }
+
+test "onboard chips send no machine to rework, however many there are and despite a ban"
+    with scenarios {
+  with_tool(() => {
+    rules_json = `{"ignored_models": ["I225", "ALC897"]}`
+    orders_json = `
+      [{"id": "SO-1", "ban_substitutes": false, "lines": [
+         {"slot": "CPU", "model": "CPU-8C"}, {"slot": "M1", "model": "SSD-1T"}]},
+       {"id": "SO-2", "ban_substitutes": true, "lines": [
+         {"slot": "CPU", "model": "CPU-8C"}, {"slot": "M1", "model": "SSD-1T"}]}]
+      `
+    batch_json = `
+      [{"id": "PC-1", "order": "SO-1", "parts": [
+         {"slot": "CPU", "model": "CPU-8C", "serial": "C1"},
+         {"slot": "LAN", "model": "I225", "serial": "N1"},
+         {"slot": "M1", "model": "SSD-1T", "serial": "D1"},
+         {"slot": "AUDIO", "model": "ALC897"}]},
+       {"id": "PC-2", "order": "SO-2", "parts": [
+         {"slot": "LAN1", "model": "I225", "serial": "N2"},
+         {"slot": "LAN2", "model": "I225", "serial": "N3"},
+         {"slot": "CPU", "model": "CPU-8C", "serial": "C2"},
+         {"slot": "M1", "model": "SSD-1T", "serial": "D2"},
+         {"slot": "AUDIO", "model": "ALC897"}]}]
+      `
+    result = check(rules_json, orders_json, batch_json)
+    expect result.exit_code == 0
+    expect result.stdout == """
+      PC-1 (order SO-1): PASS
+      PC-2 (order SO-2): PASS
+
+      2 passed, 0 for rework, 0 on hold
+
+      """
+  })
+}
+
+test "a stray part still goes back to stores, though its name is like an ignored one"
+    with scenarios {
+  with_tool(() => {
+    rules_json = `{"ignored_models": ["I225", "AX210", "I225"]}`
+    orders_json = `
+      [{"id": "SO-1", "ban_substitutes": false, "lines": [
+         {"slot": "CPU", "model": "CPU-8C"}]}]
+      `
+    batch_json = `
+      [{"id": "PC-1", "order": "SO-1", "parts": [
+         {"slot": "CPU", "model": "CPU-8C", "serial": "C1"},
+         {"slot": "LAN", "model": "I225", "serial": "N1"},
+         {"slot": "PCIE1", "model": "I225-V", "serial": "N2"}]},
+       {"id": "PC-2", "order": "SO-1", "parts": [
+         {"slot": "CPU", "model": "CPU-8C", "serial": "C2"},
+         {"slot": "LAN", "model": "I225", "serial": "N3"}]}]
+      `
+    result = check(rules_json, orders_json, batch_json)
+    expect result.exit_code == 1
+    expect result.stdout == """
+      PC-1 (order SO-1): REWORK
+        left over: I225-V #N2 in PCIE1
+      PC-2 (order SO-1): PASS
+
+      Rework list
+        1. Return I225-V #N2 from PC-1 PCIE1 to stores
+
+      1 passed, 1 for rework, 0 on hold
+
+      """
+  })
+}
+
+test "ignored parts aren't returned, moved or swapped when their machines are reworked"
+    with scenarios {
+  with_tool(() => {
+    rules_json = `{"ignored_models": ["I225"]}`
+    orders_json = `
+      [{"id": "SO-1", "ban_substitutes": false, "lines": [
+         {"slot": "M1", "model": "SSD-1T"}]},
+       {"id": "SO-2", "ban_substitutes": false, "lines": [
+         {"slot": "M1", "model": "SSD-2T"}]}]
+      `
+    batch_json = `
+      [{"id": "PC-1", "order": "SO-1", "parts": [
+         {"slot": "LAN", "model": "I225", "serial": "N1"},
+         {"slot": "M1", "model": "SSD-2T", "serial": "D1"}]},
+       {"id": "PC-2", "order": "SO-2", "parts": [
+         {"slot": "LAN", "model": "I225", "serial": "N2"},
+         {"slot": "M1", "model": "SSD-1T", "serial": "D2"}]},
+       {"id": "PC-3", "order": "SO-1", "parts": [
+         {"slot": "LAN", "model": "I225", "serial": "N3"}]}]
+      `
+    result = check(rules_json, orders_json, batch_json)
+    expect result.exit_code == 1
+    expect result.stdout == """
+      PC-1 (order SO-1): REWORK
+        missing: SSD-1T in M1
+        left over: SSD-2T #D1 in M1
+      PC-2 (order SO-2): REWORK
+        missing: SSD-2T in M1
+        left over: SSD-1T #D2 in M1
+      PC-3 (order SO-1): REWORK
+        missing: SSD-1T in M1
+
+      Rework list
+        1. Swap SSD-2T #D1 from PC-1 M1 with SSD-1T #D2 from PC-2 M1 (neighbors)
+        2. Fetch SSD-1T for PC-3 M1
+
+      0 passed, 3 for rework, 0 on hold
+
+      """
+  })
+}
+
+test "parts are ignored with stock too" with scenarios {
+  with_tool(() => {
+    rules_json = `
+      {"substitutes": [{"for": "SSD-1T", "use": ["SSD-1T-PRO"]}], "ignored_models": ["I225"]}
+      `
+    orders_json = `
+      [{"id": "SO-1", "ban_substitutes": false, "lines": [
+         {"slot": "CPU", "model": "CPU-8C"}, {"slot": "M1", "model": "SSD-1T"}]},
+       {"id": "SO-2", "ban_substitutes": true, "lines": [
+         {"slot": "CPU", "model": "CPU-8C"}, {"slot": "M1", "model": "SSD-1T"}]}]
+      `
+    batch_json = `
+      [{"id": "PC-1", "order": "SO-1", "parts": [
+         {"slot": "CPU", "model": "CPU-8C", "serial": "C1"},
+         {"slot": "LAN", "model": "I225", "serial": "N1"}]},
+       {"id": "PC-2", "order": "SO-2", "parts": [
+         {"slot": "CPU", "model": "CPU-8C", "serial": "C2"},
+         {"slot": "LAN", "model": "I225", "serial": "N2"}]},
+       {"id": "PC-3", "order": "SO-1", "parts": [
+         {"slot": "CPU", "model": "CPU-8C", "serial": "C3"},
+         {"slot": "M1", "model": "SSD-1T-PRO", "serial": "D3"},
+         {"slot": "LAN", "model": "I225", "serial": "N3"}]}]
+      `
+    stock_json = `[{"model": "SSD-1T-PRO", "count": 2}]`
+    result = check_with_stock(stock_json, rules_json, orders_json, batch_json)
+    expect result.exit_code == 1
+    expect result.stdout == """
+      PC-1 (order SO-1): REWORK
+        missing: SSD-1T in M1
+      PC-2 (order SO-2): REWORK
+        missing: SSD-1T in M1
+      PC-3 (order SO-1): PASS
+        substitute for SSD-1T in M1: SSD-1T-PRO #D3 in M1
+
+      Rework list
+        1. Fetch SSD-1T-PRO for PC-1 M1 (substitute for SSD-1T)
+
+      Pick list
+        1 x SSD-1T-PRO
+
+      Short
+        PC-2: SSD-1T in M1
+
+      1 passed, 2 for rework, 0 on hold
+
+      """
+  })
+}
+
+test "an empty list ignores nothing" with scenarios {
+  with_tool(() => {
+    rules_json = `{"ignored_models": []}`
+    orders_json = `
+      [{"id": "SO-1", "ban_substitutes": false, "lines": [
+         {"slot": "CPU", "model": "CPU-8C"}]}]
+      `
+    batch_json = `
+      [{"id": "PC-1", "order": "SO-1", "parts": [
+         {"slot": "CPU", "model": "CPU-8C", "serial": "C1"},
+         {"slot": "LAN", "model": "I225", "serial": "N1"}]}]
+      `
+    result = check(rules_json, orders_json, batch_json)
+    expect result.exit_code == 1
+    expect result.stdout == """
+      PC-1 (order SO-1): REWORK
+        left over: I225 #N1 in LAN
+
+      Rework list
+        1. Return I225 #N1 from PC-1 LAN to stores
+
+      0 passed, 1 for rework, 0 on hold
+
+      """
+  })
+}
+
+test "an ignored part still counts toward a hold" with scenarios {
+  with_tool(() => {
+    rules_json = `{"ignored_models": ["I225"], "placeholder_serials": ["N/A"]}`
+    batch_json = `
+      [{"id": "PC-1", "order": "SO-1", "parts": [
+         {"slot": "CPU", "model": "C8"}, {"slot": "LAN", "model": "I225", "serial": "N1"}]},
+       {"id": "PC-2", "order": "SO-1", "parts": [
+         {"slot": "CPU", "model": "C8"}, {"slot": "LAN", "model": "I225", "serial": "N1"}]},
+       {"id": "PC-3", "order": "SO-1", "parts": [
+         {"slot": "CPU", "model": "C8", "serial": "S3"},
+         {"slot": "CPU", "model": "I225", "serial": "S3"}]},
+       {"id": "PC-4", "order": "SO-1", "parts": [
+         {"slot": "CPU", "model": "C8"},
+         {"slot": "LAN1", "model": "I225", "serial": "N/A"},
+         {"slot": "LAN2", "model": "I225", "serial": "N/A"}]}]
+      `
+    expect check(rules_json, one_order, batch_json).stdout == """
+      PC-1 (order SO-1): HOLD
+        serial number N1 is also reported by PC-2
+      PC-2 (order SO-1): HOLD
+        serial number N1 is also reported by PC-1
+      PC-3 (order SO-1): HOLD
+        serial number S3 is reported twice
+        slot CPU is reported twice
+      PC-4 (order SO-1): PASS
+
+      1 passed, 0 for rework, 3 on hold
+
+      """
+  })
+}

@@ -4,7 +4,6 @@ part drawing, proofs/drawing, proofs/sourcing
 
 import ./batch { Part }
 import ./inspection { Verdict, are_unambiguous, in_rework }
-import ./meeting { serving }
 import ./names { Name }
 import ./requirements { Requirement }
 import ./room { Room }
@@ -33,10 +32,10 @@ pub spec fn is_need(verdicts: [Verdict], need: Need) -> Bool {
   verdicts.get(need.machine) is some(:rework(findings)) and findings.lacks(need.requirement)
 }
 
-// The machine is in rework, and this is one of its parts that serves no requirement.
+// The machine is in rework, and this is one of its parts that serves no requirement and isn't
+// ignored.
 pub spec fn is_leftover(verdicts: [Verdict], leftover: Leftover) -> Bool {
-  verdicts.get(leftover.machine) is some(:rework(findings))
-    and serving(findings.parts, findings.serves, none).has(leftover.part)
+  verdicts.get(leftover.machine) is some(:rework(findings)) and findings.leaves_over(leftover.part)
 }
 
 pub spec fn times_given(supplies: [Supply], leftover: Leftover) -> Int {
@@ -314,7 +313,7 @@ fn station(rules: Rules, machine: Size, verdict: Verdict) -> Station {
     result.leftovers.has(leftover)
       == (leftover.machine == machine
         and verdict is :rework(findings)
-        and serving(findings.parts, findings.serves, none).has(leftover.part))
+        and findings.leaves_over(leftover.part))
   }
 
   :rework(findings) = verdict
