@@ -3,6 +3,7 @@
 import json
 import unicode
 import ./batch { Machine, Part }
+import ./names { Name }
 import ./orders { Line, Order }
 import ./rules { Rules, RulesFile }
 import ./stock { Entry }
@@ -26,6 +27,10 @@ const rules_json = `
   `
 
 pub fn sample_rules() -> Rules { rules.parse(rules_json) }
+
+pub fn sample_rules_ignoring(models: Str) -> Rules {
+  Rules(RulesFile { ..sample_file(), ignored_models: models.words().map(word => Name(word)) })
+}
 
 pub fn sample_file() -> RulesFile { json.decode_strict<RulesFile>(rules_json) }
 

@@ -80,10 +80,34 @@ pub fn Findings.free_slots(self) -> List<Name> {
   })
 }
 
+// Every missing line needs a slot, or the rework list couldn't be followed. So where a group has
+// too few, ignored parts become leftovers, starting with any in a missing line's own slot.
+fn Findings.make_way(edit self, rules: Rules) {
+  if @ignored.is_empty() { return }
+  missing = @unmet().flat_map(requirement => copy requirement.slots)
+  var lacking = Map<Name, Int>()
+  for slot in missing { lacking.increment(rules.group(slot)) }
+  for slot in @free_slots() { lacking.get_or_insert(rules.group(slot), 0) -= 1 }
+
+  for part in @ignored.keys().sorted_by(part => not missing.has(part.slot)) {
+    if edit lacking.get(rules.group(part.slot)) is some(count) and count > 0 {
+      count -= 1
+      @ignored.swap_remove(part)
+    }
+  }
+}
+
 // The rules' slot groups cover every kind of chassis, so they don't say which slots this one has.
 fn known_slots(order: Order, machine: Machine) -> List<Name> {
   ordered = order.lines.map(line => line.slot)
   Set.of(ordered + machine.parts.map(part => part.slot) + machine.empty_slots).keys()
+}
+
+// A bystander stays where it is, so its slot makes no room for a pair.
+fn usable_slots(rules: Rules, required: [Requirement], parts: [Part], slots: [Name]) -> List<Name> {
+  bystanders = parts.filter(part => requirements.is_bystander(rules, required, part))
+  taken = Set.of(bystanders.map(part => part.slot))
+  slots.filter(slot => not taken.has(slot))
 }
 
 // Each line has its requirement, and each of the machine's parts serves at most one requirement,
@@ -146,7 +170,8 @@ pub fn inspect(rules: Rules, order: Order, machine: Machine) -> Verdict {
 
   required = requirements.of(rules, order)
   slots = known_slots(order, machine)
-  serves = assignment.assign(rules, required, machine.parts, Room(rules, required, slots))
+  room = Room(rules, required, usable_slots(rules, required, machine.parts, slots))
+  serves = assignment.assign(rules, required, machine.parts, room)
   var findings = Findings {
     requirements: required,
     slots,
@@ -196,6 +221,7 @@ pub fn inspect(rules: Rules, order: Order, machine: Machine) -> Verdict {
 
     :pass(findings)
   } else {
+    findings.make_way(rules)
     :rework(findings)
   }
 }

@@ -1,7 +1,7 @@
 import json
 import random
 import ./factory { Factory, Kind }
-import ./helpers { machine_of, order_of, sample_rules }
+import ./helpers { machine_of, order_of, sample_rules, sample_rules_ignoring }
 import ./model
 import ./rules { RulesFile }
 
@@ -174,6 +174,28 @@ test "a slot can't be in two groups" {
     kind: "equivalent slot",
     name: "B",
   }
+}
+
+fn outcome_ignoring(models: Str, lines: Str, parts: Str) -> Text {
+  outcome_under(sample_rules_ignoring(models), lines, parts)
+}
+
+test "an ignored part is left over only where a missing line would have no slot" {
+  expect outcome_ignoring("I", "CPU=C", "CPU=I LAN=I") == "-CPU +CPU"
+  expect outcome_ignoring("I", "D1=W", "D1=I D2=W") == "pass"
+  expect outcome_ignoring("I", "D1=W", "D1=I D2") == "-D1"
+  expect outcome_ignoring("I", "D1=W", "D1=I D2=X") == "-D1 +D2"
+}
+
+test "just enough ignored parts make way, starting in a missing line's own slot" {
+  expect outcome_ignoring("I", "D2=W", "D1=I D2=I D3=I") == "-D2 +D2"
+  expect outcome_ignoring("I", "D1=W D2=W", "D2=I D1=I D3") == "-D1 -D2 +D2"
+  expect outcome_ignoring("I", "D1=W D2=X", "D1=X D3=I D2=I") == "-D1 +D3"
+}
+
+test "an ignored part's slot makes no room for a pair" {
+  expect outcome_ignoring("I", "D1=BIG D2=W", "D1=X D2=X D3") == "-D2"
+  expect outcome_ignoring("I", "D1=BIG D2=W", "D1=X D2=X D3=I") == "-D1 -D2 +D1 +D2"
 }
 
 // Deals each requirement's parts out to its lines.

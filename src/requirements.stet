@@ -143,6 +143,14 @@ pub fn Requirement.accepts_alone(self, rules: Rules, part: Part) -> Bool {
   @slots is [slot] and rules.group(part.slot) == rules.group(slot) and @recipes.has([part.model])
 }
 
+// Whether the part is of an ignored model, and no requirement could use it where it is.
+pub fn is_bystander(rules: Rules, requirements: [Requirement], part: Part) -> Bool {
+  rules.is_ignored(part.model) and not requirements.any(requirement => {
+    requirement.allows(part.model)
+      and requirement.slots.any(slot => rules.group(slot) == rules.group(part.slot))
+  })
+}
+
 // Whether the two could trade parts and both still be met.
 pub fn Requirement.is_like(self, rules: Rules, other: Requirement) -> Bool {
   not @is_matched

@@ -1,7 +1,7 @@
 import random
 import ./batch { Machine, Part }
 import ./factory { Factory, Kind }
-import ./helpers { line_of, sample_rules }
+import ./helpers { line_of, sample_rules, sample_rules_ignoring }
 import ./inspection
 import ./orders { Order }
 import ./report
@@ -160,6 +160,15 @@ test "a pair that was exchanged for one part takes a swap and a move" {
 test "an exchange is missed if a part that stayed now serves another line" {
   expect rework_list(["D1=X D2=Y | D1=Y D2=P", "D1=P | D1=Z"])
     == ["Return Z from b D1 to stores", "Move P from a D2 to b D1", "Fetch X for a D2"]
+}
+
+test "nothing is put in an ignored part's slot, unless a line has no other" {
+  ignoring = sample_rules_ignoring("I")
+  expect rework_list_under(ignoring, ["D1=W | D1=I D2"]) == ["Fetch W for a D2"]
+  expect rework_list_under(ignoring, ["D1=W | D1=I LAN=I"])
+    == ["Return I from a D1 to stores", "Fetch W for a D1"]
+  expect rework_list_under(ignoring, ["D1=BIG | D1=X D2=I", "A1=W | A1=W A2=X"])
+    == ["Return X from a D1 to stores", "Return X from b A2 to stores", "Fetch BIG for a D1"]
 }
 
 // Returns the first word of each step that was followed.

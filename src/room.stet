@@ -7,12 +7,12 @@ import ./rules { Recipe, Rules }
 pub type Room { spare: Map<Name, Int> }
   claim every _, count in @spare { count >= 0 }
 
-// `slots` has each of the machine's slots once, including all that its order names.
+// `slots` has each slot that's available, once. A group with too few for its lines has no room.
 pub fn Room.new(rules: Rules, requirements: [Requirement], slots: [Name]) -> Room {
   var spare = Map<Name, Int>()
   for slot in slots { spare.increment(rules.group(slot)) }
   for requirement in requirements {
-    for slot in requirement.slots { spare[rules.group(slot)] -= 1 }
+    for slot in requirement.slots { spare.get_or_insert(rules.group(slot), 0) -= 1 }
   }
 
   spare.retain((_, count) => count > 0)
