@@ -7,7 +7,7 @@ part proofs/assignment
 import graph
 import ./batch { Part }
 import ./names { Name }
-import ./requirements { Requirement }
+import ./requirements { Requirement, is_bystander }
 import ./room { Room }
 import ./rules { Recipe, Rules }
 import ./meeting {
@@ -51,14 +51,17 @@ spec fn Area.allows(self, rules: Rules, serves: [Size?]) -> Bool {
 
 // Returns, for each part, the index of the one requirement that it serves, if any. If an area's
 // parts can meet all its requirements with none left over, they do, and otherwise they fill as many
-// lines as they can. Either way, as many of those lines as possible get the ordered model.
+// lines as they can. Either way, as many of those lines as possible get the ordered model. A part
+// of an ignored model may serve a requirement, but needn't.
 pub fn assign(rules: Rules, requirements: [Requirement], parts: [Part], room: Room) -> List<Size?> {
   claim is_approved(requirements, parts, result)
   claim is_whole(rules, requirements, parts, result)
 
   var serves = List<Size?>.filled(parts.size, none)
   areas = area_names(rules, requirements)
-  parts_by_area = indexes(parts).group_by(index => areas.get(rules.group(parts[index].slot)))
+  parts_by_area = indexes(parts)
+    .filter(index => not is_bystander(rules, requirements, parts[index]))
+    .group_by(index => areas.get(rules.group(parts[index].slot)))
   in_search_order = indexes(requirements).sorted_by(index => search_key(rules, requirements[index]))
   requirements_by_area =
     in_search_order.group_by(index => areas.get(rules.group(requirements[index].slots[0])))
@@ -157,7 +160,7 @@ fn Area.search(
     for way in (if is_repeat { first_way } else { 0 })..ways.size {
       if best.score >= limit { return }
       next = @give(rules, draft, index, ways[way]) else continue
-      position = @position(next, way)
+      position = @position(rules, next, way)
       if seen.has(position) { continue }
       seen.add(position)
       answer = @finish(rules, next.serves)
@@ -190,13 +193,14 @@ fn Area.limit(self, rules: Rules, draft: Draft, start: Size) -> Score {
     recipes.extend(usable)
   }
 
-  so_far = @score(draft.serves)
+  so_far = @score(rules, draft.serves)
   spare_slots = draft.room.spare_beside(rules, @requirements)
   added = min(wanted.values().sum(), most_lines(stock, recipes, spare_slots))
   exact = wanted.map((model, count) => min(count, stock.get(model) else 0)).sum()
 
-  // To use every part, each one beyond one for every line has to go in a pair.
-  pairs = stock.values().sum() - added
+  // To use every part that isn't ignored, each one beyond one for every line has to go in a pair.
+  stock.retain((model, _) => not rules.is_ignored(model))
+  pairs = max(stock.values().sum() - added, 0)
   is_complete = so_far.met_lines + added == @line_count()
     and pairs <= added
     and stock.all((model, _) => recipes.any(recipe => recipe.has(model)))
@@ -223,11 +227,11 @@ fn most_lines(stock: Map<Name, Int>, recipes: Set<Recipe>, spare_slots: Int) -> 
   singles + min(twins + mixable / 2, spare_slots)
 }
 
-fn Area.position(self, draft: Draft, first_way: Size) -> Position {
+fn Area.position(self, rules: Rules, draft: Draft, first_way: Size) -> Position {
   Position {
     is_used: draft.serves.map(served => served is not none),
     is_met: indexes(@requirements).map(index => draft.serves.has(index)),
-    score: @score(draft.serves),
+    score: @score(rules, draft.serves),
     first_way,
   }
 }
@@ -291,8 +295,20 @@ fn Area.give(self, rules: Rules, draft: Draft, index: Size, way: Way) -> Draft? 
   Draft { serves, room: try draft.room.after(rules, @requirements[index], way.recipe) }
 }
 
+// Returns the best answer that gives the open requirements one part each. The cheapest matching may
+// use an ignored part and leave another over, so one that avoids ignored parts is tried too.
+fn Area.finish(self, rules: Rules, serves: List<Size?>) -> Answer {
+  proved require @allows(rules, serves)
+  claim @allows(rules, result.serves)
+
+  cheapest = @match_free(rules, serves, avoids_ignored: false)
+  if not @parts.any(part => rules.is_ignored(part.model)) { return cheapest }
+  avoiding = @match_free(rules, serves, avoids_ignored: true)
+  if avoiding.score >= cheapest.score { avoiding } else { cheapest }
+}
+
 // Matches the free parts, one each, with the requirements that are still open.
-fn Area.finish(self, rules: Rules, take serves: List<Size?>) -> Answer {
+fn Area.match_free(self, rules: Rules, take serves: List<Size?>, avoids_ignored: Bool) -> Answer {
   proved require @allows(rules, serves)
   claim @allows(rules, result.serves)
 
@@ -301,7 +317,9 @@ fn Area.finish(self, rules: Rules, take serves: List<Size?>) -> Answer {
   var costs = List<u32>()
   for index in open {
     for part in free {
-      costs.push(u32(cost(rules, @requirements[index], @parts[part], open.size)))
+      is_avoided = avoids_ignored and rules.is_ignored(@parts[part].model)
+      penalty = if is_avoided { unmet_cost(open.size) } else { 0 }
+      costs.push(u32(cost(rules, @requirements[index], @parts[part], open.size) + penalty))
     }
   }
 
@@ -315,7 +333,7 @@ fn Area.finish(self, rules: Rules, take serves: List<Size?>) -> Answer {
     serves[part] = open[row]
   }
 
-  score = @score(serves)
+  score = @score(rules, serves)
   Answer { serves, score }
 }
 
@@ -323,12 +341,14 @@ fn Area.finish(self, rules: Rules, take serves: List<Size?>) -> Answer {
 // number of parts that are in an equivalent slot.
 fn cost(rules: Rules, requirement: Requirement, part: Part, line_count: Size) -> Int {
   substitute_cost = line_count + 1
-  if not requirement.accepts_alone(rules, part) { return substitute_cost * (substitute_cost + 1) }
+  if not requirement.accepts_alone(rules, part) { return unmet_cost(line_count) }
   model_cost = if part.model == requirement.model { 0 } else { substitute_cost }
   model_cost + if requirement.slots.has(part.slot) { 0 } else { 1 }
 }
 
-fn Area.score(self, serves: [Size?]) -> Score {
+fn unmet_cost(line_count: Size) -> Int { (line_count + 1) * (line_count + 2) }
+
+fn Area.score(self, rules: Rules, serves: [Size?]) -> Score {
   var met_lines = 0, exact_lines = 0
   for index, requirement in @requirements {
     part = serves.find(index) else continue
@@ -336,7 +356,8 @@ fn Area.score(self, serves: [Size?]) -> Score {
     if @parts[part].model == requirement.model { exact_lines += requirement.slots.size }
   }
 
-  is_complete = met_lines == @line_count() and not serves.has(none)
+  is_complete = met_lines == @line_count()
+    and indexes(@parts).all(at => serves[at] is not none or rules.is_ignored(@parts[at].model))
   Score { is_complete, met_lines, exact_lines }
 }
 

@@ -198,6 +198,21 @@ test "an ignored part's slot makes no room for a pair" {
   expect outcome_ignoring("I", "D1=BIG D2=W", "D1=X D2=X D3=I") == "-D1 -D2 +D1 +D2"
 }
 
+test "a part of an ignored model still fills a line that asks for it" {
+  expect outcome_ignoring("W", "D1=W!", "D1=W D2=W LAN=W") == "pass"
+  expect outcome_ignoring("W", "D1=W", "LAN=W") == "-D1"
+  expect outcome_ignoring("Y", "D1=X", "D1=Y") == "pass"
+  expect outcome_ignoring("Y", "D1=X!", "D1=Y D2") == "-D1"
+  expect outcome_ignoring("X", "D1=BIG", "D1=X D2=X D3=X") == "pass"
+}
+
+test "an ignored part doesn't take a line and leave another part over" {
+  expect outcome_ignoring("X", "D1=X", "D1=X D2=Y") == "pass"
+  expect outcome_ignoring("Y", "D1=X", "D1=Y D2=N16") == "pass"
+  expect outcome_ignoring("BIG", "D1=BIG", "D1=BIG D2=X D3=X") == "pass"
+  expect outcome_ignoring("Y", "D1=X", "D1=Y D2=N16 D3=W") == "+D3"
+}
+
 // Deals each requirement's parts out to its lines.
 fn parts_by_line(file: RulesFile, order: Order, findings: Findings) -> List<List<Part>> {
   var given = List.filled(order.lines.size, List<Part>())
