@@ -15,7 +15,8 @@ pub data Factory { rules: RulesFile, ordered_models: List<Name>, built_models: L
 pub type Kind =
   | sample_rules
   | random_rules
-  | crowded_rules  // All slots are equivalent and substitutes abound, so parts have many uses.
+  | crowded_rules   // All slots are equivalent and substitutes abound, so parts have many uses.
+  | ignoring_rules  // Any of those, but chips are ignored, and so are some models that orders name.
 
 pub fn Factory.new(edit rng: random.Rng, kind: Kind) -> Factory {
   match kind {
@@ -27,6 +28,12 @@ pub fn Factory.new(edit rng: random.Rng, kind: Kind) -> Factory {
     :random_rules =>
       random_factory(edit rng, 3 + rng.below(3), 1 + rng.below(3), rng.below(3), rng.below(10))
     :crowded_rules => random_factory(edit rng, 3, 1, 0, 6 + rng.below(6))
+    :ignoring_rules => {
+      var maker = Factory(edit rng, pick(edit rng, Kind.all.filter(other => other != kind)))
+      maker.rules.ignored_models = maker.built_models.filter(_ => rng.below(4) == 0)
+      maker.rules.ignored_models.push("CHIP")
+      maker
+    }
   }
 }
 
@@ -110,6 +117,12 @@ pub fn Factory.machine(self, edit rng: random.Rng, id: Str, order: Order) -> Mac
       slot = free.remove(at)
       serial: Text = if rng.below(8) == 0 { "" } else { "{id}.{slot}" }
       if rng.below(12) != 0 { parts.push(Part { slot, model: built, serial, lot }) }
+    }
+  }
+
+  for ignored in @rules.ignored_models {
+    while rng.below(2) == 0 and free.pop() is some(slot) {
+      parts.push(Part { slot, model: ignored, serial: "{id}.{slot}", lot: usual_lot })
     }
   }
 

@@ -5,6 +5,7 @@ import unicode
 import server/scenarios { CommandResult, run_command, write_file }
 import ./batch { Machine, Part }
 import ./factory { Factory, Kind, pick }
+import ./names { Name }
 import ./rules { RulesFile }
 import ./worker
 
@@ -71,7 +72,7 @@ test "from random files, the command prints a report that a worker can follow" w
   set_time_limit(120s)
   with_tool(() => {
     var rng = random.new(2), stock_rng = random.new(4)
-    for round in 0..30 {
+    for round in 0..40 {
       maker = Factory(edit rng, Kind.all[round % Kind.all.size])
       (ordered, machines) = maker.line(edit rng)
       write_file("rules.json", json.encode(maker.rules))
@@ -427,7 +428,7 @@ test "parts with listed placeholders give the report that they would with no ser
     // The last two are also the start and the end of many real serial numbers.
     texts: List<Text> = ["Not Specified", "00000000", "Non défini", "", "PC-SO-0", "D1"]
     var rng = random.new(3)
-    for round in 0..30 {
+    for round in 0..40 {
       maker = Factory(edit rng, Kind.all[round % Kind.all.size])
       (ordered, machines) = maker.line(edit rng)
       listed = List.filled_by(1 + rng.below(4), _ => pick(edit rng, texts))
@@ -1025,5 +1026,39 @@ test "an ignored part still counts toward a hold" with scenarios {
       1 passed, 0 for rework, 3 on hold
 
       """
+  })
+}
+
+test "chips outside the ordered slots give the report that deleting them would" with scenarios {
+  set_time_limit(120s)
+  with_tool(() => {
+    var rng = random.new(5)
+    for round in 0..40 {
+      maker = Factory(edit rng, Kind.all[round % Kind.all.size])
+      (ordered, machines) = maker.line(edit rng)
+      slots: List<Name> = ["LAN1", "LAN2", "AUDIO"]
+      chips: List<Name> = ["I225", "ALC897"]
+      var listing = copy maker.rules, reported = copy machines
+      listing.ignored_models.extend(chips)
+      listing.equivalent_slots[0].extend(slots[..2])
+      for edit machine in reported {
+        for slot in slots.filter(_ => rng.below(4) != 0) {
+          chip = Part { slot, model: pick(edit rng, chips), serial: "{machine.id}.{slot}" }
+          machine.parts.insert(rng.below(machine.parts.size + 1), chip)
+        }
+      }
+
+      orders_json = json.encode(ordered)
+      stock_json = json.encode(maker.stock(edit rng))
+      expect check(json.encode(listing), orders_json, json.encode(reported))
+        == check(json.encode(maker.rules), orders_json, json.encode(machines))
+      expect check_with_stock(stock_json, json.encode(listing), orders_json, json.encode(reported))
+        == check_with_stock(
+          stock_json,
+          json.encode(maker.rules),
+          orders_json,
+          json.encode(machines),
+        )
+    }
   })
 }

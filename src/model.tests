@@ -19,6 +19,15 @@ pub fn choices(file: RulesFile, order: Order, line: Line) -> List<List<Name>> {
   found
 }
 
+// A ban on one line of a set covers the rest.
+fn could_use(file: RulesFile, order: Order, line: Line, model: Name) -> Bool {
+  order.lines
+    .filter(
+      other => other == line or (other.model == line.model and file.matched_sets.has(line.model))
+    )
+    .all(member => choices(file, order, member).any(choice => choice.has(model)))
+}
+
 fn fills(file: RulesFile, order: Order, line: Line, parts: [Part]) -> Bool {
   models = parts.map(part => part.model).sorted()
   parts.all(part => are_equivalent(file, part.slot, line.slot))
@@ -55,12 +64,20 @@ fn is_allowed(file: RulesFile, order: Order, machine: Machine, given: [List<Part
     }
   }
 
-  // Every line, met or not, has to have somewhere to go.
+  // Every line, met or not, has to have somewhere to go. An ignored part that no line could use
+  // gives up its slot for a line, but not for a pair.
   slots = slots_of(order, machine)
+  blocked = machine.parts.filter(part => {
+    file.ignored_models.has(part.model) and not order.lines.any(line => {
+      are_equivalent(file, line.slot, part.slot) and could_use(file, order, line, part.model)
+    })
+  })
+
   slots.all(slot => {
     lines = positions.filter(index => are_equivalent(file, order.lines[index].slot, slot))
-    lines.sum(index => max(given[index].size, 1))
-      <= slots.count(other => are_equivalent(file, other, slot))
+    available = slots.count(other => are_equivalent(file, other, slot))
+      - blocked.count(part => are_equivalent(file, part.slot, slot))
+    lines.sum(index => max(given[index].size, 1)) <= max(available, lines.size)
   })
 }
 
@@ -92,20 +109,23 @@ pub data Judgment { passes: Bool, most_lines_met: Int, ranks: List<Rank> }
 // Judges one way of giving out the parts, or returns none if it breaks a rule.
 pub fn assess(file: RulesFile, order: Order, machine: Machine, given: [List<Part>]) -> Judgment? {
   if not is_allowed(file, order, machine, given) { return none }
+  left_over = machine.parts.filter(part => {
+    not file.ignored_models.has(part.model) and not given.any(parts => parts.has(part))
+  })
+
   ranks = order.lines.map(line => {
     zone = zone_of(file, order, slots_of(order, machine), line.slot)
     members = List.filled_by(given.size, at => at).filter(at => zone.has(order.lines[at].slot))
     filled = members.filter(at => not given[at].is_empty())
     Rank {
-      needs_no_work: filled == members
-        and members.sum(at => given[at].size) == machine.parts.count(part => zone.has(part.slot)),
+      needs_no_work: filled == members and not left_over.any(part => zone.has(part.slot)),
       lines_met: filled.size,
       lines_as_ordered: filled.count(at => given[at][0].model == order.lines[at].model),
     }
   })
 
   met = given.count(parts => not parts.is_empty())
-  passes = met == given.size and given.sum(parts => parts.size) == machine.parts.size
+  passes = met == given.size and left_over.is_empty()
   Judgment { passes, most_lines_met: met, ranks }
 }
 

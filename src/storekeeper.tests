@@ -46,7 +46,7 @@ fn customer_at(
   :rework(findings) = verdict else return none
   var used = List<Name>()
   for at, part in machine.parts {
-    if findings.serves[at] is not none { used.push(part.slot) }
+    if findings.serves[at] is not none or findings.ignored.has(part) { used.push(part.slot) }
   }
 
   for supply in unstocked.supplies.filter(each => each.need.machine == position) {
@@ -152,7 +152,7 @@ fn serve(file: RulesFile, edit customers: List<Customer>, take entries: List<Ent
 
 test "stock goes to whom the storekeeper gives it, from the same lots" (seed: u64) {
   var rng = random.new(seed)
-  for round in 0..30 {
+  for round in 0..40 {
     maker = Factory(edit rng, Kind.all[round % Kind.all.size])
     (orders, machines) = maker.line(edit rng)
     entries = maker.stock(edit rng)

@@ -13,6 +13,7 @@ data Stand {
   order: Order,
   slots: List<Text>,
   verdict: Text,
+  taken_out: List<Part> = [],
   returned: List<Part> = [],
   short: List<List<Line>> = [],  // the lines of each need that's listed as short
 }
@@ -49,7 +50,9 @@ fn Worker.take_out(edit self, text: Str) -> (Part, Place) {
   edit parts = @stands[place.stand].machine.parts
   at = parts.find_where(part => part.slot == place.slot) else panic("{location} is empty")
   expect label(parts[at]) == named
-  (parts.remove(at), place)
+  removed = parts.remove(at)
+  @stands[place.stand].taken_out.push(removed)
+  (removed, place)
 }
 
 fn Worker.put_in(edit self, place: Place, part: Part) {
@@ -254,7 +257,13 @@ pub fn check_report(
   for stand in worker.stands {
     if stand.verdict != "REWORK" { continue }
     expect not stand.short.any(lines => stand.could_fill(file, worker.stores else [], lines))
-    expect model.judge(file, stand.order, stand.completed(file)).passes
+    finished = Stand { ..stand, machine: stand.completed(file) }
+    expect model.judge(file, stand.order, finished.machine).passes
+
+    // An ignored part is taken out only if there was no slot to spare.
+    for part in stand.taken_out.filter(each => file.ignored_models.has(each.model)) {
+      expect finished.empty_slots_like(file, part.slot).is_empty()
+    }
   }
 
   verbs
