@@ -59,9 +59,11 @@ pub fn assign(rules: Rules, requirements: [Requirement], parts: [Part], room: Ro
 
   var serves = List<Size?>.filled(parts.size, none)
   areas = area_names(rules, requirements)
-  parts_by_area = indexes(parts)
-    .filter(index => not is_bystander(rules, requirements, parts[index]))
-    .group_by(index => areas.get(rules.group(parts[index].slot)))
+  parts_by_area = indexes(parts).group_by(index => {
+    part = parts[index]
+    if is_bystander(rules, requirements, part) { none } else { areas.get(rules.group(part.slot)) }
+  })
+
   in_search_order = indexes(requirements).sorted_by(index => search_key(rules, requirements[index]))
   requirements_by_area =
     in_search_order.group_by(index => areas.get(rules.group(requirements[index].slots[0])))

@@ -34,6 +34,10 @@ pub spec fn Findings.leaves_over(self, part: Part) -> Bool {
 }
 
 pub fn Findings.leftovers(self) -> List<Part> {
+  claim if @serves.size == @parts.size {
+    result.is_empty() == every part in serving(@parts, @serves, none) { @ignored.has(part) }
+  }
+
   @parts_serving(none).filter(part => not @ignored.has(part))
 }
 
@@ -80,21 +84,41 @@ pub fn Findings.free_slots(self) -> List<Name> {
   })
 }
 
-// Every missing line needs a slot, or the rework list couldn't be followed. So where a group has
-// too few, ignored parts become leftovers, starting with any in a missing line's own slot.
-fn Findings.make_way(edit self, rules: Rules) {
-  if @ignored.is_empty() { return }
-  missing = @unmet().flat_map(requirement => copy requirement.slots)
-  var lacking = Map<Name, Int>()
-  for slot in missing { lacking.increment(rules.group(slot)) }
-  for slot in @free_slots() { lacking.get_or_insert(rules.group(slot), 0) -= 1 }
+// Ignores the parts of ignored models that serve nothing, unless they're in the way.
+fn Findings.ignore(edit self, rules: Rules) {
+  proved require @serves.size == @parts.size and @ignored.is_empty()
+  claim identical(self, Findings { ..old self, ignored: @ignored }) and @ignore_as_listed(rules)
 
-  for part in @ignored.keys().sorted_by(part => not missing.has(part.slot)) {
-    if edit lacking.get(rules.group(part.slot)) is some(count) and count > 0 {
-      count -= 1
-      @ignored.swap_remove(part)
-    }
+  @ignored = Set.of(@leftovers().filter(part => rules.is_ignored(part.model)))
+  in_the_way = @in_the_way(rules)
+  @ignored = @ignored.difference(Set.of(in_the_way))
+}
+
+// Every missing line needs a slot, or the rework list couldn't be followed. Returns the ignored
+// parts that have to give up theirs, starting with any in a missing line's own slot.
+fn Findings.in_the_way(self, rules: Rules) -> List<Part> {
+  claim every part in result { @miss_a_line_at(rules, part.slot) }
+
+  if @ignored.is_empty() { return [] }
+  missing = @unmet().flat_map(requirement => copy requirement.slots)
+  if missing.is_empty() { return [] }
+  prove every slot in missing { @miss_a_line_at(rules, slot) }
+  free = @free_slots()
+  var parts = List<Part>()
+  for part in @ignored.keys().sorted_by(each => not missing.has(each.slot)) {
+    invariant every other in parts { @miss_a_line_at(rules, other.slot) }
+
+    group = rules.group(part.slot)
+    wanted = missing.count(slot => rules.group(slot) == group)
+    available = free.count(slot => rules.group(slot) == group)
+      + parts.count(other => rules.group(other.slot) == group)
+    if wanted <= available { continue }
+    prove any slot in missing { rules.group(slot) == group }
+    prove @miss_a_line_at(rules, part.slot)
+    parts.push(part)
   }
+
+  parts
 }
 
 // The rules' slot groups cover every kind of chassis, so they don't say which slots this one has.
@@ -127,6 +151,35 @@ pub spec fn Findings.is_complete(self, rules: Rules) -> Bool {
     }
 }
 
+// A line that's missing is for this slot or an equivalent one.
+spec fn Findings.miss_a_line_at(self, rules: Rules, slot: Name) -> Bool {
+  any index, requirement in @requirements {
+    not @serves.has(index)
+      and any ordered in requirement.slots { rules.group(ordered) == rules.group(slot) }
+  }
+}
+
+// Only parts of ignored models are ignored, and one is left over only if a missing line could use
+// its slot.
+pub spec fn Findings.ignore_as_listed(self, rules: Rules) -> Bool {
+  every part in serving(@parts, @serves, none) {
+    if rules.is_ignored(part.model) {
+      not @leaves_over(part) or @miss_a_line_at(rules, part.slot)
+    } else {
+      @leaves_over(part)
+    }
+  }
+}
+
+// Each part is of a model that's ignored, ordered, or approved for one that's ordered.
+pub spec fn has_no_stray_part(rules: Rules, order: Order, machine: Machine) -> Bool {
+  every part in machine.parts {
+    rules.is_ignored(part.model) or any line in order.lines {
+      line.model == part.model or rules.may_use(line.model, part.model)
+    }
+  }
+}
+
 // Each matched set that has several modules is of one model, from one known lot.
 pub spec fn Findings.has_no_mixed_set(self, rules: Rules) -> Bool {
   every index, requirement in @requirements {
@@ -144,6 +197,31 @@ pub spec fn Findings.mix_no_modules(self, rules: Rules, order: Order) -> Bool {
   }
 }
 
+proof fn no_part_is_stray(rules: Rules, order: Order, machine: Machine, findings: Findings) {
+  require is_sound(rules, order, machine, findings)
+  require every part in serving(findings.parts, findings.serves, none) {
+    rules.is_ignored(part.model)
+  }
+
+  claim has_no_stray_part(rules, order, machine)
+
+  prove every at, part in machine.parts {
+    serving(findings.parts, findings.serves, findings.serves[at]).has(part)
+  } by {
+    meeting.a_part_is_among_those_serving(findings.parts, findings.serves, at)
+  }
+}
+
+proof fn complete_means_no_work(rules: Rules, findings: Findings) {
+  require findings.serves.size == findings.parts.size, findings.ignore_as_listed(rules)
+  require is_whole(rules, findings.requirements, findings.parts, findings.serves)
+  claim findings.is_complete(rules)
+    == ((every index in 0..findings.requirements.size { findings.serves.has(index) })
+      and every part in serving(findings.parts, findings.serves, none) {
+        findings.ignored.has(part)
+      })
+}
+
 pub fn inspect(rules: Rules, order: Order, machine: Machine) -> Verdict {
   claim result is not :hold(_)
   claim if result is :rework(findings) and order.names_each_slot_once() {
@@ -157,6 +235,11 @@ pub fn inspect(rules: Rules, order: Order, machine: Machine) -> Verdict {
   }
 
   claim if result is :pass(findings) | :rework(findings) { findings.mix_no_modules(rules, order) }
+
+  claim if result is :pass(findings) | :rework(findings) { findings.ignore_as_listed(rules) }
+
+  // Ignoring some models lets no machine ship with a part that nobody asked for.
+  claim if result is :pass(_) { has_no_stray_part(rules, order, machine) }
 
   // A customer who bans substitutes is never sent a machine without the model that they ordered.
   claim every line in order.lines {
@@ -180,7 +263,7 @@ pub fn inspect(rules: Rules, order: Order, machine: Machine) -> Verdict {
     ignored: Set(),
   }
 
-  findings.ignored = Set.of(findings.leftovers().filter(part => rules.is_ignored(part.model)))
+  findings.ignore(rules)
   prove every index, requirement in findings.requirements {
     modules = serving(machine.parts, findings.serves, index)
     if requirement.is_matched and modules.size > 1 {
@@ -202,6 +285,7 @@ pub fn inspect(rules: Rules, order: Order, machine: Machine) -> Verdict {
     )
   }
 
+  proof complete_means_no_work(rules, findings)
   if findings.unmet().is_empty() and findings.leftovers().is_empty() {
     prove every requirement in findings.requirements {
       any part in machine.parts { requirement.allows(part.model) }
@@ -219,9 +303,9 @@ pub fn inspect(rules: Rules, order: Order, machine: Machine) -> Verdict {
       )
     }
 
+    proof no_part_is_stray(rules, order, machine, findings)
     :pass(findings)
   } else {
-    findings.make_way(rules)
     :rework(findings)
   }
 }
@@ -284,6 +368,16 @@ pub fn inspect_batch(
   claim every position, machine in machines {
     if result[position] is :pass(findings) | :rework(findings) {
       order_book.get(machine.order) is some(order) and findings.mix_no_modules(rules, order)
+    }
+  }
+
+  claim every verdict in result {
+    if verdict is :pass(findings) | :rework(findings) { findings.ignore_as_listed(rules) }
+  }
+
+  claim every position, machine in machines {
+    if result[position] is :pass(_) {
+      order_book.get(machine.order) is some(order) and has_no_stray_part(rules, order, machine)
     }
   }
 

@@ -66,6 +66,17 @@ pub proof fn order_is_ignored(rules: Rules, requirement: Requirement, a: [Part],
   claim meets(rules, requirement, a)
 }
 
+pub proof fn a_part_is_among_those_serving(parts: [Part], serves: [Size?], at: Int) {
+  require parts.size == serves.size, 0 <= at < parts.size
+  decreases parts.size
+  claim serving(parts, serves, serves[at]).has(parts[at])
+
+  last = parts.size - 1
+  if at < last {
+    a_part_is_among_those_serving(parts[..last], serves[..last], at)
+  }
+}
+
 // Giving a free part to a requirement adds it to that one's parts, and to no other's.
 pub proof fn giving_adds_one(parts: [Part], serves: [Size?], at: Int, index: Size) {
   require parts.size == serves.size, 0 <= at < serves.size, serves[at] is none
