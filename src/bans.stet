@@ -69,6 +69,7 @@ pub proof fn a_line_is_reserved(
       owed(rules, order, order.lines, group, next.model) <= slots_in(rules, next.slots, group)
     }
   } by {
+    // A set has a slot for every line of its model, so for every such line with a ban.
     a_set_covers_its_lines(rules, order, order.lines, group, next.model)
   }
 }
