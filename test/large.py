@@ -106,6 +106,15 @@ check("every serial number is a placeholder", orders, unnumbered,
       f"{COUNT} passed, 0 for rework, 0 on hold", {},
       RULES | {"placeholder_serials": [f"NONE {n}" for n in range(COUNT)]})
 
+chips = {f"ONBOARD{n}": f"CHIP{n}" for n in range(4)}
+ignoring = RULES | {"ignored_models": [f"CHIP{n}" for n in range(COUNT)]}
+check("every machine reports chips", orders,
+      [machine(n, "desktop", desktop | chips, [f"L{n}"] * 4) for n in range(COUNT)],
+      f"{COUNT} passed, 0 for rework, 0 on hold", {}, ignoring)
+check("one chip is in a missing part's slot", orders,
+      [machine(n, "desktop", desktop | chips | {"FIXED0": "CHIP0"}, [f"L{n}"] * 4) for n in range(COUNT)],
+      all_rework, {"Return": COUNT, "Fetch": COUNT}, ignoring)
+
 mirrored = [machine(n, f"O{n}", {"CPU": f"C{COUNT - 1 - n}"}) for n in range(COUNT)]
 check("every part is at the far end", [order(f"O{n}", {"CPU": f"C{n}"}) for n in range(COUNT)],
       mirrored, all_rework, {"Swap": COUNT // 2})
@@ -120,6 +129,11 @@ check("a server full of pairs", [server], [machine(0, "server", drives)],
 full = {slot: "AB"[n % 2] for n, slot in enumerate(BAYS)}
 check("servers that pass with pairs", [server], [machine(n, "server", full) for n in range(1000)],
       "1000 passed, 0 for rework, 0 on hold", {})
+
+# Nor may a chip in a spare bay, which is never used, keep the search going.
+check("servers that pass with pairs and a chip", [server],
+      [machine(n, "server", full | {"SPARE": "CHIP0"}) for n in range(1000)],
+      "1000 passed, 0 for rework, 0 on hold", {}, ignoring | {"equivalent_slots": [BAYS + ["SPARE"]]})
 
 # One drive is missing from 48 bays, so no answer uses every part.
 wide = [f"BAY{n}" for n in range(48)]
