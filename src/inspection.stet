@@ -375,6 +375,11 @@ pub fn inspect_batch(
     if verdict is :pass(findings) | :rework(findings) { findings.ignore_as_listed(rules) }
   }
 
+  // No machine goes to rework just for ignored parts that serve nothing.
+  claim every verdict in result {
+    if verdict is :rework(findings) { not findings.is_complete(rules) }
+  }
+
   claim every position, machine in machines {
     if result[position] is :pass(_) {
       order_book.get(machine.order) is some(order) and has_no_stray_part(rules, order, machine)
