@@ -49,7 +49,7 @@ machine that takes the last CPU and the last drive may leave two others short of
 ## The files
 They're all JSON, and [example/](example) has each kind. Names are compared exactly.
 
-**Rules** has four lists, each optional.
+**Rules** has five lists, each optional.
 - `equivalent_slots`: groups of slots. A part ordered for one may be in any other of its group.
   Groups that share a matched set are judged as one.
 - `substitutes`: `{"for": MODEL, "use": [MODEL]}`, or two models in `use` for a pair of smaller
@@ -64,6 +64,14 @@ They're all JSON, and [example/](example) has each kind. Names are compared exac
   no `#`. They're compared as serial numbers are, and the whole text has to match, so listing "N/A"
   leaves "N/A-7" a serial number. An entry that's repeated or blank changes nothing. Nothing is a
   placeholder unless it's listed.
+- `ignored_models`: models such as the chips that come on a motherboard, as in `["I225", "ALC897"]`.
+  Their parts aren't left over, so they send no machine to rework, aren't returned, moved or
+  swapped, and aren't in the report. Listing "I225" leaves "I225-V" a part like any other. An entry
+  that's repeated, or that no machine reports, changes nothing, and one that's empty or padded is
+  refused. Such a part still counts in three ways:
+  - Its serial number and slot can hold a machine, as any part's can.
+  - It can fill a line that orders its model, or accepts it as a substitute.
+  - It takes up its slot. If a missing line could get no other, the part is a leftover after all.
 
 **Orders** is a list. Each has an `id`, `ban_substitutes` and `lines`. A line has a `slot` and a
 `model`, and may have a `ban_substitutes` of its own. A ban covers pairs too.
@@ -92,12 +100,17 @@ were read to the verdicts and lists, before they're worded:
 - **Placeholders.** A part with a listed placeholder has its serial number blanked before anything
   is judged or worded. Nothing else in the batch is changed.
 - **Rules.** No slots count as equivalent, and no substitute as approved, unless the rules file
-  says so. The models that have to be matched, and the placeholders, are exactly those that it
-  lists.
+  says so. The models that have to be matched, the ignored models and the placeholders are exactly
+  those that it lists.
 - **Parts.** Each part serves at most one line or matched set of its machine's own order. That gets
   all its parts or none: the ordered model or one whole approved substitute for each line, in
   equivalent slots. A set of several modules is of one model and one known lot.
-- **PASS.** A machine passes only if every line is filled in that way, with no part left over.
+- **PASS.** A machine passes only if every line is filled in that way, and any other part is of an
+  ignored model. So each of its parts is of a model that's ordered, approved or ignored.
+- **Ignored parts.** A machine doesn't go to rework if every line is filled, and the parts that
+  serve none are all of ignored models. Any other part that serves no line is a leftover. An ignored
+  one is a leftover only if a line for its slot or an equivalent one is missing. That the line could
+  get no other slot, and that the search fills every line when it can, are only tested.
 - **Bans.** A line with a ban is only ever filled by the ordered model. In a machine that passes,
   each such line has a part of its own of that model, in its slot or an equivalent one.
 - **Choosing parts.** Each unfilled line or set is supplied exactly once, or with stock may be
@@ -126,17 +139,21 @@ into a machine has a slot.
 
 **Only tested,** by examples and on random batches, under the sample rules and random ones:
 - Against a judge that tries every assignment: a machine that could pass does, a pair leaves room
-  for the other lines, and parts are kept by the preference that NOTES.md gives.
+  for the other lines, and parts are kept by the preference that NOTES.md gives. That includes
+  machines that also report ignored parts, and orders that name ignored models.
 - By a simulated worker who reads the printed report: its verdicts and totals are right, its list
   can be followed from top to bottom, and then every machine in rework that isn't short passes. With
   stock, the printed pick list is right, nothing that's short could be filled, and a short machine
-  passes once what it lacks is delivered.
+  passes once what it lacks is delivered. An ignored part is taken out only if there's no slot to
+  spare.
 - Against a slow storekeeper: the rounds, their order and the choice of lots.
 - Nothing is fetched for two neighbors that exchanged a part, if each ordered one part or one set
   and can't fill it alone.
 - Serial numbers match whatever their case or padding, for every cased letter and invisible
   character in Unicode.
 - A batch with listed placeholders prints the same report as one with those serial numbers blank.
+- A batch with ignored chips that no order asks for, outside the ordered slots, prints the same
+  report as one with those chips deleted, with or without stock, if they cause no hold.
 - Rules are refused for a substitute that could mix a set and for no other, naming the first, for
   every list of two substitutes among three models.
 
