@@ -92,8 +92,9 @@ slot twice, or if its order is unknown. A listed placeholder isn't a serial numb
 [NOTES.md](NOTES.md) has the finer rules.
 
 ## How sure it is
-**Proved,** for every run that ends with a report, with or without stock, from the files as they
-were read to the verdicts and lists, before they're worded:
+**Proved,** for every run that ends with a report, with or without stock. The proofs reach from the
+files as they were read to the verdicts and lists. A *need* is a line or a matched set that a
+machine's parts don't fill, and a *leftover* is a part that fills no line and isn't ignored.
 - **Holds.** A machine is held exactly when another reports one of its serial numbers, it reports a
   serial number or a slot twice, or its order is unknown. A listed placeholder doesn't count as a
   serial number. Which spellings count as the same serial number or placeholder is only tested.
@@ -102,23 +103,24 @@ were read to the verdicts and lists, before they're worded:
 - **Rules.** No slots count as equivalent, and no substitute as approved, unless the rules file
   says so. The models that have to be matched, the ignored models and the placeholders are exactly
   those that it lists.
-- **Parts.** Each part serves at most one line or matched set of its machine's own order. That gets
-  all its parts or none: the ordered model or one whole approved substitute for each line, in
-  equivalent slots. A set of several modules is of one model and one known lot.
+- **Parts.** Each part fills at most one line or matched set of its machine's own order. A line or a
+  set is filled whole or not at all. Each line gets the ordered model or one whole approved
+  substitute, in its own slot or equivalent ones.
 - **PASS.** A machine passes only if every line is filled in that way, and any other part is of an
   ignored model. So each of its parts is of a model that's ordered, approved or ignored.
-- **Ignored parts.** A machine doesn't go to rework if every line is filled, and the parts that
-  serve none are all of ignored models. Any other part that serves no line is a leftover. An ignored
-  one is a leftover only if a line for its slot or an equivalent one is missing. That the line could
-  get no other slot, and that the search fills every line when it can, are only tested.
+- **Ignored parts.** Once every line is filled, extra parts of ignored models don't send a machine
+  to rework, and an extra part of any other model does. A part of an ignored model is a leftover
+  only if a line for its slot, or an equivalent one, is unfilled. That the line could get no other
+  slot is only tested.
 - **Bans.** A line with a ban is only ever filled by the ordered model. In a machine that passes,
   each such line has a part of its own of that model, in its slot or an equivalent one.
-- **Choosing parts.** Each unfilled line or set is supplied exactly once, or with stock may be
-  listed as short instead. Leftovers, stock or both together fill it whole, under the same rules for
-  substitutes, bans and lots. Without stock, what leftovers don't fill comes from stores.
-- **Matched modules.** If a module of a model in `matched_sets` serves a line, or is chosen for one
-  from leftovers or stock, then it's part of one set that fills all of the order's lines for that
-  line's model. If the set has several modules, they're of one model and one known lot.
+- **Choosing parts.** Parts are chosen for each need exactly once, unless it's listed as short. They
+  fill it whole, under the same rules for substitutes, bans and lots, whether they're leftovers,
+  stock or both. Without stock, what leftovers don't fill comes from stores.
+- **Matched modules.** A module of a model in `matched_sets` counts only as part of a set, which
+  fills all of the order's lines for one ordered model. A set of several modules is of one model and
+  one known lot, whether it was built in or chosen from leftovers or stock. Two sets in one machine
+  needn't match each other, even if a substitute makes them the same model.
 - **Steps.** No step touches a machine that passes or is on hold. Only leftovers are taken out, each
   at most once, and each then goes to exactly one place. A leftover is put only in the machine that
   it was chosen for, in a slot equivalent to one that it was chosen for. What's fetched is a model
@@ -126,12 +128,15 @@ were read to the verdicts and lists, before they're worded:
   an approved substitute for such a line that has no ban.
 - **Stock.** No more of a model and lot is fetched than the stock file has, and the pick list totals
   exactly what's fetched. Each fetched part goes to a machine that it was chosen for.
-- **Short.** A need isn't short if an entry that has parts left could, with the machine's own
-  returned parts, give each of its lines one part of a model that the need accepts. That it accepts
-  every approved substitute, and that no pair could fill it, are only tested.
+- **Short.** A need isn't short if what's left of one stock entry, with its machine's own returned
+  parts, could give each of its lines one part that it accepts. That no pair could fill it is only
+  tested.
 
-Those proofs say that nothing wrong is accepted or listed. They don't say that every good machine
-passes, or that the list is complete and in a workable order.
+Those proofs say that nothing wrong is accepted or listed. It's only tested:
+- that a line accepts its ordered model and every approved substitute, or that every good machine
+  passes, with or without ignored parts
+- that the list has every step that's needed, or that a slot is empty when a part is put in it
+- that the printed report and the exit code match the verdicts and lists.
 
 **Checked on every run,** which stops with no report if a check fails: that the library's matching
 gives no part to two lines, which the proof about parts relies on, and that each part that goes
