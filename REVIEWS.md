@@ -55,3 +55,52 @@ All but the last two follow README.md or NOTES.md. In the first four, I225 and A
 In a scratch copy, `stet prove` still passed with two slips: a line with substitutes no longer
 accepted its own ordered model, and a batch with only passes and holds exited with 0. README.md now
 says that both are only tested.
+
+## 2027-01-09, at 3312d31
+No new bug. The code hasn't changed since the review above, so its bug and its points are still open.
+
+**Tried,** where that review didn't look:
+- 30,000 random batches of up to 12 machines, against a storekeeper written from the stock ticket.
+  Every round, lot, returned part, pick list and short line agreed. The lines under each verdict
+  matched the order and the parts, and no need was left to stores that the returned parts could have
+  filled. Shuffling the parts, lines and substitutes changed no verdict.
+- 10,000 good batches in which neighbors then exchanged up to three parts, with shared lots. Each
+  list had only swaps between neighbors, and no more than were made.
+- By hand: odd serial numbers, a field given twice, `null`, a byte-order mark, UTF-16, a million
+  open brackets, files given in each other's place, and a closed output.
+- For speed: a circle of 100,000 moves, a machine with 1,000 bays, 12,000 random servers with 24
+  bays, and 10,000 machines that are all held, or need parts from next door, or draw on 10,000 lots.
+  The slowest took 15 s: 10,000 machines with eight wrong parts each, and no model used twice.
+
+### For the owner to decide
+README.md and NOTES.md allow all of these. The numbers go on from those above.
+
+9. **Good memory is moved from machine to machine although the stock could top up each set.** Eight
+   servers each order a matched set of eight and report seven, all of lot K1. The stock has eight of
+   K1, so eight fetches would do. The list has 28 moves as well, and strips the last server bare,
+   since leftovers are shared out first. This is the stock ticket's server with one dead module,
+   when a batch has several of one lot.
+10. **A machine can be short although the stock would finish it,** when a line with no ban gets the
+    ordered model that a banned line needs. In each case, PRO may replace SSD.
+    - M1 and M2 are equivalent, and both order SSD, with a ban on M1 alone. The machine has an SSD
+      in M2, and the stock has five PRO. M1 is short, yet with a PRO in M1 the machine passes.
+    - The machine is bare, the ban is on M2 alone, and the stock has one SSD and five PRO. The SSD is
+      fetched for M1, and M2 is short.
+    - A, X and B stand in that order. A and B each lack an SSD, and only B has a ban. X has an SSD and
+      a PRO too many, and the stock is empty. A gets the SSD, the PRO is returned, and B is short.
+      Bans go first for stock, but not for leftovers.
+11. **A misspelled entry in `matched_sets` lets mixed memory pass, without a word.** With "Ram-16"
+    listed, two RAM-16 of lots K1 and K2 pass. Nothing warns of an entry that no file mentions.
+12. **A batch that lacks a machine still exits with 0.** If order Q was never built, and two machines
+    name order O instead, both pass and Q isn't mentioned. An empty batch, `[]`, exits with 0 too.
+13. **Failed detection is taken for a bad build.** A machine that reports no parts at all isn't held,
+    so its whole order is moved in or fetched. A set whose modules report no lot is returned and
+    fetched again, and that will repeat if the machine can't read lots.
+14. **Short can name a slot that the list has just filled.** M1, M2 and M3 are equivalent, and order
+    SSD, NIC and GPU. The machine has its NIC in M1, and the stock has one SSD. The report says
+    "Fetch SSD for A M3", and then "A: GPU in M3" under Short. The empty slot is M2.
+15. **One blank field refuses the whole batch.** `"serial": null` and `"lot": ""` both do, even on an
+    ignored chip, though `"serial": ""` and `"lot": null` count as unknown.
+16. **A faulty server with only 24 bays can take seconds.** The worst of the 12,000 took 9 s, with 15
+    lines, a matched set across two slot groups, and 66 substitutes in the rules. About one in 200
+    took over a second. README.md gives only 2 ms for 24 bays, which is its own tests' average.
