@@ -1062,3 +1062,99 @@ test "chips outside the ordered slots give the report that deleting them would" 
     }
   })
 }
+
+test "modules whose lot is a placeholder aren't a matched set" with scenarios {
+  with_tool(() => {
+    rules_json = `{"matched_sets": ["RAM-16"], "placeholder_serials": ["N/A"]}`
+    orders_json = `
+      [{"id": "SO-1", "ban_substitutes": false, "lines": [
+         {"slot": "A1", "model": "RAM-16"},
+         {"slot": "B1", "model": "RAM-16"},
+         {"slot": "M1", "model": "SSD"}]}]
+      `
+    batch_json = `
+      [{"id": "PC-1", "order": "SO-1", "parts": [
+         {"slot": "A1", "model": "RAM-16", "serial": "R1", "lot": "N/A"},
+         {"slot": "B1", "model": "RAM-16", "serial": "R2", "lot": "N/A"},
+         {"slot": "M1", "model": "SSD", "serial": "D1"}]},
+       {"id": "PC-2", "order": "SO-1", "parts": [
+         {"slot": "A1", "model": "RAM-16", "serial": "R3", "lot": "N/A-7"},
+         {"slot": "B1", "model": "RAM-16", "serial": "R4", "lot": "N/A-7"},
+         {"slot": "M1", "model": "SSD", "serial": "D2", "lot": "N/A"}]},
+       {"id": "PC-3", "order": "SO-1", "parts": [
+         {"slot": "A1", "model": "RAM-16", "serial": "R5", "lot": "n/a"},
+         {"slot": "B1", "model": "RAM-16", "serial": "R6", "lot": "n/a"},
+         {"slot": "M1", "model": "SSD", "serial": "D3"}]}]
+      `
+    result = check(rules_json, orders_json, batch_json)
+    expect result.exit_code == 1
+    expect result.stdout == """
+      PC-1 (order SO-1): REWORK
+        missing: a matched set of 2 x RAM-16 in A1, B1
+        left over: RAM-16 #R1 in A1
+        left over: RAM-16 #R2 in B1
+      PC-2 (order SO-1): PASS
+      PC-3 (order SO-1): REWORK
+        missing: a matched set of 2 x RAM-16 in A1, B1
+        left over: RAM-16 #R5 in A1
+        left over: RAM-16 #R6 in B1
+
+      Rework list
+        1. Return RAM-16 #R1 from PC-1 A1 to stores
+        2. Return RAM-16 #R2 from PC-1 B1 to stores
+        3. Return RAM-16 #R5 from PC-3 A1 to stores
+        4. Return RAM-16 #R6 from PC-3 B1 to stores
+        5. Fetch a matched set of 2 x RAM-16 for PC-1 A1, B1
+        6. Fetch a matched set of 2 x RAM-16 for PC-3 A1, B1
+
+      1 passed, 2 for rework, 0 on hold
+
+      """
+  })
+}
+
+test "a stock entry whose lot is a placeholder has no lot" with scenarios {
+  with_tool(() => {
+    rules_json = `{"matched_sets": ["RAM-16"], "placeholder_serials": ["N/A"]}`
+    orders_json = `
+      [{"id": "SO-1", "ban_substitutes": false, "lines": [
+         {"slot": "A1", "model": "RAM-16"},
+         {"slot": "B1", "model": "RAM-16"},
+         {"slot": "M1", "model": "SSD"}]}]
+      `
+    batch_json = `[{"id": "PC-1", "order": "SO-1", "parts": []}]`
+    stock_json = `
+      [{"model": "RAM-16", "lot": "N/A", "count": 6}, {"model": "SSD", "lot": "n/a", "count": 2}]
+      `
+    result = check_with_stock(stock_json, rules_json, orders_json, batch_json)
+    expect result.exit_code == 1
+    expect result.stdout == """
+      PC-1 (order SO-1): REWORK
+        missing: a matched set of 2 x RAM-16 in A1, B1
+        missing: SSD in M1
+
+      Rework list
+        1. Fetch SSD for PC-1 M1
+
+      Pick list
+        1 x SSD
+
+      Short
+        PC-1: a matched set of 2 x RAM-16 in A1, B1
+
+      0 passed, 1 for rework, 0 on hold
+
+      """
+  })
+}
+
+test "a placeholder's entry repeats one with no lot, or with another placeholder" with scenarios {
+  with_tool(() => {
+    other = each(`null`, `"N/A"`, `"n/a"`, `"Unknown"`)
+    stock_json = `[{"model": "C8", "lot": "N/A", "count": 1}, {"model": "C8", "count": 2, "lot": `
+      + other
+      + `}]`
+    expect check_with_stock(stock_json, `{"placeholder_serials": ["N/A", "unknown"]}`)
+      == refusal("stock.json: entry C8 is listed twice")
+  })
+}
