@@ -7,6 +7,7 @@ import ./batch { Machine, Part }
 import ./factory { Factory, Kind, pick }
 import ./names { Name }
 import ./rules { RulesFile }
+import ./stock { Entry }
 import ./worker
 
 const one_substitute = `{"substitutes": [{"for": "C8", "use": ["C9"]}]}`
@@ -1156,5 +1157,49 @@ test "a placeholder's entry repeats one with no lot, or with another placeholder
       + `}]`
     expect check_with_stock(stock_json, `{"placeholder_serials": ["N/A", "unknown"]}`)
       == refusal("stock.json: entry C8 is listed twice")
+  })
+}
+
+test "placeholders for lots give the answer that no lot would, in the batch and in the stock"
+    with scenarios {
+  set_time_limit(120s)
+  with_tool(() => {
+    // "K-7" starts with a real lot.
+    texts: List<Text> = ["N/A", "0000", "Non défini", "K-7"]
+    var rng = random.new(6)
+    for round in 0..40 {
+      maker = Factory(edit rng, Kind.all[round % Kind.all.size])
+      (ordered, machines) = maker.line(edit rng)
+      listed = List.filled_by(1 + rng.below(3), _ => pick(edit rng, texts))
+      lots: List<Name> = listed.flat_map(text => [text, unicode.lower(text), unicode.upper(text)])
+      var reported = copy machines, blanked = copy machines
+      for position, machine in machines {
+        for at, part in machine.parts {
+          if part.lot == "K" { continue }
+          reported[position].parts[at].lot = pick(edit rng, lots)
+          blanked[position].parts[at].lot = none
+        }
+      }
+
+      // Now and then an entry with no lot is repeated, which is refused.
+      var entries = maker.stock(edit rng)
+      if rng.below(5) == 0 { entries += entries.filter(entry => entry.lot is none) }
+      counted = entries.map(entry => Entry { ..entry, lot: entry.lot else pick(edit rng, lots) })
+      rules_json = json.encode(RulesFile {
+        ..maker.rules,
+        placeholder_serials: listed.map(text => respelled(edit rng, text)),
+      })
+
+      orders_json = json.encode(ordered)
+      expect check(rules_json, orders_json, json.encode(reported))
+        == check(json.encode(maker.rules), orders_json, json.encode(blanked))
+      expect check_with_stock(json.encode(counted), rules_json, orders_json, json.encode(reported))
+        == check_with_stock(
+          json.encode(entries),
+          json.encode(maker.rules),
+          orders_json,
+          json.encode(blanked),
+        )
+    }
   })
 }
