@@ -24,7 +24,8 @@ count in these three cases?
 8. Where two or more modules fill an order's lines for one model, and any of them is of a model in
    `matched_sets`, they're all of one model and one known lot, in a machine that passes and after
    rework.
-9. A part with a listed placeholder gives exactly the report that it would with no serial number.
+9. A listed placeholder gives exactly the answer that no serial number gives, or for a lot, that no
+   lot gives.
 10. With `--stock`, the list never fetches more of a model and lot than the stock has, and the pick
     list is exactly what it fetches.
 11. A need is listed as short only if the stock that's left, with the machine's own returned parts,
@@ -84,6 +85,7 @@ count in these three cases?
 - An exchange is any way for two neighbors' leftovers to meet a need of each. It comes before either
   one's first choice of lot or substitute.
 - Without `--stock`, what's fetched is always the ordered model. Stores are assumed to have it.
+- A lot that's empty or padded is refused like any such name, even if it spells a placeholder.
 - A count is written in plain digits, so `2.0` and `1e2` are refused, as is one that's over 2^63 - 1.
 - A ban puts a machine first in a round even if the rules have no substitute for that model.
 - The halves of a pair that isn't a matched set are drawn one at a time, so their lots may differ.

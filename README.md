@@ -60,10 +60,11 @@ They're all JSON, and [example/](example) has each kind. Names are compared exac
   RAM-16 is listed and two of them may replace a RAM-32, list RAM-32 too. A listed model may be
   replaced by one that isn't.
 - `placeholder_serials`: texts such as "Not Specified", which parts report in place of a serial
-  number. A part that reports one has no serial number, so it holds no machine and is printed with
-  no `#`. They're compared as serial numbers are, and the whole text has to match, so listing "N/A"
-  leaves "N/A-7" a serial number. An entry that's repeated or blank changes nothing. Nothing is a
-  placeholder unless it's listed.
+  number or a lot. Such a serial number is none, so it holds no machine and is printed with no `#`.
+  Such a lot is no lot, in the batch and in the stock, so it matches no other. They're compared as
+  serial numbers are, and the whole text has to match, so listing "N/A" leaves "N/A-7" a serial
+  number or a lot. An entry that's repeated or blank changes nothing. Nothing is a placeholder
+  unless it's listed.
 - `ignored_models`: models such as the chips that come on a motherboard, as in `["I225", "ALC897"]`.
   Their parts aren't left over, so they send no machine to rework, aren't returned, moved or
   swapped, and aren't in the report. Listing "I225" leaves "I225-V" a part like any other. An entry
@@ -85,7 +86,7 @@ move in.
 **The stock** is a list of entries like `{"model": "RAM-16", "lot": "K2", "count": 6}`, and is only
 read. The lot is optional, but a set of several modules can't come from an entry without one. The
 count is a whole number, 0 or more. No two entries may have the same model and lot, or the same
-model and no lot. What isn't listed is out of stock.
+model and no lot, and a placeholder counts as no lot there too. What isn't listed is out of stock.
 
 A machine is held if another reports one of its serial numbers, if it reports a serial number or a
 slot twice, or if its order is unknown. A listed placeholder isn't a serial number.
@@ -98,8 +99,8 @@ machine's parts don't fill, and a *leftover* is a part that fills no line and is
 - **Holds.** A machine is held exactly when another reports one of its serial numbers, it reports a
   serial number or a slot twice, or its order is unknown. A listed placeholder doesn't count as a
   serial number. Which spellings count as the same serial number or placeholder is only tested.
-- **Placeholders.** A part with a listed placeholder has its serial number blanked before anything
-  is judged or worded. Nothing else in the batch is changed.
+- **Placeholders.** A serial number or a lot that's a listed placeholder is blanked, in the batch
+  and in the stock, before anything is judged or worded. Nothing else in them is changed.
 - **Rules.** No slots count as equivalent, and no substitute as approved, unless the rules file
   says so. The models that have to be matched, the ignored models and the placeholders are exactly
   those that it lists.
@@ -156,7 +157,7 @@ into a machine has a slot.
   and can't fill it alone.
 - Serial numbers match whatever their case or padding, for every cased letter and invisible
   character in Unicode.
-- A batch with listed placeholders prints the same report as one with those serial numbers blank.
+- Files with listed placeholders get the same answer as with those serial numbers or lots left out.
 - A batch with ignored chips that no order asks for, outside the ordered slots, prints the same
   report as one with those chips deleted, with or without stock, if they cause no hold.
 - Rules are refused for a substitute that could mix a set and for no other, naming the first, for

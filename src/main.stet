@@ -33,7 +33,7 @@ claim before report.text(machines, verdicts, plan) {
     and identical(verdicts, inspection.inspect_batch(factory_rules, order_book, machines))
     and inspection.are_unambiguous(verdicts)
     and if stock.parse called {
-      last stock.parse returned counted
+      last stock.parse(_, factory_rules.placeholder_serials) returned counted
         and identical(plan, rework.plan(factory_rules, verdicts, counted))
     } else {
       identical(plan, rework.plan(factory_rules, verdicts, none))
@@ -53,7 +53,10 @@ fn run(options: Options) -> Outcome {
   factory_rules = load(options.rules, source => rules.parse(source))
   order_book = load(options.orders, source => orders.parse(source))
   detected = load(options.batch, source => batch.parse(source))
-  counted = options.stock.map(file => load(file, source => stock.parse(source)))
+  counted = options.stock.map(file => {
+    load(file, source => stock.parse(source, factory_rules.placeholder_serials))
+  })
+
   machines = placeholders.cleared(factory_rules.placeholder_serials, detected)
   verdicts = inspection.inspect_batch(factory_rules, order_book, machines)
   Outcome {

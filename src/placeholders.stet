@@ -1,11 +1,12 @@
-// Texts such as "Not Specified", which some parts report in place of a serial number. `listed` is
-// always the rules file's list of them, as it was written.
+// Texts such as "Not Specified", which some parts report in place of a serial number or a lot.
+// `listed` is always the rules file's list of them, as it was written.
 part proofs/placeholders
 
 import ./batch { Machine, Part, plain_serial }
 import ./holds
 import ./names { Name }
 import ./orders { Order }
+import ./stock { Entry }
 
 spec fn is_listed(listed: [Text], serial: Text) -> Bool {
   any entry in listed { plain_serial(entry) == serial }
@@ -45,9 +46,17 @@ pub spec fn calls_for_a_hold(
     or not order_book.has(machine.order)
 }
 
-// The part with no serial number, if its own is a placeholder.
+spec fn cleared_lot(listed: [Text], lot: Name?) -> Name? {
+  if lot is some(text) and is_listed(listed, plain_serial(text)) { none } else { lot }
+}
+
+// The part without any serial number or lot that's a placeholder.
 spec fn cleared_part(listed: [Text], part: Part) -> Part {
-  if is_listed(listed, plain_serial(part.serial)) { Part { ..part, serial: "" } } else { part }
+  Part {
+    ..part,
+    serial: if is_listed(listed, plain_serial(part.serial)) { "" } else { part.serial },
+    lot: cleared_lot(listed, part.lot),
+  }
 }
 
 spec fn is_cleared(listed: [Text], detected: Machine, machine: Machine) -> Bool {
@@ -55,7 +64,7 @@ spec fn is_cleared(listed: [Text], detected: Machine, machine: Machine) -> Bool 
     and machine.parts == detected.parts.map(part => cleared_part(listed, part))
 }
 
-// Returns the machines as if their parts had reported no serial number in place of a placeholder.
+// Returns the machines as if their parts had reported nothing in place of a placeholder.
 pub fn cleared(listed: [Text], take machines: List<Machine>) -> List<Machine> {
   claim result.size == (old machines).size
   claim every position, machine in result { is_cleared(listed, (old machines)[position], machine) }
@@ -79,10 +88,25 @@ pub fn cleared(listed: [Text], take machines: List<Machine>) -> List<Machine> {
       }
 
       if placeholders.has(plain_serial(part.serial)) { part.serial = "" }
+      if part.lot is some(lot) and placeholders.has(plain_serial(lot)) { part.lot = none }
     }
   }
 
   machines
+}
+
+// Returns the stock's entries as if they had no lot in place of a placeholder.
+pub fn cleared_entries(listed: [Text], entries: [Entry]) -> List<Entry> {
+  claim result.size == entries.size
+  claim every at, entry in entries {
+    result[at] == Entry { ..entry, lot: cleared_lot(listed, entry.lot) }
+  }
+
+  placeholders = Set.of(listed.map(entry => plain_serial(entry)))
+  entries.map(entry => {
+    is_unknown = entry.lot is some(lot) and placeholders.has(plain_serial(lot))
+    if is_unknown { Entry { ..entry, lot: none } } else { entry }
+  })
 }
 
 // What holds a machine once it's cleared is exactly what calls for a hold in the batch as it was

@@ -1,6 +1,7 @@
 // What stores have.
 import json { Json }
 import ./names { Name, Repeated }
+import ./placeholders { cleared_entries }
 
 pub type Count = Int where it >= 0, "can't be negative"
 
@@ -26,10 +27,13 @@ pub spec fn stocked(stock: Stock?, item: Item) -> Int {
   if stock is some(known) { known.count(item) } else { 0 }
 }
 
-pub fn parse(source: [u8]) -> Stock {
-  claim if succeeds { result.is_just(json.decode_strict<List<Entry>>(source)) }
+// Placeholders are cleared first, so an entry with one repeats its model's entry with no lot.
+pub fn parse(source: [u8], placeholder_lots: [Text]) -> Stock {
+  claim if succeeds {
+    result.is_just(cleared_entries(placeholder_lots, json.decode_strict<List<Entry>>(source)))
+  }
 
-  Stock(json.decode_strict<List<Entry>>(source))
+  Stock(cleared_entries(placeholder_lots, json.decode_strict<List<Entry>>(source)))
 }
 
 // The stock has each entry's count, and nothing else.
