@@ -1203,3 +1203,67 @@ test "placeholders for lots give the answer that no lot would, in the batch and 
     }
   })
 }
+
+test "onboard chips may share a slot or a serial number, but other repeats hold" with scenarios {
+  with_tool(() => {
+    rules_json = `{"equivalent_slots": [["M1", "M2"]], "ignored_models": ["I225", "ALC897"]}`
+    orders_json = `
+      [{"id": "SO-1", "ban_substitutes": false, "lines": [
+         {"slot": "M1", "model": "SSD"}]}]
+      `
+    batch_json = `
+      [{"id": "PC-1", "order": "SO-1", "parts": [
+         {"slot": "M1", "model": "SSD", "serial": "D1"},
+         {"slot": "ONBOARD", "model": "I225", "serial": "N1"},
+         {"slot": "ONBOARD", "model": "ALC897"}]},
+       {"id": "PC-2", "order": "SO-1", "parts": [
+         {"slot": "M1", "model": "SSD", "serial": "D2"},
+         {"slot": "LAN1", "model": "I225", "serial": "N2"},
+         {"slot": "LAN2", "model": "I225", "serial": "N2"}]},
+       {"id": "PC-3", "order": "SO-1", "parts": [
+         {"slot": "ONBOARD", "model": "I225", "serial": "N3"},
+         {"slot": "ONBOARD", "model": "ALC897"}]},
+       {"id": "PC-4", "order": "SO-1", "parts": [
+         {"slot": "M1", "model": "SSD", "serial": "D4"},
+         {"slot": "LAN1", "model": "I225", "serial": "D4"}]},
+       {"id": "PC-5", "order": "SO-1", "parts": [
+         {"slot": "M1", "model": "SSD", "serial": "D5"},
+         {"slot": "M2", "model": "I225", "serial": "N5"},
+         {"slot": "M2", "model": "ALC897"}]},
+       {"id": "PC-6", "order": "SO-1", "parts": [
+         {"slot": "M1", "model": "SSD", "serial": "D6"},
+         {"slot": "ONBOARD", "model": "I225", "serial": "N6"},
+         {"slot": "ONBOARD", "model": "TPM"}]},
+       {"id": "PC-7", "order": "SO-1", "parts": [
+         {"slot": "M1", "model": "SSD", "serial": "D7"},
+         {"slot": "LAN1", "model": "I225", "serial": "N7"}]},
+       {"id": "PC-8", "order": "SO-1", "parts": [
+         {"slot": "M1", "model": "SSD", "serial": "D8"},
+         {"slot": "LAN1", "model": "I225", "serial": "N7"}]}]
+      `
+    result = check(rules_json, orders_json, batch_json)
+    expect result.exit_code == 1
+    expect result.stdout == """
+      PC-1 (order SO-1): PASS
+      PC-2 (order SO-1): PASS
+      PC-3 (order SO-1): REWORK
+        missing: SSD in M1
+      PC-4 (order SO-1): HOLD
+        serial number D4 is reported twice
+      PC-5 (order SO-1): HOLD
+        slot M2 is reported twice
+      PC-6 (order SO-1): HOLD
+        slot ONBOARD is reported twice
+      PC-7 (order SO-1): HOLD
+        serial number N7 is also reported by PC-8
+      PC-8 (order SO-1): HOLD
+        serial number N7 is also reported by PC-7
+
+      Rework list
+        1. Fetch SSD for PC-3 M1
+
+      2 passed, 1 for rework, 5 on hold
+
+      """
+  })
+}
