@@ -1043,8 +1043,14 @@ test "chips outside the ordered slots give the report that deleting them would" 
       listing.ignored_models.extend(chips)
       listing.equivalent_slots[0].extend(slots[..2])
       for edit machine in reported {
-        for slot in slots.filter(_ => rng.below(4) != 0) {
-          chip = Part { slot, model: pick(edit rng, chips), serial: "{machine.id}.{slot}" }
+        // They often share a slot or a serial number, and are sometimes just alike.
+        for _ in 0..rng.below(6) {
+          chip = Part {
+            slot: pick(edit rng, slots),
+            model: pick(edit rng, chips),
+            serial: "{machine.id}.{pick(edit rng, slots)}",
+          }
+
           machine.parts.insert(rng.below(machine.parts.size + 1), chip)
         }
       }

@@ -41,6 +41,25 @@ pub fn slots_of(order: Order, machine: Machine) -> List<Name> {
   slots
 }
 
+// Whether the machine reports a slot or a serial number twice, other than for two ignored parts
+// that are away from its order's slots.
+pub fn has_a_bad_repeat(file: RulesFile, order: Order, machine: Machine) -> Bool {
+  reported = machine.parts + machine.empty_slots.map(slot => Part { slot, model: "nothing" })
+  for at, a in reported {
+    for b in reported[..at] {
+      is_repeat = a.slot == b.slot or (a.serial == b.serial and not a.serial.is_empty())
+      is_excused = [a, b].all(part => {
+        file.ignored_models.has(part.model)
+          and not order.lines.any(line => are_equivalent(file, line.slot, part.slot))
+      })
+
+      if is_repeat and not is_excused { return true }
+    }
+  }
+
+  false
+}
+
 // `given` has the parts for each line, which is unmet if it has none.
 fn is_allowed(file: RulesFile, order: Order, machine: Machine, given: [List<Part>]) -> Bool {
   for index, line in order.lines {
