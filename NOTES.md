@@ -1,22 +1,14 @@
 # Notes
 
 ## Open questions
-Parts of `ignored_models` are meant never to be left over or mentioned. Is it right that they still
-count in these three cases?
-- **Holds.** A chip's serial number that two machines report holds both, and is printed, since rule
-  4 has to hold. So does a serial number or a slot that one machine reports twice, as before. If the
-  chips all report one text, list it in `placeholder_serials`.
-- **In the way.** If an ignored part takes up a slot that a missing line can't do without, it's a
-  leftover like any other, or the list couldn't be followed (rule 6). If it's really soldered on,
-  then the order or the report names the wrong slot, and a hold might suit better.
-- **Ordered.** If an order does name an ignored model, or accepts it as a substitute, such a part
-  can fill that line (rules 5 and 6). It's then named if it's a substitute, as any other is.
+None.
 
 ## Rules that must always hold
 1. Each physical part satisfies at most one requirement.
 2. A customer who bans substitutes never gets one, either as built or through rework.
 3. Rework never touches a machine that already passes, or one that's on hold.
-4. A serial number that two machines report, and that isn't a listed placeholder, puts both on hold.
+4. A serial number that two machines report, and that isn't a listed placeholder, puts both on hold,
+   even if it's an ignored part's.
 5. A machine that isn't on hold passes exactly when its parts can fill its order with none left over.
 6. The rework list can be followed from top to bottom, and then every machine in rework that isn't
    listed as short passes.
@@ -43,8 +35,11 @@ count in these three cases?
 - All of a set's lines are filled alike, never one with a module and another with a pair.
 - Neighbors are next to each other in the batch file. They're compared first, but a leftover may
   move to any machine in the batch.
-- A machine that reports a serial number twice is held, since one physical part could otherwise
-  count for two requirements.
+- A machine that reports a serial number or a slot twice is held, since one physical part could
+  otherwise count for two requirements. But any two of its ignored parts may share either, if
+  neither is in a slot that its order names, or an equivalent one.
+- An ignored part that takes up a slot which a missing line can't do without is a leftover like any
+  other. And one can fill a line that orders its model, or accepts it as a substitute.
 - A part that serves a requirement stays, even a substitute in a failing machine whose model another
   machine ordered. Only leftovers move.
 - Each machine's parts are given to its lines before its neighbors are looked at. So where a machine
@@ -54,6 +49,7 @@ count in these three cases?
 - Each group of equivalent slots is judged by itself, but groups that share a matched set are judged
   as one.
 - The search within a machine has no time limit. README.md has to warn of that.
+- The points of 2027-01-09 in REVIEWS.md stand, except where a rule here says otherwise.
 - Stock serves only the needs that leftovers don't, and returned parts aren't added to it.
 - Stock is drawn in three rounds: by machines that ordered models alone would finish, by those that
   substitutes too would finish, and by the rest, which draw what they can. In each round, machines
@@ -94,6 +90,8 @@ count in these three cases?
 - A leftover that stays put keeps its slot, so a part that's moved in may get an equivalent one.
 - An order that no machine names is ignored, and several machines may name the same order.
 - A held machine isn't compared with its order, but its serial numbers can still hold others.
+- An unknown order names no slot, so repeats among its machine's ignored parts aren't given as
+  reasons for the hold.
 - Padding is any character at either end that can't be seen: a space of any kind, a control
   character such as NUL, or a zero-width one. A serial number that's all padding counts as none.
 - A file is refused if it has an unknown field, a name that's empty or padded, an order

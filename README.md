@@ -70,7 +70,9 @@ They're all JSON, and [example/](example) has each kind. Names are compared exac
   swapped, and aren't in the report. Listing "I225" leaves "I225-V" a part like any other. An entry
   that's repeated, or that no machine reports, changes nothing, and one that's empty or padded is
   refused. Such a part still counts in three ways:
-  - Its serial number and slot can hold a machine, as any part's can.
+  - Its serial number and slot can hold a machine. But a machine's *onboard* parts may share them
+    with each other. Those are its ignored parts that aren't in a slot which its order names, or in
+    an equivalent one.
   - It can fill a line that orders its model, or accepts it as a substitute.
   - It takes up its slot. If a missing line could get no other, the part is a leftover after all.
 
@@ -89,16 +91,17 @@ count is a whole number, 0 or more. No two entries may have the same model and l
 model and no lot, and a placeholder counts as no lot there too. What isn't listed is out of stock.
 
 A machine is held if another reports one of its serial numbers, if it reports a serial number or a
-slot twice, or if its order is unknown. A listed placeholder isn't a serial number.
-[NOTES.md](NOTES.md) has the finer rules.
+slot twice other than for two onboard parts, or if its order is unknown. A listed placeholder isn't a
+serial number. [NOTES.md](NOTES.md) has the finer rules.
 
 ## How sure it is
 **Proved,** for every run that ends with a report, with or without stock. The proofs reach from the
 files as they were read to the verdicts and lists. A *need* is a line or a matched set that a
 machine's parts don't fill, and a *leftover* is a part that fills no line and isn't ignored.
 - **Holds.** A machine is held exactly when another reports one of its serial numbers, it reports a
-  serial number or a slot twice, or its order is unknown. A listed placeholder doesn't count as a
-  serial number. Which spellings count as the same serial number or placeholder is only tested.
+  serial number or a slot twice other than for two onboard parts, or its order is unknown. A listed
+  placeholder doesn't count as a serial number. Which spellings count as the same serial number or
+  placeholder is only tested.
 - **Placeholders.** A serial number or a lot that's a listed placeholder is blanked, in the batch
   and in the stock, before anything is judged or worded. Nothing else in them is changed.
 - **Rules.** No slots count as equivalent, and no substitute as approved, unless the rules file
@@ -159,7 +162,8 @@ into a machine has a slot.
   character in Unicode.
 - Files with listed placeholders get the same answer as with those serial numbers or lots left out.
 - A batch with ignored chips that no order asks for, outside the ordered slots, prints the same
-  report as one with those chips deleted, with or without stock, if they cause no hold.
+  report as one with those chips deleted, with or without stock, if they cause no hold. That
+  includes onboard chips that share slots and serial numbers.
 - Rules are refused for a substitute that could mix a set and for no other, naming the first, for
   every list of two substitutes among three models.
 

@@ -24,11 +24,6 @@ pub fn Machine.serials(self) -> List<Text> {
     not serial.is_empty() and any part in @parts { serial == plain_serial(part.serial) }
   }
 
-  claim result.all_distinct(serial => serial) == every j in 0..@parts.size {
-    serial = plain_serial(@parts[j].serial)
-    serial.is_empty() or every i in 0..j { plain_serial(@parts[i].serial) != serial }
-  }
-
   @parts.map(part => plain_serial(part.serial)).filter(serial => not serial.is_empty())
 }
 

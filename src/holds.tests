@@ -1,6 +1,8 @@
 import unicode
 import ./batch { Part }
-import ./helpers { chars_where, is_unseen, machine_of, order_of }
+import ./helpers {
+  chars_where, is_unseen, machine_of, order_of, sample_rules, sample_rules_ignoring,
+}
 import ./orders { Line }
 
 // Returns the holds for machines PC-0, PC-1 and so on, given the serial numbers of each.
@@ -16,7 +18,7 @@ fn holds_for(serials: [List<Text>]) -> List<List<Hold>> {
     }),
   })
 
-  find(Map.of([order], each => (each.id, each)), machines)
+  find(sample_rules(), Map.of([order], each => (each.id, each)), machines)
 }
 
 test "every machine that shares a serial number is held, and no other" {
@@ -74,5 +76,19 @@ test "one part can't be counted twice by being reported in two slots" {
 
 test "a slot can't be both filled and empty" {
   order_book = Map.of([order_of("D1=X")], order => (order.id, order))
-  expect find(order_book, [machine_of("D1=X D1")]) == [[:repeated_slot("D1")]]
+  expect find(sample_rules(), order_book, [machine_of("D1=X D1")]) == [[:repeated_slot("D1")]]
+}
+
+fn holds_ignoring(parts: Str, order_id: Str = "SO-0") -> List<Hold> {
+  order_book = Map.of([order_of("D1=X")], order => (order.id, order))
+  find(sample_rules_ignoring("I"), order_book, [machine_of(parts, order: order_id)])[0]
+}
+
+test "the repeat that's named is the first that isn't among onboard parts" {
+  expect holds_ignoring("LAN=I LAN=I D2=I D2=I") == [:repeated_slot("D2")]
+  expect holds_ignoring(each("LAN=I LAN=I LAN=W", "LAN=I LAN=I LAN")) == [:repeated_slot("LAN")]
+}
+
+test "an unknown order names no slot" {
+  expect holds_ignoring("D1=I D1=I", "SO-9") == [:unknown_order]
 }

@@ -33,12 +33,38 @@ pub spec fn Findings.leaves_over(self, part: Part) -> Bool {
   serving(@parts, @serves, none).has(part) and not @ignored.has(part)
 }
 
+// Parts that share a slot are ignored, so rework never has to tell them apart.
+pub spec fn Findings.share_only_ignored_slots(self) -> Bool {
+  every j in 0..@parts.size {
+    every i in 0..j {
+      if @parts[i].slot == @parts[j].slot {
+        not @leaves_over(@parts[i]) and not @leaves_over(@parts[j])
+      }
+    }
+  }
+}
+
 pub fn Findings.leftovers(self) -> List<Part> {
+  claim if @serves.size == @parts.size and @share_only_ignored_slots() {
+    result.all_distinct(part => part)
+  } by {
+    prove every part in result { @parts.count_of(part) <= 1 } by { is_alone(@parts, part) }
+    prove every part in result { result.count_of(part) <= 1 }
+  }
+
   claim if @serves.size == @parts.size {
     result.is_empty() == every part in serving(@parts, @serves, none) { @ignored.has(part) }
   }
 
   @parts_serving(none).filter(part => not @ignored.has(part))
+}
+
+proof fn is_alone(parts: [Part], part: Part) {
+  require every j in 0..parts.size {
+    every i in 0..j { parts[i] != part or parts[j] != part }
+  }
+
+  claim parts.count_of(part) <= 1
 }
 
 fn Findings.parts_serving(self, requirement: Size?) -> List<Part> {
@@ -324,12 +350,12 @@ pub spec fn are_sound(
   }
 }
 
-// Rework tells a machine's parts apart by their slots, and its requirements by their values.
+// Rework tells a machine's leftovers apart by their slots, and its requirements by their values.
 pub spec fn are_unambiguous(verdicts: [Verdict]) -> Bool {
   every verdict in verdicts {
     if verdict is :rework(findings) {
       findings.serves.size == findings.parts.size
-        and findings.parts.all_distinct(part => part.slot)
+        and findings.share_only_ignored_slots()
         and findings.requirements.all_distinct(each => each)
     }
   }
@@ -348,7 +374,8 @@ pub fn inspect_batch(
   // A machine is held for that or for a fault in its own report, and for nothing else.
   claim every position, machine in machines {
     (result[position] is :hold(_))
-      == (holds.shares_a_serial(machines, position) or holds.is_at_fault(order_book, machine))
+      == (holds.shares_a_serial(machines, position)
+        or holds.is_at_fault(rules, order_book, machine))
   }
 
   claim are_sound(rules, order_book, machines, result)
@@ -386,7 +413,7 @@ pub fn inspect_batch(
     }
   }
 
-  reasons = holds.find(order_book, machines)
+  reasons = holds.find(rules, order_book, machines)
   var verdicts = List<Verdict>()
   for position, machine in machines {
     if reasons[position].is_empty() {

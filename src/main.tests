@@ -1038,17 +1038,23 @@ test "chips outside the ordered slots give the report that deleting them would" 
       maker = Factory(edit rng, Kind.all[round % Kind.all.size])
       (ordered, machines) = maker.line(edit rng)
       slots: List<Name> = ["LAN1", "LAN2", "AUDIO"]
+      lone_slots: List<Name> = ["AUDIO", "ONBOARD"]
       chips: List<Name> = ["I225", "ALC897"]
       var listing = copy maker.rules, reported = copy machines
       listing.ignored_models.extend(chips)
       listing.equivalent_slots[0].extend(slots[..2])
       for edit machine in reported {
-        // They often share a slot or a serial number, and are sometimes just alike.
+        for slot in slots.filter(_ => rng.below(4) != 0) {
+          chip = Part { slot, model: pick(edit rng, chips), serial: "{machine.id}.{slot}" }
+          machine.parts.insert(rng.below(machine.parts.size + 1), chip)
+        }
+
+        // These often share a slot or a serial number, and are sometimes just alike.
         for _ in 0..rng.below(6) {
           chip = Part {
-            slot: pick(edit rng, slots),
+            slot: pick(edit rng, lone_slots),
             model: pick(edit rng, chips),
-            serial: "{machine.id}.{pick(edit rng, slots)}",
+            serial: "{machine.id}.{pick(edit rng, lone_slots)}",
           }
 
           machine.parts.insert(rng.below(machine.parts.size + 1), chip)

@@ -10,7 +10,7 @@ import ./rules { Recipe, Rules, is_one_model }
 pub spec fn serving(parts: [Part], serves: [Size?], index: Size?) -> [Part] {
   claim if parts.size == serves.size { (result.size > 0) == serves.has(index) }
   claim every part in result { parts.has(part) }
-  claim if parts.all_distinct(part => part.slot) { result.all_distinct(part => part.slot) }
+  claim every part: Part { result.count_of(part) <= parts.count_of(part) }
 
   if parts.size == 0 or serves.size == 0 { return [] }
   earlier = serving(parts[..parts.size - 1], serves[..serves.size - 1], index)

@@ -22,7 +22,7 @@ Repeated is Shown {
   fn text(self) -> Text { "{@kind} {@name} is listed twice" }
 }
 
-pub fn first_repeated(names: [Text]) -> Text? {
+fn first_repeated(names: [Text]) -> Text? {
   claim (result is none) == names.all_distinct(name => name)
 
   var seen = Set<Text>()

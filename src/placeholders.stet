@@ -6,6 +6,7 @@ import ./batch { Machine, Part, plain_serial }
 import ./holds
 import ./names { Name }
 import ./orders { Order }
+import ./rules { Rules }
 import ./stock { Entry }
 
 spec fn is_listed(listed: [Text], serial: Text) -> Bool {
@@ -24,26 +25,30 @@ spec fn clash_between(listed: [Text], a: Machine, b: Machine) -> Bool {
   }
 }
 
-spec fn clash_within(listed: [Text], machine: Machine) -> Bool {
-  any j in 0..machine.parts.size {
-    any i in 0..j { clash(listed, machine.parts[i], machine.parts[j]) }
+spec fn clash_within(rules: Rules, listed: [Text], order: Order?, parts: [Part]) -> Bool {
+  any j in 0..parts.size {
+    any i in 0..j {
+      clash(listed, parts[i], parts[j]) and not holds.may_share(rules, order, parts[i], parts[j])
+    }
   }
 }
 
 // Every cause for a hold, in terms of what the machines reported, placeholders and all.
 pub spec fn calls_for_a_hold(
+  rules: Rules,
   listed: [Text],
   order_book: Map<Name, Order>,
   detected: [Machine],
   position: Int,
 ) -> Bool {
   machine = detected.get(position) else return false
+  order = order_book.get(machine.order)
   (any other in 0..detected.size {
     other != position and clash_between(listed, machine, detected[other])
   })
-    or clash_within(listed, machine)
-    or not (machine.parts.map(part => part.slot) + machine.empty_slots).all_distinct(slot => slot)
-    or not order_book.has(machine.order)
+    or clash_within(rules, listed, order, machine.parts)
+    or holds.repeats_a_slot(rules, order, machine)
+    or order is none
 }
 
 spec fn cleared_lot(listed: [Text], lot: Name?) -> Name? {
@@ -112,6 +117,7 @@ pub fn cleared_entries(listed: [Text], entries: [Entry]) -> List<Entry> {
 // What holds a machine once it's cleared is exactly what calls for a hold in the batch as it was
 // read. So a placeholder holds nothing, and hides no other cause.
 pub proof fn holds_ignore_placeholders(
+  rules: Rules,
   listed: [Text],
   order_book: Map<Name, Order>,
   detected: [Machine],
@@ -120,10 +126,11 @@ pub proof fn holds_ignore_placeholders(
   require machines.size == detected.size, every machine in machines { machine.serials() returns _ }
   require every position, machine in machines { is_cleared(listed, detected[position], machine) }
   claim every position, machine in machines {
-    calls_for_a_hold(listed, order_book, detected, position)
-      == (holds.shares_a_serial(machines, position) or holds.is_at_fault(order_book, machine))
+    calls_for_a_hold(rules, listed, order_book, detected, position)
+      == (holds.shares_a_serial(machines, position)
+        or holds.is_at_fault(rules, order_book, machine))
   } by {
-    repeating_is_a_clash(listed, detected[position], machine)
+    repeating_is_a_clash(rules, listed, order_book.get(machine.order), detected[position], machine)
     prove every other in 0..machines.size {
       (any serial in machine.serials() { machines[other].serials().has(serial) })
         == clash_between(listed, detected[position], detected[other])

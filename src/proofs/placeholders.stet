@@ -50,12 +50,25 @@ proof fn have_in_common(ours: [Text], theirs: [Text], serial: Text) {
   }
 }
 
-proof fn repeating_is_a_clash(listed: [Text], detected: Machine, machine: Machine) {
+proof fn repeating_is_a_clash(
+  rules: Rules,
+  listed: [Text],
+  order: Order?,
+  detected: Machine,
+  machine: Machine,
+) {
   require is_cleared(listed, detected, machine)
-  claim machine.serials().all_distinct(serial => serial) == not clash_within(listed, detected)
-  claim machine.parts.map(part => part.slot) == detected.parts.map(part => part.slot)
+  require every part in machine.parts { plain_serial(part.serial) returns _ }
+  claim holds.repeats_a_serial(rules, order, machine.parts)
+    == clash_within(rules, listed, order, detected.parts)
+  claim holds.repeats_a_slot(rules, order, machine) == holds.repeats_a_slot(rules, order, detected)
 
   prove plain_serial("") == ""
+  prove every at, part in machine.parts {
+    part.slot == detected.parts[at].slot
+      and holds.is_onboard(rules, order, part) == holds.is_onboard(rules, order, detected.parts[at])
+  }
+
   prove every j in 0..machine.parts.size {
     every i in 0..j {
       clash(listed, detected.parts[i], detected.parts[j])
@@ -63,5 +76,6 @@ proof fn repeating_is_a_clash(listed: [Text], detected: Machine, machine: Machin
     }
   }
 
-  prove clash_within(listed, detected) == clash_within([], machine)
+  prove clash_within(rules, listed, order, detected.parts)
+    == clash_within(rules, [], order, machine.parts)
 }
