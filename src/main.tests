@@ -1279,3 +1279,107 @@ test "onboard chips may share a slot or a serial number, but other repeats hold"
       """
   })
 }
+
+test "a machine's part fills its line with a ban before an equivalent one" with scenarios {
+  with_tool(() => {
+    rules_json = `
+      {"equivalent_slots": [["M1", "M2"]], "substitutes": [{"for": "SSD", "use": ["PRO"]}]}
+      `
+    orders_json = `
+      [{"id": "SO-1", "ban_substitutes": false, "lines": [
+         {"slot": "M1", "model": "SSD", "ban_substitutes": true},
+         {"slot": "M2", "model": "SSD"}]}]
+      `
+    batch_json = `
+      [{"id": "PC-1", "order": "SO-1", "parts": [
+         {"slot": "M2", "model": "SSD", "serial": "D1"}]}]
+      `
+    stock_json = `[{"model": "PRO", "count": 5}]`
+    result = check_with_stock(stock_json, rules_json, orders_json, batch_json)
+    expect result.exit_code == 1
+    expect result.stdout == """
+      PC-1 (order SO-1): REWORK
+        missing: SSD in M2
+
+      Rework list
+        1. Fetch PRO for PC-1 M1 (substitute for SSD)
+
+      Pick list
+        1 x PRO
+
+      0 passed, 1 for rework, 0 on hold
+
+      """
+  })
+}
+
+test "a leftover goes to the need with a ban" with scenarios {
+  with_tool(() => {
+    rules_json = `{"substitutes": [{"for": "SSD", "use": ["PRO"]}]}`
+    orders_json = `
+      [{"id": "SO-1", "ban_substitutes": false, "lines": [
+         {"slot": "M1", "model": "SSD"}]},
+       {"id": "SO-2", "ban_substitutes": true, "lines": [
+         {"slot": "M1", "model": "SSD"}]}]
+      `
+    batch_json = `
+      [{"id": "PC-1", "order": "SO-1", "parts": []},
+       {"id": "PC-2", "order": "SO-1", "parts": [
+         {"slot": "M1", "model": "SSD", "serial": "D1"},
+         {"slot": "M2", "model": "SSD", "serial": "D2"}]},
+       {"id": "PC-3", "order": "SO-2", "parts": []}]
+      `
+    stock_json = `[{"model": "PRO", "count": 5}]`
+    result = check_with_stock(stock_json, rules_json, orders_json, batch_json)
+    expect result.exit_code == 1
+    expect result.stdout == """
+      PC-1 (order SO-1): REWORK
+        missing: SSD in M1
+      PC-2 (order SO-1): REWORK
+        left over: SSD #D2 in M2
+      PC-3 (order SO-2): REWORK
+        missing: SSD in M1
+
+      Rework list
+        1. Move SSD #D2 from PC-2 M2 to PC-3 M1
+        2. Fetch PRO for PC-1 M1 (substitute for SSD)
+
+      Pick list
+        1 x PRO
+
+      0 passed, 3 for rework, 0 on hold
+
+      """
+  })
+}
+
+test "in a machine's turn, the need with a ban draws first" with scenarios {
+  with_tool(() => {
+    rules_json = `{"substitutes": [{"for": "SSD", "use": ["PRO"]}]}`
+    orders_json = `
+      [{"id": "SO-1", "ban_substitutes": false, "lines": [
+         {"slot": "M1", "model": "SSD"},
+         {"slot": "M2", "model": "SSD", "ban_substitutes": true}]}]
+      `
+    batch_json = `[{"id": "PC-1", "order": "SO-1", "parts": []}]`
+    stock_json = `[{"model": "SSD", "count": 1}, {"model": "PRO", "count": 5}]`
+    result = check_with_stock(stock_json, rules_json, orders_json, batch_json)
+    expect result.exit_code == 1
+    expect result.stdout == """
+      PC-1 (order SO-1): REWORK
+        missing: SSD in M1
+        missing: SSD in M2
+
+      Rework list
+        1. Fetch PRO for PC-1 M1 (substitute for SSD)
+        2. Fetch SSD for PC-1 M2
+
+      Pick list
+        1 x SSD
+        1 x PRO
+
+      0 passed, 1 for rework, 0 on hold
+
+      """
+  })
+}
