@@ -171,6 +171,26 @@ pub fn Factory.line(self, edit rng: random.Rng) -> (List<Order>, List<Machine>) 
   (orders, machines)
 }
 
+// Returns a longer line with few models, where parts are missing, of stray lots, or meant for
+// another order. So needs compete for leftovers, and sets are made up from several machines.
+pub fn Factory.muddled_line(self, edit rng: random.Rng) -> (List<Order>, List<Machine>) {
+  few = List.filled_by(1 + rng.below(3), _ => pick(edit rng, @ordered_models))
+  maker = Factory { ..self, ordered_models: few }
+  orders = List.filled_by(1 + rng.below(4), position => maker.order(edit rng, "SO-{position}"))
+  lots: List<Name> = ["K", "L", "J", "M", "N"]
+  lot_count = 1 + rng.below(lots.size)
+  machines = List.filled_by(2 + rng.below(15), position => {
+    built_for = pick(edit rng, orders)
+    var machine = @machine(edit rng, "PC-{position}", built_for)
+    if rng.below(4) == 0 { machine.order = pick(edit rng, orders).id }
+    machine.parts.retain(_ => rng.below(5) != 0)
+    for edit part in machine.parts { part.lot = pick(edit rng, lots[..lot_count]) }
+    machine
+  })
+
+  (orders, machines)
+}
+
 // Returns a stock that's anything from bare to ample, in the lots that machines have and one more.
 pub fn Factory.stock(self, edit rng: random.Rng) -> List<Entry> {
   lots: List<Name?> = [none, "J", "K", "L"]

@@ -238,7 +238,9 @@ fn check_against_judge(file: RulesFile, order: Order, machine: Machine) -> Bool 
   best = model.judge(file, order, machine)
   expect (verdict is :pass(_)) == best.passes
   expect order.lines.size - findings.unmet().sum(each => each.slots.size) == best.most_lines_met
-  expect model.assess(file, order, machine, parts_by_line(file, order, findings)) == best
+  given = parts_by_line(file, order, findings)
+  expect model.assess(file, order, machine, given) == best
+  expect not model.passes_over_a_ban(file, order, given)
   best.passes
 }
 

@@ -148,6 +148,21 @@ pub fn assess(file: RulesFile, order: Order, machine: Machine, given: [List<Part
   Judgment { passes, most_lines_met: met, ranks }
 }
 
+// Whether a line with a ban is unfilled, while a line like it with no ban has the ordered model.
+pub fn passes_over_a_ban(file: RulesFile, order: Order, given: [List<Part>]) -> Bool {
+  for index, line in order.lines {
+    if not line.ban_substitutes or not given[index].is_empty() { continue }
+    for at, other in order.lines {
+      is_rival = not (order.ban_substitutes or other.ban_substitutes)
+        and other.model == line.model
+        and are_equivalent(file, other.slot, line.slot)
+      if is_rival and given[at].any(part => part.model == line.model) { return true }
+    }
+  }
+
+  false
+}
+
 // Tries every way to give each part to one line or to none, and returns the best of each measure.
 pub fn judge(file: RulesFile, order: Order, machine: Machine) -> Judgment {
   var given = List.filled(order.lines.size, List<Part>())

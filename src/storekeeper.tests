@@ -118,9 +118,10 @@ fn Turn.filled(take self, file: RulesFile, want: Size, choice: [Name]) -> Turn? 
 }
 
 fn Turn.take_all(edit self, file: RulesFile, round: Int) {
-  for at, want in copy @customer.wants {
-    if want.fetched is none and @filled(file, at, [want.lines[0].model]) is some(next) {
-      self = next
+  for has_ban in [true, false] {
+    for at, want in copy @customer.wants {
+      if want.fetched is not none or want.has_ban(@customer.order) != has_ban { continue }
+      if @filled(file, at, [want.lines[0].model]) is some(next) { self = next }
     }
   }
 
