@@ -46,6 +46,10 @@ None.
   was built with substitutes, an exchange may end in a return and a fetch where a swap would do.
 - The list needn't be as short as possible. Needs are met one at a time, so one may take a part that
   would have completed another's set, and a part may be replaced by a leftover just like it.
+- Among a machine's lines for one model in equivalent slots, its parts of that model fill those with
+  a ban first.
+- In each stage of sharing out leftovers, needs with a ban go first. Exchanges between neighbors
+  take no account of that.
 - Each group of equivalent slots is judged by itself, but groups that share a matched set are judged
   as one.
 - The search within a machine has no time limit. README.md has to warn of that.
@@ -54,9 +58,10 @@ None.
 - Stock is drawn in three rounds: by machines that ordered models alone would finish, by those that
   substitutes too would finish, and by the rest, which draw what they can. In each round, machines
   with a ban on a remaining need go first, and otherwise it's line order.
-- In a machine's turn, its needs take the ordered model, in the order of its `missing` lines. From
-  round 2, those still open then try their substitutes, in the rules' order. No choice is revisited,
-  and a need is filled whole or draws nothing. Bans, sets and room for a pair are as for leftovers.
+- In a machine's turn, its needs take the ordered model, those with a ban first, and otherwise in the
+  order of its `missing` lines. From round 2, those still open then try their substitutes, in the
+  rules' order. No choice is revisited, and a need is filled whole or draws nothing. Bans, sets and
+  room for a pair are as for leftovers. Fetches are listed by `missing` line, whichever drew first.
 - A machine's own leftovers that would be returned count toward a set or a pair from stock. They
   stay put if their slots suit, and otherwise are moved.
 - A set of several modules takes the lot that needs the fewest fetched, then the one with the fewest
@@ -67,6 +72,8 @@ None.
 - If a slot group's parts can fill its lines with none left over, it needs no work and is left so,
   even if that takes more substitutes. Otherwise it keeps the parts that fill the most lines. In
   both cases, of the ways to do that, the one that gives the most lines their ordered model is used.
+- If a line has to give way to one with a ban, it's one whose part isn't in its own slot, and
+  otherwise the last in the order.
 - A ban on one line of a matched set covers the whole set.
 - A set of one module needs no lot. In a larger set, a module with no lot matches nothing.
 - A pair doesn't count if it would leave no known slot for another line of the order. A slot isn't
@@ -76,14 +83,14 @@ None.
   slot, and otherwise the first that were reported.
 - Needs are met from the machine's own leftovers, then by exchanges between neighbors, then from
   neighbors, and then from the nearest in the batch. Each stage hands out ordered models before
-  substitutes, and otherwise goes in line order. A need tries its substitutes in the order of the
+  substitutes, and but for bans goes in line order. A need tries its substitutes in the order of the
   rules file, even if a later one is nearer.
 - An exchange is any way for two neighbors' leftovers to meet a need of each. It comes before either
   one's first choice of lot or substitute.
 - Without `--stock`, what's fetched is always the ordered model. Stores are assumed to have it.
 - A lot that's empty or padded is refused like any such name, even if it spells a placeholder.
 - A count is written in plain digits, so `2.0` and `1e2` are refused, as is one that's over 2^63 - 1.
-- A ban puts a machine first in a round even if the rules have no substitute for that model.
+- A ban goes first, wherever it does, even if the rules have no substitute for that model.
 - The halves of a pair that isn't a matched set are drawn one at a time, so their lots may differ.
 - If a machine has more leftovers of a model than a pair from stock can use, it keeps one whose slot
   suits, and otherwise the first that it reported.

@@ -42,9 +42,12 @@ PC-7 keeps its good module, PC-8 gets a substitute, and PC-9 has to wait:
 Leftovers are shared out first. Then stock goes to the machines that ordered models alone would
 finish, then to those that substitutes too would finish, and then the rest draw what they can. In
 each round, machines with a ban on a remaining need go first, and otherwise it's line order.
+Within a machine's turn, its needs with a ban draw first.
 
 **The rounds don't always finish the most machines possible,** since no choice is revisited. A
-machine that takes the last CPU and the last drive may leave two others short of one each.
+machine that takes the last CPU and the last drive may leave two others short of one each. And a ban
+goes first only within its stage, round or turn, so its line can still be short of a part that an
+earlier one gave to a line with no ban.
 
 ## The files
 They're all JSON, and [example/](example) has each kind. Names are compared exactly.
@@ -77,7 +80,10 @@ They're all JSON, and [example/](example) has each kind. Names are compared exac
   - It takes up its slot. If a missing line could get no other, the part is a leftover after all.
 
 **Orders** is a list. Each has an `id`, `ban_substitutes` and `lines`. A line has a `slot` and a
-`model`, and may have a `ban_substitutes` of its own. A ban covers pairs too.
+`model`, and may have a `ban_substitutes` of its own. A ban covers pairs too. With or without
+stock, a machine's parts fill its lines with a ban before equivalent lines for the same model. And in
+each stage of sharing out leftovers, other than exchanges between neighbors, needs with a ban go
+first.
 
 **The batch** lists the machines as they stand on the line. Each has an `id`, its `order` and its
 `parts`. A part has a `slot`, a `model`, a `serial` and a `lot`. Leave out either of the last two if
@@ -148,14 +154,16 @@ into a machine has a slot.
 
 **Only tested,** by examples and on random batches, under the sample rules and random ones:
 - Against a judge that tries every assignment: a machine that could pass does, a pair leaves room
-  for the other lines, and parts are kept by the preference that NOTES.md gives. That includes
-  machines that also report ignored parts, and orders that name ignored models.
+  for the other lines, and parts are kept by the preference that NOTES.md gives, with bans first.
+  That includes machines that also report ignored parts, and orders that name ignored models.
 - By a simulated worker who reads the printed report: its verdicts and totals are right, its list
   can be followed from top to bottom, and then every machine in rework that isn't short passes. With
   stock, the printed pick list is right, nothing that's short could be filled, and a short machine
   passes once what it lacks is delivered. An ignored part is taken out only if there's no slot to
   spare.
-- Against a slow storekeeper: the rounds, their order and the choice of lots.
+- Against a slow search of every leftover: in each stage but the exchanges, bans go first, and each
+  need gets the nearest parts.
+- Against a slow storekeeper: the rounds, their order, bans first and the choice of lots.
 - Nothing is fetched for two neighbors that exchanged a part, if each ordered one part or one set
   and can't fill it alone.
 - Serial numbers match whatever their case or padding, for every cased letter and invisible
@@ -167,8 +175,8 @@ into a machine has a slot.
 - Rules are refused for a substitute that could mix a set and for no other, naming the first, for
   every list of two substitutes among three models.
 
-Random orders have up to four lines, and random batches up to seven machines. Refusing other bad
-files, the lines under each verdict and the preference for near parts are tested by examples alone.
+Random orders have up to four lines, and random batches up to 16 machines. Refusing other bad
+files and the lines under each verdict are tested by examples alone.
 
 The list prefers near parts, but isn't always the shortest possible. The tests' batches of 10,000
 machines each take under a second, with up to 10,000 entries of stock. The search within a machine

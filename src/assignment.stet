@@ -51,8 +51,9 @@ spec fn Area.allows(self, rules: Rules, serves: [Size?]) -> Bool {
 
 // Returns, for each part, the index of the one requirement that it serves, if any. If an area's
 // parts can meet all its requirements with none left over, they do, and otherwise they fill as many
-// lines as they can. Either way, as many of those lines as possible get the ordered model. A part
-// of an ignored model may serve a requirement, but needn't.
+// lines as they can. Either way, as many of those lines as possible get the ordered model, and of
+// lines for one model, those with a ban come first. A part of an ignored model may serve a
+// requirement, but needn't.
 pub fn assign(rules: Rules, requirements: [Requirement], parts: [Part], room: Room) -> List<Size?> {
   claim is_approved(requirements, parts, result)
   claim is_whole(rules, requirements, parts, result)
@@ -325,10 +326,13 @@ fn Area.match_free(self, rules: Rules, take serves: List<Size?>, avoids_ignored:
     }
   }
 
-  for row, chosen in graph.min_cost_assignment(open.size, free.size, costs) {
+  var matching = graph.min_cost_assignment(open.size, free.size, costs)
+    .map(chosen => chosen.map(column => free[column]))
+  @put_bans_first(rules, open, edit matching)
+  for row, chosen in matching {
     invariant every later in row..open.size { not serves.has(open[later]) }
 
-    part = free[chosen else continue]
+    part = chosen else continue
     if serves[part] is not none { panic("the matching gives each part to one row") }
     if not @requirements[open[row]].accepts_alone(rules, @parts[part]) { continue }
     proof one_part_is_enough(self, rules, serves, part, open[row])
@@ -337,6 +341,32 @@ fn Area.match_free(self, rules: Rules, take serves: List<Size?>, avoids_ignored:
 
   score = @score(rules, serves)
   Answer { serves, score }
+}
+
+// `matching` has a part for each open requirement, which it may not accept. An unfilled line with a
+// ban takes the ordered model from an equivalent line with none, which could take a substitute
+// later.
+fn Area.put_bans_first(self, rules: Rules, open: [Size], edit matching: [Size?]) {
+  for row, index in open {
+    banned = @requirements[index]
+    if not banned.has_ban { continue }
+    if matching[row] is some(own) and banned.accepts_alone(rules, @parts[own]) { continue }
+    var rivals = List<(Bool, Size)>()
+    for other in reverse 0..open.size {
+      rival = @requirements[open[other]]
+      part = @parts[matching[other] else continue]
+      if not rival.has_ban
+          and rival.model == banned.model
+          and rival.accepts_alone(rules, part)
+          and banned.accepts_alone(rules, part) {
+        rivals.push((rival.slots.has(part.slot), other))
+      }
+    }
+
+    // A line whose part is in its own slot gives way only if no other can.
+    (_, other) = rivals.min_by(rival => rival.0) else continue
+    matching.swap(row, other)
+  }
 }
 
 // An unmet line costs more than any number of substitutes, and a substitute costs more than any

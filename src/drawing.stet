@@ -64,7 +64,7 @@ fn Line.draw_for(edit self, rules: Rules, machine: Size, models: Models) {
     }
   }
 
-  needs = copy @stations[machine].needs
+  needs = @stations[machine].needs.sorted_by(need => not need.requirement.has_ban)
   for at, need in needs {
     invariant every later in at..needs.size { is_open(@stations, needs[later]) }
     invariant @continues(old self, machine) and @has_no_more_than(old self)

@@ -46,6 +46,14 @@ test "an exact part is given up when another line needs it more" {
   expect outcome("D1=Y D2=X", "D1=Y D2=Z") == "pass"
 }
 
+test "a part fills a line with a ban first, and the other lines keep their own slots' parts" {
+  expect outcome("D1=X! D2=X", "D2=X") == "-D2"
+  expect outcome("D1=W D2=W!", "D1=W") == "-D1"
+  expect outcome("D1=X! D2=X D3=X", "D4=X D3=X") == "-D2"
+  expect outcome("D1=X! D2=X D3=X", "D2=X D3=X") == "-D3"
+  expect outcome("D1=X! A1=X", "A1=X") == "-D1"
+}
+
 test "the part that stays is the ordered model, and then the one in the ordered slot" {
   expect outcome("D1=X", "D1=Y D2=X") == "+D1"
   expect outcome("D2=X", "D1=X D2=X D3=X") == "+D1 +D3"

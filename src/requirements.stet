@@ -7,7 +7,7 @@ import ./rules { Recipe, Rules, is_one_model }
 
 // One line of an order, or all the lines of a matched set. It's met whole or not at all, with the
 // same recipe for each slot. `recipes` has every way to meet it, so a ban is applied only here.
-// `has_ban` just says who draws stock first.
+// `has_ban` just says who is served first.
 pub data Requirement {
   model: Name,
   slots: List<Name>,

@@ -85,6 +85,17 @@ test "the machine that ordered a model gets it before one that would accept it" 
     == ["Move Y from b D1 to c D1", "Fetch X for a D1"]
 }
 
+test "a ban goes first within a stage, but not ahead of an earlier one or an exchange" {
+  good = "S=P | S=P"
+  expect rework_list(["S=W T=W! | U=W"]) == ["Move W from a U to a T", "Fetch W for a S"]
+  expect rework_list(["S=P | S=P T=W", good, "S=W |", "S=W! |"])
+    == ["Move W from a T to d S", "Fetch W for c S"]
+  expect rework_list(["S=P | S=P T=W", "S=W |", "S=W! |"])
+    == ["Move W from a T to b S", "Fetch W for c S"]
+  expect rework_list(["S=P | S=W", "S=W T=W! | S=P"])
+    == ["Swap W from a S with P from b S (neighbors)", "Fetch W for b T"]
+}
+
 test "a set is completed from its own lot, and the good module stays" {
   expect rework_list(["A1=M16 B1=M16 | A2=M16/K", "D1=W | D1=W D2=M16/L D3=M16/K"])
     == ["Return M16 (lot L) from b D2 to stores", "Move M16 (lot K) from b D3 to a B1"]

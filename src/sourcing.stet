@@ -327,7 +327,12 @@ fn station(rules: Rules, machine: Size, verdict: Verdict) -> Station {
 }
 
 fn Line.supply_within(edit self, rules: Rules, distance: Size) {
-  for models in Models.all {
+  // A need with a ban can take nothing but the ordered model, so it goes first.
+  for (models, has_ban) in [
+    (Models.ordered, true),
+    (Models.ordered, false),
+    (Models.approved, false),
+  ] {
     for machine in 0..@stations.size {
       reach = Reach {
         first: max(machine - distance, 0),
@@ -338,6 +343,7 @@ fn Line.supply_within(edit self, rules: Rules, distance: Size) {
       for at, need in needs {
         invariant every later in at..needs.size { is_open(@stations, needs[later]) }
 
+        if need.requirement.has_ban != has_ban { continue }
         supply = @find_supply(rules, need, need.recipes(models), reach) else continue
         @commit(rules, supply)
       }
