@@ -101,6 +101,12 @@ test "a set is completed from its own lot, and the good module stays" {
     == ["Return M16 (lot L) from b D2 to stores", "Move M16 (lot K) from b D3 to a B1"]
 }
 
+test "a module stays, and the one that would have replaced it goes on to the other machine" {
+  set = "S=M16 T=M16"
+  expect rework_list(["{set} | S=M16/K", "{set} | S=M16/K", "C=P | C=P U=M16/K V=M16/K"])
+    == ["Move M16 (lot K) from c U to a T", "Move M16 (lot K) from c V to b T"]
+}
+
 test "a pair moves in only where a second slot is known" {
   expect rework_list(["D1=BIG | D2=X", "A1=W | A1=W A2=X"]) == ["Move X from b A2 to a D1"]
   expect rework_list(["D1=BIG | D1=X", "A1=W | A1=W A2=X"]).last() == "Fetch BIG for a D1"

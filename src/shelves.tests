@@ -111,6 +111,13 @@ test "a leftover that another machine gets doesn't count" {
     == ["Move X from a D1 to b S", "a is short of BIG"]
 }
 
+test "eight servers that each lack a module get one each, and none is moved" {
+  lines = "A1=M16 A2=M16 B1=M16 B2=M16 D1=M16 D2=M16 D3=M16"
+  server = "{lines} S=M16 | {lines.replace("M16", "M16/K")}"
+  expect work_from("M16/K=8", List.filled(8, server[..]))
+    == "abcdefgh".char_list().map(id => "Fetch M16 (lot K) for {id} S")
+}
+
 test "a leftover counts toward only one pair" {
   expect work_from("X=2", ["D1=BIG D2=BIG | D1=X D3 D4"])
     == ["Fetch X for a D4 (substitute for BIG)", "a is short of BIG"]
