@@ -13,6 +13,12 @@ pub fn substitutes(file: RulesFile, model: Name) -> List<List<Name>> {
   file.substitutes.filter(rule => rule.model == model).map(rule => copy rule.recipe[..])
 }
 
+pub fn is_module(file: RulesFile, model: Name) -> Bool {
+  file.matched_sets.any(listed => {
+    listed == model or substitutes(file, listed).any(choice => choice.has(model))
+  })
+}
+
 pub fn choices(file: RulesFile, order: Order, line: Line) -> List<List<Name>> {
   var found: List<List<Name>> = [[line.model]]
   if not (order.ban_substitutes or line.ban_substitutes) { found += substitutes(file, line.model) }

@@ -218,6 +218,23 @@ test "a list from stock can be followed, and leaves short only what can't be fil
   }
 }
 
+test "where sets are made up from several machines, no module leaves needlessly" (seed: u64) {
+  var rng = random.new(seed)
+  for kind in Kind.all {
+    for _ in 0..3 {
+      maker = Factory(edit rng, kind)
+      (orders, machines) = maker.muddled_line(edit rng)
+      entries = maker.stock(edit rng)
+      factory_rules = Rules(maker.rules)
+      verdicts = verdicts_for(factory_rules, orders, machines)
+      unstocked = report.text(machines, verdicts, plan(factory_rules, verdicts, none))
+      _ = worker.check_report(maker.rules, orders, machines, unstocked)
+      stocked = report.text(machines, verdicts, plan(factory_rules, verdicts, Stock(entries)))
+      _ = worker.check_report(maker.rules, orders, machines, stocked, entries)
+    }
+  }
+}
+
 test "random batches give the worker every kind of step" {
   set_time_limit(120s)
   var rng = random.new(1), verbs = Set<Text>()

@@ -15,13 +15,15 @@ data Stand {
   verdict: Text,
   taken_out: List<Part> = [],
   returned: List<Part> = [],
+  sent: List<Part> = [],  // to other machines, with the slots that they left
+  received: List<Part> = [],
   short: List<List<Line>> = [],  // the lines of each need that's listed as short
 }
 
 data Place { stand: Size, slot: Text }
 
 // `stores` has what's left of the stock, if that's known.
-type Worker { stands: List<Stand>, stores: List<Entry>?, bench: Part? = none }
+type Worker { stands: List<Stand>, stores: List<Entry>?, bench: (Part, Place)? = none }
 
 fn around(text: Str, separator: Str) -> (Text, Text) {
   (before, some(after)) = text.cut_text(separator) else panic("expected {separator} in {text}")
@@ -59,6 +61,12 @@ fn Worker.put_in(edit self, place: Place, part: Part) {
   edit parts = @stands[place.stand].machine.parts
   expect parts.all(other => other.slot != place.slot)
   parts.push(Part { ..part, slot: place.slot })
+  @stands[place.stand].received.push(Part { ..part, slot: place.slot })
+}
+
+fn Worker.carry(edit self, part: Part, from: Place, to: Place) {
+  if from.stand != to.stand { @stands[from.stand].sent.push(part) }
+  @put_in(to, part)
 }
 
 // Stores match their lots only if they're asked for a matched set.
@@ -103,20 +111,20 @@ fn Worker.follow(edit self, number: Int, step: Str) {
     (first, first_place) = @take_out(one)
     (second, second_place) = @take_out(other)
     expect rest.ends_with(" (neighbors)") == ((first_place.stand - second_place.stand).abs() == 1)
-    @put_in(first_place, second)
-    @put_in(second_place, first)
+    @carry(second, second_place, first_place)
+    @carry(first, first_place, second_place)
   } else if step.strip_prefix("Move ") is some(rest) {
     (source, destination) = around(rest, " to ")
-    (part, _) = @take_out(source)
-    @put_in(@locate(destination), part)
+    (part, from) = @take_out(source)
+    @carry(part, from, @locate(destination))
   } else if step.strip_prefix("Set aside ") is some(source) {
     expect @bench is none
-    @bench = @take_out(source).0
+    @bench = @take_out(source)
   } else if step.strip_prefix("Fit the set-aside ") is some(rest) {
     (named, destination) = around(rest, " in ")
-    part = @bench.take() else panic("nothing was set aside")
+    (part, from) = @bench.take() else panic("nothing was set aside")
     expect label(part) == named
-    @put_in(@locate(destination), part)
+    @carry(part, from, @locate(destination))
   } else {
     wanted = step.strip_prefix("Fetch ") else panic("can't follow {step}")
     if @stores is none { @fetch(number, wanted) } else { @draw(wanted) }
@@ -259,6 +267,13 @@ pub fn check_report(
     expect not stand.short.any(lines => stand.could_fill(file, worker.stores else [], lines))
     finished = Stand { ..stand, machine: stand.completed(file) }
     expect model.judge(file, stand.order, finished.machine).passes
+
+    // No module goes to another machine only to be replaced by one just like it.
+    for part in stand.sent.filter(each => model.is_module(file, each.model)) {
+      expect not stand.received.any(other => {
+        other.model == part.model and other.lot == part.lot and model.are_equivalent(file, other.slot, part.slot)
+      })
+    }
 
     // An ignored part is taken out only if there was no slot to spare.
     for part in stand.taken_out.filter(each => file.ignored_models.has(each.model)) {
