@@ -25,6 +25,7 @@ None.
 12. A machine that's built as ordered doesn't go to rework for also reporting a part of an ignored
     model.
 13. A stray part of any other model still sends its machine to rework.
+14. No module goes to another machine only to be replaced by one of its model and lot.
 
 ## Rules that the owner has settled
 - A machine with a part too many goes to rework, so a stray part can go back to the machine that
@@ -46,6 +47,9 @@ None.
   was built with substitutes, an exchange may end in a return and a fetch where a swap would do.
 - The list needn't be as short as possible. Needs are met one at a time, so one may take a part that
   would have completed another's set, and a part may be replaced by a leftover just like it.
+- But a module doesn't leave for another machine if its own would then get one of the same model and
+  lot, for that slot or an equivalent one. It stays, and the other machine gets that one. This changes
+  neither which machines are finished, nor the returns, the pick list or Short.
 - Among a machine's lines for one model in equivalent slots, its parts of that model fill those with
   a ban first.
 - In each stage of sharing out leftovers, needs with a ban go first. Exchanges between neighbors
@@ -75,6 +79,8 @@ None.
 - If a line has to give way to one with a ban, it's one whose part isn't in its own slot, and
   otherwise the last in the order.
 - A ban on one line of a matched set covers the whole set.
+- A module is a part whose model is in `matched_sets`, or is in a substitute for one that is. So a
+  drive that's half of a pair may still leave, and be replaced by one just like it.
 - A set of one module needs no lot. In a larger set, a module with no lot matches nothing.
 - A pair doesn't count if it would leave no known slot for another line of the order. A slot isn't
   available if it has an ignored part that no line for that slot group could use.

@@ -18,6 +18,10 @@ steps to carry out, from top to bottom:
 It exits with 0 if every machine passes, 1 if any doesn't, 2 for bad input, and 3 if the report
 couldn't be written.
 
+A module stays in its machine if it would only be replaced, in that slot or an equivalent one, by one
+of the same model and lot. The machine that wanted it gets that one, with or without stock. A module
+is a part whose model comes in matched sets, or may replace one that does.
+
 ## Working from stock
 That list assumes that stores have everything. Give `--stock`, and it fetches only what they have:
 
@@ -160,10 +164,11 @@ into a machine has a slot.
   can be followed from top to bottom, and then every machine in rework that isn't short passes. With
   stock, the printed pick list is right, nothing that's short could be filled, and a short machine
   passes once what it lacks is delivered. An ignored part is taken out only if there's no slot to
-  spare.
+  spare. No module goes to another machine only to be replaced by one of its model and lot.
 - Against a slow search of every leftover: in each stage but the exchanges, bans go first, and each
   need gets the nearest parts.
-- Against a slow storekeeper: the rounds, their order, bans first and the choice of lots.
+- Against a slow storekeeper: the rounds, their order, bans first and the choice of lots. Keeping
+  modules in their machines changes neither those lots, nor what's returned, picked or short.
 - Nothing is fetched for two neighbors that exchanged a part, if each ordered one part or one set
   and can't fill it alone.
 - Serial numbers match whatever their case or padding, for every cased letter and invisible

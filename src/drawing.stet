@@ -26,8 +26,6 @@ fn Line.draw_from_stock(edit self, rules: Rules) {
 
     @take_turn(rules, machine, :approved)
   }
-
-  @supplies.sort_by(supply => supply.rank(@verdicts))
 }
 
 // Takes the machine's turn, and undoes it unless it meets every need.

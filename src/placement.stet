@@ -83,7 +83,7 @@ pub fn place(rules: Rules, verdicts: [Verdict], sources: Sources) -> Placements 
     free: verdicts.map(verdict => if verdict is :rework(found) { found.free_slots() } else { [] }),
     openings: sources.supplies.map(supply => Opening {
       machine: supply.need.machine,
-      slots: supply.need.requirement.slots.flat_map(slot => List.filled(supply.recipe.size, slot)),
+      slots: supply.slots(),
     }),
   }
 
@@ -288,9 +288,7 @@ fn Layout.promise(edit self, rules: Rules, at: Size, slot: Name) {
   }
 
   edit opening = @openings[at]
-  index = opening.slots.find(slot)
-    else opening.slots.find_where(ordered => rules.group(ordered) == rules.group(slot))
-    else panic("the slot suits the part")
+  index = rules.find_like(opening.slots, slot) else panic("the slot suits the part")
   _ = opening.slots.remove(index)
   @free[opening.machine].retain(other => other != slot)
 }

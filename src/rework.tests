@@ -107,6 +107,17 @@ test "a module stays, and the one that would have replaced it goes on to the oth
     == ["Move M16 (lot K) from c U to a T", "Move M16 (lot K) from c V to b T"]
 }
 
+test "the one that goes on is the one that was meant for that module's slot" {
+  set = "S=M16 T=M16"
+  expect rework_list(["{set} | S=M16/K", "{set} | T=M16/K", "C=P | C=P U=M16/K V=M16/K"])
+    == ["Move M16 (lot K) from c V to a T", "Move M16 (lot K) from c U to b S"]
+}
+
+test "nor is a module replaced by one from another slot of its own machine" {
+  expect rework_list(["S=M16 T=M16 | U=M16/K V=M16/K S=M16/K", "S=M16 |"])
+    == ["Move M16 (lot K) from a V to a T", "Move M16 (lot K) from a U to b S"]
+}
+
 test "a pair moves in only where a second slot is known" {
   expect rework_list(["D1=BIG | D2=X", "A1=W | A1=W A2=X"]) == ["Move X from b A2 to a D1"]
   expect rework_list(["D1=BIG | D1=X", "A1=W | A1=W A2=X"]).last() == "Fetch BIG for a D1"

@@ -158,8 +158,24 @@ pub fn Rules.new(file: RulesFile) -> Rules {
 // Two slots are equivalent when they have the same group, which is named after its first slot.
 pub fn Rules.group(self, slot: Name) -> Name { @groups.get(slot) else slot }
 
+// Returns the slot's position in the list, or else the first equivalent one's.
+pub fn Rules.find_like(self, slots: [Name], slot: Name) -> Size? {
+  group = @group(slot)
+  slots.find(slot) else slots.find_where(other => @group(other) == group)
+}
+
 // Whether all of an order's lines for this model have to be filled from one model and one lot.
 pub fn Rules.is_matched(self, model: Name) -> Bool { @matched.has(model) }
+
+// A module is a part that can be in a matched set, as ordered or as a substitute.
+pub fn Rules.module_models(self) -> Set<Name> {
+  var models = copy @matched
+  for model, recipes in @substitutes {
+    if @is_matched(model) { models.extend(recipes.flat_map(recipe => copy recipe[..])) }
+  }
+
+  models
+}
 
 // Whether a machine may have parts of this model that its order doesn't ask for.
 pub fn Rules.is_ignored(self, model: Name) -> Bool { @ignored.has(model) }

@@ -1,6 +1,7 @@
 // Decides where the parts for each unmet requirement come from: the nearest leftovers that will do,
-// or else stores. drawing.stet shares out their stock, if that's known.
-part drawing, proofs/drawing, proofs/sourcing
+// or else stores. drawing.stet shares out their stock, if that's known, and keeping.stet undoes
+// needless moves of modules.
+part drawing, keeping, proofs/drawing, proofs/keeping, proofs/sourcing
 
 import ./batch { Part }
 import ./inspection { Verdict, are_unambiguous, in_rework }
@@ -17,6 +18,13 @@ pub data Need { machine: Size, requirement: Requirement }
 
 // Leftovers that together meet a need, with an item in `drawn` for each part that the stock adds.
 pub data Supply { need: Need, recipe: Recipe, parts: List<Leftover>, drawn: List<Item> = [] }
+
+// The ordered slots that the supply fills. A slot is listed twice for a pair.
+pub fn Supply.slots(self) -> List<Name> {
+  claim every slot in result { @need.requirement.slots.has(slot) }
+
+  @need.requirement.slots.flat_map(slot => List.filled(@recipe.size, slot))
+}
 
 // The needs with no supply are `short` if the stock is known. Otherwise they're `from_stores`,
 // which are assumed to have the ordered model.
@@ -277,6 +285,8 @@ pub fn choose(rules: Rules, verdicts: [Verdict], stock: Stock?) -> Sources {
   line.supply_within(rules, 1)
   line.supply_within(rules, verdicts.size)
   if stock is not none { line.draw_from_stock(rules) }
+  line.keep_modules(rules)
+  line.supplies.sort_by(supply => supply.rank(verdicts))
   proof lists_each_once(line.stations)
   prove every machine: Size {
     every item: Item {

@@ -12,8 +12,10 @@ import ./rules { Rules, RulesFile }
 import ./sourcing { Sources }
 import ./stock { Entry, Stock }
 
-// An unmet need, and once it's filled, the entries that were drawn on.
-data Want { lines: List<Line>, fetched: List<Text>? = none }
+// An unmet need, and once it's filled, the entries that were drawn on and the parts that it kept.
+data Want { lines: List<Line>, fetched: List<Text>? = none, kept: List<Text> = [] }
+
+fn label(part: Part) -> Text { "{part.model}/{part.lot else ""}" }
 
 // `spare` has a slot from the right group for each one that no line is counting on.
 data Customer {
@@ -98,6 +100,7 @@ fn Turn.filled(take self, file: RulesFile, want: Size, choice: [Name]) -> Turn? 
       .filter(part => part.model == wanted and (lot is none or part.lot == lot))
       .sorted_by(part => not model.are_equivalent(file, part.slot, lines[0].slot))
     if kept.first() is some(first) {
+      @customer.wants[want].kept.push(label(first))
       @customer.own.retain(part => part != first)
       continue
     }
@@ -151,11 +154,29 @@ fn serve(file: RulesFile, edit customers: List<Customer>, take entries: List<Ent
   }
 }
 
+// Returns the models and lots of which a machine gives a module away, and then fetches one. The
+// module may stay, and the fetched one go to the other machine.
+fn fetched_back(file: RulesFile, customers: [Customer], unstocked: Sources) -> List<Text> {
+  unstocked.supplies
+    .flat_map(supply => supply.parts.filter(given => given.machine != supply.need.machine))
+    .filter(given => model.is_module(file, given.part.model))
+    .filter(given => customers.any(customer => {
+      customer.position == given.machine
+        and customer.wants.any(want => (want.fetched else []).has(label(given.part)))
+    }))
+    .map(given => label(given.part))
+}
+
 test "stock goes to whom the storekeeper gives it, from the same lots" (seed: u64) {
   var rng = random.new(seed)
-  for round in 0..40 {
+  for round in 0..48 {
     maker = Factory(edit rng, Kind.all[round % Kind.all.size])
-    (orders, machines) = maker.line(edit rng)
+    (orders, machines) = if round < 40 {
+      maker.line(edit rng)
+    } else {
+      maker.muddled_line(edit rng)
+    }
+
     entries = maker.stock(edit rng)
     factory_rules = Rules(maker.rules)
     order_book = Map.of(orders, order => (order.id, order))
@@ -167,21 +188,42 @@ test "stock goes to whom the storekeeper gives it, from the same lots" (seed: u6
     })
 
     serve(maker.rules, edit customers, entries)
-    var fetches = List<Text>(), short = List<Text>()
+    either_way = fetched_back(maker.rules, customers, unstocked)
+    supplies = sourcing.choose(factory_rules, verdicts, Stock(entries)).supplies
+    var fetches = List<(Text, Text)>(), short = List<Text>()
     for customer in customers {
       for want in customer.wants {
-        if want.fetched is none { short.push("{customer.position} {want.lines[0].slot}") }
-        for item in want.fetched else [] {
-          fetches.push("{customer.position} {want.lines[0].model} {item}")
+        fetched = want.fetched else {
+          short.push("{customer.position} {want.lines[0].slot}")
+          continue
         }
+
+        fetches.append(fetched.map(item => (item, "{customer.position} {want.lines[0].model}")))
+        supply = supplies.first_where(each => {
+          each.need.machine == customer.position
+            and each.need.requirement.slots.has(want.lines[0].slot)
+        }) else panic("the need has no supply")
+
+        expect (want.kept + fetched).sorted()
+          == (
+            supply.parts.map(given => label(given.part))
+              + supply.drawn.map(item => "{item.model}/{item.lot else ""}")
+          ).sorted()
       }
     }
 
     plan = rework.plan(factory_rules, verdicts, Stock(entries))
-    expect fetches == plan.steps.filter_map(step => {
+    listed = plan.steps.filter_map(step => {
       :draw(draw) = step else return none
-      "{draw.to.machine} {draw.ordered} {draw.item.model}/{draw.item.lot else ""}"
+      ("{draw.item.model}/{draw.item.lot else ""}", "{draw.to.machine} {draw.ordered}")
     })
+
+    expect fetches.map(fetch => fetch.0).sorted() == listed.map(fetch => fetch.0).sorted()
+    expect fetches.filter(fetch => not either_way.has(fetch.0))
+      == listed.filter(fetch => not either_way.has(fetch.0))
+    expect plan.steps
+      .filter_map(step => if step is :draw(draw) { draw.to.machine } else { none })
+      .is_sorted()
 
     expect short == plan.short.map(need => "{need.machine} {need.requirement.slots[0]}")
     expect customers.flat_map(customer => copy customer.own)

@@ -271,7 +271,9 @@ pub fn check_report(
     // No module goes to another machine only to be replaced by one just like it.
     for part in stand.sent.filter(each => model.is_module(file, each.model)) {
       expect not stand.received.any(other => {
-        other.model == part.model and other.lot == part.lot and model.are_equivalent(file, other.slot, part.slot)
+        other.model == part.model
+          and other.lot == part.lot
+          and model.are_equivalent(file, other.slot, part.slot)
       })
     }
 

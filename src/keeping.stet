@@ -1,0 +1,97 @@
+// Keeps a module in its machine if it would only be replaced there by one of its model and lot. The
+// machine that it was chosen for gets that one instead, so every need has what it had before.
+part of sourcing
+
+// One pass is enough, since a trade never gives another module a replacement.
+fn Line.keep_modules(edit self, rules: Rules) {
+  modules = rules.module_models()
+  by_machine =
+    List<Size>.filled_by(@supplies.size, at => at).group_by(at => @supplies[at].need.machine)
+  for taker in 0..@supplies.size {
+    var at = 0
+    while @supplies[taker].parts.get(at) is some(given) {
+      may_stay = given.machine != @supplies[taker].need.machine and modules.has(given.part.model)
+
+      // What the taker gets in a trade may be able to stay too, so it's looked at next.
+      if not (may_stay
+          and by_machine.get(given.machine) is some(homes)
+          and @keep(rules, taker, at, homes)) {
+        at += 1
+      }
+    }
+  }
+}
+
+// Trades one of the taker's parts for its replacement, if any of its own machine's supplies has
+// one.
+fn Line.keep(edit self, rules: Rules, taker: Size, at: Size, homes: [Size]) -> Bool {
+  module = copy @supplies[taker].parts[at]
+  for home in homes {
+    replacement = @supplies[home].replacement_for(rules, module) else continue
+    spec before = @supplies
+    @supplies.edit_two(taker, home, (to, from) => trade(edit to, at, edit from, replacement))
+    proof stays_whole(before[taker], @supplies[taker])
+    proof stays_whole(before[home], @supplies[home])
+    return true
+  }
+
+  false
+}
+
+// A position in a supply's `parts` or `drawn`.
+type Piece = leftover(Size) | drawn(Size)
+
+// Returns what the supply would put in the module's slot, or else in an equivalent one, if that's
+// of the same model and lot. Its parts that stay put keep their slots, and the rest fill those that
+// are left, in order.
+fn Supply.replacement_for(self, rules: Rules, module: Leftover) -> Piece? {
+  claim if result is some(piece) { @has_like(piece, module.part) }
+
+  if not @recipe.has(module.part.model) { return none }
+  var slots = @slots(), alike = List<Piece>()
+  for at, given in @parts {
+    invariant every piece in alike { @has_like(piece, module.part) }
+
+    if given.machine == @need.machine and rules.find_like(slots, given.part.slot) is some(kept) {
+      _ = slots.remove(kept)
+    } else if given.part.model == module.part.model and given.part.lot == module.part.lot {
+      alike.push(:leftover(at))
+    }
+  }
+
+  for at, item in @drawn {
+    invariant every piece in alike { @has_like(piece, module.part) }
+
+    if item.model == module.part.model and item.lot == module.part.lot { alike.push(:drawn(at)) }
+  }
+
+  alike.get(try rules.find_like(slots, module.part.slot))
+}
+
+fn trade(edit taker: Supply, at: Size, edit home: Supply, replacement: Piece) {
+  proved require at < taker.parts.size and home.has_like(replacement, taker.parts[at].part)
+  claim taker.is_as_good_as(old taker) and home.is_as_good_as(old home)
+  claim every leftover: Leftover {
+    taker.parts.count_of(leftover) + home.parts.count_of(leftover)
+      == (old taker).parts.count_of(leftover) + (old home).parts.count_of(leftover)
+  }
+
+  claim every item: Item {
+    taker.drawn.count_of(item) + home.drawn.count_of(item)
+      == (old taker).drawn.count_of(item) + (old home).drawn.count_of(item)
+  }
+
+  claim every verdicts: List<Verdict> {
+    if is_permitted(verdicts, old taker) and is_permitted(verdicts, old home) {
+      is_permitted(verdicts, taker) and is_permitted(verdicts, home)
+    }
+  }
+
+  match replacement {
+    :leftover(other) => swap(edit taker.parts[at], edit home.parts[other])
+    :drawn(other) => {
+      home.parts.push(taker.parts.remove(at))
+      taker.drawn.push(home.drawn.remove(other))
+    }
+  }
+}
