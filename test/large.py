@@ -8,6 +8,7 @@ import subprocess
 import time
 
 COUNT = 10_000
+SECONDS = 15  # Each batch should take a few, and this allows for a slower machine.
 DIMMS = [f"DIMM{n}" for n in range(4)]
 BAYS = [f"BAY{n}" for n in range(24)]
 FIXED = [f"FIXED{n}" for n in range(8)]
@@ -43,7 +44,7 @@ def run(name, rules, orders, machines, summary, stock=None):
     if stock is not None:
         command += ["--stock", "stock.json"]
     start = time.monotonic()
-    result = subprocess.run(command, capture_output=True, text=True, timeout=60)
+    result = subprocess.run(command, capture_output=True, text=True, timeout=SECONDS)
     print(f"{name}: {time.monotonic() - start:.2f} s")
     assert result.returncode == (0 if ", 0 for rework" in summary else 1), result.stderr
     assert result.stdout.splitlines()[-1] == summary, result.stdout[-200:]
@@ -118,6 +119,21 @@ check("one chip is in a missing part's slot", orders,
 mirrored = [machine(n, f"O{n}", {"CPU": f"C{COUNT - 1 - n}"}) for n in range(COUNT)]
 check("every part is at the far end", [order(f"O{n}", {"CPU": f"C{n}"}) for n in range(COUNT)],
       mirrored, all_rework, {"Swap": COUNT // 2})
+
+# Two runs were given each other's order number. Each machine takes the nearest drives that are left.
+runs = [order(name, dict.fromkeys(BAYS, model)) for name, model in (("O", "SSD-1T"), ("Q", "SSD-2T"))]
+misnamed = [machine(n, "O", dict.fromkeys(BAYS, "SSD-2T")) if n < COUNT // 2
+            else machine(n, "Q", dict.fromkeys(BAYS, "SSD-1T")) for n in range(COUNT)]
+report = run("each half of the line has the other's drives", {}, runs, misnamed, all_rework)
+assert report.count(". Swap ") == COUNT // 2 * len(BAYS)
+assert report.count("(neighbors)") == len(BAYS)
+
+# Modules go from one lot to a set for as long as any lot has four left.
+lot_rng = random.Random(2)
+drawn = [[f"L{lot_rng.randrange(COUNT)}" for _ in DIMMS] for _ in range(COUNT)]
+report = run("every module is of a random lot", RULES, orders, desktops(lambda n: drawn[n]), all_rework)
+lot_sizes = collections.Counter(lot for lots in drawn for lot in lots)
+assert report.count(". Fetch ") == COUNT - sum(size // 4 for size in lot_sizes.values())
 
 # Twelve lines of different models compete for the same pairs, and one drive is missing.
 server = order("server", {slot: f"BIG{n}" for n, slot in enumerate(BAYS[:12])})
