@@ -4,6 +4,7 @@ import collections
 import json
 import os
 import random
+import resource
 import subprocess
 import time
 
@@ -134,6 +135,50 @@ drawn = [[f"L{lot_rng.randrange(COUNT)}" for _ in DIMMS] for _ in range(COUNT)]
 report = run("every module is of a random lot", RULES, orders, desktops(lambda n: drawn[n]), all_rework)
 lot_sizes = collections.Counter(lot for lots in drawn for lot in lots)
 assert report.count(". Fetch ") == COUNT - sum(size // 4 for size in lot_sizes.values())
+
+# Whatever is needed, finding it shouldn't take much longer for its being far away, or nowhere. Each
+# kind gives the models that a machine orders, and the models and lots of the parts that are meant for
+# it. The first half of the line orders other models than the second.
+KINDS = {
+    "one model": lambda n, half: ([f"P{half}"] * 8, [(f"P{half}", None)] * 8),
+    "a model for each part": lambda n, half: ([f"P{n}.{i}" for i in range(8)],
+                                              [(f"P{n}.{i}", None) for i in range(8)]),
+    "pairs": lambda n, half: ([f"P{half}"] * 4, [(f"{make}{half}", None) for make in "AB" * 4]),
+    "sets": lambda n, half: ([f"RAM{half}"] * 8, [(f"RAM{half}", f"L{n}")] * 8),
+}
+KIND_RULES = {
+    "equivalent_slots": [BAYS],
+    "matched_sets": ["RAM0", "RAM1"],
+    "substitutes": [{"for": f"P{half}", "use": [f"A{half}", f"B{half}"]} for half in (0, 1)],
+}
+
+
+# Returns the processor time for a line in this order, where every machine has parts that are meant
+# for the other half.
+def time_line(name, kind, line, change):
+    meant = [KINDS[kind](n, n * 2 // COUNT) for n in range(COUNT)]
+    parts = change([part for n in range(COUNT) for part in meant[COUNT - 1 - n][1]])
+    built = [parts[n * 8:n * 8 + 8] for n in range(COUNT)]
+    machines = [machine(n, f"O{n}", {slot: model for slot, (model, _) in zip(BAYS, built[n])},
+                        [lot for _, lot in built[n]]) for n in line]
+    before = resource.getrusage(resource.RUSAGE_CHILDREN).ru_utime
+    run(f"{kind}, {name}", KIND_RULES,
+        [order(f"O{n}", dict(zip(BAYS, meant[n][0]))) for n in range(COUNT)], machines, all_rework)
+    return resource.getrusage(resource.RUSAGE_CHILDREN).ru_utime - before
+
+
+def scattered(parts):
+    rng, half = random.Random(3), len(parts) // 2
+    return rng.sample(parts[:half], half) + rng.sample(parts[half:], half)
+
+
+side_by_side = [at for n in range(COUNT // 2) for at in (n, COUNT - 1 - n)]
+for kind in KINDS:
+    near = time_line("next door", kind, side_by_side, list)
+    for name, change in (("scattered far away", scattered),
+                         ("nowhere", lambda parts: [(f"WRONG-{model}", lot) for model, lot in parts])):
+        far = time_line(name, kind, range(COUNT), change)
+        assert far < 5 * near + 1, (kind, name, near, far)
 
 # Twelve lines of different models compete for the same pairs, and one drive is missing.
 server = order("server", {slot: f"BIG{n}" for n, slot in enumerate(BAYS[:12])})
