@@ -184,7 +184,8 @@ Random orders have up to four lines, and random batches up to 16 machines. Refus
 files and the lines under each verdict are tested by examples alone.
 
 The list prefers near parts, but isn't always the shortest possible. The tests' batches of 10,000
-machines each take under a second, with up to 10,000 entries of stock. The search within a machine
-is exact, and has no time limit.
+machines take about a second or less, with up to 10,000 entries of stock and however far away the
+parts are, or 3 s if all 24 bays of every machine are wrong. The search within a machine is exact,
+and has no time limit.
 The tests' faulty servers, with pairs in 24 bays, average under 2 ms each. With 48 bays and pairs of
 mixed makes, about one faulty server in a hundred takes over 3 s, and may take far longer.

@@ -188,6 +188,8 @@ fn from_any_lots(
   Supply { need, recipe, parts, drawn }
 }
 
+fn Line.sort_supplies(edit self) { @supplies.sort_by(supply => supply.rank(@verdicts)) }
+
 // Supplies of leftovers alone stay first. The rest go by machine, and then by `missing` line.
 fn Supply.rank(self, verdicts: [Verdict]) -> (Int, Int) {
   if @drawn.is_empty() { return (-1, 0) }

@@ -10,6 +10,7 @@ import ./requirements { Requirement }
 import ./room { Room }
 import ./rules { Recipe, Rules }
 import ./shelves { Shelves }
+import ./spares { Spares }
 import ./stock { Item, Stock, stocked }
 import ./steps { Draw, Fetch, Leftover, Step }
 
@@ -214,18 +215,12 @@ spec fn are_spare(stations: [Station], parts: [Leftover], taken: [Leftover]) -> 
     and every given in parts { is_spare(stations, given) and not taken.has(given) }
 }
 
-// All that decides whether some leftovers are enough for a requirement.
-data Shape { recipe: Recipe, line_count: Size, is_matched: Bool }
-
-// `exhausted` has what the whole batch has failed to supply. Leftovers only dwindle, so there's no
-// need to search for it again.
 type Line {
   verdicts: [Verdict],
   stations: List<Station>,
   stock: ProofOnly<Stock>,
   shelves: Shelves,
   supplies: List<Supply> = [],
-  exhausted: Set<Shape> = Set(),
 }
   claim every station in @stations { station.stays_in_rework(@verdicts) }
   claim every supply in @supplies { is_permitted(@verdicts, supply) and supply.is_whole() }
@@ -240,9 +235,6 @@ type Line {
   claim every item: Item {
     times_drawn(@supplies, item) + @shelves.left(item) == @stock.count(item)
   }
-
-// The positions of the machines that may give parts, from `first` to `last` inclusive.
-data Reach { first: Size, last: Size }
 
 // Each stage hands out ordered models before substitutes, so that a machine that would take
 // anything doesn't get a part that another was meant to have.
@@ -272,21 +264,14 @@ pub fn choose(rules: Rules, verdicts: [Verdict], stock: Stock?) -> Sources {
     }
   }
 
-  known = stock else Stock {}
-  var line = Line {
-    verdicts,
-    stations: List.filled_by(verdicts.size, machine => station(rules, machine, verdicts[machine])),
-    stock: proof_only(known),
-    shelves: Shelves(known),
-  }
-
+  var line = Line(rules, verdicts, stock else Stock {})
   line.supply_within(rules, 0)
   line.undo_exchanges(rules)
   line.supply_within(rules, 1)
   line.supply_within(rules, verdicts.size)
   if stock is not none { line.draw_from_stock(rules) }
   line.keep_modules(rules)
-  line.supplies.sort_by(supply => supply.rank(verdicts))
+  line.sort_supplies()
   proof lists_each_once(line.stations)
   prove every machine: Size {
     every item: Item {
@@ -305,6 +290,20 @@ pub fn choose(rules: Rules, verdicts: [Verdict], stock: Stock?) -> Sources {
     short: if stock is none { [] } else { unmet },
     unused: line.stations.flat_map(each => copy each.leftovers),
     supplies: line.supplies,
+  }
+}
+
+fn Line.new(rules: Rules, verdicts: [Verdict], stock: Stock) -> Line {
+  proved require are_unambiguous(verdicts)
+  claim identical(result.verdicts, verdicts)
+  claim every item: Item { result.stock.count(item) == stock.count(item) }
+
+  prove every verdict in verdicts { are_unambiguous([verdict]) }
+  Line {
+    verdicts,
+    stations: List.filled_by(verdicts.size, machine => station(rules, machine, verdicts[machine])),
+    stock: proof_only(stock),
+    shelves: Shelves(stock),
   }
 }
 
@@ -337,6 +336,8 @@ fn station(rules: Rules, machine: Size, verdict: Verdict) -> Station {
 }
 
 fn Line.supply_within(edit self, rules: Rules, distance: Size) {
+  var spares = Spares(@stations.flat_map(each => copy each.leftovers))
+
   // A need with a ban can take nothing but the ordered model, so it goes first.
   for (models, has_ban) in [
     (Models.ordered, true),
@@ -344,18 +345,18 @@ fn Line.supply_within(edit self, rules: Rules, distance: Size) {
     (Models.approved, false),
   ] {
     for machine in 0..@stations.size {
-      reach = Reach {
-        first: max(machine - distance, 0),
-        last: min(machine + distance, @stations.size - 1),
-      }
-
       needs = copy @stations[machine].needs
       for at, need in needs {
         invariant every later in at..needs.size { is_open(@stations, needs[later]) }
 
         if need.requirement.has_ban != has_ban { continue }
-        supply = @find_supply(rules, need, need.recipes(models), reach) else continue
-        @commit(rules, supply)
+        for recipe in need.recipes(models) {
+          sources = spares.nearest(need.requirement, recipe, machine, distance) else continue
+          supply = @find_supply(rules, need, [recipe], sources) else continue
+          for given in supply.parts { spares.remove(given) }
+          @commit(rules, supply)
+          break
+        }
       }
     }
   }
@@ -378,12 +379,13 @@ fn Line.undo_exchanges(edit self, rules: Rules) {
 }
 
 fn Line.find_exchange(
-  edit self,
+  self,
   rules: Rules,
   models: Models,
   chooser: Size,
   neighbor: Size,
 ) -> (Supply, Supply)? {
+  proved require chooser != neighbor
   claim if result is some((first, second)) { first.is_whole() and second.is_whole() }
   claim if result is some((first, second)) {
     is_permitted(@verdicts, first)
@@ -398,13 +400,17 @@ fn Line.find_exchange(
       and second.drawn.is_empty()
   }
 
-  both = Reach { first: min(chooser, neighbor), last: max(chooser, neighbor) }
   for need in copy @stations[chooser].needs {
     for recipe in need.recipes(models) {
-      first = @find_supply(rules, need, [recipe], both) else continue
+      first = @find_supply(rules, need, [recipe], [chooser, neighbor]) else continue
       for other in copy @stations[neighbor].needs {
-        second =
-          @find_supply(rules, other, other.recipes(models), both, taken: first.parts) else continue
+        second = @find_supply(
+          rules,
+          other,
+          other.recipes(models),
+          [neighbor, chooser],
+          taken: first.parts,
+        ) else continue
         return (first, second)
       }
     }
@@ -455,14 +461,16 @@ fn Line.commit(edit self, rules: Rules, supply: Supply) {
   @supplies.push(supply)
 }
 
+// `sources` has the machines that may give parts, the nearest first.
 fn Line.find_supply(
-  edit self,
+  self,
   rules: Rules,
   need: Need,
   recipes: [Recipe],
-  reach: Reach,
+  sources: [Size],
   taken: [Leftover] = [],
 ) -> Supply? {
+  proved require sources.all_distinct(source => source)
   proved require is_need(@verdicts, need)
   proved require every recipe in recipes { need.requirement.recipes.has(recipe) }
   claim if result is some(supply) { is_permitted(@verdicts, supply) and supply.is_whole() }
@@ -472,16 +480,9 @@ fn Line.find_supply(
 
   for recipe in recipes {
     if @stations[need.machine].room.after(rules, need.requirement, recipe) is none { continue }
-    shape = Shape {
-      recipe,
-      line_count: need.requirement.slots.size,
-      is_matched: need.requirement.is_matched,
+    if @gather(need, recipe, sources, taken) is some(parts) {
+      return Supply { need, recipe, parts }
     }
-
-    if @exhausted.has(shape) { continue }
-    if @gather(need, recipe, reach, taken) is some(parts) { return Supply { need, recipe, parts } }
-    is_whole_batch = reach.first == 0 and reach.last == @stations.size - 1 and taken.is_empty()
-    if is_whole_batch { @exhausted.add(shape) }
   }
 
   none
@@ -493,54 +494,38 @@ spec fn Line.may_give(self, recipe: Recipe, parts: [Leftover], taken: [Leftover]
   }
 }
 
-// Looks outward from the machine until it has seen enough parts, of one lot if that's needed.
+// Returns the first of these machines' leftovers that are enough, of one lot if that's needed.
 fn Line.gather(
   self,
   need: Need,
   recipe: Recipe,
-  reach: Reach,
+  sources: [Size],
   taken: [Leftover],
 ) -> List<Leftover>? {
+  proved require sources.all_distinct(source => source)
   claim if result is some(parts) { @may_give(recipe, parts, taken) }
   claim if result is some(parts) { are_enough(need.requirement, recipe, parts) }
 
   var by_lot = Map<Name?, List<Leftover>>(), complete = List<List<Leftover>>()
-  for distance in 0..=max(need.machine - reach.first, reach.last - need.machine) {
+  for done, source in sources {
     invariant @has_gathered(need, recipe, taken, by_lot, complete)
-    invariant were_passed(by_lot, need.machine, distance, 0, [])
+    invariant were_passed(by_lot, sources[..done], [])
 
-    for side, source in [need.machine - distance, need.machine + distance] {
-      invariant side == 0 or distance > 0 or not reach.first <= need.machine <= reach.last
+    for at, leftover in @stations[source].leftovers {
       invariant @has_gathered(need, recipe, taken, by_lot, complete)
-      invariant were_passed(by_lot, need.machine, distance, side, [])
+      invariant were_passed(by_lot, sources[..done], @stations[source].leftovers[..at])
 
-      if not reach.first <= source <= reach.last { continue }
-      for at, leftover in @stations[source].leftovers {
-        invariant @has_gathered(need, recipe, taken, by_lot, complete)
-        invariant were_passed(
-          by_lot,
-          need.machine,
-          distance,
-          side,
-          @stations[source].leftovers[..at],
-        )
-
-        if not can_help(need.requirement, recipe, leftover.part) or taken.has(leftover) { continue }
-        lot = if need.requirement.needs_one_lot(recipe) { leftover.part.lot } else { none }
-        edit bundle = by_lot.get_or_insert(lot, [])
-        if not is_short_of(need.requirement, recipe, bundle, leftover.part.model) { continue }
-        prove not bundle.has(leftover)
-        bundle.push(leftover)
-        prove @may_give(recipe, bundle, taken)
-        prove is_a_start(need.requirement, recipe, lot, bundle)
-        proof a_full_bundle_is_enough(need.requirement, recipe, lot, bundle)
-        if bundle.size == need.requirement.part_count(recipe) { complete.push(bundle) }
-      }
-
-      if distance == 0 { break }
+      if not can_help(need.requirement, recipe, leftover.part) or taken.has(leftover) { continue }
+      lot = if need.requirement.needs_one_lot(recipe) { leftover.part.lot } else { none }
+      edit bundle = by_lot.get_or_insert(lot, [])
+      if not is_short_of(need.requirement, recipe, bundle, leftover.part.model) { continue }
+      prove not bundle.has(leftover)
+      bundle.push(leftover)
+      prove @may_give(recipe, bundle, taken)
+      prove is_a_start(need.requirement, recipe, lot, bundle)
+      proof a_full_bundle_is_enough(need.requirement, recipe, lot, bundle)
+      if bundle.size == need.requirement.part_count(recipe) { complete.push(bundle) }
     }
-
-    if not complete.is_empty() { break }
   }
 
   // Keep the lot that the machine already has most of.

@@ -67,13 +67,7 @@ test "each stage serves bans first and substitutes last, with the nearest leftov
     rules = Rules(maker.rules)
     verdicts = inspection.inspect_batch(rules, Map.of(orders, order => (order.id, order)), machines)
     for distance in [0, 1, machines.size] {
-      var line = Line {
-        verdicts,
-        stations: List.filled_by(verdicts.size, at => station(rules, at, verdicts[at])),
-        stock: proof_only(Stock {}),
-        shelves: Shelves(Stock {}),
-      }
-
+      var line = Line(rules, verdicts, Stock {})
       expected = slow_stage(rules, line.stations, distance)
       line.supply_within(rules, distance)
       expect line.supplies == expected

@@ -4,6 +4,7 @@ import collections
 import json
 import os
 import random
+import re
 import resource
 import subprocess
 import time
@@ -126,8 +127,13 @@ runs = [order(name, dict.fromkeys(BAYS, model)) for name, model in (("O", "SSD-1
 misnamed = [machine(n, "O", dict.fromkeys(BAYS, "SSD-2T")) if n < COUNT // 2
             else machine(n, "Q", dict.fromkeys(BAYS, "SSD-1T")) for n in range(COUNT)]
 report = run("each half of the line has the other's drives", {}, runs, misnamed, all_rework)
-assert report.count(". Swap ") == COUNT // 2 * len(BAYS)
 assert report.count("(neighbors)") == len(BAYS)
+middle = COUNT // 2
+nearest = {n: middle + 1 + n for n in range(middle - 1)} | {n: COUNT - 1 - n for n in range(middle - 1, COUNT)}
+routes = re.findall(r"(?:Move|Swap|with|Fit the set-aside) \S+ #(\d+)-", report)
+assert collections.Counter(map(int, routes)) == dict.fromkeys(range(COUNT), len(BAYS))
+for source, taker in re.findall(r"#(\d+)-.* (?:to|in) PC(\d+) ", report.partition("Rework list")[2]):
+    assert nearest[int(taker)] == int(source), (source, taker)
 
 # Modules go from one lot to a set for as long as any lot has four left.
 lot_rng = random.Random(2)

@@ -1,22 +1,11 @@
 // Lemmas which show that no leftover is given out twice, and that a supply is whole.
 part of sourcing
 
-// The bundles hold only leftovers that the outward search won't come to again: those of nearer
-// machines, those on the sides that are done at this distance, and those in `seen`.
-spec fn were_passed(
-  bundles: Map<Name?, List<Leftover>>,
-  center: Int,
-  distance: Int,
-  sides_done: Int,
-  seen: [Leftover],
-) -> Bool {
+// The bundles hold only leftovers that the search won't come to again: those of the machines that
+// are done, and those in `seen`.
+spec fn were_passed(bundles: Map<Name?, List<Leftover>>, done: [Size], seen: [Leftover]) -> Bool {
   every _, parts in bundles {
-    every given in parts {
-      center - distance - Int(sides_done > 0)
-          < given.machine
-          < center + distance + Int(sides_done > 1)
-        or seen.has(given)
-    }
+    every given in parts { done.has(given.machine) or seen.has(given) }
   }
 }
 
