@@ -101,6 +101,10 @@ check_stock("bare machines draw on many lots", orders,
              for model in sorted(set(desktop.values())) for n in range(COUNT // 10)],
             {"Fetch": COUNT * 12, "picked": COUNT * 12})
 
+check_stock("every server lacks one module of the same lot", [order("memory", dict.fromkeys(BAYS[:8], "RAM"))],
+            [machine(n, "memory", dict.fromkeys(BAYS[:7], "RAM"), ["K1"] * 7) for n in range(COUNT)],
+            [{"model": "RAM", "lot": "K1", "count": COUNT}], {"Fetch": COUNT, "picked": COUNT})
+
 unnumbered = desktops(lambda n: [f"L{n}"] * 4)
 for n, built in enumerate(unnumbered):
     for part in built["parts"]:
