@@ -238,6 +238,21 @@ proof fn no_part_is_stray(rules: Rules, order: Order, machine: Machine, findings
   }
 }
 
+// Only onboard parts share slots, and they're in no missing line's way.
+proof fn onboard_parts_are_ignored(
+  rules: Rules,
+  order: Order,
+  machine: Machine,
+  findings: Findings,
+) {
+  require is_sound(rules, order, machine, findings), findings.ignore_as_listed(rules)
+  claim holds.repeats_a_slot(rules, order, machine) or findings.share_only_ignored_slots()
+
+  prove every part in findings.parts {
+    if holds.is_onboard(rules, order, part) { not findings.miss_a_line_at(rules, part.slot) }
+  }
+}
+
 proof fn complete_means_no_work(rules: Rules, findings: Findings) {
   require findings.serves.size == findings.parts.size, findings.ignore_as_listed(rules)
   require is_whole(rules, findings.requirements, findings.parts, findings.serves)
@@ -252,6 +267,10 @@ pub fn inspect(rules: Rules, order: Order, machine: Machine) -> Verdict {
   claim result is not :hold(_)
   claim if result is :rework(findings) and order.names_each_slot_once() {
     findings.requirements.all_distinct(each => each)
+  }
+
+  claim if result is :rework(findings) and not holds.repeats_a_slot(rules, order, machine) {
+    findings.share_only_ignored_slots()
   }
 
   claim if result is :pass(findings) { is_sound(rules, order, machine, findings) }
@@ -332,6 +351,7 @@ pub fn inspect(rules: Rules, order: Order, machine: Machine) -> Verdict {
     proof no_part_is_stray(rules, order, machine, findings)
     :pass(findings)
   } else {
+    proof onboard_parts_are_ignored(rules, order, machine, findings)
     :rework(findings)
   }
 }
