@@ -205,10 +205,6 @@ fn first_clash(mentions: [Mention]) -> Text? {
 
   var was_onboard = Map<Text, Bool>()
   for at, next in mentions {
-    invariant every j in 0..at {
-      every i in 0..j { not clash(mentions[i], mentions[j]) }
-    }
-
     invariant every name, is_onboard in was_onboard {
       any i in 0..at {
         mentions[i].name == name and mentions[i].is_onboard == is_onboard

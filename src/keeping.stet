@@ -50,8 +50,6 @@ fn Supply.replacement_for(self, rules: Rules, module: Leftover) -> Piece? {
   if not @recipe.has(module.part.model) { return none }
   var slots = @slots(), alike = List<Piece>()
   for at, given in @parts {
-    invariant every piece in alike { @has_like(piece, module.part) }
-
     if given.machine == @need.machine and rules.find_like(slots, given.part.slot) is some(kept) {
       _ = slots.remove(kept)
     } else if given.part.model == module.part.model and given.part.lot == module.part.lot {

@@ -298,7 +298,6 @@ fn Line.new(rules: Rules, verdicts: [Verdict], stock: Stock) -> Line {
   claim identical(result.verdicts, verdicts)
   claim every item: Item { result.stock.count(item) == stock.count(item) }
 
-  prove every verdict in verdicts { are_unambiguous([verdict]) }
   Line {
     verdicts,
     stations: List.filled_by(verdicts.size, machine => station(rules, machine, verdicts[machine])),

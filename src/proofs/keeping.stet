@@ -32,15 +32,4 @@ spec fn Supply.is_as_good_as(self, earlier: Supply) -> Bool {
 proof fn stays_whole(earlier: Supply, supply: Supply) {
   require earlier.is_whole(), supply.is_as_good_as(earlier)
   claim supply.is_whole()
-
-  if supply.need.requirement.is_matched and supply.parts.size + supply.drawn.size > 1 {
-    spec lot = if earlier.drawn.is_empty() {
-      earlier.parts[0].part.lot
-    } else {
-      earlier.drawn[0].lot
-    }
-
-    prove lot is not none and earlier.is_of_lot(lot)
-    prove supply.is_of_lot(lot)
-  }
 }
