@@ -9,7 +9,8 @@ None.
 3. Rework never touches a machine that already passes, or one that's on hold.
 4. A serial number that two machines report, and that isn't a listed placeholder, puts both on hold,
    even if it's an ignored part's.
-5. A machine that isn't on hold passes exactly when its parts can fill its order with none left over.
+5. A machine that isn't on hold passes exactly when its parts can fill its order with none left
+   over.
 6. The rework list can be followed from top to bottom, and then every machine in rework that isn't
    listed as short passes.
 7. The rework list takes out only leftovers, and uses each at most once.
@@ -48,8 +49,8 @@ None.
 - The list needn't be as short as possible. Needs are met one at a time, so one may take a part that
   would have completed another's set, and a part may be replaced by a leftover just like it.
 - But a module doesn't leave for another machine if its own would then get one of the same model and
-  lot, for that slot or an equivalent one. It stays, and the other machine gets that one. This changes
-  neither which machines are finished, nor the returns, the pick list or Short.
+  lot, for that slot or an equivalent one. It stays, and the other machine gets that one. This
+  changes neither which machines are finished, nor the returns, the pick list or Short.
 - Among a machine's lines for one model in equivalent slots, its parts of that model fill those with
   a ban first.
 - In each stage of sharing out leftovers, needs with a ban go first. Exchanges between neighbors
@@ -62,10 +63,11 @@ None.
 - Stock is drawn in three rounds: by machines that ordered models alone would finish, by those that
   substitutes too would finish, and by the rest, which draw what they can. In each round, machines
   with a ban on a remaining need go first, and otherwise it's line order.
-- In a machine's turn, its needs take the ordered model, those with a ban first, and otherwise in the
-  order of its `missing` lines. From round 2, those still open then try their substitutes, in the
-  rules' order. No choice is revisited, and a need is filled whole or draws nothing. Bans, sets and
-  room for a pair are as for leftovers. Fetches are listed by `missing` line, whichever drew first.
+- In a machine's turn, its needs take the ordered model, those with a ban first, and otherwise in
+  the order of its `missing` lines. From round 2, those still open then try their substitutes, in
+  the rules' order. No choice is revisited, and a need is filled whole or draws nothing. Bans, sets
+  and room for a pair are as for leftovers. Fetches are listed by `missing` line, whichever drew
+  first.
 - A machine's own leftovers that would be returned count toward a set or a pair from stock. They
   stay put if their slots suit, and otherwise are moved.
 - A set of several modules takes the lot that needs the fewest fetched, then the one with the fewest
@@ -95,7 +97,8 @@ None.
   one's first choice of lot or substitute.
 - Without `--stock`, what's fetched is always the ordered model. Stores are assumed to have it.
 - A lot that's empty or padded is refused like any such name, even if it spells a placeholder.
-- A count is written in plain digits, so `2.0` and `1e2` are refused, as is one that's over 2^63 - 1.
+- A count is written in plain digits, so `2.0` and `1e2` are refused, as is one that's over 2^63 -
+  1.
 - A ban goes first, wherever it does, even if the rules have no substitute for that model.
 - The halves of a pair that isn't a matched set are drawn one at a time, so their lots may differ.
 - If a machine has more leftovers of a model than a pair from stock can use, it keeps one whose slot

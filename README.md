@@ -18,9 +18,9 @@ steps to carry out, from top to bottom:
 It exits with 0 if every machine passes, 1 if any doesn't, 2 for bad input, and 3 if the report
 couldn't be written.
 
-A module stays in its machine if it would only be replaced, in that slot or an equivalent one, by one
-of the same model and lot. The machine that wanted it gets that one, with or without stock. A module
-is a part whose model comes in matched sets, or may replace one that does.
+A module stays in its machine if it would only be replaced, in that slot or an equivalent one, by
+one of the same model and lot. The machine that wanted it gets that one, with or without stock. A
+module is a part whose model comes in matched sets, or may replace one that does.
 
 ## Working from stock
 That list assumes that stores have everything. Give `--stock`, and it fetches only what they have:
@@ -85,8 +85,8 @@ They're all JSON, and [example/](example) has each kind. Names are compared exac
 
 **Orders** is a list. Each has an `id`, `ban_substitutes` and `lines`. A line has a `slot` and a
 `model`, and may have a `ban_substitutes` of its own. A ban covers pairs too. With or without
-stock, a machine's parts fill its lines with a ban before equivalent lines for the same model. And in
-each stage of sharing out leftovers, other than exchanges between neighbors, needs with a ban go
+stock, a machine's parts fill its lines with a ban before equivalent lines for the same model. And
+in each stage of sharing out leftovers, other than exchanges between neighbors, needs with a ban go
 first.
 
 **The batch** lists the machines as they stand on the line. Each has an `id`, its `order` and its
@@ -101,8 +101,8 @@ count is a whole number, 0 or more. No two entries may have the same model and l
 model and no lot, and a placeholder counts as no lot there too. What isn't listed is out of stock.
 
 A machine is held if another reports one of its serial numbers, if it reports a serial number or a
-slot twice other than for two onboard parts, or if its order is unknown. A listed placeholder isn't a
-serial number. [NOTES.md](NOTES.md) has the finer rules.
+slot twice other than for two onboard parts, or if its order is unknown. A listed placeholder isn't
+a serial number. [NOTES.md](NOTES.md) has the finer rules.
 
 ## How sure it is
 **Proved,** for every run that ends with a report, with or without stock. The proofs reach from the
