@@ -1,10 +1,11 @@
 import random
 import ./batch { Machine, Part }
 import ./factory { Factory, Kind }
-import ./helpers { line_of, sample_rules, sample_rules_ignoring }
+import ./helpers { line_of, sample_file, sample_rules, sample_rules_ignoring }
 import ./inspection
 import ./orders { Order }
 import ./report
+import ./rules { RulesFile }
 import ./worker
 
 fn verdicts_for(rules: Rules, orders: [Order], machines: [Machine]) -> List<Verdict> {
@@ -244,6 +245,16 @@ test "where sets are made up from several machines, no module leaves needlessly"
       _ = worker.check_report(maker.rules, orders, machines, stocked, entries)
     }
   }
+}
+
+test "the list can be followed for a machine whose onboard parts share a serial number" {
+  ignoring = RulesFile { ..sample_file(), ignored_models: ["X", "N16"] }
+  (orders, built) = line_of(["B1=M32 | A1=X D3=N16 D1=M32"])
+  var machines = built
+  for edit part in machines[0].parts[..2] { part.serial = "N1" }
+  verdicts = verdicts_for(Rules(ignoring), orders, machines)
+  printed = report.text(machines, verdicts, plan(Rules(ignoring), verdicts, none))
+  expect worker.check_report(ignoring, orders, machines, printed) == ["Move"]
 }
 
 test "random batches give the worker every kind of step" {

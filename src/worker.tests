@@ -196,16 +196,16 @@ fn section(report: Str, title: Str) -> List<Text> {
   around(rest, "\n\n").0.lines().map(line => "{line.strip_prefix("  ") else panic("{line}")}")
 }
 
-fn has_a_doubtful_serial(machine: Machine, machines: [Machine]) -> Bool {
+fn shares_a_serial(machine: Machine, machines: [Machine]) -> Bool {
   machine.parts.any(part => {
     not part.serial.is_empty()
-      and machines.sum(each => each.parts.count(other => other.serial == part.serial)) > 1
+      and machines.count(each => each.parts.any(other => other.serial == part.serial)) > 1
   })
 }
 
 fn stand_for(file: RulesFile, orders: [Order], machines: [Machine], machine: Machine) -> Stand {
   order = orders.first_where(each => each.id == machine.order) else panic("the order is unknown")
-  verdict = if has_a_doubtful_serial(machine, machines) {
+  verdict = if shares_a_serial(machine, machines) or model.has_a_bad_repeat(file, order, machine) {
     "HOLD"
   } else if model.judge(file, order, machine).passes {
     "PASS"
