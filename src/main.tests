@@ -1484,3 +1484,223 @@ test "a module that won't be replaced still goes to complete another's set" with
       """
   })
 }
+
+test "three machines that each have the next one's part are mended in a circle" with scenarios {
+  with_tool(() => {
+    rules_json = `{}`
+    orders_json = `
+      [{"id": "SO-1", "ban_substitutes": false, "lines": [{"slot": "CPU", "model": "CPU-4C"}]},
+       {"id": "SO-2", "ban_substitutes": false, "lines": [{"slot": "CPU", "model": "CPU-6C"}]},
+       {"id": "SO-3", "ban_substitutes": false, "lines": [{"slot": "CPU", "model": "CPU-8C"}]}]
+      `
+    batch_json = `
+      [{"id": "PC-1", "order": "SO-1", "parts": [
+         {"slot": "CPU", "model": "CPU-6C", "serial": "C1"}]},
+       {"id": "PC-2", "order": "SO-2", "parts": [
+         {"slot": "CPU", "model": "CPU-8C", "serial": "C2"}]},
+       {"id": "PC-3", "order": "SO-3", "parts": [
+         {"slot": "CPU", "model": "CPU-4C", "serial": "C3"}]}]
+      `
+    result = check(rules_json, orders_json, batch_json)
+    expect result.exit_code == 1
+    expect result.stdout == """
+      PC-1 (order SO-1): REWORK
+        missing: CPU-4C in CPU
+        left over: CPU-6C #C1 in CPU
+      PC-2 (order SO-2): REWORK
+        missing: CPU-6C in CPU
+        left over: CPU-8C #C2 in CPU
+      PC-3 (order SO-3): REWORK
+        missing: CPU-8C in CPU
+        left over: CPU-4C #C3 in CPU
+
+      Rework list
+        1. Set aside CPU-6C #C1 from PC-1 CPU
+        2. Move CPU-4C #C3 from PC-3 CPU to PC-1 CPU
+        3. Move CPU-8C #C2 from PC-2 CPU to PC-3 CPU
+        4. Fit the set-aside CPU-6C #C1 in PC-2 CPU
+
+      0 passed, 3 for rework, 0 on hold
+
+      """
+  })
+}
+
+test "a swap passes over a machine that passes, though it has the wanted model" with scenarios {
+  with_tool(() => {
+    rules_json = `{"substitutes": [{"for": "SSD", "use": ["PRO"]}]}`
+    orders_json = `
+      [{"id": "SO-1", "ban_substitutes": false, "lines": [{"slot": "M1", "model": "SSD"}]},
+       {"id": "SO-2", "ban_substitutes": false, "lines": [{"slot": "M1", "model": "PRO"}]},
+       {"id": "SO-3", "ban_substitutes": false, "lines": [{"slot": "M1", "model": "HDD"}]}]
+      `
+    batch_json = `
+      [{"id": "PC-1", "order": "SO-2", "parts": [{"slot": "M1", "model": "HDD", "serial": "D1"}]},
+       {"id": "PC-2", "order": "SO-1", "parts": [{"slot": "M1", "model": "PRO", "serial": "D2"}]},
+       {"id": "PC-3", "order": "SO-3", "parts": [{"slot": "M1", "model": "PRO", "serial": "D3"}]}]
+      `
+    result = check(rules_json, orders_json, batch_json)
+    expect result.exit_code == 1
+    expect result.stdout == """
+      PC-1 (order SO-2): REWORK
+        missing: PRO in M1
+        left over: HDD #D1 in M1
+      PC-2 (order SO-1): PASS
+        substitute for SSD in M1: PRO #D2 in M1
+      PC-3 (order SO-3): REWORK
+        missing: HDD in M1
+        left over: PRO #D3 in M1
+
+      Rework list
+        1. Swap HDD #D1 from PC-1 M1 with PRO #D3 from PC-3 M1
+
+      1 passed, 2 for rework, 0 on hold
+
+      """
+  })
+}
+
+test "an unknown order or a slot that's both filled and empty holds, but a bare machine doesn't"
+    with scenarios {
+  with_tool(() => {
+    rules_json = `{}`
+    orders_json = `
+      [{"id": "SO-1", "ban_substitutes": false, "lines": [{"slot": "M1", "model": "SSD"}]}]
+      `
+    batch_json = `
+      [{"id": "PC-1", "order": "SO-9", "parts": [{"slot": "M1", "model": "SSD", "serial": "D1"}]},
+       {"id": "PC-2", "order": "SO-1", "parts": []},
+       {"id": "PC-3", "order": "SO-1", "parts": [
+         {"slot": "M1", "model": "SSD", "serial": "D3"}], "empty_slots": ["M1"]}]
+      `
+    result = check(rules_json, orders_json, batch_json)
+    expect result.exit_code == 1
+    expect result.stdout == """
+      PC-1 (order SO-9): HOLD
+        the order is unknown
+      PC-2 (order SO-1): REWORK
+        missing: SSD in M1
+      PC-3 (order SO-1): HOLD
+        slot M1 is reported twice
+
+      Rework list
+        1. Fetch SSD for PC-2 M1
+
+      0 passed, 1 for rework, 2 on hold
+
+      """
+  })
+}
+
+test "a chip is returned from a missing part's slot only if no other slot is known" with scenarios {
+  with_tool(() => {
+    rules_json = `{"equivalent_slots": [["M1", "M2"]], "ignored_models": ["I225"]}`
+    orders_json = `
+      [{"id": "SO-1", "ban_substitutes": false, "lines": [{"slot": "M1", "model": "SSD"}]}]
+      `
+    batch_json = `
+      [{"id": "PC-1", "order": "SO-1", "parts": [
+         {"slot": "M1", "model": "I225", "serial": "N1"},
+         {"slot": "LAN", "model": "I225", "serial": "N2"}]},
+       {"id": "PC-2", "order": "SO-1", "parts": [
+         {"slot": "M1", "model": "I225", "serial": "N3"}], "empty_slots": ["M2"]}]
+      `
+    result = check(rules_json, orders_json, batch_json)
+    expect result.exit_code == 1
+    expect result.stdout == """
+      PC-1 (order SO-1): REWORK
+        missing: SSD in M1
+        left over: I225 #N1 in M1
+      PC-2 (order SO-1): REWORK
+        missing: SSD in M1
+
+      Rework list
+        1. Return I225 #N1 from PC-1 M1 to stores
+        2. Fetch SSD for PC-1 M1
+        3. Fetch SSD for PC-2 M2
+
+      0 passed, 2 for rework, 0 on hold
+
+      """
+  })
+}
+
+test "a chip fills a line that orders it, or accepts it as a substitute" with scenarios {
+  with_tool(() => {
+    rules_json = `{"substitutes": [{"for": "I219", "use": ["I225"]}], "ignored_models": ["I225"]}`
+    orders_json = `
+      [{"id": "SO-1", "ban_substitutes": true, "lines": [{"slot": "LAN", "model": "I225"}]},
+       {"id": "SO-2", "ban_substitutes": false, "lines": [{"slot": "LAN", "model": "I219"}]}]
+      `
+    batch_json = `
+      [{"id": "PC-1", "order": "SO-1", "parts": [
+         {"slot": "LAN", "model": "I225", "serial": "N1"},
+         {"slot": "LAN2", "model": "I225", "serial": "N2"}]},
+       {"id": "PC-2", "order": "SO-2", "parts": [{"slot": "LAN", "model": "I225", "serial": "N3"}]}]
+      `
+    result = check(rules_json, orders_json, batch_json)
+    expect result.exit_code == 0
+    expect result.stdout == """
+      PC-1 (order SO-1): PASS
+      PC-2 (order SO-2): PASS
+        substitute for I219 in LAN: I225 #N3 in LAN
+
+      2 passed, 0 for rework, 0 on hold
+
+      """
+  })
+}
+
+test "a pair that's banned goes to the neighbor that ordered one of its halves" with scenarios {
+  with_tool(() => {
+    rules_json = `
+      {"equivalent_slots": [["M1", "M2"]],
+       "substitutes": [{"for": "SSD-2T", "use": ["SSD-1T", "SSD-1T"]}]}
+      `
+    orders_json = `
+      [{"id": "SO-1", "ban_substitutes": true, "lines": [{"slot": "M1", "model": "SSD-2T"}]},
+       {"id": "SO-2", "ban_substitutes": false, "lines": [{"slot": "M1", "model": "SSD-1T"}]}]
+      `
+    batch_json = `
+      [{"id": "PC-1", "order": "SO-1", "parts": [
+         {"slot": "M1", "model": "SSD-1T", "serial": "D1"},
+         {"slot": "M2", "model": "SSD-1T", "serial": "D2"}]},
+       {"id": "PC-2", "order": "SO-2", "parts": [
+         {"slot": "M1", "model": "SSD-2T", "serial": "D3"}]}]
+      `
+    result = check(rules_json, orders_json, batch_json)
+    expect result.exit_code == 1
+    expect result.stdout == """
+      PC-1 (order SO-1): REWORK
+        missing: SSD-2T in M1
+        left over: SSD-1T #D1 in M1
+        left over: SSD-1T #D2 in M2
+      PC-2 (order SO-2): REWORK
+        missing: SSD-1T in M1
+        left over: SSD-2T #D3 in M1
+
+      Rework list
+        1. Return SSD-1T #D2 from PC-1 M2 to stores
+        2. Swap SSD-1T #D1 from PC-1 M1 with SSD-2T #D3 from PC-2 M1 (neighbors)
+
+      0 passed, 2 for rework, 0 on hold
+
+      """
+  })
+}
+
+test "a stock that repeats an entry by a placeholder is refused, though every machine passes"
+    with scenarios {
+  with_tool(() => {
+    rules_json = `{"placeholder_serials": ["N/A"]}`
+    orders_json = `
+      [{"id": "SO-1", "ban_substitutes": false, "lines": [{"slot": "M1", "model": "SSD"}]}]
+      `
+    batch_json = `
+      [{"id": "PC-1", "order": "SO-1", "parts": [{"slot": "M1", "model": "SSD", "serial": "D1"}]}]
+      `
+    stock_json = `[{"model": "SSD", "count": 2}, {"model": "SSD", "lot": "n/a", "count": 1}]`
+    result = check_with_stock(stock_json, rules_json, orders_json, batch_json)
+    expect result == refusal("stock.json: entry SSD is listed twice")
+  })
+}
