@@ -72,7 +72,7 @@ fn Line.draw_for(edit self, rules: Rules, machine: Size, models: Models) {
       }
     }
 
-    supply = @find_in_stock(rules, need, need.recipes(models)) else continue
+    supply = @find_in_stock(rules, need, models.recipes_for(need)) else continue
     spec before = self
     prove every given in supply.parts { given.machine == machine }
     @commit(rules, supply)
@@ -84,7 +84,7 @@ fn Line.find_in_stock(self, rules: Rules, need: Need, recipes: [Recipe]) -> Supp
   proved require is_open(@stations, need)
   proved require every recipe in recipes { need.requirement.recipes.has(recipe) }
   claim if result is some(supply) {
-    supply.tops_up(need, @stations[need.machine].leftovers, @shelves)
+    tops_up(supply, need, @stations[need.machine].leftovers, @shelves)
       and is_permitted(@verdicts, supply)
   }
 
@@ -114,20 +114,20 @@ fn Line.find_in_stock(self, rules: Rules, need: Need, recipes: [Recipe]) -> Supp
 }
 
 // The supply fills the need whole, with some of these leftovers and parts that the shelves have.
-spec fn Supply.tops_up(self, need: Need, own: [Leftover], shelves: Shelves) -> Bool {
-  @need == need
-    and @is_whole()
-    and shelves.have(@drawn)
-    and @parts.all_distinct(given => given)
-    and (every given in @parts { own.has(given) and @recipe.has(given.part.model) })
-    and every item in @drawn { @recipe.has(item.model) }
+spec fn tops_up(supply: Supply, need: Need, own: [Leftover], shelves: Shelves) -> Bool {
+  supply.need == need
+    and supply.is_whole()
+    and shelves.have(supply.drawn)
+    and supply.parts.all_distinct(given => given)
+    and (every given in supply.parts { own.has(given) and supply.recipe.has(given.part.model) })
+    and every item in supply.drawn { supply.recipe.has(item.model) }
 }
 
 // Fills a set of several modules. `own` has the leftovers that its machine would return.
 fn from_one_lot(shelves: Shelves, need: Need, recipe: Recipe, own: [Leftover]) -> Supply? {
   proved require need.requirement.recipes.has(recipe) and need.requirement.needs_one_lot(recipe)
   proved require own.all_distinct(leftover => leftover)
-  claim if result is some(supply) { supply.tops_up(need, own, shelves) }
+  claim if result is some(supply) { tops_up(supply, need, own, shelves) }
   claim every item: Item {
     if result is none and recipe == [item.model] {
       not need.could_have(item, shelves.left(item), own)
@@ -158,7 +158,7 @@ fn from_any_lots(
   own: [Leftover],
 ) -> Supply? {
   proved require need.requirement.recipes.has(recipe) and not need.requirement.needs_one_lot(recipe)
-  claim if result is some(supply) { supply.tops_up(need, own, shelves) }
+  claim if result is some(supply) { tops_up(supply, need, own, shelves) }
   claim every item: Item {
     if result is none and recipe == [item.model] {
       not need.could_have(item, shelves.left(item), own)
@@ -188,12 +188,12 @@ fn from_any_lots(
   Supply { need, recipe, parts, drawn }
 }
 
-fn Line.sort_supplies(edit self) { @supplies.sort_by(supply => supply.rank(@verdicts)) }
+fn Line.sort_supplies(edit self) { @supplies.sort_by(supply => rank(supply, @verdicts)) }
 
 // Supplies of leftovers alone stay first. The rest go by machine, and then by `missing` line.
-fn Supply.rank(self, verdicts: [Verdict]) -> (Int, Int) {
-  if @drawn.is_empty() { return (-1, 0) }
-  :rework(findings) = verdicts[@need.machine] else panic("only a machine in rework has needs")
-  line = findings.requirements.find(@need.requirement) else panic("a need is a requirement")
-  (@need.machine, line)
+fn rank(supply: Supply, verdicts: [Verdict]) -> (Int, Int) {
+  if supply.drawn.is_empty() { return (-1, 0) }
+  :rework(findings) = verdicts[supply.need.machine] else panic("only a machine in rework has needs")
+  line = findings.requirements.find(supply.need.requirement) else panic("a need is a requirement")
+  (supply.need.machine, line)
 }

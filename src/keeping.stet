@@ -27,7 +27,7 @@ fn Line.keep_modules(edit self, rules: Rules) {
 fn Line.keep(edit self, rules: Rules, taker: Size, at: Size, homes: [Size]) -> Bool {
   module = copy @supplies[taker].parts[at]
   for home in homes {
-    replacement = @supplies[home].replacement_for(rules, module) else continue
+    replacement = replacement_for(@supplies[home], rules, module) else continue
     spec before = @supplies
     @supplies.edit_two(taker, home, (to, from) => trade(edit to, at, edit from, replacement))
     proof stays_whole(before[taker], @supplies[taker])
@@ -44,21 +44,22 @@ type Piece = leftover(Size) | drawn(Size)
 // Returns what the supply would put in the module's slot, or else in an equivalent one, if that's
 // of the same model and lot. Its parts that stay put keep their slots, and the rest fill those that
 // are left, in order.
-fn Supply.replacement_for(self, rules: Rules, module: Leftover) -> Piece? {
-  claim if result is some(piece) { @has_like(piece, module.part) }
+fn replacement_for(supply: Supply, rules: Rules, module: Leftover) -> Piece? {
+  claim if result is some(piece) { has_like(supply, piece, module.part) }
 
-  if not @recipe.has(module.part.model) { return none }
-  var slots = @slots(), alike = List<Piece>()
-  for at, given in @parts {
-    if given.machine == @need.machine and rules.find_like(slots, given.part.slot) is some(kept) {
+  if not supply.recipe.has(module.part.model) { return none }
+  var slots = supply.slots(), alike = List<Piece>()
+  for at, given in supply.parts {
+    if given.machine == supply.need.machine
+        and rules.find_like(slots, given.part.slot) is some(kept) {
       _ = slots.remove(kept)
     } else if given.part.model == module.part.model and given.part.lot == module.part.lot {
       alike.push(:leftover(at))
     }
   }
 
-  for at, item in @drawn {
-    invariant every piece in alike { @has_like(piece, module.part) }
+  for at, item in supply.drawn {
+    invariant every piece in alike { has_like(supply, piece, module.part) }
 
     if item.model == module.part.model and item.lot == module.part.lot { alike.push(:drawn(at)) }
   }
@@ -67,8 +68,8 @@ fn Supply.replacement_for(self, rules: Rules, module: Leftover) -> Piece? {
 }
 
 fn trade(edit taker: Supply, at: Size, edit home: Supply, replacement: Piece) {
-  proved require at < taker.parts.size and home.has_like(replacement, taker.parts[at].part)
-  claim taker.is_as_good_as(old taker) and home.is_as_good_as(old home)
+  proved require at < taker.parts.size and has_like(home, replacement, taker.parts[at].part)
+  claim is_as_good_as(taker, old taker) and is_as_good_as(home, old home)
   claim every leftover: Leftover {
     taker.parts.count_of(leftover) + home.parts.count_of(leftover)
       == (old taker).parts.count_of(leftover) + (old home).parts.count_of(leftover)

@@ -2,9 +2,9 @@
 import ./inspection { Verdict, in_rework }
 import ./names { Name }
 import ./rules { Rules }
-import ./sourcing { Need, Sources, times_drawn, times_given }
 import ./stock { Item }
 import ./steps { Draw, Fetch, Leftover, Move, Spot, times_moved, times_swapped }
+import ./supplies { Need, Sources, times_drawn, times_given }
 
 pub data Placements {
   swaps: List<(Leftover, Leftover)>,

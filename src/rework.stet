@@ -10,12 +10,13 @@ import ./placement
 import ./requirements { Requirement, stand_for, stands_for }
 import ./rules { Rules }
 import ./sets
-import ./sourcing { Need, Sources, Supply }
+import ./sourcing
 import ./stock { Count, Entry, Item, Stock, stocked }
 import ./steps {
   Draw, Leftover, Move, Spot, Step, asks_for, may_get, order_at, times_delivered, times_fetched,
   times_moved, times_swapped, times_taken_out,
 }
+import ./supplies { Need, Sources, Supply, is_leftover, is_need, is_permitted, times_drawn }
 
 // `picks` and `short` are empty if the stock isn't known.
 pub data Plan { steps: List<Step>, picks: List<Entry>, short: List<Need> }
@@ -28,7 +29,7 @@ pub fn plan(rules: Rules, verdicts: [Verdict], stock: Stock?) -> Plan {
 
   // Only leftovers are taken out, each at most once, and each then goes to exactly one place.
   claim every part: Leftover {
-    times_taken_out(result.steps, part) <= Int(sourcing.is_leftover(verdicts, part))
+    times_taken_out(result.steps, part) <= Int(is_leftover(verdicts, part))
       and times_delivered(result.steps, part) == times_taken_out(result.steps, part)
   }
 
@@ -42,7 +43,7 @@ pub fn plan(rules: Rules, verdicts: [Verdict], stock: Stock?) -> Plan {
     times_fetched(result.steps, item) <= stocked(stock, item)
       and times_fetched(result.steps, item) == times_picked(result.picks, item)
       and times_fetched(result.steps, item)
-        == sourcing.times_drawn(sourcing.choose(rules, verdicts, stock).supplies, item)
+        == times_drawn(sourcing.choose(rules, verdicts, stock).supplies, item)
   }
 
   // A need is short only if what's left of the stock, with the parts that its machine returns,

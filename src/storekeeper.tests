@@ -9,8 +9,9 @@ import ./names { Name }
 import ./orders { Line, Order }
 import ./rework
 import ./rules { Rules, RulesFile }
-import ./sourcing { Sources }
+import ./sourcing
 import ./stock { Entry, Stock }
+import ./supplies { Sources }
 
 // An unmet need, and once it's filled, the entries that were drawn on and the parts that it kept.
 data Want { lines: List<Line>, fetched: List<Text>? = none, kept: List<Text> = [] }

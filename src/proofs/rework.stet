@@ -29,8 +29,7 @@ proof fn a_need_was_ordered(
   need: Need,
   model: Name,
 ) {
-  require inspection.are_sound(rules, order_book, machines, verdicts),
-    sourcing.is_need(verdicts, need)
+  require inspection.are_sound(rules, order_book, machines, verdicts), is_need(verdicts, need)
   claim order_at(order_book, machines, need.machine) is some(order)
     and every slot in need.requirement.slots {
       asks_for(rules, order, slot, need.requirement.model)
@@ -117,7 +116,7 @@ proof fn a_whole_supply_is_unmixed(
   supply: Supply,
 ) {
   require inspection.are_sound(rules, order_book, machines, verdicts)
-  require sourcing.is_permitted(verdicts, supply), supply.is_whole()
+  require is_permitted(verdicts, supply), supply.is_whole()
   claim mixes_no_modules(rules, order_book, machines, supply)
 
   if verdicts[supply.need.machine] is :rework(findings)
