@@ -1,7 +1,7 @@
 // Shares out the stock among the needs that leftovers couldn't meet.
 part of sourcing
 
-fn Line.draw_from_stock(edit self, rules: Rules) {
+fn Floor.draw_from_stock(edit self, rules: Rules) {
   claim every need: Need {
     if is_open(@stations, need) { @has_nothing_for(need) }
   }
@@ -29,7 +29,7 @@ fn Line.draw_from_stock(edit self, rules: Rules) {
 }
 
 // Takes the machine's turn, and undoes it unless it meets every need.
-fn Line.finish_or_leave(edit self, rules: Rules, machine: Size, models: Models) {
+fn Floor.finish_or_leave(edit self, rules: Rules, machine: Size, models: Models) {
   before = copy @stations[machine]
   supply_count = @supplies.size
   @take_turn(rules, machine, models)
@@ -42,7 +42,7 @@ fn Line.finish_or_leave(edit self, rules: Rules, machine: Size, models: Models) 
   @stations[machine] = before
 }
 
-fn Line.take_turn(edit self, rules: Rules, machine: Size, models: Models) {
+fn Floor.take_turn(edit self, rules: Rules, machine: Size, models: Models) {
   claim @continues(old self, machine) and @has_no_more_than(old self)
   claim every need: Need {
     if models is :approved and need.machine == machine and is_open(@stations, need) {
@@ -54,7 +54,7 @@ fn Line.take_turn(edit self, rules: Rules, machine: Size, models: Models) {
   if models is :approved { @draw_for(rules, machine, :approved) }
 }
 
-fn Line.draw_for(edit self, rules: Rules, machine: Size, models: Models) {
+fn Floor.draw_for(edit self, rules: Rules, machine: Size, models: Models) {
   claim @continues(old self, machine) and @has_no_more_than(old self)
   claim every need: Need {
     if models is :approved and need.machine == machine and is_open(@stations, need) {
@@ -80,7 +80,7 @@ fn Line.draw_for(edit self, rules: Rules, machine: Size, models: Models) {
   }
 }
 
-fn Line.find_in_stock(self, rules: Rules, need: Need, recipes: [Recipe]) -> Supply? {
+fn Floor.find_in_stock(self, rules: Rules, need: Need, recipes: [Recipe]) -> Supply? {
   proved require is_open(@stations, need)
   proved require every recipe in recipes { need.requirement.recipes.has(recipe) }
   claim if result is some(supply) {
@@ -188,7 +188,7 @@ fn from_any_lots(
   Supply { need, recipe, parts, drawn }
 }
 
-fn Line.sort_supplies(edit self) { @supplies.sort_by(supply => rank(supply, @verdicts)) }
+fn Floor.sort_supplies(edit self) { @supplies.sort_by(supply => rank(supply, @verdicts)) }
 
 // Supplies of leftovers alone stay first. The rest go by machine, and then by `missing` line.
 fn rank(supply: Supply, verdicts: [Verdict]) -> (Int, Int) {

@@ -3,7 +3,7 @@
 part of sourcing
 
 // One pass is enough, since a trade never gives another module a replacement.
-fn Line.keep_modules(edit self, rules: Rules) {
+fn Floor.keep_modules(edit self, rules: Rules) {
   modules = rules.module_models()
   by_machine =
     List<Size>.filled_by(@supplies.size, at => at).group_by(at => @supplies[at].need.machine)
@@ -24,7 +24,7 @@ fn Line.keep_modules(edit self, rules: Rules) {
 
 // Trades one of the taker's parts for its replacement, if any of its own machine's supplies has
 // one.
-fn Line.keep(edit self, rules: Rules, taker: Size, at: Size, homes: [Size]) -> Bool {
+fn Floor.keep(edit self, rules: Rules, taker: Size, at: Size, homes: [Size]) -> Bool {
   module = copy @supplies[taker].parts[at]
   for home in homes {
     replacement = replacement_for(@supplies[home], rules, module) else continue

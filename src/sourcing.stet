@@ -46,7 +46,9 @@ spec fn are_spare(stations: [Station], parts: [Leftover], taken: [Leftover]) -> 
     and every given in parts { is_spare(stations, given) and not taken.has(given) }
 }
 
-type Line {
+// The shop floor, with a station for each machine in line order. It has what's left to give out,
+// and the supplies that have been chosen so far.
+type Floor {
   verdicts: [Verdict],
   stations: List<Station>,
   stock: ProofOnly<Stock>,
@@ -97,41 +99,41 @@ pub fn choose(rules: Rules, verdicts: [Verdict], stock: Stock?) -> Sources {
     }
   }
 
-  var line = Line(rules, verdicts, stock else Stock {})
-  line.supply_within(rules, 0)
-  line.undo_exchanges(rules)
-  line.supply_within(rules, 1)
-  line.supply_within(rules, verdicts.size)
-  if stock is not none { line.draw_from_stock(rules) }
-  line.keep_modules(rules)
-  line.sort_supplies()
-  proof lists_each_once(line.stations)
+  var floor = Floor(rules, verdicts, stock else Stock {})
+  floor.supply_within(rules, 0)
+  floor.undo_exchanges(rules)
+  floor.supply_within(rules, 1)
+  floor.supply_within(rules, verdicts.size)
+  if stock is not none { floor.draw_from_stock(rules) }
+  floor.keep_modules(rules)
+  floor.sort_supplies()
+  proof lists_each_once(floor.stations)
   prove every machine: Size {
     every item: Item {
-      if machine < line.stations.size {
-        own_count(line.stations.flat_map(each => copy each.leftovers), machine, item)
-          == own_count(line.stations[machine].leftovers, machine, item)
+      if machine < floor.stations.size {
+        own_count(floor.stations.flat_map(each => copy each.leftovers), machine, item)
+          == own_count(floor.stations[machine].leftovers, machine, item)
       }
     }
   } by {
-    own_parts_are_in_one_station(line.stations, machine, item)
+    own_parts_are_in_one_station(floor.stations, machine, item)
   }
 
-  unmet = line.stations.flat_map(each => copy each.needs)
+  unmet = floor.stations.flat_map(each => copy each.needs)
   Sources {
     from_stores: if stock is none { unmet } else { [] },
     short: if stock is none { [] } else { unmet },
-    unused: line.stations.flat_map(each => copy each.leftovers),
-    supplies: line.supplies,
+    unused: floor.stations.flat_map(each => copy each.leftovers),
+    supplies: floor.supplies,
   }
 }
 
-fn Line.new(rules: Rules, verdicts: [Verdict], stock: Stock) -> Line {
+fn Floor.new(rules: Rules, verdicts: [Verdict], stock: Stock) -> Floor {
   proved require are_unambiguous(verdicts)
   claim identical(result.verdicts, verdicts)
   claim every item: Item { result.stock.count(item) == stock.count(item) }
 
-  Line {
+  Floor {
     verdicts,
     stations: List.filled_by(verdicts.size, machine => station(rules, machine, verdicts[machine])),
     stock: proof_only(stock),
@@ -167,7 +169,7 @@ fn station(rules: Rules, machine: Size, verdict: Verdict) -> Station {
   }
 }
 
-fn Line.supply_within(edit self, rules: Rules, distance: Size) {
+fn Floor.supply_within(edit self, rules: Rules, distance: Size) {
   var spares = Spares(@stations.flat_map(each => copy each.leftovers))
 
   // A need with a ban can take nothing but the ordered model, so it goes first.
@@ -196,7 +198,7 @@ fn Line.supply_within(edit self, rules: Rules, distance: Size) {
 
 // Finds neighbors that each hold what the other needs. This comes before one-way moves, which could
 // take half of an exchange elsewhere.
-fn Line.undo_exchanges(edit self, rules: Rules) {
+fn Floor.undo_exchanges(edit self, rules: Rules) {
   for models in Models.all {
     for right in 1..@stations.size {
       // Each gets a turn to choose first, since one may take the only lot that suits the other.
@@ -210,7 +212,7 @@ fn Line.undo_exchanges(edit self, rules: Rules) {
   }
 }
 
-fn Line.find_exchange(
+fn Floor.find_exchange(
   self,
   rules: Rules,
   models: Models,
@@ -251,7 +253,7 @@ fn Line.find_exchange(
   none
 }
 
-fn Line.commit(edit self, rules: Rules, supply: Supply) {
+fn Floor.commit(edit self, rules: Rules, supply: Supply) {
   proved require is_permitted(@verdicts, supply) and supply.is_whole()
   proved require is_open(@stations, supply.need) and are_spare(@stations, supply.parts, [])
   proved require @shelves.have(supply.drawn)
@@ -294,7 +296,7 @@ fn Line.commit(edit self, rules: Rules, supply: Supply) {
 }
 
 // `sources` has the machines that may give parts, the nearest first.
-fn Line.find_supply(
+fn Floor.find_supply(
   self,
   rules: Rules,
   need: Need,
@@ -320,14 +322,14 @@ fn Line.find_supply(
   none
 }
 
-spec fn Line.may_give(self, recipe: Recipe, parts: [Leftover], taken: [Leftover]) -> Bool {
+spec fn Floor.may_give(self, recipe: Recipe, parts: [Leftover], taken: [Leftover]) -> Bool {
   are_spare(@stations, parts, taken) and every given in parts {
     in_rework(@verdicts, given.machine) and recipe.has(given.part.model)
   }
 }
 
 // Returns the first of these machines' leftovers that are enough, of one lot if that's needed.
-fn Line.gather(
+fn Floor.gather(
   self,
   need: Need,
   recipe: Recipe,

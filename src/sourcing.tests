@@ -67,10 +67,10 @@ test "each stage serves bans first and substitutes last, with the nearest leftov
     rules = Rules(maker.rules)
     verdicts = inspection.inspect_batch(rules, Map.of(orders, order => (order.id, order)), machines)
     for distance in [0, 1, machines.size] {
-      var line = Line(rules, verdicts, Stock {})
-      expected = slow_stage(rules, line.stations, distance)
-      line.supply_within(rules, distance)
-      expect line.supplies == expected
+      var floor = Floor(rules, verdicts, Stock {})
+      expected = slow_stage(rules, floor.stations, distance)
+      floor.supply_within(rules, distance)
+      expect floor.supplies == expected
     }
   }
 }

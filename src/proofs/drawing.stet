@@ -34,7 +34,7 @@ proof fn one_lot_is_whole(supply: Supply, item: Item) {
 }
 
 // All that has happened since is that this machine has drawn.
-spec fn Line.continues(self, earlier: Line, machine: Size) -> Bool {
+spec fn Floor.continues(self, earlier: Floor, machine: Size) -> Bool {
   @supplies.size >= earlier.supplies.size
     and @supplies[..earlier.supplies.size] == earlier.supplies
     and @stations.size == earlier.stations.size
@@ -43,14 +43,14 @@ spec fn Line.continues(self, earlier: Line, machine: Size) -> Bool {
     }
 }
 
-spec fn Line.has_nothing_for(self, need: Need) -> Bool {
+spec fn Floor.has_nothing_for(self, need: Need) -> Bool {
   need.machine < @stations.size and every item: Item {
     not need.could_have(item, @shelves.left(item), @stations[need.machine].leftovers)
   }
 }
 
 // The stock, the needs and the leftovers only dwindle, so what can't be filled now never can.
-spec fn Line.has_no_more_than(self, earlier: Line) -> Bool {
+spec fn Floor.has_no_more_than(self, earlier: Floor) -> Bool {
   have_no_more_than(@stations, earlier.stations)
     and (every need: Need {
       if is_open(@stations, need) { is_open(earlier.stations, need) }

@@ -41,7 +41,7 @@ spec fn is_a_start(
     }
 }
 
-spec fn Line.has_gathered(
+spec fn Floor.has_gathered(
   self,
   need: Need,
   recipe: Recipe,
