@@ -187,13 +187,3 @@ fn from_any_lots(
 
   Supply { need, recipe, parts, drawn }
 }
-
-fn Floor.sort_supplies(edit self) { @supplies.sort_by(supply => rank(supply, @verdicts)) }
-
-// Supplies of leftovers alone stay first. The rest go by machine, and then by `missing` line.
-fn rank(supply: Supply, verdicts: [Verdict]) -> (Int, Int) {
-  if supply.drawn.is_empty() { return (-1, 0) }
-  :rework(findings) = verdicts[supply.need.machine] else panic("only a machine in rework has needs")
-  line = findings.requirements.find(supply.need.requirement) else panic("a need is a requirement")
-  (supply.need.machine, line)
-}

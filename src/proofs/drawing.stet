@@ -68,18 +68,3 @@ spec fn have_no_more_than(stations: [Station], earlier: [Station]) -> Bool {
     }
   }
 }
-
-proof fn own_parts_are_in_one_station(stations: [Station], machine: Size, item: Item) {
-  require every at, station in stations { station.belongs_to(at) }
-  decreases stations.size
-  claim own_count(stations.flat_map(each => copy each.leftovers), machine, item)
-    == if machine < stations.size {
-      own_count(stations[machine].leftovers, machine, item)
-    } else {
-      0
-    }
-
-  if stations.size > 0 {
-    own_parts_are_in_one_station(stations[..stations.size - 1], machine, item)
-  }
-}

@@ -1,12 +1,29 @@
-// Lemmas which show that no leftover is given out twice, and that a supply is whole.
+// Terms and lemmas which show that each need and leftover is in one station, until it has a supply.
 part of sourcing
 
-// The bundles hold only leftovers that the search won't come to again: those of the machines that
-// are done, and those in `seen`.
-spec fn were_passed(bundles: Map<Name?, List<Leftover>>, done: [Size], seen: [Leftover]) -> Bool {
-  every _, parts in bundles {
-    every given in parts { done.has(given.machine) or seen.has(given) }
-  }
+spec fn Station.stays_in_rework(self, verdicts: [Verdict]) -> Bool {
+  (every need in @needs { is_need(verdicts, need) })
+    and every leftover in @leftovers { in_rework(verdicts, leftover.machine) }
+}
+
+spec fn Station.belongs_to(self, machine: Int) -> Bool {
+  @needs.all_distinct(need => need)
+    and @leftovers.all_distinct(leftover => leftover)
+    and (every need in @needs { need.machine == machine })
+    and every leftover in @leftovers { leftover.machine == machine }
+}
+
+spec fn is_open(stations: [Station], need: Need) -> Bool {
+  need.machine < stations.size and stations[need.machine].needs.has(need)
+}
+
+spec fn is_spare(stations: [Station], leftover: Leftover) -> Bool {
+  leftover.machine < stations.size and stations[leftover.machine].leftovers.has(leftover)
+}
+
+spec fn are_spare(stations: [Station], parts: [Leftover], taken: [Leftover]) -> Bool {
+  parts.all_distinct(given => given)
+    and every given in parts { is_spare(stations, given) and not taken.has(given) }
 }
 
 proof fn lists_each_once(stations: [Station]) {
@@ -24,57 +41,17 @@ proof fn lists_each_once(stations: [Station]) {
   if stations.size > 0 { lists_each_once(stations[..stations.size - 1]) }
 }
 
-// The bundle has no more of any model than is wanted, and is of this lot if it has to match.
-spec fn is_a_start(
-  requirement: Requirement,
-  recipe: Recipe,
-  lot: Name?,
-  bundle: [Leftover],
-) -> Bool {
-  (every model: Name {
-    count_model(bundle, model) <= requirement.slots.size * recipe.count_of(model)
-  })
-    and every given in bundle {
-      if requirement.is_matched and requirement.slots.size * recipe.size > 1 {
-        lot is not none and given.part.lot == lot
-      }
+proof fn own_parts_are_in_one_station(stations: [Station], machine: Size, item: Item) {
+  require every at, station in stations { station.belongs_to(at) }
+  decreases stations.size
+  claim own_count(stations.flat_map(each => copy each.leftovers), machine, item)
+    == if machine < stations.size {
+      own_count(stations[machine].leftovers, machine, item)
+    } else {
+      0
     }
-}
 
-spec fn Floor.has_gathered(
-  self,
-  need: Need,
-  recipe: Recipe,
-  taken: [Leftover],
-  by_lot: Map<Name?, List<Leftover>>,
-  complete: [List<Leftover>],
-) -> Bool {
-  (every lot, parts in by_lot {
-    @may_give(recipe, parts, taken) and is_a_start(need.requirement, recipe, lot, parts)
-  })
-    and every parts in complete {
-      @may_give(recipe, parts, taken) and are_enough(need.requirement, recipe, parts)
-    }
-}
-
-proof fn a_full_bundle_is_enough(
-  requirement: Requirement,
-  recipe: Recipe,
-  lot: Name?,
-  bundle: [Leftover],
-) {
-  require is_a_start(requirement, recipe, lot, bundle),
-    every given in bundle { recipe.has(given.part.model) }
-  claim if bundle.size == requirement.slots.size * recipe.size {
-    are_enough(requirement, recipe, bundle)
+  if stations.size > 0 {
+    own_parts_are_in_one_station(stations[..stations.size - 1], machine, item)
   }
-
-  first = recipe[0]
-  last = recipe[recipe.size - 1]
-  two_models_add_up(bundle, first, last)
-}
-
-proof fn two_models_add_up(bundle: [Leftover], a: Name, b: Name) {
-  require every given in bundle { given.part.model == a or given.part.model == b }
-  claim bundle.size == count_model(bundle, a) + if a == b { 0 } else { count_model(bundle, b) }
 }
