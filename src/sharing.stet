@@ -1,7 +1,19 @@
 // Shares out the leftovers among the needs, the nearest first.
 part of sourcing
 
-fn Floor.supply_within(edit self, rules: Rules, distance: Size) {
+// How far from a need a stage looks for leftovers.
+type Reach = own_machine | neighbors | whole_batch
+
+fn Reach.distance(self, machine_count: Size) -> Size {
+  match self {
+    :own_machine => 0
+    :neighbors => 1
+    :whole_batch => machine_count
+  }
+}
+
+fn Floor.supply_within(edit self, rules: Rules, reach: Reach) {
+  distance = reach.distance(@stations.size)
   var spares = Spares(@stations.flat_map(each => copy each.leftovers))
 
   // A need with a ban can take nothing but the ordered model, so it goes first.

@@ -66,10 +66,14 @@ test "each stage serves bans first and substitutes last, with the nearest leftov
     (orders, machines) = maker.muddled_line(edit rng)
     rules = Rules(maker.rules)
     verdicts = inspection.inspect_batch(rules, Map.of(orders, order => (order.id, order)), machines)
-    for distance in [0, 1, machines.size] {
+    for (reach, distance) in [
+      (Reach.own_machine, 0),
+      (Reach.neighbors, 1),
+      (Reach.whole_batch, machines.size),
+    ] {
       var floor = Floor(rules, verdicts, Stock {})
       expected = slow_stage(rules, floor.stations, distance)
-      floor.supply_within(rules, distance)
+      floor.supply_within(rules, reach)
       expect floor.supplies == expected
     }
   }

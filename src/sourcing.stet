@@ -37,10 +37,10 @@ pub fn choose(rules: Rules, verdicts: [Verdict], stock: Stock?) -> Sources {
   }
 
   var floor = Floor(rules, verdicts, stock else Stock {})
-  floor.supply_within(rules, 0)
+  floor.supply_within(rules, :own_machine)
   floor.undo_exchanges(rules)
-  floor.supply_within(rules, 1)
-  floor.supply_within(rules, verdicts.size)
+  floor.supply_within(rules, :neighbors)
+  floor.supply_within(rules, :whole_batch)
   if stock is not none { floor.draw_from_stock(rules) }
   floor.keep_modules(rules)
   floor.sort_supplies()
