@@ -39,6 +39,7 @@ fn Floor.finish_or_leave(edit self, rules: Rules, machine: Size, models: Models)
   prove tried == @supplies + undone and @supplies == old @supplies
   proof draws_add_up(undone)
   @shelves.put_back(undone.flat_map(supply => copy supply.drawn))
+  for supply in undone { @spares.add(supply.parts) }
   @stations[machine] = before
 }
 

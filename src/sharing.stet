@@ -12,9 +12,11 @@ fn Reach.distance(self, machine_count: Size) -> Size {
   }
 }
 
+// The search has two steps. The index only counts leftovers, so it can quickly name the few
+// machines that matter. `gather` then picks the parts from those, and settles ties between lots.
+// That way the proofs needn't trust the index, which is only tested.
 fn Floor.supply_within(edit self, rules: Rules, reach: Reach) {
   distance = reach.distance(@stations.size)
-  var spares = Spares(@stations.flat_map(each => copy each.leftovers))
 
   // A need with a ban can take nothing but the ordered model, so it goes first.
   for (models, has_ban) in [
@@ -29,9 +31,8 @@ fn Floor.supply_within(edit self, rules: Rules, reach: Reach) {
 
         if need.requirement.has_ban != has_ban { continue }
         for recipe in models.recipes_for(need) {
-          sources = spares.nearest(need.requirement, recipe, machine, distance) else continue
+          sources = @spares.nearest(need.requirement, recipe, machine, distance) else continue
           supply = @find_supply(rules, need, [recipe], sources) else continue
-          for given in supply.parts { spares.remove(given) }
           @commit(rules, supply)
           break
         }

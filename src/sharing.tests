@@ -59,6 +59,12 @@ fn slow_stage(rules: Rules, stations: [Station], distance: Size) -> List<Supply>
   supplies
 }
 
+fn check_stage(edit floor: Floor, rules: Rules, reach: Reach, distance: Size) {
+  expected = floor.supplies + slow_stage(rules, floor.stations, distance)
+  floor.supply_within(rules, reach)
+  expect floor.supplies == expected
+}
+
 test "each stage serves bans first and substitutes last, with the nearest leftovers" (seed: u64) {
   var rng = random.new(seed)
   for round in 0..12 {
@@ -66,15 +72,18 @@ test "each stage serves bans first and substitutes last, with the nearest leftov
     (orders, machines) = maker.muddled_line(edit rng)
     rules = Rules(maker.rules)
     verdicts = inspection.inspect_batch(rules, Map.of(orders, order => (order.id, order)), machines)
+
+    // Each stage runs by itself, and then on a floor whose index has been through those before it.
+    var worked = Floor(rules, verdicts, Stock {})
     for (reach, distance) in [
       (Reach.own_machine, 0),
       (Reach.neighbors, 1),
       (Reach.whole_batch, machines.size),
     ] {
-      var floor = Floor(rules, verdicts, Stock {})
-      expected = slow_stage(rules, floor.stations, distance)
-      floor.supply_within(rules, reach)
-      expect floor.supplies == expected
+      var fresh = Floor(rules, verdicts, Stock {})
+      check_stage(edit fresh, rules, reach, distance)
+      check_stage(edit worked, rules, reach, distance)
+      if reach is :own_machine { worked.undo_exchanges(rules) }
     }
   }
 }

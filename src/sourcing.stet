@@ -69,10 +69,11 @@ pub fn choose(rules: Rules, verdicts: [Verdict], stock: Stock?) -> Sources {
 data Station { needs: List<Need>, leftovers: List<Leftover>, room: Room }
 
 // The shop floor, with a station for each machine in line order. It has what's left to give out,
-// and the supplies that have been chosen so far.
+// and the supplies that have been chosen so far. `spares` is an index of the stations' leftovers.
 type Floor {
   verdicts: [Verdict],
   stations: List<Station>,
+  spares: Spares,
   stock: ProofOnly<Stock>,
   shelves: Shelves,
   supplies: List<Supply> = [],
@@ -109,12 +110,10 @@ fn Floor.new(rules: Rules, verdicts: [Verdict], stock: Stock) -> Floor {
   claim identical(result.verdicts, verdicts)
   claim every item: Item { result.stock.count(item) == stock.count(item) }
 
-  Floor {
-    verdicts,
-    stations: List.filled_by(verdicts.size, machine => station(rules, machine, verdicts[machine])),
-    stock: proof_only(stock),
-    shelves: Shelves(stock),
-  }
+  stations = List.filled_by(verdicts.size, machine => station(rules, machine, verdicts[machine]))
+  var spares = Spares()
+  for each in stations { spares.add(each.leftovers) }
+  Floor { verdicts, stations, spares, stock: proof_only(stock), shelves: Shelves(stock) }
 }
 
 // A machine that passes or is on hold has nothing to give.
@@ -145,6 +144,7 @@ fn station(rules: Rules, machine: Size, verdict: Verdict) -> Station {
   }
 }
 
+// Meets the supply's need, and takes its parts out of the stations, the index and the shelves.
 fn Floor.commit(edit self, rules: Rules, supply: Supply) {
   proved require is_permitted(@verdicts, supply) and supply.is_whole()
   proved require is_open(@stations, supply.need) and are_spare(@stations, supply.parts, [])
@@ -183,6 +183,7 @@ fn Floor.commit(edit self, rules: Rules, supply: Supply) {
     @stations[given.machine].leftovers.retain(other => other != given)
   }
 
+  @spares.remove(supply.parts)
   @shelves.draw(supply.drawn)
   @supplies.push(supply)
 }

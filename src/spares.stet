@@ -22,25 +22,26 @@ pub type Spares {
   queues: Map<(Name, Size), Queue> = Map(),
 }
 
-pub fn Spares.new(leftovers: [Leftover]) -> Spares {
-  var spares = Spares {}
+pub fn Spares.new() -> Spares { Spares {} }
+
+pub fn Spares.add(edit self, leftovers: [Leftover]) {
   for leftover in leftovers {
     part = leftover.part
-    spares.by_model.get_or_insert(part.model, Holders {}).add(leftover.machine)
+    @by_model.get_or_insert(part.model, Holders {}).add(leftover.machine)
     lot = part.lot else continue
-    spares.by_lot
-      .get_or_insert(part.model, Map())
-      .get_or_insert(lot, Holders {})
-      .add(leftover.machine)
+    @by_lot.get_or_insert(part.model, Map()).get_or_insert(lot, Holders {}).add(leftover.machine)
   }
 
-  spares
+  // A lot may now be nearer than its queue allows for.
+  @queues.clear()
 }
 
-pub fn Spares.remove(edit self, leftover: Leftover) {
-  part = leftover.part
-  @by_model[part.model].remove(leftover.machine)
-  if part.lot is some(lot) { @by_lot[part.model][lot].remove(leftover.machine) }
+pub fn Spares.remove(edit self, leftovers: [Leftover]) {
+  for leftover in leftovers {
+    part = leftover.part
+    @by_model[part.model].remove(leftover.machine)
+    if part.lot is some(lot) { @by_lot[part.model][lot].remove(leftover.machine) }
+  }
 }
 
 // Returns the machines whose leftovers are the nearest that would make up the recipe for each of
