@@ -75,7 +75,7 @@ fn Floor.draw_for(edit self, rules: Rules, machine: Size, models: Models) {
 
     supply = @find_in_stock(rules, need, models.recipes_for(need)) else continue
     spec before = self
-    prove every given in supply.parts { given.machine == machine }
+    prove is_local(supply)
     @commit(rules, supply)
     prove @continues(before, machine)
   }

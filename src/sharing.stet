@@ -134,8 +134,9 @@ fn Floor.gather(
   taken: [Leftover],
 ) -> List<Leftover>? {
   proved require sources.all_distinct(source => source)
+  proved require need.requirement.recipes.has(recipe)
   claim if result is some(parts) { @may_give(recipe, parts, taken) }
-  claim if result is some(parts) { are_enough(need.requirement, recipe, parts) }
+  claim if result is some(parts) { Supply { need, recipe, parts }.is_whole() }
 
   var by_lot = Map<Name?, List<Leftover>>(), complete = List<List<Leftover>>()
   for done, source in sources {
@@ -154,7 +155,7 @@ fn Floor.gather(
       bundle.push(leftover)
       prove @may_give(recipe, bundle, taken)
       prove is_a_start(need.requirement, recipe, lot, bundle)
-      proof a_full_bundle_is_enough(need.requirement, recipe, lot, bundle)
+      proof a_full_bundle_is_whole(need, recipe, lot, bundle)
       if bundle.size == need.requirement.part_count(recipe) { complete.push(bundle) }
     }
   }

@@ -15,8 +15,8 @@ import ./spares { Spares }
 import ./stock { Item, Stock, stocked }
 import ./steps { Leftover }
 import ./supplies {
-  Need, Sources, Supply, are_enough, count_model, is_leftover, is_need, is_permitted, own_count,
-  times_drawn, times_given, times_met,
+  Need, Sources, Supply, count_model, is_leftover, is_need, is_permitted, own_count, times_drawn,
+  times_given, times_met,
 }
 
 pub fn choose(rules: Rules, verdicts: [Verdict], stock: Stock?) -> Sources {
@@ -151,6 +151,10 @@ fn Floor.commit(edit self, rules: Rules, supply: Supply) {
   proved require @shelves.have(supply.drawn)
   claim @supplies == old @supplies + [supply]
   claim @has_no_more_than(old self)
+  claim if is_local(supply) {
+    differ_only_at(@stations, old @stations, supply.need.machine)
+  }
+
   claim every need: Need {
     is_open(@stations, need) == (is_open(old @stations, need) and need != supply.need)
   }
@@ -179,6 +183,9 @@ fn Floor.commit(edit self, rules: Rules, supply: Supply) {
     }
 
     invariant have_no_more_than(@stations, old @stations)
+    invariant if is_local(supply) {
+      differ_only_at(@stations, old @stations, supply.need.machine)
+    }
 
     @stations[given.machine].leftovers.retain(other => other != given)
   }

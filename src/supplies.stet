@@ -69,42 +69,36 @@ pub spec fn count_model(parts: [Leftover], model: Name) -> Int {
   parts.count(given => given.part.model == model)
 }
 
-// The parts are exactly one recipe for each of the requirement's slots, and a set is of one lot.
-pub spec fn are_enough(requirement: Requirement, recipe: Recipe, parts: [Leftover]) -> Bool {
-  (every model: Name {
-    count_model(parts, model) == requirement.slots.size * recipe.count_of(model)
-  })
-    and (not requirement.is_matched or parts.size <= 1 or every given in parts {
-      given.part.lot is not none and given.part.lot == parts[0].part.lot
-    })
-}
-
 // The leftovers and what's drawn, as the parts that they are.
 pub spec fn Supply.modules(self) -> [Part] {
   @parts.map(given => given.part)
     + @drawn.map(item => Part { slot: "stores", model: item.model, lot: item.lot })
 }
 
+pub spec fn Supply.part_count(self) -> Int { @parts.size + @drawn.size }
+
+pub spec fn Supply.count_of(self, model: Name) -> Int {
+  count_model(@parts, model) + @drawn.count(item => item.model == model)
+}
+
+pub spec fn Supply.first_lot(self) -> Name? {
+  if @parts.first() is some(given) { given.part.lot } else { (try @drawn.first()).lot }
+}
+
 pub spec fn Supply.is_of_lot(self, lot: Name?) -> Bool {
   (every given in @parts { given.part.lot == lot }) and every item in @drawn { item.lot == lot }
 }
 
-// The same goes for a supply's leftovers and what's drawn, taken together.
+// The leftovers and what's drawn are exactly one allowed recipe for each of the need's slots, and a
+// set of several modules is of one known lot.
 pub spec fn Supply.is_whole(self) -> Bool {
   requirement = @need.requirement
   requirement.recipes.has(@recipe)
-    and if @drawn.is_empty() {
-      are_enough(requirement, @recipe, @parts)
-    } else {
-      (every model: Name {
-        count_model(@parts, model) + @drawn.count(item => item.model == model)
-          == requirement.slots.size * @recipe.count_of(model)
-      })
-        and (not requirement.is_matched
-          or @parts.size + @drawn.size == 1
-          or (@drawn[0].lot is not none
-            and (every item in @drawn { item.lot == @drawn[0].lot })
-            and every given in @parts { given.part.lot == @drawn[0].lot }))
+    and (every model: Name {
+      @count_of(model) == requirement.slots.size * @recipe.count_of(model)
+    })
+    and if requirement.is_matched and @part_count() > 1 {
+      @first_lot() is not none and @is_of_lot(@first_lot())
     }
 }
 

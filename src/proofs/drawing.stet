@@ -15,7 +15,7 @@ proof fn one_lot_is_whole(supply: Supply, item: Item) {
 
   require requirement.is_matched, requirement.recipes.has(supply.recipe)
   require item.model == supply.recipe[0], item.lot is not none
-  require supply.parts.size + supply.drawn.size == requirement.slots.size * supply.recipe.size
+  require supply.part_count() == requirement.slots.size * supply.recipe.size
   require every given in supply.parts {
     given.part.model == item.model and given.part.lot == item.lot
   }
@@ -37,10 +37,18 @@ proof fn one_lot_is_whole(supply: Supply, item: Item) {
 spec fn Floor.continues(self, earlier: Floor, machine: Size) -> Bool {
   @supplies.size >= earlier.supplies.size
     and @supplies[..earlier.supplies.size] == earlier.supplies
-    and @stations.size == earlier.stations.size
-    and every other in 0..@stations.size {
-      other == machine or identical(@stations[other], earlier.stations[other])
-    }
+    and differ_only_at(@stations, earlier.stations, machine)
+}
+
+spec fn differ_only_at(stations: [Station], earlier: [Station], machine: Size) -> Bool {
+  stations.size == earlier.size and every other in 0..stations.size {
+    other == machine or identical(stations[other], earlier[other])
+  }
+}
+
+// The supply takes no leftover from another machine.
+spec fn is_local(supply: Supply) -> Bool {
+  every given in supply.parts { given.machine == supply.need.machine }
 }
 
 spec fn Floor.has_nothing_for(self, need: Need) -> Bool {

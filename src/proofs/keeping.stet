@@ -15,11 +15,8 @@ spec fn has_like(supply: Supply, piece: Piece, part: Part) -> Bool {
 spec fn is_as_good_as(supply: Supply, earlier: Supply) -> Bool {
   supply.need == earlier.need
     and supply.recipe == earlier.recipe
-    and supply.parts.size + supply.drawn.size == earlier.parts.size + earlier.drawn.size
-    and (every model: Name {
-      count_model(supply.parts, model) + supply.drawn.count(item => item.model == model)
-        == count_model(earlier.parts, model) + earlier.drawn.count(item => item.model == model)
-    })
+    and supply.part_count() == earlier.part_count()
+    and (every model: Name { supply.count_of(model) == earlier.count_of(model) })
     and every lot: Name? {
       if earlier.is_of_lot(lot) { supply.is_of_lot(lot) }
     }

@@ -138,10 +138,7 @@ proof fn a_whole_supply_follows_its_recipe(supply: Supply) {
   prove every item in supply.drawn { supply.recipe.has(item.model) }
 
   if supply.need.requirement.is_matched and supply.modules().size > 1 {
-    spec lot = if supply.drawn.is_empty() { supply.parts[0].part.lot } else { supply.drawn[0].lot }
-    prove every given in supply.parts { given.part.lot == lot }
-    prove every item in supply.drawn { item.lot == lot }
-    prove every module in supply.modules() { module.lot == lot }
+    prove every module in supply.modules() { module.lot == supply.first_lot() }
   }
 }
 

@@ -44,25 +44,20 @@ spec fn Floor.has_gathered(
     @may_give(recipe, parts, taken) and is_a_start(need.requirement, recipe, lot, parts)
   })
     and every parts in complete {
-      @may_give(recipe, parts, taken) and are_enough(need.requirement, recipe, parts)
+      @may_give(recipe, parts, taken) and Supply { need, recipe, parts }.is_whole()
     }
 }
 
-proof fn a_full_bundle_is_enough(
-  requirement: Requirement,
-  recipe: Recipe,
-  lot: Name?,
-  bundle: [Leftover],
-) {
-  require is_a_start(requirement, recipe, lot, bundle),
-    every given in bundle { recipe.has(given.part.model) }
-  claim if bundle.size == requirement.slots.size * recipe.size {
-    are_enough(requirement, recipe, bundle)
+proof fn a_full_bundle_is_whole(need: Need, recipe: Recipe, lot: Name?, parts: List<Leftover>) {
+  require need.requirement.recipes.has(recipe), is_a_start(need.requirement, recipe, lot, parts)
+  require every given in parts { recipe.has(given.part.model) }
+  claim if parts.size == need.requirement.slots.size * recipe.size {
+    Supply { need, recipe, parts }.is_whole()
   }
 
   first = recipe[0]
   last = recipe[recipe.size - 1]
-  two_models_add_up(bundle, first, last)
+  two_models_add_up(parts, first, last)
 }
 
 proof fn two_models_add_up(bundle: [Leftover], a: Name, b: Name) {
