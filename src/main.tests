@@ -6,6 +6,7 @@ import server/scenarios { CommandResult, run_command, write_file }
 import ./batch { Machine, Part }
 import ./factory { Factory, Kind, pick }
 import ./names { Name }
+import ./orders { Order }
 import ./rules { RulesFile }
 import ./stock { Entry }
 import ./worker
@@ -19,25 +20,40 @@ const one_machine = `[{"id": "PC-1", "order": "SO-1", "parts": [{"slot": "CPU", 
 
 const one_passed = "\n1 passed, 0 for rework, 0 on hold\n"
 
-const example_rules: [u8] = embed "../example/rules.json"
-const example_orders: [u8] = embed "../example/orders.json"
-const example_batch: [u8] = embed "../example/batch.json"
-const example_report: [u8] = embed "../example/report.txt"
-const example_stock: [u8] = embed "../example/stock.json"
-const example_stock_batch: [u8] = embed "../example/stock_batch.json"
-const example_stock_report: [u8] = embed "../example/stock_report.txt"
+const example_rules: Str = embed "../example/rules.json"
+const example_orders: Str = embed "../example/orders.json"
+const example_batch: Str = embed "../example/batch.json"
+const example_report: Str = embed "../example/report.txt"
+const example_stock: Str = embed "../example/stock.json"
+const example_stock_batch: Str = embed "../example/stock_batch.json"
+const example_stock_report: Str = embed "../example/stock_report.txt"
 
 fn with_tool(scene: fn()) { scenarios.run(main, autostart: false, scene) }
 
+// Runs the command on these files. It's given `--stock` only if there's a stock.
 fn check(
   rules_json: Str = one_substitute,
   orders_json: Str = one_order,
   batch_json: Str = one_machine,
+  stock_json: Str? = none,
 ) -> CommandResult {
   write_file("rules.json", rules_json)
   write_file("orders.json", orders_json)
   write_file("batch.json", batch_json)
-  run_command("--rules rules.json --orders orders.json batch.json")
+  if stock_json is some(entries) { write_file("stock.json", entries) }
+  stock_option = if stock_json is none { "" } else { " --stock stock.json" }
+  run_command("--rules rules.json --orders orders.json{stock_option} batch.json")
+}
+
+// The same, for files that a test has drawn at random.
+fn check_drawn(
+  file: RulesFile,
+  ordered: List<Order>,
+  machines: List<Machine>,
+  entries: List<Entry>? = none,
+) -> CommandResult {
+  stock_json = entries.map(listed => json.encode(listed))
+  check(json.encode(file), json.encode(ordered), json.encode(machines), stock_json)
 }
 
 fn refusal(message: Str) -> CommandResult {
@@ -49,23 +65,16 @@ fn doubled(list: Str) -> Text { "{list[..list.size - 1]}, {list[1..]}" }
 
 test "the example gives its report" with scenarios {
   with_tool(() => {
-    write_file("rules.json", example_rules)
-    write_file("orders.json", example_orders)
-    write_file("batch.json", example_batch)
-    expect run_command("--rules rules.json --orders orders.json batch.json")
-      == CommandResult { exit_code: 1, stdout: example_report.utf8_lossy() }
+    expect check(example_rules, example_orders, example_batch)
+      == CommandResult { exit_code: 1, stdout: example_report }
   })
 }
 
 test "the example with stock gives its report, and leaves the stock file as it was" with scenarios {
   with_tool(() => {
-    write_file("rules.json", example_rules)
-    write_file("orders.json", example_orders)
-    write_file("stock.json", example_stock)
-    write_file("batch.json", example_stock_batch)
-    expect run_command("--rules rules.json --orders orders.json --stock stock.json batch.json")
-      == CommandResult { exit_code: 1, stdout: example_stock_report.utf8_lossy() }
-    expect scenarios.read_file("stock.json") == example_stock.utf8_lossy()
+    expect check(example_rules, example_orders, example_stock_batch, example_stock)
+      == CommandResult { exit_code: 1, stdout: example_stock_report }
+    expect scenarios.read_file("stock.json") == example_stock
   })
 }
 
@@ -76,17 +85,13 @@ test "from random files, the command prints a report that a worker can follow" w
     for round in 0..40 {
       maker = Factory(edit rng, Kind.all[round % Kind.all.size])
       (ordered, machines) = maker.line(edit rng)
-      write_file("rules.json", json.encode(maker.rules))
-      write_file("orders.json", json.encode(ordered))
-      write_file("batch.json", json.encode(machines))
-      result = run_command("--rules rules.json --orders orders.json batch.json")
+      result = check_drawn(maker.rules, ordered, machines)
       _ = worker.check_report(maker.rules, ordered, machines, result.stdout)
       all_pass = result.stdout.ends_with(", 0 for rework, 0 on hold\n")
       expect result.exit_code == if all_pass { 0 } else { 1 }
 
       entries = maker.stock(edit stock_rng)
-      write_file("stock.json", json.encode(entries))
-      stocked = run_command("--rules rules.json --orders orders.json --stock stock.json batch.json")
+      stocked = check_drawn(maker.rules, ordered, machines, entries)
       _ = worker.check_report(maker.rules, ordered, machines, stocked.stdout, entries)
       expect stocked.exit_code == result.exit_code
       expect stocked.stdout.cut_text("\n\n").0 == result.stdout.cut_text("\n\n").0
@@ -448,31 +453,18 @@ test "parts with listed placeholders give the report that they would with no ser
         placeholder_serials: listed.map(text => respelled(edit rng, text)),
       }
 
-      result = check(json.encode(listing), json.encode(ordered), json.encode(reported))
-      expect result == check(json.encode(maker.rules), json.encode(ordered), json.encode(blanked))
+      result = check_drawn(listing, ordered, reported)
+      expect result == check_drawn(maker.rules, ordered, blanked)
       _ = worker.check_report(maker.rules, ordered, blanked, result.stdout)
     }
   })
 }
 
-fn check_with_stock(
-  stock_json: Str,
-  rules_json: Str = one_substitute,
-  orders_json: Str = one_order,
-  batch_json: Str = one_machine,
-) -> CommandResult {
-  write_file("rules.json", rules_json)
-  write_file("orders.json", orders_json)
-  write_file("batch.json", batch_json)
-  write_file("stock.json", stock_json)
-  run_command("--rules rules.json --orders orders.json --stock stock.json batch.json")
-}
-
 test "an empty stock has nothing, and a missing one is refused" with scenarios {
   with_tool(() => {
-    expect check_with_stock("[]") == check()
+    expect check(stock_json: "[]") == check()
     bare = `[{"id": "PC-1", "order": "SO-1", "parts": []}]`
-    expect check_with_stock("[]", batch_json: bare).stdout
+    expect check(batch_json: bare, stock_json: "[]").stdout
       .contains("  missing: C8 in CPU\n\nShort\n  PC-1: C8 in CPU\n\n0 passed")
     expect run_command("--rules rules.json --orders orders.json --stock x batch.json")
       == refusal(`"x": no such file or folder`)
@@ -494,7 +486,7 @@ test "stock changes nothing where leftovers meet every need" with scenarios {
        {"id": "PC-5", "order": "SO-2", "parts": [{"slot": "CPU", "model": "C9", "serial": "X4"}]}]
       `
     stock_json = `[{"model": "C5", "count": 3}, {"model": "C7", "count": 3}]`
-    result = check_with_stock(stock_json, rules_json, orders_json, batch_json)
+    result = check(rules_json, orders_json, batch_json, stock_json)
     expect result.exit_code == 1
     expect result.stdout == """
       PC-1 (order SO-1): REWORK
@@ -535,7 +527,7 @@ test "a set that no lot can fill is short, and its module is still returned" wit
        {"model": "RAM-16", "lot": "K2", "count": 1},
        {"model": "RAM-16", "lot": "K3", "count": 1}]
       `
-    result = check_with_stock(stock_json, rules_json, orders_json, batch_json)
+    result = check(rules_json, orders_json, batch_json, stock_json)
     expect result.exit_code == 1
     expect result.stdout == """
       PC-1 (order SO-1): REWORK
@@ -568,7 +560,7 @@ test "a stock file with a repeated entry is refused, even if every machine passe
        {"model": "RAM-16", "lot": "K2", "count": 2},
        {"model": "RAM-16", "lot": "K1", "count": 0}]
       `
-    result = check_with_stock(stock_json, rules_json, orders_json, batch_json)
+    result = check(rules_json, orders_json, batch_json, stock_json)
     expect result == refusal("stock.json: entry RAM-16 (lot K1) is listed twice")
   })
 }
@@ -597,7 +589,7 @@ test "a set keeps its good modules, and only the rest is fetched" with scenarios
        {"model": "RAM-16", "lot": "K4", "count": 3},
        {"model": "RAM-16", "lot": "K1", "count": 20}]
       `
-    result = check_with_stock(stock_json, rules_json, orders_json, batch_json)
+    result = check(rules_json, orders_json, batch_json, stock_json)
     expect result.exit_code == 1
     expect result.stdout == """
       PC-1 (order SO-1): REWORK
@@ -642,7 +634,7 @@ test "a pair from stock needs room, and counts the half that's there" with scena
        {"id": "PC-4", "order": "SO-1", "parts": [], "empty_slots": ["M2"]}]
       `
     stock_json = `[{"model": "SSD-1T", "count": 4}]`
-    result = check_with_stock(stock_json, rules_json, orders_json, batch_json)
+    result = check(rules_json, orders_json, batch_json, stock_json)
     expect result.exit_code == 1
     expect result.stdout == """
       PC-1 (order SO-1): REWORK
@@ -688,7 +680,7 @@ test "the machine that ordered a model draws it before one that would accept it"
        {"id": "PC-4", "order": "SO-3", "parts": []}]
       `
     stock_json = `[{"model": "SSD-1T", "count": 0}, {"model": "SSD-1T-PRO", "count": 2}]`
-    result = check_with_stock(stock_json, rules_json, orders_json, batch_json)
+    result = check(rules_json, orders_json, batch_json, stock_json)
     expect result.exit_code == 1
     expect result.stdout == """
       PC-1 (order SO-1): REWORK
@@ -735,7 +727,7 @@ test "a machine with a ban draws first" with scenarios {
        {"model": "SSD-1T-PRO", "lot": "P2", "count": 2},
        {"model": "SSD-1T", "count": 1}]
       `
-    result = check_with_stock(stock_json, rules_json, orders_json, batch_json)
+    result = check(rules_json, orders_json, batch_json, stock_json)
     expect result.exit_code == 1
     expect result.stdout == """
       PC-1 (order SO-1): REWORK
@@ -777,7 +769,7 @@ test "a scarce part goes to the machine that it finishes" with scenarios {
        {"model": "C7", "count": 5},
        {"model": "GPU-60", "count": 5}]
       `
-    result = check_with_stock(stock_json, rules_json, orders_json, batch_json)
+    result = check(rules_json, orders_json, batch_json, stock_json)
     expect result.exit_code == 1
     expect result.stdout == """
       PC-1 (order SO-1): REWORK
@@ -946,7 +938,7 @@ test "parts are ignored with stock too" with scenarios {
          {"slot": "LAN", "model": "I225", "serial": "N3"}]}]
       `
     stock_json = `[{"model": "SSD-1T-PRO", "count": 2}]`
-    result = check_with_stock(stock_json, rules_json, orders_json, batch_json)
+    result = check(rules_json, orders_json, batch_json, stock_json)
     expect result.exit_code == 1
     expect result.stdout == """
       PC-1 (order SO-1): REWORK
@@ -1061,17 +1053,10 @@ test "chips outside the ordered slots give the report that deleting them would" 
         }
       }
 
-      orders_json = json.encode(ordered)
-      stock_json = json.encode(maker.stock(edit rng))
-      expect check(json.encode(listing), orders_json, json.encode(reported))
-        == check(json.encode(maker.rules), orders_json, json.encode(machines))
-      expect check_with_stock(stock_json, json.encode(listing), orders_json, json.encode(reported))
-        == check_with_stock(
-          stock_json,
-          json.encode(maker.rules),
-          orders_json,
-          json.encode(machines),
-        )
+      entries = maker.stock(edit rng)
+      expect check_drawn(listing, ordered, reported) == check_drawn(maker.rules, ordered, machines)
+      expect check_drawn(listing, ordered, reported, entries)
+        == check_drawn(maker.rules, ordered, machines, entries)
     }
   })
 }
@@ -1139,7 +1124,7 @@ test "a stock entry whose lot is a placeholder has no lot" with scenarios {
     stock_json = `
       [{"model": "RAM-16", "lot": "N/A", "count": 6}, {"model": "SSD", "lot": "n/a", "count": 2}]
       `
-    result = check_with_stock(stock_json, rules_json, orders_json, batch_json)
+    result = check(rules_json, orders_json, batch_json, stock_json)
     expect result.exit_code == 1
     expect result.stdout == """
       PC-1 (order SO-1): REWORK
@@ -1167,7 +1152,7 @@ test "a placeholder's entry repeats one with no lot, or with another placeholder
     stock_json = `[{"model": "C8", "lot": "N/A", "count": 1}, {"model": "C8", "count": 2, "lot": `
       + other
       + `}]`
-    expect check_with_stock(stock_json, `{"placeholder_serials": ["N/A", "unknown"]}`)
+    expect check(`{"placeholder_serials": ["N/A", "unknown"]}`, stock_json: stock_json)
       == refusal("stock.json: entry C8 is listed twice")
   })
 }
@@ -1197,21 +1182,14 @@ test "placeholders for lots give the answer that no lot would, in the batch and 
       var entries = maker.stock(edit rng)
       if rng.below(5) == 0 { entries += entries.filter(entry => entry.lot is none) }
       counted = entries.map(entry => Entry { ..entry, lot: entry.lot else pick(edit rng, lots) })
-      rules_json = json.encode(RulesFile {
+      listing = RulesFile {
         ..maker.rules,
         placeholder_serials: listed.map(text => respelled(edit rng, text)),
-      })
+      }
 
-      orders_json = json.encode(ordered)
-      expect check(rules_json, orders_json, json.encode(reported))
-        == check(json.encode(maker.rules), orders_json, json.encode(blanked))
-      expect check_with_stock(json.encode(counted), rules_json, orders_json, json.encode(reported))
-        == check_with_stock(
-          json.encode(entries),
-          json.encode(maker.rules),
-          orders_json,
-          json.encode(blanked),
-        )
+      expect check_drawn(listing, ordered, reported) == check_drawn(maker.rules, ordered, blanked)
+      expect check_drawn(listing, ordered, reported, counted)
+        == check_drawn(maker.rules, ordered, blanked, entries)
     }
   })
 }
@@ -1295,7 +1273,7 @@ test "a machine's part fills its line with a ban before an equivalent one" with 
          {"slot": "M2", "model": "SSD", "serial": "D1"}]}]
       `
     stock_json = `[{"model": "PRO", "count": 5}]`
-    result = check_with_stock(stock_json, rules_json, orders_json, batch_json)
+    result = check(rules_json, orders_json, batch_json, stock_json)
     expect result.exit_code == 1
     expect result.stdout == """
       PC-1 (order SO-1): REWORK
@@ -1330,7 +1308,7 @@ test "a leftover goes to the need with a ban" with scenarios {
        {"id": "PC-3", "order": "SO-2", "parts": []}]
       `
     stock_json = `[{"model": "PRO", "count": 5}]`
-    result = check_with_stock(stock_json, rules_json, orders_json, batch_json)
+    result = check(rules_json, orders_json, batch_json, stock_json)
     expect result.exit_code == 1
     expect result.stdout == """
       PC-1 (order SO-1): REWORK
@@ -1363,7 +1341,7 @@ test "in a machine's turn, the need with a ban draws first" with scenarios {
       `
     batch_json = `[{"id": "PC-1", "order": "SO-1", "parts": []}]`
     stock_json = `[{"model": "SSD", "count": 1}, {"model": "PRO", "count": 5}]`
-    result = check_with_stock(stock_json, rules_json, orders_json, batch_json)
+    result = check(rules_json, orders_json, batch_json, stock_json)
     expect result.exit_code == 1
     expect result.stdout == """
       PC-1 (order SO-1): REWORK
@@ -1409,7 +1387,7 @@ test "servers that each lack a module keep the rest, and get one each" with scen
          {"slot": "B2", "model": "RAM-16", "serial": "R34", "lot": "K1"}]}]
       `
     stock_json = `[{"model": "RAM-16", "lot": "K1", "count": 3}]`
-    result = check_with_stock(stock_json, rules_json, orders_json, batch_json)
+    result = check(rules_json, orders_json, batch_json, stock_json)
     expect result.exit_code == 1
     expect result.stdout == """
       PC-1 (order SO-1): REWORK
@@ -1461,7 +1439,7 @@ test "a module that won't be replaced still goes to complete another's set" with
          {"slot": "B1", "model": "RAM-16", "serial": "R23", "lot": "K1"}]}]
       `
     stock_json = `[]`
-    result = check_with_stock(stock_json, rules_json, orders_json, batch_json)
+    result = check(rules_json, orders_json, batch_json, stock_json)
     expect result.exit_code == 1
     expect result.stdout == """
       PC-1 (order SO-1): REWORK
@@ -1700,7 +1678,7 @@ test "a stock that repeats an entry by a placeholder is refused, though every ma
       [{"id": "PC-1", "order": "SO-1", "parts": [{"slot": "M1", "model": "SSD", "serial": "D1"}]}]
       `
     stock_json = `[{"model": "SSD", "count": 2}, {"model": "SSD", "lot": "n/a", "count": 1}]`
-    result = check_with_stock(stock_json, rules_json, orders_json, batch_json)
+    result = check(rules_json, orders_json, batch_json, stock_json)
     expect result == refusal("stock.json: entry SSD is listed twice")
   })
 }
