@@ -4,6 +4,7 @@ import ./helpers {
   chars_where, is_unseen, machine_of, order_of, sample_rules, sample_rules_ignoring,
 }
 import ./orders { Line }
+import ./runs { order_book_of }
 
 // Returns the holds for machines PC-0, PC-1 and so on, given the serial numbers of each.
 fn holds_for(serials: [List<Text>]) -> List<List<Hold>> {
@@ -18,7 +19,7 @@ fn holds_for(serials: [List<Text>]) -> List<List<Hold>> {
     }),
   })
 
-  find(sample_rules(), Map.of([order], each => (each.id, each)), machines)
+  find(sample_rules(), order_book_of([order]), machines)
 }
 
 test "every machine that shares a serial number is held, and no other" {
@@ -75,12 +76,12 @@ test "one part can't be counted twice by being reported in two slots" {
 }
 
 test "a slot can't be both filled and empty" {
-  order_book = Map.of([order_of("D1=X")], order => (order.id, order))
+  order_book = order_book_of([order_of("D1=X")])
   expect find(sample_rules(), order_book, [machine_of("D1=X D1")]) == [[:repeated_slot("D1")]]
 }
 
 fn holds_ignoring(parts: Str, order_id: Str = "SO-0") -> List<Hold> {
-  order_book = Map.of([order_of("D1=X")], order => (order.id, order))
+  order_book = order_book_of([order_of("D1=X")])
   find(sample_rules_ignoring("I"), order_book, [machine_of(parts, order: order_id)])[0]
 }
 

@@ -4,6 +4,7 @@ import ./factory { Factory, Kind, pick }
 import ./helpers { machine_of, order_of, sample_file, sample_rules, sample_rules_ignoring }
 import ./model
 import ./rules { RulesFile }
+import ./runs { verdicts_for }
 
 // Returns "pass", or else the unmet slots with a - and the leftovers' slots with a +.
 fn outcome(lines: Str, parts: Str) -> Text { outcome_under(sample_rules(), lines, parts) }
@@ -293,7 +294,7 @@ test "a machine is held for just the repeats that the judge objects to" (seed: u
   for _ in 0..50 {
     machines = [repetitive_machine(edit rng, "A"), repetitive_machine(edit rng, "B")]
     is_shared = machines.all(machine => machine.parts.any(part => part.serial == "SHARED"))
-    for at, verdict in inspect_batch(Rules(file), Map.of_pairs([(order.id, order)]), machines) {
+    for at, verdict in verdicts_for(Rules(file), [order], machines) {
       is_held = is_shared or model.has_a_bad_repeat(file, order, machines[at])
       expect (verdict is :hold(_)) == is_held
       expect (verdict is :pass(_))

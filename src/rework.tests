@@ -1,24 +1,11 @@
 import random
 import ./batch { Machine, Part }
 import ./factory { Factory, Kind }
-import ./helpers { line_of, sample_file, sample_rules, sample_rules_ignoring }
-import ./inspection
+import ./helpers { line_of, sample_file, sample_rules_ignoring }
 import ./orders { Order }
-import ./report
 import ./rules { RulesFile }
+import ./runs { report_for, rework_list, rework_list_under, verdicts_for }
 import ./worker
-
-fn verdicts_for(rules: Rules, orders: [Order], machines: [Machine]) -> List<Verdict> {
-  inspection.inspect_batch(rules, Map.of(orders, order => (order.id, order)), machines)
-}
-
-fn rework_list(line: [Str]) -> List<Text> { rework_list_under(sample_rules(), line) }
-
-fn rework_list_under(factory_rules: Rules, line: [Str]) -> List<Text> {
-  (orders, machines) = line_of(line)
-  plan(factory_rules, verdicts_for(factory_rules, orders, machines), none).steps
-    .map(step => report.step_text(machines, step))
-}
 
 test "a wrong part goes back to stores, and the ordered model is fetched" {
   expect rework_list(["D1=X | D1=W"]) == ["Return W from a D1 to stores", "Fetch X for a D1"]
@@ -200,19 +187,26 @@ test "nothing is put in an ignored part's slot, unless a line has no other" {
     == ["Return X from a D1 to stores", "Return X from b A2 to stores", "Fetch BIG for a D1"]
 }
 
-// Returns the first word of each step that was followed.
-fn check_rework(edit rng: random.Rng, kind: Kind) -> List<Text> {
+// Has the worker follow the program's report, and returns the first word of each step.
+fn check_rework(
+  file: RulesFile,
+  orders: [Order],
+  machines: [Machine],
+  entries: List<Entry>? = none,
+) -> List<Text> {
+  worker.check_report(file, orders, machines, report_for(file, orders, machines, entries), entries)
+}
+
+fn check_random_line(edit rng: random.Rng, kind: Kind) -> List<Text> {
   maker = Factory(edit rng, kind)
   (orders, machines) = maker.line(edit rng)
-  verdicts = verdicts_for(Rules(maker.rules), orders, machines)
-  printed = report.text(machines, verdicts, plan(Rules(maker.rules), verdicts, none))
-  worker.check_report(maker.rules, orders, machines, printed)
+  check_rework(maker.rules, orders, machines)
 }
 
 test "the list can be followed, touches only failing machines, and makes them pass" (seed: u64) {
   var rng = random.new(seed)
   for kind in Kind.all {
-    for _ in 0..10 { _ = check_rework(edit rng, kind) }
+    for _ in 0..10 { _ = check_random_line(edit rng, kind) }
   }
 }
 
@@ -222,10 +216,7 @@ test "a list from stock can be followed, and leaves short only what can't be fil
     for _ in 0..10 {
       maker = Factory(edit rng, kind)
       (orders, machines) = maker.line(edit rng)
-      entries = maker.stock(edit rng)
-      verdicts = verdicts_for(Rules(maker.rules), orders, machines)
-      printed = report.text(machines, verdicts, plan(Rules(maker.rules), verdicts, Stock(entries)))
-      _ = worker.check_report(maker.rules, orders, machines, printed, entries)
+      _ = check_rework(maker.rules, orders, machines, maker.stock(edit rng))
     }
   }
 }
@@ -236,13 +227,8 @@ test "where sets are made up from several machines, no module leaves needlessly"
     for _ in 0..3 {
       maker = Factory(edit rng, kind)
       (orders, machines) = maker.muddled_line(edit rng)
-      entries = maker.stock(edit rng)
-      factory_rules = Rules(maker.rules)
-      verdicts = verdicts_for(factory_rules, orders, machines)
-      unstocked = report.text(machines, verdicts, plan(factory_rules, verdicts, none))
-      _ = worker.check_report(maker.rules, orders, machines, unstocked)
-      stocked = report.text(machines, verdicts, plan(factory_rules, verdicts, Stock(entries)))
-      _ = worker.check_report(maker.rules, orders, machines, stocked, entries)
+      _ = check_rework(maker.rules, orders, machines)
+      _ = check_rework(maker.rules, orders, machines, maker.stock(edit rng))
     }
   }
 }
@@ -252,15 +238,13 @@ test "the list can be followed for a machine whose onboard parts share a serial 
   (orders, built) = line_of(["B1=M32 | A1=X D3=N16 D1=M32"])
   var machines = built
   for edit part in machines[0].parts[..2] { part.serial = "N1" }
-  verdicts = verdicts_for(Rules(ignoring), orders, machines)
-  printed = report.text(machines, verdicts, plan(Rules(ignoring), verdicts, none))
-  expect worker.check_report(ignoring, orders, machines, printed) == ["Move"]
+  expect check_rework(ignoring, orders, machines) == ["Move"]
 }
 
 test "random batches give the worker every kind of step" {
   set_time_limit(120s)
   var rng = random.new(1), verbs = Set<Text>()
-  for _ in 0..1000 { verbs.extend(check_rework(edit rng, :random_rules)) }
+  for _ in 0..1000 { verbs.extend(check_random_line(edit rng, :random_rules)) }
   expect verbs.keys().sorted() == ["Fetch", "Fit", "Move", "Return", "Set", "Swap"]
 }
 
@@ -285,8 +269,7 @@ test "nothing is fetched for neighbors whose leftovers can fill both their order
     }
 
     exchanges += 1
-    printed = report.text(machines, verdicts, plan(Rules(maker.rules), verdicts, none))
-    expect not printed.contains("Fetch")
+    expect not report_for(maker.rules, orders, machines).contains("Fetch")
   }
 
   expect exchanges > 500

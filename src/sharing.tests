@@ -2,7 +2,7 @@
 // every leftover for every need.
 import random
 import ./factory { Factory, Kind }
-import ./inspection
+import ./runs { verdicts_for }
 
 // Returns the first of the leftovers that make up the recipe for each slot, if there are enough.
 fn first_enough(need: Need, recipe: Recipe, leftovers: [Leftover]) -> List<Leftover>? {
@@ -71,7 +71,7 @@ test "each stage serves bans first and substitutes last, with the nearest leftov
     maker = Factory(edit rng, Kind.all[round % Kind.all.size])
     (orders, machines) = maker.muddled_line(edit rng)
     rules = Rules(maker.rules)
-    verdicts = inspection.inspect_batch(rules, Map.of(orders, order => (order.id, order)), machines)
+    verdicts = verdicts_for(rules, orders, machines)
 
     // Each stage runs by itself, and then on a floor whose index has been through those before it.
     var worked = Floor(rules, verdicts, Stock {})

@@ -1,18 +1,5 @@
 // How stock is shared out, in the notation of helpers.tests and under its rules.
-import ./helpers { entries_of, line_of, sample_rules }
-import ./inspection
-import ./report
-import ./rework
-
-// Returns the steps, and then the short needs.
-fn work_from(entries: Str, line: [Str]) -> List<Text> {
-  (orders, machines) = line_of(line)
-  order_book = Map.of(orders, order => (order.id, order))
-  verdicts = inspection.inspect_batch(sample_rules(), order_book, machines)
-  plan = rework.plan(sample_rules(), verdicts, Stock(entries_of(entries)))
-  plan.steps.map(step => report.step_text(machines, step))
-    + plan.short.map(need => "{machines[need.machine].id} is short of {need.requirement.model}")
-}
+import ./runs { work_from }
 
 test "leftovers come before stock, even as substitutes" {
   expect work_from("X=1", ["D1=X |", "S=P | S=P D1=Y"]) == ["Move Y from b D1 to a D1"]

@@ -9,6 +9,7 @@ import ./names { Name }
 import ./orders { Line, Order }
 import ./rework
 import ./rules { Rules, RulesFile }
+import ./runs { order_book_of, verdicts_for }
 import ./sourcing
 import ./stock { Entry, Stock }
 import ./supplies { Sources }
@@ -180,8 +181,8 @@ test "stock goes to whom the storekeeper gives it, from the same lots" (seed: u6
 
     entries = maker.stock(edit rng)
     factory_rules = Rules(maker.rules)
-    order_book = Map.of(orders, order => (order.id, order))
-    verdicts = inspection.inspect_batch(factory_rules, order_book, machines)
+    order_book = order_book_of(orders)
+    verdicts = verdicts_for(factory_rules, orders, machines)
     unstocked = sourcing.choose(factory_rules, verdicts, none)
     var customers = List.filled_by(machines.size, at => at).filter_map(at => {
       order = order_book[machines[at].order]
