@@ -1,10 +1,15 @@
+import random
 import unicode
-import ./batch { Part }
+import server/scenarios
+import ./factory { pick }
 import ./helpers {
-  chars_where, is_unseen, machine_of, order_of, sample_rules, sample_rules_ignoring,
+  chars_where, is_unseen, machine_of, order_of, sample_file, sample_rules, sample_rules_ignoring,
 }
+import ./main { check, with_tool }
+import ./model
 import ./orders { Line }
-import ./runs { order_book_of }
+import ./rules { RulesFile }
+import ./runs { order_book_of, verdicts_for }
 
 // Returns the holds for machines PC-0, PC-1 and so on, given the serial numbers of each.
 fn holds_for(serials: [List<Text>]) -> List<List<Hold>> {
@@ -92,4 +97,95 @@ test "the repeat that's named is the first that isn't among onboard parts" {
 
 test "an unknown order names no slot" {
   expect holds_ignoring("D1=I D1=I", "SO-9") == [:unknown_order]
+}
+
+test "a held machine is reported with its reasons" with scenarios {
+  with_tool(() => {
+    held = `
+      [{"id": "PC-1", "order": "SO-1", "parts": [{"slot": "CPU", "model": "C8", "serial": "S1"}]},
+       {"id": "PC-2", "order": "SO-9", "parts": [
+         {"slot": "CPU", "model": "C8", "serial": "S1"},
+         {"slot": "FAN", "model": "F1", "serial": "S2"},
+         {"slot": "FAN", "model": "F1", "serial": "S2"}]}]
+      `
+    expect check(batch_json: held).exit_code == 1
+    expect check(batch_json: held).stdout == """
+      PC-1 (order SO-1): HOLD
+        serial number S1 is also reported by PC-2
+      PC-2 (order SO-9): HOLD
+        serial number S1 is also reported by PC-1
+        serial number S2 is reported twice
+        slot FAN is reported twice
+        the order is unknown
+
+      0 passed, 0 for rework, 2 on hold
+
+      """
+  })
+}
+
+test "an unknown order or a slot that's both filled and empty holds, but a bare machine doesn't"
+    with scenarios {
+  with_tool(() => {
+    rules_json = `{}`
+    orders_json = `
+      [{"id": "SO-1", "ban_substitutes": false, "lines": [{"slot": "M1", "model": "SSD"}]}]
+      `
+    batch_json = `
+      [{"id": "PC-1", "order": "SO-9", "parts": [{"slot": "M1", "model": "SSD", "serial": "D1"}]},
+       {"id": "PC-2", "order": "SO-1", "parts": []},
+       {"id": "PC-3", "order": "SO-1", "parts": [
+         {"slot": "M1", "model": "SSD", "serial": "D3"}], "empty_slots": ["M1"]}]
+      `
+    result = check(rules_json, orders_json, batch_json)
+    expect result.exit_code == 1
+    expect result.stdout == """
+      PC-1 (order SO-9): HOLD
+        the order is unknown
+      PC-2 (order SO-1): REWORK
+        missing: SSD in M1
+      PC-3 (order SO-1): HOLD
+        slot M1 is reported twice
+
+      Rework list
+        1. Fetch SSD for PC-2 M1
+
+      0 passed, 1 for rework, 2 on hold
+
+      """
+  })
+}
+
+// Returns a machine with the X that it ordered, and a few more parts that often repeat something.
+fn repetitive_machine(edit rng: random.Rng, id: Str) -> Machine {
+  slots: List<Name> = ["D1", "D2", "A1", "A2", "LAN", "LAN"]
+  models: List<Name> = ["I", "I", "J", "W"]
+  serials: List<Text> = ["", "{id}1", "{id}2", "{id}2", "SHARED"]
+  var parts: List<Part> = [Part { slot: "D1", model: "X", serial: "{id}1" }]
+  for _ in 0..rng.below(4) {
+    parts.push(Part {
+      slot: pick(edit rng, slots),
+      model: pick(edit rng, models),
+      serial: pick(edit rng, serials),
+    })
+  }
+
+  rng.shuffle(edit parts)
+  Machine { id, order: "SO-0", parts, empty_slots: slots.filter(_ => rng.below(12) == 0) }
+}
+
+test "a machine is held for just the repeats that the judge objects to" (seed: u64) {
+  var rng = random.new(seed)
+  file = RulesFile { ..sample_file(), ignored_models: ["I", "J"] }
+  order = order_of("D1=X")
+  for _ in 0..50 {
+    machines = [repetitive_machine(edit rng, "A"), repetitive_machine(edit rng, "B")]
+    is_shared = machines.all(machine => machine.parts.any(part => part.serial == "SHARED"))
+    for at, verdict in verdicts_for(Rules(file), [order], machines) {
+      is_held = is_shared or model.has_a_bad_repeat(file, order, machines[at])
+      expect (verdict is :hold(_)) == is_held
+      expect (verdict is :pass(_))
+        == (not is_held and model.judge(file, order, machines[at]).passes)
+    }
+  }
 }

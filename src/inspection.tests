@@ -1,10 +1,8 @@
-import json
 import random
-import ./factory { Factory, Kind, pick }
-import ./helpers { machine_of, order_of, sample_file, sample_rules, sample_rules_ignoring }
+import ./factory { Factory, Kind }
+import ./helpers { machine_of, order_of, sample_rules, sample_rules_ignoring }
 import ./model
 import ./rules { RulesFile }
-import ./runs { verdicts_for }
 
 // Returns "pass", or else the unmet slots with a - and the leftovers' slots with a +.
 fn outcome(lines: Str, parts: Str) -> Text { outcome_under(sample_rules(), lines, parts) }
@@ -163,28 +161,6 @@ test "a set gets the lot that's complete, whatever comes first" {
   expect outcome("D1=M16 D2=M16 D3=M32", "D1=M16/K D2=M16/L D3=M16/K D4=M16/L") == "pass"
 }
 
-test "a mixed pair can't replace a model that comes in sets" {
-  expect rules.parse(
-    `{"substitutes": [{"for": "A", "use": ["B", "C"]}], "matched_sets": ["A"]}`
-  ) fails rules.MixedSet { model: "A" }
-}
-
-test "a substitute is one part or two, and doesn't include what it replaces" {
-  use = each(`[]`, `["B", "B", "B"]`, `["A", "B"]`)
-  expect rules.parse(`{"substitutes": [{"for": "A", "use": ` + use + `}]}`) fails json.Error { .. }
-}
-
-test "a no-break space after a model can't turn off its matching" {
-  expect rules.parse(`{"matched_sets": ["M16\u00A0"]}`) fails json.Error { .. }
-}
-
-test "a slot can't be in two groups" {
-  expect rules.parse(`{"equivalent_slots": [["A", "B"], ["B", "C"]]}`) fails names.Repeated {
-    kind: "equivalent slot",
-    name: "B",
-  }
-}
-
 fn outcome_ignoring(models: Str, lines: Str, parts: Str) -> Text {
   outcome_under(sample_rules_ignoring(models), lines, parts)
 }
@@ -267,38 +243,4 @@ test "the verdict and the choice of parts agree with trying every assignment" {
 
   // The factory has to make plenty of both kinds for this to show anything.
   expect 600 < passed < 2400
-}
-
-// Returns a machine with the X that it ordered, and a few more parts that often repeat something.
-fn repetitive_machine(edit rng: random.Rng, id: Str) -> Machine {
-  slots: List<Name> = ["D1", "D2", "A1", "A2", "LAN", "LAN"]
-  models: List<Name> = ["I", "I", "J", "W"]
-  serials: List<Text> = ["", "{id}1", "{id}2", "{id}2", "SHARED"]
-  var parts: List<Part> = [Part { slot: "D1", model: "X", serial: "{id}1" }]
-  for _ in 0..rng.below(4) {
-    parts.push(Part {
-      slot: pick(edit rng, slots),
-      model: pick(edit rng, models),
-      serial: pick(edit rng, serials),
-    })
-  }
-
-  rng.shuffle(edit parts)
-  Machine { id, order: "SO-0", parts, empty_slots: slots.filter(_ => rng.below(12) == 0) }
-}
-
-test "a machine is held for just the repeats that the judge objects to" (seed: u64) {
-  var rng = random.new(seed)
-  file = RulesFile { ..sample_file(), ignored_models: ["I", "J"] }
-  order = order_of("D1=X")
-  for _ in 0..50 {
-    machines = [repetitive_machine(edit rng, "A"), repetitive_machine(edit rng, "B")]
-    is_shared = machines.all(machine => machine.parts.any(part => part.serial == "SHARED"))
-    for at, verdict in verdicts_for(Rules(file), [order], machines) {
-      is_held = is_shared or model.has_a_bad_repeat(file, order, machines[at])
-      expect (verdict is :hold(_)) == is_held
-      expect (verdict is :pass(_))
-        == (not is_held and model.judge(file, order, machines[at]).passes)
-    }
-  }
 }

@@ -1,4 +1,5 @@
-// These tests run the real main on a simulated machine.
+// Tests of the command as a whole. They run the real main on a simulated machine, and so do the
+// tests of each subject, through the helpers here.
 import json
 import random
 import unicode
@@ -13,10 +14,11 @@ import ./worker
 
 const one_substitute = `{"substitutes": [{"for": "C8", "use": ["C9"]}]}`
 
-const one_order =
+pub const one_order =
   `[{"id": "SO-1", "ban_substitutes": false, "lines": [{"slot": "CPU", "model": "C8"}]}]`
 
-const one_machine = `[{"id": "PC-1", "order": "SO-1", "parts": [{"slot": "CPU", "model": "C8"}]}]`
+pub const one_machine =
+  `[{"id": "PC-1", "order": "SO-1", "parts": [{"slot": "CPU", "model": "C8"}]}]`
 
 const one_passed = "\n1 passed, 0 for rework, 0 on hold\n"
 
@@ -28,10 +30,10 @@ const example_stock: Str = embed "../example/stock.json"
 const example_stock_batch: Str = embed "../example/stock_batch.json"
 const example_stock_report: Str = embed "../example/stock_report.txt"
 
-fn with_tool(scene: fn()) { scenarios.run(main, autostart: false, scene) }
+pub fn with_tool(scene: fn()) { scenarios.run(main, autostart: false, scene) }
 
 // Runs the command on these files. It's given `--stock` only if there's a stock.
-fn check(
+pub fn check(
   rules_json: Str = one_substitute,
   orders_json: Str = one_order,
   batch_json: Str = one_machine,
@@ -46,7 +48,7 @@ fn check(
 }
 
 // The same, for files that a test has drawn at random.
-fn check_drawn(
+pub fn check_drawn(
   file: RulesFile,
   ordered: List<Order>,
   machines: List<Machine>,
@@ -56,12 +58,12 @@ fn check_drawn(
   check(json.encode(file), json.encode(ordered), json.encode(machines), stock_json)
 }
 
-fn refusal(message: Str) -> CommandResult {
+pub fn refusal(message: Str) -> CommandResult {
   CommandResult { exit_code: 2, stderr: "buildcheck: {message}\n" }
 }
 
 // Repeats the items of a JSON list.
-fn doubled(list: Str) -> Text { "{list[..list.size - 1]}, {list[1..]}" }
+pub fn doubled(list: Str) -> Text { "{list[..list.size - 1]}, {list[1..]}" }
 
 test "the example gives its report" with scenarios {
   with_tool(() => {
@@ -134,122 +136,9 @@ test "a name can't forge a line of the report" with scenarios {
   })
 }
 
-test "a held machine is reported with its reasons" with scenarios {
-  with_tool(() => {
-    held = `
-      [{"id": "PC-1", "order": "SO-1", "parts": [{"slot": "CPU", "model": "C8", "serial": "S1"}]},
-       {"id": "PC-2", "order": "SO-9", "parts": [
-         {"slot": "CPU", "model": "C8", "serial": "S1"},
-         {"slot": "FAN", "model": "F1", "serial": "S2"},
-         {"slot": "FAN", "model": "F1", "serial": "S2"}]}]
-      `
-    expect check(batch_json: held).exit_code == 1
-    expect check(batch_json: held).stdout == """
-      PC-1 (order SO-1): HOLD
-        serial number S1 is also reported by PC-2
-      PC-2 (order SO-9): HOLD
-        serial number S1 is also reported by PC-1
-        serial number S2 is reported twice
-        slot FAN is reported twice
-        the order is unknown
-
-      0 passed, 0 for rework, 2 on hold
-
-      """
-  })
-}
-
 test "a missing file is refused" with scenarios {
   with_tool(() => {
     expect run_command("--rules x --orders y z") == refusal(`"x": no such file or folder`)
-  })
-}
-
-test "a ban can't be lost by a misspelling or by leaving it out" with scenarios {
-  with_tool(() => {
-    expect check(orders_json: one_order.replace(`"C8"`, `"C8", "ban_substitute": true`)) == refusal(
-      `orders.json: "[0].lines[0]": line 1: ban_substitute isn't allowed here. `
-        + "Did you mean ban_substitutes?"
-    )
-    expect check(orders_json: one_order.replace(`"ban_substitutes": false, `, ""))
-      == refusal(`orders.json: "[0].ban_substitutes": is needed`)
-  })
-}
-
-test "an unknown field is refused in the batch and in the rules too" {
-  expect batch.parse(one_machine.replace(`"C8"`, `"C8", "serial_no": "1"`)) fails json.Error { .. }
-  expect rules.parse(`{"matched_set": ["M"]}`) fails json.Error { .. }
-}
-
-test "an order that no machine names is ignored" with scenarios {
-  with_tool(() => {
-    unbuilt = one_order.replace("SO-1", "SO-2")
-    expect check(orders_json: "{one_order[..one_order.size - 1]}, {unbuilt[1..]}") == check()
-  })
-}
-
-test "ambiguous or empty orders are refused" with scenarios {
-  with_tool(() => {
-    line = `{"slot": "CPU", "model": "C8"}`
-    expect check(orders_json: doubled(one_order))
-      == refusal("orders.json: order SO-1 is listed twice")
-    expect check(orders_json: one_order.replace(line, "{line}, {line}"))
-      == refusal("orders.json: in order SO-1, slot CPU is listed twice")
-    expect check(orders_json: one_order.replace(line, ""))
-      == refusal(`orders.json: "[0].lines": can't be empty`)
-  })
-}
-
-test "a repeated machine or a padded name is refused" with scenarios {
-  with_tool(() => {
-    expect check(batch_json: doubled(one_machine))
-      == refusal("batch.json: machine PC-1 is listed twice")
-    expect check(batch_json: one_machine.replace("C8", "C8 "))
-      == refusal(`batch.json: "[0].parts[0].model": can't be empty or padded with spaces`)
-  })
-}
-
-fn unmatched_refusal(used: Str, replaced: Str) -> CommandResult {
-  refusal(
-    "rules.json: {used} comes in matched sets, so {replaced}, which it replaces, "
-      + "must be in matched_sets too"
-  )
-}
-
-test "rules that would let modules of two lots pass as a substitute are refused" with scenarios {
-  with_tool(() => {
-    rules_json = `
-      {"equivalent_slots": [["A1", "A2"]], "matched_sets": ["RAM-16"],
-       "substitutes": [{"for": "RAM-32", "use": ["RAM-16", "RAM-16"]}]}
-      `
-    orders_json =
-      `[{"id": "SO-1", "ban_substitutes": false, "lines": [{"slot": "A1", "model": "RAM-32"}]}]`
-    batch_json = `
-      [{"id": "PC-1", "order": "SO-1", "parts": [
-        {"slot": "A1", "model": "RAM-16", "serial": "R1", "lot": "K1"},
-        {"slot": "A2", "model": "RAM-16", "serial": "R2", "lot": "K2"}]}]
-      `
-    expect check(rules_json, orders_json, batch_json) == unmatched_refusal("RAM-16", "RAM-32")
-  })
-}
-
-test "the first such substitute is named, though it's single and isn't ordered" with scenarios {
-  with_tool(() => {
-    rules_json = `
-      {"matched_sets": ["RAM-16"], "substitutes": [
-        {"for": "SSD-1T", "use": ["SSD-1T-PRO"]},
-        {"for": "ECO-16", "use": ["RAM-16"]},
-        {"for": "RAM-32", "use": ["RAM-16", "RAM-16"]}]}
-      `
-    expect check(rules_json) == unmatched_refusal("RAM-16", "ECO-16")
-  })
-}
-
-test "the model that's named is the first in the substitute that comes in sets" with scenarios {
-  with_tool(() => {
-    use = each(`["B", "A"]`, `["PLAIN", "B"]`)
-    expect check(`{"matched_sets": ["A", "B"], "substitutes": [{"for": "C", "use": ` + use + `}]}`)
-      == unmatched_refusal("B", "C")
   })
 }
 
@@ -460,17 +349,6 @@ test "parts with listed placeholders give the report that they would with no ser
   })
 }
 
-test "an empty stock has nothing, and a missing one is refused" with scenarios {
-  with_tool(() => {
-    expect check(stock_json: "[]") == check()
-    bare = `[{"id": "PC-1", "order": "SO-1", "parts": []}]`
-    expect check(batch_json: bare, stock_json: "[]").stdout
-      .contains("  missing: C8 in CPU\n\nShort\n  PC-1: C8 in CPU\n\n0 passed")
-    expect run_command("--rules rules.json --orders orders.json --stock x batch.json")
-      == refusal(`"x": no such file or folder`)
-  })
-}
-
 test "stock changes nothing where leftovers meet every need" with scenarios {
   with_tool(() => {
     rules_json = `{}`
@@ -543,25 +421,6 @@ test "a set that no lot can fill is short, and its module is still returned" wit
       0 passed, 1 for rework, 0 on hold
 
       """
-  })
-}
-
-test "a stock file with a repeated entry is refused, even if every machine passes" with scenarios {
-  with_tool(() => {
-    rules_json = `{}`
-    orders_json = `
-      [{"id": "SO-1", "ban_substitutes": false, "lines": [{"slot": "CPU", "model": "C5"}]}]
-      `
-    batch_json = `
-      [{"id": "PC-1", "order": "SO-1", "parts": [{"slot": "CPU", "model": "C5", "serial": "X1"}]}]
-      `
-    stock_json = `
-      [{"model": "RAM-16", "lot": "K1", "count": 2},
-       {"model": "RAM-16", "lot": "K2", "count": 2},
-       {"model": "RAM-16", "lot": "K1", "count": 0}]
-      `
-    result = check(rules_json, orders_json, batch_json, stock_json)
-    expect result == refusal("stock.json: entry RAM-16 (lot K1) is listed twice")
   })
 }
 
@@ -794,13 +653,6 @@ test "a scarce part goes to the machine that it finishes" with scenarios {
       0 passed, 2 for rework, 0 on hold
 
       """
-  })
-}
-
-test "an ignored model that's empty or padded is refused, naming the list" with scenarios {
-  with_tool(() => {
-    expect check(`{"ignored_models": ["ALC897", "` + each("I225 ", "", `\u00A0I225`) + `"]}`)
-      == refusal(`rules.json: "ignored_models[1]": can't be empty or padded with spaces`)
   })
 }
 
@@ -1533,38 +1385,6 @@ test "a swap passes over a machine that passes, though it has the wanted model" 
         1. Swap HDD #D1 from PC-1 M1 with PRO #D3 from PC-3 M1
 
       1 passed, 2 for rework, 0 on hold
-
-      """
-  })
-}
-
-test "an unknown order or a slot that's both filled and empty holds, but a bare machine doesn't"
-    with scenarios {
-  with_tool(() => {
-    rules_json = `{}`
-    orders_json = `
-      [{"id": "SO-1", "ban_substitutes": false, "lines": [{"slot": "M1", "model": "SSD"}]}]
-      `
-    batch_json = `
-      [{"id": "PC-1", "order": "SO-9", "parts": [{"slot": "M1", "model": "SSD", "serial": "D1"}]},
-       {"id": "PC-2", "order": "SO-1", "parts": []},
-       {"id": "PC-3", "order": "SO-1", "parts": [
-         {"slot": "M1", "model": "SSD", "serial": "D3"}], "empty_slots": ["M1"]}]
-      `
-    result = check(rules_json, orders_json, batch_json)
-    expect result.exit_code == 1
-    expect result.stdout == """
-      PC-1 (order SO-9): HOLD
-        the order is unknown
-      PC-2 (order SO-1): REWORK
-        missing: SSD in M1
-      PC-3 (order SO-1): HOLD
-        slot M1 is reported twice
-
-      Rework list
-        1. Fetch SSD for PC-2 M1
-
-      0 passed, 1 for rework, 2 on hold
 
       """
   })
