@@ -1,13 +1,13 @@
 import random
 import ./factory { Factory, Kind }
-import ./helpers { machine_of, order_of, sample_rules, sample_rules_ignoring }
+import ./helpers { machine_of, order_of, sample_rules }
 import ./model
 import ./rules { RulesFile }
 
 // Returns "pass", or else the unmet slots with a - and the leftovers' slots with a +.
 fn outcome(lines: Str, parts: Str) -> Text { outcome_under(sample_rules(), lines, parts) }
 
-fn outcome_under(factory_rules: Rules, lines: Str, parts: Str) -> Text {
+pub fn outcome_under(factory_rules: Rules, lines: Str, parts: Str) -> Text {
   :rework(findings) = inspect(factory_rules, order_of(lines), machine_of(parts)) else return "pass"
   unmet = findings.unmet().flat_map(requirement => requirement.slots.map(slot => "-{slot}"))
   (unmet + findings.leftovers().map(part => "+{part.slot}")).join(" ")
@@ -159,43 +159,6 @@ test "a ban on one line of a set covers the set" {
 test "a set gets the lot that's complete, whatever comes first" {
   expect outcome("D1=X D2=M16 D3=M16", "D1=N16/K D2=N16/L D3=N16/K") == "pass"
   expect outcome("D1=M16 D2=M16 D3=M32", "D1=M16/K D2=M16/L D3=M16/K D4=M16/L") == "pass"
-}
-
-fn outcome_ignoring(models: Str, lines: Str, parts: Str) -> Text {
-  outcome_under(sample_rules_ignoring(models), lines, parts)
-}
-
-test "an ignored part is left over only where a missing line would have no slot" {
-  expect outcome_ignoring("I", "CPU=C", "CPU=I LAN=I") == "-CPU +CPU"
-  expect outcome_ignoring("I", "D1=W", "D1=I D2=W") == "pass"
-  expect outcome_ignoring("I", "D1=W", "D1=I D2") == "-D1"
-  expect outcome_ignoring("I", "D1=W", "D1=I D2=X") == "-D1 +D2"
-}
-
-test "just enough ignored parts make way, starting in a missing line's own slot" {
-  expect outcome_ignoring("I", "D2=W", "D1=I D2=I D3=I") == "-D2 +D2"
-  expect outcome_ignoring("I", "D1=W D2=W", "D2=I D1=I D3") == "-D1 -D2 +D2"
-  expect outcome_ignoring("I", "D1=W D2=X", "D1=X D3=I D2=I") == "-D1 +D3"
-}
-
-test "an ignored part's slot makes no room for a pair" {
-  expect outcome_ignoring("I", "D1=BIG D2=W", "D1=X D2=X D3") == "-D2"
-  expect outcome_ignoring("I", "D1=BIG D2=W", "D1=X D2=X D3=I") == "-D1 -D2 +D1 +D2"
-}
-
-test "a part of an ignored model still fills a line that asks for it" {
-  expect outcome_ignoring("W", "D1=W!", "D1=W D2=W LAN=W") == "pass"
-  expect outcome_ignoring("W", "D1=W", "LAN=W") == "-D1"
-  expect outcome_ignoring("Y", "D1=X", "D1=Y") == "pass"
-  expect outcome_ignoring("Y", "D1=X!", "D1=Y D2") == "-D1"
-  expect outcome_ignoring("X", "D1=BIG", "D1=X D2=X D3=X") == "pass"
-}
-
-test "an ignored part doesn't take a line and leave another part over" {
-  expect outcome_ignoring("X", "D1=X", "D1=X D2=Y") == "pass"
-  expect outcome_ignoring("Y", "D1=X", "D1=Y D2=N16") == "pass"
-  expect outcome_ignoring("BIG", "D1=BIG", "D1=BIG D2=X D3=X") == "pass"
-  expect outcome_ignoring("Y", "D1=X", "D1=Y D2=N16 D3=W") == "+D3"
 }
 
 // Deals each requirement's parts out to its lines.

@@ -1,8 +1,6 @@
 import random
-import ./batch { Machine, Part }
+import ./batch { Part }
 import ./factory { Factory, Kind }
-import ./helpers { line_of, sample_file, sample_rules_ignoring }
-import ./orders { Order }
 import ./rules { RulesFile }
 import ./runs { report_for, rework_list, rework_list_under, verdicts_for }
 import ./worker
@@ -178,17 +176,8 @@ test "an exchange is missed if a part that stayed now serves another line" {
     == ["Return Z from b D1 to stores", "Move P from a D2 to b D1", "Fetch X for a D2"]
 }
 
-test "nothing is put in an ignored part's slot, unless a line has no other" {
-  ignoring = sample_rules_ignoring("I")
-  expect rework_list_under(ignoring, ["D1=W | D1=I D2"]) == ["Fetch W for a D2"]
-  expect rework_list_under(ignoring, ["D1=W | D1=I LAN=I"])
-    == ["Return I from a D1 to stores", "Fetch W for a D1"]
-  expect rework_list_under(ignoring, ["D1=BIG | D1=X D2=I", "A1=W | A1=W A2=X"])
-    == ["Return X from a D1 to stores", "Return X from b A2 to stores", "Fetch BIG for a D1"]
-}
-
 // Has the worker follow the program's report, and returns the first word of each step.
-fn check_rework(
+pub fn check_rework(
   file: RulesFile,
   orders: [Order],
   machines: [Machine],
@@ -231,14 +220,6 @@ test "where sets are made up from several machines, no module leaves needlessly"
       _ = check_rework(maker.rules, orders, machines, maker.stock(edit rng))
     }
   }
-}
-
-test "the list can be followed for a machine whose onboard parts share a serial number" {
-  ignoring = RulesFile { ..sample_file(), ignored_models: ["X", "N16"] }
-  (orders, built) = line_of(["B1=M32 | A1=X D3=N16 D1=M32"])
-  var machines = built
-  for edit part in machines[0].parts[..2] { part.serial = "N1" }
-  expect check_rework(ignoring, orders, machines) == ["Move"]
 }
 
 test "random batches give the worker every kind of step" {
