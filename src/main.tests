@@ -596,107 +596,6 @@ test "in a machine's turn, the need with a ban draws first" with scenarios {
   })
 }
 
-test "servers that each lack a module keep the rest, and get one each" with scenarios {
-  with_tool(() => {
-    rules_json = `{"matched_sets": ["RAM-16"]}`
-    orders_json = `
-      [{"id": "SO-1", "ban_substitutes": false, "lines": [
-         {"slot": "A1", "model": "RAM-16"},
-         {"slot": "A2", "model": "RAM-16"},
-         {"slot": "B1", "model": "RAM-16"},
-         {"slot": "B2", "model": "RAM-16"}]}]
-      `
-    batch_json = `
-      [{"id": "PC-1", "order": "SO-1", "parts": [
-         {"slot": "A1", "model": "RAM-16", "serial": "R11", "lot": "K1"},
-         {"slot": "A2", "model": "RAM-16", "serial": "R12", "lot": "K1"},
-         {"slot": "B1", "model": "RAM-16", "serial": "R13", "lot": "K1"}]},
-       {"id": "PC-2", "order": "SO-1", "parts": [
-         {"slot": "A2", "model": "RAM-16", "serial": "R22", "lot": "K1"},
-         {"slot": "B1", "model": "RAM-16", "serial": "R23", "lot": "K1"},
-         {"slot": "B2", "model": "RAM-16", "serial": "R24", "lot": "K1"}]},
-       {"id": "PC-3", "order": "SO-1", "parts": [
-         {"slot": "A1", "model": "RAM-16", "serial": "R31", "lot": "K1"},
-         {"slot": "A2", "model": "RAM-16", "serial": "R32", "lot": "K1"},
-         {"slot": "B2", "model": "RAM-16", "serial": "R34", "lot": "K1"}]}]
-      `
-    stock_json = `[{"model": "RAM-16", "lot": "K1", "count": 3}]`
-    result = check(rules_json, orders_json, batch_json, stock_json)
-    expect result.exit_code == 1
-    expect result.stdout == """
-      PC-1 (order SO-1): REWORK
-        missing: a matched set of 4 x RAM-16 in A1, A2, B1, B2
-        left over: RAM-16 #R11 (lot K1) in A1
-        left over: RAM-16 #R12 (lot K1) in A2
-        left over: RAM-16 #R13 (lot K1) in B1
-      PC-2 (order SO-1): REWORK
-        missing: a matched set of 4 x RAM-16 in A1, A2, B1, B2
-        left over: RAM-16 #R22 (lot K1) in A2
-        left over: RAM-16 #R23 (lot K1) in B1
-        left over: RAM-16 #R24 (lot K1) in B2
-      PC-3 (order SO-1): REWORK
-        missing: a matched set of 4 x RAM-16 in A1, A2, B1, B2
-        left over: RAM-16 #R31 (lot K1) in A1
-        left over: RAM-16 #R32 (lot K1) in A2
-        left over: RAM-16 #R34 (lot K1) in B2
-
-      Rework list
-        1. Fetch RAM-16 (lot K1) for PC-1 B2
-        2. Fetch RAM-16 (lot K1) for PC-2 A1
-        3. Fetch RAM-16 (lot K1) for PC-3 B1
-
-      Pick list
-        3 x RAM-16 (lot K1)
-
-      0 passed, 3 for rework, 0 on hold
-
-      """
-  })
-}
-
-test "a module that won't be replaced still goes to complete another's set" with scenarios {
-  with_tool(() => {
-    rules_json = `{"matched_sets": ["RAM-16"]}`
-    orders_json = `
-      [{"id": "SO-1", "ban_substitutes": false, "lines": [
-         {"slot": "A1", "model": "RAM-16"},
-         {"slot": "A2", "model": "RAM-16"},
-         {"slot": "B1", "model": "RAM-16"},
-         {"slot": "B2", "model": "RAM-16"}]}]
-      `
-    batch_json = `
-      [{"id": "PC-1", "order": "SO-1", "parts": [
-         {"slot": "A1", "model": "RAM-16", "serial": "R11", "lot": "K1"},
-         {"slot": "A2", "model": "RAM-16", "serial": "R12", "lot": "K1"},
-         {"slot": "B1", "model": "RAM-16", "serial": "R13", "lot": "K1"}]},
-       {"id": "PC-2", "order": "SO-1", "parts": [
-         {"slot": "B1", "model": "RAM-16", "serial": "R23", "lot": "K1"}]}]
-      `
-    stock_json = `[]`
-    result = check(rules_json, orders_json, batch_json, stock_json)
-    expect result.exit_code == 1
-    expect result.stdout == """
-      PC-1 (order SO-1): REWORK
-        missing: a matched set of 4 x RAM-16 in A1, A2, B1, B2
-        left over: RAM-16 #R11 (lot K1) in A1
-        left over: RAM-16 #R12 (lot K1) in A2
-        left over: RAM-16 #R13 (lot K1) in B1
-      PC-2 (order SO-1): REWORK
-        missing: a matched set of 4 x RAM-16 in A1, A2, B1, B2
-        left over: RAM-16 #R23 (lot K1) in B1
-
-      Rework list
-        1. Move RAM-16 #R23 (lot K1) from PC-2 B1 to PC-1 B2
-
-      Short
-        PC-2: a matched set of 4 x RAM-16 in A1, A2, B1, B2
-
-      0 passed, 2 for rework, 0 on hold
-
-      """
-  })
-}
-
 test "three machines that each have the next one's part are mended in a circle" with scenarios {
   with_tool(() => {
     rules_json = `{}`

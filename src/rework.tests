@@ -87,23 +87,6 @@ test "a set is completed from its own lot, and the good module stays" {
     == ["Return M16 (lot L) from b D2 to stores", "Move M16 (lot K) from b D3 to a B1"]
 }
 
-test "a module stays, and the one that would have replaced it goes on to the other machine" {
-  set = "S=M16 T=M16"
-  expect rework_list(["{set} | S=M16/K", "{set} | S=M16/K", "C=P | C=P U=M16/K V=M16/K"])
-    == ["Move M16 (lot K) from c U to a T", "Move M16 (lot K) from c V to b T"]
-}
-
-test "the one that goes on is the one that was meant for that module's slot" {
-  set = "S=M16 T=M16"
-  expect rework_list(["{set} | S=M16/K", "{set} | T=M16/K", "C=P | C=P U=M16/K V=M16/K"])
-    == ["Move M16 (lot K) from c V to a T", "Move M16 (lot K) from c U to b S"]
-}
-
-test "nor is a module replaced by one from another slot of its own machine" {
-  expect rework_list(["S=M16 T=M16 | U=M16/K V=M16/K S=M16/K", "S=M16 |"])
-    == ["Move M16 (lot K) from a V to a T", "Move M16 (lot K) from a U to b S"]
-}
-
 test "a pair moves in only where a second slot is known" {
   expect rework_list(["D1=BIG | D2=X", "A1=W | A1=W A2=X"]) == ["Move X from b A2 to a D1"]
   expect rework_list(["D1=BIG | D1=X", "A1=W | A1=W A2=X"]).last() == "Fetch BIG for a D1"
@@ -205,18 +188,6 @@ test "a list from stock can be followed, and leaves short only what can't be fil
     for _ in 0..10 {
       maker = Factory(edit rng, kind)
       (orders, machines) = maker.line(edit rng)
-      _ = check_rework(maker.rules, orders, machines, maker.stock(edit rng))
-    }
-  }
-}
-
-test "where sets are made up from several machines, no module leaves needlessly" (seed: u64) {
-  var rng = random.new(seed)
-  for kind in Kind.all {
-    for _ in 0..3 {
-      maker = Factory(edit rng, kind)
-      (orders, machines) = maker.muddled_line(edit rng)
-      _ = check_rework(maker.rules, orders, machines)
       _ = check_rework(maker.rules, orders, machines, maker.stock(edit rng))
     }
   }

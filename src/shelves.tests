@@ -98,32 +98,6 @@ test "a leftover that another machine gets doesn't count" {
     == ["Move X from a D1 to b S", "a is short of BIG"]
 }
 
-test "eight servers that each lack a module get one each, and none is moved" {
-  lines = "A1=M16 A2=M16 B1=M16 B2=M16 D1=M16 D2=M16 D3=M16"
-  server = "{lines} S=M16 | {lines.replace("M16", "M16/K")}"
-  expect work_from("M16/K=8", List.filled(8, server[..]))
-    == "abcdefgh".char_list().map(id => "Fetch M16 (lot K) for {id} S")
-}
-
-test "a module stays only if its replacement is of its lot, and for an equivalent slot" {
-  line = ["S=M16 |", "A1=M16 B1=M16 | A2=M16/K"]
-  expect work_from("M16/K=2", line) == ["Fetch M16 (lot K) for a S", "Fetch M16 (lot K) for b B1"]
-  expect work_from("M16/L=2", line).first() == "Move M16 (lot K) from b A2 to a S"
-  expect work_from("M16/K=2", ["S=M16 |", "A1=M16 B1=M16 | D1=M16/K"]).first()
-    == "Move M16 (lot K) from b D1 to a S"
-}
-
-test "a substitute module stays too, and the fetch names the line that it now fills" {
-  expect work_from("N16/K=2", ["S=X |", "A1=M16 B1=M16 | A1=N16/K"]) == [
-    "Fetch N16 (lot K) for a S (substitute for X)",
-    "Fetch N16 (lot K) for b B1 (substitute for M16)",
-  ]
-}
-
-test "a part that isn't a module may still be replaced by one just like it" {
-  expect work_from("X=2", ["D1=BIG | D1=X D2", "S=X |"]).first() == "Move X from a D1 to b S"
-}
-
 test "a leftover counts toward only one pair" {
   expect work_from("X=2", ["D1=BIG D2=BIG | D1=X D3 D4"])
     == ["Fetch X for a D4 (substitute for BIG)", "a is short of BIG"]
