@@ -1,6 +1,8 @@
 import random
+import server/scenarios
 import ./factory { Factory, Kind }
 import ./helpers { machine_of, order_of, sample_rules }
+import ./main { check, with_tool }
 import ./model
 import ./rules { RulesFile }
 
@@ -51,6 +53,39 @@ test "a part fills a line with a ban first, and the other lines keep their own s
   expect outcome("D1=X! D2=X D3=X", "D4=X D3=X") == "-D2"
   expect outcome("D1=X! D2=X D3=X", "D2=X D3=X") == "-D3"
   expect outcome("D1=X! A1=X", "A1=X") == "-D1"
+}
+
+test "a machine's part fills its line with a ban before an equivalent one" with scenarios {
+  with_tool(() => {
+    rules_json = `
+      {"equivalent_slots": [["M1", "M2"]], "substitutes": [{"for": "SSD", "use": ["PRO"]}]}
+      `
+    orders_json = `
+      [{"id": "SO-1", "ban_substitutes": false, "lines": [
+         {"slot": "M1", "model": "SSD", "ban_substitutes": true},
+         {"slot": "M2", "model": "SSD"}]}]
+      `
+    batch_json = `
+      [{"id": "PC-1", "order": "SO-1", "parts": [
+         {"slot": "M2", "model": "SSD", "serial": "D1"}]}]
+      `
+    stock_json = `[{"model": "PRO", "count": 5}]`
+    result = check(rules_json, orders_json, batch_json, stock_json)
+    expect result.exit_code == 1
+    expect result.stdout == """
+      PC-1 (order SO-1): REWORK
+        missing: SSD in M2
+
+      Rework list
+        1. Fetch PRO for PC-1 M1 (substitute for SSD)
+
+      Pick list
+        1 x PRO
+
+      0 passed, 1 for rework, 0 on hold
+
+      """
+  })
 }
 
 test "the part that stays is the ordered model, and then the one in the ordered slot" {
@@ -136,6 +171,51 @@ test "pairs in a set all match" {
   expect outcome("A1=M32 B1=M32", "A1=M16/K A2=M16/K B1=M16/K B2=M16/K") == "pass"
   expect outcome("A1=M32 B1=M32", "A1=M16/K A2=M16/K B1=M32/K") == "-A1 -B1 +A1 +A2 +B1"
   expect outcome("A1=M32", "A1=M16/K A2=M16/L") == "-A1 +A1 +A2"
+}
+
+test "substitutes for a listed model are matched, whether or not they're listed" with scenarios {
+  with_tool(() => {
+    rules_json = `
+      {"equivalent_slots": [["A1", "A2"]], "matched_sets": ["RAM-16", "RAM-32"], "substitutes": [
+        {"for": "RAM-32", "use": ["RAM-16", "RAM-16"]}, {"for": "RAM-16", "use": ["ECO-16"]}]}
+      `
+    orders_json = `
+      [{"id": "SO-1", "ban_substitutes": false, "lines": [{"slot": "A1", "model": "RAM-32"}]},
+       {"id": "SO-2", "ban_substitutes": false, "lines": [
+         {"slot": "A1", "model": "RAM-16"}, {"slot": "A2", "model": "RAM-16"}]}]
+      `
+    batch_json = `
+      [{"id": "PC-1", "order": "SO-1", "parts": [
+         {"slot": "A1", "model": "RAM-16", "serial": "R1", "lot": "K1"},
+         {"slot": "A2", "model": "RAM-16", "serial": "R2", "lot": "K2"}]},
+       {"id": "PC-2", "order": "SO-1", "parts": [
+         {"slot": "A1", "model": "RAM-16", "serial": "R3", "lot": "K1"},
+         {"slot": "A2", "model": "RAM-16", "serial": "R4", "lot": "K1"}]},
+       {"id": "PC-3", "order": "SO-2", "parts": [
+         {"slot": "A1", "model": "ECO-16", "serial": "E1", "lot": "L1"},
+         {"slot": "A2", "model": "ECO-16", "serial": "E2", "lot": "L1"}]}]
+      `
+    result = check(rules_json, orders_json, batch_json)
+    expect result.exit_code == 1
+    expect result.stdout == """
+      PC-1 (order SO-1): REWORK
+        missing: RAM-32 in A1
+        left over: RAM-16 #R1 (lot K1) in A1
+        left over: RAM-16 #R2 (lot K2) in A2
+      PC-2 (order SO-1): PASS
+        substitute for RAM-32 in A1: RAM-16 #R3 (lot K1) in A1 and RAM-16 #R4 (lot K1) in A2
+      PC-3 (order SO-2): PASS
+        substitute for a matched set of 2 x RAM-16 in A1, A2: ECO-16 #E1 (lot L1) in A1 and ECO-16 #E2 (lot L1) in A2
+
+      Rework list
+        1. Return RAM-16 #R1 (lot K1) from PC-1 A1 to stores
+        2. Return RAM-16 #R2 (lot K2) from PC-1 A2 to stores
+        3. Fetch RAM-32 for PC-1 A1
+
+      2 passed, 1 for rework, 0 on hold
+
+      """
+  })
 }
 
 test "modules needn't match if neither they nor the model that they stand in for is listed" {

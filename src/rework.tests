@@ -1,6 +1,8 @@
 import random
+import server/scenarios
 import ./batch { Part }
 import ./factory { Factory, Kind }
+import ./main { check, with_tool }
 import ./rules { RulesFile }
 import ./runs { report_for, rework_list, rework_list_under, verdicts_for }
 import ./worker
@@ -21,6 +23,40 @@ test "a part goes to an equivalent slot if the ordered one is in use" {
 test "a machine that passes keeps a substitute that its neighbor needs" {
   expect rework_list(["D1=X | D1=Y", "D1=Y | D1=X"])
     == ["Return X from b D1 to stores", "Fetch Y for b D1"]
+}
+
+test "a swap passes over a machine that passes, though it has the wanted model" with scenarios {
+  with_tool(() => {
+    rules_json = `{"substitutes": [{"for": "SSD", "use": ["PRO"]}]}`
+    orders_json = `
+      [{"id": "SO-1", "ban_substitutes": false, "lines": [{"slot": "M1", "model": "SSD"}]},
+       {"id": "SO-2", "ban_substitutes": false, "lines": [{"slot": "M1", "model": "PRO"}]},
+       {"id": "SO-3", "ban_substitutes": false, "lines": [{"slot": "M1", "model": "HDD"}]}]
+      `
+    batch_json = `
+      [{"id": "PC-1", "order": "SO-2", "parts": [{"slot": "M1", "model": "HDD", "serial": "D1"}]},
+       {"id": "PC-2", "order": "SO-1", "parts": [{"slot": "M1", "model": "PRO", "serial": "D2"}]},
+       {"id": "PC-3", "order": "SO-3", "parts": [{"slot": "M1", "model": "PRO", "serial": "D3"}]}]
+      `
+    result = check(rules_json, orders_json, batch_json)
+    expect result.exit_code == 1
+    expect result.stdout == """
+      PC-1 (order SO-2): REWORK
+        missing: PRO in M1
+        left over: HDD #D1 in M1
+      PC-2 (order SO-1): PASS
+        substitute for SSD in M1: PRO #D2 in M1
+      PC-3 (order SO-3): REWORK
+        missing: HDD in M1
+        left over: PRO #D3 in M1
+
+      Rework list
+        1. Swap HDD #D1 from PC-1 M1 with PRO #D3 from PC-3 M1
+
+      1 passed, 2 for rework, 0 on hold
+
+      """
+  })
 }
 
 test "a part in the wrong slot moves within its machine" {
@@ -82,6 +118,46 @@ test "a ban goes first within a stage, but not ahead of an earlier one or an exc
     == ["Swap W from a S with P from b S (neighbors)", "Fetch W for b T"]
 }
 
+test "a leftover goes to the need with a ban" with scenarios {
+  with_tool(() => {
+    rules_json = `{"substitutes": [{"for": "SSD", "use": ["PRO"]}]}`
+    orders_json = `
+      [{"id": "SO-1", "ban_substitutes": false, "lines": [
+         {"slot": "M1", "model": "SSD"}]},
+       {"id": "SO-2", "ban_substitutes": true, "lines": [
+         {"slot": "M1", "model": "SSD"}]}]
+      `
+    batch_json = `
+      [{"id": "PC-1", "order": "SO-1", "parts": []},
+       {"id": "PC-2", "order": "SO-1", "parts": [
+         {"slot": "M1", "model": "SSD", "serial": "D1"},
+         {"slot": "M2", "model": "SSD", "serial": "D2"}]},
+       {"id": "PC-3", "order": "SO-2", "parts": []}]
+      `
+    stock_json = `[{"model": "PRO", "count": 5}]`
+    result = check(rules_json, orders_json, batch_json, stock_json)
+    expect result.exit_code == 1
+    expect result.stdout == """
+      PC-1 (order SO-1): REWORK
+        missing: SSD in M1
+      PC-2 (order SO-1): REWORK
+        left over: SSD #D2 in M2
+      PC-3 (order SO-2): REWORK
+        missing: SSD in M1
+
+      Rework list
+        1. Move SSD #D2 from PC-2 M2 to PC-3 M1
+        2. Fetch PRO for PC-1 M1 (substitute for SSD)
+
+      Pick list
+        1 x PRO
+
+      0 passed, 3 for rework, 0 on hold
+
+      """
+  })
+}
+
 test "a set is completed from its own lot, and the good module stays" {
   expect rework_list(["A1=M16 B1=M16 | A2=M16/K", "D1=W | D1=W D2=M16/L D3=M16/K"])
     == ["Return M16 (lot L) from b D2 to stores", "Move M16 (lot K) from b D3 to a B1"]
@@ -105,6 +181,47 @@ test "a circle of moves sets one part aside" {
     "Move R from b S to c S",
     "Fit the set-aside Q in b S",
   ]
+}
+
+test "three machines that each have the next one's part are mended in a circle" with scenarios {
+  with_tool(() => {
+    rules_json = `{}`
+    orders_json = `
+      [{"id": "SO-1", "ban_substitutes": false, "lines": [{"slot": "CPU", "model": "CPU-4C"}]},
+       {"id": "SO-2", "ban_substitutes": false, "lines": [{"slot": "CPU", "model": "CPU-6C"}]},
+       {"id": "SO-3", "ban_substitutes": false, "lines": [{"slot": "CPU", "model": "CPU-8C"}]}]
+      `
+    batch_json = `
+      [{"id": "PC-1", "order": "SO-1", "parts": [
+         {"slot": "CPU", "model": "CPU-6C", "serial": "C1"}]},
+       {"id": "PC-2", "order": "SO-2", "parts": [
+         {"slot": "CPU", "model": "CPU-8C", "serial": "C2"}]},
+       {"id": "PC-3", "order": "SO-3", "parts": [
+         {"slot": "CPU", "model": "CPU-4C", "serial": "C3"}]}]
+      `
+    result = check(rules_json, orders_json, batch_json)
+    expect result.exit_code == 1
+    expect result.stdout == """
+      PC-1 (order SO-1): REWORK
+        missing: CPU-4C in CPU
+        left over: CPU-6C #C1 in CPU
+      PC-2 (order SO-2): REWORK
+        missing: CPU-6C in CPU
+        left over: CPU-8C #C2 in CPU
+      PC-3 (order SO-3): REWORK
+        missing: CPU-8C in CPU
+        left over: CPU-4C #C3 in CPU
+
+      Rework list
+        1. Set aside CPU-6C #C1 from PC-1 CPU
+        2. Move CPU-4C #C3 from PC-3 CPU to PC-1 CPU
+        3. Move CPU-8C #C2 from PC-2 CPU to PC-3 CPU
+        4. Fit the set-aside CPU-6C #C1 in PC-2 CPU
+
+      0 passed, 3 for rework, 0 on hold
+
+      """
+  })
 }
 
 test "parts exchanged between neighbors are swapped back, whoever else could use them" {
@@ -152,6 +269,44 @@ test "halves of pairs are swapped back, though another pair is listed first" {
 test "a pair that was exchanged for one part takes a swap and a move" {
   expect rework_list(["D1=BIG! | D1=X D2=X", "D1=X D2=X | D1=BIG"])
     == ["Swap X from a D1 with BIG from b D1 (neighbors)", "Move X from a D2 to b D2"]
+}
+
+test "a pair that's banned goes to the neighbor that ordered one of its halves" with scenarios {
+  with_tool(() => {
+    rules_json = `
+      {"equivalent_slots": [["M1", "M2"]],
+       "substitutes": [{"for": "SSD-2T", "use": ["SSD-1T", "SSD-1T"]}]}
+      `
+    orders_json = `
+      [{"id": "SO-1", "ban_substitutes": true, "lines": [{"slot": "M1", "model": "SSD-2T"}]},
+       {"id": "SO-2", "ban_substitutes": false, "lines": [{"slot": "M1", "model": "SSD-1T"}]}]
+      `
+    batch_json = `
+      [{"id": "PC-1", "order": "SO-1", "parts": [
+         {"slot": "M1", "model": "SSD-1T", "serial": "D1"},
+         {"slot": "M2", "model": "SSD-1T", "serial": "D2"}]},
+       {"id": "PC-2", "order": "SO-2", "parts": [
+         {"slot": "M1", "model": "SSD-2T", "serial": "D3"}]}]
+      `
+    result = check(rules_json, orders_json, batch_json)
+    expect result.exit_code == 1
+    expect result.stdout == """
+      PC-1 (order SO-1): REWORK
+        missing: SSD-2T in M1
+        left over: SSD-1T #D1 in M1
+        left over: SSD-1T #D2 in M2
+      PC-2 (order SO-2): REWORK
+        missing: SSD-1T in M1
+        left over: SSD-2T #D3 in M1
+
+      Rework list
+        1. Return SSD-1T #D2 from PC-1 M2 to stores
+        2. Swap SSD-1T #D1 from PC-1 M1 with SSD-2T #D3 from PC-2 M1 (neighbors)
+
+      0 passed, 2 for rework, 0 on hold
+
+      """
+  })
 }
 
 test "an exchange is missed if a part that stayed now serves another line" {
