@@ -1,8 +1,9 @@
 // Words the results for the people on the line.
 import printf
 import ./batch { Machine, Part }
+import ./findings { Findings }
 import ./holds { Hold }
-import ./inspection { Findings, Verdict }
+import ./inspection { Verdict }
 import ./names { unpadded }
 import ./requirements { Requirement }
 import ./rework { Plan }

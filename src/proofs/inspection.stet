@@ -1,0 +1,42 @@
+// Lemmas which lead from how a machine's parts were assigned to what's claimed of its verdict.
+part of inspection
+
+proof fn complete_means_no_work(rules: Rules, findings: Findings) {
+  require findings.serves.size == findings.parts.size, findings.ignore_as_listed(rules)
+  require is_whole(rules, findings.requirements, findings.parts, findings.serves)
+  claim findings.is_complete(rules)
+    == ((every index in 0..findings.requirements.size { findings.serves.has(index) })
+      and every part in serving(findings.parts, findings.serves, none) {
+        findings.ignored.has(part)
+      })
+}
+
+proof fn no_part_is_stray(rules: Rules, order: Order, machine: Machine, findings: Findings) {
+  require is_sound(rules, order, machine, findings)
+  require every part in serving(findings.parts, findings.serves, none) {
+    rules.is_ignored(part.model)
+  }
+
+  claim has_no_stray_part(rules, order, machine)
+
+  prove every at, part in machine.parts {
+    serving(findings.parts, findings.serves, findings.serves[at]).has(part)
+  } by {
+    meeting.a_part_is_among_those_serving(findings.parts, findings.serves, at)
+  }
+}
+
+// Only onboard parts share slots, and they're in no missing line's way.
+proof fn onboard_parts_are_ignored(
+  rules: Rules,
+  order: Order,
+  machine: Machine,
+  findings: Findings,
+) {
+  require is_sound(rules, order, machine, findings), findings.ignore_as_listed(rules)
+  claim holds.repeats_a_slot(rules, order, machine) or findings.share_only_ignored_slots()
+
+  prove every part in findings.parts {
+    if holds.is_onboard(rules, order, part) { not findings.miss_a_line_at(rules, part.slot) }
+  }
+}
