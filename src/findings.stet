@@ -16,7 +16,7 @@ pub data Findings {
   slots: List<Name>,
   parts: List<Part>,
   serves: List<Size?>,
-  ignored: Set<Part>,
+  ignored: Set<Part> = Set(),
 }
 
 pub fn Findings.parts_for(self, requirement: Size) -> List<Part> { @parts_serving(requirement) }

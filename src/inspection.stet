@@ -16,170 +16,14 @@ import ./sets
 
 pub type Verdict = pass(Findings) | rework(Findings) | hold(List<Hold>)
 
-pub spec fn in_rework(verdicts: [Verdict], machine: Int) -> Bool {
-  0 <= machine < verdicts.size and verdicts[machine] is :rework(_)
-}
-
-// The rules' slot groups cover every kind of chassis, so they don't say which slots this one has.
-fn known_slots(order: Order, machine: Machine) -> List<Name> {
-  ordered = order.lines.map(line => line.slot)
-  Set.of(ordered + machine.parts.map(part => part.slot) + machine.empty_slots).keys()
-}
-
-// A bystander stays where it is, so its slot makes no room for a pair.
-fn usable_slots(rules: Rules, required: [Requirement], parts: [Part], slots: [Name]) -> List<Name> {
-  bystanders = parts.filter(part => requirements.is_bystander(rules, required, part))
-  taken = Set.of(bystanders.map(part => part.slot))
-  slots.filter(slot => not taken.has(slot))
-}
-
-// Each line has its requirement, and each of the machine's parts serves at most one requirement,
-// which is then met in full.
-pub spec fn is_sound(rules: Rules, order: Order, machine: Machine, findings: Findings) -> Bool {
-  findings.parts == machine.parts
-    and assignment.is_approved(findings.requirements, findings.parts, findings.serves)
-    and is_whole(rules, findings.requirements, findings.parts, findings.serves)
-    and requirements.stand_for(rules, order, findings.requirements)
-}
-
-// Each part is of a model that's ignored, ordered, or approved for one that's ordered.
-pub spec fn has_no_stray_part(rules: Rules, order: Order, machine: Machine) -> Bool {
-  every part in machine.parts {
-    rules.is_ignored(part.model) or any line in order.lines {
-      line.model == part.model or rules.may_use(line.model, part.model)
-    }
-  }
-}
-
-pub fn inspect(rules: Rules, order: Order, machine: Machine) -> Verdict {
-  claim result is not :hold(_)
-  claim if result is :rework(findings) and order.names_each_slot_once() {
-    findings.requirements.all_distinct(each => each)
-  }
-
-  claim if result is :rework(findings) and not holds.repeats_a_slot(rules, order, machine) {
-    findings.share_only_ignored_slots()
-  }
-
-  claim if result is :pass(findings) { is_sound(rules, order, machine, findings) }
-  claim if result is :rework(findings) { is_sound(rules, order, machine, findings) }
-  claim if result is :pass(findings) | :rework(findings) {
-    (result is :pass(_)) == findings.is_complete(rules) and findings.has_no_mixed_set(rules)
-  }
-
-  claim if result is :pass(findings) | :rework(findings) { findings.mix_no_modules(rules, order) }
-
-  claim if result is :pass(findings) | :rework(findings) { findings.ignore_as_listed(rules) }
-
-  // Ignoring some models lets no machine ship with a part that nobody asked for.
-  claim if result is :pass(_) { has_no_stray_part(rules, order, machine) }
-
-  // A customer who bans substitutes is never sent a machine without the model that they ordered.
-  claim every line in order.lines {
-    if result is :pass(_) and (order.ban_substitutes or line.ban_substitutes) {
-      any part in machine.parts { part.model == line.model }
-    }
-  }
-
-  // Nor with too few of it, or with it in the wrong slots.
-  claim if result is :pass(_) { bans.are_honored(rules, order, machine.parts) }
-
-  required = requirements.of(rules, order)
-  slots = known_slots(order, machine)
-  room = Room(rules, required, usable_slots(rules, required, machine.parts, slots))
-  serves = assignment.assign(rules, required, machine.parts, room)
-  var findings = Findings {
-    requirements: required,
-    slots,
-    parts: machine.parts,
-    serves,
-    ignored: Set(),
-  }
-
-  findings.ignore(rules)
-  prove every index, requirement in findings.requirements {
-    modules = serving(machine.parts, findings.serves, index)
-    if requirement.is_matched and modules.size > 1 {
-      every part in modules { part.model == modules[0].model }
-    }
-  } by {
-    meeting.sets_are_one_model(rules, requirement, serving(machine.parts, findings.serves, index))
-  }
-
-  prove every index, requirement in findings.requirements {
-    sets.are_unmixed(rules, order, requirement, serving(machine.parts, findings.serves, index))
-  } by {
-    sets.a_met_requirement_is_unmixed(
-      rules,
-      order,
-      findings.requirements,
-      requirement,
-      serving(machine.parts, findings.serves, index),
-    )
-  }
-
-  proof complete_means_no_work(rules, findings)
-  if findings.unmet().is_empty() and findings.leftovers().is_empty() {
-    prove every requirement in findings.requirements {
-      any part in machine.parts { requirement.allows(part.model) }
-    }
-
-    prove every group: Name {
-      every model: Name {
-        bans.reserved(rules, findings.requirements, group, model)
-          <= meeting.fitted(rules, machine.parts, group, model)
-      }
-    } by {
-      bans.reserved_slots_are_filled(
-        rules, findings.requirements, machine.parts, findings.serves, findings.requirements.size,
-        group, model,
-      )
-    }
-
-    proof no_part_is_stray(rules, order, machine, findings)
-    :pass(findings)
-  } else {
-    proof onboard_parts_are_ignored(rules, order, machine, findings)
-    :rework(findings)
-  }
-}
-
-// Each machine that isn't held was compared with its own order.
-pub spec fn are_sound(
-  rules: Rules,
-  order_book: Map<Name, Order>,
-  machines: [Machine],
-  verdicts: [Verdict],
-) -> Bool {
-  verdicts.size == machines.size and every position, machine in machines {
-    if verdicts[position] is :pass(findings) | :rework(findings) {
-      order_book.get(machine.order) is some(order) and is_sound(rules, order, machine, findings)
-    }
-  }
-}
-
-// Rework tells a machine's leftovers apart by their slots, and its requirements by their values.
-pub spec fn are_unambiguous(verdicts: [Verdict]) -> Bool {
-  every verdict in verdicts {
-    if verdict is :rework(findings) {
-      findings.serves.size == findings.parts.size
-        and findings.share_only_ignored_slots()
-        and findings.requirements.all_distinct(each => each)
-    }
-  }
-}
-
 pub fn inspect_batch(
   rules: Rules,
   order_book: Map<Name, Order>,
   machines: [Machine],
 ) -> List<Verdict> {
   claim result.size == machines.size
-  claim every position in 0..machines.size {
-    if holds.shares_a_serial(machines, position) { result[position] is :hold(_) }
-  }
 
-  // A machine is held for that or for a fault in its own report, and for nothing else.
+  // A machine is held for a shared serial number or a fault in its own report, and nothing else.
   claim every position, machine in machines {
     (result[position] is :hold(_))
       == (holds.shares_a_serial(machines, position)
@@ -233,4 +77,110 @@ pub fn inspect_batch(
   }
 
   verdicts
+}
+
+pub fn inspect(rules: Rules, order: Order, machine: Machine) -> Verdict {
+  claim result is not :hold(_)
+  claim if result is :pass(findings) | :rework(findings) {
+    is_sound(rules, order, machine, findings)
+      and (result is :pass(_)) == findings.is_complete(rules)
+      and findings.ignore_as_listed(rules)
+      and findings.has_no_mixed_set(rules)
+      and findings.mix_no_modules(rules, order)
+  }
+
+  // No machine ships with a part that nobody asked for, or without what a ban insists on.
+  claim if result is :pass(_) {
+    has_no_stray_part(rules, order, machine) and bans.are_honored(rules, order, machine.parts)
+  }
+
+  claim if result is :rework(findings) {
+    (findings.requirements.all_distinct(each => each) or not order.names_each_slot_once())
+      and (findings.share_only_ignored_slots() or holds.repeats_a_slot(rules, order, machine))
+  }
+
+  findings = compare(rules, order, machine)
+  proof met_sets_match(rules, order, machine, findings)
+  proof complete_means_no_work(rules, findings)
+  if findings.unmet().is_empty() and findings.leftovers().is_empty() {
+    proof complete_honors_bans(rules, order, machine, findings)
+    proof no_part_is_stray(rules, order, machine, findings)
+    :pass(findings)
+  } else {
+    proof onboard_parts_are_ignored(rules, order, machine, findings)
+    :rework(findings)
+  }
+}
+
+fn compare(rules: Rules, order: Order, machine: Machine) -> Findings {
+  claim is_sound(rules, order, machine, result) and result.ignore_as_listed(rules)
+  claim bans.are_reserved(rules, order, result.requirements, order.lines.size)
+
+  required = requirements.of(rules, order)
+  slots = known_slots(order, machine)
+  room = Room(rules, required, usable_slots(rules, required, machine.parts, slots))
+  serves = assignment.assign(rules, required, machine.parts, room)
+  var findings = Findings { requirements: required, slots, parts: machine.parts, serves }
+  findings.ignore(rules)
+  findings
+}
+
+// The rules' slot groups cover every kind of chassis, so they don't say which slots this one has.
+fn known_slots(order: Order, machine: Machine) -> List<Name> {
+  ordered = order.lines.map(line => line.slot)
+  Set.of(ordered + machine.parts.map(part => part.slot) + machine.empty_slots).keys()
+}
+
+// A bystander stays where it is, so its slot makes no room for a pair.
+fn usable_slots(rules: Rules, required: [Requirement], parts: [Part], slots: [Name]) -> List<Name> {
+  bystanders = parts.filter(part => requirements.is_bystander(rules, required, part))
+  taken = Set.of(bystanders.map(part => part.slot))
+  slots.filter(slot => not taken.has(slot))
+}
+
+pub spec fn in_rework(verdicts: [Verdict], machine: Int) -> Bool {
+  0 <= machine < verdicts.size and verdicts[machine] is :rework(_)
+}
+
+// Each line has its requirement, and each of the machine's parts serves at most one requirement,
+// which is then met in full.
+pub spec fn is_sound(rules: Rules, order: Order, machine: Machine, findings: Findings) -> Bool {
+  findings.parts == machine.parts
+    and assignment.is_approved(findings.requirements, findings.parts, findings.serves)
+    and is_whole(rules, findings.requirements, findings.parts, findings.serves)
+    and requirements.stand_for(rules, order, findings.requirements)
+}
+
+// Each machine that isn't held was compared with its own order.
+pub spec fn are_sound(
+  rules: Rules,
+  order_book: Map<Name, Order>,
+  machines: [Machine],
+  verdicts: [Verdict],
+) -> Bool {
+  verdicts.size == machines.size and every position, machine in machines {
+    if verdicts[position] is :pass(findings) | :rework(findings) {
+      order_book.get(machine.order) is some(order) and is_sound(rules, order, machine, findings)
+    }
+  }
+}
+
+// Rework tells a machine's leftovers apart by their slots, and its requirements by their values.
+pub spec fn are_unambiguous(verdicts: [Verdict]) -> Bool {
+  every verdict in verdicts {
+    if verdict is :rework(findings) {
+      findings.serves.size == findings.parts.size
+        and findings.share_only_ignored_slots()
+        and findings.requirements.all_distinct(each => each)
+    }
+  }
+}
+
+// Each part is of a model that's ignored, ordered, or approved for one that's ordered.
+pub spec fn has_no_stray_part(rules: Rules, order: Order, machine: Machine) -> Bool {
+  every part in machine.parts {
+    rules.is_ignored(part.model) or any line in order.lines {
+      line.model == part.model or rules.may_use(line.model, part.model)
+    }
+  }
 }

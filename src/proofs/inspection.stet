@@ -1,6 +1,32 @@
 // Lemmas which lead from how a machine's parts were assigned to what's claimed of its verdict.
 part of inspection
 
+proof fn met_sets_match(rules: Rules, order: Order, machine: Machine, findings: Findings) {
+  require is_sound(rules, order, machine, findings)
+  claim findings.has_no_mixed_set(rules) and findings.mix_no_modules(rules, order)
+
+  prove every index, requirement in findings.requirements {
+    modules = serving(machine.parts, findings.serves, index)
+    if requirement.is_matched and modules.size > 1 {
+      every part in modules { part.model == modules[0].model }
+    }
+  } by {
+    meeting.sets_are_one_model(rules, requirement, serving(machine.parts, findings.serves, index))
+  }
+
+  prove every index, requirement in findings.requirements {
+    sets.are_unmixed(rules, order, requirement, serving(machine.parts, findings.serves, index))
+  } by {
+    sets.a_met_requirement_is_unmixed(
+      rules,
+      order,
+      findings.requirements,
+      requirement,
+      serving(machine.parts, findings.serves, index),
+    )
+  }
+}
+
 proof fn complete_means_no_work(rules: Rules, findings: Findings) {
   require findings.serves.size == findings.parts.size, findings.ignore_as_listed(rules)
   require is_whole(rules, findings.requirements, findings.parts, findings.serves)
@@ -9,6 +35,24 @@ proof fn complete_means_no_work(rules: Rules, findings: Findings) {
       and every part in serving(findings.parts, findings.serves, none) {
         findings.ignored.has(part)
       })
+}
+
+proof fn complete_honors_bans(rules: Rules, order: Order, machine: Machine, findings: Findings) {
+  require is_sound(rules, order, machine, findings), findings.is_complete(rules)
+  require bans.are_reserved(rules, order, findings.requirements, order.lines.size)
+  claim bans.are_honored(rules, order, machine.parts)
+
+  prove every group: Name {
+    every model: Name {
+      bans.reserved(rules, findings.requirements, group, model)
+        <= meeting.fitted(rules, machine.parts, group, model)
+    }
+  } by {
+    bans.reserved_slots_are_filled(
+      rules, findings.requirements, machine.parts, findings.serves, findings.requirements.size,
+      group, model,
+    )
+  }
 }
 
 proof fn no_part_is_stray(rules: Rules, order: Order, machine: Machine, findings: Findings) {
