@@ -11,6 +11,14 @@ import ./sets
 
 // `serves` has one entry for each part, so no part can serve two requirements. A part that serves
 // none is a leftover, unless it's in `ignored`, and then it stays in its slot.
+//
+// Three terms apply to a part of an ignored model, and each is settled at its own stage:
+// - `holds.is_onboard`, before the machine is inspected: its order has no line for the part's slot
+//   group. Two such parts may share a slot or a serial number.
+// - `requirements.is_bystander`, before parts are assigned: no line for that group could use it,
+//   if there is one. Its slot makes no room for a pair. Every onboard part is a bystander.
+// - `ignored`, afterward: it serves nothing, and no missing line needs its slot. So a bystander
+//   that's in the way isn't ignored, and a spare part of a model that was ordered can be.
 pub data Findings {
   requirements: List<Requirement>,
   slots: List<Name>,
@@ -159,8 +167,9 @@ pub spec fn Findings.ignore_as_listed(self, rules: Rules) -> Bool {
   }
 }
 
-// Each matched set that has several modules is of one model, from one known lot.
-pub spec fn Findings.has_no_mixed_set(self, rules: Rules) -> Bool {
+// Goes by what was ordered. If that model comes in matched sets, its several modules are of one
+// model and one known lot, even if they're substitutes that `matched_sets` doesn't list.
+pub spec fn Findings.ordered_sets_match(self, rules: Rules) -> Bool {
   every index, requirement in @requirements {
     modules = serving(@parts, @serves, index)
     if rules.is_matched(requirement.model) and modules.size > 1 {
@@ -169,8 +178,9 @@ pub spec fn Findings.has_no_mixed_set(self, rules: Rules) -> Bool {
   }
 }
 
-// No module that comes in matched sets is mixed with others, whichever model it stands in for.
-pub spec fn Findings.mix_no_modules(self, rules: Rules, order: Order) -> Bool {
+// Goes by what was fitted. A module that `matched_sets` lists isn't mixed with others, whichever
+// model it stands in for.
+pub spec fn Findings.fitted_modules_match(self, rules: Rules, order: Order) -> Bool {
   every index, requirement in @requirements {
     sets.are_unmixed(rules, order, requirement, serving(@parts, @serves, index))
   }

@@ -21,7 +21,7 @@ pub spec fn shares_a_serial(machines: [Machine], position: Int) -> Bool {
 }
 
 // The part is of an ignored model, and its order names neither its slot nor an equivalent one. So
-// it can't fill a line or be in the way of one.
+// it can't fill a line or be in the way of one. findings.stet compares this with like terms.
 pub spec fn is_onboard(rules: Rules, order: Order?, part: Part) -> Bool {
   rules.is_ignored(part.model)
     and if order is some(known) {

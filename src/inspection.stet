@@ -34,7 +34,7 @@ pub fn inspect_batch(
   claim if every _, order in order_book { order.names_each_slot_once() } { are_unambiguous(result) }
   claim every verdict in result {
     if verdict is :pass(findings) {
-      findings.is_complete(rules) and findings.has_no_mixed_set(rules)
+      findings.is_complete(rules) and findings.ordered_sets_match(rules)
     }
   }
 
@@ -46,7 +46,7 @@ pub fn inspect_batch(
 
   claim every position, machine in machines {
     if result[position] is :pass(findings) | :rework(findings) {
-      order_book.get(machine.order) is some(order) and findings.mix_no_modules(rules, order)
+      order_book.get(machine.order) is some(order) and findings.fitted_modules_match(rules, order)
     }
   }
 
@@ -85,8 +85,8 @@ pub fn inspect(rules: Rules, order: Order, machine: Machine) -> Verdict {
     is_sound(rules, order, machine, findings)
       and (result is :pass(_)) == findings.is_complete(rules)
       and findings.ignore_as_listed(rules)
-      and findings.has_no_mixed_set(rules)
-      and findings.mix_no_modules(rules, order)
+      and findings.ordered_sets_match(rules)
+      and findings.fitted_modules_match(rules, order)
   }
 
   // No machine ships with a part that nobody asked for, or without what a ban insists on.

@@ -144,6 +144,7 @@ pub fn Requirement.accepts_alone(self, rules: Rules, part: Part) -> Bool {
 }
 
 // Whether the part is of an ignored model, and no requirement could use it where it is.
+// findings.stet compares this with like terms.
 pub fn is_bystander(rules: Rules, requirements: [Requirement], part: Part) -> Bool {
   rules.is_ignored(part.model) and not requirements.any(requirement => {
     requirement.allows(part.model)

@@ -87,13 +87,13 @@ pub fn plan(rules: Rules, verdicts: [Verdict], stock: Stock?) -> Plan {
     every machines: List<Machine> {
       if inspection.are_sound(rules, order_book, machines, verdicts) {
         every supply in sourcing.choose(rules, verdicts, stock).supplies {
-          mixes_no_modules(rules, order_book, machines, supply)
+          supplied_modules_match(rules, order_book, machines, supply)
         }
       }
     }
   } by {
     prove every supply in sourcing.choose(rules, verdicts, stock).supplies {
-      mixes_no_modules(rules, order_book, machines, supply)
+      supplied_modules_match(rules, order_book, machines, supply)
     } by {
       a_whole_supply_is_unmixed(rules, order_book, machines, verdicts, supply)
     }
@@ -148,7 +148,7 @@ spec fn times_picked(picks: [Entry], item: Item) -> Int {
   picks.sum(pick => if pick.item() == item { pick.count } else { 0 })
 }
 
-spec fn mixes_no_modules(
+spec fn supplied_modules_match(
   rules: Rules,
   order_book: Map<Name, Order>,
   machines: [Machine],

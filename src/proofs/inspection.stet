@@ -3,7 +3,7 @@ part of inspection
 
 proof fn met_sets_match(rules: Rules, order: Order, machine: Machine, findings: Findings) {
   require is_sound(rules, order, machine, findings)
-  claim findings.has_no_mixed_set(rules) and findings.mix_no_modules(rules, order)
+  claim findings.ordered_sets_match(rules) and findings.fitted_modules_match(rules, order)
 
   prove every index, requirement in findings.requirements {
     modules = serving(machine.parts, findings.serves, index)

@@ -117,7 +117,7 @@ proof fn a_whole_supply_is_unmixed(
 ) {
   require inspection.are_sound(rules, order_book, machines, verdicts)
   require is_permitted(verdicts, supply), supply.is_whole()
-  claim mixes_no_modules(rules, order_book, machines, supply)
+  claim supplied_modules_match(rules, order_book, machines, supply)
 
   if verdicts[supply.need.machine] is :rework(findings)
       and order_at(order_book, machines, supply.need.machine) is some(order) {
