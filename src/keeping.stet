@@ -11,31 +11,42 @@ fn Floor.keep_modules(edit self, rules: Rules) {
     var at = 0
     while @supplies[taker].parts.get(at) is some(given) {
       may_stay = given.machine != @supplies[taker].need.machine and modules.has(given.part.model)
-
-      // What the taker gets in a trade may be able to stay too, so it's looked at next.
-      if not (may_stay
+      if may_stay
           and by_machine.get(given.machine) is some(homes)
-          and @keep(rules, taker, at, homes)) {
+          and @find_replacement(rules, given, homes) is some((home, replacement)) {
+        // What the taker gets in return may be able to stay too, so `at` isn't moved on.
+        @keep(taker, at, home, replacement)
+      } else {
         at += 1
       }
     }
   }
 }
 
-// Trades one of the taker's parts for its replacement, if any of its own machine's supplies has
-// one.
-fn Floor.keep(edit self, rules: Rules, taker: Size, at: Size, homes: [Size]) -> Bool {
-  module = copy @supplies[taker].parts[at]
-  for home in homes {
-    replacement = replacement_for(@supplies[home], rules, module) else continue
-    spec before = @supplies
-    @supplies.edit_two(taker, home, (to, from) => trade(edit to, at, edit from, replacement))
-    proof stays_whole(before[taker], @supplies[taker])
-    proof stays_whole(before[home], @supplies[home])
-    return true
+// `homes` has the supplies for the module's own machine. Returns the first that would replace it.
+fn Floor.find_replacement(self, rules: Rules, module: Leftover, homes: [Size]) -> (Size, Piece)? {
+  claim if result is some((home, piece)) {
+    home < @supplies.size and has_like(@supplies[home], piece, module.part)
   }
 
-  false
+  for home in homes {
+    if replacement_for(@supplies[home], rules, module) is some(piece) { return (home, piece) }
+  }
+
+  none
+}
+
+// Gives one of the taker's parts to the home supply, and its replacement to the taker.
+fn Floor.keep(edit self, taker: Size, at: Size, home: Size, replacement: Piece) {
+  proved require taker < @supplies.size
+    and at < @supplies[taker].parts.size
+    and home < @supplies.size
+  proved require has_like(@supplies[home], replacement, @supplies[taker].parts[at].part)
+
+  spec before = @supplies
+  @supplies.edit_two(taker, home, (to, from) => trade(edit to, at, edit from, replacement))
+  proof stays_whole(before[taker], @supplies[taker])
+  proof stays_whole(before[home], @supplies[home])
 }
 
 // A position in a supply's `parts` or `drawn`.

@@ -195,12 +195,17 @@ fn Floor.commit(edit self, rules: Rules, supply: Supply) {
   @supplies.push(supply)
 }
 
+// The rework list follows this order.
 fn Floor.sort_supplies(edit self) { @supplies.sort_by(supply => rank(supply, @verdicts)) }
 
-// Supplies of leftovers alone stay first. The rest go by machine, and then by `missing` line.
-fn rank(supply: Supply, verdicts: [Verdict]) -> (Int, Int) {
-  if supply.drawn.is_empty() { return (-1, 0) }
-  :rework(findings) = verdicts[supply.need.machine] else panic("only a machine in rework has needs")
-  line = findings.requirements.find(supply.need.requirement) else panic("a need is a requirement")
-  (supply.need.machine, line)
+// Supplies of leftovers alone all tie, so they stay first, in the order in which they were chosen.
+// The rest go by machine, and then by `missing` line.
+data Rank is Ordered { draws_on_stock: Bool, machine: Size = 0, missing_line: Size = 0 }
+
+fn rank(supply: Supply, verdicts: [Verdict]) -> Rank {
+  if supply.drawn.is_empty() { return Rank { draws_on_stock: false } }
+  Need { machine, requirement } = supply.need
+  :rework(findings) = verdicts[machine] else panic("only a machine in rework has needs")
+  missing_line = findings.requirements.find(requirement) else panic("a need is a requirement")
+  Rank { draws_on_stock: true, machine, missing_line }
 }
