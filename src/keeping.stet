@@ -53,18 +53,17 @@ fn Floor.keep(edit self, taker: Size, at: Size, home: Size, replacement: Piece) 
 type Piece = leftover(Size) | drawn(Size)
 
 // Returns what the supply would put in the module's slot, or else in an equivalent one, if that's
-// of the same model and lot. Its parts that stay put keep their slots, and the rest fill those that
-// are left, in order.
+// of the same model and lot. No slots have been chosen yet, so this expects what `placement.place`
+// does if it finds no swap: the open slots go in order to the leftovers, and then to what's drawn.
 fn replacement_for(supply: Supply, rules: Rules, module: Leftover) -> Piece? {
   claim if result is some(piece) { has_like(supply, piece, module.part) }
 
   if not supply.recipe.has(module.part.model) { return none }
-  var slots = supply.slots(), alike = List<Piece>()
+  seating = supply.seating(rules)
+  var alike = List<Piece>()
   for at, given in supply.parts {
-    if given.machine == supply.need.machine
-        and rules.find_like(slots, given.part.slot) is some(kept) {
-      _ = slots.remove(kept)
-    } else if given.part.model == module.part.model and given.part.lot == module.part.lot {
+    if seating.stays[at] { continue }
+    if given.part.model == module.part.model and given.part.lot == module.part.lot {
       alike.push(:leftover(at))
     }
   }
@@ -75,7 +74,7 @@ fn replacement_for(supply: Supply, rules: Rules, module: Leftover) -> Piece? {
     if item.model == module.part.model and item.lot == module.part.lot { alike.push(:drawn(at)) }
   }
 
-  alike.get(try rules.find_like(slots, module.part.slot))
+  alike.get(try rules.find_like(seating.open, module.part.slot))
 }
 
 fn trade(edit taker: Supply, at: Size, edit home: Supply, replacement: Piece) {

@@ -63,6 +63,9 @@ pub spec fn swap_in_rework(verdicts: [Verdict], swaps: [(Leftover, Leftover)]) -
   }
 }
 
+// Parts that stay put keep their slots, and swaps take each other's. Then each supply's open slots
+// go in order to its other leftovers, and last to what it drew. `replacement_for` in keeping.stet
+// foretells that order, so the two have to change together.
 pub fn place(rules: Rules, verdicts: [Verdict], sources: Sources) -> Placements {
   proved require sources.stay_in_rework(verdicts)
   claim swap_in_rework(verdicts, result.swaps)
@@ -78,16 +81,16 @@ pub fn place(rules: Rules, verdicts: [Verdict], sources: Sources) -> Placements 
       <= times_given(sources.supplies, part)
   }
 
+  seatings = sources.supplies.map(supply => supply.seating(rules))
   var layout = Layout {
     verdicts,
     free: verdicts.map(verdict => if verdict is :rework(found) { found.free_slots() } else { [] }),
-    openings: sources.supplies.map(supply => Opening {
-      machine: supply.need.machine,
-      slots: supply.slots(),
+    openings: List.filled_by(seatings.size, at => Opening {
+      machine: sources.supplies[at].need.machine,
+      slots: seatings[at].open,
     }),
   }
 
-  // The good half of a set or a pair stays where it is.
   var arrivals = List<Arrival>()
   for opening, supply in sources.supplies {
     invariant every part: Leftover {
@@ -108,11 +111,10 @@ pub fn place(rules: Rules, verdicts: [Verdict], sources: Sources) -> Placements 
         were_chosen(sources, arrivals),
         layout.is_for(sources)
 
-      arrival = Arrival { leftover, opening }
-      if layout.suits(rules, arrival, leftover.spot()) {
-        layout.promise(rules, arrival.opening, leftover.part.slot)
+      if seatings[opening].stays[at] {
+        layout.occupy(leftover.machine, leftover.part.slot)
       } else {
-        arrivals.push(arrival)
+        arrivals.push(Arrival { leftover, opening })
       }
     }
   }
@@ -166,7 +168,7 @@ fn Layout.fetch_for(edit self, rules: Rules, need: Need) -> Fetch {
   var slots = List<Name>()
   for ordered in need.requirement.slots {
     slot = @slot_like(rules, need.machine, ordered)
-    @free[need.machine].retain(other => other != slot)
+    @occupy(need.machine, slot)
     slots.push(slot)
   }
 
@@ -290,7 +292,11 @@ fn Layout.promise(edit self, rules: Rules, at: Size, slot: Name) {
   edit opening = @openings[at]
   index = rules.find_like(opening.slots, slot) else panic("the slot suits the part")
   _ = opening.slots.remove(index)
-  @free[opening.machine].retain(other => other != slot)
+  @occupy(@openings[at].machine, slot)
+}
+
+fn Layout.occupy(edit self, machine: Size, slot: Name) {
+  @free[machine].retain(other => other != slot)
 }
 
 // Returns the ordered slot if it's free, or else an equivalent one. That's sought from the end of

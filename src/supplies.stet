@@ -13,11 +13,25 @@ pub data Need { machine: Size, requirement: Requirement }
 // Leftovers that together meet a need, with an item in `drawn` for each part that the stock adds.
 pub data Supply { need: Need, recipe: Recipe, parts: List<Leftover>, drawn: List<Item> = [] }
 
-// The ordered slots that the supply fills. A slot is listed twice for a pair.
-pub fn Supply.slots(self) -> List<Name> {
-  claim every slot in result { @need.requirement.slots.has(slot) }
+// `stays` says which of a supply's leftovers stay where they are. `open` has the ordered slots that
+// the rest of its parts have to fill, where a slot is listed twice for a pair.
+pub data Seating { stays: List<Bool>, open: List<Name> }
 
-  @need.requirement.slots.flat_map(slot => List.filled(@recipe.size, slot))
+// The good half of a set or a pair stays where it is. placement.stet chooses slots from this, and
+// keeping.stet foretells from it what would replace a module.
+pub fn Supply.seating(self, rules: Rules) -> Seating {
+  claim every slot in result.open { @need.requirement.slots.has(slot) }
+
+  var open = @need.requirement.slots.flat_map(slot => List.filled(@recipe.size, slot))
+  var stays = List.filled(@parts.size, false)
+  for at, given in @parts {
+    if given.machine == @need.machine and rules.find_like(open, given.part.slot) is some(kept) {
+      _ = open.remove(kept)
+      stays[at] = true
+    }
+  }
+
+  Seating { stays, open }
 }
 
 // The needs with no supply are `short` if the stock is known. Otherwise they're `from_stores`,
