@@ -176,18 +176,18 @@ fn Area.search(
 // No answer that adds to the draft, giving several parts only to the requirements from `start` on,
 // scores higher than this. It counts the free parts by model, and ignores their lots and groups.
 fn Area.limit(self, rules: Rules, draft: Draft, start: Size) -> Score {
-  var stock = Map<Name, Int>()
+  var free = Map<Name, Int>()
   for at, part in @parts {
-    if draft.serves[at] is none { stock.increment(part.model) }
+    if draft.serves[at] is none { free.increment(part.model) }
   }
 
-  // The lines that the stock is enough for, by ordered model, and the recipes that they could use.
+  // The lines that the free parts are enough for, by ordered model, and the recipes they could use.
   var wanted = Map<Name, Int>(), recipes = Set<Recipe>()
   for index, requirement in @requirements {
     if draft.serves.has(index) { continue }
     usable = requirement.recipes.filter(recipe => {
       (index >= start or requirement.part_count(recipe) == 1) and recipe.all(model => {
-        (stock.get(model) else 0) >= requirement.slots.size * recipe.count(each => each == model)
+        (free.get(model) else 0) >= requirement.slots.size * recipe.count(each => each == model)
       })
     })
 
@@ -198,15 +198,15 @@ fn Area.limit(self, rules: Rules, draft: Draft, start: Size) -> Score {
 
   so_far = @score(rules, draft.serves)
   spare_slots = draft.room.spare_beside(rules, @requirements)
-  added = min(wanted.values().sum(), most_lines(stock, recipes, spare_slots))
-  exact = wanted.map((model, count) => min(count, stock.get(model) else 0)).sum()
+  added = min(wanted.values().sum(), most_lines(free, recipes, spare_slots))
+  exact = wanted.map((model, count) => min(count, free.get(model) else 0)).sum()
 
   // To use every part that isn't ignored, each one beyond one for every line has to go in a pair.
-  stock.retain((model, _) => not rules.is_ignored(model))
-  pairs = max(stock.values().sum() - added, 0)
+  free.retain((model, _) => not rules.is_ignored(model))
+  pairs = max(free.values().sum() - added, 0)
   is_complete = so_far.met_lines + added == @line_count()
     and pairs <= added
-    and stock.all((model, _) => recipes.any(recipe => recipe.has(model)))
+    and free.all((model, _) => recipes.any(recipe => recipe.has(model)))
   Score {
     is_complete,
     met_lines: so_far.met_lines + added,
@@ -214,10 +214,11 @@ fn Area.limit(self, rules: Rules, draft: Draft, start: Size) -> Score {
   }
 }
 
-// The parts in `stock` can't fill more lines than this, if each pair needs a spare slot.
-fn most_lines(stock: Map<Name, Int>, recipes: Set<Recipe>, spare_slots: Int) -> Int {
+// `free` counts parts by model. They can't fill more lines than this, if each pair needs a spare
+// slot.
+fn most_lines(free: Map<Name, Int>, recipes: Set<Recipe>, spare_slots: Int) -> Int {
   var singles = 0, twins = 0, mixable = 0
-  for model, count in stock {
+  for model, count in free {
     if recipes.has([model]) {
       singles += count
     } else if recipes.any(recipe => recipe.has(model) and recipe.any(other => other != model)) {
@@ -346,6 +347,10 @@ fn Area.match_free(self, rules: Rules, take serves: List<Size?>, avoids_ignored:
 // `matching` has a part for each open requirement, which it may not accept. An unfilled line with a
 // ban takes the ordered model from an equivalent line with none, which could take a substitute
 // later.
+//
+// This is apart from `cost` on purpose. Many matchings cost the same, and a weight for bans would
+// change which of them is found, even where no ban was passed over. A swap here leaves every other
+// tie as it was settled.
 fn Area.put_bans_first(self, rules: Rules, open: [Size], edit matching: [Size?]) {
   for row, index in open {
     banned = @requirements[index]
@@ -370,7 +375,7 @@ fn Area.put_bans_first(self, rules: Rules, open: [Size], edit matching: [Size?])
 }
 
 // An unmet line costs more than any number of substitutes, and a substitute costs more than any
-// number of parts that are in an equivalent slot.
+// number of parts that are in an equivalent slot. Bans are left to `put_bans_first`.
 fn cost(rules: Rules, requirement: Requirement, part: Part, line_count: Size) -> Int {
   substitute_cost = line_count + 1
   if not requirement.accepts_alone(rules, part) { return unmet_cost(line_count) }
