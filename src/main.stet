@@ -29,11 +29,11 @@ claim before report.text(machines, verdicts, plan) {
   last rules.parse returned factory_rules
     and last orders.parse returned order_book
     and last batch.parse returned detected
-    and identical(machines, placeholders.cleared(factory_rules.placeholder_serials, detected))
+    and identical(machines, placeholders.cleared(factory_rules, detected))
     and identical(verdicts, inspection.inspect_batch(factory_rules, order_book, machines))
     and inspection.are_unambiguous(verdicts)
     and if stock.parse called {
-      last stock.parse(_, factory_rules.placeholder_serials) returned counted
+      last stock.parse(_, factory_rules) returned counted
         and identical(plan, rework.plan(factory_rules, verdicts, counted))
     } else {
       identical(plan, rework.plan(factory_rules, verdicts, none))
@@ -53,11 +53,9 @@ fn run(options: Options) -> Outcome {
   factory_rules = load(options.rules, source => rules.parse(source))
   order_book = load(options.orders, source => orders.parse(source))
   detected = load(options.batch, source => batch.parse(source))
-  counted = options.stock.map(file => {
-    load(file, source => stock.parse(source, factory_rules.placeholder_serials))
-  })
+  counted = options.stock.map(file => { load(file, source => stock.parse(source, factory_rules)) })
 
-  machines = placeholders.cleared(factory_rules.placeholder_serials, detected)
+  machines = placeholders.cleared(factory_rules, detected)
   verdicts = inspection.inspect_batch(factory_rules, order_book, machines)
   Outcome {
     report: report.text(machines, verdicts, rework.plan(factory_rules, verdicts, counted)),

@@ -5,6 +5,7 @@ import server/scenarios { CommandResult }
 import ./factory { Factory, Kind, pick }
 import ./main { check, check_drawn, one_order, refusal, with_tool }
 import ./rules { RulesFile }
+import ./stock { Entry }
 import ./worker
 
 const cpu_and_drive_orders = `

@@ -1,5 +1,6 @@
 // The factory's rules about what may stand in for what.
 import json { Json }
+import ./batch { plain_serial }
 import ./names { Name, refuse_repeats }
 
 // The models of the parts that together fill one line of an order.
@@ -17,7 +18,7 @@ pub data RulesFile is Json {
   equivalent_slots: List<List<Name>> = [],
   substitutes: List<Substitute> = [],
   matched_sets: List<Name> = [],
-  placeholder_serials: List<Text> = [],
+  placeholder_serials: List<Text> = [],  // They stand for lots too.
   ignored_models: List<Name> = [],
 }
 
@@ -26,7 +27,7 @@ pub type Rules {
   substitutes: Map<Name, List<Recipe>>,
   matched: Set<Name>,
   ignored: Set<Name>,
-  pub readonly placeholder_serials: List<Text>,
+  placeholders: Set<Text>,  // as `plain_serial` spells them
 }
   claim every model, recipes in @substitutes {
     every recipe in recipes { is_one_model(recipe) or not @matched.has(model) }
@@ -73,6 +74,8 @@ pub spec fn Rules.may_use(self, ordered: Name, model: Name) -> Bool {
   @substitutes.get(ordered) is some(approved) and any recipe in approved { recipe.has(model) }
 }
 
+pub spec fn Rules.has_placeholder(self, plain: Text) -> Bool { @placeholders.has(plain) }
+
 // The rules allow no slot or substitute that the file doesn't, and have just the matched models,
 // ignored models and placeholders that it lists.
 pub spec fn Rules.keep_to(self, file: RulesFile) -> Bool {
@@ -90,7 +93,10 @@ pub spec fn Rules.keep_to(self, file: RulesFile) -> Bool {
         }
       }
     })
-    and @placeholder_serials == file.placeholder_serials
+    and (every plain: Text {
+      @has_placeholder(plain)
+        == any listed in file.placeholder_serials { plain_serial(listed) == plain }
+    })
     and (every model: Name { @is_ignored(model) == file.ignored_models.has(model) })
     and every model: Name { @is_matched(model) == file.matched_sets.has(model) }
 }
@@ -118,7 +124,7 @@ pub fn Rules.new(file: RulesFile) -> Rules {
     substitutes: Map(),
     matched: Set.of(file.matched_sets),
     ignored: Set.of(file.ignored_models),
-    placeholder_serials: file.placeholder_serials,
+    placeholders: Set.of(file.placeholder_serials.map(listed => plain_serial(listed))),
   }
 
   for slots in file.equivalent_slots {
@@ -179,6 +185,12 @@ pub fn Rules.module_models(self) -> Set<Name> {
 
 // Whether a machine may have parts of this model that its order doesn't ask for.
 pub fn Rules.is_ignored(self, model: Name) -> Bool { @ignored.has(model) }
+
+// Whether the text stands in for a serial number or a lot that isn't known.
+pub fn Rules.is_placeholder(self, text: Str) -> Bool {
+  // Respelling is slow, so it's skipped if there's nothing to compare with.
+  not @placeholders.is_empty() and @placeholders.has(plain_serial(text))
+}
 
 // Returns the ways to fill a line: the ordered model first, and then its substitutes.
 pub fn Rules.recipes(self, model: Name, ban_substitutes: Bool) -> List<Recipe> {

@@ -1,7 +1,8 @@
 // What stores have.
 import json { Json }
 import ./names { Name, Repeated }
-import ./placeholders { cleared_entries }
+import ./placeholders { clear_lot, cleared_lot }
+import ./rules { Rules }
 
 pub type Count = Int where it >= 0, "can't be negative"
 
@@ -28,12 +29,23 @@ pub spec fn stocked(stock: Stock?, item: Item) -> Int {
 }
 
 // Placeholders are cleared first, so an entry with one repeats its model's entry with no lot.
-pub fn parse(source: [u8], placeholder_lots: [Text]) -> Stock {
+pub fn parse(source: [u8], rules: Rules) -> Stock {
   claim if succeeds {
-    result.is_just(cleared_entries(placeholder_lots, json.decode_strict<List<Entry>>(source)))
+    result.is_just(cleared(rules, json.decode_strict<List<Entry>>(source)))
   }
 
-  Stock(cleared_entries(placeholder_lots, json.decode_strict<List<Entry>>(source)))
+  Stock(cleared(rules, json.decode_strict<List<Entry>>(source)))
+}
+
+// Returns the entries as if they had no lot in place of a placeholder.
+fn cleared(rules: Rules, take entries: List<Entry>) -> List<Entry> {
+  claim result.size == (old entries).size
+  claim every at, entry in old entries {
+    result[at] == Entry { ..entry, lot: cleared_lot(rules, entry.lot) }
+  }
+
+  for edit entry in entries { clear_lot(rules, edit entry.lot) }
+  entries
 }
 
 // The stock has each entry's count, and nothing else.

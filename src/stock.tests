@@ -1,8 +1,9 @@
 import server/scenarios { run_command }
+import ./helpers { sample_rules }
 import ./main { check, refusal, with_tool }
 
 fn parse_error(source: Str) -> Text? {
-  _ = parse(source, []) catch e { return "{e}" }
+  _ = parse(source, sample_rules()) catch e { return "{e}" }
   none
 }
 
@@ -12,7 +13,7 @@ test "each model and lot has its own count, in the file's order" {
       [{"model": "B", "lot": "K", "count": 6}, {"model": "A", "lot": "K", "count": 0},
        {"model": "B", "count": 9223372036854775807}, {"model": "B (lot K)", "count": 1}]
       `,
-    [],
+    sample_rules(),
   )
   expect stock.counts.map((item, count) => "{count} x {item}")
     == ["6 x B (lot K)", "0 x A (lot K)", "9223372036854775807 x B", "1 x B (lot K)"]
@@ -31,12 +32,12 @@ test "a count is a whole number, 0 or more" {
   expect parse_error(`[{"model": "A", "count": -1}]`) == `"[0].count": can't be negative`
   expect parse_error(`[{"model": "A"}]`) == `"[0].count": is needed`
   count = each("1.5", `"1"`, "null")
-  expect parse(`[{"model": "A", "count": ` + count + `}]`, []) fails json.Error { .. }
+  expect parse(`[{"model": "A", "count": ` + count + `}]`, sample_rules()) fails json.Error { .. }
 }
 
 test "an unknown field, or a name that's empty or padded, is refused" {
   names = each(`"model": "A", "lots": "K"`, `"model": "A "`, `"model": "A", "lot": ""`)
-  expect parse(`[{"count": 1, ` + names + `}]`, []) fails json.Error { .. }
+  expect parse(`[{"count": 1, ` + names + `}]`, sample_rules()) fails json.Error { .. }
 }
 
 test "an empty stock has nothing, and a missing one is refused" with scenarios {
