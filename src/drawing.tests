@@ -1,7 +1,8 @@
 // How stock is shared out. The short cases are in the notation of helpers.tests, under its rules.
 import server/scenarios
+import ./helpers { entries_of, line_of, sample_file }
 import ./main { check, with_tool }
-import ./runs { work_from }
+import ./runs { report_for, work_from }
 
 test "leftovers come before stock, even as substitutes" {
   expect work_from("X=1", ["D1=X |", "S=P | S=P D1=Y"]) == ["Move Y from b D1 to a D1"]
@@ -185,6 +186,12 @@ test "a set that no lot can fill is short, and its module is still returned" wit
 
       """
   })
+}
+
+test "what's short is named by its ordered slot, though the list has just filled that" {
+  (orders, machines) = line_of(["D1=P D2=Q D3=R | D1=Q"])
+  printed = report_for(sample_file(), orders, machines, entries_of("P=1"))
+  expect printed.contains("Fetch P for a D3\n") and printed.contains("Short\n  a: R in D3\n")
 }
 
 test "a set keeps its good modules, and only the rest is fetched" with scenarios {

@@ -42,6 +42,10 @@ test "a part of an ignored model still fills a line that asks for it" {
   expect outcome_ignoring("X", "D1=BIG", "D1=X D2=X D3=X") == "pass"
 }
 
+test "a chip in an equivalent slot can stand in for a missing card, even under a ban" {
+  expect outcome_ignoring("I", "D1=I!", "D2=I") == "pass"
+}
+
 test "an ignored part doesn't take a line and leave another part over" {
   expect outcome_ignoring("X", "D1=X", "D1=X D2=Y") == "pass"
   expect outcome_ignoring("Y", "D1=X", "D1=Y D2=N16") == "pass"

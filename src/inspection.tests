@@ -161,6 +161,11 @@ test "a matched set is one model from one known lot" {
   expect outcome("A1=M16 B1=M16", wrong) == "-A1 -B1 +A1 +B1"
 }
 
+test "a misspelled entry in matched_sets isn't noticed" {
+  misspelled = rules.parse(`{"matched_sets": ["m16"]}`)
+  expect outcome_under(misspelled, "A1=M16 B1=M16", "A1=M16/K B1=M16/L") == "pass"
+}
+
 test "each module of a set has to be in its own line's slots" {
   expect outcome("A1=M16 B1=M16", "A1=M16/K A2=M16/K") == "-A1 -B1 +A1 +A2"
 }

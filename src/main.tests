@@ -139,3 +139,10 @@ test "a missing file is refused" with scenarios {
     expect run_command("--rules x --orders y z") == refusal(`"x": no such file or folder`)
   })
 }
+
+test "of an option that's given twice, the last counts" with scenarios {
+  with_tool(() => {
+    once = check()
+    expect run_command("--rules x --rules rules.json --orders orders.json batch.json") == once
+  })
+}
