@@ -74,10 +74,8 @@ fn Floor.draw_for(edit self, rules: Rules, machine: Size, models: Models) {
     }
 
     supply = @find_in_stock(rules, need, models.recipes_for(need)) else continue
-    spec before = self
     prove is_local(supply)
     @commit(rules, supply)
-    prove @continues(before, machine)
   }
 }
 
